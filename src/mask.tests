@@ -1,0 +1,60 @@
+fn masked_pieces(pieces: [[u8]]) -> Text {
+  var masker = Masker.new(["password", "Token"]), out = List<u8>()
+  for piece in pieces { masker.feed(piece, edit out) }
+  out.utf8_lossy()
+}
+
+// Masks the text, and checks that it makes no difference where it's split.
+fn masked(text: Str) -> Text {
+  whole = masked_pieces([text.bytes])
+  for at in 0..text.size {
+    expect masked_pieces([text.bytes[..at], text.bytes[at..]]) == whole
+  }
+
+  whole
+}
+
+test "a value with no quotes ends as its separator suggests" {
+  expect masked("user=ann password=a,b&c\"d ok") == "user=ann password=*** ok"
+  expect masked("password = hunter2\n next") == "password = ***\n next"
+  expect masked("token: Bearer abc\n next") == "token: ***\n next"
+  expect masked(`{"token": 12,"a":{"token":null}}`) == `{"token": ***,"a":{"token":***}}`
+}
+
+test "a name matches in any case, and at the end of a longer one" {
+  expect masked("DB_PASSWORD=a apiToken=b user[password]=c")
+    == "DB_PASSWORD=*** apiToken=*** user[password]=***"
+  expect masked("tokens=3, bad password for é: x") == "tokens=3, bad password for é: x"
+}
+
+test "a quoted value is hidden up to its closing quote" {
+  expect masked(`{"password":"a \"b\" c\\","n":1}`) == `{"password":"***","n":1}`
+  expect masked("password='one\n two' ok") == "password='***' ok"
+  expect masked(`password='it''s me' ok`) == `password='***'***' ok`
+  expect masked(`password="ab"cd" ok`) == `password="***"*** ok`
+  expect masked(`password="never closed`) == `password="***`
+  expect masked(`"password" => "a b", n`) == `"password" =*** "***", n`
+  expect masked(`{"body":"{\"token\":\"a b\"}","n":1}`) == `{"body":"{\"token\":***"***","n":1}`
+}
+
+test "a list, an object or a block is hidden whole" {
+  expect masked(`{"token":{"a":["}", 2], "b":3},"n":1}`) == `{"token":***,"n":1}`
+  expect masked("token={"[".repeat(40)} a {"]".repeat(20)} b") == "token=***"
+  expect masked("token: |\n  one\n  two") == "token: ***"
+  expect masked("token:\n  - one\n  - two") == "token:***"
+}
+
+test "one field can't expose the next" {
+  expect masked(`password="cut token="a b" ok`) == `password="***"***" ok`
+  expect masked(`{"m":"token=a","password": "b c"}`) == `{"m":"token=*** "***"}`
+}
+
+test "color codes don't get between a name and its value" {
+  expect masked("\u{1b}[36mtoken\u{1b}[0m=abc ok") == "\u{1b}[36mtoken\u{1b}[0m=*** ok"
+  expect masked("token=\u{1b}[0m'a b' ok") == "token=***'***' ok"
+}
+
+test "a name is found however far into the text it is" {
+  padding = "x".repeat(each(250..270))
+  expect masked("{padding} password=a") == "{padding} password=***"
+}
