@@ -1,0 +1,134 @@
+// Joins one source's bytes into masked entries. Offsets count all the bytes that it has been given.
+import ./line_rules { Rules }
+import ./mask { FieldName, Masker }
+
+// An entry that's closed early, by a pause or by its size, may turn out to go on. The rest is then
+// a part with `is_continued` set, whose text belongs directly after that of the part before.
+pub data Entry { start: Size, end: Size, text: Text, is_continued: Bool }
+
+type OpenEntry { start: Size, text: List<u8> = [], is_continued: Bool }
+
+// Where the next byte is.
+type Place = line_start | own_line | foreign_line
+
+// How the source's latest line ends.
+type Ending = no_line_yet | plain | backslash
+
+pub type Assembler {
+  rules: Rules,
+  max_bytes: Size,
+  masker: Masker,
+  // Bytes that mean nothing until more arrive: the start of a line that's too short to classify,
+  // part of a character, or a CR.
+  held: List<u8> = [],
+  offset: Size = 0,                // where `held` begins
+  pub readonly own_end: Size = 0,  // where the source's own bytes end, so far
+  place: Place = :line_start,
+  ending: Ending = :no_line_yet,
+  open: OpenEntry? = none,
+  closed: List<Entry> = [],
+}
+
+pub fn Assembler.new(rules: Rules, private_fields: [FieldName], max_bytes: Size) -> Assembler {
+  Assembler { rules, max_bytes, masker: Masker.new(private_fields) }
+}
+
+pub fn Assembler.feed(edit self, bytes: [u8]) { @read(bytes, is_last: false) }
+
+// Closes the entry in progress, even in the middle of a line.
+pub fn Assembler.close_entry(edit self) {
+  open = @open.take() else return
+  if open.text.is_empty() { return }  // It's only a line's end, or more of a masked value.
+  text = open.text.utf8_lossy()
+  @closed.push(Entry { start: open.start, end: @own_end, text, is_continued: open.is_continued })
+}
+
+// Says that bytes may be missing before the next ones, which therefore begin a line. If they're
+// really the rest of a private value, they're still masked.
+pub fn Assembler.skip_gap(edit self) {
+  @read([], is_last: true)
+  @close_entry()
+  if @place is :own_line { @ending = :no_line_yet }
+  @place = :line_start
+}
+
+// Hands over the entries that have been closed, oldest first.
+pub fn Assembler.take_closed(edit self) -> List<Entry> { replace(edit @closed, []) }
+
+fn Assembler.read(edit self, bytes: [u8], is_last: Bool = false) {
+  input = concat([@held, bytes])
+  var at = 0
+  while at < input.size {
+    (line, after) = input[at..].cut('\n')
+    has_break = after is not none
+    text = line_text(line, has_break, is_last)
+    size = if has_break { line.size + 1 } else { text.size }
+    if size == 0 or not @add_to_line(text, has_break or is_last) { break }
+
+    at += size
+    @offset += size
+    if @place is :own_line { @own_end = @offset }
+    if has_break { @place = :line_start }
+  }
+
+  @held = input[at..]
+}
+
+// Leaves out a closing CR, and the start of a character whose other bytes may yet come.
+fn line_text(line: [u8], has_break: Bool, is_last: Bool) -> [u8] {
+  if is_last { return line }
+  text = line.strip_suffix("\r") else line
+  if has_break { text } else { text.trim_partial_char() }
+}
+
+// Returns false, and changes nothing, if it needs more of the line.
+fn Assembler.add_to_line(edit self, text: [u8], is_whole: Bool) -> Bool {
+  match @place {
+    :own_line => @append(@continue_entry(), text)
+    :foreign_line => {}
+    :line_start => match @rules.classify(text, is_whole) {
+      :undecided => return false
+      :foreign => @place = :foreign_line
+      :begins => @begin_line(text[@rules.tag.size..], true)
+      :continues => @begin_line(text[@rules.tag.size..], false)
+    }
+  }
+
+  true
+}
+
+fn Assembler.begin_line(edit self, body: [u8], begins_entry: Bool) {
+  is_joined = not begins_entry or (@ending is :backslash and @rules.backslash)
+  if @ending is :no_line_yet {
+    @append(@begin_entry(), body)
+  } else if is_joined {
+    @append(@continue_entry(), concat(["\n", body]))
+  } else {
+    // This is the only reset. An entry that's closed early keeps its masker, since the rest of a
+    // private value may follow.
+    @masker.reset()
+    @append(@begin_entry(), body)
+  }
+
+  @place = :own_line
+}
+
+fn Assembler.begin_entry(edit self) -> OpenEntry {
+  @close_entry()
+  OpenEntry { start: @offset, is_continued: false }
+}
+
+// Takes the open entry, or starts another part of it if it's closed or full.
+fn Assembler.continue_entry(edit self) -> OpenEntry {
+  if @open is some(open) and open.text.size >= @max_bytes { @close_entry() }
+  @open.take() else OpenEntry { start: @offset, is_continued: true }
+}
+
+// Masks the text, adds it to the entry, and leaves that entry open.
+fn Assembler.append(edit self, take entry: OpenEntry, text: [u8]) {
+  @masker.feed(text, edit entry.text)
+  @open = entry
+  if text.last() is some(last) {
+    @ending = if last == '\\' { :backslash } else { :plain }
+  }
+}
