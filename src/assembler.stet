@@ -1,18 +1,27 @@
 // Joins one source's bytes into masked entries. Offsets count all the bytes that it has been given.
+import json { Json }
 import ./line_rules { Rules }
 import ./mask { FieldName, Masker }
 
 // An entry that's closed early, by a pause or by its size, may turn out to go on. The rest is then
 // a part with `is_continued` set, whose text belongs directly after that of the part before.
-pub data Entry { start: Size, end: Size, text: Text, is_continued: Bool }
+pub data Entry { start: Point, end: Size, text: Text, is_continued: Bool }
 
-type OpenEntry { start: Size, text: List<u8> = [], is_continued: Bool }
+type OpenEntry { start: Point, text: List<u8> = [], is_continued: Bool }
+
+// An offset, with all that's needed to go on from it without reading the bytes before it.
+pub data Point is Json {
+  offset: Size = 0,
+  place: Place = :line_start,
+  ending: Ending = :no_line_yet,
+  masking: mask.Memory = mask.Memory {},
+}
 
 // Where the next byte is.
-type Place = line_start | own_line | foreign_line
+pub type Place = line_start | own_line | foreign_line
 
 // How the source's latest line ends.
-type Ending = no_line_yet | plain | backslash
+pub type Ending = no_line_yet | plain | backslash
 
 pub type Assembler {
   rules: Rules,
@@ -21,16 +30,32 @@ pub type Assembler {
   // Bytes that mean nothing until more arrive: the start of a line that's too short to classify,
   // part of a character, or a CR.
   held: List<u8> = [],
-  offset: Size = 0,                // where `held` begins
-  pub readonly own_end: Size = 0,  // where the source's own bytes end, so far
-  place: Place = :line_start,
-  ending: Ending = :no_line_yet,
+  offset: Size,                // where `held` begins
+  pub readonly own_end: Size,  // where the source's own bytes end, so far
+  place: Place,
+  ending: Ending,
   open: OpenEntry? = none,
   closed: List<Entry> = [],
 }
 
-pub fn Assembler.new(rules: Rules, private_fields: [FieldName], max_bytes: Size) -> Assembler {
-  Assembler { rules, max_bytes, masker: Masker.new(private_fields) }
+pub fn Assembler.new(
+  rules: Rules,
+  private_fields: [FieldName],
+  max_bytes: Size,
+  from: Point,
+) -> Assembler {
+  Point { offset, place, ending, masking } = from
+  masker = Masker.new(private_fields, masking)
+  Assembler { rules, max_bytes, masker, offset, own_end: offset, place, ending }
+}
+
+// Returns where to start again in order to get every entry that hasn't been handed over.
+pub fn Assembler.resume_point(self) -> Point {
+  @closed.first()?.start else @open?.start else @here()
+}
+
+fn Assembler.here(self) -> Point {
+  Point { offset: @offset, place: @place, ending: @ending, masking: @masker.memory() }
 }
 
 pub fn Assembler.feed(edit self, bytes: [u8]) { @read(bytes, is_last: false) }
@@ -115,13 +140,13 @@ fn Assembler.begin_line(edit self, body: [u8], begins_entry: Bool) {
 
 fn Assembler.begin_entry(edit self) -> OpenEntry {
   @close_entry()
-  OpenEntry { start: @offset, is_continued: false }
+  OpenEntry { start: @here(), is_continued: false }
 }
 
 // Takes the open entry, or starts another part of it if it's closed or full.
 fn Assembler.continue_entry(edit self) -> OpenEntry {
   if @open is some(open) and open.text.size >= @max_bytes { @close_entry() }
-  @open.take() else OpenEntry { start: @offset, is_continued: true }
+  @open.take() else OpenEntry { start: @here(), is_continued: true }
 }
 
 // Masks the text, adds it to the entry, and leaves that entry open.

@@ -1,5 +1,5 @@
-fn assembler(rules: Rules = Rules {}, max_bytes: Size = 1000) -> Assembler {
-  Assembler.new(rules, ["pin"], max_bytes)
+fn assembler(rules: Rules = Rules {}, max_bytes: Size = 1000, from: Point = Point {}) -> Assembler {
+  Assembler.new(rules, ["pin"], max_bytes, from)
 }
 
 fn Assembler.texts(edit self) -> List<Text> { @take_closed().map(entry => entry.text) }
@@ -17,7 +17,7 @@ test "an entry closes when the next begins" {
   expect source.texts().is_empty()
   source.feed("n")
   expect source.take_closed()
-    == [Entry { start: 0, end: 22, text: "Error\n  at f\n\n  at g", is_continued: false }]
+    == [Entry { start: Point {}, end: 22, text: "Error\n  at f\n\n  at g", is_continued: false }]
   expect source.burst("ext\n") == ["next"]
 }
 
@@ -38,6 +38,18 @@ test "a pause inside a private field exposes none of it" {
   expect source.burst("in='12") == ["in='***"]
   expect source.burst("34\n").is_empty()
   expect source.burst(" 56' ok\n") == ["' ok"]
+}
+
+test "a restart at any byte exposes nothing, and saves nothing private" {
+  log = "a pin='98\n 98' b\n".bytes
+  cut = each(0..18)
+  var first = assembler()
+  before = first.burst(log[..cut])
+  point = first.resume_point()
+  expect "pin".bytes.starts_with(point.masking.partial_name)
+
+  var second = assembler(from: point)
+  expect (before + second.burst(log[point.offset..])).join("") == "a pin='***' b"
 }
 
 test "a quote that's never closed hides only its own entry" {
@@ -105,9 +117,9 @@ fn rejoined(parts: [Entry]) -> List<Text> {
 }
 
 type SmallSize = Int where 1 <= it <= 20
-type Event = read(SmallSize) | pause
+type Event = read(SmallSize) | pause | restart
 
-test "reads and pauses make no difference to the entries" (
+test "reads, pauses and restarts make no difference to the entries" (
   lines: List<Line>,
   events: List<Event>,
   max_bytes: SmallSize,
@@ -123,6 +135,11 @@ test "reads and pauses make no difference to the entries" (
         at += piece.size
       }
       :pause => source.close_entry()
+      :restart => {
+        point = source.resume_point()
+        at = point.offset
+        source = assembler(rules, max_bytes, point)
+      }
     }
 
     parts.append(source.take_closed())

@@ -1,5 +1,6 @@
 // How a private field is written, from the end of its name to the end of its value. It's read one
 // byte at a time, so that it can be interrupted anywhere.
+import json { Json }
 
 // Brackets that nest deeper than this hide the rest of the entry. That keeps the number of
 // different Scans small, whatever a log holds.
@@ -25,6 +26,8 @@ pub type Scan =
   | bracketed(Depth)
   | just_closed(by: u8)
   | rest_of_entry
+
+pub Scan is Json
 
 // What a byte does to a scan. `next` is none once the field is over, or turns out not to be one.
 pub data Step { is_private: Bool, next: Scan? }

@@ -1,4 +1,5 @@
 // Masks the values of private fields in a text that arrives in pieces.
+import json { Json }
 import ./field_syntax { Scan }
 
 pub type FieldName = Text where not it.is_blank(), "can't be blank"
@@ -16,9 +17,28 @@ pub type Masker {
   is_hiding: Bool = false,
 }
 
-pub fn Masker.new(fields: [FieldName]) -> Masker {
+// What another Masker needs in order to carry on from the same place.
+pub data Memory is Json {
+  partial_name: List<u8> = [],
+  scans: List<Scan> = [],
+  is_hiding: Bool = false,
+}
+
+pub fn Masker.new(fields: [FieldName], memory: Memory = Memory {}) -> Masker {
   names = fields.map(field => field.bytes.lower_ascii())
-  Masker { longest_name: names.map(name => name.size).max() else 0, names }
+  longest_name = names.map(name => name.size).max() else 0
+  Memory { partial_name, scans, is_hiding } = memory
+  Masker { names, longest_name, recent: partial_name, scans, is_hiding }
+}
+
+// A Memory is saved to disk, so of the text it keeps only what may be the start of a name.
+pub fn Masker.memory(self) -> Memory {
+  var size = min(@recent.size, @longest_name)
+  while size > 0 and not @names.any(name => name.starts_with(@recent.last_items(size))) {
+    size -= 1
+  }
+
+  Memory { partial_name: @recent.last_items(size), scans: @scans, is_hiding: @is_hiding }
 }
 
 // Forgets the text so far, at the start of another entry.
