@@ -1,0 +1,50 @@
+// Finds the files that a log has been rotated to, and puts them in order.
+import io
+import system { FileTime }
+
+// A log is written to `name`, and its earlier files are beside it.
+pub data LogFiles { folder: Path, name: Text }
+
+const separators = ascii_set(".-_")
+
+// Returns true for names such as api.log.1 and api.log-2027-01-06, and not for api.log.2.gz.
+pub fn LogFiles.is_rotated_name(self, other: Str) -> Bool {
+  suffix = other.strip_prefix(@name) else return false
+  suffix.get(0) is some(first)
+    and separators.has(first)
+    and suffix.bytes.all(byte => byte.is_digit() or separators.has(byte))
+}
+
+pub fn LogFiles.path(self, name: Str) -> Path { "{@folder}/{name}" }
+
+// Lists the rotated files, oldest first, and then the current one. Empty files are left out, since
+// the service may still be writing to the one before.
+pub fn LogFiles.in_order(self) -> List<io.Entry> {
+  // This comes first, so that a rotation in the meantime can't leave out a file before it.
+  current = @entry_with_bytes(@name)
+  var files = List<io.Entry>()
+  for name in io.list_names(@folder) {
+    if @is_rotated_name(name) and @entry_with_bytes(name) is some(file) { files.push(file) }
+  }
+
+  // If two have the same time, the one with the higher number is older.
+  files.sort_by(file => (file.stat.modified, ~(file.name.cut_last('.').1?.to_u64() else 0)))
+  if current is some(file) { files.push(file) }
+  files
+}
+
+fn LogFiles.entry_with_bytes(self, name: Str) -> io.Entry? {
+  stat = try io.stat(@path(name))
+  if stat.kind is :file and stat.size > 0 { io.Entry { name, stat } } else { none }
+}
+
+// Returns the file that was written after the one with this inode. If that's gone, it goes by the
+// time of its last known write.
+pub fn LogFiles.file_after(self, inode: Int?, modified: FileTime) -> io.Entry? {
+  files = @in_order()
+  if files.find_last_where(file => inode == file.stat.inode) is some(at) {
+    return files.get(at + 1)
+  }
+
+  files.first_where(file => file.stat.modified >= modified or file.name == @name)
+}

@@ -1,0 +1,145 @@
+// Follows a log as it grows and is rotated, and gives its files' bytes as one stream.
+import crc
+import io
+import json { Json }
+import system { FileTime }
+import tasks
+import ./rotation { LogFiles }
+
+// How many of the bytes last read are compared, to notice that a file has been rewritten.
+const checked_bytes = 1024
+
+// How long a rotated file may still grow once the next file has its first bytes.
+const rotation_grace = 1s
+
+// Identifies one of the stream's files, whatever it's renamed to.
+pub data Mark is Json {
+  inode: Int,
+  modified: FileTime,
+  start: Size,        // the offset in the stream of the file's first byte
+  size: Size = 0,     // how much of the file has been read
+  checksum: u64 = 0,  // of the last `checked_bytes` of that
+}
+
+pub type Reading =
+  | bytes(List<u8>)
+  | gap  // The file was truncated or lost, and the next bytes come from the start of a later one.
+  | caught_up
+
+type State = not_opened | open(io.File) | lost
+
+pub type Tail { files: LogFiles, offset: Size, mark: Mark?, state: State = :not_opened }
+
+// Starts at the beginning of the current file.
+pub fn Tail.new(files: LogFiles) -> Tail { Tail { files, offset: 0, mark: none } }
+
+pub fn Tail.resume(files: LogFiles, mark: Mark, offset: Size) -> Tail {
+  require mark.covers(offset)
+
+  Tail { files, offset, mark }
+}
+
+pub fn Mark.covers(self, offset: Size) -> Bool { @size > 0 and @start <= offset <= @start + @size }
+
+// Returns the mark for resuming at this offset, or none if that's in an earlier file.
+pub fn Tail.mark_at(self, offset: Size) -> Mark? {
+  mark = try @mark
+  if mark.covers(offset) { mark } else { none }
+}
+
+// After a failure, it can be called again and nothing is skipped.
+pub fn Tail.read(edit self, max_bytes: Size) -> Reading {
+  if @state is :not_opened { @open() }
+  var expected_inode: Int? = none
+  loop {
+    if @read_current(max_bytes) is some(bytes) { return :bytes(bytes) }
+    next = @next_file() else return :caught_up
+
+    // It moves on only when two looks agree, so that it doesn't act on half of a rotation, and
+    // late writes to the old file are read.
+    if expected_inode != next.stat.inode {
+      expected_inode = next.stat.inode
+      if tasks.sleep(rotation_grace) is not :woke { fail io.error(@files.folder, :canceled) }
+      continue
+    }
+
+    was_lost = @state is :lost
+    file = io.open(@files.path(next.name))
+    if file.stat().inode != next.stat.inode { continue }
+    @begin_file(file, next.stat)
+    if was_lost { return :gap }
+  }
+}
+
+fn Tail.open(edit self) {
+  if @mark is some(mark) {
+    @state = find_marked(@files, mark)
+    return
+  }
+
+  file = io.open(@files.path(@files.name))
+  stat = file.stat()
+  if stat.kind is not :file { fail file.error(:not_file) }
+  @begin_file(file, stat)
+}
+
+fn Tail.begin_file(edit self, take file: io.File, stat: io.Stat) {
+  @mark = Mark { inode: stat.inode, modified: stat.modified, start: @offset }
+  @state = :open(file)
+}
+
+// Returns none at the file's end, or if the file is lost.
+fn Tail.read_current(edit self, max_bytes: Size) -> List<u8>? {
+  loop {
+    :open(file) = @state else return none
+    edit mark = @mark else panic("an open file has a mark")
+    stat = file.stat()
+    at = @offset - mark.start
+    overlap = min(at, checked_bytes)  // These are read again, for the next checksum.
+    var bytes = List.filled(overlap + (stat.size - at).clamp(0, max_bytes), u8(0))
+    size = file.read_at(at - overlap, edit bytes) - overlap
+
+    // This test comes after the read, so that it vouches for what was read.
+    if size >= 0 and mark.matches(file) {
+      bytes.truncate(overlap + size)
+      mark.inode = stat.inode
+      mark.modified = stat.modified
+      if at + size > mark.size {
+        mark.size = at + size
+        mark.checksum = crc.crc64(0, bytes.last_items(checked_bytes))
+      }
+
+      @offset += size
+      return if size == 0 { none } else { bytes.split_off(overlap) }
+    }
+
+    @state = find_marked(@files, mark)  // It may have been copied before it was truncated.
+  }
+}
+
+fn Tail.next_file(self) -> io.Entry? {
+  mark = try @mark
+  if @state is :lost { return @files.file_after(none, mark.modified) }
+  if io.stat(@files.path(@files.name))?.inode == mark.inode { return none }
+  @files.file_after(mark.inode, mark.modified)
+}
+
+fn Mark.matches(self, file: io.File) -> Bool {
+  size = min(@size, checked_bytes)
+  file.read_exact(@size - size, size) is some(bytes) and crc.crc64(0, bytes) == @checksum
+}
+
+// Looks for the marked file under any name, and then for a rotated copy of it.
+fn find_marked(files: LogFiles, mark: Mark) -> State {
+  known = files.in_order()
+  same = (known + io.list(files.folder)).filter(
+    entry => entry.stat.inode == mark.inode and entry.stat.kind is :file
+  )
+  copies = known.reversed().filter(entry => entry.name != files.name)
+  for entry in same + copies {
+    file = io.open(files.path(entry.name))
+    if mark.matches(file) { return :open(file) }
+  }
+
+  :lost
+}

@@ -1,0 +1,109 @@
+import system { FakeDisk }
+
+with Fs, Disk, FileInfo, FileControl = FakeDisk.new()
+
+fn log_files() -> LogFiles { LogFiles { folder: "logs", name: "a.log" } }
+
+fn write(name: Str, text: Str) {
+  io.make_folders("logs")
+  io.open_to_write("logs/{name}").add(text)
+}
+
+fn rename(from: Str, to: Str) { io.rename("logs/{from}", "logs/{to}") }
+fn truncate() { io.open_to_write("logs/a.log").resize(0) }
+
+// Reads all that there is, in small pieces.
+fn Tail.rest(edit self) -> Text {
+  var text = ""
+  loop {
+    match @read(3) {
+      :bytes(bytes) => text.add(bytes.utf8_lossy())
+      :gap => text.add("(gap)")
+      :caught_up => return text
+    }
+  }
+}
+
+fn Tail.restarted(self, offset: Size) -> Tail {
+  Tail.resume(log_files(), @mark_at(offset) else panic("it's in the current file"), offset)
+}
+
+// A tail that has read "one ". Each test runs with it still open, and with it restarted.
+fn after_one() -> Tail {
+  write("a.log", "one ")
+  var tail = Tail.new(log_files())
+  expect tail.rest() == "one "
+  if each(false, true) { tail.restarted(4) } else { tail }
+}
+
+test "it follows a file that grows" {
+  var tail = after_one()
+  long = "0123456789".repeat(150)
+  write("a.log", long)
+  expect tail.rest() == long and tail.rest() == ""
+
+  var earlier = tail.restarted(2)
+  expect earlier.rest() == "e {long}"
+}
+
+test "a file may appear later, and older ones aren't read" {
+  write("a.log.1", "old ")
+  var tail = Tail.new(log_files())
+  expect tail.rest() fails io.Error { reason: :missing, .. }
+  write("a.log", "one ")
+  expect tail.rest() == "one "
+}
+
+test "a renamed file is read until the next one has bytes" {
+  var tail = after_one()
+  name = each("a.log.1", "a.log-2027-01-06", "any other name")
+  rename("a.log", name)
+  write("a.log", "")
+  expect tail.rest() == ""
+  write(name, "two ")
+  write("a.log", "three")
+  expect tail.rest() == "two three"
+  expect tail.mark_at(7) is none
+
+  var again = tail.restarted(9)
+  expect again.rest() == "hree"
+}
+
+test "no file is skipped after several rotations" {
+  write("a.log.11", "old ")
+  var tail = after_one()
+  write("a.log", "two ")
+  rename("a.log", "a.log.10")
+  write("a.log.9", "three ")
+  write("a.log.8", "four ")
+  write("a.log.7.gz", "packed ")
+  write("a.log", "five")
+  expect tail.rest() == "two three four five"
+}
+
+test "a file that's copied and truncated is finished from the copy" {
+  var tail = after_one()
+  write("a.log", "two ")
+  io.copy_file("logs/a.log", "logs/a.log.1")
+  truncate()
+  write("a.log", "three is longer")
+  expect tail.rest() == "two three is longer"
+}
+
+test "a file that's rewritten is read from its start, even if it's longer" {
+  var tail = after_one()
+  truncate()
+  text = each("2", "two ", "two is longer")
+  write("a.log", text)
+  expect tail.rest() == "(gap){text}"
+}
+
+test "a removed file is finished if it's open, and otherwise leaves a gap" {
+  var tail = after_one()
+  was_open = tail.state is :open(_)
+  write("a.log", "two ")
+  io.remove("logs/a.log")
+  write("a.log.1", "three ")
+  write("a.log", "four")
+  expect tail.rest() == if was_open { "two three four" } else { "(gap)three four" }
+}
