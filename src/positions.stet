@@ -1,0 +1,28 @@
+// Where each source starts again after a restart, and the file that keeps that.
+import io
+import json { Json }
+import ./assembler { Point }
+import ./tail { Mark }
+
+pub data Position { point: Point, file: Mark }
+  where file.covers(point.offset), "the offset is outside its file"
+
+// A source has no position until some of it has been read.
+pub data Positions { by_source: Map<Text, Position> }
+
+pub Positions is Json { is_saved = true }
+
+pub fn file_in(state_folder: Path) -> Path { "{state_folder}/positions.json" }
+
+// Fails if the file is damaged, since a guess would ship everything again or skip something.
+pub fn load(state_folder: Path) -> Positions {
+  saved = io.read(file_in(state_folder)) catch io.Error { reason: :missing, .. } {
+    return Positions { by_source: Map() }
+  }
+
+  json.decode<Positions>(saved)
+}
+
+pub fn save(state_folder: Path, positions: Positions) {
+  io.save_private(file_in(state_folder), json.encode(positions))
+}

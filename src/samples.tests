@@ -1,0 +1,15 @@
+import system { FileTime }
+import ./assembler { Entry, Point }
+import ./folding { Run }
+import ./positions { Position }
+import ./tail { Mark }
+
+pub fn position_at(offset: Size) -> Position {
+  file = Mark { inode: 1, modified: FileTime.from_seconds(0), start: 0, size: 1000 }
+  Position { point: Point { offset }, file }
+}
+
+pub fn run_at(offset: Size, text: Str) -> Run {
+  entry = Entry { start: Point { offset }, end: offset + text.size, text, is_continued: false }
+  Run { entry, count: 1 }
+}
