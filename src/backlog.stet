@@ -18,6 +18,8 @@ pub type Backlog {
   claim every item in @waiting { offset_of(item.resume) <= offset_of(@reached) }
   claim @bytes == @waiting.sum(item => item.run.entry.text.size)
 
+pub fn Backlog.new() -> Backlog { Backlog {} }
+
 // With no position, a source is read from its start.
 pub fn offset_of(position: Position?) -> Size { position?.point.offset else 0 }
 
