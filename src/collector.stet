@@ -1,0 +1,62 @@
+// Sends batches to the collector over HTTP.
+import backoff
+import json { Json }
+import settings
+import tasks
+import uuid
+import web
+import ./batching { Batch }
+
+pub type Collector { api: web.Client, source_names: List<Text> }
+
+pub data Record { source: Text, start: Size, end: Size, count: Size, continued: Bool, text: Text }
+pub data Body is Json { entries: List<Record> }
+
+pub fn Collector.new(url: Url, source_names: [Text]) -> Collector {
+  auth = if settings.has("COLLECTOR_TOKEN") {
+    web.bearer_from_env("COLLECTOR_TOKEN", url)
+  } else {
+    none
+  }
+
+  Collector { api: web.Client { site: web.site(url), auth, timeout: 30s }, source_names }
+}
+
+// Returns once the collector has confirmed the batch. Every attempt has the same key, so that the
+// collector can tell a repeat.
+pub fn Collector.deliver(self, batch: Batch, max_attempts: Int) {
+  claim if succeeds { web.Client.request returned _ }
+
+  body = json.encode(@body_of(batch))
+  key = "{uuid.v4(Random.bytes(16))}"
+  request = web.Request { method: "POST", headers: [("idempotency-key", key)], body: :json(body) }
+  var delays = backoff.Backoff.new(max_attempts, first_delay: 500ms, max_delay: 30s)
+  loop {
+    _ = @api.request("/", request) catch e {
+      if tasks.is_canceled() or delays.retries_left == 0 { fail e }
+      Log.line("logship: a batch wasn't confirmed, and will be sent again: {e}")
+      if not delays.wait(at_least: e.wait()) { fail e }
+      continue
+    }
+
+    return
+  }
+}
+
+fn Collector.body_of(self, batch: Batch) -> Body {
+  var entries = List<Record>()
+  for source, runs in batch.by_source {
+    for run in runs {
+      entries.push(Record {
+        source: @source_names[source],
+        start: run.entry.start.offset,
+        end: run.entry.end,
+        count: run.count,
+        continued: run.entry.is_continued,
+        text: run.entry.text,
+      })
+    }
+  }
+
+  Body { entries }
+}
