@@ -6,6 +6,8 @@ pub data Run { entry: Entry, count: Size }
 
 pub type Folder { pub readonly current: Run? = none }
 
+pub fn Folder.new() -> Folder { Folder {} }
+
 spec fn copies(text: Text, count: Int) -> [Text] {
   if count <= 0 { [] } else { copies(text, count - 1) + [text] }
 }
