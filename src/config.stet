@@ -46,6 +46,9 @@ pub Conflict is Shown {
 
 pub fn Source.files(self) -> LogFiles { LogFiles { folder: @folder, name: @file } }
 
+// A source that's pointed at another file starts afresh.
+pub fn Source.position_key(self) -> Text { "{@name}/{@file}" }
+
 // Fails if one source could be given another's lines or position.
 pub fn Config.check_sources(self) {
   for index, source in @sources {

@@ -1,0 +1,82 @@
+// The task that moves one source's entries from its files to the outbox.
+import io
+import tasks
+import ./assembler { Assembler, Point }
+import ./config { Config }
+import ./outbox { Outbox }
+import ./pipeline { Pipeline }
+import ./positions { Position }
+import ./tail { Tail }
+
+const max_read_bytes = 64 << 10
+
+pub type Reader { source: Size, name: Text, read_bytes: Size, log: Tail, stages: Pipeline }
+
+pub fn Reader.new(setup: Config, source: Size, saved: Position?) -> Reader {
+  own = setup.sources[source]
+  point = saved?.point else Point {}
+  entries = Assembler.new(own.rules, setup.private_fields, setup.batch_bytes, point)
+  Reader {
+    source,
+    name: own.name,
+    read_bytes: min(max_read_bytes, setup.batch_bytes),
+    log: if saved is some(from) {
+      Tail.resume(own.files(), from.file, point.offset)
+    } else {
+      Tail.new(own.files())
+    },
+    stages: Pipeline.new(entries, own.quiet_ms, setup.fold_ms),
+  }
+}
+
+// Reads to the end of the log. Returns false if it couldn't.
+pub fn Reader.read_to_end(edit self) -> Bool {
+  is_finished = @catch_up() catch e {
+    @report(e)
+    false
+  }
+
+  if is_finished {
+    @stages.flush(Clock.monotonic())
+    @hand_over()
+  }
+
+  is_finished
+}
+
+// Returns false if it's canceled first.
+fn Reader.catch_up(edit self) -> Bool {
+  while outbox.wait_for_room(@source) {
+    match @log.read(@read_bytes) {
+      :bytes(bytes) => @stages.feed(bytes, Clock.monotonic())
+      :gap => {
+        Log.line("logship: {@name}: its file was truncated or lost, along with any unread lines")
+        @stages.skip_gap(Clock.monotonic())
+      }
+      :caught_up => return true
+    }
+
+    @hand_over()
+  }
+
+  false
+}
+
+fn Reader.hand_over(edit self) {
+  pipeline.Output { runs, resume } = @stages.take_output()
+  for run in take runs {
+    @advance_to(run.entry.start)
+    Outbox.add(@source, run)
+  }
+
+  @advance_to(resume)
+}
+
+// A point in a file that's been left behind is skipped, and the earlier position stands.
+fn Reader.advance_to(self, point: Point) {
+  if @log.mark_at(point.offset) is some(file) { Outbox.advance(@source, Position { point, file }) }
+}
+
+fn Reader.report(self, problem: io.Error) {
+  if not tasks.is_canceled() { Log.line("logship: {@name}: {problem}") }
+}
