@@ -7,6 +7,8 @@ import uuid
 import web
 import ./batching { Batch }
 
+pub const timeout = 15s
+
 pub type Collector { api: web.Client, source_names: List<Text> }
 
 pub data Record { source: Text, start: Size, end: Size, count: Size, continued: Bool, text: Text }
@@ -19,7 +21,7 @@ pub fn Collector.new(url: Url, source_names: [Text]) -> Collector {
     none
   }
 
-  Collector { api: web.Client { site: web.site(url), auth, timeout: 30s }, source_names }
+  Collector { api: web.Client { site: web.site(url), auth, timeout }, source_names }
 }
 
 // Returns once the collector has confirmed the batch. Every attempt has the same key, so that the
@@ -32,7 +34,8 @@ pub fn Collector.deliver(self, batch: Batch, max_attempts: Int) {
   request = web.Request { method: "POST", headers: [("idempotency-key", key)], body: :json(body) }
   var delays = backoff.Backoff.new(max_attempts, first_delay: 500ms, max_delay: 30s)
   loop {
-    _ = @api.request("/", request) catch e {
+    // A shutdown waits for the answer, or the next run would have to send this batch again.
+    _ = tasks.uncanceled(forever, () => @api.request("/", request)) catch e {
       if tasks.is_canceled() or delays.retries_left == 0 { fail e }
       Log.line("logship: a batch wasn't confirmed, and will be sent again: {e}")
       if not delays.wait(at_least: e.wait()) { fail e }

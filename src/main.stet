@@ -1,17 +1,22 @@
-// logship CONFIG --collector URL --state FOLDER
+// logship CONFIG --collector URL --state FOLDER [--once]
 import cli
 import io
 import settings
+import sockets
 import ./collector { Collector }
 import ./config { Config }
 import ./positions
 import ./worker { Worker }
+
+// This is enough to finish the request in flight and save the positions.
+const shutdown_grace = collector.timeout + 10s
 
 // Joins the lines of log files into whole entries, masks private fields and ships them in batches.
 data Options {
   config: cli.File,        // the JSON file that lists the sources and the private fields
   collector: cli.Setting,  // where to POST the batches
   state: cli.File,         // where to keep the saved positions
+  once: Bool,              // ship what the files hold now, and then exit
 }
 
 Options is cli.Cli {
@@ -35,8 +40,11 @@ fn run(options: Options) -> u8 {
     return io.report(2, "logship: can't use {positions.file_in(state_folder)}: {e}")
   }
 
-  shipper = Worker { setup, destination, state_folder, started_from }
-  if shipper.run() { 0 } else { 1 }
+  shipper = Worker { setup, destination, state_folder, started_from, runs_once: options.once }
+  (is_done, received) =
+    sockets.until_signal([:int, :term, :hup], shutdown_grace, () => shipper.run())
+  if received is some(signal) { Signals.exit_with_signal(signal) }
+  if is_done { 0 } else { 1 }
 }
 
 fn main() -> u8 {

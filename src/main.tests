@@ -1,8 +1,8 @@
 // These tests run the real main on a simulated machine, against a fake collector.
 import json
 import server/scenarios {
-  CommandResult, FakeResponse, PeerRequest, Peers, main_host, peer_address, read_file, run_command,
-  set_peer, write_file,
+  CommandResult, FakeResponse, HostProcess, PeerRequest, Peers, main_host, peer_address, read_file,
+  run_command, set_disk_fault, set_peer, start_command, wait, write_file,
 }
 import ./collector { Record }
 
@@ -35,7 +35,8 @@ fn arguments() -> Text {
   "config.json --state state --collector {peer_address("collector")}"
 }
 
-fn ship_once() -> CommandResult { run_command(arguments()) }
+fn ship_once() -> CommandResult { run_command("{arguments()} --once") }
+fn follow() -> HostProcess { start_command(arguments()) }
 
 fn log(name: Str, text: Str) {
   main_host()
@@ -48,6 +49,12 @@ fn log(name: Str, text: Str) {
         panic("the test can't write its log")
       }
     )
+}
+
+fn rotate(from: Str, to: Str) {
+  main_host().run_function(() => {
+    io.rename("logs/{from}", "logs/{to}") catch _ { panic("the test can't rotate its log") }
+  })
 }
 
 fn received(source: Str) -> List<Text> {
@@ -125,5 +132,121 @@ test "a mistake in the config or the saved positions stops it from starting" wit
     )
     write_file(path, text)
     expect ship_once().exit_code == 2 and Peers.records.is_empty()
+  })
+}
+
+fn stop(process: HostProcess) {
+  process.signal(:term)
+  expect process.wait_for_exit(20s) == 143
+}
+
+test "fragments from two sources are joined apart, and shipped once they go quiet" with scenarios {
+  with_config(two_files, () => {
+    process = follow()
+    for (api, db) in [("Error p", "1 sel"), ("in=Z", "ect\nfr"), ("Z\n at f", "om t\n")] {
+      log("api.log", api)
+      log("db.log", db)
+      wait(1s)
+    }
+
+    expect Peers.records.is_empty() and saved_offset("api") == 0
+    wait(5s)
+    expect received("api") == ["Error pin=***\n at f"] and received("db") == ["1 select\nfrom t"]
+    expect saved_offset("api") == 18
+    stop(process)
+  })
+}
+
+test "a private value stays masked across a pause, a restart and a rotation" with scenarios {
+  with_config(two_files, () => {
+    process = follow()
+    for piece in ["login pi", "n='Z", "Z Z"] {
+      log("api.log", piece)
+      wait(5s)
+    }
+
+    process.signal(:kill)
+    rotate("api.log", "api.log.1")
+    log("api.log", "Z\n Z' ok\n")
+    expect ship_once() == CommandResult {}
+    expect received("api") == ["login pi", "...n='***", "...' ok"]
+  })
+}
+
+test "a clean stop repeats nothing, and cuts no entry in two" with scenarios {
+  with_config(two_files, () => {
+    set_peer("collector", :slow(10s))
+    log("api.log", "one\n")
+    process = follow()
+    wait(4s)
+    log("api.log", "Error\n")
+    wait(1s)
+    stop(process)
+
+    log("api.log", " at f\n")
+    expect ship_once() == CommandResult {}
+    expect received("api") == ["one", "Error\n at f"]
+  })
+}
+
+test "an outage holds the position back, and then everything arrives in order" with scenarios {
+  with_config(two_files, () => {
+    set_peer("collector", :status(503))
+    process = follow()
+    for number in 0..20 {
+      log("api.log", "line {number}\n")
+      wait(3s)
+      if number % 6 == 5 { rotate("api.log", "api.log.{100 - number}") }
+    }
+
+    expect saved_offset("api") == 0
+    set_peer("collector", :ok)
+    wait(1m)
+    expect received("api") == List.filled_by(20, number => "line {number}")
+    stop(process)
+  })
+}
+
+test "a log that's rotated before anything is confirmed is still shipped" with scenarios {
+  with_config(two_files, () => {
+    set_peer("collector", :down)
+    log("api.log", "one\n")
+    process = follow()
+    wait(5s)
+    process.signal(:kill)
+    rotate("api.log", "api.log.1")
+    log("api.log", "two\n")
+
+    set_peer("collector", :ok)
+    expect ship_once() == CommandResult {}
+    expect received("api") == ["one", "two"]
+  })
+}
+
+test "it waits for a missing file, and ships while the disk is full" with scenarios {
+  with_config(two_files.replace("db.log", "later.log"), () => {
+    process = follow()
+    wait(2s)
+    log("later.log", "1 up\n")
+    log("api.log", "one\n")
+    set_disk_fault(:full)
+    wait(5s)
+    expect received("db") == ["1 up"] and saved_offset("api") == 0
+    expect process.stderr().lines().size == 2
+
+    set_disk_fault(:ok)
+    wait(2s)
+    expect saved_offset("api") == 4
+    stop(process)
+  })
+}
+
+test "a second worker can't use the same state" with scenarios {
+  with_config(two_files, () => {
+    process = follow()
+    wait(1s)
+    second = ship_once()
+    expect second.exit_code == 2 and second.stderr.contains("another logship")
+    stop(process)
   })
 }

@@ -8,6 +8,7 @@ import ./pipeline { Pipeline }
 import ./positions { Position }
 import ./tail { Tail }
 
+const poll_interval = 200ms
 const max_read_bytes = 64 << 10
 
 pub type Reader { source: Size, name: Text, read_bytes: Size, log: Tail, stages: Pipeline }
@@ -42,6 +43,24 @@ pub fn Reader.read_to_end(edit self) -> Bool {
   }
 
   is_finished
+}
+
+// Keeps reading until it's canceled. What it still holds then is read again by the next run.
+pub fn Reader.follow(edit self) {
+  var is_failing = false
+  loop {
+    is_failing = {
+      if not @catch_up() { return }
+      false
+    } catch e {
+      if not is_failing { @report(e) }
+      true
+    }
+
+    @stages.note_caught_up(Clock.monotonic())
+    @hand_over()
+    if tasks.sleep(poll_interval) is not :woke { return }
+  }
 }
 
 // Returns false if it's canceled first.

@@ -1,4 +1,4 @@
-// Runs a reader for each source beside the sender, and saves their positions.
+// Runs a reader for each source, a sender and a saver, all at once.
 import tasks
 import ./batching { Batch, BatchLimits, Batcher }
 import ./collector { Collector }
@@ -7,38 +7,47 @@ import ./outbox { Outbox }
 import ./positions { Positions }
 import ./reader { Reader }
 
-const max_attempts = 5
+const save_interval = 1s
+const attempts_when_run_once = 5
 
 pub data Worker {
   setup: Config,
   destination: Collector,
   state_folder: Path,
   started_from: Positions,
+  runs_once: Bool,  // Otherwise it follows the sources until it's canceled.
 }
 
 // Returns false if it left something unshipped or unsaved, after logging why.
 pub fn Worker.run(self) -> Bool {
   limits = BatchLimits { max_entries: @setup.batch_entries, max_bytes: @setup.batch_bytes }
   with Outbox = outbox.State.new(Batcher.new(@setup.sources.size, limits)) {
-    (is_read, _) = tasks.all(() => @read_sources(), () => @send_batches()) catch e {
-      Log.line("logship: a batch wasn't confirmed, and is left for the next run: {e}")
-      (false, ())
-    }
-
-    positions.save(@state_folder, @safe_positions()) catch e {
+    is_shipped = tasks.cancel_when(() => @read_and_send(), () => @keep_saving())
+    tasks.uncanceled(forever, () => positions.save(@state_folder, @safe_positions())) catch e {
       Log.line("logship: can't save the positions: {e}")
       return false
     }
 
-    is_read
+    is_shipped
   }
+}
+
+fn Worker.read_and_send(self) -> Bool {
+  (is_read, _) = tasks.all(() => @read_sources(), () => @send_batches()) catch e {
+    Log.line("logship: a batch wasn't confirmed, and is left for the next run: {e}")
+    return false
+  }
+
+  is_read and not tasks.is_canceled()
 }
 
 fn Worker.read_sources(self) -> Bool {
   results = tasks.map_index(@setup.sources.size, index => {
     saved = @started_from.by_source.get(@setup.sources[index].position_key())
     var source = Reader.new(@setup, index, saved)
-    source.read_to_end()
+    if @runs_once { return source.read_to_end() }
+    source.follow()
+    false
   })
 
   Outbox.close()
@@ -53,8 +62,28 @@ fn Worker.ship(self, batch: Batch) {
   // A batch leaves the outbox only after the collector has confirmed that very batch.
   claim before Outbox.confirm(confirmed) { Collector.deliver(_, confirmed, _) returned _ }
 
-  @destination.deliver(batch, max_attempts)
+  @destination.deliver(batch, if @runs_once { attempts_when_run_once } else { Int.max_value() })
   Outbox.confirm(batch)
+}
+
+// Shipping goes on while saves fail, since an old position only means repeats after a restart.
+fn Worker.keep_saving(self) {
+  var saved = @started_from, is_failing = false
+  while tasks.sleep(save_interval) is :woke {
+    safe = @safe_positions()
+    if safe == saved { continue }
+    positions.save(@state_folder, safe) catch e {
+      if not is_failing and not tasks.is_canceled() {
+        Log.line("logship: can't save the positions, and will keep trying: {e}")
+      }
+
+      is_failing = true
+      continue
+    }
+
+    saved = safe
+    is_failing = false
+  }
 }
 
 // A source that has left the config keeps its position, in case it comes back.
