@@ -250,3 +250,56 @@ test "a second worker can't use the same state" with scenarios {
     stop(process)
   })
 }
+
+// How far the collector has a source's bytes, with none missing before that.
+fn confirmed_offset(source: Str) -> Int {
+  var end = 0
+  for record in Peers.records {
+    if record.source == source and record.start <= end { end = max(end, record.end) }
+  }
+
+  end
+}
+
+fn without_repeats(texts: [Text]) -> List<Text> { Set.of(texts).keys() }
+
+test "whatever fails, no position passes an unconfirmed entry and none is lost" with scenarios {
+  set_time_limit(120s)
+  with_config(two_files, () => {
+    log("api.log", "Error pin=ZZ\n at f\nretry\nretry\nlast pin='Z")
+    log("db.log", "1 select\nfrom t\n2 commit\n")
+    _ = simulate(() => ship_once())
+    for source in ["api", "db"] { expect saved_offset(source) <= confirmed_offset(source) }
+
+    expect ship_once().exit_code == 0
+    log("api.log", "Z' ok\n")
+    expect ship_once().exit_code == 0
+    expect without_repeats(received("api"))
+      == ["Error pin=***\n at f", "retry x2", "last pin='***", "...' ok"]
+    expect without_repeats(received("db")) == ["1 select\nfrom t", "2 commit"]
+  })
+}
+
+test "whatever fails while it follows a rotated log, every entry arrives in order" with scenarios {
+  set_time_limit(120s)
+  with_config(two_files, () => {
+    log("api.log", "a\n")
+    expect ship_once().exit_code == 0
+    log("api.log", "b\nc\nd\ne\n")
+    rotate("api.log", "api.log.1")
+    log("api.log", "f\ng\n")
+    log("db.log", "1\n2\n")
+    set_peer("collector", :slow(700ms))
+    simulate(() => {
+      process = follow()
+      wait(3s)
+      process.signal(:kill)
+    })
+
+    for source in ["api", "db"] { expect saved_offset(source) <= confirmed_offset(source) }
+
+    expect ship_once().exit_code == 0
+    expect without_repeats(received("api")) == ["a", "b", "c", "d", "e", "f", "g"]
+    expect without_repeats(received("db")) == ["1", "2"]
+  })
+}
