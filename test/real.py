@@ -1,0 +1,114 @@
+#!/usr/bin/env python3
+"""Runs the built program against a real collector, with real files, signals and large inputs."""
+import json
+import os
+import random
+import subprocess
+import threading
+import time
+from http.server import BaseHTTPRequestHandler, ThreadingHTTPServer
+
+records = []
+
+
+class Collector(BaseHTTPRequestHandler):
+    protocol_version = "HTTP/1.1"
+
+    def do_POST(self):
+        size = int(self.headers["content-length"])
+        body = self.rfile.read(size)
+        if len(body) < size:
+            return  # The shipper was killed as it sent this.
+        is_allowed = self.path == "/logs" and self.headers["authorization"] == "Bearer sesame"
+        if is_allowed:
+            records.extend(json.loads(body)["entries"])
+        self.send_response(204 if is_allowed else 401)
+        self.send_header("content-length", "0")
+        self.end_headers()
+
+    def log_message(self, *_):
+        pass
+
+
+def start(name, *options):
+    source = {"name": name, "folder": "logs", "file": name}
+    with open(f"{name}.json", "w") as config:
+        json.dump({"private_fields": ["password", "token"], "sources": [source]}, config)
+    command = [os.environ["PROGRAM"], f"{name}.json", "--state", f"{name}.state", *options]
+    command += ["--collector", f"http://127.0.0.1:{server.server_port}/logs"]
+    return subprocess.Popen(command, env={**os.environ, "COLLECTOR_TOKEN": "sesame"})
+
+
+def exit_code(process):
+    try:
+        return process.wait(120)
+    finally:
+        process.kill()
+
+
+def append(name, text):
+    with open(f"logs/{name}", "a") as log:
+        log.write(text)
+
+
+def entries(name):
+    """Puts a source's entries back together. A record replaces any that it was sent again for."""
+    kept = []
+    for record in records:
+        if record["source"] == name:
+            assert "Z" not in record["text"], "a private value was shipped"
+            while kept and kept[-1]["start"] >= record["start"]:
+                kept.pop()
+            kept.append(record)
+    texts = []
+    for record in kept:
+        if record["continued"]:
+            texts[-1] += record["text"]
+        else:
+            texts += [record["text"]] * record["count"]
+    return texts
+
+
+def test_kills_and_rotations():
+    rng = random.Random(1)
+    errors = [f'Error {n} password="ZZ\n ZZ"' + "\n at f" * (n % 50) for n in range(600)]
+    text = "".join(error + "\n" for error in errors)
+    at = 0
+    for turn in range(6):
+        process = start("live")
+        try:
+            for _ in range(100):
+                size = rng.randint(1, 300)
+                append("live", text[at : at + size])
+                at += size
+                time.sleep(0.02)
+            deadline = time.monotonic() + 60
+            while not os.path.exists("live.state/positions.json"):
+                assert time.monotonic() < deadline, "no position was saved"
+                time.sleep(0.1)
+            os.rename("logs/live", f"logs/live-{turn}")
+        finally:
+            signal = 9 if turn % 2 else 15
+            process.send_signal(signal)
+        assert exit_code(process) == -signal
+    append("live", text[at:])
+    assert exit_code(start("live", "--once")) == 0
+    assert entries("live") == [error.replace("ZZ\n ZZ", "***") for error in errors]
+
+
+def test_large(name, lines, expected):
+    append(name, "".join(line + "\n" for line in lines))
+    assert exit_code(start(name, "--once")) == 0
+    assert entries(name) == expected, name
+
+
+os.mkdir("logs")
+server = ThreadingHTTPServer(("127.0.0.1", 0), Collector)
+threading.Thread(target=server.serve_forever, daemon=True).start()
+
+test_kills_and_rotations()
+many = [f"request {n} token=ZZ done\n  at handler" for n in range(200_000)]
+test_large("many", many, [entry.replace("ZZ", "***") for entry in many])
+test_large("same", ["again"] * 1_000_000, ["again"] * 1_000_000)
+test_large("long", ["x" * 10**7 + " token=" + "Z" * 10**7 + " y"], ["x" * 10**7 + " token=*** y"])
+test_large("nested", ["token={'Z " * 100_000], ["token=***"])

@@ -1,3 +1,0 @@
-#!/bin/sh
-set -eu
-"$PROGRAM" --help | grep -q usage
