@@ -1,6 +1,7 @@
 // Masks the values of private fields in a text that arrives in pieces.
 import json { Json }
-import ./field_syntax { Scan }
+import ./field_syntax { Reach, Scan }
+import ./mask_spec { awaits_value, ends_in_word, follows_name, is_open, last_is_private }
 
 pub type FieldName = Text where not it.is_blank(), "can't be blank"
 
@@ -15,6 +16,33 @@ pub type Masker {
   // stray quote in one field can't expose the next.
   scans: List<Scan> = [],
   is_hiding: Bool = false,
+  seen: ProofOnly<List<u8>> = proof_only([]),  // all the pieces so far, in lower case
+}
+  claim every name in @names { name.size <= @longest_name }
+  claim have_same_end(@recent, @seen, min(@seen.size, @longest_name))
+  claim misses_no_field(@scans, @names, @seen)
+
+spec fn have_same_end(a: [u8], b: [u8], size: Int) -> Bool {
+  0 <= size <= a.size and size <= b.size and a[a.size - size..] == b[b.size - size..]
+}
+
+spec fn misses_no_field(scans: [Scan], names: [List<u8>], text: [u8]) -> Bool {
+  (if follows_name(names, text) {
+    any reach: Reach { scans.has(:after_name(reach)) }
+  })
+    and (if awaits_value(names, text) {
+      any reach: Reach { scans.has(:before_value(reach)) }
+    })
+    and (if ends_in_word(names, text) {
+      any reach: Reach { scans.has(:bare(reach)) }
+    })
+    and misses_no_quote(scans, names, text, '"')
+    and misses_no_quote(scans, names, text, '\'')
+}
+
+spec fn misses_no_quote(scans: [Scan], names: [List<u8>], text: [u8], quote: u8) -> Bool {
+  (if is_open(names, text, quote, false) { scans.has(:quoted(quote, 0)) })
+    and (if is_open(names, text, quote, true) { scans.has(:escaped(quote, 0)) })
 }
 
 // What another Masker needs in order to carry on from the same place.
@@ -25,6 +53,8 @@ pub data Memory is Json {
 }
 
 pub fn Masker.new(fields: [FieldName], memory: Memory = Memory {}) -> Masker {
+  claim every field in fields { result.names.has(field.bytes.lower_ascii()) }
+
   names = fields.map(field => field.bytes.lower_ascii())
   longest_name = names.map(name => name.size).max() else 0
   Memory { partial_name, scans, is_hiding } = memory
@@ -44,21 +74,42 @@ pub fn Masker.memory(self) -> Memory {
 // Forgets the text so far, at the start of another entry.
 pub fn Masker.reset(edit self) {
   @recent.clear()
+  @seen = proof_only([])
   @scans.clear()
   @is_hiding = false
 }
 
 // Appends the next piece of the text to `out`, with a marker in place of each private value.
 pub fn Masker.feed(edit self, piece: [u8], edit out: List<u8>) {
-  for byte in piece {
+  claim @seen == old @seen + lowered(piece)
+
+  // Each byte that it adds is an asterisk, or comes from outside the private values.
+  claim every added in out[(old out).size..] { may_show(@names, old @seen, piece, added) }
+
+  for at, byte in piece {
+    invariant @seen == old @seen + lowered(piece[..at]) and out.size >= (old out).size
+    invariant every added in out[(old out).size..] { may_show(@names, old @seen, piece, added) }
+
     is_private = @read(byte)
     if not is_private { out.push(byte) } else if not @is_hiding { out.extend(marker) }
     @is_hiding = is_private
   }
 }
 
+spec fn lowered(text: [u8]) -> [u8] { text.map(byte => byte.lower_ascii()) }
+
+spec fn may_show(names: [List<u8>], before: [u8], piece: [u8], shown: u8) -> Bool {
+  shown == '*' or any at in 0..piece.size {
+    piece[at] == shown and not last_is_private(names, before + lowered(piece[..at + 1]))
+  }
+}
+
 // Returns whether this byte is part of a private value.
 fn Masker.read(edit self, byte: u8) -> Bool {
+  claim @seen == old @seen + [byte.lower_ascii()]
+  claim if last_is_private(@names, @seen) { result }
+
+  @seen = proof_only(@seen + [byte.lower_ascii()])
   is_private = not @scans.is_empty() and advance(edit @scans, byte)
 
   // Old bytes are dropped many at a time, which is cheaper.
@@ -70,6 +121,11 @@ fn Masker.read(edit self, byte: u8) -> Bool {
 
 // Moves every scan past the byte, and returns whether any of them hides it.
 fn advance(edit scans: List<Scan>, byte: u8) -> Bool {
+  claim every scan in old scans {
+    (if scan.step(byte).is_private { result })
+      and (if scan.step(byte).next is some(next) { scans.has(next) })
+  }
+
   var is_private = false, going_on = List<Scan>()
   for scan in scans {
     step = scan.step(byte)
