@@ -37,6 +37,21 @@ pub type Assembler {
   open: OpenEntry? = none,
   closed: List<Entry> = [],
 }
+  // What it holds is in the stream's order.
+  claim if @open is some(open) { open.start.offset <= @offset }
+  claim every entry in @closed {
+    @closed[0].start.offset <= entry.start.offset <= (@open?.start.offset else @offset)
+  }
+
+pub spec fn Assembler.holds_nothing_before(self, offset: Int) -> Bool {
+  offset <= @offset
+    and (if @open is some(open) { offset <= open.start.offset })
+    and every entry in @closed { offset <= entry.start.offset }
+}
+
+spec fn Assembler.oldest_offset(self) -> Int {
+  @closed.first()?.start.offset else @open?.start.offset else @offset
+}
 
 pub fn Assembler.new(
   rules: Rules,
@@ -51,6 +66,8 @@ pub fn Assembler.new(
 
 // Returns where to start again in order to get every entry that hasn't been handed over.
 pub fn Assembler.resume_point(self) -> Point {
+  claim @holds_nothing_before(result.offset)
+
   @closed.first()?.start else @open?.start else @here()
 }
 
@@ -81,9 +98,13 @@ pub fn Assembler.skip_gap(edit self) {
 pub fn Assembler.take_closed(edit self) -> List<Entry> { replace(edit @closed, []) }
 
 fn Assembler.read(edit self, bytes: [u8], is_last: Bool = false) {
+  claim @oldest_offset() >= (old self).oldest_offset()
+
   input = concat([@held, bytes])
   var at = 0
   while at < input.size {
+    invariant @oldest_offset() >= (old self).oldest_offset()
+
     (line, after) = input[at..].cut('\n')
     has_break = after is not none
     text = line_text(line, has_break, is_last)
@@ -151,6 +172,9 @@ fn Assembler.continue_entry(edit self) -> OpenEntry {
 
 // Masks the text, adds it to the entry, and leaves that entry open.
 fn Assembler.append(edit self, take entry: OpenEntry, text: [u8]) {
+  proved require entry.start.offset <= @offset
+  proved require every earlier in @closed { earlier.start.offset <= entry.start.offset }
+
   @masker.feed(text, edit entry.text)
   @open = entry
   if text.last() is some(last) {

@@ -11,6 +11,7 @@ pub type Pipeline {
   last_heard: MonotonicTime = MonotonicTime.distant_past(),
   run_began: MonotonicTime = MonotonicTime.distant_past(),
 }
+  claim if @folder.current is some(run) { @entries.holds_nothing_before(run.entry.start.offset) }
 
 // Starting again at `resume` would give everything that comes after `runs`.
 pub data Output { runs: List<Run>, resume: Point }
@@ -48,6 +49,10 @@ pub fn Pipeline.flush(edit self, now: MonotonicTime) {
 }
 
 pub fn Pipeline.take_output(edit self) -> Output {
+  // The resume point never passes an entry that's still being joined or counted.
+  claim @entries.holds_nothing_before(result.resume.offset)
+  claim if @folder.current is some(run) { result.resume.offset <= run.entry.start.offset }
+
   resume = @folder.current?.entry.start else @entries.resume_point()
   Output { runs: replace(edit @ready, []), resume }
 }

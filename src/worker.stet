@@ -20,6 +20,8 @@ pub data Worker {
 
 // Returns false if it left something unshipped or unsaved, after logging why.
 pub fn Worker.run(self) -> Bool {
+  claim never uses Outbox.confirm except [Worker.ship]
+
   limits = BatchLimits { max_entries: @setup.batch_entries, max_bytes: @setup.batch_bytes }
   with Outbox = outbox.State.new(Batcher.new(@setup.sources.size, limits)) {
     is_shipped = tasks.cancel_when(() => @read_and_send(), () => @keep_saving())
