@@ -60,6 +60,7 @@ pub fn Tail.read(edit self, max_bytes: Size) -> Reading {
     if expected_inode != next.stat.inode {
       expected_inode = next.stat.inode
       if tasks.sleep(rotation_grace) is not :woke { fail io.error(@files.folder, :canceled) }
+      if @state is :lost { @open() }  // It may be back, as when a disk is mounted late.
       continue
     }
 

@@ -107,3 +107,12 @@ test "a removed file is finished if it's open, and otherwise leaves a gap" {
   write("a.log", "four")
   expect tail.rest() == if was_open { "two three four" } else { "(gap)three four" }
 }
+
+test "a file that was only out of sight is picked up where it was left" {
+  var tail = after_one()
+  io.rename("logs/a.log", "elsewhere")
+  expect tail.rest() == ""
+  io.rename("elsewhere", "logs/a.log")
+  write("a.log", "two")
+  expect tail.rest() == "two"
+}
