@@ -11,3 +11,19 @@
 3. A saved position never passes a byte of an entry that the collector hasn't confirmed.
 4. Every entry reaches the collector at least once, and in its source's order.
 5. Folding never changes what was logged: only identical neighbors fold, and the count is exact.
+
+## Other rules
+- A new source is read from the start of its current file, and so is one whose `name` or `file` has changed. Sources have to be regular files, and a link can't lead out of `folder`.
+- A relative `folder` starts at the working directory. The config can't be inside the state folder.
+- Rotated files are found in the same folder. The one that was being read may have any name. Any others need the log's name, then `.`, `-` or `_`, and a number or a date.
+- A rotated file is read until the next has bytes and it has itself been still for a second. Later writes to it are missed.
+- If a file is truncated, removed or compressed, and no copy is found, what was unread is lost. That's logged, and the next file is read from its start. A rotated file with the very same time counts as next, so it may be shipped twice.
+- Entries are compared after masking, and a run ends when its source goes quiet. Entries with different timestamps aren't identical.
+- Silence closes an entry even in the middle of a line, but the first bytes of a line wait until there are enough to apply the rules.
+- CR LF becomes LF, bytes that aren't UTF-8 become U+FFFD, and an entry has no closing line break.
+- A part of a long entry can be over `batch_bytes` by one read, which is at most 64 KiB.
+- A source stops reading while two batches' worth of it is unconfirmed. Retries back off to 30 s, or longer if Retry-After asks. `--once` gives up after five attempts.
+- A source that can't be read, or a failing save, is logged once and tried again, and the rest goes on.
+- At a signal, the request in flight gets up to 15 s, the positions are saved, and the program ends by that signal. Whatever wasn't sent is left for the next run.
+- Damaged positions stop the program from starting. Removing the file ships the current files again.
+- The positions file is private to its owner. Of a log's text it holds a checksum, and any last bytes that spell the start of a private field's name.
