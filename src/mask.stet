@@ -86,10 +86,7 @@ pub fn Masker.feed(edit self, piece: [u8], edit out: List<u8>) {
   // Each byte that it adds is an asterisk, or comes from outside the private values.
   claim every added in out[(old out).size..] { may_show(@names, old @seen, piece, added) }
 
-  for at, byte in piece {
-    invariant @seen == old @seen + lowered(piece[..at]) and out.size >= (old out).size
-    invariant every added in out[(old out).size..] { may_show(@names, old @seen, piece, added) }
-
+  for byte in piece {
     is_private = @read(byte)
     if not is_private { out.push(byte) } else if not @is_hiding { out.extend(marker) }
     @is_hiding = is_private
