@@ -58,3 +58,30 @@ test "a name is found however far into the text it is" {
   padding = "x".repeat(each(250..270))
   expect masked("{padding} password=a") == "{padding} password=***"
 }
+
+test "a value that begins with a type's name is hidden whole" {
+  expect masked("Login(token=Token(id=3, value='s3cret'), user='ann')")
+    == "Login(token=*** user='ann')"
+  expect masked("token=AccessToken[type=Bearer, value=s3cret] ok") == "token=*** ok"
+  expect masked("token: Some(\n \"s3cret\",\n ),\n user: 1") == "token: ***\n user: 1"
+  expect masked("token: a::Token \{\n value: 1,\n },\n user: 1") == "token: ***\n user: 1"
+  expect masked(`{"token": a.B$C_1 {x: ")", y: [2]} z, "n": 1}`) == `{"token": ***, "n": 1}`
+  expect masked("token=Token(never closed\n ok") == "token=***"
+  expect masked("token=T{"[".repeat(40)} a {"]".repeat(20)} b") == "token=***"
+}
+
+test "a byte string is hidden whole" {
+  expect masked("token=b'Bearer s3cret' ok") == "token=*** ok"
+  expect masked(`{'password': b'one,s3cret', 'user': 'ann'}`) == `{'password': ***, 'user': 'ann'}`
+  expect masked(`token=U"a \" b" token=B'it''s me' token=u'' ok`)
+    == "token=*** token=*** token=*** ok"
+  expect masked("token=b'never closed\n ok") == "token=***"
+}
+
+test "a bracket or a quote elsewhere doesn't make a value longer" {
+  expect masked("token=abc (expired) ok") == "token=*** (expired) ok"
+  expect masked(`msg="bad password=abc" user=ann`) == `msg="bad password=*** user=ann`
+  expect masked("token=1a(b c) token=a-b(c d) token=bu'a b'")
+    == "token=*** c) token=*** d) token=*** b'"
+  expect masked("token: abc  (one\n two)") == "token: ***\n two)"
+}
