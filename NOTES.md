@@ -7,10 +7,11 @@
 
 ## Rules that must always hold
 1. Lines from different sources never end up in one entry.
-2. A named private field is masked, even when it was split across reads, pauses or restarts.
+2. A named private field is masked, even when it was split across reads, pauses or restarts. That goes for all of a typed value, such as `Token(…)` or `b'…'`, which never has less hidden than an unquoted value would.
 3. A saved position never passes a byte of an entry that the collector hasn't confirmed.
 4. Every entry reaches the collector at least once, and in its source's order.
 5. Folding never changes what was logged: only identical neighbors fold, and the count is exact.
+6. Positions that an earlier version saved still open.
 
 ## Other rules
 - A new source is read from the start of its current file, and so is one whose `name` or `file` has changed. Sources have to be regular files, and a link can't lead out of `folder`.
@@ -18,6 +19,8 @@
 - Rotated files are found in the same folder. The one that was being read may have any name. Any others need the log's name, then `.`, `-` or `_`, and a number or a date.
 - A rotated file is read until the next has bytes and it has itself been still for a second. Later writes to it are missed.
 - If a file is truncated, removed or compressed, and no copy is found, what was unread is lost. That's logged, and the next file is read from its start. A rotated file with the very same time counts as next, so it may be shipped twice.
+- Brackets that nest more than 16 deep in a private value hide the rest of the entry.
+- If a version that didn't know typed values saved its position in the middle of one, that value is finished as an unquoted one.
 - Entries are compared after masking, and a run ends when its source goes quiet. Entries with different timestamps aren't identical.
 - Silence closes an entry even in the middle of a line, but the first bytes of a line wait until there are enough to apply the rules.
 - CR LF becomes LF, bytes that aren't UTF-8 become U+FFFD, and an entry has no closing line break.

@@ -43,6 +43,11 @@ A name matches in either case of ASCII letters, and at the end of a longer name,
 | `name: value` | The rest of the line, or of the entry if the value begins on the next line |
 | `"name": value` | Everything up to a comma, a `}` or the line's end |
 | Any of those, with a value in quotes or brackets | The whole value, even over several lines of its entry |
+| Any of those, with a typed value such as `Token(…)` or `b'…'` | The whole value in the same way, and what follows it, as far as the first three rows say |
+
+A typed value begins with a type's name and then `(`, `[` or `{`, or with `b` or `u`, in either case, and then a quote. A type's name is an ASCII letter, then any ASCII letters, digits, `_`, `.`, `:` or `$`. If a colon follows the field's name, one space may come before the bracket, as in `token: Token {`. So `Login(token=Token(id=3, value='s3cret'), user='ann')` is shipped as `Login(token=*** user='ann')`.
+
+Nothing else before a bracket or a quote makes a value longer. `token=abc (expired)` gives `token=*** (expired)`, and `token=Token {…}`, `token=Box<T>(…)`, `token=new Token(…)` and `token=r'…'` are masked only up to their first white space.
 
 ## What the collector gets
 
@@ -55,9 +60,9 @@ If an entry goes on after a silence, or is very long, the rest comes with `conti
 ## What's proved
 
 - **Sources stay apart.** A line is classified as a source's only if it has that source's tag, and two tags that may share a file never take the same line.
-- **Masking doesn't depend on reads.** However a text is split, the masker lets out no byte of a quoted value, or of an unquoted one that begins with a letter or a digit, up to its first white space, comma or `}`. The other forms are only tested, and so is keeping the masker going across pauses, rotations and restarts.
+- **Masking doesn't depend on reads.** However a text is split, the masker lets out no byte of a quoted value, or of an unquoted one that begins with a letter or a digit, up to its first white space, comma or `}`. Nor does it let out any of a `b'…'` or `u'…'` string up to its closing quote, or of a value such as `Token(…)` up to its first closing bracket. The rest of those, `Token {` with its space and the other forms are only tested, and so is keeping the masker going across pauses, rotations and restarts.
 - **Positions stay behind.** A source's resume point never passes an entry that it's still joining or counting, and its safe position never passes one that's waiting for confirmation. That a reader hands these over in order is checked on every call. Writing them to disk and finding the file again are only tested.
 - **Nothing leaves unconfirmed.** A batch holds each source's oldest waiting entries in order, and they're forgotten only after its request has succeeded. The request's body is only tested.
 - **Folding is exact.** Unfolding the runs gives back the same texts in the same order.
 
-The rest is tested: joining against a model with generated reads, pauses and restarts; the whole program in simulation, with crashes, power cuts and a failing collector; and the built program with real signals, rotations and large inputs.
+The rest is tested: where a typed value ends, against a model; joining against a model with generated reads, pauses and restarts; the whole program in simulation, with crashes, power cuts and a failing collector; and the built program with real signals, rotations and large inputs.

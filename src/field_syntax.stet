@@ -26,6 +26,15 @@ pub type Scan =
   | bracketed(Depth)
   | just_closed(by: u8)
   | rest_of_entry
+  // A typed value has a type's name before its bracket, or b or u before its quote. It's hidden
+  // from its first byte, and once it has closed, it goes on as a bare value with its Reach would.
+  | string_prefix(Reach)
+  | type_name(Reach)
+  | space_after_type(Reach)
+  | typed_quoted(reach: Reach, quote: u8, depth: Depth)
+  | typed_escaped(reach: Reach, quote: u8, depth: Depth)
+  | typed_bracketed(reach: Reach, depth: Depth)
+  | typed_just_closed(reach: Reach, by: u8)
 
 pub Scan is Json
 
@@ -38,17 +47,72 @@ fn show(next: Scan?) -> Step { Step { is_private: false, next } }
 fn hide(next: Scan) -> Step { Step { is_private: true, next } }
 
 pub fn Scan.step(self, byte: u8) -> Step {
+  // Taking a value for a typed one never shows a byte that a bare one would hide.
+  claim every reach: Reach {
+    if @hides_at_least(reach) and not reach.ends_at(byte) {
+      result.is_private and result.next is some(next) and next.hides_at_least(reach)
+    }
+  }
+
+  // A typed value's brackets stay open until a closing one comes.
+  claim if @awaits_closing_bracket() and byte is not ')' | ']' | '}' {
+    result.is_private and result.next is some(next) and next.awaits_closing_bracket()
+  }
+
   match self {
     :after_name(colon) => show(after_name(colon, byte))
     :color_after_name(colon) => show(if byte == 'm' { :after_name(colon) } else { self })
     :before_value(reach) => before_value(reach, byte)
     :color_before_value(reach) => hide(if byte == 'm' { :before_value(reach) } else { self })
-    :bare(reach) => if reach.ends_at(byte) { show(none) } else { hide(self) }
-    :quoted(quote, depth) => in_quotes(quote, depth, byte)
+    :bare(reach) => in_bare(reach, byte)
+    :quoted(quote, depth) => {
+      next = in_quotes(quote, depth, byte)
+      if next is :just_closed(_) { show(next) } else { hide(next) }
+    }
     :escaped(quote, depth) => hide(:quoted(quote, depth))
     :bracketed(depth) => hide(in_brackets(depth, byte))
     :just_closed(closer) => after_closing(closer, byte)
     :rest_of_entry => hide(self)
+    :string_prefix(reach) if byte is '"' | '\'' => hide(:typed_quoted(reach, byte, 0))
+    :string_prefix(reach) | :type_name(reach) => in_type_name(reach, byte)
+    :space_after_type(reach) => after_type_name(reach, byte)
+    :typed_quoted(reach, quote, depth) => hide(in_quotes(quote, depth, byte).typed(reach))
+    :typed_escaped(reach, quote, depth) => hide(:typed_quoted(reach, quote, depth))
+    :typed_bracketed(reach, depth) => hide(in_brackets(depth, byte).typed(reach))
+    :typed_just_closed(reach, closer) if doubles_quote(closer, byte) =>
+      hide(:typed_quoted(reach, byte, 0))
+    :typed_just_closed(reach, _) => in_bare(reach, byte)
+  }
+}
+
+pub spec fn Scan.hides_at_least(self, wanted: Reach) -> Bool {
+  match self {
+    :bare(reach) | :string_prefix(reach) | :type_name(reach) | :space_after_type(reach) =>
+      reach == wanted
+    :typed_quoted(reach, _, _) | :typed_escaped(reach, _, _) => reach == wanted
+    :typed_bracketed(reach, _) | :typed_just_closed(reach, _) => reach == wanted
+    :rest_of_entry => true
+    else => false
+  }
+}
+
+pub spec fn Scan.awaits_closing_bracket(self) -> Bool {
+  match self {
+    :typed_quoted(_, _, depth) | :typed_escaped(_, _, depth) | :typed_bracketed(_, depth) =>
+      depth > 0
+    :rest_of_entry => true
+    else => false
+  }
+}
+
+// Returns the same place among the quotes and brackets of a typed value.
+fn Scan.typed(self, reach: Reach) -> Scan {
+  match self {
+    :quoted(quote, depth) => :typed_quoted(reach, quote, depth)
+    :escaped(quote, depth) => :typed_escaped(reach, quote, depth)
+    :bracketed(depth) => :typed_bracketed(reach, depth)
+    :just_closed(closer) => :typed_just_closed(reach, closer)
+    else => self
   }
 }
 
@@ -80,14 +144,31 @@ fn before_value(reach: Reach, byte: u8) -> Step {
     // These may be part of =>, := or \", but they may also be the value's first byte.
     '=' | '>' | '\\' => hide(:before_value(reach))
     field_syntax.escape => hide(:color_before_value(reach))
-    else => hide(:bare(reach))
+    'b' | 'B' | 'u' | 'U' => hide(:string_prefix(reach))
+    else => hide(if byte.is_letter() { :type_name(reach) } else { :bare(reach) })
   }
 }
 
-fn in_quotes(quote: u8, depth: Depth, byte: u8) -> Step {
-  if byte == '\\' { return hide(:escaped(quote, depth)) }
-  if byte != quote { return hide(:quoted(quote, depth)) }
-  if depth > 0 { hide(:bracketed(depth)) } else { show(:just_closed(quote)) }
+fn in_bare(reach: Reach, byte: u8) -> Step {
+  if reach.ends_at(byte) { show(none) } else { hide(:bare(reach)) }
+}
+
+fn in_type_name(reach: Reach, byte: u8) -> Step {
+  match byte {
+    'a'..='z' | 'A'..='Z' | '0'..='9' | '_' | '.' | ':' | '$' => hide(:type_name(reach))
+    ' ' if reach is not :word => hide(:space_after_type(reach))
+    else => after_type_name(reach, byte)
+  }
+}
+
+fn after_type_name(reach: Reach, byte: u8) -> Step {
+  if byte is '{' | '[' | '(' { hide(:typed_bracketed(reach, 1)) } else { in_bare(reach, byte) }
+}
+
+fn in_quotes(quote: u8, depth: Depth, byte: u8) -> Scan {
+  if byte == '\\' { return :escaped(quote, depth) }
+  if byte != quote { return :quoted(quote, depth) }
+  if depth > 0 { :bracketed(depth) } else { :just_closed(quote) }
 }
 
 fn in_brackets(depth: Depth, byte: u8) -> Scan {
@@ -101,9 +182,11 @@ fn in_brackets(depth: Depth, byte: u8) -> Scan {
 
 // A value goes on after a quote that was doubled, as in 'it''s', or that wasn't escaped at all.
 fn after_closing(closer: u8, byte: u8) -> Step {
+  if doubles_quote(closer, byte) { return hide(:quoted(byte, 0)) }
   match byte {
-    '"' | '\'' if byte == closer => hide(:quoted(byte, 0))
     ' ' | '\t' | '\n' | ',' | ';' | '}' | ']' | ')' | '>' | '"' | '\'' => show(none)
     else => hide(:bare(:word))
   }
 }
+
+fn doubles_quote(closer: u8, byte: u8) -> Bool { byte is '"' | '\'' and byte == closer }

@@ -1,7 +1,10 @@
 // Masks the values of private fields in a text that arrives in pieces.
 import json { Json }
 import ./field_syntax { Reach, Scan }
-import ./mask_spec { awaits_value, ends_in_word, follows_name, is_open, last_is_private }
+import ./mask_spec {
+  awaits_value, ends_in_byte_string, ends_in_object, ends_in_string_prefix, ends_in_type_name,
+  ends_in_word, follows_name, is_open, last_is_private,
+}
 
 pub type FieldName = Text where not it.is_blank(), "can't be blank"
 
@@ -34,7 +37,18 @@ spec fn misses_no_field(scans: [Scan], names: [List<u8>], text: [u8]) -> Bool {
       any reach: Reach { scans.has(:before_value(reach)) }
     })
     and (if ends_in_word(names, text) {
-      any reach: Reach { scans.has(:bare(reach)) }
+      any scan in scans {
+        any reach: Reach { scan.hides_at_least(reach) }
+      }
+    })
+    and (if ends_in_string_prefix(names, text) {
+      any reach: Reach { scans.has(:string_prefix(reach)) }
+    })
+    and (if ends_in_type_name(names, text) {
+      any scan in scans { scan is :string_prefix(_) | :type_name(_) }
+    })
+    and (if ends_in_object(names, text) {
+      any scan in scans { scan.awaits_closing_bracket() }
     })
     and misses_no_quote(scans, names, text, '"')
     and misses_no_quote(scans, names, text, '\'')
@@ -43,6 +57,12 @@ spec fn misses_no_field(scans: [Scan], names: [List<u8>], text: [u8]) -> Bool {
 spec fn misses_no_quote(scans: [Scan], names: [List<u8>], text: [u8], quote: u8) -> Bool {
   (if is_open(names, text, quote, false) { scans.has(:quoted(quote, 0)) })
     and (if is_open(names, text, quote, true) { scans.has(:escaped(quote, 0)) })
+    and (if ends_in_byte_string(names, text, quote, false) {
+      any reach: Reach { scans.has(:typed_quoted(reach, quote, 0)) }
+    })
+    and (if ends_in_byte_string(names, text, quote, true) {
+      any reach: Reach { scans.has(:typed_escaped(reach, quote, 0)) }
+    })
 }
 
 // What another Masker needs in order to carry on from the same place.

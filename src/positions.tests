@@ -1,4 +1,6 @@
 import system { FakeDisk }
+import ./assembler { Assembler }
+import ./line_rules { Rules }
 import ./samples { position_at }
 
 with Fs, Disk, FileInfo, FileControl = FakeDisk.new()
@@ -14,4 +16,22 @@ test "positions read back, and damaged ones are refused" {
   outside = json.encode(positions).replace(`"offset":7`, `"offset":7000`)
   io.save(file_in("state"), each("", `{}`, outside))
   expect load("state") fails json.Error { .. }
+}
+
+// The first version wrote this after reading pin=[{'pin':'a pin=Z
+const first_layout = `
+  {"by_source":{"api/api.log":{"point":{"offset":20,"place":"own_line","ending":"plain",
+  "masking":{"partial_name":"","scans":[{"quoted":[39,2]},{"quoted":[39,0]},{"bare":"word"}],
+  "is_hiding":true}},"file":{"inode":9978004,"modified":"1799218706643319539","start":0,"size":20,
+  "checksum":7651635811322852314}}}}
+  `
+
+test "a position that the first version saved inside a private value carries on" {
+  io.make_folders("state")
+  io.save(file_in("state"), first_layout)
+  saved = load("state").by_source.get("api/api.log") else panic("the position is missing")
+  var source = Assembler.new(Rules {}, ["pin"], 1000, saved.point)
+  source.feed("Z Z', Z}, Z] ok\n")
+  source.close_entry()
+  expect source.take_closed().map(entry => entry.text) == [" ok"]
 }

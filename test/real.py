@@ -112,3 +112,5 @@ test_large("many", many, [entry.replace("ZZ", "***") for entry in many])
 test_large("same", ["again"] * 1_000_000, ["again"] * 1_000_000)
 test_large("long", ["x" * 10**7 + " token=" + "Z" * 10**7 + " y"], ["x" * 10**7 + " token=*** y"])
 test_large("nested", ["token={'Z " * 100_000], ["token=***"])
+test_large("typed", ["token=T(" + "b'Z ', [Z]\n " * 500_000 + ") y"], ["token=*** y"])
+test_large("nested_typed", ["token=T{'Z token: b'Z " * 100_000], ["token=***"])
