@@ -1,9 +1,11 @@
 // These tests run the real main on a simulated machine, against a fake collector.
+import file_details
 import json
 import server/scenarios {
   CommandResult, FakeResponse, HostProcess, PeerRequest, Peers, main_host, peer_address, read_file,
   run_command, set_disk_fault, set_peer, start_command, wait, write_file,
 }
+import system { FileTime }
 import ./collector { Record }
 
 shared type FakeCollector { records: List<Record> = [] }
@@ -54,6 +56,26 @@ fn log(name: Str, text: Str) {
 fn rotate(from: Str, to: Str) {
   main_host().run_function(() => {
     io.rename("logs/{from}", "logs/{to}") catch _ { panic("the test can't rotate its log") }
+  })
+}
+
+fn set_modified(name: Str, seconds: Int) {
+  time = FileTime.from_seconds(seconds)
+  main_host().run_function(() => {
+    file_details.set_times("logs/{name}", time, time) catch _ { panic("the test can't set a time") }
+  })
+}
+
+fn log_at(name: Str, text: Str, seconds: Int) {
+  log(name, text)
+  set_modified(name, seconds)
+}
+
+// Replaces a file that was last written at this time, as gzip does.
+fn compress(from: Str, to: Str, seconds: Int) {
+  log_at(to, "packed", seconds)
+  main_host().run_function(() => {
+    io.remove("logs/{from}") catch _ { panic("the test can't remove its log") }
   })
 }
 
@@ -220,6 +242,80 @@ test "a log that's rotated before anything is confirmed is still shipped" with s
     set_peer("collector", :ok)
     expect ship_once() == CommandResult {}
     expect received("api") == ["one", "two"]
+  })
+}
+
+fn passed_over(name: Str) -> Text {
+  "logship: api: passed over {name}, which is compressed, so its lines aren't shipped"
+}
+
+const lost_notice = "logship: api: its file was truncated or lost, along with any unread lines"
+
+test "a file that's compressed during an outage is named, and the rest arrives" with scenarios {
+  with_config(two_files, () => {
+    set_peer("collector", :down)
+    first = List.filled_by(20, number => "line {number}")
+    log_at("api.log", first.join("\n") + "\n", 100)
+    process = follow()
+    wait(5s)
+    compress("api.log", "api.log.1.gz", 100)
+    log_at("api.log", "missed\n", 200)
+    wait(5s)
+    rotate("api.log.1.gz", "api.log.2.gz")
+    compress("api.log", "api.log.1.gz", 200)
+    log_at("api.log", "last\n", 300)
+
+    set_peer("collector", :ok)
+    wait(1m)
+    expect received("api") == first + ["last"]
+    expect process.stderr().lines().filter(line => line.contains("api"))
+      == [passed_over("api.log.1.gz")]
+    stop(process)
+  })
+}
+
+test "a compressed file is named only when the source moves past it" with scenarios {
+  config = `
+    {"private_fields":["token"],"sources":[
+    {"name":"api","folder":"logs","file":"app.log","rules":{"tag":"api | "}}]}
+    `
+  with_config(config, () => {
+    for (name, text) in [
+      ("app.log", "db | one\n"),
+      ("app.log.3", "db | one\n"),
+      ("app.log.2.gz", "its bytes are never read\n"),
+    ] {
+      log(name, text)
+      expect ship_once() == CommandResult {}
+      wait(1s)
+    }
+
+    write_file("logs/app.log", "db | three, after two rotations\n")
+    expect ship_once() == CommandResult { stderr: "{passed_over("app.log.2.gz")}\n" }
+    expect ship_once() == CommandResult {}
+  })
+}
+
+test "compressing a file that has been read logs nothing, even between runs" with scenarios {
+  with_config(two_files, () => {
+    log_at("api.log", "one\n", 100)
+    expect ship_once() == CommandResult {}
+    compress("api.log", "api.log.1.gz", 100)
+    log_at("api.log", "two\n", 200)
+    expect ship_once() == CommandResult {}
+    expect received("api") == ["one", "two"]
+  })
+}
+
+test "compressing a file that was read but not confirmed is logged as a loss" with scenarios {
+  with_config(two_files, () => {
+    log_at("api.log", "one\n", 100)
+    set_peer("collector", :down)
+    expect ship_once().exit_code == 1
+    compress("api.log", "api.log.1.gz", 100)
+    log_at("api.log", "two\n", 200)
+    set_peer("collector", :ok)
+    expect ship_once() == CommandResult { stderr: "{lost_notice}\n" }
   })
 }
 
