@@ -63,6 +63,7 @@ fn set_modified(name: Str, seconds: Int) {
   time = FileTime.from_seconds(seconds)
   main_host().run_function(() => {
     file_details.set_times("logs/{name}", time, time) catch _ { panic("the test can't set a time") }
+    io.sync("logs/{name}") catch _ { panic("the test can't sync its log") }
   })
 }
 
@@ -74,8 +75,12 @@ fn log_at(name: Str, text: Str, seconds: Int) {
 // Replaces a file that was last written at this time, as gzip does.
 fn compress(from: Str, to: Str, seconds: Int) {
   log_at(to, "packed", seconds)
+  remove(from)
+}
+
+fn remove(name: Str) {
   main_host().run_function(() => {
-    io.remove("logs/{from}") catch _ { panic("the test can't remove its log") }
+    io.remove("logs/{name}") catch _ { panic("the test can't remove its log") }
   })
 }
 
@@ -397,5 +402,82 @@ test "whatever fails while it follows a rotated log, every entry arrives in orde
     expect ship_once().exit_code == 0
     expect without_repeats(received("api")) == ["a", "b", "c", "d", "e", "f", "g"]
     expect without_repeats(received("db")) == ["1", "2"]
+  })
+}
+
+// What became of the file that was being read, and of the others in the log's folder.
+type Fate = renamed | removed | compressed
+
+table Form  | suffix: Str | is_compressed: Bool {
+  plain     | ""          | false
+  gzip      | ".gz"       | true
+  bzip2     | ".bz2"      | true
+  xz        | ".xz"       | true
+  zstd      | ".zst"      | true
+  other     | ".gz.md5"   | false
+  unrotated | ".old.gz"   | false
+}
+
+type Second = Int where 1 <= it <= 7  // There are few, so that times often tie.
+data OtherFile { form: Form, modified: Second }
+type OtherFiles = List<OtherFile> where it.size <= 6
+
+test "every file between the first and the last is shipped or named, and no other is named" (
+  others: OtherFiles,
+  fate: Fate,
+  keeps_running: Bool,
+) with scenarios {
+  set_time_limit(120s)
+  with_config(two_files, () => {
+    (first_time, current_time) = (2, 6)
+    log_at("api.log", "first\n", first_time)
+    var process = follow()
+    wait(5s)
+    if not keeps_running { stop(process) }
+
+    match fate {
+      :renamed => rotate("api.log", "api.log.9")
+      :removed => remove("api.log")
+      :compressed => compress("api.log", "api.log.9.gz", first_time)
+    }
+
+    var shipped: List<Text> = ["first", "current"], last_time = current_time
+    for number, file in others {
+      log_at("api.log.{number}{file.form.suffix}", "file {number}\n", file.modified)
+      if file.form is :plain and file.modified >= first_time {
+        shipped.push("file {number}")
+        last_time = max(last_time, file.modified)
+      }
+    }
+
+    log_at("api.log", "current\n", current_time)
+    if not keeps_running { process = follow() }
+    wait(20s)
+    stop(process)
+
+    var named = List<Text>()
+    for number, file in others {
+      if file.form.is_compressed and first_time < file.modified <= last_time {
+        named.push(passed_over("api.log.{number}{file.form.suffix}"))
+      }
+    }
+
+    notices = process.stderr().lines().filter(line => line != lost_notice).sorted()
+    expect notices.join("\n") == named.join("\n")
+    expect received("api").sorted() == shipped.sorted()
+  })
+}
+
+test "whatever fails, no position passes a compressed file that hasn't been named" with scenarios {
+  set_time_limit(120s)
+  with_config(two_files, () => {
+    log_at("api.log", "a\n", 100)
+    expect ship_once().exit_code == 0
+    rotate("api.log", "api.log.2")
+    log_at("api.log.1.gz", "packed", 200)
+    log_at("api.log", "c\n", 300)
+    stderr = simulate(() => ship_once()).stderr + ship_once().stderr
+    expect stderr.lines().has(passed_over("api.log.1.gz"))
+    expect without_repeats(received("api")) == ["a", "c"]
   })
 }
