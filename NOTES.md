@@ -12,6 +12,7 @@
 4. Every entry reaches the collector at least once, and in its source's order.
 5. Folding never changes what was logged: only identical neighbors fold, and the count is exact.
 6. Positions that an earlier version saved still open.
+7. A compressed file that a source passes over is always named on standard error, before its position passes it.
 
 ## Other rules
 - A new source is read from the start of its current file, and so is one whose `name` or `file` has changed. Sources have to be regular files, and a link can't lead out of `folder`.
@@ -19,6 +20,8 @@
 - Rotated files are found in the same folder. The one that was being read may have any name. Any others need the log's name, then `.`, `-` or `_`, and a number or a date.
 - A rotated file is read until the next has bytes and it has itself been still for a second. Later writes to it are missed.
 - If a file is truncated, removed or compressed, and no copy is found, what was unread is lost. That's logged, and the next file is read from its start. A rotated file with the very same time counts as next, so it may be shipped twice.
+- That loss isn't logged if the file had been read to its end, and a compressed file has its very time. After a restart, only what was confirmed counts as read, and a position from before this rule doesn't count as an end.
+- A compressed file may be named again after a restart. One that's a link goes by the link's own time.
 - Brackets that nest more than 16 deep in a private value hide the rest of the entry.
 - If a version that didn't know typed values saved its position in the middle of one, that value is finished as an unquoted one.
 - Entries are compared after masking, and a run ends when its source goes quiet. Entries with different timestamps aren't identical.

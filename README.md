@@ -49,6 +49,14 @@ A typed value begins with a type's name and then `(`, `[` or `{`, or with `b` or
 
 Nothing else before a bracket or a quote makes a value longer. `token=abc (expired)` gives `token=*** (expired)`, and `token=Token {…}`, `token=Box<T>(…)`, `token=new Token(…)` and `token=r'…'` are masked only up to their first white space.
 
+## Rotated and compressed files
+
+A source finishes a file that's been rotated, and then reads any later ones in order. Compressed files aren't read. When a source moves on from one file to another, it writes a line to standard error for each one that it passes over, and carries on with no change to its exit code:
+
+    logship: api: passed over api.log.1.gz, which is compressed, so its lines aren't shipped
+
+That's a file with a rotated name of the log and then `.gz`, `.bz2`, `.xz` or `.zst`. **This goes by modification times:** the file has to be later than the one being left, and no later than the next. So compressing a file that's been read logs nothing if it keeps its time. If it's given a later time, or is still being compressed, it may be named although it was read. If a file's time is moved outside that span, it isn't named.
+
 ## What the collector gets
 
     {"entries":[{"source":"api","start":190,"end":235,"count":3,"continued":false,"text":"retrying"}]}
@@ -65,4 +73,4 @@ If an entry goes on after a silence, or is very long, the rest comes with `conti
 - **Nothing leaves unconfirmed.** A batch holds each source's oldest waiting entries in order, and they're forgotten only after its request has succeeded. The request's body is only tested.
 - **Folding is exact.** Unfolding the runs gives back the same texts in the same order.
 
-The rest is tested: where a typed value ends, against a model; joining against a model with generated reads, pauses and restarts; the whole program in simulation, with crashes, power cuts and a failing collector; and the built program with real signals, rotations and large inputs.
+The rest is tested: where a typed value ends, against a model; joining against a model with generated reads, pauses and restarts; naming compressed files, on generated folders; the whole program in simulation, with crashes, power cuts and a failing collector; and the built program with real signals, rotations and large inputs.

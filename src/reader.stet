@@ -68,9 +68,9 @@ fn Reader.catch_up(edit self) -> Bool {
   while outbox.wait_for_room(@source) {
     match @log.read(@read_bytes) {
       :bytes(bytes) => @stages.feed(bytes, Clock.monotonic())
-      :gap => {
-        Log.line("logship: {@name}: its file was truncated or lost, along with any unread lines")
-        @stages.skip_gap(Clock.monotonic())
+      :moved_on(move) => {
+        @report_losses(move)
+        if move.left is not :finished { @stages.skip_gap(Clock.monotonic()) }
       }
       :caught_up => return true
     }
@@ -94,6 +94,18 @@ fn Reader.hand_over(edit self) {
 // A point in a file that's been left behind is skipped, and the earlier position stands.
 fn Reader.advance_to(self, point: Point) {
   if @log.mark_at(point.offset) is some(file) { Outbox.advance(@source, Position { point, file }) }
+}
+
+fn Reader.report_losses(self, move: tail.Move) {
+  if move.left is :lost {
+    Log.line("logship: {@name}: its file was truncated or lost, along with any unread lines")
+  }
+
+  for file in move.passed_over {
+    Log.line(
+      "logship: {@name}: passed over {file}, which is compressed, so its lines aren't shipped"
+    )
+  }
 }
 
 fn Reader.report(self, problem: io.Error) {

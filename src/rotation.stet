@@ -1,9 +1,13 @@
 // Finds the files that a log has been rotated to, and puts them in order.
+import file_details
 import io
 import system { FileTime }
 
 // A log is written to `name`, and its earlier files are beside it.
 pub data LogFiles { folder: Path, name: Text }
+
+// A rotated file that's been compressed. These are never read.
+pub data Compressed { name: Text, modified: FileTime }
 
 const separators = ascii_set(".-_")
 
@@ -13,6 +17,10 @@ pub fn LogFiles.is_rotated_name(self, other: Str) -> Bool {
   suffix.get(0) is some(first)
     and separators.has(first)
     and suffix.bytes.all(byte => byte.is_digit() or separators.has(byte))
+}
+
+fn LogFiles.is_compressed_name(self, other: Str) -> Bool {
+  other.cut_last('.') is (rotated, some("gz" | "bz2" | "xz" | "zst")) and @is_rotated_name(rotated)
 }
 
 pub fn LogFiles.path(self, name: Str) -> Path { "{@folder}/{name}" }
@@ -47,4 +55,21 @@ pub fn LogFiles.file_after(self, inode: Int?, modified: FileTime) -> io.Entry? {
   }
 
   files.first_where(file => file.stat.modified >= modified or file.name == @name)
+}
+
+pub fn LogFiles.compressed(self) -> List<Compressed> {
+  var names = List<Text>(), files = List<Compressed>()
+  loop {
+    // It lists them until two lists agree, so that a rotation in the meantime can't hide one.
+    listed = io.list_names(@folder).filter(name => @is_compressed_name(name))
+    if listed == names { return files }
+    names = listed
+    files = names.filter_map(name => @compressed_file(name))
+  }
+}
+
+// A link goes by its own time, since following one may fail, and that would hold up shipping.
+fn LogFiles.compressed_file(self, name: Str) -> Compressed? {
+  file = try file_details.metadata(@path(name), follow: false)
+  if file.kind is :folder { none } else { Compressed { name, modified: file.modified } }
 }

@@ -16,15 +16,24 @@ const rotation_grace = 1s
 pub data Mark is Json {
   inode: Int,
   modified: FileTime,
-  start: Size,        // the offset in the stream of the file's first byte
-  size: Size = 0,     // how much of the file has been read
-  checksum: u64 = 0,  // of the last `checked_bytes` of that
+  start: Size,             // the offset in the stream of the file's first byte
+  size: Size = 0,          // how much of the file has been read
+  checksum: u64 = 0,       // of the last `checked_bytes` of that
+  is_whole: Bool = false,  // whether that was all that it had at the time `modified`
 }
 
 pub type Reading =
   | bytes(List<u8>)
-  | gap  // The file was truncated or lost, and the next bytes come from the start of a later one.
+  | moved_on(Move)  // The next bytes come from the start of a later file.
   | caught_up
+
+// `passed_over` names the compressed files between the one that was left and the next.
+pub data Move { left: LeftFile, passed_over: List<Text> }
+
+pub type LeftFile =
+  | finished
+  | compressed  // It's gone, but its time shows that it had been read to its end.
+  | lost        // It was truncated or is gone, perhaps with bytes that hadn't been read.
 
 type State = not_opened | open(io.File) | lost
 
@@ -40,6 +49,8 @@ pub fn Tail.resume(files: LogFiles, mark: Mark, offset: Size) -> Tail {
 }
 
 pub fn Mark.covers(self, offset: Size) -> Bool { @size > 0 and @start <= offset <= @start + @size }
+
+fn Mark.ends_at(self, offset: Size) -> Bool { @is_whole and offset == @start + @size }
 
 // Returns the mark for resuming at this offset, or none if that's in an earlier file.
 pub fn Tail.mark_at(self, offset: Size) -> Mark? {
@@ -64,12 +75,28 @@ pub fn Tail.read(edit self, max_bytes: Size) -> Reading {
       continue
     }
 
-    was_lost = @state is :lost
     file = io.open(@files.path(next.name))
     if file.stat().inode != next.stat.inode { continue }
+    move = @describe_move(next.stat.modified)
     @begin_file(file, next.stat)
-    if was_lost { return :gap }
+    return :moved_on(move)
   }
+}
+
+// Says what a move to a file with this time would leave behind.
+fn Tail.describe_move(self, next_modified: FileTime) -> Move {
+  mark = @mark else panic("there's a next file only after a marked one")
+  compressed = @files.compressed()
+  left: LeftFile = if @state is not :lost {
+    :finished
+  } else if mark.ends_at(@offset) and compressed.any(file => file.modified == mark.modified) {
+    :compressed
+  } else {
+    :lost
+  }
+
+  between = compressed.filter(file => mark.modified < file.modified <= next_modified)
+  Move { left, passed_over: between.map(file => file.name) }
 }
 
 fn Tail.open(edit self) {
@@ -110,6 +137,7 @@ fn Tail.read_current(edit self, max_bytes: Size) -> List<u8>? {
         mark.checksum = crc.crc64(0, bytes.last_items(checked_bytes))
       }
 
+      mark.is_whole = mark.size == stat.size
       @offset += size
       return if size == 0 { none } else { bytes.split_off(overlap) }
     }

@@ -1,3 +1,4 @@
+import file_details
 import system { FakeDisk }
 
 with Fs, Disk, FileInfo, FileControl = FakeDisk.new()
@@ -10,6 +11,7 @@ fn write(name: Str, text: Str) {
 }
 
 fn rename(from: Str, to: Str) { io.rename("logs/{from}", "logs/{to}") }
+fn let_time_pass() { _ = tasks.sleep(1s) }  // Otherwise two writes may have the same time.
 fn truncate() { io.open_to_write("logs/a.log").resize(0) }
 
 // Reads all that there is, in small pieces.
@@ -18,7 +20,10 @@ fn Tail.rest(edit self) -> Text {
   loop {
     match @read(3) {
       :bytes(bytes) => text.add(bytes.utf8_lossy())
-      :gap => text.add("(gap)")
+      :moved_on(move) => {
+        if move.left is :lost { text.add("(gap)") }
+        for name in move.passed_over { text.add("({name})") }
+      }
       :caught_up => return text
     }
   }
@@ -76,9 +81,10 @@ test "no file is skipped after several rotations" {
   rename("a.log", "a.log.10")
   write("a.log.9", "three ")
   write("a.log.8", "four ")
+  let_time_pass()
   write("a.log.7.gz", "packed ")
   write("a.log", "five")
-  expect tail.rest() == "two three four five"
+  expect tail.rest() == "two three four (a.log.7.gz)five"
 }
 
 test "a file that's copied and truncated is finished from the copy" {
@@ -115,4 +121,45 @@ test "a file that was only out of sight is picked up where it was left" {
   io.rename("elsewhere", "logs/a.log")
   write("a.log", "two")
   expect tail.rest() == "two"
+}
+
+// Replaces the log with a compressed file that has its time, and begins another.
+fn compress_and_write(text: Str) {
+  time = io.open("logs/a.log").stat().modified
+  write("a.log.1.gz", "packed")
+  file_details.set_times("logs/a.log.1.gz", time, time)
+  io.remove("logs/a.log")
+  write("a.log", text)
+}
+
+test "a compressed file leaves a gap only if some of it wasn't read" {
+  write("a.log", "one two ")
+  var tail = Tail.new(log_files())
+  (read_size, resumed_at, expected) =
+    each((8, 8, "three"), (8, 4, "(gap)three"), (4, 4, "(gap)three"))
+  _ = tail.read(read_size)
+  compress_and_write("three")
+  var again = tail.restarted(resumed_at)
+  expect again.rest() == expected
+}
+
+test "a file that grew before it was compressed is named" {
+  var tail = after_one()
+  was_open = tail.state is :open(_)
+  let_time_pass()
+  write("a.log", "two ")
+  compress_and_write("three")
+  expect tail.rest() == if was_open { "two three" } else { "(gap)(a.log.1.gz)three" }
+}
+
+test "only this log's compressed files are named, even if they're empty or can't be reached" {
+  var tail = after_one()
+  rename("a.log", "a.log.9")
+  let_time_pass()
+  for name in ["a.log.gz", "b.log.1.gz", "a.log.1.zip", "a.log.1.gz.gz"] { write(name, "packed") }
+  io.make_folders("logs/a.log.2.gz")
+  write("a.log-2027-01-06.zst", "")
+  file_details.make_symlink("a.log.3.xz", "logs/a.log.3.xz")
+  write("a.log", "two")
+  expect tail.rest() == "(a.log-2027-01-06.zst)(a.log.3.xz)two"
 }

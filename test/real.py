@@ -30,13 +30,13 @@ class Collector(BaseHTTPRequestHandler):
         pass
 
 
-def start(name, *options):
+def start(name, *options, stderr=None):
     source = {"name": name, "folder": "logs", "file": name}
     with open(f"{name}.json", "w") as config:
         json.dump({"private_fields": ["password", "token"], "sources": [source]}, config)
     command = [os.environ["PROGRAM"], f"{name}.json", "--state", f"{name}.state", *options]
     command += ["--collector", f"http://127.0.0.1:{server.server_port}/logs"]
-    return subprocess.Popen(command, env={**os.environ, "COLLECTOR_TOKEN": "sesame"})
+    return subprocess.Popen(command, env={**os.environ, "COLLECTOR_TOKEN": "sesame"}, stderr=stderr)
 
 
 def exit_code(process):
@@ -96,6 +96,28 @@ def test_kills_and_rotations():
     assert entries("live") == [error.replace("ZZ\n ZZ", "***") for error in errors]
 
 
+def test_compressed_files():
+    def write(name, text, seconds):
+        append(name, text)
+        os.utime(f"logs/{name}", (seconds, seconds))
+
+    write("packed", "first\n", 100)
+    assert exit_code(start("packed", "--once")) == 0
+    os.remove("logs/packed")
+    write("packed.0.gz", "the first file", 100)
+    missed = [f"packed.{n}.gz" for n in range(1, 2000)]
+    for name in missed:
+        write(name, "never read", 200)
+    os.symlink("../packed.json", "logs/packed.2000.gz")  # It leads out of the folder.
+    append("packed", "last\n")
+    with open("packed.err", "w+") as stderr:
+        assert exit_code(start("packed", "--once", stderr=stderr)) == 0
+        stderr.seek(0)
+        named = [line.split()[4].rstrip(",") for line in stderr]
+    assert named == sorted(missed + ["packed.2000.gz"])
+    assert entries("packed") == ["first", "last"]
+
+
 def test_large(name, lines, expected):
     append(name, "".join(line + "\n" for line in lines))
     assert exit_code(start(name, "--once")) == 0
@@ -107,6 +129,7 @@ server = ThreadingHTTPServer(("127.0.0.1", 0), Collector)
 threading.Thread(target=server.serve_forever, daemon=True).start()
 
 test_kills_and_rotations()
+test_compressed_files()
 many = [f"request {n} token=ZZ done\n  at handler" for n in range(200_000)]
 test_large("many", many, [entry.replace("ZZ", "***") for entry in many])
 test_large("same", ["again"] * 1_000_000, ["again"] * 1_000_000)
