@@ -1,9 +1,7 @@
 # Notes
 
 ## Open questions
-- **Where is the services' output mixed?** The spec may mean separate files that grow at the same time, or one file that they share. Both work. In a shared file every line has to be whole and begin with its source's tag, and a line with no known tag is not shipped.
-- **Where does a private value end if its quote is never closed?** At the line that begins the next entry, by the source's rules. Otherwise one stray quote would blank the rest of the log. So the rules have to count each line of a multiline secret as a continuation.
-- **What if the collector refuses a batch for good?** Nothing is ever dropped, so all shipping waits until it's accepted.
+None.
 
 ## Rules that must always hold
 1. Lines from different sources never end up in one entry.
@@ -13,6 +11,9 @@
 5. Folding never changes what was logged: only identical neighbors fold, and the count is exact.
 6. Positions that an earlier version saved still open.
 7. A compressed file that a source passes over is always named on standard error, before its position passes it.
+8. Sources may have separate files or share one. In a shared file every line has to be whole and begin with its source's tag, and a line with no known tag is not shipped.
+9. A private value whose quote or bracket is never closed ends with its entry, so that one stray quote can't blank the rest of the log.
+10. A batch that the collector refuses is never dropped. All shipping waits until it's accepted.
 
 ## Other rules
 - A new source is read from the start of its current file, and so is one whose `name` or `file` has changed. Sources have to be regular files, and a link can't lead out of `folder`.

@@ -33,6 +33,8 @@ See [example/config.json](example/config.json).
 
 In `continues` and `starts`, `%d` is a digit, `%a` is a letter and `%%` is a percent sign.
 
+Sources may have separate files, or share one. In a shared file, every line has to be written whole and begin with its source's tag. A line with no known tag isn't shipped.
+
 ## What's masked
 
 A name matches in either case of ASCII letters, and at the end of a longer name, so `password` covers `DB_PASSWORD`. It has to be followed by `=` or `:`, so `--password x` and XML elements aren't fields.
@@ -49,6 +51,8 @@ A typed value begins with a type's name and then `(`, `[` or `{`, or with `b` or
 
 Nothing else before a bracket or a quote makes a value longer. `token=abc (expired)` gives `token=*** (expired)`, and `token=Token {…}`, `token=Box<T>(…)`, `token=new Token(…)` and `token=r'…'` are masked only up to their first white space.
 
+A value whose quote or bracket is never closed ends with its entry, and no value reaches into the next entry. So a source's rules have to count every line of a multiline secret as a continuation, or the rest of it is shipped unmasked.
+
 ## Rotated and compressed files
 
 A source finishes a file that's been rotated, and then reads any later ones in order. Compressed files aren't read. When a source moves on from one file to another, it writes a line to standard error for each one that it passes over, and carries on with no change to its exit code:
@@ -61,7 +65,7 @@ That's a file with a rotated name of the log and then `.gz`, `.bz2`, `.xz` or `.
 
     {"entries":[{"source":"api","start":190,"end":235,"count":3,"continued":false,"text":"retrying"}]}
 
-A 2xx response confirms a batch. Otherwise it's sent again with the same `Idempotency-Key` header. `start` and `end` are byte offsets, which count on through a source's rotated files. After a crash, the latest entries may come again, and `start` then goes back.
+A 2xx response confirms a batch. Otherwise it's sent again with the same `Idempotency-Key` header. Nothing is ever dropped, so a batch that the collector always refuses holds up every source until it's accepted. `start` and `end` are byte offsets, which count on through a source's rotated files. After a crash, the latest entries may come again, and `start` then goes back.
 
 If an entry goes on after a silence, or is very long, the rest comes with `continued` set. Add its text to the end of that source's last entry.
 
