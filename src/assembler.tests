@@ -1,3 +1,5 @@
+import random
+
 fn assembler(rules: Rules = Rules {}, max_bytes: Size = 1000, from: Point = Point {}) -> Assembler {
   Assembler.new(rules, ["pin"], max_bytes, from)
 }
@@ -163,4 +165,141 @@ test "reads, pauses and restarts make no difference to the entries" (
   source.close_entry()
   parts.append(source.take_closed())
   expect rejoined(parts) == expected_entries(lines)
+}
+
+// The rest of this file draws the rules too, and makes its lines of pieces. It has a model of
+// joining, which sees the whole log. `fits` lists the pieces' bytes that may come at each place.
+table Beginning | pattern: Str | fits: Str {
+  space         | " "          | " "
+  tab           | "\t"         | "\t"
+  digit         | "%d"         | "19"
+  two_digits    | "%d%d"       | "19,19"
+  letter        | "%a"         | "adpinPINT"
+  letter_digit  | "%a %d"      | "adpinPINT, ,19"
+  percent       | "%%d"        | "%,d"
+  word          | "add"        | "a,d,d"
+}
+
+table DrawnTag | text: Str {
+  untagged     | ""
+  letter       | "a"
+  bar          | "a| "
+  accent       | "é|"
+}
+
+type Beginnings = List<Beginning> where it.size <= 3
+data DrawnRules { tag: DrawnTag, starts: Beginnings, continues: Beginnings, backslash: Bool }
+
+fn DrawnRules.rules(self) -> Rules {
+  Rules {
+    tag: @tag.text,
+    starts: @starts.map(beginning => beginning.pattern),
+    continues: @continues.map(beginning => beginning.pattern),
+    backslash: @backslash,
+  }
+}
+
+const pieces: List<Text> = [
+  " ", "\t", "1", "19", "a", "a 1", "add", "%", "%d", "\\", "\r", "é", "😀", "a| ", "é|", "pin=",
+  "PIN: ", "pi", "n=", "'", "T(", ")",
+]
+
+fn draw_log(edit rng: random.Rng, tag: Str) -> List<u8> {
+  var log = List<u8>()
+  for _ in 0..rng.below(25) {
+    log.extend(if rng.below(3) > 0 { tag.bytes } else { tag.bytes[..rng.below(tag.size + 1)] })
+    for _ in 0..rng.below(5) {
+      piece = pieces[rng.below(pieces.size)].bytes
+      log.extend(if rng.below(8) > 0 { piece } else { piece[..rng.below(piece.size)] })
+    }
+
+    log.extend(["\n", "\n", "\r\n", "\\\n"][rng.below(4)])
+  }
+
+  log
+}
+
+fn Beginning.begins(self, line: [u8]) -> Bool {
+  places = @fits.split(',').list()
+  line.size >= places.size and every at, place in places { place.bytes.has(line[at]) }
+}
+
+fn DrawnRules.joins(self, earlier: [u8], line: [u8]) -> Bool {
+  line.is_empty()
+    or (@backslash and earlier.ends_with("\\"))
+    or @continues.any(beginning => beginning.begins(line))
+    or not (@starts.is_empty() or @starts.any(beginning => beginning.begins(line)))
+}
+
+data ModelEntry { start: Int, end: Int, plain: List<u8> }
+
+fn DrawnRules.entries_in(self, log: [u8]) -> List<ModelEntry> {
+  var entries = List<ModelEntry>(), end = 0
+  while log[end..].cut('\n') is (written, some(_)) {
+    start = end
+    end += written.size + 1
+    line = (written.strip_suffix("\r") else written).strip_prefix(@tag.text) else continue
+    if edit entries.last() is some(entry) and @joins(entry.plain, line) {
+      entry.plain.extend(concat(["\n", line]))
+      entry.end = end
+    } else if not line.is_empty() {
+      entries.push(ModelEntry { start, end, plain: line })
+    }
+  }
+
+  entries
+}
+
+// Each entry gets a new masker, and all of its text at once.
+fn ModelEntry.shipped(self) -> Text {
+  var masker = Masker.new(["pin"]), text = List<u8>()
+  masker.feed(@plain, edit text)
+  text.utf8_lossy()
+}
+
+test "under any rules, a log that's read at once gives the model's entries and offsets" (
+  drawn: DrawnRules,
+  seed: u64,
+) {
+  var rng = random.new(seed), source = assembler(drawn.rules())
+  log = draw_log(edit rng, drawn.tag.text)
+  source.feed(log)
+  source.close_entry()
+  expect source.take_closed().map(entry => (Int(entry.start.offset), Int(entry.end), entry.text))
+    == drawn.entries_in(log).map(entry => (entry.start, entry.end, entry.shipped()))
+}
+
+test "under any rules, so does one that's read in pieces, with pauses and restarts" (
+  drawn: DrawnRules,
+  max_bytes: SmallSize,
+  seed: u64,
+) {
+  var rng = random.new(seed), source = assembler(drawn.rules(), max_bytes)
+  log = draw_log(edit rng, drawn.tag.text)
+  var parts = List<Entry>(), at = 0
+  while at < log.size {
+    match rng.below(10) {
+      0 | 1 => source.close_entry()
+      2 | 3 | 4 => parts.append(source.take_closed())
+      5 => {
+        // This loses whatever is closed and hasn't been taken.
+        point = json.decode<Point>(json.encode(source.resume_point()))
+        at = point.offset
+        source = assembler(drawn.rules(), max_bytes, point)
+      }
+      else => {
+        piece = log[at..].first_items(1 + rng.below(6))
+        source.feed(piece)
+        at += piece.size
+      }
+    }
+  }
+
+  source.close_entry()
+  parts.append(source.take_closed())
+  expected = drawn.entries_in(log)
+  expect rejoined(parts) == expected.map(entry => entry.shipped())
+  expect parts.filter(part => not part.is_continued).map(part => Int(part.start.offset))
+    == expected.map(entry => entry.start)
+  expect every next in 1..parts.size { parts[next - 1].end <= parts[next].start.offset }
 }
