@@ -1,12 +1,11 @@
 // These tests run the real main on a simulated machine, against a fake collector.
-import file_details
 import json
 import server/scenarios {
   CommandResult, FakeResponse, HostProcess, PeerRequest, Peers, main_host, peer_address, read_file,
   run_command, set_disk_fault, set_peer, start_command, wait, write_file,
 }
-import system { FileTime }
 import ./collector { Record }
+import ./machine { compress, follow, log, log_at, remove, rotate, ship_once, stop, with_config }
 
 shared type FakeCollector { records: List<Record> = [] }
 
@@ -26,63 +25,6 @@ const two_files = `
   {"name":"api","folder":"logs","file":"api.log"},
   {"name":"db","folder":"logs","file":"db.log","rules":{"starts":["%d"]}}]}
   `
-
-fn with_config(text: Str, story: fn()) {
-  files: [(Str, [u8])] = [("config.json", text), ("logs/api.log", ""), ("logs/db.log", "")]
-  _ = peer_address("collector")  // This creates it.
-  scenarios.run(main, autostart: false, files: files, story)
-}
-
-fn arguments() -> Text {
-  "config.json --state state --collector {peer_address("collector")}"
-}
-
-fn ship_once() -> CommandResult { run_command("{arguments()} --once") }
-fn follow() -> HostProcess { start_command(arguments()) }
-
-fn log(name: Str, text: Str) {
-  main_host()
-    .run_function(
-      () => {
-        file = io.open_to_write("logs/{name}")
-        file.add(text)
-        file.sync()
-      } catch _ {
-        panic("the test can't write its log")
-      }
-    )
-}
-
-fn rotate(from: Str, to: Str) {
-  main_host().run_function(() => {
-    io.rename("logs/{from}", "logs/{to}") catch _ { panic("the test can't rotate its log") }
-  })
-}
-
-fn set_modified(name: Str, seconds: Int) {
-  time = FileTime.from_seconds(seconds)
-  main_host().run_function(() => {
-    file_details.set_times("logs/{name}", time, time) catch _ { panic("the test can't set a time") }
-    io.sync("logs/{name}") catch _ { panic("the test can't sync its log") }
-  })
-}
-
-fn log_at(name: Str, text: Str, seconds: Int) {
-  log(name, text)
-  set_modified(name, seconds)
-}
-
-// Replaces a file that was last written at this time, as gzip does.
-fn compress(from: Str, to: Str, seconds: Int) {
-  log_at(to, "packed", seconds)
-  remove(from)
-}
-
-fn remove(name: Str) {
-  main_host().run_function(() => {
-    io.remove("logs/{name}") catch _ { panic("the test can't remove its log") }
-  })
-}
 
 fn received(source: Str) -> List<Text> {
   Peers.records.filter(record => record.source == source).map(record => {
@@ -160,11 +102,6 @@ test "a mistake in the config or the saved positions stops it from starting" wit
     write_file(path, text)
     expect ship_once().exit_code == 2 and Peers.records.is_empty()
   })
-}
-
-fn stop(process: HostProcess) {
-  process.signal(:term)
-  expect process.wait_for_exit(20s) == 143
 }
 
 test "fragments from two sources are joined apart, and shipped once they go quiet" with scenarios {
@@ -422,7 +359,7 @@ type Second = Int where 1 <= it <= 7  // There are few, so that times often tie.
 data OtherFile { form: Form, modified: Second }
 type OtherFiles = List<OtherFile> where it.size <= 6
 
-test "every file between the first and the last is shipped or named, and no other is named" (
+test "every file on a source's way is shipped in order or named, and no other is named" (
   others: OtherFiles,
   fate: Fate,
   keeps_running: Bool,
@@ -441,13 +378,10 @@ test "every file between the first and the last is shipped or named, and no othe
       :compressed => compress("api.log", "api.log.9.gz", first_time)
     }
 
-    var shipped: List<Text> = ["first", "current"], last_time = current_time
+    var last_time = current_time
     for number, file in others {
       log_at("api.log.{number}{file.form.suffix}", "file {number}\n", file.modified)
-      if file.form is :plain and file.modified >= first_time {
-        shipped.push("file {number}")
-        last_time = max(last_time, file.modified)
-      }
+      if file.form is :plain { last_time = max(last_time, file.modified) }
     }
 
     log_at("api.log", "current\n", current_time)
@@ -464,7 +398,16 @@ test "every file between the first and the last is shipped or named, and no othe
 
     notices = process.stderr().lines().filter(line => line != lost_notice).sorted()
     expect notices.join("\n") == named.join("\n")
-    expect received("api").sorted() == shipped.sorted()
+
+    // Older files come first, and of two with the same time, the one with the higher number.
+    var shipped: List<Text> = ["first"]
+    for time in first_time..=last_time {
+      for number, file in reverse others {
+        if file.form is :plain and file.modified == time { shipped.push("file {number}") }
+      }
+    }
+
+    expect received("api") == shipped + ["current"]
   })
 }
 

@@ -1,0 +1,70 @@
+// Helpers for the tests that run the real main on a simulated machine.
+import file_details
+import io
+import server/scenarios {
+  CommandResult, HostProcess, main_host, peer_address, run_command, start_command,
+}
+import system { FileTime }
+import ./main
+
+pub fn with_config(text: Str, story: fn()) {
+  files: [(Str, [u8])] = [("config.json", text), ("logs/api.log", ""), ("logs/db.log", "")]
+  _ = peer_address("collector")  // This creates it.
+  scenarios.run(main.main, autostart: false, files: files, story)
+}
+
+fn arguments() -> Text {
+  "config.json --state state --collector {peer_address("collector")}"
+}
+
+pub fn ship_once() -> CommandResult { run_command("{arguments()} --once") }
+pub fn follow() -> HostProcess { start_command(arguments()) }
+
+pub fn log(name: Str, text: Str) {
+  main_host()
+    .run_function(
+      () => {
+        file = io.open_to_write("logs/{name}")
+        file.add(text)
+        file.sync()
+      } catch _ {
+        panic("the test can't write its log")
+      }
+    )
+}
+
+pub fn rotate(from: Str, to: Str) {
+  main_host().run_function(() => {
+    io.rename("logs/{from}", "logs/{to}") catch _ { panic("the test can't rotate its log") }
+  })
+}
+
+fn set_modified(name: Str, seconds: Int) {
+  time = FileTime.from_seconds(seconds)
+  main_host().run_function(() => {
+    file_details.set_times("logs/{name}", time, time) catch _ { panic("the test can't set a time") }
+    io.sync("logs/{name}") catch _ { panic("the test can't sync its log") }
+  })
+}
+
+pub fn log_at(name: Str, text: Str, seconds: Int) {
+  log(name, text)
+  set_modified(name, seconds)
+}
+
+// Replaces a file that was last written at this time, as gzip does.
+pub fn compress(from: Str, to: Str, seconds: Int) {
+  log_at(to, "packed", seconds)
+  remove(from)
+}
+
+pub fn remove(name: Str) {
+  main_host().run_function(() => {
+    io.remove("logs/{name}") catch _ { panic("the test can't remove its log") }
+  })
+}
+
+pub fn stop(process: HostProcess) {
+  process.signal(:term)
+  expect process.wait_for_exit(20s) == 143
+}
