@@ -68,3 +68,17 @@ pub fn stop(process: HostProcess) {
   process.signal(:term)
   expect process.wait_for_exit(20s) == 143
 }
+
+pub fn truncate(name: Str) {
+  main_host().run_function(() => {
+    io.open_to_write("logs/{name}").resize(0) catch _ { panic("the test can't truncate its log") }
+    io.sync("logs/{name}") catch _ { panic("the test can't sync its log") }
+  })
+}
+
+pub fn copy_and_truncate(from: Str, to: Str) {
+  main_host().run_function(() => {
+    io.copy_file("logs/{from}", "logs/{to}") catch _ { panic("the test can't copy its log") }
+  })
+  truncate(from)
+}

@@ -1,0 +1,291 @@
+// Draws histories of writes, rotations, truncations, outages and restarts, and plays each against
+// the real main. Two of the sources share a file.
+import io
+import json
+import random
+import server/scenarios {
+  FakeResponse, HostProcess, PeerRequest, Peers, main_host, read_file, set_disk_fault, set_peer,
+  wait,
+}
+import ./collector { Record }
+import ./machine { follow, log, rotate, ship_once, stop, with_config }
+import ./positions { Positions }
+
+shared type FakeCollector { records: List<Record> = [] }
+
+FakeCollector is Peers {
+  fn respond(edit self, request: PeerRequest) -> FakeResponse {
+    expect not request.body.contains("Z")  // That's every private value.
+    body = json.try_decode<collector.Body>(request.body) else panic("the batch is malformed")
+    @records.append(body.entries)
+    FakeResponse { status: 204 }
+  }
+}
+
+with Peers = FakeCollector {}
+
+// The batches are small, so that reads end inside lines and an outage soon stops the reading.
+const config = `
+  {"private_fields":["pin"],"batch_entries":2,"batch_bytes":48,"batch_wait_ms":300,"sources":[
+  {"name":"a","folder":"logs","file":"api.log","quiet_ms":500,"rules":{"tag":"a|"}},
+  {"name":"b","folder":"logs","file":"api.log","quiet_ms":3000,"rules":{"tag":"b|"}},
+  {"name":"c","folder":"logs","file":"db.log"}]}
+  `
+
+table File | path: Str {
+  common   | "api.log"
+  single   | "db.log"
+}
+
+table Source | file: File | tag: Str {
+  a          | :common    | "a|"
+  b          | :common    | "b|"
+  c          | :single    | ""
+}
+
+type Shape = entry | frames | repeats | burst
+type Health = well | slow | refusing | dropping | down
+
+type Step =
+  | write(Source, Shape)
+  | rename(File)
+  | copy_and_truncate(File)
+  | truncate(File)
+  | collector(Health)
+  | pause(Duration)
+  | start
+  | stop
+  | kill
+
+// What one byte of a file adds to its source's entries.
+data Share { offset: Int, text: Text, begins_entry: Bool }
+
+// Each line has a number, as in #12; and only repeats have the same one.
+data ModelSource {
+  shares: List<Share> = [],
+  numbers: List<Int> = [],
+  in_current_file: List<Int> = [],
+  may_be_lost: List<Int> = [],
+}
+
+data ModelFile { written: Int = 0, rotations: Int = 0 }
+
+type World {
+  sources: List<ModelSource> = List.filled(3, ModelSource {}),
+  files: List<ModelFile> = List.filled(2, ModelFile {}),
+  last_number: Int = 0,
+  process: HostProcess? = none,
+}
+
+fn draw_steps(seed: u64, count: Int) -> List<Step> {
+  var rng = random.new(seed), steps: List<Step> = [:start]
+  for _ in 0..count {
+    file = File.all[rng.below(2)]
+    steps.push(match rng.below(24) {
+      0..=7 => :write(Source.all[rng.below(3)], Shape.all[rng.below(4)])
+      8 | 9 => :rename(file)
+      10 | 11 => :copy_and_truncate(file)
+      12 => :truncate(file)
+      13 | 14 => :collector(Health.all[rng.below(5)])
+      15..=18 => :pause([200ms, 700ms, 1500ms, 4s][rng.below(4)])
+      19 => :stop
+      20 => :kill
+      else => :start
+    })
+  }
+
+  steps
+}
+
+fn World.play(edit self, step: Step) {
+  match step {
+    :write(source, shape) => @write(source, shape)
+    :rename(file) => {
+      rotate(file.path, @shift_rotated_files(file))
+      log(file.path, "")
+    }
+    :copy_and_truncate(file) => machine.copy_and_truncate(file.path, @shift_rotated_files(file))
+    :truncate(file) => {
+      @leave_current_file(file, is_kept: false)
+      machine.truncate(file.path)
+    }
+    :collector(health) => set_peer("collector", match health {
+      :well => :ok
+      :slow => :slow(700ms)
+      :refusing => :status(503)
+      :dropping => :drop
+      :down => :down
+    })
+    :pause(time) => wait(time)
+    :start => if @process is none { @process = follow() }
+    :stop => if @process.take() is some(process) { stop(process) }
+    :kill => if @process.take() is some(process) { process.signal(:kill) }
+  }
+
+  wait(10ms)
+}
+
+fn World.write(edit self, source: Source, shape: Shape) {
+  match shape {
+    :entry => @write_line(source, "login {@next_label(source)} pin=Z ok")
+    :frames => for _ in 0..3 { @write_line(source, " at {@next_label(source)} pin=Z") }
+    :repeats => {
+      label = @next_label(source)
+      for _ in 0..3 { @write_line(source, "retry {label}") }
+    }
+    :burst => for _ in 0..5 { @write_line(source, "request {@next_label(source)}") }
+  }
+}
+
+fn World.next_label(edit self, source: Source) -> Text {
+  @last_number += 1
+  @sources[Int(source)].numbers.push(@last_number)
+  @sources[Int(source)].in_current_file.push(@last_number)
+  "#{@last_number};"
+}
+
+fn World.write_line(edit self, source: Source, body: Str) {
+  log(source.file.path, "{source.tag}{body}\n")
+  edit written = @files[Int(source.file)].written
+  edit shares = @sources[Int(source)].shares
+  begins_entry = shares.is_empty() or not body.starts_with(" ")
+  shares.push(Share { offset: written, text: if begins_entry { "" } else { "\n" }, begins_entry })
+  for at, byte in body.bytes {
+    text: Text = if byte == 'Z' { "***" } else { "{Char(byte)}" }
+    shares.push(Share { offset: written + source.tag.size + at, text, begins_entry: false })
+  }
+
+  written += source.tag.size + body.size + 1
+}
+
+// Renames the rotated files as logrotate does, and returns the name that's now free.
+fn World.shift_rotated_files(edit self, file: File) -> Text {
+  @leave_current_file(file, is_kept: true)
+  @files[Int(file)].rotations += 1
+  for number in reverse 1..@files[Int(file)].rotations {
+    rotate("{file.path}.{number}", "{file.path}.{number + 1}")
+  }
+
+  "{file.path}.1"
+}
+
+// A source with no saved position is new, so it may begin with the next file.
+fn World.leave_current_file(edit self, file: File, is_kept: Bool) {
+  for source in Source.all.filter(source => source.file == file) {
+    edit model = @sources[Int(source)]
+    numbers = replace(edit model.in_current_file, [])
+    if not is_kept or source.saved_offset() is none { model.may_be_lost.append(numbers) }
+  }
+}
+
+// Ships all that's left, with nothing in the way.
+fn World.settle(edit self) {
+  @play(:kill)
+  @play(:collector(:well))
+  expect ship_once().exit_code == 0
+}
+
+fn Source.saved_offset(self) -> Int? {
+  text = try read_file("state/positions.json")
+  saved = json.try_decode<Positions>(text) else panic("the positions are damaged")
+  Int((try saved.by_source.get("{@name}/{@file.path}")).point.offset)
+}
+
+fn Source.records(self) -> List<Record> { Peers.records.filter(record => record.source == @name) }
+
+fn World.shares(self, source: Source, from: Int, to: Int) -> List<Share> {
+  @sources[Int(source)].shares.filter(share => from <= share.offset < to)
+}
+
+// Checks each record against the bytes that it spans, and that neither a record nor the saved
+// position has passed a byte that the collector didn't have. Returns how far the collector has got.
+fn World.check_confirmed(self, source: Source) -> Int {
+  saved = source.saved_offset() else 0
+  var confirmed = 0
+  for record in source.records() {
+    spanned = @shares(source, record.start, record.end)
+    expect record.text.repeat(record.count) == spanned.map(share => share.text).join("")
+    expect spanned.count(share => share.begins_entry)
+      == if record.continued { 0 } else { record.count }
+    expect @shares(source, confirmed, record.start) == []
+    confirmed = max(confirmed, record.end)
+  }
+
+  expect @shares(source, confirmed, saved) == []
+  confirmed
+}
+
+fn World.check_all_arrives(edit self) {
+  @settle()
+  for source in Source.all {
+    written = @files[Int(source.file)].written
+    expect @shares(source, @check_confirmed(source), written) == []
+    expect source.saved_offset() == written
+  }
+}
+
+// Returns a world in which no source is new.
+fn World.begun() -> World {
+  var world = World {}
+  for source in Source.all { world.play(:write(source, :entry)) }
+  world.settle()
+  world
+}
+
+// Nothing may be lost here, since a file is shipped before it's truncated with no copy.
+fn check_exactly(steps: [Step]) {
+  with_config(config, () => {
+    var world = World.begun()
+    for step in steps {
+      if step is :truncate(_) {
+        was_running = world.process is not none
+        world.settle()
+        if was_running { world.play(:start) }
+      }
+
+      world.play(step)
+      for source in Source.all { _ = world.check_confirmed(source) }
+    }
+
+    world.check_all_arrives()
+  })
+}
+
+test "in any history, each entry arrives exactly and in order, ahead of the saved position" (
+  seed: u64,
+) with scenarios {
+  set_time_limit(120s)
+  check_exactly(draw_steps(seed, 40))
+}
+
+// The lines' numbers, in the order in which they first arrived.
+fn Source.arrived(self) -> List<Int> {
+  text = @records()
+    .map(record => if record.continued { record.text } else { "\n{record.text}" })
+    .join("")
+  Set.of(text.split('#').filter_map(rest => {
+    (digits, some(_)) = rest.cut(';') else return none
+    digits.to_int()
+  })).keys()
+}
+
+fn check_with_losses(steps: [Step]) {
+  with_config(config, () => {
+    var world = World {}
+    for step in steps { world.play(step) }
+    world.settle()
+    for source in Source.all {
+      model = world.sources[Int(source)]
+      arrived = source.arrived()
+      expect arrived
+        == model.numbers.filter(number => arrived.has(number) or not model.may_be_lost.has(number))
+    }
+  })
+}
+
+test "truncating a file at any time loses only that file's lines, and the rest keep their order" (
+  seed: u64,
+) with scenarios {
+  set_time_limit(120s)
+  check_with_losses(draw_steps(seed, 40))
+}
