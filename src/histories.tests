@@ -289,3 +289,28 @@ test "truncating a file at any time loses only that file's lines, and the rest k
   set_time_limit(120s)
   check_with_losses(draw_steps(seed, 40))
 }
+
+test "whatever fails, no position passes an unconfirmed entry, even in a shared file" (
+  seed: u64,
+  runs_once: Bool,
+) with scenarios {
+  set_time_limit(120s)
+  with_config(config, () => {
+    var world = World.begun()
+    for step in draw_steps(seed, 12) {
+      if step is :write(_, _) | :rename(_) | :copy_and_truncate(_) { world.play(step) }
+    }
+
+    world.play(:collector(:slow))  // So positions are saved while a batch is on its way.
+    simulate(() => if runs_once {
+      _ = ship_once()
+    } else {
+      process = follow()
+      wait(3500ms)
+      process.signal(:kill)
+    })
+
+    for source in Source.all { _ = world.check_confirmed(source) }
+    world.check_all_arrives()
+  })
+}
