@@ -1,6 +1,5 @@
 // Draws histories of writes, rotations, truncations, outages and restarts, and plays each against
 // the real main. Two of the sources share a file.
-import io
 import json
 import random
 import server/scenarios {
@@ -313,4 +312,21 @@ test "whatever fails, no position passes an unconfirmed entry, even in a shared 
     for source in Source.all { _ = world.check_confirmed(source) }
     world.check_all_arrives()
   })
+}
+
+test "a file that's copied and truncated just after a source has moved to it isn't lost"
+    with scenarios {
+  check_with_losses([
+    :collector(:down),
+    :write(:c, :burst),
+    :start,
+    :pause(200ms),
+    :truncate(:single),
+    :write(:c, :entry),
+    :pause(4s),  // The gap closes entries that fill the backlog, so the next file isn't read yet.
+    :copy_and_truncate(:single),
+    :write(:c, :entry),
+    :collector(:well),
+    :pause(1m),
+  ])
 }

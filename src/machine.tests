@@ -80,5 +80,6 @@ pub fn copy_and_truncate(from: Str, to: Str) {
   main_host().run_function(() => {
     io.copy_file("logs/{from}", "logs/{to}") catch _ { panic("the test can't copy its log") }
   })
+
   truncate(from)
 }

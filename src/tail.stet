@@ -77,8 +77,10 @@ pub fn Tail.read(edit self, max_bytes: Size) -> Reading {
 
     file = io.open(@files.path(next.name))
     if file.stat().inode != next.stat.inode { continue }
+    mark = first_mark(file, next.stat, @offset)
+    if mark.size == 0 { continue }  // It has just been truncated.
     move = @describe_move(next.stat.modified)
-    @begin_file(file, next.stat)
+    @begin_file(file, mark)
     return :moved_on(move)
   }
 }
@@ -108,11 +110,21 @@ fn Tail.open(edit self) {
   file = io.open(@files.path(@files.name))
   stat = file.stat()
   if stat.kind is not :file { fail file.error(:not_file) }
-  @begin_file(file, stat)
+  mark = first_mark(file, stat, @offset)
+  @begin_file(file, mark)
 }
 
-fn Tail.begin_file(edit self, take file: io.File, stat: io.Stat) {
-  @mark = Mark { inode: stat.inode, modified: stat.modified, start: @offset }
+// This looks at the first bytes at once. The next read may be long in coming, and a mark of no
+// bytes couldn't tell that the file had been copied and truncated by then.
+fn first_mark(file: io.File, stat: io.Stat, start: Size) -> Mark {
+  var bytes = List.filled(checked_bytes, u8(0))
+  size = file.read_at(0, edit bytes)
+  checksum = crc.crc64(0, bytes[..size])
+  Mark { inode: stat.inode, modified: stat.modified, start, size, checksum }
+}
+
+fn Tail.begin_file(edit self, take file: io.File, mark: Mark) {
+  @mark = mark
   @state = :open(file)
 }
 

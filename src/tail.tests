@@ -96,6 +96,17 @@ test "a file that's copied and truncated is finished from the copy" {
   expect tail.rest() == "two three is longer"
 }
 
+test "so is one that it had moved to, and not yet read" {
+  var tail = after_one()
+  rename("a.log", "a.log.2")
+  write("a.log", "two ")
+  expect tail.read(3) is :moved_on(_)
+  io.copy_file("logs/a.log", "logs/a.log.1")
+  truncate()
+  write("a.log", "three")
+  expect tail.rest() == "two three"
+}
+
 test "a file that's rewritten is read from its start, even if it's longer" {
   var tail = after_one()
   truncate()
