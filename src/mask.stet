@@ -1,10 +1,7 @@
 // Masks the values of private fields in a text that arrives in pieces.
 import json { Json }
-import ./field_syntax { Reach, Scan }
-import ./mask_spec {
-  awaits_value, ends_in_byte_string, ends_in_object, ends_in_string_prefix, ends_in_type_name,
-  ends_in_word, follows_name, is_open, last_is_private,
-}
+import ./field_syntax { Scan }
+import ./mask_model { State, after_byte, after_text }
 
 pub type FieldName = Text where not it.is_blank(), "can't be blank"
 
@@ -12,57 +9,22 @@ pub type FieldName = Text where not it.is_blank(), "can't be blank"
 const marker = "***"
 
 pub type Masker {
-  names: List<List<u8>>,  // in lower case
+  pub readonly names: List<List<u8>>,  // in lower case
   longest_name: Size,
   recent: List<u8> = [],  // the latest bytes in lower case, enough to hold any name
   // Names are looked for inside values too, and a byte is hidden if any scan says so. That way a
   // stray quote in one field can't expose the next.
   scans: List<Scan> = [],
   is_hiding: Bool = false,
-  seen: ProofOnly<List<u8>> = proof_only([]),  // all the pieces so far, in lower case
 }
   claim every name in @names { name.size <= @longest_name }
-  claim have_same_end(@recent, @seen, min(@seen.size, @longest_name))
-  claim misses_no_field(@scans, @names, @seen)
 
-spec fn have_same_end(a: [u8], b: [u8], size: Int) -> Bool {
-  0 <= size <= a.size and size <= b.size and a[a.size - size..] == b[b.size - size..]
-}
-
-spec fn misses_no_field(scans: [Scan], names: [List<u8>], text: [u8]) -> Bool {
-  (if follows_name(names, text) {
-    any reach: Reach { scans.has(:after_name(reach)) }
-  })
-    and (if awaits_value(names, text) {
-      any reach: Reach { scans.has(:before_value(reach)) }
-    })
-    and (if ends_in_word(names, text) {
-      any scan in scans {
-        any reach: Reach { scan.hides_at_least(reach) }
-      }
-    })
-    and (if ends_in_string_prefix(names, text) {
-      any reach: Reach { scans.has(:string_prefix(reach)) }
-    })
-    and (if ends_in_type_name(names, text) {
-      any scan in scans { scan is :string_prefix(_) | :type_name(_) }
-    })
-    and (if ends_in_object(names, text) {
-      any scan in scans { scan.awaits_closing_bracket() }
-    })
-    and misses_no_quote(scans, names, text, '"')
-    and misses_no_quote(scans, names, text, '\'')
-}
-
-spec fn misses_no_quote(scans: [Scan], names: [List<u8>], text: [u8], quote: u8) -> Bool {
-  (if is_open(names, text, quote, false) { scans.has(:quoted(quote, 0)) })
-    and (if is_open(names, text, quote, true) { scans.has(:escaped(quote, 0)) })
-    and (if ends_in_byte_string(names, text, quote, false) {
-      any reach: Reach { scans.has(:typed_quoted(reach, quote, 0)) }
-    })
-    and (if ends_in_byte_string(names, text, quote, true) {
-      any reach: Reach { scans.has(:typed_escaped(reach, quote, 0)) }
-    })
+pub spec fn Masker.state(self) -> State {
+  State {
+    partial_name: mask_model.partial_name(@names, @recent),
+    scans: @scans,
+    is_hiding: @is_hiding,
+  }
 }
 
 // What another Masker needs in order to carry on from the same place.
@@ -72,8 +34,24 @@ pub data Memory is Json {
   is_hiding: Bool = false,
 }
 
+pub spec fn Memory.state(self) -> State {
+  State { partial_name: @partial_name, scans: @scans, is_hiding: @is_hiding }
+}
+
+pub spec fn names_of(fields: [FieldName]) -> [List<u8>] {
+  fields.map(field => field.bytes.lower_ascii())
+}
+
 pub fn Masker.new(fields: [FieldName], memory: Memory = Memory {}) -> Masker {
   claim every field in fields { result.names.has(field.bytes.lower_ascii()) }
+  claim result.names == names_of(fields)
+
+  // Given another's memory, it carries on exactly as that one would.
+  claim every other: Masker {
+    if other.names == result.names and other.state() == memory.state() {
+      result.state() == other.state()
+    }
+  }
 
   names = fields.map(field => field.bytes.lower_ascii())
   longest_name = names.map(name => name.size).max() else 0
@@ -83,8 +61,15 @@ pub fn Masker.new(fields: [FieldName], memory: Memory = Memory {}) -> Masker {
 
 // A Memory is saved to disk, so of the text it keeps only what may be the start of a name.
 pub fn Masker.memory(self) -> Memory {
+  claim result.state() == @state()
+
   var size = min(@recent.size, @longest_name)
+  proof mask_model.old_bytes_are_no_name(@names, @recent, @recent.size - size)
   while size > 0 and not @names.any(name => name.starts_with(@recent.last_items(size))) {
+    invariant 0 <= size <= @recent.size
+    invariant mask_model.partial_name(@names, @recent[@recent.size - size..])
+      == @state().partial_name
+
     size -= 1
   }
 
@@ -93,44 +78,45 @@ pub fn Masker.memory(self) -> Memory {
 
 // Forgets the text so far, at the start of another entry.
 pub fn Masker.reset(edit self) {
+  claim @state() == mask_model.fresh()
+
   @recent.clear()
-  @seen = proof_only([])
   @scans.clear()
   @is_hiding = false
 }
 
 // Appends the next piece of the text to `out`, with a marker in place of each private value.
 pub fn Masker.feed(edit self, piece: [u8], edit out: List<u8>) {
-  claim @seen == old @seen + lowered(piece)
+  // It adds exactly what the model does, each byte in its place.
+  claim out == old out + mask_model.masked(@names, (old self).state(), piece)
+  claim @state() == after_text(@names, (old self).state(), piece)
+  claim @names == old @names
 
-  // Each byte that it adds is an asterisk, or comes from outside the private values.
-  claim every added in out[(old out).size..] { may_show(@names, old @seen, piece, added) }
+  for at, byte in piece {
+    invariant @names == old @names
+    invariant out == old out + mask_model.masked(@names, (old self).state(), piece[..at])
+    invariant @state() == after_text(@names, (old self).state(), piece[..at])
 
-  for byte in piece {
     is_private = @read(byte)
     if not is_private { out.push(byte) } else if not @is_hiding { out.extend(marker) }
     @is_hiding = is_private
   }
 }
 
-spec fn lowered(text: [u8]) -> [u8] { text.map(byte => byte.lower_ascii()) }
-
-spec fn may_show(names: [List<u8>], before: [u8], piece: [u8], shown: u8) -> Bool {
-  shown == '*' or any at in 0..piece.size {
-    piece[at] == shown and not last_is_private(names, before + lowered(piece[..at + 1]))
-  }
-}
-
 // Returns whether this byte is part of a private value.
 fn Masker.read(edit self, byte: u8) -> Bool {
-  claim @seen == old @seen + [byte.lower_ascii()]
-  claim if last_is_private(@names, @seen) { result }
+  claim State { ..@state(), is_hiding: result } == after_byte(@names, (old self).state(), byte)
+  claim @names == old @names and @is_hiding == old @is_hiding
 
-  @seen = proof_only(@seen + [byte.lower_ascii()])
   is_private = not @scans.is_empty() and advance(edit @scans, byte)
 
   // Old bytes are dropped many at a time, which is cheaper.
-  if @recent.size > @longest_name + 256 { @recent.remove_range(0, 256) }
+  if @recent.size > @longest_name + 256 {
+    proof mask_model.old_bytes_are_no_name(@names, @recent, 256)
+    @recent.remove_range(0, 256)
+  }
+
+  proof mask_model.partial_name_is_enough(@names, @recent, byte.lower_ascii())
   @recent.push(byte.lower_ascii())
   if @names.any(name => @recent.ends_with(name)) { @scans.push_unique(:after_name(:line)) }
   is_private
@@ -138,13 +124,13 @@ fn Masker.read(edit self, byte: u8) -> Bool {
 
 // Moves every scan past the byte, and returns whether any of them hides it.
 fn advance(edit scans: List<Scan>, byte: u8) -> Bool {
-  claim every scan in old scans {
-    (if scan.step(byte).is_private { result })
-      and (if scan.step(byte).next is some(next) { scans.has(next) })
-  }
+  claim scans == mask_model.stepped(old scans, byte)
+  claim result == any scan in old scans { scan.step(byte).is_private }
 
   var is_private = false, going_on = List<Scan>()
-  for scan in scans {
+  for at, scan in scans {
+    invariant going_on == mask_model.stepped(scans[..at], byte)
+
     step = scan.step(byte)
     if step.is_private { is_private = true }
     if step.next is some(next) { going_on.push_unique(next) }
