@@ -1,0 +1,240 @@
+// The inductions behind the lemmas on masking.
+part of mask_model
+
+import ../field_syntax { Reach, Scan }
+import ../mask_spec {
+  awaits_value, ends_in_byte_string, ends_in_object, ends_in_string_prefix, ends_in_type_name,
+  ends_in_word, follows_name, is_open, last_is_private,
+}
+
+proof fn reads_one_more(names: [List<u8>], text: [u8], at: Int) {
+  require 0 <= at < text.size
+
+  spec was = after_text(names, fresh(), text[..at])
+  spec now = after_text(names, fresh(), text[..at + 1])
+  spec scans = stepped(was.scans, text[at])
+  claim now.scans
+    == if name_ends_at(names, text, at + 1) { with_scan(scans, :after_name(:line)) } else { scans }
+  claim now.is_hiding == any scan in was.scans { scan.step(text[at]).is_private }
+  claim masked(names, fresh(), text[..at + 1])
+    == masked(names, fresh(), text[..at])
+      + if not now.is_hiding { [text[at]] } else if was.is_hiding { [] } else { "***".bytes }
+
+  prove text[..at + 1][..at] == text[..at]
+  finds_every_field(names, fresh(), text[..at])
+  prove was.partial_name == partial_name(names, lowered(text[..at]))
+  partial_name_is_enough(names, lowered(text[..at]), text[at].lower_ascii())
+  prove lowered(text[..at + 1]) == lowered(text[..at]) + [text[at].lower_ascii()]
+  prove now == after_byte(names, was, text[at])
+}
+
+proof fn shows_first_bytes(names: [List<u8>], text: [u8], size: Int) {
+  require 0 <= size <= text.size
+  require every at in 0..text.size - 1 {
+    text[at] is not '=' | ':' or every end in 1..at + 1 { not name_ends_at(names, text, end) }
+  }
+
+  spec scans = after_text(names, fresh(), text[..size]).scans
+  claim masked(names, fresh(), text[..size]) == text[..size]
+  claim scans.size == 0 or any end in 1..size + 1 { name_ends_at(names, text, end) }
+  claim size == text.size or every scan in scans { scan is :after_name(_) | :color_after_name(_) }
+
+  if size > 0 {
+    shows_first_bytes(names, text, size - 1)
+    reads_one_more(names, text, size - 1)
+    awaits_separator(after_text(names, fresh(), text[..size - 1]).scans, text[size - 1])
+  }
+}
+
+proof fn awaits_separator(scans: [Scan], byte: u8) {
+  require every scan in scans { scan is :after_name(_) | :color_after_name(_) }
+  claim every scan in scans { not scan.step(byte).is_private }
+  claim byte is '=' | ':'
+    or every scan in stepped(scans, byte) { scan is :after_name(_) | :color_after_name(_) }
+
+  if scans.size > 0 { awaits_separator(scans[..scans.size - 1], byte) }
+}
+
+// What the scans are after `size` bytes of a text with one field.
+spec fn fit_one_field(scans: [Scan], closer: u8, name_end: Int, end: Int, size: Int) -> Bool {
+  is_quoted = closer is '"' | '\''
+  if size < name_end or size > end + 1 or (size == end + 1 and not is_quoted) {
+    return scans.size == 0
+  }
+
+  if scans.size != 1 { return false }
+  if size == name_end { return scans[0] is :after_name(:line) }
+  if size == name_end + 1 { return scans[0] is :before_value(:word) }
+  if size == end + 1 { return scans[0] == :just_closed(closer) }
+  if is_quoted {
+    scans[0] == :quoted(closer, 0)
+  } else {
+    scans[0] is :bare(:word) | :type_name(:word) | :string_prefix(:word)
+  }
+}
+
+proof fn steps_one_scan(scans: [Scan], byte: u8) {
+  claim if scans.size == 0 { stepped(scans, byte).size == 0 }
+  claim if scans.size == 1 {
+    if scans[0].step(byte).next is some(next) {
+      stepped(scans, byte) == [next]
+    } else {
+      stepped(scans, byte).size == 0
+    }
+  }
+}
+
+proof fn scans_one_field(
+  names: [List<u8>],
+  text: [u8],
+  name_end: Int,
+  start: Int,
+  end: Int,
+  size: Int,
+) {
+  require is_only_field(names, text, name_end, start, end), 0 <= size <= text.size
+
+  spec now = after_text(names, fresh(), text[..size])
+  claim fit_one_field(now.scans, text[end], name_end, end, size)
+  claim now.is_hiding == (start < size <= end)
+
+  if size > 0 {
+    scans_one_field(names, text, name_end, start, end, size - 1)
+    reads_one_more(names, text, size - 1)
+    steps_one_scan(after_text(names, fresh(), text[..size - 1]).scans, text[size - 1])
+    prove name_ends_at(names, text, size) == (size == name_end)
+  }
+}
+
+proof fn masks_one_field(
+  names: [List<u8>],
+  text: [u8],
+  name_end: Int,
+  start: Int,
+  end: Int,
+  size: Int,
+) {
+  require is_only_field(names, text, name_end, start, end), 0 <= size <= text.size
+  claim masked(names, fresh(), text[..size])
+    == if size <= start {
+      text[..size]
+    } else {
+      text[..start] + "***".bytes + text[end..max(end, size)]
+    }
+
+  if size > 0 {
+    masks_one_field(names, text, name_end, start, end, size - 1)
+    scans_one_field(names, text, name_end, start, end, size - 1)
+    scans_one_field(names, text, name_end, start, end, size)
+    reads_one_more(names, text, size - 1)
+  }
+}
+
+pub proof fn partial_name_is_enough(names: [List<u8>], text: [u8], byte: u8) {
+  claim partial_name(names, partial_name(names, text) + [byte])
+    == partial_name(names, text + [byte])
+  claim ends_in_name(names, partial_name(names, text) + [byte])
+    == ends_in_name(names, text + [byte])
+
+  if text.size > 0 and not any name in names { name.starts_with(text) } {
+    partial_name_is_enough(names, text[1..], byte)
+    prove (text + [byte])[1..] == text[1..] + [byte]
+    prove every name in names { not name.starts_with(text + [byte]) }
+    prove every name in names {
+      (text + [byte]).ends_with(name) == (text[1..] + [byte]).ends_with(name)
+    }
+  }
+}
+
+pub proof fn old_bytes_are_no_name(names: [List<u8>], text: [u8], dropped: Int) {
+  require 0 <= dropped <= text.size
+  require dropped == 0 or every name in names { name.size <= text.size - dropped }
+  claim partial_name(names, text[dropped..]) == partial_name(names, text)
+
+  if dropped > 0 { old_bytes_are_no_name(names, text[1..], dropped - 1) }
+}
+
+proof fn finds_every_field(names: [List<u8>], from: State, text: [u8]) {
+  claim misses_no_field(after_text(names, from, text).scans, names, lowered(text))
+  claim text.size == 0
+    or after_text(names, from, text).partial_name
+      == partial_name(names, from.partial_name + lowered(text))
+
+  if text.last() is some(last) {
+    before = text[..text.size - 1]
+    finds_every_field(names, from, before)
+    prove lowered(text) == lowered(before) + [last.lower_ascii()]
+    partial_name_is_enough(names, from.partial_name + lowered(before), last.lower_ascii())
+    prove from.partial_name + lowered(text)
+      == (from.partial_name + lowered(before)) + [last.lower_ascii()]
+    prove if ends_in_name(names, lowered(text)) {
+      ends_in_name(names, from.partial_name + lowered(text))
+    }
+
+    keeps_every_field(
+      after_text(names, from, before).scans,
+      after_text(names, from, text).scans,
+      names,
+      lowered(before),
+      last,
+    )
+  }
+}
+
+proof fn keeps_every_field(
+  scans: [Scan],
+  going_on: [Scan],
+  names: [List<u8>],
+  text: [u8],
+  byte: u8,
+) {
+  require misses_no_field(scans, names, text)
+  require every scan in scans {
+    if scan.step(byte).next is some(next) { going_on.has(next) }
+  }
+
+  require if ends_in_name(names, text + [byte.lower_ascii()]) { going_on.has(:after_name(:line)) }
+  claim misses_no_field(going_on, names, text + [byte.lower_ascii()])
+}
+
+proof fn some_scan_hides(scans: [Scan], names: [List<u8>], text: [u8], byte: u8) {
+  require misses_no_field(scans, names, text)
+  require last_is_private(names, text + [byte.lower_ascii()])
+  claim any scan in scans { scan.step(byte).is_private }
+}
+
+spec fn misses_no_field(scans: [Scan], names: [List<u8>], text: [u8]) -> Bool {
+  (if follows_name(names, text) {
+    any reach: Reach { scans.has(:after_name(reach)) }
+  })
+    and (if awaits_value(names, text) {
+      any reach: Reach { scans.has(:before_value(reach)) }
+    })
+    and (if ends_in_word(names, text) {
+      any scan in scans {
+        any reach: Reach { scan.hides_at_least(reach) }
+      }
+    })
+    and (if ends_in_string_prefix(names, text) {
+      any reach: Reach { scans.has(:string_prefix(reach)) }
+    })
+    and (if ends_in_type_name(names, text) {
+      any scan in scans { scan is :string_prefix(_) | :type_name(_) }
+    })
+    and (if ends_in_object(names, text) {
+      any scan in scans { scan.awaits_closing_bracket() }
+    })
+    and misses_no_quote(scans, names, text, '"')
+    and misses_no_quote(scans, names, text, '\'')
+}
+
+spec fn misses_no_quote(scans: [Scan], names: [List<u8>], text: [u8], quote: u8) -> Bool {
+  (if is_open(names, text, quote, false) { scans.has(:quoted(quote, 0)) })
+    and (if is_open(names, text, quote, true) { scans.has(:escaped(quote, 0)) })
+    and (if ends_in_byte_string(names, text, quote, false) {
+      any reach: Reach { scans.has(:typed_quoted(reach, quote, 0)) }
+    })
+    and (if ends_in_byte_string(names, text, quote, true) {
+      any reach: Reach { scans.has(:typed_escaped(reach, quote, 0)) }
+    })
+}
