@@ -2,12 +2,22 @@
 import json { Json }
 import ./line_rules { Rules }
 import ./mask { FieldName, Masker }
+import ./mask_model { after_text, masked }
 
 // An entry that's closed early, by a pause or by its size, may turn out to go on. The rest is then
 // a part with `is_continued` set, whose text belongs directly after that of the part before.
-pub data Entry { start: Point, end: Size, text: Text, is_continued: Bool }
+pub data Entry {
+  start: Point,
+  end: Size,
+  text: Text,
+  is_continued: Bool,
+  origin: ProofOnly<Origin> = proof_only(Origin { earlier: [], plain: [] }),
+}
 
-type OpenEntry { start: Point, text: List<u8> = [], is_continued: Bool }
+type OpenEntry { start: Point, text: List<u8> = [], is_continued: Bool, origin: ProofOnly<Origin> }
+
+// An entry's text before masking, and all that its source had joined before that.
+pub spec data Origin { earlier: List<u8>, plain: List<u8> }
 
 // An offset, with all that's needed to go on from it without reading the bytes before it.
 pub data Point is Json {
@@ -24,7 +34,7 @@ pub type Place = line_start | own_line | foreign_line
 pub type Ending = no_line_yet | plain | backslash
 
 pub type Assembler {
-  rules: Rules,
+  pub readonly rules: Rules,
   max_bytes: Size,
   masker: Masker,
   // Bytes that mean nothing until more arrive: the start of a line that's too short to classify,
@@ -35,13 +45,38 @@ pub type Assembler {
   place: Place,
   ending: Ending,
   open: OpenEntry? = none,
-  closed: List<Entry> = [],
+  pub readonly closed: List<Entry> = [],
+  // all its entries' texts, before masking
+  pub readonly joined: ProofOnly<List<u8>> = proof_only([]),
 }
   // What it holds is in the stream's order.
   claim if @open is some(open) { open.start.offset <= @offset }
   claim every entry in @closed {
     @closed[0].start.offset <= entry.start.offset <= (@open?.start.offset else @offset)
   }
+  claim every method except [append] { @oldest_offset() >= (old self).oldest_offset() }
+  // Every entry's text has been through the masker.
+  claim every entry in @closed { entry.is_masked_part_of(@joined, @masker.names) }
+  claim if @open is some(open) { open.is_up_to_date(@masker, @joined) }
+  claim every method {
+    @rules == old @rules
+      and @masker.names == old @masker.names
+      and (old @joined).is_prefix_of(@joined)
+  }
+
+pub spec fn Entry.is_masked_part_of(self, joined: [u8], names: [List<u8>]) -> Bool {
+  (@origin.earlier + @origin.plain).is_prefix_of(joined)
+    and @text == masked(names, @start.masking.state(), @origin.plain).utf8_lossy()
+}
+
+spec fn OpenEntry.is_up_to_date(self, masker: Masker, joined: [u8]) -> Bool {
+  from = @start.masking.state()
+  @origin.earlier + @origin.plain == joined
+    and @text == masked(masker.names, from, @origin.plain)
+    and masker.state() == after_text(masker.names, from, @origin.plain)
+}
+
+pub spec fn Assembler.private_names(self) -> [List<u8>] { @masker.names }
 
 pub spec fn Assembler.holds_nothing_before(self, offset: Int) -> Bool {
   offset <= @offset
@@ -59,6 +94,9 @@ pub fn Assembler.new(
   max_bytes: Size,
   from: Point,
 ) -> Assembler {
+  claim result.rules == rules and result.private_names() == mask.names_of(private_fields)
+  claim result.masker == Masker.new(private_fields, from.masking)
+
   Point { offset, place, ending, masking } = from
   masker = Masker.new(private_fields, masking)
   Assembler { rules, max_bytes, masker, offset, own_end: offset, place, ending }
@@ -72,6 +110,8 @@ pub fn Assembler.resume_point(self) -> Point {
 }
 
 fn Assembler.here(self) -> Point {
+  claim result.masking.state() == @masker.state()
+
   Point { offset: @offset, place: @place, ending: @ending, masking: @masker.memory() }
 }
 
@@ -79,10 +119,27 @@ pub fn Assembler.feed(edit self, bytes: [u8]) { @read(bytes, is_last: false) }
 
 // Closes the entry in progress, even in the middle of a line.
 pub fn Assembler.close_entry(edit self) {
+  // The masker carries on, and no text is dropped.
+  claim @masker == old @masker and @open is none
+  claim if old @open is some(open) and not open.text.is_empty() {
+    @closed.last() is some(last)
+      and @closed == old @closed + [last]
+      and last.origin == open.origin
+      and last.start == open.start
+  } else {
+    @closed == old @closed
+  }
+
   open = @open.take() else return
   if open.text.is_empty() { return }  // It's only a line's end, or more of a masked value.
   text = open.text.utf8_lossy()
-  @closed.push(Entry { start: open.start, end: @own_end, text, is_continued: open.is_continued })
+  @closed.push(Entry {
+    start: open.start,
+    end: @own_end,
+    text,
+    is_continued: open.is_continued,
+    origin: open.origin,
+  })
 }
 
 // Says that bytes may be missing before the next ones, which therefore begin a line. If they're
@@ -98,8 +155,6 @@ pub fn Assembler.skip_gap(edit self) {
 pub fn Assembler.take_closed(edit self) -> List<Entry> { replace(edit @closed, []) }
 
 fn Assembler.read(edit self, bytes: [u8], is_last: Bool = false) {
-  claim @oldest_offset() >= (old self).oldest_offset()
-
   input = concat([@held, bytes])
   var at = 0
   while at < input.size {
@@ -129,6 +184,11 @@ fn line_text(line: [u8], has_break: Bool, is_last: Bool) -> [u8] {
 
 // Returns false, and changes nothing, if it needs more of the line.
 fn Assembler.add_to_line(edit self, text: [u8], is_whole: Bool) -> Bool {
+  // The masker forgets nothing, unless the rules say that this line begins an entry.
+  claim (old self).begins_entry(text, is_whole)
+    or @masker.state()
+      == after_text(@masker.names, (old @masker).state(), @joined[(old @joined).size..])
+
   match @place {
     :own_line => @append(@continue_entry(), text)
     :foreign_line => {}
@@ -143,6 +203,12 @@ fn Assembler.add_to_line(edit self, text: [u8], is_whole: Bool) -> Bool {
   true
 }
 
+spec fn Assembler.begins_entry(self, text: [u8], is_whole: Bool) -> Bool {
+  @place is :line_start
+    and @rules.classify(text, is_whole) is :begins
+    and not (@ending is :backslash and @rules.backslash)
+}
+
 fn Assembler.begin_line(edit self, body: [u8], begins_entry: Bool) {
   is_joined = not begins_entry or (@ending is :backslash and @rules.backslash)
   if @ending is :no_line_yet {
@@ -150,6 +216,8 @@ fn Assembler.begin_line(edit self, body: [u8], begins_entry: Bool) {
   } else if is_joined {
     @append(@continue_entry(), concat(["\n", body]))
   } else {
+    @close_entry()
+
     // This is the only reset. An entry that's closed early keeps its masker, since the rest of a
     // private value may follow.
     @masker.reset()
@@ -161,21 +229,38 @@ fn Assembler.begin_line(edit self, body: [u8], begins_entry: Bool) {
 
 fn Assembler.begin_entry(edit self) -> OpenEntry {
   @close_entry()
-  OpenEntry { start: @here(), is_continued: false }
+  @empty_entry(is_continued: false)
 }
 
 // Takes the open entry, or starts another part of it if it's closed or full.
 fn Assembler.continue_entry(edit self) -> OpenEntry {
   if @open is some(open) and open.text.size >= @max_bytes { @close_entry() }
-  @open.take() else OpenEntry { start: @here(), is_continued: true }
+  @open.take() else @empty_entry(is_continued: true)
+}
+
+fn Assembler.empty_entry(self, is_continued: Bool) -> OpenEntry {
+  OpenEntry {
+    start: @here(),
+    is_continued,
+    origin: proof_only(Origin { earlier: @joined, plain: [] }),
+  }
 }
 
 // Masks the text, adds it to the entry, and leaves that entry open.
 fn Assembler.append(edit self, take entry: OpenEntry, text: [u8]) {
   proved require entry.start.offset <= @offset
   proved require every earlier in @closed { earlier.start.offset <= entry.start.offset }
+  proved require entry.is_up_to_date(@masker, @joined)
 
+  proof mask_model.splits_anywhere(
+    @masker.names,
+    entry.start.masking.state(),
+    entry.origin.plain,
+    text,
+  )
   @masker.feed(text, edit entry.text)
+  entry.origin = proof_only(Origin { ..entry.origin, plain: entry.origin.plain + text })
+  @joined = proof_only(@joined + text)
   @open = entry
   if text.last() is some(last) {
     @ending = if last == '\\' { :backslash } else { :plain }

@@ -18,8 +18,11 @@ test "an entry closes when the next begins" {
   source.feed("Error\r\n  at f\n\n  at g\n")
   expect source.texts().is_empty()
   source.feed("n")
-  expect source.take_closed()
-    == [Entry { start: Point {}, end: 22, text: "Error\n  at f\n\n  at g", is_continued: false }]
+  expect source.take_closed() is [entry]
+    and entry.start == Point {}
+    and entry.end == 22
+    and entry.text == "Error\n  at f\n\n  at g"
+    and not entry.is_continued
   expect source.burst("ext\n") == ["next"]
 }
 

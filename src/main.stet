@@ -3,10 +3,15 @@ import cli
 import io
 import settings
 import sockets
+import ./assembler { Assembler }
 import ./collector { Collector }
 import ./config { Config }
+import ./mask { Masker }
 import ./positions
 import ./worker { Worker }
+
+// Only the start of a line can make a masker forget that it's in a private value.
+claim never uses Masker.reset except [Assembler.begin_line]
 
 // This is enough to finish the request in flight and save the positions.
 const shutdown_grace = collector.timeout + 10s
