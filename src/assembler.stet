@@ -3,6 +3,7 @@ import json { Json }
 import ./line_rules { Rules }
 import ./mask { FieldName, Masker }
 import ./mask_model { after_text, masked }
+import ./source_spec { Stream, without_breaks }
 
 // An entry that's closed early, by a pause or by its size, may turn out to go on. The rest is then
 // a part with `is_continued` set, whose text belongs directly after that of the part before.
@@ -48,6 +49,7 @@ pub type Assembler {
   pub readonly closed: List<Entry> = [],
   // all its entries' texts, before masking
   pub readonly joined: ProofOnly<List<u8>> = proof_only([]),
+  stream: ProofOnly<Stream>,  // all that came before `held`, with a line break for each gap
 }
   // What it holds is in the stream's order.
   claim if @open is some(open) { open.start.offset <= @offset }
@@ -63,6 +65,37 @@ pub type Assembler {
       and @masker.names == old @masker.names
       and (old @joined).is_prefix_of(@joined)
   }
+  claim every method except [feed, skip_gap, read] { @stream == old @stream and @held == old @held }
+  // The helpers that are left out each do a part of `feed` or `skip_gap`.
+  claim every method except [add_to_line, begin_line, append, read] {
+    if (old self).has_only_own_lines() { @has_only_own_lines() }
+  }
+
+// Apart from line breaks, what it has joined is exactly the source's own bytes, in their order.
+pub spec fn Assembler.has_only_own_lines(self) -> Bool {
+  @stream.tag == @rules.tag.bytes
+    and without_breaks(@joined) == @stream.own_bytes()
+    and @place.fits(@stream)
+}
+
+spec fn Place.fits(self, stream: Stream) -> Bool {
+  line = stream.last_line() else return self is :foreign_line
+  match self {
+    :line_start => line.size == 0
+    :own_line => line.starts_with(stream.tag)
+    :foreign_line => not line.starts_with(stream.tag) and not stream.tag.starts_with(line)
+  }
+}
+
+spec fn Place.empty_stream(self, tag: [u8]) -> Stream {
+  first_line: List<u8>? = match self {
+    :line_start => []
+    :own_line => tag
+    :foreign_line => none
+  }
+
+  Stream { tag, first_line, bytes: [] }
+}
 
 pub spec fn Entry.is_masked_part_of(self, joined: [u8], names: [List<u8>]) -> Bool {
   (@origin.earlier + @origin.plain).is_prefix_of(joined)
@@ -96,10 +129,12 @@ pub fn Assembler.new(
 ) -> Assembler {
   claim result.rules == rules and result.private_names() == mask.names_of(private_fields)
   claim result.masker == Masker.new(private_fields, from.masking)
+  claim result.has_only_own_lines() and result.stream.bytes.size == 0
 
   Point { offset, place, ending, masking } = from
   masker = Masker.new(private_fields, masking)
-  Assembler { rules, max_bytes, masker, offset, own_end: offset, place, ending }
+  stream: ProofOnly<Stream> = proof_only(place.empty_stream(rules.tag.bytes))
+  Assembler { rules, max_bytes, masker, offset, own_end: offset, place, ending, stream }
 }
 
 // Returns where to start again in order to get every entry that hasn't been handed over.
@@ -115,7 +150,11 @@ fn Assembler.here(self) -> Point {
   Point { offset: @offset, place: @place, ending: @ending, masking: @masker.memory() }
 }
 
-pub fn Assembler.feed(edit self, bytes: [u8]) { @read(bytes, is_last: false) }
+pub fn Assembler.feed(edit self, bytes: [u8]) {
+  claim @stream.bytes + @held == (old @stream).bytes + old @held + bytes
+
+  @read(bytes, is_last: false)
+}
 
 // Closes the entry in progress, even in the middle of a line.
 pub fn Assembler.close_entry(edit self) {
@@ -145,20 +184,35 @@ pub fn Assembler.close_entry(edit self) {
 // Says that bytes may be missing before the next ones, which therefore begin a line. If they're
 // really the rest of a private value, they're still masked.
 pub fn Assembler.skip_gap(edit self) {
+  claim @stream.bytes == (old @stream).bytes + old @held + ['\n'] and @held.is_empty()
+
   @read([], is_last: true)
   @close_entry()
   if @place is :own_line { @ending = :no_line_yet }
   @place = :line_start
+  proof source_spec.line_ends(@stream, ['\n'])
+  @stream = proof_only(@stream.plus(['\n']))
 }
 
 // Hands over the entries that have been closed, oldest first.
 pub fn Assembler.take_closed(edit self) -> List<Entry> { replace(edit @closed, []) }
 
 fn Assembler.read(edit self, bytes: [u8], is_last: Bool = false) {
+  claim @stream.bytes + @held == (old @stream).bytes + old @held + bytes
+  claim @stream.tag == (old @stream).tag and if is_last { @held.is_empty() }
+  claim if (old self).has_only_own_lines() {
+    without_breaks(@joined) == @stream.own_bytes() and (is_last or @place.fits(@stream))
+  }
+
   input = concat([@held, bytes])
   var at = 0
   while at < input.size {
     invariant @oldest_offset() >= (old self).oldest_offset()
+    invariant @stream == (old @stream).plus(input[..at])
+    invariant if (old self).has_only_own_lines() {
+      without_breaks(@joined) == @stream.own_bytes()
+        and ((is_last and at == input.size) or @place.fits(@stream))
+    }
 
     (line, after) = input[at..].cut('\n')
     has_break = after is not none
@@ -166,6 +220,18 @@ fn Assembler.read(edit self, bytes: [u8], is_last: Bool = false) {
     size = if has_break { line.size + 1 } else { text.size }
     if size == 0 or not @add_to_line(text, has_break or is_last) { break }
 
+    spec ending = input[at + text.size..at + size]
+    prove input[at..at + size] == text + ending
+    prove if has_break { ending == ['\n'] or ending == ['\r', '\n'] } else { ending.size == 0 }
+    prove if has_break {
+      @stream.plus(text).plus(ending).own_bytes() == @stream.plus(text).own_bytes()
+        and Place.line_start.fits(@stream.plus(text).plus(ending))
+    } by {
+      source_spec.line_ends(@stream.plus(text), ending)
+    }
+
+    prove if not has_break { @stream.plus(text).plus(ending) == @stream.plus(text) }
+    @stream = proof_only(@stream.plus(text).plus(ending))
     at += size
     @offset += size
     if @place is :own_line { @own_end = @offset }
@@ -177,6 +243,10 @@ fn Assembler.read(edit self, bytes: [u8], is_last: Bool = false) {
 
 // Leaves out a closing CR, and the start of a character whose other bytes may yet come.
 fn line_text(line: [u8], has_break: Bool, is_last: Bool) -> [u8] {
+  claim result.is_prefix_of(line)
+  claim if is_last { result == line }
+  claim if has_break { line == result or line == result + ['\r'] }
+
   if is_last { return line }
   text = line.strip_suffix("\r") else line
   if has_break { text } else { text.trim_partial_char() }
@@ -184,11 +254,21 @@ fn line_text(line: [u8], has_break: Bool, is_last: Bool) -> [u8] {
 
 // Returns false, and changes nothing, if it needs more of the line.
 fn Assembler.add_to_line(edit self, text: [u8], is_whole: Bool) -> Bool {
+  proved require not text.has('\n')
+
+  claim if (old self).has_only_own_lines() and result {
+    without_breaks(@joined) == @stream.plus(text).own_bytes()
+      and (is_whole or @place.fits(@stream.plus(text)))
+  }
+
+  claim if not result { not is_whole and identical(self, old self) }
+
   // The masker forgets nothing, unless the rules say that this line begins an entry.
   claim (old self).begins_entry(text, is_whole)
     or @masker.state()
       == after_text(@masker.names, (old @masker).state(), @joined[(old @joined).size..])
 
+  proof source_spec.line_grows(@stream, text)
   match @place {
     :own_line => @append(@continue_entry(), text)
     :foreign_line => {}
@@ -210,6 +290,9 @@ spec fn Assembler.begins_entry(self, text: [u8], is_whole: Bool) -> Bool {
 }
 
 fn Assembler.begin_line(edit self, body: [u8], begins_entry: Bool) {
+  claim without_breaks(@joined) == without_breaks(old @joined) + without_breaks(body)
+  claim @place is :own_line
+
   is_joined = not begins_entry or (@ending is :backslash and @rules.backslash)
   if @ending is :no_line_yet {
     @append(@begin_entry(), body)
