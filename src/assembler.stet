@@ -97,7 +97,7 @@ spec fn Place.empty_stream(self, tag: [u8]) -> Stream {
   Stream { tag, first_line, bytes: [] }
 }
 
-pub spec fn Entry.is_masked_part_of(self, joined: [u8], names: [List<u8>]) -> Bool {
+spec fn Entry.is_masked_part_of(self, joined: [u8], names: [List<u8>]) -> Bool {
   (@origin.earlier + @origin.plain).is_prefix_of(joined)
     and @text == masked(names, @start.masking.state(), @origin.plain).utf8_lossy()
 }
@@ -107,6 +107,11 @@ spec fn OpenEntry.is_up_to_date(self, masker: Masker, joined: [u8]) -> Bool {
   @origin.earlier + @origin.plain == joined
     and @text == masked(masker.names, from, @origin.plain)
     and masker.state() == after_text(masker.names, from, @origin.plain)
+}
+
+// The entry is a masked stretch of this source's own lines.
+pub spec fn Assembler.has_made(self, entry: Entry) -> Bool {
+  @has_only_own_lines() and entry.is_masked_part_of(@joined, @masker.names)
 }
 
 pub spec fn Assembler.private_names(self) -> [List<u8>] { @masker.names }

@@ -12,7 +12,7 @@ pub data Batch { by_source: List<List<Run>> }
 
 pub type Batcher {
   limits: BatchLimits,
-  backlogs: List<Backlog>,
+  pub readonly backlogs: List<Backlog>,
   first: Size = 0,  // The sources take turns to go first, so that a busy one can't starve the rest.
 }
 
@@ -21,6 +21,17 @@ pub fn Batcher.new(source_count: Size, limits: BatchLimits) -> Batcher {
 }
 
 pub fn Batcher.add(edit self, source: Size, take run: Run) { @backlogs[source].add(run) }
+
+// The run is now the last of that source's, and no other source has changed.
+pub spec fn Batcher.has_added(self, before: Batcher, source: Size, run: Run) -> Bool {
+  @backlogs.size == before.backlogs.size and every index, was in before.backlogs {
+    if index == source {
+      @backlogs[index].waiting.map(item => item.run) == was.waiting.map(item => item.run) + [run]
+    } else {
+      @backlogs[index] == was
+    }
+  }
+}
 
 pub fn Batcher.advance(edit self, source: Size, position: Position) {
   @backlogs[source].advance(position)
@@ -66,7 +77,7 @@ pub fn Batcher.next_batch(self) -> Batch {
   Batch { by_source }
 }
 
-spec fn are_oldest(runs: [Run], backlog: Backlog) -> Bool {
+pub spec fn are_oldest(runs: [Run], backlog: Backlog) -> Bool {
   runs.size <= backlog.waiting.size and every at, run in runs { run == backlog.waiting[at].run }
 }
 

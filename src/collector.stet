@@ -6,10 +6,11 @@ import tasks
 import uuid
 import web
 import ./batching { Batch }
+import ./folding { Run }
 
 pub const timeout = 15s
 
-pub type Collector { api: web.Client, source_names: List<Text> }
+pub type Collector { api: web.Client, pub readonly source_names: List<Text> }
 
 pub data Record { source: Text, start: Size, end: Size, count: Size, continued: Bool, text: Text }
 pub data Body is Json { entries: List<Record> }
@@ -29,6 +30,15 @@ pub fn Collector.new(url: Url, source_names: [Text]) -> Collector {
 pub fn Collector.deliver(self, batch: Batch, max_attempts: Int) {
   claim if succeeds { web.Client.request returned _ }
 
+  // Each attempt sends the whole batch, and nothing else.
+  claim before web.Client.request(_, _, sent) {
+    any Collector.body_of(_, _) returned made {
+      made.entries == records_of(@source_names, batch.by_source)
+        and sent.body is :json(text)
+        and text == json.encode(made)
+    }
+  }
+
   body = json.encode(@body_of(batch))
   key = "{uuid.v4(Random.bytes(16))}"
   request = web.Request { method: "POST", headers: [("idempotency-key", key)], body: :json(body) }
@@ -46,10 +56,38 @@ pub fn Collector.deliver(self, batch: Batch, max_attempts: Int) {
   }
 }
 
+// One record for each run, in order, under the name of the source that it's listed for.
+spec fn records_of(names: [Text], by_source: [List<Run>]) -> [Record] {
+  runs = by_source.last() else return []
+  source = by_source.size - 1
+  records_of(names, by_source[..source])
+    + runs.map(run => record_of(names.get(source) else "", run))
+}
+
+spec fn record_of(source: Text, run: Run) -> Record {
+  entry = run.entry
+  Record {
+    source,
+    start: entry.start.offset,
+    end: entry.end,
+    count: run.count,
+    continued: entry.is_continued,
+    text: entry.text,
+  }
+}
+
 fn Collector.body_of(self, batch: Batch) -> Body {
+  claim result.entries == records_of(@source_names, batch.by_source)
+
   var entries = List<Record>()
   for source, runs in batch.by_source {
-    for run in runs {
+    invariant entries == records_of(@source_names, batch.by_source[..source])
+
+    for at, run in runs {
+      invariant entries
+        == records_of(@source_names, batch.by_source[..source])
+          + runs[..at].map(done => record_of(@source_names.get(source) else "", done))
+
       entries.push(Record {
         source: @source_names[source],
         start: run.entry.start.offset,

@@ -51,6 +51,12 @@ pub fn Source.position_key(self) -> Text { "{@name}/{@file}" }
 
 // Fails if one source could be given another's lines or position.
 pub fn Config.check_sources(self) {
+  claim if succeeds {
+    every later, source in @sources {
+      every earlier in 0..later { are_apart(source, @sources[earlier]) }
+    }
+  }
+
   for index, source in @sources {
     for other_index, other in @sources {
       if index != other_index and conflict(source, other) is some(found) { fail found }
@@ -58,7 +64,17 @@ pub fn Config.check_sources(self) {
   }
 }
 
+// This goes by how the folders are spelled. Other ways to name one are only tested.
+spec fn are_apart(a: Source, b: Source) -> Bool {
+  a.name != b.name
+    and if a.file == b.file and a.folder.display() == b.folder.display() {
+      not a.rules.tag.starts_with(b.rules.tag) and not b.rules.tag.starts_with(a.rules.tag)
+    }
+}
+
 fn conflict(a: Source, b: Source) -> Conflict? {
+  claim if succeeds and result is none { are_apart(a, b) }
+
   if a.name == b.name { return :same_name(a.name) }
   if a.file == b.file and not a.rules.can_share_file(b.rules) and have_same_folder(a, b) {
     return :same_lines(a.name, b.name)

@@ -13,6 +13,13 @@ import ./worker { Worker }
 // Only the start of a line can make a masker forget that it's in a private value.
 claim never uses Masker.reset except [Assembler.begin_line]
 
+// Nothing else is sent, and nothing at all unless the sources have been told apart.
+claim never uses network except [Collector.deliver]
+
+claim before Worker.run(shipper) {
+  any Config.check_sources(checked) returned _ { identical(checked, shipper.setup) }
+}
+
 // This is enough to finish the request in flight and save the positions.
 const shutdown_grace = collector.timeout + 10s
 

@@ -25,6 +25,8 @@ pub type Readiness = empty | filling | due | finished
 pub fn State.new(take batcher: Batcher) -> State { State { batcher } }
 
 pub fn State.add(edit self, source: Size, take run: Run) {
+  claim @batcher.has_added(old @batcher, source, old run)
+
   @batcher.add(source, run)
   entries_added.wake_all()
 }
@@ -49,7 +51,14 @@ pub fn State.readiness(self) -> Readiness {
   if @is_closed or @batcher.has_full_batch() { :due } else { :filling }
 }
 
-pub fn State.next_batch(self) -> Batch { @batcher.next_batch() }
+pub fn State.next_batch(self) -> Batch {
+  claim result.by_source.size == @batcher.backlogs.size
+  claim every source, runs in result.by_source {
+    batching.are_oldest(runs, @batcher.backlogs[source])
+  }
+
+  @batcher.next_batch()
+}
 
 pub fn State.confirm(edit self, batch: Batch) {
   @batcher.confirm(batch)

@@ -3,7 +3,7 @@ import ./assembler { Assembler, Point }
 import ./folding { Folder, Run }
 
 pub type Pipeline {
-  entries: Assembler,
+  pub readonly entries: Assembler,
   quiet_after: Duration,
   max_fold_time: Duration,
   folder: Folder = Folder.new(),
@@ -12,6 +12,13 @@ pub type Pipeline {
   run_began: MonotonicTime = MonotonicTime.distant_past(),
 }
   claim if @folder.current is some(run) { @entries.holds_nothing_before(run.entry.start.offset) }
+  claim @entries.has_only_own_lines()
+  claim if @folder.current is some(run) { @entries.has_made(run.entry) }
+  claim every run in @ready { @entries.has_made(run.entry) }
+  claim every method {
+    @entries.rules == old @entries.rules
+      and @entries.private_names() == (old @entries).private_names()
+  }
 
 // Starting again at `resume` would give everything that comes after `runs`.
 pub data Output { runs: List<Run>, resume: Point }
@@ -21,6 +28,8 @@ pub fn Pipeline.new(
   quiet_after: Duration,
   max_fold_time: Duration,
 ) -> Pipeline {
+  proved require entries.has_only_own_lines()
+
   Pipeline { entries, quiet_after, max_fold_time }
 }
 
@@ -49,6 +58,8 @@ pub fn Pipeline.flush(edit self, now: MonotonicTime) {
 }
 
 pub fn Pipeline.take_output(edit self) -> Output {
+  claim every run in result.runs { @entries.has_made(run.entry) }
+
   // The resume point never passes an entry that's still being joined or counted.
   claim @entries.holds_nothing_before(result.resume.offset)
   claim if @folder.current is some(run) { result.resume.offset <= run.entry.start.offset }

@@ -3,6 +3,7 @@ import io
 import tasks
 import ./assembler { Assembler, Point }
 import ./config { Config }
+import ./mask
 import ./outbox { Outbox }
 import ./pipeline { Pipeline }
 import ./positions { Position }
@@ -12,8 +13,19 @@ const poll_interval = 200ms
 const max_read_bytes = 64 << 10
 
 pub type Reader { source: Size, name: Text, read_bytes: Size, log: Tail, stages: Pipeline }
+  claim every method {
+    @source == old @source
+      and identical(@log.files, old @log.files)
+      and @stages.entries.rules == old @stages.entries.rules
+      and @stages.entries.private_names() == (old @stages.entries).private_names()
+  }
 
 pub fn Reader.new(setup: Config, source: Size, saved: Position?) -> Reader {
+  // It has its own source's file and rules, and all the private fields.
+  claim result.source == source and result.stages.entries.rules == setup.sources[source].rules
+  claim identical(result.log.files, setup.sources[source].files())
+  claim result.stages.entries.private_names() == mask.names_of(setup.private_fields)
+
   own = setup.sources[source]
   point = saved?.point else Point {}
   entries = Assembler.new(own.rules, setup.private_fields, setup.batch_bytes, point)
@@ -82,6 +94,11 @@ fn Reader.catch_up(edit self) -> Bool {
 }
 
 fn Reader.hand_over(edit self) {
+  // A run goes to the source whose lines it was made of.
+  claim before Outbox.add(source, run) {
+    source == old @source and (old @stages.entries).has_made(run.entry)
+  }
+
   pipeline.Output { runs, resume } = @stages.take_output()
   for run in take runs {
     @advance_to(run.entry.start)

@@ -37,7 +37,12 @@ pub type LeftFile =
 
 type State = not_opened | open(io.File) | lost
 
-pub type Tail { files: LogFiles, offset: Size, mark: Mark?, state: State = :not_opened }
+pub type Tail {
+  pub readonly files: LogFiles,
+  offset: Size,
+  mark: Mark?,
+  state: State = :not_opened,
+}
 
 // Starts at the beginning of the current file.
 pub fn Tail.new(files: LogFiles) -> Tail { Tail { files, offset: 0, mark: none } }

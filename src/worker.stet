@@ -20,7 +20,11 @@ pub data Worker {
 
 // Returns false if it left something unshipped or unsaved, after logging why.
 pub fn Worker.run(self) -> Bool {
+  // A source's index means the same to its reader and to the collector.
+  proved require @destination.source_names == @setup.sources.map(source => source.name)
+
   claim never uses Outbox.confirm except [Worker.ship]
+  claim never uses Outbox.add except [Reader.hand_over]
 
   limits = BatchLimits { max_entries: @setup.batch_entries, max_bytes: @setup.batch_bytes }
   with Outbox = outbox.State.new(Batcher.new(@setup.sources.size, limits)) {
@@ -57,6 +61,12 @@ fn Worker.read_sources(self) -> Bool {
 }
 
 fn Worker.send_batches(self) {
+  claim before Collector.deliver(destination, sent, _) {
+    destination.source_names == @destination.source_names
+      and last Outbox.next_batch returned next
+      and identical(next, sent)
+  }
+
   while outbox.wait_for_batch(@setup.batch_wait_ms) is some(batch) { @ship(batch) }
 }
 
