@@ -56,6 +56,9 @@ pub type Assembler {
   claim every entry in @closed {
     @closed[0].start.offset <= entry.start.offset <= (@open?.start.offset else @offset)
   }
+  claim every later, entry in @closed {
+    every earlier in 0..later { @closed[earlier].start.offset <= entry.start.offset }
+  }
   claim every method except [append] { @oldest_offset() >= (old self).oldest_offset() }
   // Every entry's text has been through the masker.
   claim every entry in @closed { entry.is_masked_part_of(@joined, @masker.names) }
@@ -122,7 +125,7 @@ pub spec fn Assembler.holds_nothing_before(self, offset: Int) -> Bool {
     and every entry in @closed { offset <= entry.start.offset }
 }
 
-spec fn Assembler.oldest_offset(self) -> Int {
+pub spec fn Assembler.oldest_offset(self) -> Int {
   @closed.first()?.start.offset else @open?.start.offset else @offset
 }
 
@@ -134,6 +137,7 @@ pub fn Assembler.new(
 ) -> Assembler {
   claim result.rules == rules and result.private_names() == mask.names_of(private_fields)
   claim result.masker == Masker.new(private_fields, from.masking)
+  claim result.oldest_offset() == from.offset
   claim result.has_only_own_lines() and result.stream.bytes.size == 0
 
   Point { offset, place, ending, masking } = from
@@ -145,6 +149,7 @@ pub fn Assembler.new(
 // Returns where to start again in order to get every entry that hasn't been handed over.
 pub fn Assembler.resume_point(self) -> Point {
   claim @holds_nothing_before(result.offset)
+  claim result.offset == @oldest_offset()
 
   @closed.first()?.start else @open?.start else @here()
 }
@@ -157,6 +162,7 @@ fn Assembler.here(self) -> Point {
 
 pub fn Assembler.feed(edit self, bytes: [u8]) {
   claim @stream.bytes + @held == (old @stream).bytes + old @held + bytes
+  claim @offset + @held.size == old @offset + (old @held).size + bytes.size
 
   @read(bytes, is_last: false)
 }
@@ -204,6 +210,7 @@ pub fn Assembler.take_closed(edit self) -> List<Entry> { replace(edit @closed, [
 
 fn Assembler.read(edit self, bytes: [u8], is_last: Bool = false) {
   claim @stream.bytes + @held == (old @stream).bytes + old @held + bytes
+  claim @offset + @held.size == old @offset + (old @held).size + bytes.size
   claim @stream.tag == (old @stream).tag and if is_last { @held.is_empty() }
   claim if (old self).has_only_own_lines() {
     without_breaks(@joined) == @stream.own_bytes() and (is_last or @place.fits(@stream))
@@ -213,7 +220,7 @@ fn Assembler.read(edit self, bytes: [u8], is_last: Bool = false) {
   var at = 0
   while at < input.size {
     invariant @oldest_offset() >= (old self).oldest_offset()
-    invariant @stream == (old @stream).plus(input[..at])
+    invariant @stream == (old @stream).plus(input[..at]) and @offset == old @offset + at
     invariant if (old self).has_only_own_lines() {
       without_breaks(@joined) == @stream.own_bytes()
         and ((is_last and at == input.size) or @place.fits(@stream))

@@ -49,6 +49,17 @@ pub fn Source.files(self) -> LogFiles { LogFiles { folder: @folder, name: @file 
 // A source that's pointed at another file starts afresh.
 pub fn Source.position_key(self) -> Text { "{@name}/{@file}" }
 
+pub proof fn no_position_has_two_sources(a: Source, b: Source) {
+  require a.name != b.name
+  claim a.position_key() != b.position_key()
+
+  spec one = a.name.bytes + ['/'] + a.file.bytes
+  spec other = b.name.bytes + ['/'] + b.file.bytes
+  prove one[a.name.size] == '/' and other[b.name.size] == '/'
+  prove one[..a.name.size] == a.name.bytes and other[..b.name.size] == b.name.bytes
+  prove one != other
+}
+
 // Fails if one source could be given another's lines or position.
 pub fn Config.check_sources(self) {
   claim if succeeds {

@@ -13,7 +13,7 @@ spec fn copies(text: Text, count: Int) -> [Text] {
 }
 
 // The texts that a run stands for.
-spec fn unfolded(run: Run?) -> [Text] {
+pub spec fn unfolded(run: Run?) -> [Text] {
   if run is some(folded) { copies(folded.entry.text, folded.count) } else { [] }
 }
 

@@ -20,6 +20,10 @@ claim before Worker.run(shipper) {
   any Config.check_sources(checked) returned _ { identical(checked, shipper.setup) }
 }
 
+// Positions are saved only by the worker, and no other file is written.
+claim never uses files except [files.read, io.make_private_folders, io.lock, positions.save]
+claim never uses positions.save except [Worker.ship_and_save]
+
 // This is enough to finish the request in flight and save the positions.
 const shutdown_grace = collector.timeout + 10s
 

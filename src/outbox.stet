@@ -19,6 +19,9 @@ pub shared port Outbox = State {
 }
 
 pub type State { batcher: Batcher, is_closed: Bool = false }
+  claim every method except [add, confirm] {
+    @batcher.backlogs.map(each => each.waiting) == (old @batcher.backlogs).map(each => each.waiting)
+  }
 
 pub type Readiness = empty | filling | due | finished
 
@@ -61,11 +64,28 @@ pub fn State.next_batch(self) -> Batch {
 }
 
 pub fn State.confirm(edit self, batch: Batch) {
+  claim every source, runs in batch.by_source {
+    @batcher.backlogs[source].waiting == (old @batcher.backlogs)[source].waiting[runs.size..]
+  }
+
   @batcher.confirm(batch)
   room_made.wake_all()
 }
 
-pub fn State.safe_position(self, source: Size) -> Position? { @batcher.safe_position(source) }
+pub fn State.safe_position(self, source: Size) -> Position? {
+  // It never passes an unconfirmed entry of that source, and keeps up once there are none.
+  claim if result is some(safe) {
+    every item in @batcher.backlogs[source].waiting {
+      safe.point.offset <= item.run.entry.start.offset
+    }
+  }
+
+  claim if @batcher.backlogs[source].waiting.is_empty() {
+    result == @batcher.backlogs[source].reached
+  }
+
+  @batcher.safe_position(source)
+}
 
 // Returns false if the task is canceled.
 pub fn wait_for_room(source: Size) -> Bool {

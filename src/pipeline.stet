@@ -1,5 +1,5 @@
 // Turns one source's bytes into runs that are ready to ship, and decides when to stop waiting.
-import ./assembler { Assembler, Point }
+import ./assembler { Assembler, Entry, Point }
 import ./folding { Folder, Run }
 
 pub type Pipeline {
@@ -7,11 +7,14 @@ pub type Pipeline {
   quiet_after: Duration,
   max_fold_time: Duration,
   folder: Folder = Folder.new(),
-  ready: List<Run> = [],
+  pub readonly ready: List<Run> = [],
   last_heard: MonotonicTime = MonotonicTime.distant_past(),
   run_began: MonotonicTime = MonotonicTime.distant_past(),
 }
   claim if @folder.current is some(run) { @entries.holds_nothing_before(run.entry.start.offset) }
+  claim are_in_order(@ready, @resume_offset())
+  // Nothing that it gives later begins before a point that it has given.
+  claim every method except [count] { @oldest_offset() >= (old self).oldest_offset() }
   claim @entries.has_only_own_lines()
   claim if @folder.current is some(run) { @entries.has_made(run.entry) }
   claim every run in @ready { @entries.has_made(run.entry) }
@@ -19,6 +22,22 @@ pub type Pipeline {
     @entries.rules == old @entries.rules
       and @entries.private_names() == (old @entries).private_names()
   }
+
+pub spec fn are_in_order(runs: [Run], end: Int) -> Bool {
+  every later, run in runs {
+    run.entry.start.offset <= end
+      and every earlier in 0..later { runs[earlier].entry.start.offset <= run.entry.start.offset }
+  }
+}
+
+// Where the oldest entry begins that's still being joined or counted.
+pub spec fn Pipeline.resume_offset(self) -> Int {
+  if @folder.current is some(run) { run.entry.start.offset } else { @entries.oldest_offset() }
+}
+
+pub spec fn Pipeline.oldest_offset(self) -> Int {
+  if @ready.first() is some(run) { run.entry.start.offset } else { @resume_offset() }
+}
 
 // Starting again at `resume` would give everything that comes after `runs`.
 pub data Output { runs: List<Run>, resume: Point }
@@ -58,6 +77,8 @@ pub fn Pipeline.flush(edit self, now: MonotonicTime) {
 }
 
 pub fn Pipeline.take_output(edit self) -> Output {
+  claim result.runs == old @ready and @ready.is_empty()
+  claim result.resume.offset == (old self).resume_offset()
   claim every run in result.runs { @entries.has_made(run.entry) }
 
   // The resume point never passes an entry that's still being joined or counted.
@@ -69,14 +90,44 @@ pub fn Pipeline.take_output(edit self) -> Output {
 }
 
 fn Pipeline.fold(edit self, now: MonotonicTime) {
-  for entry in @entries.take_closed() {
-    if @folder.add(entry) is some(ended) { @ready.push(ended) }
-    if @folder.current?.count == 1 { @run_began = now }
+  // Every closed entry ends up in a run.
+  claim @texts() == (old self).texts() + (old @entries.closed).map(entry => entry.text)
+
+  closed = @entries.take_closed()
+  for at, entry in closed {
+    invariant @texts() == (old self).texts() + closed[..at].map(done => done.text)
+    invariant @oldest_offset() >= (old self).oldest_offset()
+    invariant at == closed.size or @has_no_run_after(closed[at].start.offset)
+
+    @count(entry, now)
   }
 
   if now - @run_began >= @max_fold_time { @end_run() }
 }
 
+fn Pipeline.count(edit self, take entry: Entry, now: MonotonicTime) {
+  proved require @entries.has_made(entry) and @entries.holds_nothing_before(entry.start.offset)
+  proved require @has_no_run_after(entry.start.offset)
+  claim @has_no_run_after((old entry).start.offset)
+  claim @oldest_offset() >= min((old self).oldest_offset(), (old entry).start.offset)
+  claim @texts() == (old self).texts() + [(old entry).text]
+
+  if @folder.add(entry) is some(ended) { @ready.push(ended) }
+  if @folder.current?.count == 1 { @run_began = now }
+}
+
+// The texts that its runs stand for.
+spec fn Pipeline.texts(self) -> [Text] {
+  @ready.flat_map(run => folding.unfolded(run)) + folding.unfolded(@folder.current)
+}
+
+spec fn Pipeline.has_no_run_after(self, offset: Int) -> Bool {
+  (every run in @ready { run.entry.start.offset <= offset })
+    and if @folder.current is some(run) { run.entry.start.offset <= offset }
+}
+
 fn Pipeline.end_run(edit self) {
+  claim @texts() == (old self).texts()
+
   if @folder.end_run() is some(run) { @ready.push(run) }
 }

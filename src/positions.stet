@@ -24,5 +24,8 @@ pub fn load(state_folder: Path) -> Positions {
 }
 
 pub fn save(state_folder: Path, positions: Positions) {
+  claim before io.save_private(_, text) { text == json.encode(positions).bytes }
+  claim if succeeds { io.save_private returned _ }
+
   io.save_private(file_in(state_folder), json.encode(positions))
 }

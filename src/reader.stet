@@ -25,6 +25,7 @@ pub fn Reader.new(setup: Config, source: Size, saved: Position?) -> Reader {
   claim result.source == source and result.stages.entries.rules == setup.sources[source].rules
   claim identical(result.log.files, setup.sources[source].files())
   claim result.stages.entries.private_names() == mask.names_of(setup.private_fields)
+  claim result.stages.oldest_offset() == (saved?.point.offset else 0)
 
   own = setup.sources[source]
   point = saved?.point else Point {}
@@ -97,6 +98,17 @@ fn Reader.hand_over(edit self) {
   // A run goes to the source whose lines it was made of.
   claim before Outbox.add(source, run) {
     source == old @source and (old @stages.entries).has_made(run.entry)
+  }
+
+  // Every run is added, and no position passes a run that has yet to be.
+  claim Outbox.add.calls.size == (old @stages.ready).size
+  claim before Outbox.add(_, run) { (old @stages.ready).get(Outbox.add.calls.size) == run }
+  claim before Outbox.advance(source, position) {
+    source == old @source
+      and position.point.offset <= (old @stages).resume_offset()
+      and every at, run in old @stages.ready {
+        at < Outbox.add.calls.size or position.point.offset <= run.entry.start.offset
+      }
   }
 
   pipeline.Output { runs, resume } = @stages.take_output()

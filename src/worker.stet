@@ -25,17 +25,22 @@ pub fn Worker.run(self) -> Bool {
 
   claim never uses Outbox.confirm except [Worker.ship]
   claim never uses Outbox.add except [Reader.hand_over]
+  claim never uses Outbox.advance except [Reader.hand_over]
 
   limits = BatchLimits { max_entries: @setup.batch_entries, max_bytes: @setup.batch_bytes }
-  with Outbox = outbox.State.new(Batcher.new(@setup.sources.size, limits)) {
-    is_shipped = tasks.cancel_when(() => @read_and_send(), () => @keep_saving())
-    tasks.uncanceled(forever, () => positions.save(@state_folder, @safe_positions())) catch e {
-      Log.line("logship: can't save the positions: {e}")
-      return false
-    }
+  with Outbox = outbox.State.new(Batcher.new(@setup.sources.size, limits)) { @ship_and_save() }
+}
 
-    is_shipped
+fn Worker.ship_and_save(self) -> Bool {
+  claim before positions.save(_, saved) { @are_safe(saved) }
+
+  is_shipped = tasks.cancel_when(() => @read_and_send(), () => @keep_saving())
+  tasks.uncanceled(forever, () => positions.save(@state_folder, @safe_positions())) catch e {
+    Log.line("logship: can't save the positions: {e}")
+    return false
   }
+
+  is_shipped
 }
 
 fn Worker.read_and_send(self) -> Bool {
@@ -98,10 +103,26 @@ fn Worker.keep_saving(self) {
   }
 }
 
+// Each is what this run started from, or what the outbox has called safe for that very source.
+spec fn Worker.are_safe(self, saved: Positions) -> Bool {
+  every key, position in saved.by_source {
+    @started_from.by_source.get(key) == position
+      or any Outbox.safe_position(index) returned safe {
+        safe == position
+          and @setup.sources.get(index) is some(source)
+          and key == "{source.name}/{source.file}"
+      }
+  }
+}
+
 // A source that has left the config keeps its position, in case it comes back.
 fn Worker.safe_positions(self) -> Positions {
+  claim @are_safe(result)
+
   var safe = @started_from
   for index, source in @setup.sources {
+    invariant @are_safe(safe)
+
     if Outbox.safe_position(index) is some(position) {
       safe.by_source[source.position_key()] = position
     }
