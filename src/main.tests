@@ -53,13 +53,29 @@ test "entries are joined, masked, folded and shipped, and the next run carries o
   })
 }
 
+const one_file = `
+  {"private_fields":[],"sources":[
+  {"name":"a","folder":"logs","file":"all.log","rules":{"tag":"a|"}},
+  {"name":"b","folder":"logs","file":"all.log","rules":{"tag":"b|"}}]}
+  `
+
+test "a line that a truncation cuts short isn't finished by another source's" with scenarios {
+  with_config(one_file, () => {
+    log("all.log", "a|half")
+    process = follow()
+    wait(5s)
+    if each(false, true) { stop(process) }
+    machine.truncate("all.log")
+    log("all.log", "b|other\na|next\n")
+    wait(10s)
+    process.signal(:kill)
+    expect ship_once().exit_code == 0
+    expect received("a") == ["half", "next"] and received("b") == ["other"]
+  })
+}
+
 test "two errors of fifty lines are pulled apart from one file" with scenarios {
-  shared = `
-    {"private_fields":[],"sources":[
-    {"name":"a","folder":"logs","file":"all.log","rules":{"tag":"a|"}},
-    {"name":"b","folder":"logs","file":"all.log","rules":{"tag":"b|"}}]}
-    `
-  with_config(shared, () => {
+  with_config(one_file, () => {
     log("all.log", "a|A failed\nb|B failed\n" + "b| in b\n untagged\na| in a\n".repeat(49))
     expect ship_once() == CommandResult {}
     expect received("a") == ["A failed" + "\n in a".repeat(49)]
