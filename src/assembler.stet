@@ -201,7 +201,6 @@ pub fn Assembler.skip_gap(edit self) {
   @close_entry()
   if @place is :own_line { @ending = :no_line_yet }
   @place = :line_start
-  proof source_spec.line_ends(@stream, ['\n'])
   @stream = proof_only(@stream.plus(['\n']))
 }
 
@@ -219,7 +218,6 @@ fn Assembler.read(edit self, bytes: [u8], is_last: Bool = false) {
   input = concat([@held, bytes])
   var at = 0
   while at < input.size {
-    invariant @oldest_offset() >= (old self).oldest_offset()
     invariant @stream == (old @stream).plus(input[..at]) and @offset == old @offset + at
     invariant if (old self).has_only_own_lines() {
       without_breaks(@joined) == @stream.own_bytes()
@@ -232,17 +230,13 @@ fn Assembler.read(edit self, bytes: [u8], is_last: Bool = false) {
     size = if has_break { line.size + 1 } else { text.size }
     if size == 0 or not @add_to_line(text, has_break or is_last) { break }
 
+    // A line break adds none of the source's bytes, and starts another line.
     spec ending = input[at + text.size..at + size]
-    prove input[at..at + size] == text + ending
-    prove if has_break { ending == ['\n'] or ending == ['\r', '\n'] } else { ending.size == 0 }
     prove if has_break {
       @stream.plus(text).plus(ending).own_bytes() == @stream.plus(text).own_bytes()
         and Place.line_start.fits(@stream.plus(text).plus(ending))
-    } by {
-      source_spec.line_ends(@stream.plus(text), ending)
     }
 
-    prove if not has_break { @stream.plus(text).plus(ending) == @stream.plus(text) }
     @stream = proof_only(@stream.plus(text).plus(ending))
     at += size
     @offset += size

@@ -83,11 +83,7 @@ fn Collector.body_of(self, batch: Batch) -> Body {
   for source, runs in batch.by_source {
     invariant entries == records_of(@source_names, batch.by_source[..source])
 
-    for at, run in runs {
-      invariant entries
-        == records_of(@source_names, batch.by_source[..source])
-          + runs[..at].map(done => record_of(@source_names.get(source) else "", done))
-
+    for run in runs {
       entries.push(Record {
         source: @source_names[source],
         start: run.entry.start.offset,

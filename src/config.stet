@@ -52,12 +52,6 @@ pub fn Source.position_key(self) -> Text { "{@name}/{@file}" }
 pub proof fn no_position_has_two_sources(a: Source, b: Source) {
   require a.name != b.name
   claim a.position_key() != b.position_key()
-
-  spec one = a.name.bytes + ['/'] + a.file.bytes
-  spec other = b.name.bytes + ['/'] + b.file.bytes
-  prove one[a.name.size] == '/' and other[b.name.size] == '/'
-  prove one[..a.name.size] == a.name.bytes and other[..b.name.size] == b.name.bytes
-  prove one != other
 }
 
 // Fails if one source could be given another's lines or position.

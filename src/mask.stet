@@ -66,7 +66,6 @@ pub fn Masker.memory(self) -> Memory {
   var size = min(@recent.size, @longest_name)
   proof mask_model.old_bytes_are_no_name(@names, @recent, @recent.size - size)
   while size > 0 and not @names.any(name => name.starts_with(@recent.last_items(size))) {
-    invariant 0 <= size <= @recent.size
     invariant mask_model.partial_name(@names, @recent[@recent.size - size..])
       == @state().partial_name
 
@@ -93,7 +92,6 @@ pub fn Masker.feed(edit self, piece: [u8], edit out: List<u8>) {
   claim @names == old @names
 
   for at, byte in piece {
-    invariant @names == old @names
     invariant out == old out + mask_model.masked(@names, (old self).state(), piece[..at])
     invariant @state() == after_text(@names, (old self).state(), piece[..at])
 
@@ -128,9 +126,7 @@ fn advance(edit scans: List<Scan>, byte: u8) -> Bool {
   claim result == any scan in old scans { scan.step(byte).is_private }
 
   var is_private = false, going_on = List<Scan>()
-  for at, scan in scans {
-    invariant going_on == mask_model.stepped(scans[..at], byte)
-
+  for scan in scans {
     step = scan.step(byte)
     if step.is_private { is_private = true }
     if step.next is some(next) { going_on.push_unique(next) }

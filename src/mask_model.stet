@@ -71,7 +71,6 @@ pub proof fn splits_anywhere(names: [List<u8>], from: State, first: [u8], second
 
   if second.size > 0 {
     splits_anywhere(names, from, first, second[..second.size - 1])
-    prove (first + second)[..(first + second).size - 1] == first + second[..second.size - 1]
   }
 }
 
@@ -83,7 +82,6 @@ pub proof fn hides_private_bytes(names: [List<u8>], from: State, text: [u8]) {
   if text.last() is some(last) {
     before = text[..text.size - 1]
     finds_every_field(names, from, before)
-    prove lowered(text) == lowered(before) + [last.lower_ascii()]
     some_scan_hides(after_text(names, from, before).scans, names, lowered(before), last)
   }
 }

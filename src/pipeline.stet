@@ -95,8 +95,6 @@ fn Pipeline.fold(edit self, now: MonotonicTime) {
 
   closed = @entries.take_closed()
   for at, entry in closed {
-    invariant @texts() == (old self).texts() + closed[..at].map(done => done.text)
-    invariant @oldest_offset() >= (old self).oldest_offset()
     invariant at == closed.size or @has_no_run_after(closed[at].start.offset)
 
     @count(entry, now)

@@ -56,19 +56,7 @@ pub proof fn line_grows(stream: Stream, more: [u8]) {
     line_grows(stream, less)
     prove (stream.bytes + more)[..stream.bytes.size + less.size] == stream.bytes + less
     if stream.last_line() is some(line) and (line + less).starts_with(stream.tag) {
-      from = max(0, stream.tag.size - line.size)
-      prove more[from..] == less[from..] + [last]
       prove (line + more).starts_with(stream.tag)
     }
   }
-}
-
-pub proof fn line_ends(stream: Stream, ending: [u8]) {
-  require ending == ['\n'] or ending == ['\r', '\n']
-  claim stream.plus(ending).last_line() is some(line) and line.size == 0
-  claim stream.plus(ending).own_bytes() == stream.own_bytes()
-
-  line_grows(stream, ending[..ending.size - 1])
-  prove (stream.bytes + ending)[..stream.bytes.size + ending.size - 1]
-    == stream.bytes + ending[..ending.size - 1]
 }

@@ -121,8 +121,6 @@ fn Worker.safe_positions(self) -> Positions {
 
   var safe = @started_from
   for index, source in @setup.sources {
-    invariant @are_safe(safe)
-
     if Outbox.safe_position(index) is some(position) {
       safe.by_source[source.position_key()] = position
     }

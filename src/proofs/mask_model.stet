@@ -20,12 +20,8 @@ proof fn reads_one_more(names: [List<u8>], text: [u8], at: Int) {
     == masked(names, fresh(), text[..at])
       + if not now.is_hiding { [text[at]] } else if was.is_hiding { [] } else { "***".bytes }
 
-  prove text[..at + 1][..at] == text[..at]
   finds_every_field(names, fresh(), text[..at])
-  prove was.partial_name == partial_name(names, lowered(text[..at]))
   partial_name_is_enough(names, lowered(text[..at]), text[at].lower_ascii())
-  prove lowered(text[..at + 1]) == lowered(text[..at]) + [text[at].lower_ascii()]
-  prove now == after_byte(names, was, text[at])
 }
 
 proof fn shows_first_bytes(names: [List<u8>], text: [u8], size: Int) {
@@ -126,7 +122,6 @@ proof fn masks_one_field(
     masks_one_field(names, text, name_end, start, end, size - 1)
     scans_one_field(names, text, name_end, start, end, size - 1)
     scans_one_field(names, text, name_end, start, end, size)
-    reads_one_more(names, text, size - 1)
   }
 }
 
@@ -138,11 +133,6 @@ pub proof fn partial_name_is_enough(names: [List<u8>], text: [u8], byte: u8) {
 
   if text.size > 0 and not any name in names { name.starts_with(text) } {
     partial_name_is_enough(names, text[1..], byte)
-    prove (text + [byte])[1..] == text[1..] + [byte]
-    prove every name in names { not name.starts_with(text + [byte]) }
-    prove every name in names {
-      (text + [byte]).ends_with(name) == (text[1..] + [byte]).ends_with(name)
-    }
   }
 }
 
@@ -163,13 +153,7 @@ proof fn finds_every_field(names: [List<u8>], from: State, text: [u8]) {
   if text.last() is some(last) {
     before = text[..text.size - 1]
     finds_every_field(names, from, before)
-    prove lowered(text) == lowered(before) + [last.lower_ascii()]
     partial_name_is_enough(names, from.partial_name + lowered(before), last.lower_ascii())
-    prove from.partial_name + lowered(text)
-      == (from.partial_name + lowered(before)) + [last.lower_ascii()]
-    prove if ends_in_name(names, lowered(text)) {
-      ends_in_name(names, from.partial_name + lowered(text))
-    }
 
     keeps_every_field(
       after_text(names, from, before).scans,
