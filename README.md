@@ -71,10 +71,36 @@ If an entry goes on after a silence, or is very long, the rest comes with `conti
 
 ## What's proved
 
-- **Sources stay apart.** A line is classified as a source's only if it has that source's tag, and two tags that may share a file never take the same line.
-- **Masking doesn't depend on reads.** However a text is split, the masker lets out no byte of a quoted value, or of an unquoted one that begins with a letter or a digit, up to its first white space, comma or `}`. Nor does it let out any of a `b'…'` or `u'…'` string up to its closing quote, or of a value such as `Token(…)` up to its first closing bracket. The rest of those, `Token {` with its space and the other forms are only tested, and so is keeping the masker going across pauses, rotations and restarts.
-- **Positions stay behind.** A source's resume point never passes an entry that it's still joining or counting, and its safe position never passes one that's waiting for confirmation. That a reader hands these over in order is checked on every call. Writing them to disk and finding the file again are only tested.
-- **Nothing leaves unconfirmed.** A batch holds each source's oldest waiting entries in order, and they're forgotten only after its request has succeeded. The request's body is only tested.
-- **Folding is exact.** Unfolding the runs gives back the same texts in the same order.
+**Sources stay apart.**
+- Apart from CR and LF, the text that a source joins is exactly what follows the tag in its own lines, in order, however the reads fall. Each entry is a masked stretch of that text.
+- An entry waits among its own source's, and a request has one record for each in its batch, unchanged and under that source's name.
+- It doesn't start if two sources have one name, or could take the same line of a file whose folder they spell alike.
+- Only tested: which bytes are read from the files, noticing a gap in them, where lines and entries end, and other spellings of a folder. After a restart, the proof believes what the saved position says of the line that it's in.
 
-The rest is tested: where a typed value ends, against a model; joining against a model with generated reads, pauses and restarts; naming compressed files, on generated folders; the whole program in simulation, with crashes, power cuts and a failing collector; and the built program with real signals, rotations and large inputs.
+**Private values are masked.**
+- However a text is split, the masker writes the same bytes: `***` for each hidden stretch, and every other byte in its place. It forgets nothing at a pause, or at any line but one that the rules say begins an entry. A resume point holds all that it knows, so long as the private fields stay the same.
+- It hides each byte of a quoted value, and of an unquoted one that begins with a letter or a digit, up to its first white space, comma or `}`. It also hides a `b'…'` or `u'…'` string up to its closing quote, and a value such as `Token(…)` up to its first closing bracket. That's where only spaces and quotes come between the name and its `=` or `:`, and only spaces after that.
+- It hides nothing until a private name has come, and then an `=` or `:`. If a text's only private name is in a field like `pin=12 ` or `pin='1 2' `, all but that value is unchanged.
+- Only tested: the other forms in the table above, such as `Token {` with its space, and where any other value ends.
+
+**Positions stay behind.**
+- A reader hands over every entry that's ready, in order, and gives no position past one that it's still joining, counting or handing over.
+- A source's safe position never passes an entry that's waiting for confirmation.
+- Each position that's saved is one that was safe for that very source, or the one that this run started from. Nothing else is saved.
+- Checked on every call: that no entry or position reaches the outbox behind its source's latest position.
+- Only tested: that a reader starts from its own saved position and finds its file again, that the saved positions move on, and that they outlast a power cut.
+
+**Nothing leaves unconfirmed.** A batch holds each source's oldest waiting entries in order, and they're forgotten only after a request with that batch has succeeded. That every entry is sent in the end is only tested.
+
+**Folding is exact.** Unfolding the runs gives back the texts of all the closed entries, in the same order. Where a run's bytes end is only tested.
+
+## What's tested
+
+- Where a typed value ends, against a model.
+- Joining, against a model, with generated rules, lines, reads, pauses and restarts.
+- The whole program, on generated histories of writes, rotations, truncations, outages, stops and kills, with two of its sources in one file. After each step, every record and saved position is compared with what was written and confirmed. Where a truncation may lose lines, only the order and the arrival of the rest are compared.
+- The whole program in simulation, on generated logs, with crashes, power cuts and a failing disk or collector.
+- The order of rotated files and the naming of compressed ones, on generated folders.
+- The built program, with real signals, rotations and large inputs.
+
+Two ways to miss lines without a word are still open, at the top of [NOTES.md](NOTES.md).
