@@ -34,6 +34,7 @@ Both of these break rule 4, and nothing is logged.
 - A part of a long entry can be over `batch_bytes` by one read, which is at most 64 KiB.
 - A source stops reading while two batches' worth of it is unconfirmed. Retries back off to 30 s, or longer if Retry-After asks. `--once` gives up after five attempts.
 - A source that can't be read, or a failing save, is logged once and tried again, and the rest goes on.
+- A killed run's last request may still be with the collector when the next run's first arrives. Keeping those two in order is up to the collector.
 - At a signal, the request in flight gets up to 15 s, the positions are saved, and the program ends by that signal. Whatever wasn't sent is left for the next run.
 - Damaged positions stop the program from starting. Removing the file ships the current files again.
 - The positions file is private to its owner. Of a log's text it holds a checksum, and any last bytes that spell the start of a private field's name.

@@ -31,6 +31,8 @@ const config = `
   {"name":"c","folder":"logs","file":"db.log"}]}
   `
 
+const slow_reply = 700ms
+
 table File | path: Str {
   common   | "api.log"
   single   | "db.log"
@@ -110,7 +112,7 @@ fn World.play(edit self, step: Step) {
     }
     :collector(health) => set_peer("collector", match health {
       :well => :ok
-      :slow => :slow(700ms)
+      :slow => :slow(slow_reply)
       :refusing => :status(503)
       :dropping => :drop
       :down => :down
@@ -271,7 +273,14 @@ fn Source.arrived(self) -> List<Int> {
 fn check_with_losses(steps: [Step]) {
   with_config(config, () => {
     var world = World {}
-    for step in steps { world.play(step) }
+    for step in steps + [:kill] {
+      world.play(step)
+
+      // The collector finishes a killed run's request before it takes the next run's. If it swapped
+      // them, lines that can't be read again would come late, which no shipper could help.
+      if step is :kill { wait(slow_reply) }
+    }
+
     world.settle()
     for source in Source.all {
       model = world.sources[Int(source)]
@@ -287,6 +296,19 @@ test "truncating a file at any time loses only that file's lines, and the rest k
 ) with scenarios {
   set_time_limit(120s)
   check_with_losses(draw_steps(seed, 40))
+}
+
+test "so do the lines of a new source that's killed while the collector has its first batch"
+    with scenarios {
+  check_with_losses([
+    :write(:c, :burst),
+    :collector(:slow),
+    :start,
+    :pause(200ms),
+    :kill,
+    :rename(:single),
+    :write(:c, :entry),
+  ])
 }
 
 test "whatever fails, no position passes an unconfirmed entry, even in a shared file" (
