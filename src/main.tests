@@ -74,6 +74,29 @@ test "a line that a truncation cuts short isn't finished by another source's" wi
   })
 }
 
+test "nor is a line whose end is in a compressed file" with scenarios {
+  with_config(one_file, () => {
+    log_at("all.log", "a|half", 100)
+    expect ship_once() == CommandResult {}
+    rotate("all.log", "all.log.2")
+    log_at("all.log.1.gz", "packed", 200)
+    log_at("all.log", "b|other\na|next\n", 300)
+    expect ship_once().exit_code == 0
+    expect received("a") == ["half", "next"] and received("b") == ["other"]
+  })
+}
+
+test "a line goes on in the next file, even if its own was read and compressed" with scenarios {
+  with_config(one_file, () => {
+    log_at("all.log", "a|half", 100)
+    expect ship_once() == CommandResult {}
+    compress("all.log", "all.log.1.gz", 100)
+    log_at("all.log", " and half\n", 200)
+    expect ship_once() == CommandResult {}
+    expect received("a") == ["half", "... and half"]
+  })
+}
+
 test "two errors of fifty lines are pulled apart from one file" with scenarios {
   with_config(one_file, () => {
     log("all.log", "a|A failed\nb|B failed\n" + "b| in b\n untagged\na| in a\n".repeat(49))
