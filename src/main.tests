@@ -463,3 +463,60 @@ test "whatever fails, no position passes a compressed file that hasn't been name
     expect without_repeats(received("api")) == ["a", "c"]
   })
 }
+
+data Piece { size: PieceSize, is_compressed: Bool }
+type PieceSize = Int where 1 <= it <= 12
+type Pieces = List<Piece> where 1 <= it.size <= 5
+
+// The first piece is read before it's rotated, and the others are passed over if compressed.
+test "wherever rotations cut a log, bytes are joined just if they were neighbors" (
+  pieces: Pieces,
+  keeps_running: Bool,
+) with scenarios {
+  set_time_limit(120s)
+  with_config(one_file, () => {
+    whole = List.filled_by(8, number => "a|one{number}\nb|two{number}\n").join("")
+    first = whole[..pieces[0].size]
+    var at = first.size, later = ""
+    log_at("all.log", first, 100)
+    var process = follow()
+    wait(5s)
+    if not keeps_running { stop(process) }
+
+    if pieces[0].is_compressed {
+      compress("all.log", "all.log.9.gz", 100)
+    } else {
+      rotate("all.log", "all.log.9")
+    }
+
+    for number, piece in pieces[1..] {
+      text = whole[at..at + piece.size]
+      log_at("all.log.{number}{if piece.is_compressed { ".gz" } else { "" }}", text, 200 + number)
+      later.add(if piece.is_compressed { "\n" } else { text })
+      at += piece.size
+    }
+
+    log_at("all.log", whole[at..], 300)
+    later.add(whole[at..])
+    if not keeps_running { process = follow() }
+    wait(20s)
+    stop(process)
+
+    for source in ["a", "b"] {
+      // A line's first bytes aren't confirmed until the rules apply, so a restart needs them again.
+      is_waiting = first.lines().last() is some(line) and "{source}|".starts_with(line)
+      is_lost = is_waiting and pieces[0].is_compressed and not keeps_running
+      readable = if is_lost { "{first}\n{later}" } else { "{first}{later}" }
+      own_lines = readable.lines().filter_map(line => line.strip_prefix("{source}|")).join("\n")
+      expect rejoined(source).words().list() == own_lines.words().list()
+    }
+  })
+}
+
+// A source's entries as the collector would put them together, with a line break before each.
+fn rejoined(source: Str) -> Text {
+  Peers.records
+    .filter(record => record.source == source)
+    .map(record => if record.continued { record.text } else { "\n{record.text}" })
+    .join("")
+}
