@@ -23,8 +23,9 @@ Both of these break rule 4, and nothing is logged.
 - Rotated files are found in the same folder. The one that was being read may have any name. Any others need the log's name, then `.`, `-` or `_`, and a number or a date.
 - A rotated file is read until the next has bytes and it has itself been still for a second. Later writes to it are missed.
 - If a file is truncated, removed or compressed, and no copy is found, what was unread is lost. That's logged, and the next file is read from its start. A rotated file with the very same time counts as next, so it may be shipped twice.
-- If that loss comes in the middle of a private value, the next file's first entry is masked as if the value went on, which may hide all of it.
-- That loss isn't logged if the file had been read to its end, and a compressed file has its very time. After a restart, only what was confirmed counts as read, and a position from before this rule doesn't count as an end.
+- A line may go on in the next file, unless such a loss or a passed-over file comes between them.
+- If that gap comes in the middle of a private value, the next file's first entry is masked as if the value went on, which may hide all of it.
+- No loss is logged if the file had been read to its end, and a compressed file has its very time. After a restart, only what was confirmed counts as read, and a position from before this rule doesn't count as an end.
 - A compressed file may be named again after a restart. One that's a link goes by the link's own time.
 - Brackets that nest more than 16 deep in a private value hide the rest of the entry.
 - If a version that didn't know typed values saved its position in the middle of one, that value is finished as an unquoted one.

@@ -83,7 +83,7 @@ fn Reader.catch_up(edit self) -> Bool {
       :bytes(bytes) => @stages.feed(bytes, Clock.monotonic())
       :moved_on(move) => {
         @report_losses(move)
-        if move.left is not :finished { @stages.skip_gap(Clock.monotonic()) }
+        if move.leaves_gap() { @stages.skip_gap(Clock.monotonic()) }
       }
       :caught_up => return true
     }
@@ -126,7 +126,7 @@ fn Reader.advance_to(self, point: Point) {
 }
 
 fn Reader.report_losses(self, move: tail.Move) {
-  if move.left is :lost {
+  if move.is_lost {
     Log.line("logship: {@name}: its file was truncated or lost, along with any unread lines")
   }
 

@@ -27,13 +27,12 @@ pub type Reading =
   | moved_on(Move)  // The next bytes come from the start of a later file.
   | caught_up
 
-// `passed_over` names the compressed files between the one that was left and the next.
-pub data Move { left: LeftFile, passed_over: List<Text> }
+pub data Move {
+  is_lost: Bool,            // The file that's left may have had bytes that weren't read.
+  passed_over: List<Text>,  // the compressed files between that one and the next
+}
 
-pub type LeftFile =
-  | finished
-  | compressed  // It's gone, but its time shows that it had been read to its end.
-  | lost        // It was truncated or is gone, perhaps with bytes that hadn't been read.
+pub fn Move.leaves_gap(self) -> Bool { @is_lost or not @passed_over.is_empty() }
 
 type State = not_opened | open(io.File) | lost
 
@@ -94,16 +93,12 @@ pub fn Tail.read(edit self, max_bytes: Size) -> Reading {
 fn Tail.describe_move(self, next_modified: FileTime) -> Move {
   mark = @mark else panic("there's a next file only after a marked one")
   compressed = @files.compressed()
-  left: LeftFile = if @state is not :lost {
-    :finished
-  } else if mark.ends_at(@offset) and compressed.any(file => file.modified == mark.modified) {
-    :compressed
-  } else {
-    :lost
-  }
 
+  // If it's gone, a compressed file's time may still show that it had been read to its end.
+  is_finished = @state is not :lost
+    or (mark.ends_at(@offset) and compressed.any(file => file.modified == mark.modified))
   between = compressed.filter(file => mark.modified < file.modified <= next_modified)
-  Move { left, passed_over: between.map(file => file.name) }
+  Move { is_lost: not is_finished, passed_over: between.map(file => file.name) }
 }
 
 fn Tail.open(edit self) {

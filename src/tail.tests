@@ -21,7 +21,7 @@ fn Tail.rest(edit self) -> Text {
     match @read(3) {
       :bytes(bytes) => text.add(bytes.utf8_lossy())
       :moved_on(move) => {
-        if move.left is :lost { text.add("(gap)") }
+        if move.is_lost { text.add("(gap)") }
         for name in move.passed_over { text.add("({name})") }
       }
       :caught_up => return text
