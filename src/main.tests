@@ -226,6 +226,19 @@ test "a log that's rotated before anything is confirmed is still shipped" with s
   })
 }
 
+test "a late write to a rotated file doesn't hide the file after it" with scenarios {
+  with_config(two_files, () => {
+    log_at("api.log", "one\n", 100)
+    expect ship_once() == CommandResult {}
+    rotate("api.log", "api.log.2")
+    log_at("api.log.1", "two\n", 200)
+    log_at("api.log.2", "late\n", 250)  // This service hasn't opened the log again.
+    log_at("api.log", "three\n", 300)
+    expect ship_once() == CommandResult {}
+    expect received("api") == ["one", "late", "two", "three"]
+  })
+}
+
 fn passed_over(name: Str) -> Text {
   "logship: api: passed over {name}, which is compressed, so its lines aren't shipped"
 }
