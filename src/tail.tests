@@ -174,3 +174,54 @@ test "only this log's compressed files are named, even if they're empty or can't
   write("a.log", "two")
   expect tail.rest() == "(a.log-2027-01-06.zst)(a.log.3.xz)two"
 }
+
+fn write_at_time(name: Str, text: Str, seconds: Int) {
+  write(name, text)
+  time = FileTime.from_seconds(seconds)
+  file_details.set_times("logs/{name}", time, time)
+}
+
+// Reads all that there is, and restarts from a saved mark after each piece.
+fn Tail.rest_with_restarts(edit self) -> Text {
+  var text = ""
+  loop {
+    match @read(3) {
+      :bytes(bytes) => text.add(bytes.utf8_lossy())
+      :moved_on(move) => expect not move.leaves_gap()
+      :caught_up => return text
+    }
+
+    saved = json.encode(@mark else panic("it has read something"))
+    self = Tail.resume(log_files(), json.decode<Mark>(saved), @offset)
+  }
+}
+
+// A file that's written after the last is rotated, and whether the tail then catches up.
+data Period { length: Seconds, is_read: Bool }
+type Seconds = Int where 1 <= it <= 3
+type Periods = List<Period> where it.size <= 6
+type LateTime = Int where 1 <= it <= 20
+
+test "whenever the file being read gets a late write, each file is read once and in order" (
+  periods: Periods,
+  late_by: LateTime,
+  restarts: Bool,
+) {
+  write_at_time("a.log.20", "old ", 99)
+  write_at_time("a.log", "first ", 100)
+  var tail = Tail.new(log_files())
+  var text = tail.rest(), expected = "first late ", now = 100
+  rename("a.log", "a.log.10")
+  write_at_time("a.log.10", "late ", 100 + late_by)
+  for number, period in periods {
+    if number > 0 { rename("a.log", "a.log.{10 - number}") }
+    now += period.length
+    write_at_time("a.log", "file {number} ", now)
+    expected.add("file {number} ")
+    if period.is_read {
+      text.add(if restarts { tail.rest_with_restarts() } else { tail.rest() })
+    }
+  }
+
+  expect text + tail.rest() == expected
+}
