@@ -21,7 +21,8 @@ Both of these break rule 4, and nothing is logged.
 - A new source is read from the start of its current file, and so is one whose `name` or `file` has changed. Sources have to be regular files, and a link can't lead out of `folder`.
 - A relative `folder` starts at the working directory. The config can't be inside the state folder.
 - Rotated files are found in the same folder. The one that was being read may have any name. Any others need the log's name, then `.`, `-` or `_`, and a number or a date.
-- A rotated file is read until the next has bytes and it has itself been still for a second. Later writes to it are missed.
+- A rotated file is read until the next has bytes and it has itself been still for a second. Later writes to it are missed, unless they make it seem newer than the next file. Then all of it is shipped again.
+- Rotated files are read in the order of their modification times, and a late write to the one being read doesn't change its place.
 - If a file is truncated, removed or compressed, and no copy is found, what was unread is lost. That's logged, and the next file is read from its start. A rotated file with the very same time counts as next, so it may be shipped twice.
 - A line may go on in the next file, unless such a loss or a passed-over file comes between them.
 - If that gap comes in the middle of a private value, the next file's first entry is masked as if the value went on, which may hide all of it.

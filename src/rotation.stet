@@ -9,6 +9,13 @@ pub data LogFiles { folder: Path, name: Text }
 // A rotated file that's been compressed. These are never read.
 pub data Compressed { name: Text, modified: FileTime }
 
+// A file as it was at one moment, whatever it's renamed to.
+pub data Version { inode: Int, modified: FileTime, size: Int }
+
+pub fn Version.of(stat: io.Stat) -> Version {
+  Version { inode: stat.inode, modified: stat.modified, size: stat.size }
+}
+
 const separators = ascii_set(".-_")
 
 // Returns true for names such as api.log.1 and api.log-2027-01-06, and not for api.log.2.gz.
@@ -46,15 +53,20 @@ fn LogFiles.entry_with_bytes(self, name: Str) -> io.Entry? {
   if stat.kind is :file and stat.size > 0 { io.Entry { name, stat } } else { none }
 }
 
-// Returns the file that was written after the one with this inode. If that's gone, it goes by the
-// time of its last known write.
-pub fn LogFiles.file_after(self, inode: Int?, modified: FileTime) -> io.Entry? {
+pub fn LogFiles.is_current(self, inode: Int) -> Bool { io.stat(@path(@name))?.inode == inode }
+
+// Returns the file that comes after the one with this inode, whose turn was at this time. It goes
+// by the time alone if that file is gone or has been written since.
+pub fn LogFiles.file_after(self, inode: Int?, turn: FileTime, done: [Version]) -> io.Entry? {
   files = @in_order()
-  if files.find_last_where(file => inode == file.stat.inode) is some(at) {
-    return files.get(at + 1)
+  own_place = files.find_last_where(file => inode == file.stat.inode and file.stat.modified == turn)
+  for place, file in files {
+    if inode == file.stat.inode { continue }
+    is_later = if own_place is some(own) { place > own } else { file.stat.modified >= turn }
+    if file.name == @name or (is_later and not done.has(Version.of(file.stat))) { return file }
   }
 
-  files.first_where(file => file.stat.modified >= modified or file.name == @name)
+  none
 }
 
 pub fn LogFiles.compressed(self) -> List<Compressed> {

@@ -4,7 +4,7 @@ import io
 import json { Json }
 import system { FileTime }
 import tasks
-import ./rotation { LogFiles }
+import ./rotation { LogFiles, Version }
 
 // How many of the bytes last read are compared, to notice that a file has been rewritten.
 const checked_bytes = 1024
@@ -20,6 +20,10 @@ pub data Mark is Json {
   size: Size = 0,          // how much of the file has been read
   checksum: u64 = 0,       // of the last `checked_bytes` of that
   is_whole: Bool = false,  // whether that was all that it had at the time `modified`
+  // A write after its rotation can make a file newer than those that follow it. So `turn` keeps the
+  // time that it had before, and `done` has the finished files that seem to follow this one.
+  turn: FileTime? = none,
+  done: List<Version> = [],
 }
 
 pub type Reading =
@@ -56,6 +60,8 @@ pub fn Mark.covers(self, offset: Size) -> Bool { @size > 0 and @start <= offset 
 
 fn Mark.ends_at(self, offset: Size) -> Bool { @is_whole and offset == @start + @size }
 
+fn Mark.version(self) -> Version { Version { inode: @inode, modified: @modified, size: @size } }
+
 // Returns the mark for resuming at this offset, or none if that's in an earlier file.
 pub fn Tail.mark_at(self, offset: Size) -> Mark? {
   mark = try @mark
@@ -84,9 +90,15 @@ pub fn Tail.read(edit self, max_bytes: Size) -> Reading {
     mark = first_mark(file, next.stat, @offset)
     if mark.size == 0 { continue }  // It has just been truncated.
     move = @describe_move(next.stat.modified)
-    @begin_file(file, mark)
+    done = @finished_files().filter(version => version.modified >= mark.modified)
+    @begin_file(file, Mark { ..mark, done })
     return :moved_on(move)
   }
+}
+
+fn Tail.finished_files(self) -> List<Version> {
+  mark = @mark else panic("there's a next file only after a marked one")
+  if @state is :lost { mark.done } else { mark.done + [mark.version()] }
 }
 
 // Says what a move to a file with this time would leave behind.
@@ -141,6 +153,10 @@ fn Tail.read_current(edit self, max_bytes: Size) -> List<u8>? {
 
     // This test comes after the read, so that it vouches for what was read.
     if size >= 0 and mark.matches(file) {
+      if stat.modified != mark.modified {
+        mark.turn = if @files.is_current(stat.inode) { none } else { mark.turn else mark.modified }
+      }
+
       bytes.truncate(overlap + size)
       mark.inode = stat.inode
       mark.modified = stat.modified
@@ -160,9 +176,10 @@ fn Tail.read_current(edit self, max_bytes: Size) -> List<u8>? {
 
 fn Tail.next_file(self) -> io.Entry? {
   mark = try @mark
-  if @state is :lost { return @files.file_after(none, mark.modified) }
-  if io.stat(@files.path(@files.name))?.inode == mark.inode { return none }
-  @files.file_after(mark.inode, mark.modified)
+  turn = mark.turn else mark.modified
+  if @state is :lost { return @files.file_after(none, turn, mark.done) }
+  if @files.is_current(mark.inode) { return none }
+  @files.file_after(mark.inode, turn, mark.done)
 }
 
 fn Mark.matches(self, file: io.File) -> Bool {
