@@ -239,6 +239,36 @@ test "a late write to a rotated file doesn't hide the file after it" with scenar
   })
 }
 
+test "a copy is finished even if the truncated file gets the same banner" with scenarios {
+  with_config(two_files, () => {
+    log("api.log", "banner\n")
+    expect ship_once() == CommandResult {}
+    for (text, copy_name) in [("one\n", "api.log.2"), ("two\n", "api.log.1")] {
+      wait(1s)
+      log("api.log", text)
+      machine.copy_and_truncate("api.log", copy_name)
+      log("api.log", "banner\n")
+    }
+
+    log("api.log", "three\n")
+    expect ship_once() == CommandResult {}
+    expect received("api") == ["banner", "one", "banner", "two", "banner", "three"]
+  })
+}
+
+test "so it is if both files are full of one repeated line" with scenarios {
+  with_config(two_files, () => {
+    log("api.log", "retry\n".repeat(500))
+    expect ship_once() == CommandResult {}
+    wait(1s)
+    log("api.log", "gave up\n")
+    machine.copy_and_truncate("api.log", "api.log.1")
+    log("api.log", "retry\n".repeat(600))
+    expect ship_once() == CommandResult {}
+    expect received("api") == ["retry x500", "gave up", "retry x600"]
+  })
+}
+
 fn passed_over(name: Str) -> Text {
   "logship: api: passed over {name}, which is compressed, so its lines aren't shipped"
 }
