@@ -225,3 +225,45 @@ test "whenever the file being read gets a late write, each file is read once and
 
   expect text + tail.rest() == expected
 }
+
+type Change = line | rename | copy_and_truncate | catch_up | restart
+type Changes = List<Change> where it.size <= 30
+
+// Each file begins with the banner. It gets a line of its own before it's rotated, since nothing
+// could tell a copy of the banner alone from a backup.
+test "files that begin alike are each read once and in order, however they're rotated" (
+  changes: Changes,
+  has_long_banner: Bool,
+) {
+  banner = "banner ".repeat(if has_long_banner { 200 } else { 1 })
+  write("a.log.100", "{banner}old ")
+  let_time_pass()
+  write("a.log", banner)
+  var tail = Tail.new(log_files())
+  var text = tail.rest(), expected = copy banner
+  for number, change in changes {
+    let_time_pass()
+    if change is :line | :rename | :copy_and_truncate {
+      write("a.log", "line {number} ")
+      expected.add("line {number} ")
+    }
+
+    match change {
+      :line => {}
+      :rename => rename("a.log", "a.log.{99 - number}")
+      :copy_and_truncate => {
+        io.copy_file("logs/a.log", "logs/a.log.{99 - number}")
+        truncate()
+      }
+      :catch_up => text.add(tail.rest())
+      :restart => tail = tail.restarted(tail.offset)
+    }
+
+    if change is :rename | :copy_and_truncate {
+      write("a.log", banner)
+      expected.add(banner)
+    }
+  }
+
+  expect text + tail.rest() == expected
+}
