@@ -1,9 +1,8 @@
 # Notes
 
 ## Open questions
-Both of these break rule 4, and nothing is logged.
+This breaks rule 4, and nothing is logged.
 - **When does a source stop being new?** Today, not until some of its bytes have been read, and across a restart, not until a position has been saved. So if its file was empty at the last run, and is written and rotated before the next, those lines are missed. Saving a position for an empty file would mend that, but earlier versions refuse such a position, so a rollback wouldn't start.
-- **What if two of a log's files begin alike?** A file is known by its inode and the last KiB that was read. If only a fixed banner had been read, and the file is copied, truncated and given the same banner, the rest of the copy is missed. Preferring the copy would mend that, but could ship an older file with that banner again at each restart.
 
 ## Rules that must always hold
 1. Lines from different sources never end up in one entry.
@@ -23,6 +22,7 @@ Both of these break rule 4, and nothing is logged.
 - Rotated files are found in the same folder. The one that was being read may have any name. Any others need the log's name, then `.`, `-` or `_`, and a number or a date.
 - A rotated file is read until the next has bytes and it has itself been still for a second. Later writes to it are missed, unless they make it seem newer than the next file. Then all of it is shipped again.
 - Rotated files are read in the order of their modification times, and a late write to the one being read doesn't change its place.
+- A file is known by its inode and the last KiB that was read. If it has that KiB but a copy made since then goes on differently, it counts as truncated, and the copy is finished first.
 - If a file is truncated, removed or compressed, and no copy is found, what was unread is lost. That's logged, and the next file is read from its start. A rotated file with the very same time counts as next, so it may be shipped twice.
 - A line may go on in the next file, unless such a loss or a passed-over file comes between them.
 - If that gap comes in the middle of a private value, the next file's first entry is masked as if the value went on, which may hide all of it.

@@ -37,6 +37,12 @@ pub fn LogFiles.path(self, name: Str) -> Path { "{@folder}/{name}" }
 pub fn LogFiles.in_order(self) -> List<io.Entry> {
   // This comes first, so that a rotation in the meantime can't leave out a file before it.
   current = @entry_with_bytes(@name)
+  var files = @rotated()
+  if current is some(file) { files.push(file) }
+  files
+}
+
+pub fn LogFiles.rotated(self) -> List<io.Entry> {
   var files = List<io.Entry>()
   for name in io.list_names(@folder) {
     if @is_rotated_name(name) and @entry_with_bytes(name) is some(file) { files.push(file) }
@@ -44,7 +50,6 @@ pub fn LogFiles.in_order(self) -> List<io.Entry> {
 
   // If two have the same time, the one with the higher number is older.
   files.sort_by(file => (file.stat.modified, ~(file.name.cut_last('.').1?.to_u64() else 0)))
-  if current is some(file) { files.push(file) }
   files
 }
 

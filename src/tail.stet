@@ -12,6 +12,10 @@ const checked_bytes = 1024
 // How long a rotated file may still grow once the next file has its first bytes.
 const rotation_grace = 1s
 
+// After a pause this long, it looks for a copy before it reads on. To look before every read would
+// keep it from catching up with a busy file.
+const long_pause = 100ms
+
 // Identifies one of the stream's files, whatever it's renamed to.
 pub data Mark is Json {
   inode: Int,
@@ -45,6 +49,7 @@ pub type Tail {
   offset: Size,
   mark: Mark?,
   state: State = :not_opened,
+  last_read: MonotonicTime = MonotonicTime.distant_past(),
 }
 
 // Starts at the beginning of the current file.
@@ -142,6 +147,8 @@ fn Tail.begin_file(edit self, take file: io.File, mark: Mark) {
 
 // Returns none at the file's end, or if the file is lost.
 fn Tail.read_current(edit self, max_bytes: Size) -> List<u8>? {
+  if Clock.monotonic() - @last_read >= long_pause { @leave_if_refilled() }
+  @last_read = Clock.monotonic()
   loop {
     :open(file) = @state else return none
     edit mark = @mark else panic("an open file has a mark")
@@ -174,6 +181,29 @@ fn Tail.read_current(edit self, max_bytes: Size) -> List<u8>? {
   }
 }
 
+// A file that's truncated may get the marked bytes again, as from a banner or a repeated line. All
+// that shows it is a new copy which goes on differently.
+fn Tail.leave_if_refilled(edit self) {
+  :open(file) = @state else return
+  mark = @mark else panic("an open file has a mark")
+  modified = file.stat().modified
+  if modified == mark.modified { return }
+  since_mark =
+    @files.rotated().filter(entry => mark.is_older_than(entry) and entry.stat.modified <= modified)
+  is_refilled = since_mark.any(entry => {
+    other = io.open(@files.path(entry.name))
+    mark.matches(other) and not has_end_of(file, other)
+  })
+
+  if is_refilled { @state = first_match(@files, mark, since_mark) }
+}
+
+fn has_end_of(file: io.File, other: io.File) -> Bool {
+  end = other.size()
+  size = min(end, checked_bytes)
+  file.read_exact(end - size, size) == other.read_exact(end - size, size)
+}
+
 fn Tail.next_file(self) -> io.Entry? {
   mark = try @mark
   turn = mark.turn else mark.modified
@@ -187,14 +217,24 @@ fn Mark.matches(self, file: io.File) -> Bool {
   file.read_exact(@size - size, size) is some(bytes) and crc.crc64(0, bytes) == @checksum
 }
 
-// Looks for the marked file under any name, and then for a rotated copy of it.
+fn Mark.is_older_than(self, entry: io.Entry) -> Bool {
+  entry.stat.modified >= @modified and not @done.has(Version.of(entry.stat))
+}
+
+// Looks for the marked file under any name, and then for a rotated copy of it. Several files may
+// begin alike, so it prefers the first that was made after the mark.
 fn find_marked(files: LogFiles, mark: Mark) -> State {
-  known = files.in_order()
-  same = (known + io.list(files.folder)).filter(
+  same = (files.in_order() + io.list(files.folder)).filter(
     entry => entry.stat.inode == mark.inode and entry.stat.kind is :file
   )
-  copies = known.reversed().filter(entry => entry.name != files.name)
-  for entry in same + copies {
+  rotated = files.rotated()
+  newer = rotated.filter(entry => mark.is_older_than(entry))
+  older = rotated.filter(entry => not mark.is_older_than(entry))
+  first_match(files, mark, same + newer + older.reversed())
+}
+
+fn first_match(files: LogFiles, mark: Mark, entries: [io.Entry]) -> State {
+  for entry in entries {
     file = io.open(files.path(entry.name))
     if mark.matches(file) { return :open(file) }
   }
