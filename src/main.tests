@@ -269,6 +269,25 @@ test "so it is if both files are full of one repeated line" with scenarios {
   })
 }
 
+test "a log that was empty at the last run isn't new at the next" with scenarios {
+  with_config(two_files, () => {
+    log("api.log.3", "from before the source was added\n")
+    expect ship_once() == CommandResult {}
+    wait(1s)
+    log("api.log", "one\n")
+    if each(false, true) {
+      rotate("api.log", "api.log.2")
+    } else {
+      machine.copy_and_truncate("api.log", "api.log.2")
+    }
+
+    log("api.log.1.gz", "packed")
+    log("api.log", "two\n")
+    expect ship_once() == CommandResult { stderr: "{passed_over("api.log.1.gz")}\n" }
+    expect received("api") == ["one", "two"]
+  })
+}
+
 fn passed_over(name: Str) -> Text {
   "logship: api: passed over {name}, which is compressed, so its lines aren't shipped"
 }
