@@ -221,22 +221,22 @@ fn World.check_all_arrives(edit self) {
   for source in Source.all {
     written = @files[Int(source.file)].written
     expect @shares(source, @check_confirmed(source), written) == []
-    expect source.saved_offset() == written
+    expect (source.saved_offset() else 0) == written
   }
 }
 
-// Returns a world in which no source is new.
-fn World.begun() -> World {
+// Returns a world in which no source is new, since it has had one run.
+fn World.begun(written: [Source] = Source.all) -> World {
   var world = World {}
-  for source in Source.all { world.play(:write(source, :entry)) }
+  for source in written { world.play(:write(source, :entry)) }
   world.settle()
   world
 }
 
 // Nothing may be lost here, since a file is shipped before it's truncated with no copy.
-fn check_exactly(steps: [Step]) {
+fn check_exactly(steps: [Step], written_first: [Source] = Source.all) {
   with_config(config, () => {
-    var world = World.begun()
+    var world = World.begun(written_first)
     for step in steps {
       if step is :truncate(_) {
         was_running = world.process is not none
@@ -257,6 +257,11 @@ test "in any history, each entry arrives exactly and in order, ahead of the save
 ) with scenarios {
   set_time_limit(120s)
   check_exactly(draw_steps(seed, 40))
+}
+
+test "so it does if the logs were empty at the first run" (seed: u64) with scenarios {
+  set_time_limit(120s)
+  check_exactly(draw_steps(seed, 20)[1..], written_first: [])  // It starts out stopped.
 }
 
 // The lines' numbers, in the order in which they first arrived.
