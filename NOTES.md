@@ -1,8 +1,7 @@
 # Notes
 
 ## Open questions
-This breaks rule 4, and nothing is logged.
-- **When does a source stop being new?** Today, not until some of its bytes have been read, and across a restart, not until a position has been saved. So if its file was empty at the last run, and is written and rotated before the next, those lines are missed. Saving a position for an empty file would mend that, but earlier versions refuse such a position, so a rollback wouldn't start.
+None.
 
 ## Rules that must always hold
 1. Lines from different sources never end up in one entry.
@@ -17,9 +16,9 @@ This breaks rule 4, and nothing is logged.
 10. A batch that the collector refuses is never dropped. All shipping waits until it's accepted.
 
 ## Other rules
-- A new source is read from the start of its current file, and so is one whose `name` or `file` has changed. Sources have to be regular files, and a link can't lead out of `folder`.
+- A new source is read from the start of its current file, and so is one whose `name` or `file` has changed. It's new until a run has opened its file, even an empty one, and saved the positions. Sources have to be regular files, and a link can't lead out of `folder`.
 - A relative `folder` starts at the working directory. The config can't be inside the state folder.
-- Rotated files are found in the same folder. The one that was being read may have any name. Any others need the log's name, then `.`, `-` or `_`, and a number or a date.
+- Rotated files are found in the same folder. The one that was being read may have any name, unless it was empty at the last run. Any others need the log's name, then `.`, `-` or `_`, and a number or a date.
 - A rotated file is read until the next has bytes and it has itself been still for a second. Later writes to it are missed, unless they make it seem newer than the next file. Then all of it is shipped again.
 - Rotated files are read in the order of their modification times, and a late write to the one being read doesn't change its place.
 - A file is known by its inode and the last KiB that was read. If it has that KiB but a copy made since then goes on differently, it counts as truncated, and the copy is finished first.

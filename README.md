@@ -102,5 +102,3 @@ If an entry goes on after a silence, or is very long, the rest comes with `conti
 - The whole program in simulation, on generated logs, with crashes, power cuts and a failing disk or collector.
 - The order of rotated files and the naming of compressed ones, on generated folders.
 - The built program, with real signals, rotations and large inputs.
-
-Two ways to miss lines without a word are still open, at the top of [NOTES.md](NOTES.md).

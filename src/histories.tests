@@ -189,7 +189,7 @@ fn World.settle(edit self) {
 fn Source.saved_offset(self) -> Int? {
   text = try read_file("state/positions.json")
   saved = json.try_decode<Positions>(text) else panic("the positions are damaged")
-  Int((try saved.by_source.get("{@name}/{@file.path}")).point.offset)
+  Int((try saved.get("{@name}/{@file.path}")).point.offset)
 }
 
 fn Source.records(self) -> List<Record> { Peers.records.filter(record => record.source == @name) }
@@ -221,7 +221,7 @@ fn World.check_all_arrives(edit self) {
   for source in Source.all {
     written = @files[Int(source.file)].written
     expect @shares(source, @check_confirmed(source), written) == []
-    expect (source.saved_offset() else 0) == written
+    expect source.saved_offset() == written
   }
 }
 

@@ -7,10 +7,24 @@ import ./tail { Mark }
 pub data Position { point: Point, file: Mark }
   where file.covers(point.offset), "the offset is outside its file"
 
-// A source has no position until some of it has been read.
-pub data Positions { by_source: Map<Text, Position> }
+// A source has no position until its file has been opened. One in an empty file is kept apart,
+// since earlier versions would refuse it, and a rollback has to start.
+pub data Positions { by_source: Map<Text, Position>, in_empty_file: Map<Text, Position> = Map() }
 
 pub Positions is Json { is_saved = true }
+
+pub fn Positions.get(self, key: Str) -> Position? {
+  @by_source.get(key) else @in_empty_file.get(key)
+}
+
+pub fn Positions.put(edit self, key: Text, position: Position) {
+  if position.file.size == 0 {
+    @in_empty_file[key] = position
+  } else {
+    @by_source[key] = position
+    _ = @in_empty_file.swap_remove(key)
+  }
+}
 
 pub fn file_in(state_folder: Path) -> Path { "{state_folder}/positions.json" }
 

@@ -18,6 +18,16 @@ test "positions read back, and damaged ones are refused" {
   expect load("state") fails json.Error { .. }
 }
 
+test "a position in an empty file is kept where earlier versions don't look" {
+  begun = position_at(0)
+  empty = Position { ..begun, file: Mark { ..begun.file, size: 0 } }
+  var positions = Positions { by_source: Map() }
+  positions.put("api", empty)
+  expect positions.by_source.is_empty() and positions.get("api") == empty
+  positions.put("api", begun)
+  expect positions == Positions { by_source: Map.of_pairs([("api", begun)]) }
+}
+
 // The first version wrote this after reading pin=[{'pin':'a pin=Z
 const first_layout = `
   {"by_source":{"api/api.log":{"point":{"offset":20,"place":"own_line","ending":"plain",

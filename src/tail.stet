@@ -16,7 +16,8 @@ const rotation_grace = 1s
 // keep it from catching up with a busy file.
 const long_pause = 100ms
 
-// Identifies one of the stream's files, whatever it's renamed to.
+// Identifies one of the stream's files, whatever it's renamed to. A source's first file may be
+// empty. Any file would match that, so after a restart its mark says only when the source began.
 pub data Mark is Json {
   inode: Int,
   modified: FileTime,
@@ -61,7 +62,7 @@ pub fn Tail.resume(files: LogFiles, mark: Mark, offset: Size) -> Tail {
   Tail { files, offset, mark }
 }
 
-pub fn Mark.covers(self, offset: Size) -> Bool { @size > 0 and @start <= offset <= @start + @size }
+pub fn Mark.covers(self, offset: Size) -> Bool { @start <= offset <= @start + @size }
 
 fn Mark.ends_at(self, offset: Size) -> Bool { @is_whole and offset == @start + @size }
 
@@ -92,11 +93,10 @@ pub fn Tail.read(edit self, max_bytes: Size) -> Reading {
 
     file = io.open(@files.path(next.name))
     if file.stat().inode != next.stat.inode { continue }
-    mark = first_mark(file, next.stat, @offset)
+    mark = first_mark(file, next.stat, @offset, @finished_files())
     if mark.size == 0 { continue }  // It has just been truncated.
     move = @describe_move(next.stat.modified)
-    done = @finished_files().filter(version => version.modified >= mark.modified)
-    @begin_file(file, Mark { ..mark, done })
+    @begin_file(file, mark)
     return :moved_on(move)
   }
 }
@@ -113,6 +113,7 @@ fn Tail.describe_move(self, next_modified: FileTime) -> Move {
 
   // If it's gone, a compressed file's time may still show that it had been read to its end.
   is_finished = @state is not :lost
+    or mark.size == 0
     or (mark.ends_at(@offset) and compressed.any(file => file.modified == mark.modified))
   between = compressed.filter(file => mark.modified < file.modified <= next_modified)
   Move { is_lost: not is_finished, passed_over: between.map(file => file.name) }
@@ -120,24 +121,26 @@ fn Tail.describe_move(self, next_modified: FileTime) -> Move {
 
 fn Tail.open(edit self) {
   if @mark is some(mark) {
-    @state = find_marked(@files, mark)
+    @state = if mark.size == 0 { :lost } else { find_marked(@files, mark) }
     return
   }
 
+  earlier = @files.rotated().map(entry => Version.of(entry.stat))  // A new source skips these.
   file = io.open(@files.path(@files.name))
   stat = file.stat()
   if stat.kind is not :file { fail file.error(:not_file) }
-  mark = first_mark(file, stat, @offset)
+  mark = first_mark(file, stat, @offset, earlier)
   @begin_file(file, mark)
 }
 
 // This looks at the first bytes at once. The next read may be long in coming, and a mark of no
 // bytes couldn't tell that the file had been copied and truncated by then.
-fn first_mark(file: io.File, stat: io.Stat, start: Size) -> Mark {
+fn first_mark(file: io.File, stat: io.Stat, start: Size, finished: [Version]) -> Mark {
   var bytes = List.filled(checked_bytes, u8(0))
   size = file.read_at(0, edit bytes)
   checksum = crc.crc64(0, bytes[..size])
-  Mark { inode: stat.inode, modified: stat.modified, start, size, checksum }
+  done = finished.filter(version => version.modified >= stat.modified)
+  Mark { inode: stat.inode, modified: stat.modified, start, size, checksum, done }
 }
 
 fn Tail.begin_file(edit self, take file: io.File, mark: Mark) {

@@ -4,7 +4,7 @@ import ./batching { Batch, BatchLimits, Batcher }
 import ./collector { Collector }
 import ./config { Config }
 import ./outbox { Outbox }
-import ./positions { Positions }
+import ./positions { Position, Positions }
 import ./reader { Reader }
 
 const save_interval = 1s
@@ -54,7 +54,7 @@ fn Worker.read_and_send(self) -> Bool {
 
 fn Worker.read_sources(self) -> Bool {
   results = tasks.map_index(@setup.sources.size, index => {
-    saved = @started_from.by_source.get(@setup.sources[index].position_key())
+    saved = @started_from.get(@setup.sources[index].position_key())
     var source = Reader.new(@setup, index, saved)
     if @runs_once { return source.read_to_end() }
     source.follow()
@@ -103,10 +103,19 @@ fn Worker.keep_saving(self) {
   }
 }
 
-// Each is what this run started from, or what the outbox has called safe for that very source.
 spec fn Worker.are_safe(self, saved: Positions) -> Bool {
-  every key, position in saved.by_source {
-    @started_from.by_source.get(key) == position
+  @are_safe_since(@started_from.by_source, saved.by_source)
+    and @are_safe_since(@started_from.in_empty_file, saved.in_empty_file)
+}
+
+// Each is what this run started from, or what the outbox has called safe for that very source.
+spec fn Worker.are_safe_since(
+  self,
+  first: Map<Text, Position>,
+  saved: Map<Text, Position>,
+) -> Bool {
+  every key, position in saved {
+    first.get(key) == position
       or any Outbox.safe_position(index) returned safe {
         safe == position
           and @setup.sources.get(index) is some(source)
@@ -121,9 +130,7 @@ fn Worker.safe_positions(self) -> Positions {
 
   var safe = @started_from
   for index, source in @setup.sources {
-    if Outbox.safe_position(index) is some(position) {
-      safe.by_source[source.position_key()] = position
-    }
+    if Outbox.safe_position(index) is some(position) { safe.put(source.position_key(), position) }
   }
 
   safe
