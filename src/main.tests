@@ -288,6 +288,24 @@ test "a log that was empty at the last run isn't new at the next" with scenarios
   })
 }
 
+test "it keeps up with a log that's rotated twice a second, and keeps ten files" with scenarios {
+  set_time_limit(120s)
+  with_config(two_files, () => {
+    process = follow()
+    wait(1s)
+    for number in 0..40 {
+      log("api.log", "line {number}\n")
+      wait(500ms)
+      rotate("api.log", "api.log.{100 - number}")
+      remove("api.log.{110 - number}")
+    }
+
+    wait(10s)
+    stop(process)
+    expect received("api") == List.filled_by(40, number => "line {number}")
+  })
+}
+
 fn passed_over(name: Str) -> Text {
   "logship: api: passed over {name}, which is compressed, so its lines aren't shipped"
 }
