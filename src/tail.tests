@@ -267,3 +267,30 @@ test "files that begin alike are each read once and in order, however they're ro
 
   expect text + tail.rest() == expected
 }
+
+type FileCount = Int where 1 <= it <= 40
+
+test "it waits one grace for any number of rotated files" (count: FileCount) {
+  var tail = after_one(), expected = ""
+  for number in 0..count {
+    rename("a.log", "a.log.{99 - number}")
+    write("a.log", "file {number} ")
+    expected.add("file {number} ")
+  }
+
+  began = Clock.monotonic()
+  expect tail.rest() == expected
+  expect rotation_grace <= Clock.monotonic() - began < rotation_grace * 2
+}
+
+test "but a file that has been written since then gets its own" {
+  var tail = after_one()
+  rename("a.log", "a.log.2")
+  write("a.log.1", "two ")
+  write("a.log", "three")
+  expect tail.read(100) is :moved_on(_)
+  write("a.log.1", "late ")
+  began = Clock.monotonic()
+  expect tail.rest() == "two late three"
+  expect Clock.monotonic() - began >= rotation_grace
+}
