@@ -51,6 +51,7 @@ pub type Tail {
   mark: Mark?,
   state: State = :not_opened,
   last_read: MonotonicTime = MonotonicTime.distant_past(),
+  before_grace: List<Version> = [],  // the log's files in order, as they were before the last grace
 }
 
 // Starts at the beginning of the current file.
@@ -84,9 +85,11 @@ pub fn Tail.read(edit self, max_bytes: Size) -> Reading {
 
     // It moves on only when two looks agree, so that it doesn't act on half of a rotation, and
     // late writes to the old file are read.
-    if expected_inode != next.stat.inode {
+    if expected_inode != next.stat.inode and not @has_had_grace(next) {
       expected_inode = next.stat.inode
+      seen = @files.in_order().map(entry => Version.of(entry.stat))
       if tasks.sleep(rotation_grace) is not :woke { fail io.error(@files.folder, :canceled) }
+      @before_grace = seen
       if @state is :lost { @open() }  // It may be back, as when a disk is mounted late.
       continue
     }
@@ -99,6 +102,14 @@ pub fn Tail.read(edit self, max_bytes: Size) -> Reading {
     @begin_file(file, mark)
     return :moved_on(move)
   }
+}
+
+// One grace serves for every file that was complete before it, and was followed by the same one.
+fn Tail.has_had_grace(self, next: io.Entry) -> Bool {
+  @state is :open(_)
+    and @mark is some(mark)
+    and @before_grace.find(mark.version()) is some(place)
+    and @before_grace.get(place + 1)?.inode == next.stat.inode
 }
 
 fn Tail.finished_files(self) -> List<Version> {
