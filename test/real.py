@@ -118,6 +118,17 @@ def test_compressed_files():
     assert entries("packed") == ["first", "last"]
 
 
+def test_many_rotated_files():
+    append("backlog", "")
+    assert exit_code(start("backlog", "--once")) == 0
+    lines = [f"file {n}" for n in range(1000)]
+    for n, line in enumerate(lines):
+        append("backlog", line + "\n")
+        os.rename("logs/backlog", f"logs/backlog.{1000 - n}")
+    assert exit_code(start("backlog", "--once")) == 0
+    assert entries("backlog") == lines
+
+
 def test_large(name, lines, expected):
     append(name, "".join(line + "\n" for line in lines))
     assert exit_code(start(name, "--once")) == 0
@@ -130,6 +141,7 @@ threading.Thread(target=server.serve_forever, daemon=True).start()
 
 test_kills_and_rotations()
 test_compressed_files()
+test_many_rotated_files()
 many = [f"request {n} token=ZZ done\n  at handler" for n in range(200_000)]
 test_large("many", many, [entry.replace("ZZ", "***") for entry in many])
 test_large("same", ["again"] * 1_000_000, ["again"] * 1_000_000)
