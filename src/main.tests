@@ -357,6 +357,32 @@ test "a compressed file is named only when the source moves past it" with scenar
   })
 }
 
+test "a later file with the same banner isn't taken for one that was compressed" with scenarios {
+  with_config(two_files, () => {
+    log_at("api.log", "banner\n", 100)
+    expect ship_once() == CommandResult {}
+    log_at("api.log.1", "banner\ntwo\n", 200)
+    log_at("api.log.0", "three\n", 300)
+    log("api.log", "one\n")
+    compress("api.log", "api.log.2.gz", 150)
+    expect ship_once() == CommandResult { stderr: "{lost_notice}\n{passed_over("api.log.2.gz")}\n" }
+    expect received("api") == ["banner", "banner", "two", "three"]
+  })
+}
+
+test "nor is one that happens to begin with the few bytes that were read" with scenarios {
+  with_config(one_file, () => {
+    log_at("all.log", "a|", 100)
+    expect ship_once() == CommandResult {}
+    compress("all.log", "all.log.3.gz", 100)
+    log_at("all.log.2", "one\n", 200)
+    log_at("all.log.1", "a|", 300)
+    log_at("all.log", "two\n", 400)
+    expect ship_once().stderr.contains("a: its file was truncated or lost")
+    expect received("a") == ["two"]
+  })
+}
+
 test "compressing a file that has been read logs nothing, even between runs" with scenarios {
   with_config(two_files, () => {
     log_at("api.log", "one\n", 100)
