@@ -294,3 +294,43 @@ test "but a file that has been written since then gets its own" {
   expect tail.rest() == "two late three"
   expect Clock.monotonic() - began >= rotation_grace
 }
+
+type AreCompressed = List<Bool> where it.size <= 4
+
+// The last rotated file is left as it is, as logrotate's delaycompress does.
+test "files that begin alike are each read whole or named, whichever are compressed" (
+  are_compressed: AreCompressed,
+  is_copied: Bool,
+) {
+  write_at_time("a.log", "banner ", 100)
+  var first_run = Tail.new(log_files())
+  expect first_run.rest() == "banner "
+  var tail = first_run.restarted(7), expected = ""
+  for number, is_compressed in are_compressed + [false] {
+    name = "a.log.{9 - number}"
+    write("a.log", "line {number} ")
+    if is_copied {
+      io.copy_file("logs/a.log", "logs/{name}")
+      truncate()
+    } else {
+      rename("a.log", name)
+    }
+
+    write_at_time("a.log", "banner ", 101 + number)
+    write_at_time(name, "", 101 + number)
+    if is_compressed {
+      write_at_time("{name}.gz", "packed", 101 + number)
+      io.remove("logs/{name}")
+      expected.add(if number == 0 { "(gap)({name}.gz)" } else { "({name}.gz)" })
+    } else {
+      expected.add(if number == 0 { "line 0 " } else { "banner line {number} " })
+    }
+  }
+
+  // A move names its files in the order of their names, so only the words are compared.
+  expect sorted_words(tail.rest()) == sorted_words("{expected}banner ")
+}
+
+fn sorted_words(text: Str) -> List<Text> {
+  text.replace(")", ") ").words().map(word => "{word}").sorted()
+}
