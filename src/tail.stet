@@ -26,7 +26,7 @@ pub data Mark is Json {
   checksum: u64 = 0,       // of the last `checked_bytes` of that
   is_whole: Bool = false,  // whether that was all that it had at the time `modified`
   // A write after its rotation can make a file newer than those that follow it. So `turn` keeps the
-  // time that it had before, and `done` has the finished files that seem to follow this one.
+  // time that it had before, and `done` has the earlier files that seem to follow this one.
   turn: FileTime? = none,
   done: List<Version> = [],
 }
@@ -202,14 +202,13 @@ fn Tail.leave_if_refilled(edit self) {
   mark = @mark else panic("an open file has a mark")
   modified = file.stat().modified
   if modified == mark.modified { return }
-  since_mark =
-    @files.rotated().filter(entry => mark.is_older_than(entry) and entry.stat.modified <= modified)
-  is_refilled = since_mark.any(entry => {
+  is_refilled = @files.rotated().any(entry => {
+    if not mark.is_older_than(entry) or entry.stat.modified > modified { return false }
     other = io.open(@files.path(entry.name))
     mark.matches(other) and not has_end_of(file, other)
   })
 
-  if is_refilled { @state = first_match(@files, mark, since_mark) }
+  if is_refilled { @state = find_copy(@files, mark) }
 }
 
 fn has_end_of(file: io.File, other: io.File) -> Bool {
@@ -235,16 +234,31 @@ fn Mark.is_older_than(self, entry: io.Entry) -> Bool {
   entry.stat.modified >= @modified and not @done.has(Version.of(entry.stat))
 }
 
-// Looks for the marked file under any name, and then for a rotated copy of it. Several files may
-// begin alike, so it prefers the first that was made after the mark.
+// Looks for the marked file under any name, and then for a rotated copy of it.
 fn find_marked(files: LogFiles, mark: Mark) -> State {
   same = (files.in_order() + io.list(files.folder)).filter(
     entry => entry.stat.inode == mark.inode and entry.stat.kind is :file
   )
+  found = first_match(files, mark, same)
+  if found is :lost { find_copy(files, mark) } else { found }
+}
+
+// It prefers the first copy that was made after the mark. Many files begin alike, so if the mark
+// has only a beginning, that has to be the first file of any kind that was rotated since.
+fn find_copy(files: LogFiles, mark: Mark) -> State {
   rotated = files.rotated()
-  newer = rotated.filter(entry => mark.is_older_than(entry))
+  var newer = rotated.filter(entry => mark.is_older_than(entry))
+  if mark.size <= checked_bytes {
+    newer.truncate(1)
+    is_first_compressed = files.compressed().any(file => {
+      file.modified >= mark.modified and newer.all(entry => file.modified < entry.stat.modified)
+    })
+
+    if is_first_compressed { return :lost }
+  }
+
   older = rotated.filter(entry => not mark.is_older_than(entry))
-  first_match(files, mark, same + newer + older.reversed())
+  first_match(files, mark, newer + older.reversed())
 }
 
 fn first_match(files: LogFiles, mark: Mark, entries: [io.Entry]) -> State {
