@@ -1,7 +1,14 @@
 # Notes
 
 ## Open questions
-None.
+Each of these has been tried, and nothing is logged for any of them.
+- **Should a value with no quotes go on past its line?** Today `password=abc\` and then `def` ships `def`, even with `rules.backslash`. So do the later lines of `password: abc` or `"password": |`. Hiding them would also hide the stack trace under any line that ends in a private field.
+- **Should text after a closing quote or bracket be hidden too?** Today `password: {noop}my secret` ships `secret`, as does CSV's `""password"":""my secret""`, and `password=(a),b` ships `,b`. Going on as a typed value does would mend most of that, but hide the `user` in `token: [1], user: ann`.
+- **Should a shared file's end always end its line?** If a writer dies after `a|half`, and the next file begins `b|other`, a ships `halfb|other`. That's outside rule 8, but breaks rule 1. Ending the line would mend it, but drop the rest of any line that a rotation splits.
+- **Should a line's tag be found after NUL bytes or a byte-order mark?** Today it's a line with no known tag, and isn't shipped. A service that doesn't append leaves NULs before its first line after each truncation.
+- **Should a copy that looks like a backup count as a truncation?** If a log has one repeated line and nothing else, and is copied, truncated and grows back past the copy before it's next read, only the growth is shipped: 500 lines and then 600 are counted as 600. Taking every new copy for a truncation would ship a file again after each backup.
+- **Should a new compressed file count as one?** If only a banner had been read, and the log is copied, truncated and given that banner, and the copy is compressed before it's seen, that file isn't named, against rule 7. It looks just like an old file that was compressed late, so naming it would be a false alarm each time for a compressor that doesn't keep times.
+- **Should a source warn of files that it may never have seen?** A file that's rotated and removed before its turn is missed, and so is one with a name such as `api-2.log`, unless it was being read. A warning whenever the finished file has left the rotated names would often be a false alarm.
 
 ## Rules that must always hold
 1. Lines from different sources never end up in one entry.
@@ -19,9 +26,10 @@ None.
 - A new source is read from the start of its current file, and so is one whose `name` or `file` has changed. It's new until a run has opened its file, even an empty one, and saved the positions. Sources have to be regular files, and a link can't lead out of `folder`.
 - A relative `folder` starts at the working directory. The config can't be inside the state folder.
 - Rotated files are found in the same folder. The one that was being read may have any name, unless it was empty at the last run. Any others need the log's name, then `.`, `-` or `_`, and a number or a date.
-- A rotated file is read until the next has bytes and it has itself been still for a second. Later writes to it are missed, unless they make it seem newer than the next file. Then all of it is shipped again.
+- A rotated file is read until the next has bytes and it has itself been still for a second. Later writes to it are missed, unless they make it newer than the next file was when that was last read. Then all of it is shipped again.
 - Rotated files are read in the order of their modification times, and a late write to the one being read doesn't change its place.
 - A file is known by its inode and the last KiB that was read. If it has that KiB but a copy made since then goes on differently, it counts as truncated, and the copy is finished first.
+- If no more than a file's first KiB had been read, only the first file that was rotated since can be its copy. If that's another or is compressed, a loss is logged, and that KiB may be shipped again.
 - If a file is truncated, removed or compressed, and no copy is found, what was unread is lost. That's logged, and the next file is read from its start. A rotated file with the very same time counts as next, so it may be shipped twice.
 - A line may go on in the next file, unless such a loss or a passed-over file comes between them.
 - If that gap comes in the middle of a private value, the next file's first entry is masked as if the value went on, which may hide all of it.

@@ -51,7 +51,7 @@ A typed value begins with a type's name and then `(`, `[` or `{`, or with `b` or
 
 Nothing else before a bracket or a quote makes a value longer. `token=abc (expired)` gives `token=*** (expired)`, and `token=Token {…}`, `token=Box<T>(…)`, `token=new Token(…)` and `token=r'…'` are masked only up to their first white space.
 
-A value whose quote or bracket is never closed ends with its entry, and no value reaches into the next entry. So a source's rules have to count every line of a multiline secret as a continuation, or the rest of it is shipped unmasked.
+A value whose quote or bracket is never closed ends with its entry, and no value reaches into the next entry. So a source's rules have to count every line of a multiline secret as a continuation, or the rest of it is shipped unmasked. It also has to be in quotes or brackets, or begin on the line after `name:`, since a closing `\` doesn't carry a value on. A value that begins with a bracket is taken to end with it, so `password: {noop}my secret` is masked only up to its space.
 
 ## Rotated and compressed files
 
@@ -88,11 +88,11 @@ If an entry goes on after a silence, or is very long, the rest comes with `conti
 - A source's safe position never passes an entry that's waiting for confirmation.
 - Each position that's saved is one that was safe for that very source, or the one that this run started from. Nothing else is saved.
 - Checked on every call: that no entry or position reaches the outbox behind its source's latest position.
-- Only tested: that a reader starts from its own saved position and finds its file again, that the saved positions move on, and that they outlast a power cut.
+- Only tested: that a reader starts from its own saved position, finds its file again and skips no later one, and that every source's position is saved, moves on and outlasts a power cut.
 
 **Nothing leaves unconfirmed.** A batch holds each source's oldest waiting entries in order, and they're forgotten only after a request with that batch has succeeded. That every entry is sent in the end is only tested.
 
-**Folding is exact.** Unfolding the runs gives back the texts of all the closed entries, in the same order. Where a run's bytes end is only tested.
+**Folding is exact.** Unfolding the runs gives back the texts of all the closed entries, in the same order. Only tested: where a run's bytes end, and that the later parts of an entry are never folded.
 
 ## What's tested
 
@@ -100,5 +100,7 @@ If an entry goes on after a silence, or is very long, the rest comes with `conti
 - Joining, against a model, with generated rules, lines, reads, pauses and restarts.
 - The whole program, on generated histories of writes, rotations, truncations, outages, stops and kills, with two of its sources in one file. After each step, every record and saved position is compared with what was written and confirmed. Where a truncation may lose lines, only the order and the arrival of the rest are compared.
 - The whole program in simulation, on generated logs, with crashes, power cuts and a failing disk or collector.
-- The order of rotated files and the naming of compressed ones, on generated folders.
+- The order of rotated files and the naming of compressed ones, on generated folders. Those include late writes, files that begin alike, and lines that a rotation cuts.
 - The built program, with real signals, rotations and large inputs.
+
+Some ways to miss a line or show a secret are still open, at the top of [NOTES.md](NOTES.md).
