@@ -53,6 +53,34 @@ test "entries are joined, masked, folded and shipped, and the next run carries o
   })
 }
 
+fn lone_source(rules: Str = `{}`) -> Text {
+  `{"private_fields":["password","token"],"sources":[`
+    + `{"name":"api","folder":"logs","file":"api.log","rules":RULES}]}`.replace("RULES", rules)
+}
+
+fn check_shipped(written: Str, entries: [Text], rules: Str = `{}`) {
+  with_config(lone_source(rules), () => {
+    log("api.log", written)
+    expect ship_once() == CommandResult {}
+    expect received("api") == entries
+  })
+}
+
+test "a secret that goes on after a closing bracket or quote is hidden" with scenarios {
+  (written, shipped) = each(
+    ("password: \{noop}my secret", "password: ***"),
+    (
+      `1,"{""password"":""my secret"",""user"":""ann""}",ok`,
+      `1,"{""password"":""***,""user"":""ann""}",ok`,
+    ),
+    (`"password":{a}b,c d`, `"password":*** d`),
+    ("password=\{noop}my secret", "password=*** secret"),
+    ("token: [1], user: ann", "token: ***, user: ann"),
+    ("password=(a),b", "password=***,b"),
+  )
+  check_shipped("{written}\n", [shipped])
+}
+
 const one_file = `
   {"private_fields":[],"sources":[
   {"name":"a","folder":"logs","file":"all.log","rules":{"tag":"a|"}},
