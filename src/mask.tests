@@ -86,7 +86,8 @@ test "a bracket or a quote elsewhere doesn't make a value longer" {
   expect masked("token: abc  (one\n two)") == "token: ***\n two)"
 }
 
-// A model of where a value ends if it begins with a letter or a digit. It sees the whole text.
+// A model of what's hidden of a value that begins with a letter, a digit, a quote or a bracket. It
+// sees the whole text.
 table Field | written: Str | has_colon: Bool | ends: Str {
   word      | "token="     | false           | " \t\n"
   line      | "token: "    | true            | "\n"
@@ -95,7 +96,38 @@ table Field | written: Str | has_colon: Bool | ends: Str {
 
 const name_bytes = ascii_set_where(c => c.is_letter() or c.is_digit() or c is '_' | '.' | ':' | '$')
 
-fn value_end(field: Field, value: [u8]) -> Int {
+fn places(start: Int, end: Int) -> List<Int> { List.filled_by(end - start, index => start + index) }
+
+// Returns the places of the bytes that are hidden.
+fn hidden_places(field: Field, value: [u8]) -> List<Int> {
+  if value[0] is not '"' | '\'' | '(' | '[' | '{' {
+    at = typed_end(field, value)
+    return places(0, at) + unquoted_places(field, value, at)
+  }
+
+  var hidden = List<Int>(), at = 0
+  if value[0] is '(' | '[' | '{' {
+    at = brackets_end(value, 0)
+    hidden = places(0, at)
+  } else {
+    while value.get(at) == value[0] {
+      hidden.append(places(max(at, 1), closing_quote(value, at)))
+      at = quotes_end(value, at)
+    }
+  }
+
+  if at == value.size or " \t\n\"',;}])>".has(value[at]) { return hidden }
+  hidden + unquoted_places(field, value, at) + unquoted_places(:word, value, at)
+}
+
+fn unquoted_places(field: Field, value: [u8], start: Int) -> List<Int> {
+  var at = start
+  while at < value.size and not field.ends.has(value[at]) { at += 1 }
+  places(start, at)
+}
+
+// Returns 0 if the value isn't a typed one.
+fn typed_end(field: Field, value: [u8]) -> Int {
   name_end = if value[0].is_letter() { value.skip(0, name_bytes) } else { 0 }
   bracket = if field.has_colon and value[name_end..].starts_with(" ") {
     name_end + 1
@@ -111,18 +143,20 @@ fn value_end(field: Field, value: [u8]) -> Int {
     while value.get(at) == value[1] { at = quotes_end(value, at) }
   }
 
-  while at < value.size and not field.ends.has(value[at]) { at += 1 }
   at
 }
 
-fn quotes_end(value: [u8], start: Int) -> Int {
+// Returns the value's size if the quote is never closed.
+fn closing_quote(value: [u8], start: Int) -> Int {
   var at = start + 1
   while at < value.size and value[at] != value[start] {
     at += if value[at] == '\\' { 2 } else { 1 }
   }
 
-  min(at + 1, value.size)
+  min(at, value.size)
 }
+
+fn quotes_end(value: [u8], start: Int) -> Int { min(closing_quote(value, start) + 1, value.size) }
 
 fn brackets_end(value: [u8], start: Int) -> Int {
   var at = start + 1, depth = 1
@@ -137,14 +171,40 @@ fn brackets_end(value: [u8], start: Int) -> Int {
 }
 
 fn check_against_model(field: Field, value: Str) {
-  shown = value[value_end(field, value.bytes)..]
-  expect masked("{field.written}{value}") == "{field.written}***{shown}"
+  hidden = hidden_places(field, value.bytes)
+  var shipped = copy field.written
+  for at, byte in value.bytes {
+    if not hidden.has(at) {
+      shipped.push_char(Char(byte))
+    } else if not hidden.has(at - 1) {
+      shipped.add("***")
+    }
+  }
+
+  expect masked("{field.written}{value}") == shipped
 }
 
-const beginnings: List<Text> = ["b", "B", "u", "U", "r", "ub", "T", "T ", "T  ", "a.B::c$_9", "9"]
+const beginnings: List<Text> = [
+  "b",
+  "B",
+  "u",
+  "U",
+  "r",
+  "ub",
+  "T",
+  "T ",
+  "T  ",
+  "a.B::c$_9",
+  "9",
+  "(",
+  "\{a}",
+  "'",
+  "\"a\"",
+]
+
 const symbols = "([\{)]}'\"\\ \t\n,;-x"
 
-type Beginning = Int where 0 <= it < 11
+type Beginning = Int where 0 <= it < 15
 type Symbol = Int where 0 <= it < 16
 
 test "any value is hidden as far as the model says, and no further" (
@@ -157,7 +217,7 @@ test "any value is hidden as far as the model says, and no further" (
   check_against_model(field, value)
 }
 
-test "so is a value with any byte in its type's name or its bracket's place" {
+test "so is a value with any byte in its type's name, in its bracket's place or after its end" {
   for field in Field.all {
     for beginning in beginnings {
       for code in 0..128 {
@@ -167,9 +227,9 @@ test "so is a value with any byte in its type's name or its bracket's place" {
   }
 }
 
-test "so is a value with any three symbols in its brackets or quotes" {
+test "so is a value with any three symbols in its brackets or quotes, or after them" {
   field = each(Field.all)
-  opening = each("T(", "b'")
+  opening = each("T(", "b'", "(", "'", "[a]b")
   for a in symbols.chars {
     for b in symbols.chars {
       for c in symbols.chars { check_against_model(field, "{opening}{a}{b}{c} x,\ny") }
