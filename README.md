@@ -47,11 +47,13 @@ A name matches in either case of ASCII letters, and at the end of a longer name,
 | Any of those, with a value in quotes or brackets | The whole value, even over several lines of its entry |
 | Any of those, with a typed value such as `Token(…)` or `b'…'` | The whole value in the same way, and what follows it, as far as the first three rows say |
 
+A value in quotes or brackets ends with them if white space, a quote or one of `,;}])>` comes next. After any other byte it goes on as far as the first three rows say, or to the next white space if that's further. So `password: {noop}my secret` is shipped as `password: ***`.
+
 A typed value begins with a type's name and then `(`, `[` or `{`, or with `b` or `u`, in either case, and then a quote. A type's name is an ASCII letter, then any ASCII letters, digits, `_`, `.`, `:` or `$`. If a colon follows the field's name, one space may come before the bracket, as in `token: Token {`. So `Login(token=Token(id=3, value='s3cret'), user='ann')` is shipped as `Login(token=*** user='ann')`.
 
 Nothing else before a bracket or a quote makes a value longer. `token=abc (expired)` gives `token=*** (expired)`, and `token=Token {…}`, `token=Box<T>(…)`, `token=new Token(…)` and `token=r'…'` are masked only up to their first white space.
 
-A value whose quote or bracket is never closed ends with its entry, and no value reaches into the next entry. So a source's rules have to count every line of a multiline secret as a continuation, or the rest of it is shipped unmasked. It also has to be in quotes or brackets, or begin on the line after `name:`, since a closing `\` doesn't carry a value on. A value that begins with a bracket is taken to end with it, so `password: {noop}my secret` is masked only up to its space.
+A value whose quote or bracket is never closed ends with its entry, and no value reaches into the next entry. So a source's rules have to count every line of a multiline secret as a continuation, or the rest of it is shipped unmasked. It also has to be in quotes or brackets, or begin on the line after `name:`, since a closing `\` doesn't carry a value on.
 
 ## Rotated and compressed files
 
@@ -96,7 +98,7 @@ If an entry goes on after a silence, or is very long, the rest comes with `conti
 
 ## What's tested
 
-- Where a typed value ends, against a model.
+- What's hidden of a value and of what follows it, against a model.
 - Joining, against a model, with generated rules, lines, reads, pauses and restarts.
 - The whole program, on generated histories of writes, rotations, truncations, outages, stops and kills, with two of its sources in one file. After each step, every record and saved position is compared with what was written and confirmed. Where a truncation may lose lines, only the order and the arrival of the rest are compared.
 - The whole program in simulation, on generated logs, with crashes, power cuts and a failing disk or collector.

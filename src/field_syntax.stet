@@ -10,9 +10,10 @@ pub type Depth = Int where 0 <= it <= max_depth
 
 // How far a value reaches if it has no quotes or brackets.
 pub type Reach =
-  | word    // name=value ends at white space
-  | member  // "name": value ends at a comma, a closing brace or the line's end
-  | line    // name: value ends with the line
+  | word            // name=value ends at white space
+  | member          // "name": value ends at a comma, a closing brace or the line's end
+  | line            // name: value ends with the line
+  | member_or_word  // whichever of those is further, for what follows a member's quotes or brackets
 
 // How much of one field has been read.
 pub type Scan =
@@ -21,10 +22,10 @@ pub type Scan =
   | before_value(Reach)
   | color_before_value(Reach)
   | bare(Reach)
-  | quoted(quote: u8, depth: Depth)
-  | escaped(quote: u8, depth: Depth)
-  | bracketed(Depth)
-  | just_closed(by: u8)
+  | quoted(reach: Reach, quote: u8, depth: Depth)
+  | escaped(reach: Reach, quote: u8, depth: Depth)
+  | bracketed(reach: Reach, depth: Depth)
+  | just_closed(reach: Reach, by: u8)
   | rest_of_entry
   // A typed value has a type's name before its bracket, or b or u before its quote. It's hidden
   // from its first byte, and once it has closed, it goes on as a bare value with its Reach would.
@@ -49,7 +50,7 @@ fn hide(next: Scan) -> Step { Step { is_private: true, next } }
 pub fn Scan.step(self, byte: u8) -> Step {
   // Taking a value for a typed one never shows a byte that a bare one would hide.
   claim every reach: Reach {
-    if @hides_at_least(reach) and not reach.ends_at(byte) {
+    if @hides_at_least(reach) and reach.after(byte) == reach {
       result.is_private and result.next is some(next) and next.hides_at_least(reach)
     }
   }
@@ -65,20 +66,20 @@ pub fn Scan.step(self, byte: u8) -> Step {
     :before_value(reach) => before_value(reach, byte)
     :color_before_value(reach) => hide(if byte == 'm' { :before_value(reach) } else { self })
     :bare(reach) => in_bare(reach, byte)
-    :quoted(quote, depth) => {
-      next = in_quotes(quote, depth, byte)
-      if next is :just_closed(_) { show(next) } else { hide(next) }
+    :quoted(reach, quote, depth) => {
+      next = in_quotes(reach, quote, depth, byte)
+      if next is :just_closed(_, _) { show(next) } else { hide(next) }
     }
-    :escaped(quote, depth) => hide(:quoted(quote, depth))
-    :bracketed(depth) => hide(in_brackets(depth, byte))
-    :just_closed(closer) => after_closing(closer, byte)
+    :escaped(reach, quote, depth) => hide(:quoted(reach, quote, depth))
+    :bracketed(reach, depth) => hide(in_brackets(reach, depth, byte))
+    :just_closed(reach, closer) => after_closing(reach, closer, byte)
     :rest_of_entry => hide(self)
     :string_prefix(reach) if byte is '"' | '\'' => hide(:typed_quoted(reach, byte, 0))
     :string_prefix(reach) | :type_name(reach) => in_type_name(reach, byte)
     :space_after_type(reach) => after_type_name(reach, byte)
-    :typed_quoted(reach, quote, depth) => hide(in_quotes(quote, depth, byte).typed(reach))
+    :typed_quoted(reach, quote, depth) => hide(in_quotes(reach, quote, depth, byte).typed())
     :typed_escaped(reach, quote, depth) => hide(:typed_quoted(reach, quote, depth))
-    :typed_bracketed(reach, depth) => hide(in_brackets(depth, byte).typed(reach))
+    :typed_bracketed(reach, depth) => hide(in_brackets(reach, depth, byte).typed())
     :typed_just_closed(reach, closer) if doubles_quote(closer, byte) =>
       hide(:typed_quoted(reach, byte, 0))
     :typed_just_closed(reach, _) => in_bare(reach, byte)
@@ -106,21 +107,23 @@ pub spec fn Scan.awaits_closing_bracket(self) -> Bool {
 }
 
 // Returns the same place among the quotes and brackets of a typed value.
-fn Scan.typed(self, reach: Reach) -> Scan {
+fn Scan.typed(self) -> Scan {
   match self {
-    :quoted(quote, depth) => :typed_quoted(reach, quote, depth)
-    :escaped(quote, depth) => :typed_escaped(reach, quote, depth)
-    :bracketed(depth) => :typed_bracketed(reach, depth)
-    :just_closed(closer) => :typed_just_closed(reach, closer)
+    :quoted(reach, quote, depth) => :typed_quoted(reach, quote, depth)
+    :escaped(reach, quote, depth) => :typed_escaped(reach, quote, depth)
+    :bracketed(reach, depth) => :typed_bracketed(reach, depth)
+    :just_closed(reach, closer) => :typed_just_closed(reach, closer)
     else => self
   }
 }
 
-fn Reach.ends_at(self, byte: u8) -> Bool {
-  match self {
-    :word => byte is ' ' | '\t' | '\n'
-    :member => byte is ',' | '}' | '\n'
-    :line => byte == '\n'
+// Returns how far the value still reaches after this byte, or none if the byte ends it.
+fn Reach.after(self, byte: u8) -> Reach? {
+  match (self, byte) {
+    (_, '\n') | (:word, ' ' | '\t') | (:member, ',' | '}') => none
+    (:member_or_word, ' ' | '\t') => :member
+    (:member_or_word, ',' | '}') => :word
+    else => self
   }
 }
 
@@ -139,8 +142,8 @@ fn before_value(reach: Reach, byte: u8) -> Step {
   match byte {
     '\n' | '|' | '>' if reach is :line => hide(:rest_of_entry)  // It's a block, as in YAML.
     ' ' | '\t' | '\n' => show(:before_value(reach))
-    '"' | '\'' => show(:quoted(byte, 0))
-    '{' | '[' | '(' => hide(:bracketed(1))
+    '"' | '\'' => show(:quoted(reach, byte, 0))
+    '{' | '[' | '(' => hide(:bracketed(reach, 1))
     // These may be part of =>, := or \", but they may also be the value's first byte.
     '=' | '>' | '\\' => hide(:before_value(reach))
     field_syntax.escape => hide(:color_before_value(reach))
@@ -150,7 +153,7 @@ fn before_value(reach: Reach, byte: u8) -> Step {
 }
 
 fn in_bare(reach: Reach, byte: u8) -> Step {
-  if reach.ends_at(byte) { show(none) } else { hide(:bare(reach)) }
+  if reach.after(byte) is some(rest) { hide(:bare(rest)) } else { show(none) }
 }
 
 fn in_type_name(reach: Reach, byte: u8) -> Step {
@@ -165,27 +168,31 @@ fn after_type_name(reach: Reach, byte: u8) -> Step {
   if byte is '{' | '[' | '(' { hide(:typed_bracketed(reach, 1)) } else { in_bare(reach, byte) }
 }
 
-fn in_quotes(quote: u8, depth: Depth, byte: u8) -> Scan {
-  if byte == '\\' { return :escaped(quote, depth) }
-  if byte != quote { return :quoted(quote, depth) }
-  if depth > 0 { :bracketed(depth) } else { :just_closed(quote) }
+fn in_quotes(reach: Reach, quote: u8, depth: Depth, byte: u8) -> Scan {
+  if byte == '\\' { return :escaped(reach, quote, depth) }
+  if byte != quote { return :quoted(reach, quote, depth) }
+  if depth > 0 { :bracketed(reach, depth) } else { :just_closed(reach, quote) }
 }
 
-fn in_brackets(depth: Depth, byte: u8) -> Scan {
+fn in_brackets(reach: Reach, depth: Depth, byte: u8) -> Scan {
   match byte {
-    '"' | '\'' => :quoted(byte, depth)
-    '{' | '[' | '(' => if depth < max_depth { :bracketed(depth + 1) } else { :rest_of_entry }
-    '}' | ']' | ')' => if depth > 1 { :bracketed(depth - 1) } else { :just_closed(byte) }
-    else => :bracketed(depth)
+    '"' | '\'' => :quoted(reach, byte, depth)
+    '{' | '[' | '(' => if depth < max_depth { :bracketed(reach, depth + 1) } else { :rest_of_entry }
+    '}' | ']' | ')' => if depth > 1 {
+      :bracketed(reach, depth - 1)
+    } else {
+      :just_closed(reach, byte)
+    }
+    else => :bracketed(reach, depth)
   }
 }
 
 // A value goes on after a quote that was doubled, as in 'it''s', or that wasn't escaped at all.
-fn after_closing(closer: u8, byte: u8) -> Step {
-  if doubles_quote(closer, byte) { return hide(:quoted(byte, 0)) }
+fn after_closing(reach: Reach, closer: u8, byte: u8) -> Step {
+  if doubles_quote(closer, byte) { return hide(:quoted(reach, byte, 0)) }
   match byte {
     ' ' | '\t' | '\n' | ',' | ';' | '}' | ']' | ')' | '>' | '"' | '\'' => show(none)
-    else => hide(:bare(:word))
+    else => in_bare(if reach is :member { :member_or_word } else { reach }, byte)
   }
 }
 

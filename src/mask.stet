@@ -2,6 +2,7 @@
 import json { Json }
 import ./field_syntax { Scan }
 import ./mask_model { State, after_byte, after_text }
+import ./old_memory { MemoryV1 }
 
 pub type FieldName = Text where not it.is_blank(), "can't be blank"
 
@@ -28,10 +29,14 @@ pub spec fn Masker.state(self) -> State {
 }
 
 // What another Masker needs in order to carry on from the same place.
-pub data Memory is Json {
-  partial_name: List<u8> = [],
-  scans: List<Scan> = [],
-  is_hiding: Bool = false,
+pub data Memory { partial_name: List<u8> = [], scans: List<Scan> = [], is_hiding: Bool = false }
+
+pub Memory is Json {
+  version = 2
+  fn upgrade(take old: MemoryV1) -> Memory {
+    scans = old.scans.map(scan => scan.upgraded())
+    Memory { partial_name: old.partial_name, scans, is_hiding: old.is_hiding }
+  }
 }
 
 pub spec fn Memory.state(self) -> State {

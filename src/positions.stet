@@ -8,7 +8,7 @@ pub data Position { point: Point, file: Mark }
   where file.covers(point.offset), "the offset is outside its file"
 
 // A source has no position until its file has been opened. One in an empty file is kept apart,
-// since earlier versions would refuse it, and a rollback has to start.
+// where earlier versions saved it.
 pub data Positions { by_source: Map<Text, Position>, in_empty_file: Map<Text, Position> = Map() }
 
 pub Positions is Json { is_saved = true }

@@ -36,12 +36,45 @@ const first_layout = `
   "checksum":7651635811322852314}}}}
   `
 
+const first_scans = `[{"quoted":[39,2]},{"quoted":[39,0]},{"bare":"word"}]`
+
+fn carry_on(rest: Str) -> List<Text> {
+  saved = load("state").by_source.get("api/api.log") else panic("the position is missing")
+  var source = Assembler.new(Rules {}, ["pin"], 1000, saved.point)
+  source.feed(rest)
+  source.close_entry()
+  source.take_closed().map(entry => entry.text)
+}
+
 test "a position that the first version saved inside a private value carries on" {
   io.make_folders("state")
   io.save(file_in("state"), first_layout)
-  saved = load("state").by_source.get("api/api.log") else panic("the position is missing")
-  var source = Assembler.new(Rules {}, ["pin"], 1000, saved.point)
-  source.feed("Z Z', Z}, Z] ok\n")
-  source.close_entry()
-  expect source.take_closed().map(entry => entry.text) == [" ok"]
+  expect carry_on("Z Z', Z}, Z] ok\n") == [" ok"]
+}
+
+test "so does one that an earlier version saved anywhere in a field, even if it's saved again" {
+  // Each comment has what had been read.
+  (scan, rest, shipped) = each(
+    (`{"after_name":"member"}`, ":Z Z, ok", ":***, ok"),             // pin"
+    (`{"color_after_name":"line"}`, "0m=Z ok", "0m=*** ok"),         // pin ESC [
+    (`{"before_value":"line"}`, " Z Z\n ok", " ***\n ok"),           // pin:
+    (`{"color_before_value":"word"}`, "0m'Z Z' ok", "***'***' ok"),  // pin= ESC [
+    (`{"bare":"member"}`, "Z Z, ok", "***, ok"),                     // pin":9
+    (`{"quoted":[39,0]}`, "Z Z'Z,Z ok", "***'*** ok"),               // pin='
+    (`{"escaped":[39,1]}`, "' Z') ok", "*** ok"),                    // pin=('\
+    (`{"bracketed":2}`, "Z) Z) ok", "*** ok"),                       // pin=((
+    (`{"just_closed":39}`, "'Z Z' ok", "***' ok"),                   // pin=''
+    (`"rest_of_entry"`, "Z\n Z", "***"),                             // pin: |
+    (`{"string_prefix":"word"}`, "'Z Z' ok", "*** ok"),              // pin=b
+    (`{"type_name":"word"}`, "Z(Z Z) ok", "*** ok"),                 // pin=T
+    (`{"space_after_type":"member"}`, "(Z, Z), ok", "***, ok"),      // pin":T and a space
+    (`{"typed_quoted":["word",39,1]}`, ") Z'),Z ok", "*** ok"),      // pin=T('
+    (`{"typed_escaped":["word",39,0]}`, "' Z',Z ok", "*** ok"),      // pin=b'\
+    (`{"typed_bracketed":["line",1]}`, "\n Z) Z\n ok", "***\n ok"),  // pin:T(
+    (`{"typed_just_closed":["word",39]}`, "' Z' ok", "*** ok"),      // pin=b''
+  )
+  io.make_folders("state")
+  io.save(file_in("state"), first_layout.replace(first_scans, "[{scan}]").replace("true", "false"))
+  save("state", load("state"))
+  expect carry_on(rest) == [shipped]
 }

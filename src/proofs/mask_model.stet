@@ -61,9 +61,9 @@ spec fn fit_one_field(scans: [Scan], closer: u8, name_end: Int, end: Int, size: 
   if scans.size != 1 { return false }
   if size == name_end { return scans[0] is :after_name(:line) }
   if size == name_end + 1 { return scans[0] is :before_value(:word) }
-  if size == end + 1 { return scans[0] == :just_closed(closer) }
+  if size == end + 1 { return scans[0] == :just_closed(:word, closer) }
   if is_quoted {
-    scans[0] == :quoted(closer, 0)
+    scans[0] == :quoted(:word, closer, 0)
   } else {
     scans[0] is :bare(:word) | :type_name(:word) | :string_prefix(:word)
   }
@@ -213,8 +213,12 @@ spec fn misses_no_field(scans: [Scan], names: [List<u8>], text: [u8]) -> Bool {
 }
 
 spec fn misses_no_quote(scans: [Scan], names: [List<u8>], text: [u8], quote: u8) -> Bool {
-  (if is_open(names, text, quote, false) { scans.has(:quoted(quote, 0)) })
-    and (if is_open(names, text, quote, true) { scans.has(:escaped(quote, 0)) })
+  (if is_open(names, text, quote, false) {
+    any reach: Reach { scans.has(:quoted(reach, quote, 0)) }
+  })
+    and (if is_open(names, text, quote, true) {
+      any reach: Reach { scans.has(:escaped(reach, quote, 0)) }
+    })
     and (if ends_in_byte_string(names, text, quote, false) {
       any reach: Reach { scans.has(:typed_quoted(reach, quote, 0)) }
     })
