@@ -81,6 +81,25 @@ test "a secret that goes on after a closing bracket or quote is hidden" with sce
   check_shipped("{written}\n", [shipped])
 }
 
+test "a secret that a backslash carries on is hidden, whatever the rules say" with scenarios {
+  (rules, written, first) = each(
+    (`{"backslash":true}`, "password=abc\\\ndef\\\n  ghi more", "password=***\n***\n  *** more"),
+    (`{}`, "password: abc\\\n  def ghi\n  at f", "password: ***\n  ***\n  at f"),
+    (`{}`, "password=abc\\", "password=***"),
+  )
+  check_shipped("{written}\nnext\n", [first, "next"], rules)
+}
+
+test "so is a block after a quoted name, but not the lines under any other value" with scenarios {
+  (written, first) = each(
+    ("\"password\": |\n  def\n  ghi", `"password": ***`),
+    ("\"password\": >\n  def\n  ghi", `"password": ***`),
+    ("password: abc\n  at f", "password: ***\n  at f"),
+    ("password=abc \\\n  --user ann", "password=*** \\\n  --user ann"),
+  )
+  check_shipped("{written}\nnext\n", [first, "next"])
+}
+
 const one_file = `
   {"private_fields":[],"sources":[
   {"name":"a","folder":"logs","file":"all.log","rules":{"tag":"a|"}},
