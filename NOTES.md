@@ -2,7 +2,6 @@
 
 ## Open questions
 Each of these has been tried, and nothing is logged for any of them.
-- **Should a value with no quotes go on past its line?** Today `password=abc\` and then `def` ships `def`, even with `rules.backslash`. So do the later lines of `password: abc` or `"password": |`. Hiding them would also hide the stack trace under any line that ends in a private field.
 - **Should a shared file's end always end its line?** If a writer dies after `a|half`, and the next file begins `b|other`, a ships `halfb|other`. That's outside rule 8, but breaks rule 1. Ending the line would mend it, but drop the rest of any line that a rotation splits.
 - **Should a line's tag be found after NUL bytes or a byte-order mark?** Today it's a line with no known tag, and isn't shipped. A service that doesn't append leaves NULs before its first line after each truncation.
 - **Should a copy that looks like a backup count as a truncation?** If a log has one repeated line and nothing else, and is copied, truncated and grows back past the copy before it's next read, only the growth is shipped: 500 lines and then 600 are counted as 600. Taking every new copy for a truncation would ship a file again after each backup.
@@ -34,8 +33,9 @@ Each of these has been tried, and nothing is logged for any of them.
 - If that gap comes in the middle of a private value, the next file's first entry is masked as if the value went on, which may hide all of it.
 - No loss is logged if the file had been read to its end, and a compressed file has its very time. After a restart, only what was confirmed counts as read, and a position from before this rule doesn't count as an end.
 - A compressed file may be named again after a restart. One that's a link goes by the link's own time.
+- A value that a `\` carries on skips empty lines, and its next piece is unquoted even if it begins with a quote or a bracket. If nothing came before the `\`, the value begins on the next line, and may be of any kind.
 - Brackets that nest more than 16 deep in a private value hide the rest of the entry.
-- If a version that didn't know typed values saved its position in the middle of one, that value is finished as an unquoted one. If an earlier version saved one inside quotes or brackets, what follows them is hidden only up to white space.
+- If a version that didn't know typed values saved its position in the middle of one, that value is finished as an unquoted one. If an earlier version saved one inside quotes or brackets, what follows them is hidden only up to white space, and if it saved one directly after an unquoted value's `\`, that value ends with its line.
 - Earlier versions can't open the positions that this one saves.
 - Entries are compared after masking, and a run ends when its source goes quiet. Entries with different timestamps aren't identical.
 - Silence closes an entry even in the middle of a line, but the first bytes of a line wait until there are enough to apply the rules.

@@ -44,8 +44,11 @@ A name matches in either case of ASCII letters, and at the end of a longer name,
 | `name=value` | Everything up to white space |
 | `name: value` | The rest of the line, or of the entry if the value begins on the next line |
 | `"name": value` | Everything up to a comma, a `}` or the line's end |
+| Either form with a colon, and a block that begins with `\|` or `>` | The rest of the entry |
 | Any of those, with a value in quotes or brackets | The whole value, even over several lines of its entry |
 | Any of those, with a typed value such as `Token(…)` or `b'…'` | The whole value in the same way, and what follows it, as far as the first three rows say |
+
+If the hidden text of an unquoted value ends its line with `\`, and the entry goes on, so does the value, whatever `rules.backslash` says. The white space before its next piece shows, and that piece is hidden as far as the first three rows say. Any other unquoted value ends with its line at the latest, so the stack trace under `password: abc` is kept.
 
 A value in quotes or brackets ends with them if white space, a quote or one of `,;}])>` comes next. After any other byte it goes on as far as the first three rows say, or to the next white space if that's further. So `password: {noop}my secret` is shipped as `password: ***`.
 
@@ -53,7 +56,7 @@ A typed value begins with a type's name and then `(`, `[` or `{`, or with `b` or
 
 Nothing else before a bracket or a quote makes a value longer. `token=abc (expired)` gives `token=*** (expired)`, and `token=Token {…}`, `token=Box<T>(…)`, `token=new Token(…)` and `token=r'…'` are masked only up to their first white space.
 
-A value whose quote or bracket is never closed ends with its entry, and no value reaches into the next entry. So a source's rules have to count every line of a multiline secret as a continuation, or the rest of it is shipped unmasked. It also has to be in quotes or brackets, or begin on the line after `name:`, since a closing `\` doesn't carry a value on.
+A value whose quote or bracket is never closed ends with its entry, and no value reaches into the next entry. So a source's rules have to count every line of a multiline secret as a continuation, or the rest of it is shipped unmasked. It also has to be in quotes or brackets, be a block, begin on the line after `name:`, or end each line but its last with `\`.
 
 ## Rotated and compressed files
 

@@ -57,14 +57,21 @@ test "a restart at any byte exposes nothing, and saves nothing private" {
   expect (before + second.burst(log[point.offset..])).join("") == "a pin='***' b"
 }
 
-test "a typed value stays hidden when a point that was saved at any byte is read back" {
-  log = each("pin: a.T \{\n 9: ['\\') 9']\n },\n ok\n", "pin: b'9\\'\n 9''\n 9',\n ok\n").bytes
+test "a value stays hidden when a point that was saved at any byte is read back" {
+  (written, shipped) = each(
+    ("pin: a.T \{\n 9: ['\\') 9']\n },\n ok\n", "pin: ***\n ok"),
+    ("pin: b'9\\'\n 9''\n 9',\n ok\n", "pin: ***\n ok"),
+    ("pin: \{9\n 9}9 9\n ok\n", "pin: ***\n ok"),
+    ("'pin':'9'9,9 ok\n", "'pin':'***'*** ok"),
+    ("pin: 9\\\n\n 9 9\n ok\n", "pin: ***\n\n ***\n ok"),
+  )
+  log = written.bytes
   for cut in 0..log.size {
     var first = assembler()
     before = first.burst(log[..cut])
     point = json.decode<Point>(json.encode(first.resume_point()))
     var second = assembler(from: point)
-    expect (before + second.burst(log[point.offset..])).join("") == "pin: ***\n ok"
+    expect (before + second.burst(log[point.offset..])).join("") == shipped
   }
 }
 
@@ -97,16 +104,17 @@ test "a gap ends the line, but not the masking" {
 }
 
 // The generated logs are made of lines whose kind and masked form are known.
-table Line   | raw: Str                              | shipped: Str    | is_own: Bool | begins: Bool {
-  plain      | "a|12 é\n"                            | "12 é"          | true         | true
-  secret     | "a|34 pin=é9 ok\r\n"                  | "34 pin=*** ok" | true         | true
-  frame      | "a| at f\n"                           | " at f"         | true         | false
-  near_start | "a|1x PIN: 9 9\n"                     | "1x PIN: ***"   | true         | false
-  two_lines  | "a|56 pin='9\na|9'\n"                 | "56 pin='***'"  | true         | true
-  typed      | "a|12 pin: T \{\na| ')', [9]\na|},\n" | "12 pin: ***"   | true         | true
-  bytes      | "a|34 pin=b'9\\' \na|9''9 ' ok\n"     | "34 pin=*** ok" | true         | true
-  joined     | "a|78 \\\na|90\n"                     | "78 \\\n90"     | true         | true
-  foreign    | "ab|12 a|pin='\n"                     | ""              | false        | false
+table Line   | raw: Str                              | shipped: Str               | is_own: Bool | begins: Bool {
+  plain      | "a|12 é\n"                            | "12 é"                     | true         | true
+  secret     | "a|34 pin=é9 ok\r\n"                  | "34 pin=*** ok"            | true         | true
+  frame      | "a| at f\n"                           | " at f"                    | true         | false
+  near_start | "a|1x PIN: 9 9\n"                     | "1x PIN: ***"              | true         | false
+  two_lines  | "a|56 pin='9\na|9'\n"                 | "56 pin='***'"             | true         | true
+  typed      | "a|12 pin: T \{\na| ')', [9]\na|},\n" | "12 pin: ***"              | true         | true
+  bytes      | "a|34 pin=b'9\\' \na|9''9 ' ok\n"     | "34 pin=*** ok"            | true         | true
+  in_pieces  | "a|56 pin=9\\\r\na| 9\\\na|99 ok\n"   | "56 pin=***\n ***\n*** ok" | true         | true
+  joined     | "a|78 \\\na|90\n"                     | "78 \\\n90"                | true         | true
+  foreign    | "ab|12 a|pin='\n"                     | ""                         | false        | false
 }
 
 fn expected_entries(lines: [Line]) -> List<Text> {

@@ -22,6 +22,9 @@ pub type Scan =
   | before_value(Reach)
   | color_before_value(Reach)
   | bare(Reach)
+  // If a bare value ends its line with a backslash, it has another piece after the white space.
+  | after_backslash(Reach)
+  | before_piece(Reach)
   | quoted(reach: Reach, quote: u8, depth: Depth)
   | escaped(reach: Reach, quote: u8, depth: Depth)
   | bracketed(reach: Reach, depth: Depth)
@@ -65,7 +68,9 @@ pub fn Scan.step(self, byte: u8) -> Step {
     :color_after_name(colon) => show(if byte == 'm' { :after_name(colon) } else { self })
     :before_value(reach) => before_value(reach, byte)
     :color_before_value(reach) => hide(if byte == 'm' { :before_value(reach) } else { self })
-    :bare(reach) => in_bare(reach, byte)
+    :after_backslash(reach) if byte == '\n' => show(:before_piece(reach))
+    :before_piece(_) if byte is ' ' | '\t' | '\n' => show(self)
+    :bare(reach) | :after_backslash(reach) | :before_piece(reach) => in_bare(reach, byte)
     :quoted(reach, quote, depth) => {
       next = in_quotes(reach, quote, depth, byte)
       if next is :just_closed(_, _) { show(next) } else { hide(next) }
@@ -88,8 +93,8 @@ pub fn Scan.step(self, byte: u8) -> Step {
 
 pub spec fn Scan.hides_at_least(self, wanted: Reach) -> Bool {
   match self {
-    :bare(reach) | :string_prefix(reach) | :type_name(reach) | :space_after_type(reach) =>
-      reach == wanted
+    :bare(reach) | :after_backslash(reach) => reach == wanted
+    :string_prefix(reach) | :type_name(reach) | :space_after_type(reach) => reach == wanted
     :typed_quoted(reach, _, _) | :typed_escaped(reach, _, _) => reach == wanted
     :typed_bracketed(reach, _) | :typed_just_closed(reach, _) => reach == wanted
     :rest_of_entry => true
@@ -140,7 +145,9 @@ fn after_name(colon: Reach, byte: u8) -> Scan? {
 
 fn before_value(reach: Reach, byte: u8) -> Step {
   match byte {
-    '\n' | '|' | '>' if reach is :line => hide(:rest_of_entry)  // It's a block, as in YAML.
+    // These begin a block, as in YAML.
+    '|' | '>' if reach is not :word => hide(:rest_of_entry)
+    '\n' if reach is :line => hide(:rest_of_entry)
     ' ' | '\t' | '\n' => show(:before_value(reach))
     '"' | '\'' => show(:quoted(reach, byte, 0))
     '{' | '[' | '(' => hide(:bracketed(reach, 1))
@@ -153,7 +160,8 @@ fn before_value(reach: Reach, byte: u8) -> Step {
 }
 
 fn in_bare(reach: Reach, byte: u8) -> Step {
-  if reach.after(byte) is some(rest) { hide(:bare(rest)) } else { show(none) }
+  rest = reach.after(byte) else return show(none)
+  hide(if byte == '\\' { :after_backslash(rest) } else { :bare(rest) })
 }
 
 fn in_type_name(reach: Reach, byte: u8) -> Step {
