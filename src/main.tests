@@ -100,6 +100,16 @@ test "so is a block after a quoted name, but not the lines under any other value
   check_shipped("{written}\nnext\n", [first, "next"])
 }
 
+test "grep's and tput's codes don't defeat masking" with scenarios {
+  (grep, tput) = ("\u{1b}[m\u{1b}[K", "\u{1b}(B\u{1b}[m")
+  (written, shipped) = each(
+    ("password{grep}=hunter2 x", "password{grep}=*** x"),
+    ("password={grep}hunter2 x more", "password=*** x more"),
+    ("password{tput}=hunter2 x", "password{tput}=*** x"),
+  )
+  check_shipped("{written}\n", [shipped])
+}
+
 const one_file = `
   {"private_fields":[],"sources":[
   {"name":"a","folder":"logs","file":"all.log","rules":{"tag":"a|"}},
