@@ -54,6 +54,23 @@ test "color codes don't get between a name and its value" {
   expect masked("token=\u{1b}[0m'a b' ok") == "token=***'***' ok"
 }
 
+test "any terminal code ends at its first letter, on either side of the separator" {
+  (name, separator, value, shipped) = each(
+    ("token", "=", "a b more", "*** b more"),
+    ("token", ": ", "a b\n more", "***\n more"),
+    ("'token'", ":", "(a, b), more", "***, more"),
+  )
+  for number in 0..128 {
+    char = Char(u8(number))
+    code = if u8(number).is_letter() { "\u{1b}[1{char}" } else { "\u{1b}{char}K" }
+    for codes in [code, "\u{1b}[m{code}"] {
+      expect masked("{name}{codes}{separator}{value}") == "{name}{codes}{separator}{shipped}"
+      expect masked("{name}{separator}{codes}{value}") == "{name}{separator}{shipped}"
+      expect masked("{name}{codes}x item=5") == "{name}{codes}x item=5"
+    }
+  }
+}
+
 test "a name is found however far into the text it is" {
   padding = "x".repeat(each(250..270))
   expect masked("{padding} password=a") == "{padding} password=***"
