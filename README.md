@@ -37,7 +37,7 @@ Sources may have separate files, or share one. In a shared file, every line has 
 
 ## What's masked
 
-A name matches in either case of ASCII letters, and at the end of a longer name, so `password` covers `DB_PASSWORD`. It has to be followed by `=` or `:`, so `--password x` and XML elements aren't fields.
+A name matches in either case of ASCII letters, and at the end of a longer name, so `password` covers `DB_PASSWORD`. It has to be followed by `=` or `:`, so `--password x` and XML elements aren't fields. Terminal codes, such as grep's colors, may come on either side of the `=` or `:`, but not inside the name. One runs from ESC to its first ASCII letter.
 
 | Written as | `***` replaces |
 |-|-|

@@ -45,7 +45,7 @@ pub Scan is Json
 // What a byte does to a scan. `next` is none once the field is over, or turns out not to be one.
 pub data Step { is_private: Bool, next: Scan? }
 
-const escape: u8 = 0x1b  // It begins a terminal's color code, which ends with an m.
+const escape: u8 = 0x1b  // It begins a terminal's code, which ends at its first letter.
 
 fn show(next: Scan?) -> Step { Step { is_private: false, next } }
 fn hide(next: Scan) -> Step { Step { is_private: true, next } }
@@ -65,9 +65,9 @@ pub fn Scan.step(self, byte: u8) -> Step {
 
   match self {
     :after_name(colon) => show(after_name(colon, byte))
-    :color_after_name(colon) => show(if byte == 'm' { :after_name(colon) } else { self })
+    :color_after_name(colon) => show(if byte.is_letter() { :after_name(colon) } else { self })
     :before_value(reach) => before_value(reach, byte)
-    :color_before_value(reach) => hide(if byte == 'm' { :before_value(reach) } else { self })
+    :color_before_value(reach) => hide(if byte.is_letter() { :before_value(reach) } else { self })
     :after_backslash(reach) if byte == '\n' => show(:before_piece(reach))
     :before_piece(_) if byte is ' ' | '\t' | '\n' => show(self)
     :bare(reach) | :after_backslash(reach) | :before_piece(reach) => in_bare(reach, byte)
