@@ -4,8 +4,10 @@ import server/scenarios {
   CommandResult, FakeResponse, HostProcess, PeerRequest, Peers, main_host, peer_address, read_file,
   run_command, set_disk_fault, set_peer, start_command, wait, write_file,
 }
+import ./assembler { Place, Point }
 import ./collector { Record }
 import ./machine { compress, follow, log, log_at, remove, rotate, ship_once, stop, with_config }
+import ./tail { Mark }
 
 shared type FakeCollector { records: List<Record> = [] }
 
@@ -115,6 +117,64 @@ const one_file = `
   {"name":"a","folder":"logs","file":"all.log","rules":{"tag":"a|"}},
   {"name":"b","folder":"logs","file":"all.log","rules":{"tag":"b|"}}]}
   `
+
+fn spans(source: Str) -> List<Text> {
+  Peers.records
+    .filter(record => record.source == source)
+    .map(record => "{record.text} {record.start}-{record.end}")
+}
+
+fn cut_short(source: Str) -> Text {
+  "logship: {source}: a line was cut short at the end of a file"
+}
+
+test "a shared file's torn last line isn't finished by the next file's first" with scenarios {
+  with_config(one_file, () => {
+    log("all.log", "a|one\n")
+    expect ship_once() == CommandResult {}
+    log("all.log", "a|half")
+    if each(false, true) { expect ship_once() == CommandResult {} }
+    rotate("all.log", "all.log.1")
+    log("all.log", "b|other\na|two\n")
+    outcome = ship_once()
+    expect spans("a") == ["one 0-6", "half 6-12", "two 20-26"] and spans("b") == ["other 12-20"]
+    expect outcome == CommandResult { stderr: "{cut_short("a")}\n" }
+    expect ship_once() == CommandResult {}
+  })
+}
+
+test "nor is it if an earlier version had just moved on to that file" with scenarios {
+  with_config(one_file, () => {
+    log("all.log", "b|other\na|two\n")
+    expect ship_once() == CommandResult {}
+    Peers.records.clear()
+
+    // Each source is put back at this file's start, as if `a|half` had come before it.
+    saved = read_file("state/positions.json") else panic("the positions are missing")
+    var earlier = json.decode<positions.Positions>(saved)
+    for (key, place) in [("a/all.log", Place.own_line), ("b/all.log", Place.foreign_line)] {
+      file = (earlier.get(key) else panic("a position is missing")).file
+      point = Point { offset: 6, place, ending: :plain }
+      earlier.put(key, positions.Position { point, file: Mark { ..file, start: 6 } })
+    }
+
+    write_file("state/positions.json", json.encode(earlier))
+    outcome = ship_once()
+    expect spans("a") == ["two 14-20"] and spans("b") == ["other 6-14"]
+    expect outcome == CommandResult { stderr: "{cut_short("a")}\n" }
+  })
+}
+
+test "the rest of a tag that a rotation split isn't shipped, and nothing is logged" with scenarios {
+  with_config(lone_source(`{"tag":"api | "}`), () => {
+    log("api.log", "db | one\nap")
+    expect ship_once() == CommandResult {}
+    wait(1s)
+    machine.copy_and_truncate("api.log", "api.log.1")
+    log("api.log", "i | the rest of a line that a rotation split\n")
+    expect ship_once() == CommandResult {} and Peers.records.is_empty()
+  })
+}
 
 test "a line that a truncation cuts short isn't finished by another source's" with scenarios {
   with_config(one_file, () => {
