@@ -50,6 +50,7 @@ type Health = well | slow | refusing | dropping | down
 type Step =
   | write(Source, Shape)
   | rename(File)
+  | tear_and_rename(Source)  // Its writer dies in the middle of a line of the shared file.
   | copy_and_truncate(File)
   | truncate(File)
   | collector(Health)
@@ -82,7 +83,7 @@ fn draw_steps(seed: u64, count: Int) -> List<Step> {
   var rng = random.new(seed), steps: List<Step> = [:start]
   for _ in 0..count {
     file = File.all[rng.below(2)]
-    steps.push(match rng.below(24) {
+    steps.push(match rng.below(26) {
       0..=7 => :write(Source.all[rng.below(3)], Shape.all[rng.below(4)])
       8 | 9 => :rename(file)
       10 | 11 => :copy_and_truncate(file)
@@ -91,6 +92,7 @@ fn draw_steps(seed: u64, count: Int) -> List<Step> {
       15..=18 => :pause([200ms, 700ms, 1500ms, 4s][rng.below(4)])
       19 => :stop
       20 => :kill
+      21 | 22 => :tear_and_rename([Source.a, Source.b][rng.below(2)])
       else => :start
     })
   }
@@ -104,6 +106,10 @@ fn World.play(edit self, step: Step) {
     :rename(file) => {
       rotate(file.path, @shift_rotated_files(file))
       log(file.path, "")
+    }
+    :tear_and_rename(source) => {
+      @write_line(source, "torn {@next_label(source)} pin=Z", line_break: "")
+      @play(:rename(source.file))
     }
     :copy_and_truncate(file) => machine.copy_and_truncate(file.path, @shift_rotated_files(file))
     :truncate(file) => {
@@ -145,8 +151,8 @@ fn World.next_label(edit self, source: Source) -> Text {
   "#{@last_number};"
 }
 
-fn World.write_line(edit self, source: Source, body: Str) {
-  log(source.file.path, "{source.tag}{body}\n")
+fn World.write_line(edit self, source: Source, body: Str, line_break: Str = "\n") {
+  log(source.file.path, "{source.tag}{body}{line_break}")
   edit written = @files[Int(source.file)].written
   edit shares = @sources[Int(source)].shares
   begins_entry = shares.is_empty() or not body.starts_with(" ")
@@ -156,7 +162,7 @@ fn World.write_line(edit self, source: Source, body: Str) {
     shares.push(Share { offset: written + source.tag.size + at, text, begins_entry: false })
   }
 
-  written += source.tag.size + body.size + 1
+  written += source.tag.size + body.size + line_break.size
 }
 
 // Renames the rotated files as logrotate does, and returns the name that's now free.
@@ -324,7 +330,9 @@ test "whatever fails, no position passes an unconfirmed entry, even in a shared 
   with_config(config, () => {
     var world = World.begun()
     for step in draw_steps(seed, 12) {
-      if step is :write(_, _) | :rename(_) | :copy_and_truncate(_) { world.play(step) }
+      if step is :write(_, _) | :rename(_) | :tear_and_rename(_) | :copy_and_truncate(_) {
+        world.play(step)
+      }
     }
 
     world.play(:collector(:slow))  // So positions are saved while a batch is on its way.

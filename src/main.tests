@@ -203,14 +203,14 @@ test "nor is a line whose end is in a compressed file" with scenarios {
   })
 }
 
-test "a line goes on in the next file, even if its own was read and compressed" with scenarios {
-  with_config(one_file, () => {
-    log_at("all.log", "a|half", 100)
+test "with no tag, a line goes on in the next file, even if its own was compressed" with scenarios {
+  with_config(two_files, () => {
+    log_at("api.log", "half", 100)
     expect ship_once() == CommandResult {}
-    compress("all.log", "all.log.1.gz", 100)
-    log_at("all.log", " and half\n", 200)
+    compress("api.log", "api.log.1.gz", 100)
+    log_at("api.log", " and half\n", 200)
     expect ship_once() == CommandResult {}
-    expect received("a") == ["half", "... and half"]
+    expect received("api") == ["half", "... and half"]
   })
 }
 
@@ -494,7 +494,7 @@ test "nor is one that happens to begin with the few bytes that were read" with s
     compress("all.log", "all.log.3.gz", 100)
     log_at("all.log.2", "one\n", 200)
     log_at("all.log.1", "a|", 300)
-    log_at("all.log", "two\n", 400)
+    log_at("all.log", "a|two\n", 400)
     expect ship_once().stderr.contains("a: its file was truncated or lost")
     expect received("a") == ["two"]
   })
@@ -692,14 +692,16 @@ type PieceSize = Int where 1 <= it <= 12
 type Pieces = List<Piece> where 1 <= it.size <= 5
 
 // The first piece is read before it's rotated, and the others are passed over if compressed.
-test "wherever rotations cut a log, bytes are joined just if they were neighbors" (
+test "wherever rotations cut a log, bytes are joined just if they were neighbors and have no tag" (
   pieces: Pieces,
   keeps_running: Bool,
+  has_tags: Bool,
 ) with scenarios {
   set_time_limit(120s)
-  with_config(one_file, () => {
+  with_config(if has_tags { one_file } else { lone_source().replace("api.log", "all.log") }, () => {
     whole = List.filled_by(8, number => "a|one{number}\nb|two{number}\n").join("")
     first = whole[..pieces[0].size]
+    file_end = if has_tags { "<cut>\n" } else { "" }
     var at = first.size, later = ""
     log_at("all.log", first, 100)
     var process = follow()
@@ -715,7 +717,7 @@ test "wherever rotations cut a log, bytes are joined just if they were neighbors
     for number, piece in pieces[1..] {
       text = whole[at..at + piece.size]
       log_at("all.log.{number}{if piece.is_compressed { ".gz" } else { "" }}", text, 200 + number)
-      later.add(if piece.is_compressed { "\n" } else { text })
+      later.add(if piece.is_compressed { "\n" } else { "{text}{file_end}" })
       at += piece.size
     }
 
@@ -723,15 +725,18 @@ test "wherever rotations cut a log, bytes are joined just if they were neighbors
     later.add(whole[at..])
     if not keeps_running { process = follow() }
     wait(20s)
+    notices = process.stderr().lines()
     stop(process)
 
-    for source in ["a", "b"] {
+    sources: List<(Str, Str)> = if has_tags { [("a", "a|"), ("b", "b|")] } else { [("api", "")] }
+    for (source, tag) in sources {
       // A line's first bytes aren't confirmed until the rules apply, so a restart needs them again.
-      is_waiting = first.lines().last() is some(line) and "{source}|".starts_with(line)
+      is_waiting = first.lines().last() is some(line) and tag.starts_with(line)
       is_lost = is_waiting and pieces[0].is_compressed and not keeps_running
-      readable = if is_lost { "{first}\n{later}" } else { "{first}{later}" }
-      own_lines = readable.lines().filter_map(line => line.strip_prefix("{source}|")).join("\n")
-      expect rejoined(source).words().list() == own_lines.words().list()
+      readable = if is_lost { "{first}\n{later}" } else { "{first}{file_end}{later}" }
+      own_lines = readable.lines().filter_map(line => line.strip_prefix(tag)).join("\n")
+      expect rejoined(source).words().list() == own_lines.replace("<cut>", "").words().list()
+      expect notices.count(line => line == cut_short(source)) == own_lines.count("<cut>")
     }
   })
 }
