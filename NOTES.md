@@ -2,14 +2,13 @@
 
 ## Open questions
 Each of these has been tried, and nothing is logged for any of them.
-- **Should a shared file's end always end its line?** If a writer dies after `a|half`, and the next file begins `b|other`, a ships `halfb|other`. That's outside rule 8, but breaks rule 1. Ending the line would mend it, but drop the rest of any line that a rotation splits.
 - **Should a line's tag be found after NUL bytes or a byte-order mark?** Today it's a line with no known tag, and isn't shipped. A service that doesn't append leaves NULs before its first line after each truncation.
 - **Should a copy that looks like a backup count as a truncation?** If a log has one repeated line and nothing else, and is copied, truncated and grows back past the copy before it's next read, only the growth is shipped: 500 lines and then 600 are counted as 600. Taking every new copy for a truncation would ship a file again after each backup.
 - **Should a new compressed file count as one?** If only a banner had been read, and the log is copied, truncated and given that banner, and the copy is compressed before it's seen, that file isn't named, against rule 7. It looks just like an old file that was compressed late, so naming it would be a false alarm each time for a compressor that doesn't keep times.
 - **Should a source warn of files that it may never have seen?** A file that's rotated and removed before its turn is missed, and so is one with a name such as `api-2.log`, unless it was being read. A warning whenever the finished file has left the rotated names would often be a false alarm.
 
 ## Rules that must always hold
-1. Lines from different sources never end up in one entry.
+1. Lines from different sources never end up in one entry, even across a rotation and a restart.
 2. A named private field is masked, even when it was split across reads, pauses or restarts. That goes for all of a typed value, such as `Token(…)` or `b'…'`, which never has less hidden than an unquoted value would.
 3. A saved position never passes a byte of an entry that the collector hasn't confirmed.
 4. Every entry reaches the collector at least once, and in its source's order.
@@ -29,10 +28,10 @@ Each of these has been tried, and nothing is logged for any of them.
 - A file is known by its inode and the last KiB that was read. If it has that KiB but a copy made since then goes on differently, it counts as truncated, and the copy is finished first.
 - If no more than a file's first KiB had been read, only the first file that was rotated since can be its copy. If that's another or is compressed, a loss is logged, and that KiB may be shipped again.
 - If a file is truncated, removed or compressed, and no copy is found, what was unread is lost. That's logged, and the next file is read from its start. A rotated file with the very same time counts as next, so it may be shipped twice.
-- A line may go on in the next file, unless such a loss or a passed-over file comes between them.
-- If that gap comes in the middle of a private value, the next file's first entry is masked as if the value went on, which may hide all of it.
+- A line with no tag may go on in the next file, unless such a loss or a passed-over file comes between them.
+- Such a gap also closes the entry, with a tag or without. If it comes in the middle of a private value, the next file's first entry is masked as if the value went on, which may hide all of it.
 - No loss is logged if the file had been read to its end, and a compressed file has its very time. After a restart, only what was confirmed counts as read, and a position from before this rule doesn't count as an end.
-- A compressed file may be named again after a restart. One that's a link goes by the link's own time.
+- A compressed file or a line that's cut short may be reported again after a restart. A compressed file that's a link goes by the link's own time.
 - A value that a `\` carries on skips empty lines, and its next piece is unquoted even if it begins with a quote or a bracket. If nothing came before the `\`, the value begins on the next line, and may be of any kind.
 - Brackets that nest more than 16 deep in a private value hide the rest of the entry.
 - If a version that didn't know typed values saved its position in the middle of one, that value is finished as an unquoted one. If an earlier version saved one inside quotes or brackets, what follows them is hidden only up to white space, and if it saved one directly after an unquoted value's `\`, that value ends with its line.

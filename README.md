@@ -35,6 +35,12 @@ In `continues` and `starts`, `%d` is a digit, `%a` is a letter and `%%` is a per
 
 Sources may have separate files, or share one. In a shared file, every line has to be written whole and begin with its source's tag. A line with no known tag isn't shipped.
 
+For a source with a tag, moving on to the next file ends the line, as a line break would. The rest of a line that a rotation split has no tag, so it isn't shipped. If the line was the source's own, it says so on standard error, with no change to its exit code:
+
+    logship: api: a line was cut short at the end of a file
+
+Without a tag, a line goes on into the next file.
+
 ## What's masked
 
 A name matches in either case of ASCII letters, and at the end of a longer name, so `password` covers `DB_PASSWORD`. It has to be followed by `=` or `:`, so `--password x` and XML elements aren't fields. Terminal codes, such as grep's colors, may come on either side of the `=` or `:`, but not inside the name. One runs from ESC to its first ASCII letter.
@@ -103,7 +109,7 @@ If an entry goes on after a silence, or is very long, the rest comes with `conti
 
 - What's hidden of a value and of what follows it, against a model.
 - Joining, against a model, with generated rules, lines, reads, pauses and restarts.
-- The whole program, on generated histories of writes, rotations, truncations, outages, stops and kills, with two of its sources in one file. After each step, every record and saved position is compared with what was written and confirmed. Where a truncation may lose lines, only the order and the arrival of the rest are compared.
+- The whole program, on generated histories of writes, torn lines, rotations, truncations, outages, stops and kills, with two of its sources in one file. After each step, every record and saved position is compared with what was written and confirmed. Where a truncation may lose lines, only the order and the arrival of the rest are compared.
 - The whole program in simulation, on generated logs, with crashes, power cuts and a failing disk or collector.
 - The order of rotated files and the naming of compressed ones, on generated folders. Those include late writes, files that begin alike, and lines that a rotation cuts.
 - The built program, with real signals, rotations and large inputs.

@@ -49,7 +49,8 @@ pub type Assembler {
   pub readonly closed: List<Entry> = [],
   // all its entries' texts, before masking
   pub readonly joined: ProofOnly<List<u8>> = proof_only([]),
-  stream: ProofOnly<Stream>,  // all that came before `held`, with a line break for each gap
+  // all that came before `held`, with a line break where a file ends one
+  stream: ProofOnly<Stream>,
 }
   // What it holds is in the stream's order.
   claim if @open is some(open) { open.start.offset <= @offset }
@@ -68,8 +69,8 @@ pub type Assembler {
       and @masker.names == old @masker.names
       and (old @joined).is_prefix_of(@joined)
   }
-  claim every method except [feed, skip_gap, read] { @stream == old @stream and @held == old @held }
-  // The helpers that are left out each do a part of `feed` or `skip_gap`.
+  claim every method except [feed, end_file, read] { @stream == old @stream and @held == old @held }
+  // The helpers that are left out each do a part of `feed` or `end_file`.
   claim every method except [add_to_line, begin_line, append, read] {
     if (old self).has_only_own_lines() { @has_only_own_lines() }
   }
@@ -192,16 +193,29 @@ pub fn Assembler.close_entry(edit self) {
   })
 }
 
-// Says that bytes may be missing before the next ones, which therefore begin a line. If they're
-// really the rest of a private value, they're still masked.
-pub fn Assembler.skip_gap(edit self) {
-  claim @stream.bytes == (old @stream).bytes + old @held + ['\n'] and @held.is_empty()
+// Says that the next bytes come from another file. They begin a line if the source has a tag, since
+// they may be another source's, or if bytes may be missing before them. Returns true if that cuts a
+// tagged line of its own short.
+pub fn Assembler.end_file(edit self, leaves_gap: Bool) -> Bool {
+  claim if @rules.tag.is_empty() and not leaves_gap {
+    identical(self, old self)
+  } else {
+    @stream.bytes == (old @stream).bytes + old @held + ['\n'] and @held.is_empty()
+  }
 
+  has_tag = not @rules.tag.is_empty()
+  if not has_tag and not leaves_gap { return false }
   @read([], is_last: true)
-  @close_entry()
-  if @place is :own_line { @ending = :no_line_yet }
+  is_cut_short = @place is :own_line
+  if leaves_gap {
+    // What follows is another entry, but it's still masked if it's the rest of a private value.
+    @close_entry()
+    if is_cut_short { @ending = :no_line_yet }
+  }
+
   @place = :line_start
   @stream = proof_only(@stream.plus(['\n']))
+  has_tag and is_cut_short
 }
 
 // Hands over the entries that have been closed, oldest first.
@@ -226,8 +240,9 @@ fn Assembler.read(edit self, bytes: [u8], is_last: Bool = false) {
 
     (line, after) = input[at..].cut('\n')
     has_break = after is not none
-    text = line_text(line, has_break, is_last)
-    size = if has_break { line.size + 1 } else { text.size }
+    keeps_cr = is_last and @rules.tag.is_empty()  // Only with a tag does a file's end stand for LF.
+    text = if keeps_cr { line } else { line_text(line, has_break or is_last) }
+    size = if has_break { line.size + 1 } else if is_last { line.size } else { text.size }
     if size == 0 or not @add_to_line(text, has_break or is_last) { break }
 
     // A line break adds none of the source's bytes, and starts another line.
@@ -248,14 +263,12 @@ fn Assembler.read(edit self, bytes: [u8], is_last: Bool = false) {
 }
 
 // Leaves out a closing CR, and the start of a character whose other bytes may yet come.
-fn line_text(line: [u8], has_break: Bool, is_last: Bool) -> [u8] {
+fn line_text(line: [u8], is_whole: Bool) -> [u8] {
   claim result.is_prefix_of(line)
-  claim if is_last { result == line }
-  claim if has_break { line == result or line == result + ['\r'] }
+  claim if is_whole { line == result or line == result + ['\r'] }
 
-  if is_last { return line }
   text = line.strip_suffix("\r") else line
-  if has_break { text } else { text.trim_partial_char() }
+  if is_whole { text } else { text.trim_partial_char() }
 }
 
 // Returns false, and changes nothing, if it needs more of the line.

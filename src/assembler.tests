@@ -95,12 +95,22 @@ test "a long entry is closed in parts" {
 test "a gap ends the line, but not the masking" {
   var shared = assembler(Rules { tag: "a|" }), alone = assembler()
   shared.feed("a|half")
-  shared.skip_gap()
+  expect shared.end_file(leaves_gap: true)
   expect shared.burst("b|other\na|next\n") == ["half", "next"]
 
   alone.feed("pin=12")
-  alone.skip_gap()
+  expect not alone.end_file(leaves_gap: true)
   expect alone.burst("34 ok\n") == ["pin=***", " ok"]
+}
+
+test "with a tag, a file's end does what a line break would" {
+  torn = each("a|half", "a|half\r", "a|x\\", "a|pin='1", "a|x\na|", "a|x\na", "b|x", "a|x\n")
+  next = each("b|other\na| more\n", "a| more\n", "a|next\n", "|rest\na|next\n")
+  rules = Rules { tag: "a|", backslash: true }
+  var rotated = assembler(rules), whole = assembler(rules)
+  rotated.feed(torn)
+  expect rotated.end_file(leaves_gap: false) == (torn.split('\n').last() else "").starts_with("a|")
+  expect rotated.burst(next) == whole.burst("{torn}\n{next}")
 }
 
 // The generated logs are made of lines whose kind and masked form are known.

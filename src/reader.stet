@@ -29,7 +29,13 @@ pub fn Reader.new(setup: Config, source: Size, saved: Position?) -> Reader {
 
   own = setup.sources[source]
   point = saved?.point else Point {}
-  entries = Assembler.new(own.rules, setup.private_fields, setup.batch_bytes, point)
+  var entries = Assembler.new(own.rules, setup.private_fields, setup.batch_bytes, point)
+
+  // An earlier version may have moved on to this file without ending the line.
+  if saved?.file.start == point.offset and entries.end_file(leaves_gap: false) {
+    report_cut_line(own.name)
+  }
+
   Reader {
     source,
     name: own.name,
@@ -83,7 +89,7 @@ fn Reader.catch_up(edit self) -> Bool {
       :bytes(bytes) => @stages.feed(bytes, Clock.monotonic())
       :moved_on(move) => {
         @report_losses(move)
-        if move.leaves_gap() { @stages.skip_gap(Clock.monotonic()) }
+        if @stages.end_file(move.leaves_gap(), Clock.monotonic()) { report_cut_line(@name) }
       }
       :caught_up => return true
     }
@@ -135,6 +141,10 @@ fn Reader.report_losses(self, move: tail.Move) {
       "logship: {@name}: passed over {file}, which is compressed, so its lines aren't shipped"
     )
   }
+}
+
+fn report_cut_line(source: Str) {
+  Log.line("logship: {source}: a line was cut short at the end of a file")
 }
 
 fn Reader.report(self, problem: io.Error) {
