@@ -112,6 +112,27 @@ test "grep's and tput's codes don't defeat masking" with scenarios {
   check_shipped("{written}\n", [shipped])
 }
 
+test "a line is found after NULs or a byte-order mark, which its start leaves out" with scenarios {
+  with_config(lone_source(`{"tag":"a|"}`), () => {
+    log("api.log", "\0\0\0a|two\n\u{feff}a|three\n")
+    expect ship_once() == CommandResult {}
+    expect spans("api") == ["two 3-9", "three 12-20"]
+  })
+}
+
+test "they aren't shipped from a line's start, but they stay anywhere else" with scenarios {
+  check_shipped("\0\0one\nx\0y\n", ["one", "x\0y"])
+}
+
+test "a log with nothing else of its source's ships nothing" with scenarios {
+  (rules, written) = each(
+    (`{}`, "\0".repeat(8)),
+    (`{}`, "\u{feff}\0\0\n"),
+    (`{"tag":"api | "}`, "\0\0db | one\ndb | \0api | two\n"),
+  )
+  check_shipped(written, [], rules)
+}
+
 const one_file = `
   {"private_fields":[],"sources":[
   {"name":"a","folder":"logs","file":"all.log","rules":{"tag":"a|"}},

@@ -129,6 +129,15 @@ def test_many_rotated_files():
     assert entries("backlog") == lines
 
 
+def test_padding():
+    with open("logs/sparse", "wb") as log:
+        log.seek(100_000_000)
+        log.write(b"one\n")
+    assert exit_code(start("sparse", "--once")) == 0
+    shipped = [(r["text"], r["start"], r["end"]) for r in records if r["source"] == "sparse"]
+    assert shipped == [("one", 100_000_000, 100_000_004)]
+
+
 def test_large(name, lines, expected):
     append(name, "".join(line + "\n" for line in lines))
     assert exit_code(start(name, "--once")) == 0
@@ -142,6 +151,7 @@ threading.Thread(target=server.serve_forever, daemon=True).start()
 test_kills_and_rotations()
 test_compressed_files()
 test_many_rotated_files()
+test_padding()
 many = [f"request {n} token=ZZ done\n  at handler" for n in range(200_000)]
 test_large("many", many, [entry.replace("ZZ", "***") for entry in many])
 test_large("same", ["again"] * 1_000_000, ["again"] * 1_000_000)
