@@ -221,13 +221,36 @@ fn DrawnRules.rules(self) -> Rules {
 }
 
 const pieces: List<Text> = [
-  " ", "\t", "1", "19", "a", "a 1", "add", "%", "%d", "\\", "\r", "é", "😀", "a| ", "é|", "pin=",
-  "PIN: ", "pi", "n=", "'", "T(", ")",
+  " ",
+  "\t",
+  "1",
+  "19",
+  "a",
+  "a 1",
+  "add",
+  "%",
+  "%d",
+  "\\",
+  "\r",
+  "é",
+  "😀",
+  "a| ",
+  "é|",
+  "pin=",
+  "PIN: ",
+  "pi",
+  "n=",
+  "'",
+  "T(",
+  ")",
+  "\0",
+  "\u{feff}",
 ]
 
 fn draw_log(edit rng: random.Rng, tag: Str) -> List<u8> {
   var log = List<u8>()
   for _ in 0..rng.below(25) {
+    while rng.below(4) == 0 { log.extend(["\0", "\u{feff}"][rng.below(2)]) }
     log.extend(if rng.below(3) > 0 { tag.bytes } else { tag.bytes[..rng.below(tag.size + 1)] })
     for _ in 0..rng.below(5) {
       piece = pieces[rng.below(pieces.size)].bytes
@@ -257,9 +280,11 @@ data ModelEntry { start: Int, end: Int, plain: List<u8> }
 fn DrawnRules.entries_in(self, log: [u8]) -> List<ModelEntry> {
   var entries = List<ModelEntry>(), end = 0
   while log[end..].cut('\n') is (written, some(_)) {
-    start = end
+    var rest = written
+    while (rest.strip_prefix("\0") else rest.strip_prefix("\u{feff}")) is some(less) { rest = less }
+    start = end + written.size - rest.size
     end += written.size + 1
-    line = (written.strip_suffix("\r") else written).strip_prefix(@tag.text) else continue
+    line = (rest.strip_suffix("\r") else rest).strip_prefix(@tag.text) else continue
     if edit entries.last() is some(entry) and @joins(entry.plain, line) {
       entry.plain.extend(concat(["\n", line]))
       entry.end = end
