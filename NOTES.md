@@ -2,7 +2,6 @@
 
 ## Open questions
 Each of these has been tried, and nothing is logged for any of them.
-- **Should a line's tag be found after NUL bytes or a byte-order mark?** Today it's a line with no known tag, and isn't shipped. A service that doesn't append leaves NULs before its first line after each truncation.
 - **Should a copy that looks like a backup count as a truncation?** If a log has one repeated line and nothing else, and is copied, truncated and grows back past the copy before it's next read, only the growth is shipped: 500 lines and then 600 are counted as 600. Taking every new copy for a truncation would ship a file again after each backup.
 - **Should a new compressed file count as one?** If only a banner had been read, and the log is copied, truncated and given that banner, and the copy is compressed before it's seen, that file isn't named, against rule 7. It looks just like an old file that was compressed late, so naming it would be a false alarm each time for a compressor that doesn't keep times.
 - **Should a source warn of files that it may never have seen?** A file that's rotated and removed before its turn is missed, and so is one with a name such as `api-2.log`, unless it was being read. A warning whenever the finished file has left the rotated names would often be a false alarm.
@@ -38,6 +37,7 @@ Each of these has been tried, and nothing is logged for any of them.
 - Earlier versions can't open the positions that this one saves.
 - Entries are compared after masking, and a run ends when its source goes quiet. Entries with different timestamps aren't identical.
 - Silence closes an entry even in the middle of a line, but the first bytes of a line wait until there are enough to apply the rules.
+- A tag or a pattern can't match a NUL or a byte-order mark at a line's start, and a line with nothing else is an empty one. If an earlier version saved its position after one, the rest of that line is treated as that version would have.
 - CR LF becomes LF, bytes that aren't UTF-8 become U+FFFD, and an entry has no closing line break.
 - A part of a long entry can be over `batch_bytes` by one read, which is at most 64 KiB.
 - A source stops reading while two batches' worth of it is unconfirmed. Retries back off to 30 s, or longer if Retry-After asks. `--once` gives up after five attempts.

@@ -33,6 +33,8 @@ See [example/config.json](example/config.json).
 
 In `continues` and `starts`, `%d` is a digit, `%a` is a letter and `%%` is a percent sign.
 
+Any NULs and UTF-8 byte-order marks at a line's start are skipped before its tag and rules apply, and aren't shipped. Offsets still count them, and an entry's `start` is after them. Anywhere else in a line they stay.
+
 Sources may have separate files, or share one. In a shared file, every line has to be written whole and begin with its source's tag. A line with no known tag isn't shipped.
 
 For a source with a tag, moving on to the next file ends the line, as a line break would. The rest of a line that a rotation split has no tag, so it isn't shipped. If the line was the source's own, it says so on standard error, with no change to its exit code:

@@ -238,6 +238,14 @@ fn Assembler.read(edit self, bytes: [u8], is_last: Bool = false) {
         and ((is_last and at == input.size) or @place.fits(@stream))
     }
 
+    padding = if @place is :line_start { line_rules.padding_size(input[at..]) } else { 0 }
+    if padding > 0 {
+      @stream = proof_only(@stream.plus(input[at..at + padding]))
+      at += padding
+      @offset += padding
+      continue
+    }
+
     (line, after) = input[at..].cut('\n')
     has_break = after is not none
     keeps_cr = is_last and @rules.tag.is_empty()  // Only with a tag does a file's end stand for LF.

@@ -17,6 +17,15 @@ pub type LineKind = begins | continues | foreign | undecided
 
 type Match = yes | no | too_short
 
+const byte_order_mark = "\u{feff}"
+
+// Returns the size of the NUL or byte-order mark that the bytes begin with, or else 0. These are
+// skipped at a line's start, where a service that doesn't append leaves NULs after a truncation.
+pub fn padding_size(bytes: [u8]) -> Size {
+  if bytes.starts_with("\0") { return 1 }
+  if bytes.starts_with(byte_order_mark) { byte_order_mark.size } else { 0 }
+}
+
 fn is_pattern(text: Str) -> Bool {
   var is_code = false
   for byte in text.bytes {
@@ -63,13 +72,14 @@ fn match_any(patterns: [Pattern], line: [u8], is_whole: Bool) -> Match {
   best
 }
 
-// `line` is as much of a line as has been written, without its line break.
+// `line` is as much of a line as has been written, without its padding or its line break.
 pub fn Rules.classify(self, line: [u8], is_whole: Bool) -> LineKind {
   // A source takes only lines that have its tag, and it takes all of those.
   claim if result is :begins | :continues { line.starts_with(@tag) }
   claim if result is :foreign { not line.starts_with(@tag) }
   claim if is_whole { result is not :undecided }
 
+  if not is_whole and byte_order_mark.bytes.starts_with(line) { return :undecided }
   body = line.strip_prefix(@tag) else {
     return if not is_whole and @tag.bytes.starts_with(line) { :undecided } else { :foreign }
   }
