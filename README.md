@@ -85,10 +85,10 @@ If an entry goes on after a silence, or is very long, the rest comes with `conti
 ## What's proved
 
 **Sources stay apart.**
-- Apart from CR and LF, the text that a source joins is exactly what follows the tag in its own lines, in order, however the reads fall. Each entry is a masked stretch of that text.
+- Apart from CR and LF, the text that a source joins is exactly what follows the tag in its own lines, in order, however the reads fall. A line begins after any NULs and byte-order marks, and for a source with a tag it ends with its file. Each entry is a masked stretch of that text.
 - An entry waits among its own source's, and a request has one record for each in its batch, unchanged and under that source's name.
 - It doesn't start if two sources have one name, or could take the same line of a file whose folder they spell alike.
-- Only tested: which bytes are read from the files, noticing a gap in them, where lines and entries end, and other spellings of a folder. After a restart, the proof believes what the saved position says of the line that it's in.
+- Only tested: which bytes are read from the files, noticing a file's end or a gap in them, where lines and entries end, and other spellings of a folder. After a restart, the proof believes what the saved position says of the line that it's in.
 
 **Private values are masked.**
 - However a text is split, the masker writes the same bytes: `***` for each hidden stretch, and every other byte in its place. It forgets nothing at a pause, or at any line but one that the rules say begins an entry. A resume point holds all that it knows, so long as the private fields stay the same.

@@ -3,7 +3,7 @@ import json { Json }
 import ./line_rules { Rules }
 import ./mask { FieldName, Masker }
 import ./mask_model { after_text, masked }
-import ./source_spec { Stream, without_breaks }
+import ./source_spec { Stream, has_begun, without_breaks }
 
 // An entry that's closed early, by a pause or by its size, may turn out to go on. The rest is then
 // a part with `is_continued` set, whose text belongs directly after that of the part before.
@@ -86,15 +86,16 @@ spec fn Place.fits(self, stream: Stream) -> Bool {
   line = stream.last_line() else return self is :foreign_line
   match self {
     :line_start => line.size == 0
-    :own_line => line.starts_with(stream.tag)
-    :foreign_line => not line.starts_with(stream.tag) and not stream.tag.starts_with(line)
+    :own_line => has_begun(line) and line.starts_with(stream.tag)
+    :foreign_line =>
+      has_begun(line) and not line.starts_with(stream.tag) and not stream.tag.starts_with(line)
   }
 }
 
 spec fn Place.empty_stream(self, tag: [u8]) -> Stream {
   first_line: List<u8>? = match self {
     :line_start => []
-    :own_line => tag
+    :own_line => tag + ['\r']  // A CR isn't counted, but shows that the line has begun.
     :foreign_line => none
   }
 
@@ -240,6 +241,13 @@ fn Assembler.read(edit self, bytes: [u8], is_last: Bool = false) {
 
     padding = if @place is :line_start { line_rules.padding_size(input[at..]) } else { 0 }
     if padding > 0 {
+      prove if @place.fits(@stream) {
+        @stream.plus(input[at..at + padding]).own_bytes() == @stream.own_bytes()
+          and @place.fits(@stream.plus(input[at..at + padding]))
+      } by {
+        source_spec.padding_adds_nothing(@stream, input[at..at + padding])
+      }
+
       @stream = proof_only(@stream.plus(input[at..at + padding]))
       at += padding
       @offset += padding
@@ -255,9 +263,11 @@ fn Assembler.read(edit self, bytes: [u8], is_last: Bool = false) {
 
     // A line break adds none of the source's bytes, and starts another line.
     spec ending = input[at + text.size..at + size]
-    prove if has_break {
+    prove if ending.size > 0 {
       @stream.plus(text).plus(ending).own_bytes() == @stream.plus(text).own_bytes()
-        and Place.line_start.fits(@stream.plus(text).plus(ending))
+        and (not has_break or Place.line_start.fits(@stream.plus(text).plus(ending)))
+    } by {
+      source_spec.ending_adds_nothing(@stream.plus(text), ending)
     }
 
     @stream = proof_only(@stream.plus(text).plus(ending))
@@ -282,6 +292,7 @@ fn line_text(line: [u8], is_whole: Bool) -> [u8] {
 // Returns false, and changes nothing, if it needs more of the line.
 fn Assembler.add_to_line(edit self, text: [u8], is_whole: Bool) -> Bool {
   proved require not text.has('\n')
+  proved require if @has_only_own_lines() { @stream.keeps(text) }
 
   claim if (old self).has_only_own_lines() and result {
     without_breaks(@joined) == @stream.plus(text).own_bytes()
@@ -295,7 +306,7 @@ fn Assembler.add_to_line(edit self, text: [u8], is_whole: Bool) -> Bool {
     or @masker.state()
       == after_text(@masker.names, (old @masker).state(), @joined[(old @joined).size..])
 
-  proof source_spec.line_grows(@stream, text)
+  proof if @stream.keeps(text) { source_spec.line_grows(@stream, text) }
   match @place {
     :own_line => @append(@continue_entry(), text)
     :foreign_line => {}

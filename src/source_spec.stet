@@ -7,26 +7,43 @@ pub spec data Stream { tag: List<u8>, first_line: List<u8>?, bytes: List<u8> }
 
 pub spec fn Stream.plus(self, more: [u8]) -> Stream { Stream { ..self, bytes: @bytes + more } }
 
-// What has come since the last line break.
+spec fn byte_order_mark() -> [u8] { [0xef, 0xbb, 0xbf] }
+
+pub spec fn is_padding(bytes: [u8]) -> Bool { bytes == [0] or bytes == byte_order_mark() }
+
+// Whatever comes next, none of this line is padding.
+pub spec fn has_begun(line: [u8]) -> Bool {
+  line != [0] and not byte_order_mark().starts_with(line)
+}
+
+// What has come since the last line break, without the padding at its start.
 pub spec fn Stream.last_line(self) -> List<u8>? {
   decreases @bytes.size
 
   last = @bytes.last() else return @first_line
   if last == '\n' { return [] }
-  (try Stream { ..self, bytes: @bytes[..@bytes.size - 1] }.last_line()) + [last]
-}
-
-pub spec fn Stream.is_in_own_line(self) -> Bool {
-  @last_line() is some(line) and line.starts_with(@tag)
+  line = (try Stream { ..self, bytes: @bytes[..@bytes.size - 1] }.last_line()) + [last]
+  if is_padding(line) { [] } else { line }
 }
 
 // Each byte that comes after the tag, in a line that begins with the tag, other than CR and LF.
-pub spec fn Stream.own_bytes(self) -> [u8] {
+pub spec fn Stream.own_bytes(self) -> [u8] { @own_in_ended_lines() + @own_in_last_line() }
+
+pub spec fn Stream.own_in_ended_lines(self) -> [u8] {
   decreases @bytes.size
 
   last = @bytes.last() else return []
   before = Stream { ..self, bytes: @bytes[..@bytes.size - 1] }
-  before.own_bytes() + if before.is_in_own_line() { without_breaks([last]) } else { [] }
+  if last == '\n' {
+    before.own_in_ended_lines() + before.own_in_last_line()
+  } else {
+    before.own_in_ended_lines()
+  }
+}
+
+pub spec fn Stream.own_in_last_line(self) -> [u8] {
+  line = @last_line() else return []
+  if line.starts_with(@tag) { without_breaks(line[@tag.size..]) } else { [] }
 }
 
 pub spec fn without_breaks(text: [u8]) -> [u8] { text.filter(byte => byte is not '\r' | '\n') }
@@ -41,8 +58,15 @@ pub spec fn Stream.own_part(self, more: [u8]) -> [u8] {
   }
 }
 
+// None of `more` would be padding, if it came next.
+pub spec fn Stream.keeps(self, more: [u8]) -> Bool {
+  line = @last_line() else return true
+  has_begun(line)
+    or (line.size == 0 and not more.starts_with([0]) and not more.starts_with(byte_order_mark()))
+}
+
 pub proof fn line_grows(stream: Stream, more: [u8]) {
-  require not more.has('\n')
+  require not more.has('\n') and stream.keeps(more)
   claim if stream.last_line() is some(line) {
     stream.plus(more).last_line() == line + more
   } else {
@@ -51,12 +75,56 @@ pub proof fn line_grows(stream: Stream, more: [u8]) {
 
   claim stream.plus(more).own_bytes() == stream.own_bytes() + stream.own_part(more)
 
-  if more.last() is some(last) {
-    less = more[..more.size - 1]
-    line_grows(stream, less)
-    prove (stream.bytes + more)[..stream.bytes.size + less.size] == stream.bytes + less
-    if stream.last_line() is some(line) and (line + less).starts_with(stream.tag) {
-      prove (line + more).starts_with(stream.tag)
+  keeps_every_byte(stream, more)
+  if stream.last_line() is some(line) {
+    size = stream.tag.size
+    if line.size >= size {
+      prove (line + more).starts_with(stream.tag) == line.starts_with(stream.tag)
+      prove (line + more)[size..] == line[size..] + more
+    } else if (line + more).starts_with(stream.tag) {
+      prove (line + more)[size..] == more[size - line.size..]
     }
   }
+}
+
+proof fn keeps_every_byte(stream: Stream, more: [u8]) {
+  require not more.has('\n') and stream.keeps(more)
+  claim if stream.last_line() is some(line) {
+    stream.plus(more).last_line() == line + more
+  } else {
+    stream.plus(more).last_line() is none
+  }
+
+  claim stream.plus(more).own_in_ended_lines() == stream.own_in_ended_lines()
+
+  if more.last() is some(last) {
+    less = more[..more.size - 1]
+    keeps_every_byte(stream, less)
+    prove (stream.bytes + more)[..stream.bytes.size + less.size] == stream.bytes + less
+  }
+}
+
+// Padding leaves a line at its start, and adds none of the source's bytes.
+pub proof fn padding_adds_nothing(stream: Stream, padding: [u8]) {
+  require stream.last_line() is some(line) and line.size == 0
+  require is_padding(padding)
+  claim stream.plus(padding).last_line() is some(line) and line.size == 0
+  claim stream.plus(padding).own_bytes() == stream.own_bytes()
+
+  less = padding[..padding.size - 1]
+  keeps_every_byte(stream, less)
+  prove (stream.bytes + padding)[..stream.bytes.size + less.size] == stream.bytes + less
+}
+
+// Nor does a line's end, which starts another line if it has an LF.
+pub proof fn ending_adds_nothing(stream: Stream, ending: [u8]) {
+  require ending == ['\r'] or ending == ['\n'] or ending == ['\r', '\n']
+  claim stream.plus(ending).own_bytes() == stream.own_bytes()
+  claim if ending.has('\n') {
+    stream.plus(ending).last_line() is some(line) and line.size == 0
+  }
+
+  less = ending[..ending.size - 1]
+  prove (stream.bytes + ending)[..stream.bytes.size + less.size] == stream.bytes + less
+  if less.size > 0 { ending_adds_nothing(stream, less) }
 }
