@@ -105,7 +105,7 @@ If an entry goes on after a silence, or is very long, the rest comes with `conti
 
 **Nothing leaves unconfirmed.** A batch holds each source's oldest waiting entries in order, and they're forgotten only after a request with that batch has succeeded. That every entry is sent in the end is only tested.
 
-**Folding is exact.** Unfolding the runs gives back the texts of all the closed entries, in the same order. Only tested: where a run's bytes end, and that the later parts of an entry are never folded.
+**Folding is exact.** Unfolding the runs gives back the texts of all the closed entries, in the same order. A later part of an entry is never folded with a neighbor on either side. Only tested: where a run's bytes end, and which parts are later ones.
 
 ## What's tested
 

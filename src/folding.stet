@@ -22,6 +22,11 @@ pub fn Folder.add(edit self, take entry: Entry) -> Run? {
   // Nothing is lost, added, changed or reordered.
   claim unfolded(result) + unfolded(@current) == unfolded(old @current) + [(old entry).text]
 
+  // A later part of an entry is never counted with what comes before it or after it.
+  claim if (old entry).is_continued or (old @current)?.entry.is_continued == true {
+    result == old @current and @current == Run { entry: old entry, count: 1 }
+  }
+
   if edit @current is some(run) and is_repeat(run.entry, entry) {
     run.count += 1
     run.entry.end = entry.end

@@ -35,6 +35,12 @@ fn received(source: Str) -> List<Text> {
   })
 }
 
+fn spans(source: Str) -> List<Text> {
+  Peers.records
+    .filter(record => record.source == source)
+    .map(record => "{record.text} {record.start}-{record.end}")
+}
+
 fn saved_offset(source: Str) -> Int {
   text = read_file("state/positions.json") else return 0
   saved = json.try_decode<positions.Positions>(text) else panic("the positions are damaged")
@@ -133,17 +139,23 @@ test "a log with nothing else of its source's ships nothing" with scenarios {
   check_shipped(written, [], rules)
 }
 
+test "a whole entry isn't folded into the later part of the one before" with scenarios {
+  with_config(lone_source(), () => {
+    for text in ["ab", "cd\ncd\n"] {
+      log("api.log", text)
+      expect ship_once() == CommandResult {}
+    }
+
+    expect received("api") == ["ab", "...cd", "cd"]
+    expect spans("api") == ["ab 0-2", "cd 2-5", "cd 5-8"]
+  })
+}
+
 const one_file = `
   {"private_fields":[],"sources":[
   {"name":"a","folder":"logs","file":"all.log","rules":{"tag":"a|"}},
   {"name":"b","folder":"logs","file":"all.log","rules":{"tag":"b|"}}]}
   `
-
-fn spans(source: Str) -> List<Text> {
-  Peers.records
-    .filter(record => record.source == source)
-    .map(record => "{record.text} {record.start}-{record.end}")
-}
 
 fn cut_short(source: Str) -> Text {
   "logship: {source}: a line was cut short at the end of a file"
