@@ -92,9 +92,9 @@ If an entry goes on after a silence, or is very long, the rest comes with `conti
 
 **Private values are masked.**
 - However a text is split, the masker writes the same bytes: `***` for each hidden stretch, and every other byte in its place. It forgets nothing at a pause, or at any line but one that the rules say begins an entry. A resume point holds all that it knows, so long as the private fields stay the same.
-- It hides each byte of a quoted value, and of an unquoted one that begins with a letter or a digit, up to its first white space, comma or `}`. It also hides a `b'…'` or `u'…'` string up to its closing quote, and a value such as `Token(…)` up to its first closing bracket. That's where only spaces and quotes come between the name and its `=` or `:`, and only spaces after that.
+- It hides each byte of a quoted value, and of an unquoted one that begins with a letter or a digit, up to its first white space, comma or `}`. If a `\` and a line break end that, it hides the next piece in the same way. It also hides a `b'…'` or `u'…'` string up to its closing quote, and a value such as `Token(…)` up to its first closing bracket. That's where only spaces, quotes and terminal codes come between the name and its `=` or `:`, and only spaces and terminal codes after that.
 - It hides nothing until a private name has come, and then an `=` or `:`. If a text's only private name is in a field like `pin=12 ` or `pin='1 2' `, all but that value is unchanged.
-- Only tested: the other forms in the table above, such as `Token {` with its space, and where any other value ends.
+- Only tested: the other forms in the table above, such as blocks and `Token {` with its space, what follows a closing quote or bracket, and where any other value ends.
 
 **Positions stay behind.**
 - A reader hands over every entry that's ready, in order, and gives no position past one that it's still joining, counting or handing over.

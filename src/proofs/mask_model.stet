@@ -3,8 +3,9 @@ part of mask_model
 
 import ../field_syntax { Reach, Scan }
 import ../mask_spec {
-  awaits_value, ends_in_byte_string, ends_in_object, ends_in_string_prefix, ends_in_type_name,
-  ends_in_word, follows_name, is_open, last_is_private,
+  awaits_piece, awaits_value, ends_in_byte_string, ends_in_code_after_name,
+  ends_in_code_before_value, ends_in_object, ends_in_string_prefix, ends_in_type_name, ends_in_word,
+  follows_name, is_open, last_is_private,
 }
 
 proof fn reads_one_more(names: [List<u8>], text: [u8], at: Int) {
@@ -194,10 +195,17 @@ spec fn misses_no_field(scans: [Scan], names: [List<u8>], text: [u8]) -> Bool {
     and (if awaits_value(names, text) {
       any reach: Reach { scans.has(:before_value(reach)) }
     })
+    and (if ends_in_code_after_name(names, text) {
+      any reach: Reach { scans.has(:color_after_name(reach)) }
+    })
+    and (if ends_in_code_before_value(names, text) {
+      any reach: Reach { scans.has(:color_before_value(reach)) }
+    })
     and (if ends_in_word(names, text) {
-      any scan in scans {
-        any reach: Reach { scan.hides_at_least(reach) }
-      }
+      any scan in scans { is_in_word(scan, text.last() == '\\') }
+    })
+    and (if awaits_piece(names, text) {
+      any scan in scans { scan is :before_piece(_) or is_enclosed(scan) }
     })
     and (if ends_in_string_prefix(names, text) {
       any reach: Reach { scans.has(:string_prefix(reach)) }
@@ -210,6 +218,23 @@ spec fn misses_no_field(scans: [Scan], names: [List<u8>], text: [u8]) -> Bool {
     })
     and misses_no_quote(scans, names, text, '"')
     and misses_no_quote(scans, names, text, '\'')
+}
+
+spec fn is_in_word(scan: Scan, follows_backslash: Bool) -> Bool {
+  match scan {
+    :after_backslash(_) => true
+    :bare(_) | :string_prefix(_) | :type_name(_) | :typed_just_closed(_, _) => not follows_backslash
+    else => is_enclosed(scan)
+  }
+}
+
+// It's in a typed value's quotes or brackets, where white space ends nothing.
+spec fn is_enclosed(scan: Scan) -> Bool {
+  match scan {
+    :typed_quoted(_, quote, _) | :typed_escaped(_, quote, _) => quote is '"' | '\''
+    :typed_bracketed(_, _) | :rest_of_entry => true
+    else => false
+  }
 }
 
 spec fn misses_no_quote(scans: [Scan], names: [List<u8>], text: [u8], quote: u8) -> Bool {
