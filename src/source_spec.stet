@@ -76,14 +76,9 @@ pub proof fn line_grows(stream: Stream, more: [u8]) {
   claim stream.plus(more).own_bytes() == stream.own_bytes() + stream.own_part(more)
 
   keeps_every_byte(stream, more)
-  if stream.last_line() is some(line) {
-    size = stream.tag.size
-    if line.size >= size {
-      prove (line + more).starts_with(stream.tag) == line.starts_with(stream.tag)
-      prove (line + more)[size..] == line[size..] + more
-    } else if (line + more).starts_with(stream.tag) {
-      prove (line + more)[size..] == more[size - line.size..]
-    }
+  size = stream.tag.size
+  if stream.last_line() is some(line) and line.size >= size {
+    prove (line + more)[size..] == line[size..] + more
   }
 }
 
@@ -100,7 +95,6 @@ proof fn keeps_every_byte(stream: Stream, more: [u8]) {
   if more.last() is some(last) {
     less = more[..more.size - 1]
     keeps_every_byte(stream, less)
-    prove (stream.bytes + more)[..stream.bytes.size + less.size] == stream.bytes + less
   }
 }
 
@@ -110,10 +104,6 @@ pub proof fn padding_adds_nothing(stream: Stream, padding: [u8]) {
   require is_padding(padding)
   claim stream.plus(padding).last_line() is some(line) and line.size == 0
   claim stream.plus(padding).own_bytes() == stream.own_bytes()
-
-  less = padding[..padding.size - 1]
-  keeps_every_byte(stream, less)
-  prove (stream.bytes + padding)[..stream.bytes.size + less.size] == stream.bytes + less
 }
 
 // Nor does a line's end, which starts another line if it has an LF.
