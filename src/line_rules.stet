@@ -79,6 +79,7 @@ pub fn Rules.classify(self, line: [u8], is_whole: Bool) -> LineKind {
   claim if result is :foreign { not line.starts_with(@tag) }
   claim if is_whole { result is not :undecided }
 
+  // Its first bytes may yet turn out to be padding.
   if not is_whole and byte_order_mark.bytes.starts_with(line) { return :undecided }
   body = line.strip_prefix(@tag) else {
     return if not is_whole and @tag.bytes.starts_with(line) { :undecided } else { :foreign }

@@ -198,6 +198,17 @@ test "nor is it if an earlier version had just moved on to that file" with scena
   })
 }
 
+test "a quote that's open where a rotation splits a tagged line stays open" with scenarios {
+  with_config(lone_source(`{"tag":"a|"}`), () => {
+    log("api.log", "a|token='Z")
+    expect ship_once() == CommandResult {}
+    rotate("api.log", "api.log.1")
+    log("api.log", "Z\na| Z' ok\n")
+    expect ship_once() == CommandResult { stderr: "{cut_short("api")}\n" }
+    expect received("api") == ["token='***", "...' ok"]
+  })
+}
+
 test "the rest of a tag that a rotation split isn't shipped, and nothing is logged" with scenarios {
   with_config(lone_source(`{"tag":"api | "}`), () => {
     log("api.log", "db | one\nap")

@@ -159,3 +159,4 @@ test_large("long", ["x" * 10**7 + " token=" + "Z" * 10**7 + " y"], ["x" * 10**7 
 test_large("nested", ["token={'Z " * 100_000], ["token=***"])
 test_large("typed", ["token=T(" + "b'Z ', [Z]\n " * 500_000 + ") y"], ["token=*** y"])
 test_large("nested_typed", ["token=T{'Z token: b'Z " * 100_000], ["token=***"])
+test_large("pieces", ["token=Z" + "\\\n Z" * 500_000 + " y"], ["token=***" + "\n ***" * 500_000 + " y"])
