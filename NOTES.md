@@ -1,10 +1,7 @@
 # Notes
 
 ## Open questions
-Each of these has been tried, and nothing is logged for any of them.
-- **Should a copy that looks like a backup count as a truncation?** If a log has one repeated line and nothing else, and is copied, truncated and grows back past the copy before it's next read, only the growth is shipped: 500 lines and then 600 are counted as 600. Taking every new copy for a truncation would ship a file again after each backup.
-- **Should a new compressed file count as one?** If only a banner had been read, and the log is copied, truncated and given that banner, and the copy is compressed before it's seen, that file isn't named, against rule 7. It looks just like an old file that was compressed late, so naming it would be a false alarm each time for a compressor that doesn't keep times.
-- **Should a source warn of files that it may never have seen?** A file that's rotated and removed before its turn is missed, and so is one with a name such as `api-2.log`, unless it was being read. A warning whenever the finished file has left the rotated names would often be a false alarm.
+- **Should a tagged line that's cut short hide the rest of its entry?** The rest of a split line is dropped unread. If that's where a multiline secret opens, as with `a|token=` in one file and then `"one` and `a|  two three"` in the next, its later lines aren't known to be private, and `three"` is shipped. Hiding them would also hide the stack trace under any torn line, where the ticket asks for what a line break would do. Such a line is outside rule 8, and `cut short` is logged.
 
 ## Rules that must always hold
 1. Lines from different sources never end up in one entry, even across a rotation and a restart.
@@ -13,10 +10,11 @@ Each of these has been tried, and nothing is logged for any of them.
 4. Every entry reaches the collector at least once, and in its source's order.
 5. Folding never changes what was logged: only identical neighbors fold, and the count is exact.
 6. Positions that an earlier version saved still open.
-7. A compressed file that a source passes over is always named on standard error, before its position passes it.
+7. A compressed file that a source passes over is named on standard error, before its position passes it. The one exception is a copy that's compressed before it's seen, of a log whose banner was all that had been read, and which has that banner again.
 8. Sources may have separate files or share one. In a shared file every line has to be whole and begin with its source's tag, and a line with no known tag is not shipped.
 9. A private value whose quote or bracket is never closed ends with its entry, so that one stray quote can't blank the rest of the log.
 10. A batch that the collector refuses is never dropped. All shipping waits until it's accepted.
+11. However reads, pauses and restarts fall, nothing shows that an earlier version masked in an entry, apart from text that it mistook for a terminal code.
 
 ## Other rules
 - A new source is read from the start of its current file, and so is one whose `name` or `file` has changed. It's new until a run has opened its file, even an empty one, and saved the positions. Sources have to be regular files, and a link can't lead out of `folder`.

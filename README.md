@@ -52,9 +52,9 @@ A name matches in either case of ASCII letters, and at the end of a longer name,
 | `name=value` | Everything up to white space |
 | `name: value` | The rest of the line, or of the entry if the value begins on the next line |
 | `"name": value` | Everything up to a comma, a `}` or the line's end |
-| Either form with a colon, and a block that begins with `\|` or `>` | The rest of the entry |
 | Any of those, with a value in quotes or brackets | The whole value, even over several lines of its entry |
 | Any of those, with a typed value such as `Token(…)` or `b'…'` | The whole value in the same way, and what follows it, as far as the first three rows say |
+| Either form with a colon, and a block that begins with `\|` or `>` | The rest of the entry |
 
 If the hidden text of an unquoted value ends its line with `\`, and the entry goes on, so does the value, whatever `rules.backslash` says. The white space before its next piece shows, and that piece is hidden as far as the first three rows say. Any other unquoted value ends with its line at the latest, so the stack trace under `password: abc` is kept.
 
@@ -81,6 +81,17 @@ That's a file with a rotated name of the log and then `.gz`, `.bz2`, `.xz` or `.
 A 2xx response confirms a batch. Otherwise it's sent again with the same `Idempotency-Key` header. Nothing is ever dropped, so a batch that the collector always refuses holds up every source until it's accepted. `start` and `end` are byte offsets, which count on through a source's rotated files. After a crash, the latest entries may come again, and `start` then goes back.
 
 If an entry goes on after a silence, or is very long, the rest comes with `continued` set. Add its text to the end of that source's last entry.
+
+## Limits
+
+Nothing is logged for any of these.
+- `password=(a),b` shows `,b`, since a comma after a closing bracket or quote ends the value.
+- A torn line in the middle of a shared file is taken for one line with whatever is written next, even by another source.
+- If a log has one repeated line and nothing else, and is copied, truncated and grows back past the copy before it's next read, only the growth is shipped: 500 lines and then 600 are counted as 600. The copy looks just like a backup.
+- If only a banner had been read, and the log is copied, truncated and given that banner, and the copy is compressed before it's seen, that file isn't named. It looks just like an old file that was compressed late.
+- A file that's rotated and removed before its turn is missed, and so is one with a name such as `api-2.log`, unless it was being read.
+
+One more way to show a secret is an open question, at the top of [NOTES.md](NOTES.md).
 
 ## What's proved
 
@@ -115,5 +126,3 @@ If an entry goes on after a silence, or is very long, the rest comes with `conti
 - The whole program in simulation, on generated logs, with crashes, power cuts and a failing disk or collector.
 - The order of rotated files and the naming of compressed ones, on generated folders. Those include late writes, files that begin alike, and lines that a rotation cuts.
 - The built program, with real signals, rotations and large inputs.
-
-Some ways to miss a line or show a secret are still open, at the top of [NOTES.md](NOTES.md).
