@@ -1,7 +1,7 @@
 # Notes
 
 ## Open questions
-- **Should a tagged line that's cut short hide the rest of its entry?** The rest of a split line is dropped unread. If that's where a multiline secret opens, as with `a|token=` in one file and then `"one` and `a|  two three"` in the next, its later lines aren't known to be private, and `three"` is shipped. Hiding them would also hide the stack trace under any torn line, where the ticket asks for what a line break would do. Such a line is outside rule 8, and `cut short` is logged.
+- **Is a later `.gz` with the same text as a file that's gone always its copy?** Case 4 of the ticket on gzipped files needs it to be. But if the file was removed, and a later one happens to have the same text, gzipping that one gets it skipped, against rule 12. Nothing tells the two apart, so case 4 was followed. It's only so for the file being read and the one before, and for one `.gz` each.
 
 ## Rules that must always hold
 1. Lines from different sources never end up in one entry, even across a rotation and a restart.
@@ -9,26 +9,32 @@
 3. A saved position never passes a byte of an entry that the collector hasn't confirmed.
 4. Every entry reaches the collector at least once, and in its source's order.
 5. Folding never changes what was logged: only identical neighbors fold, and the count is exact.
-6. Positions that an earlier version saved still open.
-7. A compressed file that a source passes over is named on standard error, before its position passes it. The one exception is a copy that's compressed before it's seen, of a log whose banner was all that had been read, and which has that banner again.
+6. Positions that an earlier version saved still open, even if their file has since been gzipped.
+7. A compressed or damaged file that a source passes over is named on standard error, before its position passes it. The one exception is a copy that's made unreadable before it's seen, of a log whose banner was all that had been read, and which has that banner again.
 8. Sources may have separate files or share one. In a shared file every line has to be whole and begin with its source's tag, and a line with no known tag is not shipped.
 9. A private value whose quote or bracket is never closed ends with its entry, so that one stray quote can't blank the rest of the log.
 10. A batch that the collector refuses is never dropped. All shipping waits until it's accepted.
-11. However reads, pauses and restarts fall, nothing shows that an earlier version masked in an entry, apart from text that it mistook for a terminal code.
+11. However reads, pauses and restarts fall, nothing shows that an earlier version masked in an entry, apart from text that it mistook for a terminal code, and the later lines of a secret that opens in the dropped rest of a tagged line that a rotation split.
+12. Gzipping a rotated file and keeping its time, at any moment, changes neither the entries that arrive nor their offsets, even across an outage or a restart. The exceptions are look-alikes, which README.md lists under Limits.
+13. No file is read for two different logs.
+14. None of a `.gz` is shipped unless it unpacks whole, with the right checksums.
+15. Unpacked text is never written to disk, and memory doesn't grow with a file's unpacked size.
 
 ## Other rules
 - A new source is read from the start of its current file, and so is one whose `name` or `file` has changed. It's new until a run has opened its file, even an empty one, and saved the positions. Sources have to be regular files, and a link can't lead out of `folder`.
 - A relative `folder` starts at the working directory. The config can't be inside the state folder.
-- Rotated files are found in the same folder. The one that was being read may have any name, unless it was empty at the last run. Any others need the log's name, then `.`, `-` or `_`, and a number or a date.
+- Rotated files are found in the same folder. The one that was being read may have any name that isn't another log's, unless it was empty at the last run, or has been gzipped since. Any others need the log's name, then `.`, `-` or `_`, and a number or a date, or have to match `rotated`.
+- Sources that share a file all go by each one's `rotated`.
 - A rotated file is read until the next has bytes and it has itself been still for a second. Later writes to it are missed, unless they make it newer than the next file was when that was last read. Then all of it is shipped again.
-- Rotated files are read in the order of their modification times, and a late write to the one being read doesn't change its place.
+- Rotated files are read in the order of their modification times, and a late write to the one being read doesn't change its place. Nor does a file that's newer than the current one hide it, if that's rotated in the meantime.
 - A file is known by its inode and the last KiB that was read. If it has that KiB but a copy made since then goes on differently, it counts as truncated, and the copy is finished first.
-- If no more than a file's first KiB had been read, only the first file that was rotated since can be its copy. If that's another or is compressed, a loss is logged, and that KiB may be shipped again.
-- If a file is truncated, removed or compressed, and no copy is found, what was unread is lost. That's logged, and the next file is read from its start. A rotated file with the very same time counts as next, so it may be shipped twice.
+- If no more than a file's first KiB had been read, only the first file that was rotated since can be its copy, or a `.gz` that has just what was read, or one whose name comes before theirs: by a higher number, or else by an earlier date. If there's none, or the first can't be read, a loss is logged, and that KiB may be shipped again.
+- If a file is truncated, removed or made unreadable, and no copy is found, what was unread is lost. That's logged, and the next file is read from its start. A rotated file with the very same time counts as next, so it may be shipped twice.
 - A line with no tag may go on in the next file, unless such a loss or a passed-over file comes between them.
 - Such a gap also closes the entry, with a tag or without. If it comes in the middle of a private value, the next file's first entry is masked as if the value went on, which may hide all of it.
-- No loss is logged if the file had been read to its end, and a compressed file has its very time. After a restart, only what was confirmed counts as read, and a position from before this rule doesn't count as an end.
-- A compressed file or a line that's cut short may be reported again after a restart. A compressed file that's a link goes by the link's own time.
+- No loss is logged if the file had been read to its end, and a file that can't be unpacked has its very time. After a restart, only what was confirmed counts as read, and a position from before this rule doesn't count as an end.
+- A compressed file or a line that's cut short may be reported again after a restart. A link with one of the other three endings goes by its own time. So does a `.gz` link that leads nowhere or out of the folder, which counts as damaged.
+- A `.gz` with anything but NULs after its last member is damaged, and one with no bytes is cut off. One that unpacks to nothing is left out, as an empty file is. The five seconds count from when this run first saw it as it is, whatever its time says.
 - A value that a `\` carries on skips empty lines, and its next piece is unquoted even if it begins with a quote or a bracket. If nothing came before the `\`, the value begins on the next line, and may be of any kind.
 - Brackets that nest more than 16 deep in a private value hide the rest of the entry.
 - If a version that didn't know typed values saved its position in the middle of one, that value is finished as an unquoted one. If an earlier version saved one inside quotes or brackets, what follows them is hidden only up to white space, and if it saved one directly after an unquoted value's `\`, that value ends with its line.
@@ -43,4 +49,4 @@
 - A killed run's last request may still be with the collector when the next run's first arrives. Keeping those two in order is up to the collector.
 - At a signal, the request in flight gets up to 15 s, the positions are saved, and the program ends by that signal. Whatever wasn't sent is left for the next run.
 - Damaged positions stop the program from starting. Removing the file ships the current files again.
-- The positions file is private to its owner. Of a log's text it holds a checksum, and any last bytes that spell the start of a private field's name.
+- The positions file is private to its owner. Of a log's text it holds checksums, and any last bytes that spell the start of a private field's name.

@@ -91,7 +91,7 @@ Nothing is logged for any of these.
 - If only a banner had been read, and the log is copied, truncated and given that banner, and the copy is compressed before it's seen, that file isn't named. It looks just like an old file that was compressed late.
 - A file that's rotated and removed before its turn is missed, and so is one with a name such as `api-2.log`, unless it was being read.
 
-One more way to show a secret is an open question, at the top of [NOTES.md](NOTES.md).
+The rest of a tagged line that a rotation split is dropped unread. If that's where a multiline secret opens, as with `a|token=` in one file and then `"one` and `a|  two three"` in the next, its later lines aren't known to be private, and `three"` is shipped. Only `cut short` is logged.
 
 ## What's proved
 
