@@ -17,7 +17,7 @@ See [example/config.json](example/config.json).
 | Setting | Default | Meaning |
 |-|-|-|
 | `private_fields` | required | The names whose values are masked |
-| `sources` | required | Each has a `name`, a `folder` and a `file` in it, and may have `rules` and `quiet_ms` |
+| `sources` | required | Each has a `name`, a `folder` and a `file` in it, and may have `rotated`, `rules` and `quiet_ms` |
 | `batch_entries` | 500 | The most entries in a batch |
 | `batch_bytes` | 262144 | The most text in a batch of several entries. A longer entry is sent in parts |
 | `batch_wait_ms` | 1000 | How long a batch waits to fill |
@@ -25,11 +25,14 @@ See [example/config.json](example/config.json).
 
 | In a source | Default | Meaning |
 |-|-|-|
+| `rotated` | none | A pattern for more names of its rotated files, such as `api-*.log` |
 | `quiet_ms` | 2000 | The silence that closes an entry |
 | `rules.continues` | `[" ", "\t"]` | A line that begins with one of these continues the entry, as an empty line does |
 | `rules.starts` | `[]` | If there are any, a line that begins with none of them continues it too |
 | `rules.backslash` | `false` | Whether a line that ends in `\` is joined to the next |
 | `rules.tag` | `""` | In a file that sources share, what this one's lines begin with. It's removed |
+
+In `rotated`, the `*` stands for a digit and then any digits, `.`, `-`, `_` or `T`, and the whole name has to match. Adding or changing it keeps the source's position. It needs just one `*`, and can't have a `/`, end in `.gz`, `.bz2`, `.xz` or `.zst`, or match the source's own `file`. Nor will the program start if any name could belong to two logs in one folder, whether or not that file exists. Sources that share a file have one log.
 
 In `continues` and `starts`, `%d` is a digit, `%a` is a letter and `%%` is a percent sign.
 

@@ -4,6 +4,7 @@ import json { Json }
 import time { Milliseconds }
 import ./batching { Limit }
 import ./line_rules { Rules }
+import ./log_names { NamePattern, Names }
 import ./mask { FieldName }
 import ./rotation { LogFiles }
 
@@ -21,6 +22,7 @@ pub data Source {
   name: SourceName,
   folder: Path,
   file: FileName,
+  rotated: NamePattern? = none,
   rules: Rules = Rules {},
   quiet_ms: Wait = 2s,
 }
@@ -31,7 +33,11 @@ pub type SourceName = Text where not it.is_blank(), "can't be blank"
 pub type FileName = Text
   where it is not "" | "." | ".." and not it.has('/'), "has to be a name in the folder"
 
-pub type Conflict = same_name(Text) | same_lines(Text, Text) | looks_rotated(Text, Text)
+pub type Conflict =
+  | same_name(Text)
+  | same_lines(Text, Text)
+  | looks_rotated(Text, Text)
+  | same_rotated_file(Text, Text, file: Text)
 
 pub Conflict is Shown {
   fn text(self) -> LogLine {
@@ -40,11 +46,42 @@ pub Conflict is Shown {
       :same_lines(a, b) =>
         "{a} and {b} share a file, so each needs a tag that doesn't begin with the other's"
       :looks_rotated(a, b) => "the file of {b} would be taken for a rotated file of {a}"
+      :same_rotated_file(a, b, file) =>
+        "{file} would be taken for a rotated file of both {a} and {b}"
     }
   }
 }
 
-pub fn Source.files(self) -> LogFiles { LogFiles { folder: @folder, name: @file } }
+fn Source.names(self) -> Names {
+  Names { file: @file, patterns: if @rotated is some(pattern) { [pattern] } else { [] } }
+}
+
+// Returns each source's log. Sources that share a file have one log, with all of their patterns.
+pub fn Config.logs(self) -> List<LogFiles> {
+  claim if succeeds { @has_logs(result) }
+
+  @sources.map(source => {
+    patterns = @sources.filter_map(other => {
+      pattern = other.rotated
+      if pattern is not none and other.file == source.file and have_same_folder(source, other) {
+        pattern
+      } else {
+        none
+      }
+    })
+
+    LogFiles {
+      folder: source.folder,
+      names: Names { file: source.file, patterns: Set.of(patterns).keys() },
+    }
+  })
+}
+
+pub spec fn Config.has_logs(self, logs: [LogFiles]) -> Bool {
+  logs.size == @sources.size and every index, source in @sources {
+    identical(logs[index].folder, source.folder) and logs[index].names.file == source.file
+  }
+}
 
 // A source that's pointed at another file starts afresh.
 pub fn Source.position_key(self) -> Text { "{@name}/{@file}" }
@@ -54,7 +91,7 @@ pub proof fn no_position_has_two_sources(a: Source, b: Source) {
   claim a.position_key() != b.position_key()
 }
 
-// Fails if one source could be given another's lines or position.
+// Fails if one source could be given another's lines, files or position.
 pub fn Config.check_sources(self) {
   claim if succeeds {
     every later, source in @sources {
@@ -63,6 +100,10 @@ pub fn Config.check_sources(self) {
   }
 
   for index, source in @sources {
+    if source.names().is_rotated(source.file) {
+      fail Conflict.looks_rotated(source.name, source.name)
+    }
+
     for other_index, other in @sources {
       if index != other_index and conflict(source, other) is some(found) { fail found }
     }
@@ -85,11 +126,12 @@ fn conflict(a: Source, b: Source) -> Conflict? {
     return :same_lines(a.name, b.name)
   }
 
-  if a.files().is_rotated_name(b.file) and have_same_folder(a, b) {
-    return :looks_rotated(a.name, b.name)
-  }
-
-  none
+  if a.file == b.file { return none }
+  shared = try a.names().shared_name(b.names())
+  if not have_same_folder(a, b) { return none }
+  if shared == a.file { return :looks_rotated(b.name, a.name) }
+  if shared == b.file { return :looks_rotated(a.name, b.name) }
+  :same_rotated_file(a.name, b.name, shared)
 }
 
 // The names are compared too, since the folder may not exist yet.

@@ -26,3 +26,30 @@ test "sources can't share a name, or look like each other's rotated files" {
   expect check_pair(source("a", "job-1"), source("b", "job")) fails :looks_rotated("b", "a")
   check_pair(source("a", "job1"), source("b", "job10"))
 }
+
+test "nor can one look like another's compressed file" {
+  expect check_pair(source("a", "job"), source("b", "job.1.gz")) fails :looks_rotated("a", "b")
+}
+
+test "logs in different folders may have the same pattern" {
+  check_pair(
+    Source { ..source("a", "x"), rotated: "old-*" },
+    Source { ..source("b", "y", folder: "other"), rotated: "old-*" },
+  )
+}
+
+test "sources that share a file go by each other's patterns, however its folder is spelled" {
+  io.make_folders("logs")
+  setup = Config {
+    private_fields: [],
+    sources: [
+      Source { ..source("a", "all", "a|"), rotated: "old-*" },
+      Source { ..source("b", "all", "b|", "./logs/"), rotated: "old-2027-*" },
+      source("c", "all", "c|"),
+      source("d", "all", folder: "other"),
+    ],
+  }
+
+  setup.check_sources()
+  expect setup.logs().map(log => log.names.patterns.size) == [2, 2, 2, 0]
+}

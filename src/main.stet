@@ -42,6 +42,7 @@ Options is cli.Cli {
 fn run(options: Options) -> u8 {
   setup = settings.load(() => settings.read_json<Config>(cli.given<Options>().config.path()))
   setup.check_sources()
+  logs = setup.logs()
   url = settings.parse_url(options.collector.setting())
     else return cli.report(cli.invalid("logship", "--collector has to be an http or https URL"))
 
@@ -56,7 +57,7 @@ fn run(options: Options) -> u8 {
     return io.report(2, "logship: can't use {positions.file_in(state_folder)}: {e}")
   }
 
-  shipper = Worker { setup, destination, state_folder, started_from, runs_once: options.once }
+  shipper = Worker { setup, logs, destination, state_folder, started_from, runs_once: options.once }
   (is_done, received) =
     sockets.until_signal([:int, :term, :hup], shutdown_grace, () => shipper.run())
   if received is some(signal) { Signals.exit_with_signal(signal) }

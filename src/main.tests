@@ -792,3 +792,51 @@ fn rejoined(source: Str) -> Text {
     .map(record => if record.continued { record.text } else { "\n{record.text}" })
     .join("")
 }
+
+// Each source is given as its file and its pattern, if it has one.
+fn dated_sources(sources: [(Str, Str)]) -> Text {
+  listed = sources.map(((file, pattern)) => {
+    rotated = if pattern.is_empty() { "" } else { `,"rotated":"*"`.replace("*", pattern) }
+    `{"name":"*","folder":"logs","file":"*"`.replace("*", file) + "{rotated}}"
+  })
+
+  `{"private_fields":["token"],"sources":[*]}`.replace("*", listed.join(","))
+}
+
+test "a pattern that's malformed, or that could take another log's file, is refused"
+    with scenarios {
+  sources: List<(Str, Str)> = each(
+    [("api.log", "api-*-*.log")],
+    [("api.log", "api.old")],
+    [("api.log", "old/api-*.log")],
+    [("api.log", "api-*.log.gz")],
+    [("api-1.log", "api-*.log")],
+    [("api-1.log.gz", "api-*.log")],
+    [("api.log", "api-*.log"), ("api-2.log", "")],
+    [("api.log", "db.log.*"), ("db.log", "")],
+    [("api.log", "old-*.log"), ("web.log", "old-2027-*.log")],
+  )
+  with_config(dated_sources(sources), () => {
+    outcome = ship_once()
+    expect outcome.exit_code == 2 and outcome.stderr.contains("rotated")
+  })
+}
+
+test "dated files are shipped in their turn, each by its own log" with scenarios {
+  with_config(dated_sources([("api.log", ""), ("api-gateway.log", "")]), () => {
+    log_at("api.log", "one\n", 100)
+    log_at("api-gateway.log", "1\n", 100)
+    expect ship_once() == CommandResult {}
+
+    dated = dated_sources([("api.log", "api-*.log"), ("api-gateway.log", "api-gateway-*.log")])
+    write_file("config.json", dated)
+    rotate("api.log", "api-2027-01-05.log")
+    rotate("api-gateway.log", "api-gateway-2027-01-05.log")
+    log_at("api-2027-01-06.log", "two\n", 200)
+    log_at("api-gateway-2027-01-06.log", "2\n", 200)
+    log_at("api.log", "three\n", 300)
+    expect ship_once() == CommandResult {}
+    expect spans("api.log") == ["one 0-4", "two 4-8", "three 8-14"]
+    expect spans("api-gateway.log") == ["1 0-2", "2 2-4"]
+  })
+}

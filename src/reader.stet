@@ -7,6 +7,7 @@ import ./mask
 import ./outbox { Outbox }
 import ./pipeline { Pipeline }
 import ./positions { Position }
+import ./rotation { LogFiles }
 import ./tail { Tail }
 
 const poll_interval = 200ms
@@ -20,10 +21,10 @@ pub type Reader { source: Size, name: Text, read_bytes: Size, log: Tail, stages:
       and @stages.entries.private_names() == (old @stages.entries).private_names()
   }
 
-pub fn Reader.new(setup: Config, source: Size, saved: Position?) -> Reader {
+pub fn Reader.new(setup: Config, logs: [LogFiles], source: Size, saved: Position?) -> Reader {
   // It has its own source's file and rules, and all the private fields.
   claim result.source == source and result.stages.entries.rules == setup.sources[source].rules
-  claim identical(result.log.files, setup.sources[source].files())
+  claim identical(result.log.files, logs[source])
   claim result.stages.entries.private_names() == mask.names_of(setup.private_fields)
   claim result.stages.oldest_offset() == (saved?.point.offset else 0)
 
@@ -41,9 +42,9 @@ pub fn Reader.new(setup: Config, source: Size, saved: Position?) -> Reader {
     name: own.name,
     read_bytes: min(max_read_bytes, setup.batch_bytes),
     log: if saved is some(from) {
-      Tail.resume(own.files(), from.file, point.offset)
+      Tail.resume(logs[source], from.file, point.offset)
     } else {
-      Tail.new(own.files())
+      Tail.new(logs[source])
     },
     stages: Pipeline.new(entries, own.quiet_ms, setup.fold_ms),
   }

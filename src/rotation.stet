@@ -2,9 +2,10 @@
 import file_details
 import io
 import system { FileTime }
+import ./log_names { Names, is_compressed }
 
-// A log is written to `name`, and its earlier files are beside it.
-pub data LogFiles { folder: Path, name: Text }
+// A log's current file, and its earlier ones, which are beside it.
+pub data LogFiles { folder: Path, names: Names }
 
 // A rotated file that's been compressed. These are never read.
 pub data Compressed { name: Text, modified: FileTime }
@@ -16,27 +17,13 @@ pub fn Version.of(stat: io.Stat) -> Version {
   Version { inode: stat.inode, modified: stat.modified, size: stat.size }
 }
 
-const separators = ascii_set(".-_")
-
-// Returns true for names such as api.log.1 and api.log-2027-01-06, and not for api.log.2.gz.
-pub fn LogFiles.is_rotated_name(self, other: Str) -> Bool {
-  suffix = other.strip_prefix(@name) else return false
-  suffix.get(0) is some(first)
-    and separators.has(first)
-    and suffix.bytes.all(byte => byte.is_digit() or separators.has(byte))
-}
-
-fn LogFiles.is_compressed_name(self, other: Str) -> Bool {
-  other.cut_last('.') is (rotated, some("gz" | "bz2" | "xz" | "zst")) and @is_rotated_name(rotated)
-}
-
 pub fn LogFiles.path(self, name: Str) -> Path { "{@folder}/{name}" }
 
 // Lists the rotated files, oldest first, and then the current one. Empty files are left out, since
 // the service may still be writing to the one before.
 pub fn LogFiles.in_order(self) -> List<io.Entry> {
   // This comes first, so that a rotation in the meantime can't leave out a file before it.
-  current = @entry_with_bytes(@name)
+  current = @entry_with_bytes(@names.file)
   var files = @rotated()
   if current is some(file) { files.push(file) }
   files
@@ -45,7 +32,8 @@ pub fn LogFiles.in_order(self) -> List<io.Entry> {
 pub fn LogFiles.rotated(self) -> List<io.Entry> {
   var files = List<io.Entry>()
   for name in io.list_names(@folder) {
-    if @is_rotated_name(name) and @entry_with_bytes(name) is some(file) { files.push(file) }
+    if is_compressed(name) or not @names.is_rotated(name) { continue }
+    if @entry_with_bytes(name) is some(file) { files.push(file) }
   }
 
   // If two have the same time, the one with the higher number is older.
@@ -58,7 +46,7 @@ fn LogFiles.entry_with_bytes(self, name: Str) -> io.Entry? {
   if stat.kind is :file and stat.size > 0 { io.Entry { name, stat } } else { none }
 }
 
-pub fn LogFiles.is_current(self, inode: Int) -> Bool { io.stat(@path(@name))?.inode == inode }
+pub fn LogFiles.is_current(self, inode: Int) -> Bool { io.stat(@path(@names.file))?.inode == inode }
 
 // Returns the file that comes after the one with this inode, whose turn was at this time. It goes
 // by the time alone if that file is gone or has been written since.
@@ -68,7 +56,9 @@ pub fn LogFiles.file_after(self, inode: Int?, turn: FileTime, done: [Version]) -
   for place, file in files {
     if inode == file.stat.inode { continue }
     is_later = if own_place is some(own) { place > own } else { file.stat.modified >= turn }
-    if file.name == @name or (is_later and not done.has(Version.of(file.stat))) { return file }
+    if file.name == @names.file or (is_later and not done.has(Version.of(file.stat))) {
+      return file
+    }
   }
 
   none
@@ -78,7 +68,7 @@ pub fn LogFiles.compressed(self) -> List<Compressed> {
   var names = List<Text>(), files = List<Compressed>()
   loop {
     // It lists them until two lists agree, so that a rotation in the meantime can't hide one.
-    listed = io.list_names(@folder).filter(name => @is_compressed_name(name))
+    listed = io.list_names(@folder).filter(name => is_compressed(name) and @names.is_rotated(name))
     if listed == names { return files }
     names = listed
     files = names.filter_map(name => @compressed_file(name))

@@ -137,7 +137,7 @@ fn Tail.open(edit self) {
   }
 
   earlier = @files.rotated().map(entry => Version.of(entry.stat))  // A new source skips these.
-  file = io.open(@files.path(@files.name))
+  file = io.open(@files.path(@files.names.file))
   stat = file.stat()
   if stat.kind is not :file { fail file.error(:not_file) }
   mark = first_mark(file, stat, @offset, earlier)

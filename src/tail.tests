@@ -1,9 +1,10 @@
 import file_details
 import system { FakeDisk }
+import ./log_names { Names }
 
 with Fs, Disk, FileInfo, FileControl = FakeDisk.new()
 
-fn log_files() -> LogFiles { LogFiles { folder: "logs", name: "a.log" } }
+fn log_files() -> LogFiles { LogFiles { folder: "logs", names: Names { file: "a.log" } } }
 
 fn write(name: Str, text: Str) {
   io.make_folders("logs")

@@ -6,12 +6,14 @@ import ./config { Config }
 import ./outbox { Outbox }
 import ./positions { Position, Positions }
 import ./reader { Reader }
+import ./rotation { LogFiles }
 
 const save_interval = 1s
 const attempts_when_run_once = 5
 
 pub data Worker {
   setup: Config,
+  logs: List<LogFiles>,
   destination: Collector,
   state_folder: Path,
   started_from: Positions,
@@ -20,7 +22,8 @@ pub data Worker {
 
 // Returns false if it left something unshipped or unsaved, after logging why.
 pub fn Worker.run(self) -> Bool {
-  // A source's index means the same to its reader and to the collector.
+  // A source's index means the same to its reader, to its log and to the collector.
+  proved require @setup.has_logs(@logs)
   proved require @destination.source_names == @setup.sources.map(source => source.name)
 
   claim never uses Outbox.confirm except [Worker.ship]
@@ -55,7 +58,7 @@ fn Worker.read_and_send(self) -> Bool {
 fn Worker.read_sources(self) -> Bool {
   results = tasks.map_index(@setup.sources.size, index => {
     saved = @started_from.get(@setup.sources[index].position_key())
-    var source = Reader.new(@setup, index, saved)
+    var source = Reader.new(@setup, @logs, index, saved)
     if @runs_once { return source.read_to_end() }
     source.follow()
     false
