@@ -42,7 +42,7 @@ Options is cli.Cli {
 fn run(options: Options) -> u8 {
   setup = settings.load(() => settings.read_json<Config>(cli.given<Options>().config.path()))
   setup.check_sources()
-  logs = setup.logs()
+  logs = Frozen.of(setup.logs())
   url = settings.parse_url(options.collector.setting())
     else return cli.report(cli.invalid("logship", "--collector has to be an http or https URL"))
 

@@ -21,7 +21,12 @@ pub type Reader { source: Size, name: Text, read_bytes: Size, log: Tail, stages:
       and @stages.entries.private_names() == (old @stages.entries).private_names()
   }
 
-pub fn Reader.new(setup: Config, logs: [LogFiles], source: Size, saved: Position?) -> Reader {
+pub fn Reader.new(
+  setup: Config,
+  logs: Frozen<List<LogFiles>>,
+  source: Size,
+  saved: Position?,
+) -> Reader {
   // It has its own source's file and rules, and all the private fields.
   claim result.source == source and result.stages.entries.rules == setup.sources[source].rules
   claim identical(result.log.files, logs[source])
@@ -42,9 +47,9 @@ pub fn Reader.new(setup: Config, logs: [LogFiles], source: Size, saved: Position
     name: own.name,
     read_bytes: min(max_read_bytes, setup.batch_bytes),
     log: if saved is some(from) {
-      Tail.resume(logs[source], from.file, point.offset)
+      Tail.resume(logs, source, from.file, point.offset)
     } else {
-      Tail.new(logs[source])
+      Tail.new(logs, source)
     },
     stages: Pipeline.new(entries, own.quiet_ms, setup.fold_ms),
   }

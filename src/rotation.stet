@@ -46,6 +46,17 @@ fn LogFiles.entry_with_bytes(self, name: Str) -> io.Entry? {
   if stat.kind is :file and stat.size > 0 { io.Entry { name, stat } } else { none }
 }
 
+// Returns the files beside this log that have this inode, under a name that none of the logs has.
+pub fn LogFiles.strays(self, inode: Int, all_logs: [LogFiles]) -> List<io.Entry> {
+  io.list(@folder).filter(entry => {
+    entry.stat.inode == inode
+      and entry.stat.kind is :file
+      and not all_logs.any(
+        log => log.names.has(entry.name) and io.is_same_file(log.folder, @folder)
+      )
+  })
+}
+
 pub fn LogFiles.is_current(self, inode: Int) -> Bool { io.stat(@path(@names.file))?.inode == inode }
 
 // Returns the file that comes after the one with this inode, whose turn was at this time. It goes

@@ -47,6 +47,7 @@ type State = not_opened | open(io.File) | lost
 
 pub type Tail {
   pub readonly files: LogFiles,
+  all_logs: Frozen<List<LogFiles>>,
   offset: Size,
   mark: Mark?,
   state: State = :not_opened,
@@ -55,12 +56,19 @@ pub type Tail {
 }
 
 // Starts at the beginning of the current file.
-pub fn Tail.new(files: LogFiles) -> Tail { Tail { files, offset: 0, mark: none } }
+pub fn Tail.new(all_logs: Frozen<List<LogFiles>>, index: Size) -> Tail {
+  Tail { files: all_logs[index], all_logs, offset: 0, mark: none }
+}
 
-pub fn Tail.resume(files: LogFiles, mark: Mark, offset: Size) -> Tail {
+pub fn Tail.resume(
+  all_logs: Frozen<List<LogFiles>>,
+  index: Size,
+  mark: Mark,
+  offset: Size,
+) -> Tail {
   require mark.covers(offset)
 
-  Tail { files, offset, mark }
+  Tail { files: all_logs[index], all_logs, offset, mark }
 }
 
 pub fn Mark.covers(self, offset: Size) -> Bool { @start <= offset <= @start + @size }
@@ -132,7 +140,7 @@ fn Tail.describe_move(self, next_modified: FileTime) -> Move {
 
 fn Tail.open(edit self) {
   if @mark is some(mark) {
-    @state = if mark.size == 0 { :lost } else { find_marked(@files, mark) }
+    @state = if mark.size == 0 { :lost } else { @find_marked(mark) }
     return
   }
 
@@ -191,7 +199,7 @@ fn Tail.read_current(edit self, max_bytes: Size) -> List<u8>? {
       return if size == 0 { none } else { bytes.split_off(overlap) }
     }
 
-    @state = find_marked(@files, mark)  // It may have been copied before it was truncated.
+    @state = @find_marked(copy mark)  // It may have been copied before it was truncated.
   }
 }
 
@@ -234,13 +242,12 @@ fn Mark.is_older_than(self, entry: io.Entry) -> Bool {
   entry.stat.modified >= @modified and not @done.has(Version.of(entry.stat))
 }
 
-// Looks for the marked file under any name, and then for a rotated copy of it.
-fn find_marked(files: LogFiles, mark: Mark) -> State {
-  same = (files.in_order() + io.list(files.folder)).filter(
-    entry => entry.stat.inode == mark.inode and entry.stat.kind is :file
-  )
-  found = first_match(files, mark, same)
-  if found is :lost { find_copy(files, mark) } else { found }
+// Looks for the marked file, and then for a rotated copy of it. It may have any name but another
+// log's, whose file can be given its inode once it's removed, and can begin as it did.
+fn Tail.find_marked(self, mark: Mark) -> State {
+  same = @files.in_order().filter(entry => entry.stat.inode == mark.inode)
+  found = first_match(@files, mark, same + @files.strays(mark.inode, @all_logs))
+  if found is :lost { find_copy(@files, mark) } else { found }
 }
 
 // It prefers the first copy that was made after the mark. Many files begin alike, so if the mark

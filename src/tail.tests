@@ -4,7 +4,13 @@ import ./log_names { Names }
 
 with Fs, Disk, FileInfo, FileControl = FakeDisk.new()
 
-fn log_files() -> LogFiles { LogFiles { folder: "logs", names: Names { file: "a.log" } } }
+fn logs() -> Frozen<List<LogFiles>> {
+  Frozen.of([
+    LogFiles { folder: "logs", names: Names { file: "a.log" } },
+    LogFiles { folder: "./logs", names: Names { file: "b.log" } },
+    LogFiles { folder: "other", names: Names { file: "any other name" } },
+  ])
+}
 
 fn write(name: Str, text: Str) {
   io.make_folders("logs")
@@ -31,13 +37,13 @@ fn Tail.rest(edit self) -> Text {
 }
 
 fn Tail.restarted(self, offset: Size) -> Tail {
-  Tail.resume(log_files(), @mark_at(offset) else panic("it's in the current file"), offset)
+  Tail.resume(logs(), 0, @mark_at(offset) else panic("it's in the current file"), offset)
 }
 
 // A tail that has read "one ". Each test runs with it still open, and with it restarted.
 fn after_one() -> Tail {
   write("a.log", "one ")
-  var tail = Tail.new(log_files())
+  var tail = Tail.new(logs(), 0)
   expect tail.rest() == "one "
   if each(false, true) { tail.restarted(4) } else { tail }
 }
@@ -54,7 +60,7 @@ test "it follows a file that grows" {
 
 test "a file may appear later, and older ones aren't read" {
   write("a.log.1", "old ")
-  var tail = Tail.new(log_files())
+  var tail = Tail.new(logs(), 0)
   expect tail.rest() fails io.Error { reason: :missing, .. }
   write("a.log", "one ")
   expect tail.rest() == "one "
@@ -135,6 +141,16 @@ test "a file that was only out of sight is picked up where it was left" {
   expect tail.rest() == "two"
 }
 
+// A rename stands in for what a real disk does, which is to give a new file a removed one's inode.
+test "another log's file isn't read, even if it has the marked inode and bytes" {
+  var tail = after_one().restarted(4)
+  name = each("b.log", "b.log.1")
+  rename("a.log", name)
+  write(name, "of b ")
+  write("a.log", "two")
+  expect tail.rest() == "(gap)two"
+}
+
 // Replaces the log with a compressed file that has its time, and begins another.
 fn compress_and_write(text: Str) {
   time = io.open("logs/a.log").stat().modified
@@ -146,7 +162,7 @@ fn compress_and_write(text: Str) {
 
 test "a compressed file leaves a gap only if some of it wasn't read" {
   write("a.log", "one two ")
-  var tail = Tail.new(log_files())
+  var tail = Tail.new(logs(), 0)
   (read_size, resumed_at, expected) =
     each((8, 8, "three"), (8, 4, "(gap)three"), (4, 4, "(gap)three"))
   _ = tail.read(read_size)
@@ -193,7 +209,7 @@ fn Tail.rest_with_restarts(edit self) -> Text {
     }
 
     saved = json.encode(@mark else panic("it has read something"))
-    self = Tail.resume(log_files(), json.decode<Mark>(saved), @offset)
+    self = Tail.resume(logs(), 0, json.decode<Mark>(saved), @offset)
   }
 }
 
@@ -210,7 +226,7 @@ test "whenever the file being read gets a late write, each file is read once and
 ) {
   write_at_time("a.log.20", "old ", 99)
   write_at_time("a.log", "first ", 100)
-  var tail = Tail.new(log_files())
+  var tail = Tail.new(logs(), 0)
   var text = tail.rest(), expected = "first late ", now = 100
   rename("a.log", "a.log.10")
   write_at_time("a.log.10", "late ", 100 + late_by)
@@ -240,7 +256,7 @@ test "files that begin alike are each read once and in order, however they're ro
   write("a.log.100", "{banner}old ")
   let_time_pass()
   write("a.log", banner)
-  var tail = Tail.new(log_files())
+  var tail = Tail.new(logs(), 0)
   var text = tail.rest(), expected = copy banner
   for number, change in changes {
     let_time_pass()
@@ -304,7 +320,7 @@ test "files that begin alike are each read whole or named, whichever are compres
   is_copied: Bool,
 ) {
   write_at_time("a.log", "banner ", 100)
-  var first_run = Tail.new(log_files())
+  var first_run = Tail.new(logs(), 0)
   expect first_run.rest() == "banner "
   var tail = first_run.restarted(7), expected = ""
   for number, is_compressed in are_compressed + [false] {

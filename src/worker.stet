@@ -13,7 +13,7 @@ const attempts_when_run_once = 5
 
 pub data Worker {
   setup: Config,
-  logs: List<LogFiles>,
+  logs: Frozen<List<LogFiles>>,
   destination: Collector,
   state_folder: Path,
   started_from: Positions,
