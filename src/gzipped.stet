@@ -39,6 +39,12 @@ pub fn Unpacker.read(edit self, at: Size, size: Size) -> List<u8> {
   @window[min(at - @window_start, @window.size)..].first_items(size)
 }
 
+pub fn Unpacker.fingerprint_at(edit self, size: Size) -> Fingerprint? {
+  from = checked_from(size)
+  bytes = @read(from, size - from)
+  if bytes.size == size - from { Fingerprint.of(size, bytes) } else { none }
+}
+
 fn Unpacker.rewind(edit self) {
   @file_offset = 0
   @decompressor = new_decompressor()

@@ -12,6 +12,8 @@ pub type NamePattern = Text
 // A log is written to `file`. Its rotated files are named after that, or match a pattern.
 pub data Names { file: Text, patterns: List<NamePattern> = [] }
 
+pub fn is_gzipped(name: Str) -> Bool { name.ends_with(gzip_ending) }
+
 pub fn is_compressed(name: Str) -> Bool { endings.any(ending => name.ends_with(ending)) }
 
 pub fn without_ending(name: Str) -> Str {

@@ -1,5 +1,6 @@
 // Helpers for the tests that run the real main on a simulated machine.
 import file_details
+import gzip
 import io
 import server/scenarios {
   CommandResult, HostProcess, main_host, peer_address, run_command, start_command,
@@ -18,9 +19,10 @@ fn arguments() -> Text {
 }
 
 pub fn ship_once() -> CommandResult { run_command("{arguments()} --once") }
+pub fn start_once() -> HostProcess { start_command("{arguments()} --once") }
 pub fn follow() -> HostProcess { start_command(arguments()) }
 
-pub fn log(name: Str, text: Str) {
+pub fn log(name: Str, text: [u8]) {
   main_host()
     .run_function(
       () => {
@@ -47,15 +49,40 @@ fn set_modified(name: Str, seconds: Int) {
   })
 }
 
-pub fn log_at(name: Str, text: Str, seconds: Int) {
+pub fn log_at(name: Str, text: [u8], seconds: Int) {
   log(name, text)
   set_modified(name, seconds)
 }
 
-// Replaces a file that was last written at this time, as gzip does.
+// Replaces a file that was last written at this time with one that can't be unpacked.
 pub fn compress(from: Str, to: Str, seconds: Int) {
   log_at(to, "packed", seconds)
   remove(from)
+}
+
+// Replaces a file with its gzipped copy, as gzip does, a step at a time.
+pub fn gzip_in_place(name: Str, keeps_time: Bool = true, between_steps: Duration = 0s) {
+  text = scenarios.read_file_bytes("logs/{name}") else panic("the test's log is missing")
+  packed = gzip.compress(text)
+  for half in [packed[..packed.size / 2], packed[packed.size / 2..]] {
+    log("{name}.gz", half)
+    scenarios.wait(between_steps)
+  }
+
+  if keeps_time {
+    main_host()
+      .run_function(
+        () => {
+          time = io.open("logs/{name}").stat().modified
+          file_details.set_times("logs/{name}.gz", time, time)
+          io.sync("logs/{name}.gz")
+        } catch _ {
+          panic("the test can't set a time")
+        }
+      )
+  }
+
+  remove(name)
 }
 
 pub fn remove(name: Str) {

@@ -1,4 +1,5 @@
 // These tests run the real main on a simulated machine, against a fake collector.
+import gzip
 import json
 import server/scenarios {
   CommandResult, FakeResponse, HostProcess, PeerRequest, Peers, main_host, peer_address, read_file,
@@ -468,7 +469,9 @@ test "it keeps up with a log that's rotated twice a second, and keeps ten files"
 }
 
 fn passed_over(name: Str) -> Text {
-  "logship: api: passed over {name}, which is compressed, so its lines aren't shipped"
+  // No .gz here can be unpacked.
+  why = if name.ends_with(".gz") { "damaged" } else { "compressed" }
+  "logship: api: passed over {name}, which is {why}, so its lines aren't shipped"
 }
 
 const lost_notice = "logship: api: its file was truncated or lost, along with any unread lines"
@@ -525,8 +528,9 @@ test "a later file with the same banner isn't taken for one that was compressed"
     log_at("api.log.1", "banner\ntwo\n", 200)
     log_at("api.log.0", "three\n", 300)
     log("api.log", "one\n")
-    compress("api.log", "api.log.2.gz", 150)
-    expect ship_once() == CommandResult { stderr: "{lost_notice}\n{passed_over("api.log.2.gz")}\n" }
+    name = each("api.log.2.gz", "api.log.2.xz")
+    compress("api.log", name, 150)
+    expect ship_once() == CommandResult { stderr: "{lost_notice}\n{passed_over(name)}\n" }
     expect received("api") == ["banner", "banner", "two", "three"]
   })
 }
@@ -548,7 +552,7 @@ test "compressing a file that has been read logs nothing, even between runs" wit
   with_config(two_files, () => {
     log_at("api.log", "one\n", 100)
     expect ship_once() == CommandResult {}
-    compress("api.log", "api.log.1.gz", 100)
+    compress("api.log", each("api.log.1.gz", "api.log.1.xz"), 100)
     log_at("api.log", "two\n", 200)
     expect ship_once() == CommandResult {}
     expect received("api") == ["one", "two"]
@@ -653,13 +657,16 @@ type Fate = renamed | removed | compressed
 
 table Form  | suffix: Str | is_compressed: Bool {
   plain     | ""          | false
-  gzip      | ".gz"       | true
+  gzipped   | ".gz"       | false
+  damaged   | ".gz"       | true
   bzip2     | ".bz2"      | true
   xz        | ".xz"       | true
   zstd      | ".zst"      | true
   other     | ".gz.md5"   | false
   unrotated | ".old.gz"   | false
 }
+
+fn Form.is_read(self) -> Bool { self is :plain | :gzipped }
 
 type Second = Int where 1 <= it <= 7  // There are few, so that times often tie.
 data OtherFile { form: Form, modified: Second }
@@ -686,8 +693,10 @@ test "every file on a source's way is shipped in order or named, and no other is
 
     var last_time = current_time
     for number, file in others {
-      log_at("api.log.{number}{file.form.suffix}", "file {number}\n", file.modified)
-      if file.form is :plain { last_time = max(last_time, file.modified) }
+      text = concat(["file {number}\n"])
+      bytes = if file.form is :gzipped { gzip.compress(text) } else { text }
+      log_at("api.log.{number}{file.form.suffix}", bytes, file.modified)
+      if file.form.is_read() { last_time = max(last_time, file.modified) }
     }
 
     log_at("api.log", "current\n", current_time)
@@ -697,7 +706,14 @@ test "every file on a source's way is shipped in order or named, and no other is
 
     var named = List<Text>()
     for number, file in others {
-      if file.form.is_compressed and first_time < file.modified <= last_time {
+      // A damaged file has a turn, as it would if it were whole, even if it's the newest of all.
+      is_reached = file.form is :damaged or file.modified <= last_time
+
+      // With the first file's very time, it's taken for that one's copy, unless it follows another.
+      follows_another = fate is :renamed
+        or others[number + 1..].any(other => other.form.is_read() and other.modified == first_time)
+      is_tied_later = file.form is :damaged and file.modified == first_time and follows_another
+      if file.form.is_compressed and (first_time < file.modified or is_tied_later) and is_reached {
         named.push(passed_over("api.log.{number}{file.form.suffix}"))
       }
     }
@@ -709,7 +725,7 @@ test "every file on a source's way is shipped in order or named, and no other is
     var shipped: List<Text> = ["first"]
     for time in first_time..=last_time {
       for number, file in reverse others {
-        if file.form is :plain and file.modified == time { shipped.push("file {number}") }
+        if file.form.is_read() and file.modified == time { shipped.push("file {number}") }
       }
     }
 
@@ -724,9 +740,10 @@ test "whatever fails, no position passes a compressed file that hasn't been name
     expect ship_once().exit_code == 0
     rotate("api.log", "api.log.2")
     log_at("api.log.1.gz", "packed", 200)
+    log_at("api.log.0.xz", "packed", 200)
     log_at("api.log", "c\n", 300)
     stderr = simulate(() => ship_once()).stderr + ship_once().stderr
-    expect stderr.lines().has(passed_over("api.log.1.gz"))
+    for name in ["api.log.1.gz", "api.log.0.xz"] { expect stderr.lines().has(passed_over(name)) }
     expect without_repeats(received("api")) == ["a", "c"]
   })
 }

@@ -3,6 +3,7 @@ import io
 import tasks
 import ./assembler { Assembler, Point }
 import ./config { Config }
+import ./log_names
 import ./mask
 import ./outbox { Outbox }
 import ./pipeline { Pipeline }
@@ -143,9 +144,8 @@ fn Reader.report_losses(self, move: tail.Move) {
   }
 
   for file in move.passed_over {
-    Log.line(
-      "logship: {@name}: passed over {file}, which is compressed, so its lines aren't shipped"
-    )
+    why = if log_names.is_gzipped(file) { "damaged" } else { "compressed" }
+    Log.line("logship: {@name}: passed over {file}, which is {why}, so its lines aren't shipped")
   }
 }
 

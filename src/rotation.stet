@@ -2,13 +2,19 @@
 import file_details
 import io
 import system { FileTime }
-import ./log_names { Names, is_compressed }
+import ./log_names { Names, is_compressed, is_gzipped, without_ending }
 
 // A log's current file, and its earlier ones, which are beside it.
 pub data LogFiles { folder: Path, names: Names }
 
-// A rotated file that's been compressed. These are never read.
+// A file that's read in its turn, unless it's gzipped and turns out to be damaged.
+pub data LogFile { name: Text, stat: io.Stat, is_gzipped: Bool = false }
+
+// A rotated file that's been compressed in a form that's never read.
 pub data Compressed { name: Text, modified: FileTime }
+
+// A file has been renamed, removed or rewritten since it was listed, so it takes another look.
+pub data Changed {}
 
 // A file as it was at one moment, whatever it's renamed to.
 pub data Version { inode: Int, modified: FileTime, size: Int }
@@ -17,77 +23,127 @@ pub fn Version.of(stat: io.Stat) -> Version {
   Version { inode: stat.inode, modified: stat.modified, size: stat.size }
 }
 
+pub fn LogFile.version(self) -> Version { Version.of(@stat) }
+
 pub fn LogFiles.path(self, name: Str) -> Path { "{@folder}/{name}" }
 
-// Lists the rotated files, oldest first, and then the current one. Empty files are left out, since
-// the service may still be writing to the one before.
-pub fn LogFiles.in_order(self) -> List<io.Entry> {
+pub fn LogFiles.open(self, file: LogFile) -> io.File {
+  opened = io.open(@path(file.name)) catch io.Error { reason: :missing, .. } { fail Changed {} }
+  if opened.stat().inode != file.stat.inode { fail Changed {} }
+  opened
+}
+
+// Lists the rotated files, oldest first, and then the current one. Empty plain files are left out,
+// since the service may still be writing to the one before.
+pub fn LogFiles.in_order(self) -> List<LogFile> {
   // This comes first, so that a rotation in the meantime can't leave out a file before it.
-  current = @entry_with_bytes(@names.file)
+  current = @plain_file(@names.file)
   var files = @rotated()
-  if current is some(file) { files.push(file) }
+  if current is some(file) and file.stat.size > 0 { files.push(file) }
   files
 }
 
-pub fn LogFiles.rotated(self) -> List<io.Entry> {
-  var files = List<io.Entry>()
-  for name in io.list_names(@folder) {
-    if is_compressed(name) or not @names.is_rotated(name) { continue }
-    if @entry_with_bytes(name) is some(file) { files.push(file) }
-  }
+pub fn LogFiles.rotated(self) -> List<LogFile> {
+  var files = @list_rotated(name => if is_gzipped(name) {
+    // Until the plain one is removed, this may still be being made from it.
+    if @plain_file(without_ending(name)) is none { @gzipped_file(name) } else { none }
+  } else if is_compressed(name) {
+    none
+  } else {
+    @plain_file(name)
+  })
+
+  files.retain(file => file.is_gzipped or file.stat.size > 0)
 
   // If two have the same time, the one with the higher number is older.
-  files.sort_by(file => (file.stat.modified, ~(file.name.cut_last('.').1?.to_u64() else 0)))
+  files.sort_by(file => (file.stat.modified, ~(file.number() else 0), without_ending(file.name)))
   files
 }
 
-fn LogFiles.entry_with_bytes(self, name: Str) -> io.Entry? {
+fn LogFile.number(self) -> u64? { without_ending(@name).cut_last('.').1?.to_u64() }
+
+// It lists the names until two lists agree, so that no file is hidden by being renamed or gzipped
+// in the meantime.
+fn LogFiles.list_rotated<T: Owned>(self, look_up: fn(Str) -> T? fails io.Error) -> List<T> {
+  var names = List<Text>(), files = List<T>()
+  loop {
+    listed = io.list_names(@folder).filter(name => @names.is_rotated(name))
+    if listed == names { return files }
+    names = listed
+    files = names.filter_map(name => look_up(name))
+  }
+}
+
+fn LogFiles.plain_file(self, name: Str) -> LogFile? {
   stat = try io.stat(@path(name))
-  if stat.kind is :file and stat.size > 0 { io.Entry { name, stat } } else { none }
+  if stat.kind is :file { LogFile { name, stat } } else { none }
+}
+
+// A link that can't be followed stands for itself, so that it's named and doesn't hold up shipping.
+fn LogFiles.gzipped_file(self, name: Str) -> LogFile? {
+  target = io.stat(@path(name)) catch io.Error { reason: :denied | :invalid, .. } { none }
+  stat = target else try @own_stat(name)
+  if stat.kind is :folder { none } else { LogFile { name, stat, is_gzipped: true } }
+}
+
+// Doesn't follow a link.
+fn LogFiles.own_stat(self, name: Str) -> io.Stat? {
+  own = try file_details.metadata(@path(name), follow: false)
+  io.Stat {
+    kind: own.kind,
+    size: own.size,
+    modified: own.modified,
+    device: own.device,
+    inode: own.inode,
+  }
 }
 
 // Returns the files beside this log that have this inode, under a name that none of the logs has.
-pub fn LogFiles.strays(self, inode: Int, all_logs: [LogFiles]) -> List<io.Entry> {
-  io.list(@folder).filter(entry => {
-    entry.stat.inode == inode
-      and entry.stat.kind is :file
-      and not all_logs.any(
-        log => log.names.has(entry.name) and io.is_same_file(log.folder, @folder)
-      )
-  })
+pub fn LogFiles.strays(self, inode: Int, all_logs: [LogFiles]) -> List<LogFile> {
+  io.list(@folder)
+    .filter(entry => {
+      entry.stat.inode == inode
+        and entry.stat.kind is :file
+        and not all_logs.any(
+          log => log.names.has(entry.name) and io.is_same_file(log.folder, @folder)
+        )
+    })
+    .map(entry => LogFile { name: entry.name, stat: entry.stat })
 }
 
 pub fn LogFiles.is_current(self, inode: Int) -> Bool { io.stat(@path(@names.file))?.inode == inode }
 
-// Returns the file that comes after the one with this inode, whose turn was at this time. It goes
+// Returns the files that come after the one with this inode, whose turn was at this time. It goes
 // by the time alone if that file is gone or has been written since.
-pub fn LogFiles.file_after(self, inode: Int?, turn: FileTime, done: [Version]) -> io.Entry? {
-  files = @in_order()
-  own_place = files.find_last_where(file => inode == file.stat.inode and file.stat.modified == turn)
-  for place, file in files {
+pub fn LogFiles.files_after(
+  self,
+  in_order: [LogFile],
+  inode: Int?,
+  turn: FileTime,
+  done: Set<Version>,
+) -> List<LogFile> {
+  own_place =
+    in_order.find_last_where(file => inode == file.stat.inode and file.stat.modified == turn)
+  var later = List<LogFile>()
+  for place, file in in_order {
     if inode == file.stat.inode { continue }
     is_later = if own_place is some(own) { place > own } else { file.stat.modified >= turn }
-    if file.name == @names.file or (is_later and not done.has(Version.of(file.stat))) {
-      return file
-    }
+    if file.name == @names.file or (is_later and not done.has(file.version())) { later.push(file) }
   }
 
-  none
+  later
 }
 
 pub fn LogFiles.compressed(self) -> List<Compressed> {
-  var names = List<Text>(), files = List<Compressed>()
-  loop {
-    // It lists them until two lists agree, so that a rotation in the meantime can't hide one.
-    listed = io.list_names(@folder).filter(name => is_compressed(name) and @names.is_rotated(name))
-    if listed == names { return files }
-    names = listed
-    files = names.filter_map(name => @compressed_file(name))
-  }
+  @list_rotated(name => if is_compressed(name) and not is_gzipped(name) {
+    @compressed_file(name)
+  } else {
+    none
+  })
 }
 
 // A link goes by its own time, since following one may fail, and that would hold up shipping.
 fn LogFiles.compressed_file(self, name: Str) -> Compressed? {
-  file = try file_details.metadata(@path(name), follow: false)
+  file = try @own_stat(name)
   if file.kind is :folder { none } else { Compressed { name, modified: file.modified } }
 }

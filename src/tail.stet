@@ -1,13 +1,11 @@
 // Follows a log as it grows and is rotated, and gives its files' bytes as one stream.
-import crc
 import io
 import json { Json }
 import system { FileTime }
 import tasks
-import ./rotation { LogFiles, Version }
-
-// How many of the bytes last read are compared, to notice that a file has been rewritten.
-const checked_bytes = 1024
+import ./contents { Contents, Opener, Piece }
+import ./fingerprint { Fingerprint, checked_bytes }
+import ./rotation { Changed, LogFile, LogFiles, Version }
 
 // How long a rotated file may still grow once the next file has its first bytes.
 const rotation_grace = 1s
@@ -21,10 +19,11 @@ const long_pause = 100ms
 pub data Mark is Json {
   inode: Int,
   modified: FileTime,
-  start: Size,             // the offset in the stream of the file's first byte
-  size: Size = 0,          // how much of the file has been read
-  checksum: u64 = 0,       // of the last `checked_bytes` of that
-  is_whole: Bool = false,  // whether that was all that it had at the time `modified`
+  start: Size,                // the offset in the stream of the file's first byte
+  size: Size = 0,             // how much of the file's text has been read
+  checksum: u64 = 0,          // of the last `checked_bytes` of that
+  is_whole: Bool = false,     // whether that was all that it had at the time `modified`
+  gzipped_size: Int? = none,  // its size on disk, if it's gzipped
   // A write after its rotation can make a file newer than those that follow it. So `turn` keeps the
   // time that it had before, and `done` has the earlier files that seem to follow this one.
   turn: FileTime? = none,
@@ -38,12 +37,16 @@ pub type Reading =
 
 pub data Move {
   is_lost: Bool,            // The file that's left may have had bytes that weren't read.
-  passed_over: List<Text>,  // the compressed files between that one and the next
+  passed_over: List<Text>,  // the compressed and damaged files between that one and the next
 }
 
 pub fn Move.leaves_gap(self) -> Bool { @is_lost or not @passed_over.is_empty() }
 
-type State = not_opened | open(io.File) | lost
+type State = not_opened | open(Contents) | lost
+
+// Leads from the marked file, if that's still listed, to the next with any text. It goes past the
+// gzipped ones that have none.
+data Way { own: LogFile?, damaged: List<LogFile>, empty: List<LogFile>, next: LogFile }
 
 pub type Tail {
   pub readonly files: LogFiles,
@@ -51,6 +54,7 @@ pub type Tail {
   offset: Size,
   mark: Mark?,
   state: State = :not_opened,
+  opener: Opener = Opener.new(),
   last_read: MonotonicTime = MonotonicTime.distant_past(),
   before_grace: List<Version> = [],  // the log's files in order, as they were before the last grace
 }
@@ -68,14 +72,23 @@ pub fn Tail.resume(
 ) -> Tail {
   require mark.covers(offset)
 
-  Tail { files: all_logs[index], all_logs, offset, mark }
+  // With nothing left to read of a gzipped file, there's no need to unpack it again.
+  var opener = Opener.new()
+  if mark.is_gzipped() and mark.ends_at(offset) { opener.trust(mark.version(), mark.fingerprint()) }
+  Tail { files: all_logs[index], all_logs, offset, mark, opener }
 }
 
 pub fn Mark.covers(self, offset: Size) -> Bool { @start <= offset <= @start + @size }
 
 fn Mark.ends_at(self, offset: Size) -> Bool { @is_whole and offset == @start + @size }
 
-fn Mark.version(self) -> Version { Version { inode: @inode, modified: @modified, size: @size } }
+fn Mark.is_gzipped(self) -> Bool { @gzipped_size is not none }
+
+fn Mark.fingerprint(self) -> Fingerprint { Fingerprint { size: @size, checksum: @checksum } }
+
+fn Mark.version(self) -> Version {
+  Version { inode: @inode, modified: @modified, size: @gzipped_size else @size }
+}
 
 // Returns the mark for resuming at this offset, or none if that's in an earlier file.
 pub fn Tail.mark_at(self, offset: Size) -> Mark? {
@@ -85,57 +98,72 @@ pub fn Tail.mark_at(self, offset: Size) -> Mark? {
 
 // After a failure, it can be called again and nothing is skipped.
 pub fn Tail.read(edit self, max_bytes: Size) -> Reading {
+  loop {
+    return @try_to_read(max_bytes) catch Changed(_) { continue }
+  }
+}
+
+fn Tail.try_to_read(edit self, max_bytes: Size) -> Reading {
   if @state is :not_opened { @open() }
   var expected_inode: Int? = none
   loop {
     if @read_current(max_bytes) is some(bytes) { return :bytes(bytes) }
-    next = @next_file() else return :caught_up
+    way = @way_on() else return :caught_up
 
     // It moves on only when two looks agree, so that it doesn't act on half of a rotation, and
     // late writes to the old file are read.
-    if expected_inode != next.stat.inode and not @has_had_grace(next) {
-      expected_inode = next.stat.inode
-      seen = @files.in_order().map(entry => Version.of(entry.stat))
+    if expected_inode != way.next.stat.inode and not @has_had_grace(way) {
+      expected_inode = way.next.stat.inode
+      seen = @files.in_order().map(file => file.version())
       if tasks.sleep(rotation_grace) is not :woke { fail io.error(@files.folder, :canceled) }
       @before_grace = seen
       if @state is :lost { @open() }  // It may be back, as when a disk is mounted late.
       continue
     }
 
-    file = io.open(@files.path(next.name))
-    if file.stat().inode != next.stat.inode { continue }
-    mark = first_mark(file, next.stat, @offset, @finished_files())
+    var file = @opener.open(@files, way.next, Fingerprint {}) else continue
+    mark = first_mark(edit file, way.next.stat, @offset, @finished_files(way))
     if mark.size == 0 { continue }  // It has just been truncated.
-    move = @describe_move(next.stat.modified)
+    move = @describe_move(way)
     @begin_file(file, mark)
     return :moved_on(move)
   }
 }
 
+fn Way.skipped(self) -> List<Version> { (@damaged + @empty).map(file => file.version()) }
+
 // One grace serves for every file that was complete before it, and was followed by the same one.
-fn Tail.has_had_grace(self, next: io.Entry) -> Bool {
+fn Tail.has_had_grace(self, way: Way) -> Bool {
+  skipped = Set.of(way.skipped())
   @state is :open(_)
     and @mark is some(mark)
     and @before_grace.find(mark.version()) is some(place)
-    and @before_grace.get(place + 1)?.inode == next.stat.inode
+    and @before_grace[place + 1..].first_where(version => not skipped.has(version))?.inode
+      == way.next.stat.inode
 }
 
-fn Tail.finished_files(self) -> List<Version> {
+fn Tail.finished_files(self, way: Way) -> List<Version> {
   mark = @mark else panic("there's a next file only after a marked one")
-  if @state is :lost { mark.done } else { mark.done + [mark.version()] }
+  earlier = mark.done + way.skipped()
+  if @state is :lost { earlier } else { earlier + [mark.version()] }
 }
 
-// Says what a move to a file with this time would leave behind.
-fn Tail.describe_move(self, next_modified: FileTime) -> Move {
+// Says what going this way would leave behind.
+fn Tail.describe_move(self, way: Way) -> Move {
   mark = @mark else panic("there's a next file only after a marked one")
   compressed = @files.compressed()
 
-  // If it's gone, a compressed file's time may still show that it had been read to its end.
+  // If it's gone, a file that can't be unpacked and has its very time is taken to be its copy.
   is_finished = @state is not :lost
     or mark.size == 0
-    or (mark.ends_at(@offset) and compressed.any(file => file.modified == mark.modified))
-  between = compressed.filter(file => mark.modified < file.modified <= next_modified)
-  Move { is_lost: not is_finished, passed_over: between.map(file => file.name) }
+    or (mark.ends_at(@offset)
+      and (compressed.any(file => file.modified == mark.modified)
+        or way.damaged.any(file => file.stat.modified == mark.modified)))
+  left_at = if mark.is_gzipped() { mark.turn else mark.modified } else { mark.modified }
+  between = compressed.filter(file => left_at < file.modified <= way.next.stat.modified)
+  damaged = way.damaged.filter(file => way.own is not none or file.stat.modified != mark.modified)
+  passed_over = between.map(file => file.name) + damaged.map(file => file.name)
+  Move { is_lost: not is_finished, passed_over: passed_over.sorted() }
 }
 
 fn Tail.open(edit self) {
@@ -144,25 +172,31 @@ fn Tail.open(edit self) {
     return
   }
 
-  earlier = @files.rotated().map(entry => Version.of(entry.stat))  // A new source skips these.
-  file = io.open(@files.path(@files.names.file))
-  stat = file.stat()
-  if stat.kind is not :file { fail file.error(:not_file) }
-  mark = first_mark(file, stat, @offset, earlier)
+  earlier = @files.rotated().map(file => file.version())  // A new source skips these.
+  opened = io.open(@files.path(@files.names.file))
+  stat = opened.stat()
+  if stat.kind is not :file { fail opened.error(:not_file) }
+  var file = Contents.plain(opened)
+  mark = first_mark(edit file, stat, @offset, earlier)
   @begin_file(file, mark)
 }
 
 // This looks at the first bytes at once. The next read may be long in coming, and a mark of no
 // bytes couldn't tell that the file had been copied and truncated by then.
-fn first_mark(file: io.File, stat: io.Stat, start: Size, finished: [Version]) -> Mark {
-  var bytes = List.filled(checked_bytes, u8(0))
-  size = file.read_at(0, edit bytes)
-  checksum = crc.crc64(0, bytes[..size])
-  done = finished.filter(version => version.modified >= stat.modified)
-  Mark { inode: stat.inode, modified: stat.modified, start, size, checksum, done }
+fn first_mark(edit file: Contents, stat: io.Stat, start: Size, finished: [Version]) -> Mark {
+  first = file.read(0, checked_bytes, Fingerprint {}) else fail Changed {}
+  Mark {
+    inode: stat.inode,
+    modified: stat.modified,
+    start,
+    size: first.end.size,
+    checksum: first.end.checksum,
+    gzipped_size: if file is :gzipped(_) { stat.size } else { none },
+    done: finished.filter(version => version.modified >= stat.modified),
+  }
 }
 
-fn Tail.begin_file(edit self, take file: io.File, mark: Mark) {
+fn Tail.begin_file(edit self, take file: Contents, mark: Mark) {
   @mark = mark
   @state = :open(file)
 }
@@ -172,106 +206,128 @@ fn Tail.read_current(edit self, max_bytes: Size) -> List<u8>? {
   if Clock.monotonic() - @last_read >= long_pause { @leave_if_refilled() }
   @last_read = Clock.monotonic()
   loop {
-    :open(file) = @state else return none
+    :open(file) = edit @state else return none
     edit mark = @mark else panic("an open file has a mark")
-    stat = file.stat()
-    at = @offset - mark.start
-    overlap = min(at, checked_bytes)  // These are read again, for the next checksum.
-    var bytes = List.filled(overlap + (stat.size - at).clamp(0, max_bytes), u8(0))
-    size = file.read_at(at - overlap, edit bytes) - overlap
-
-    // This test comes after the read, so that it vouches for what was read.
-    if size >= 0 and mark.matches(file) {
-      if stat.modified != mark.modified {
-        mark.turn = if @files.is_current(stat.inode) { none } else { mark.turn else mark.modified }
+    if file.read(@offset - mark.start, max_bytes, mark.fingerprint()) is some(piece) {
+      if piece.stat.modified != mark.modified {
+        is_current = @files.is_current(piece.stat.inode)
+        mark.turn = if is_current { none } else { mark.turn else mark.modified }
       }
 
-      bytes.truncate(overlap + size)
-      mark.inode = stat.inode
-      mark.modified = stat.modified
-      if at + size > mark.size {
-        mark.size = at + size
-        mark.checksum = crc.crc64(0, bytes.last_items(checked_bytes))
-      }
-
-      mark.is_whole = mark.size == stat.size
-      @offset += size
-      return if size == 0 { none } else { bytes.split_off(overlap) }
+      mark.update(piece, is_gzipped: file is :gzipped(_))
+      @offset += piece.bytes.size
+      return if piece.bytes.is_empty() { none } else { piece.bytes }
     }
 
+    @opener.forget(mark.version())
     @state = @find_marked(copy mark)  // It may have been copied before it was truncated.
   }
+}
+
+fn Mark.update(edit self, piece: Piece, is_gzipped: Bool) {
+  @inode = piece.stat.inode
+  @modified = piece.stat.modified
+  @gzipped_size = if is_gzipped { piece.stat.size } else { none }
+  if piece.end.size > @size {
+    @size = piece.end.size
+    @checksum = piece.end.checksum
+  }
+
+  @is_whole = @size == piece.text_size
 }
 
 // A file that's truncated may get the marked bytes again, as from a banner or a repeated line. All
 // that shows it is a new copy which goes on differently.
 fn Tail.leave_if_refilled(edit self) {
-  :open(file) = @state else return
+  :open(:plain(file)) = @state else return
   mark = @mark else panic("an open file has a mark")
   modified = file.stat().modified
   if modified == mark.modified { return }
-  is_refilled = @files.rotated().any(entry => {
-    if not mark.is_older_than(entry) or entry.stat.modified > modified { return false }
-    other = io.open(@files.path(entry.name))
-    mark.matches(other) and not has_end_of(file, other)
+  rotated = @files.rotated()
+  @opener.note(rotated)
+  is_refilled = rotated.any(other => {
+    mark.is_older_than(other)
+      and other.stat.modified <= modified
+      and @opener.open(@files, other, mark.fingerprint()) is not none
+      and @opener.fingerprint(@files, other) is some(whole)
+      and not contents.begins_with(file, whole)
   })
 
-  if is_refilled { @state = find_copy(@files, mark) }
+  if is_refilled { @state = @find_copy(mark) }
 }
 
-fn has_end_of(file: io.File, other: io.File) -> Bool {
-  end = other.size()
-  size = min(end, checked_bytes)
-  file.read_exact(end - size, size) == other.read_exact(end - size, size)
-}
-
-fn Tail.next_file(self) -> io.Entry? {
+fn Tail.way_on(edit self) -> Way? {
   mark = try @mark
-  turn = mark.turn else mark.modified
-  if @state is :lost { return @files.file_after(none, turn, mark.done) }
-  if @files.is_current(mark.inode) { return none }
-  @files.file_after(mark.inode, turn, mark.done)
+  inode: Int? = if @state is :lost { none } else { mark.inode }
+  if inode is not none and @files.is_current(mark.inode) { return none }
+  listed = @files.in_order()
+  @opener.note(listed)
+  own = listed.first_where(file => inode == file.stat.inode)
+  var damaged = List<LogFile>(), empty = List<LogFile>()
+  for file in @files.files_after(listed, inode, mark.turn else mark.modified, Set.of(mark.done)) {
+    text_size = if file.is_gzipped {
+      @opener.fingerprint(@files, file)?.size
+    } else {
+      file.stat.size
+    }
+
+    match text_size {
+      none => damaged.push(file)
+      some(0) => empty.push(file)
+      some(_) => return Way { own, damaged, empty, next: file }
+    }
+  }
+
+  none
 }
 
-fn Mark.matches(self, file: io.File) -> Bool {
-  size = min(@size, checked_bytes)
-  file.read_exact(@size - size, size) is some(bytes) and crc.crc64(0, bytes) == @checksum
-}
-
-fn Mark.is_older_than(self, entry: io.Entry) -> Bool {
-  entry.stat.modified >= @modified and not @done.has(Version.of(entry.stat))
+fn Mark.is_older_than(self, file: LogFile) -> Bool {
+  file.stat.modified >= @modified and not @done.has(file.version())
 }
 
 // Looks for the marked file, and then for a rotated copy of it. It may have any name but another
 // log's, whose file can be given its inode once it's removed, and can begin as it did.
-fn Tail.find_marked(self, mark: Mark) -> State {
-  same = @files.in_order().filter(entry => entry.stat.inode == mark.inode)
-  found = first_match(@files, mark, same + @files.strays(mark.inode, @all_logs))
-  if found is :lost { find_copy(@files, mark) } else { found }
+fn Tail.find_marked(edit self, mark: Mark) -> State {
+  named = @files.in_order().filter(file => file.stat.inode == mark.inode)
+  same = (named + @files.strays(mark.inode, @all_logs)).map(file => LogFile {
+    ..file,
+    is_gzipped: mark.is_gzipped(),
+  })
+
+  found = @first_match(mark, same)
+  if found is :lost { @find_copy(mark) } else { found }
 }
 
 // It prefers the first copy that was made after the mark. Many files begin alike, so if the mark
 // has only a beginning, that has to be the first file of any kind that was rotated since.
-fn find_copy(files: LogFiles, mark: Mark) -> State {
-  rotated = files.rotated()
-  var newer = rotated.filter(entry => mark.is_older_than(entry))
+fn Tail.find_copy(edit self, mark: Mark) -> State {
+  rotated = @files.rotated()
+  @opener.note(rotated)
+  var newer = rotated.filter(file => mark.is_older_than(file))
   if mark.size <= checked_bytes {
-    newer.truncate(1)
-    is_first_compressed = files.compressed().any(file => {
-      file.modified >= mark.modified and newer.all(entry => file.modified < entry.stat.modified)
+    first = newer.first_where(file => @opener.fingerprint(@files, file) is not none)
+    times = newer.map(file => file.stat.modified) + @files.compressed().map(file => file.modified)
+    newer = if first is some(file) { [file] } else { [] }
+    is_first_unreadable = times.any(time => {
+      time >= mark.modified and newer.all(file => time < file.stat.modified)
     })
 
-    if is_first_compressed { return :lost }
+    if is_first_unreadable { return :lost }
   }
 
-  older = rotated.filter(entry => not mark.is_older_than(entry))
-  first_match(files, mark, newer + older.reversed())
+  // Of the files from before the mark, only the latest is worth unpacking.
+  latest = rotated.last_where(file => file.stat.modified < mark.modified)
+  older = rotated.filter(file => {
+    not mark.is_older_than(file)
+      and (not file.is_gzipped or file.stat.modified >= mark.modified or file == latest)
+  })
+
+  @first_match(mark, newer + older.reversed())
 }
 
-fn first_match(files: LogFiles, mark: Mark, entries: [io.Entry]) -> State {
-  for entry in entries {
-    file = io.open(files.path(entry.name))
-    if mark.matches(file) { return :open(file) }
+fn Tail.first_match(edit self, mark: Mark, files: [LogFile]) -> State {
+  for file in files {
+    if @opener.open(@files, file, mark.fingerprint()) is some(found) { return :open(found) }
   }
 
   :lost
