@@ -4,6 +4,7 @@ import json { Json }
 import system { FileTime }
 import tasks
 import ./contents { Contents, Opener, Piece }
+import ./copies { Finished }
 import ./fingerprint { Fingerprint, checked_bytes }
 import ./rotation { Changed, LogFile, LogFiles, Version }
 
@@ -27,7 +28,7 @@ pub data Mark is Json {
   // A write after its rotation can make a file newer than those that follow it. So `turn` keeps the
   // time that it had before, and `done` has the earlier files that seem to follow this one.
   turn: FileTime? = none,
-  done: List<Version> = [],
+  done: List<Finished> = [],
 }
 
 pub type Reading =
@@ -44,9 +45,15 @@ pub fn Move.leaves_gap(self) -> Bool { @is_lost or not @passed_over.is_empty() }
 
 type State = not_opened | open(Contents) | lost
 
-// Leads from the marked file, if that's still listed, to the next with any text. It goes past the
-// gzipped ones that have none.
-data Way { own: LogFile?, damaged: List<LogFile>, empty: List<LogFile>, next: LogFile }
+// Leads from the marked file or its copy, if that's listed, to the next with any text. It goes past
+// the gzipped ones that have none.
+data Way {
+  own: LogFile?,
+  done: List<Finished>,
+  damaged: List<LogFile>,
+  empty: List<LogFile>,
+  next: LogFile,
+}
 
 pub type Tail {
   pub readonly files: LogFiles,
@@ -81,6 +88,8 @@ pub fn Tail.resume(
 pub fn Mark.covers(self, offset: Size) -> Bool { @start <= offset <= @start + @size }
 
 fn Mark.ends_at(self, offset: Size) -> Bool { @is_whole and offset == @start + @size }
+
+fn Mark.turn_time(self) -> FileTime { @turn else @modified }
 
 fn Mark.is_gzipped(self) -> Bool { @gzipped_size is not none }
 
@@ -142,10 +151,16 @@ fn Tail.has_had_grace(self, way: Way) -> Bool {
       == way.next.stat.inode
 }
 
-fn Tail.finished_files(self, way: Way) -> List<Version> {
+fn Tail.finished_files(self, way: Way) -> List<Finished> {
+  earlier = way.done + way.skipped().map(version => Finished.of(version))
+  if @left_file(way) is some(left) { earlier + [left] } else { earlier }
+}
+
+fn Tail.left_file(self, way: Way) -> Finished? {
   mark = @mark else panic("there's a next file only after a marked one")
-  earlier = mark.done + way.skipped()
-  if @state is :lost { earlier } else { earlier + [mark.version()] }
+  if @state is :lost { return none }
+  if way.own is some(own) and own.stat.inode != mark.inode { return Finished.of(own.version()) }
+  Finished.of(mark.version(), if mark.is_gzipped() { none } else { mark.checksum })
 }
 
 // Says what going this way would leave behind.
@@ -159,7 +174,7 @@ fn Tail.describe_move(self, way: Way) -> Move {
     or (mark.ends_at(@offset)
       and (compressed.any(file => file.modified == mark.modified)
         or way.damaged.any(file => file.stat.modified == mark.modified)))
-  left_at = if mark.is_gzipped() { mark.turn else mark.modified } else { mark.modified }
+  left_at = if mark.is_gzipped() { mark.turn_time() } else { mark.modified }
   between = compressed.filter(file => left_at < file.modified <= way.next.stat.modified)
   damaged = way.damaged.filter(file => way.own is not none or file.stat.modified != mark.modified)
   passed_over = between.map(file => file.name) + damaged.map(file => file.name)
@@ -172,18 +187,30 @@ fn Tail.open(edit self) {
     return
   }
 
-  earlier = @files.rotated().map(file => file.version())  // A new source skips these.
+  rotated = @files.rotated()
   opened = io.open(@files.path(@files.names.file))
   stat = opened.stat()
   if stat.kind is not :file { fail opened.error(:not_file) }
+
+  // A new source skips the rotated files.
+  earlier =
+    rotated.filter(file => file.stat.modified >= stat.modified).map(file => @as_finished(file))
   var file = Contents.plain(opened)
   mark = first_mark(edit file, stat, @offset, earlier)
   @begin_file(file, mark)
 }
 
+fn Tail.as_finished(edit self, file: LogFile) -> Finished {
+  if file.is_gzipped { return Finished.of(file.version()) }
+
+  // It's never shipped, so it mustn't hold the source up if it can't be read.
+  text = @opener.fingerprint(@files, file) catch io.Error { reason: :denied, .. } { none }
+  Finished.of(file.version(), text?.checksum)
+}
+
 // This looks at the first bytes at once. The next read may be long in coming, and a mark of no
 // bytes couldn't tell that the file had been copied and truncated by then.
-fn first_mark(edit file: Contents, stat: io.Stat, start: Size, finished: [Version]) -> Mark {
+fn first_mark(edit file: Contents, stat: io.Stat, start: Size, finished: [Finished]) -> Mark {
   first = file.read(0, checked_bytes, Fingerprint {}) else fail Changed {}
   Mark {
     inode: stat.inode,
@@ -192,7 +219,7 @@ fn first_mark(edit file: Contents, stat: io.Stat, start: Size, finished: [Versio
     size: first.end.size,
     checksum: first.end.checksum,
     gzipped_size: if file is :gzipped(_) { stat.size } else { none },
-    done: finished.filter(version => version.modified >= stat.modified),
+    done: finished.filter(earlier => earlier.modified >= stat.modified),
   }
 }
 
@@ -211,7 +238,7 @@ fn Tail.read_current(edit self, max_bytes: Size) -> List<u8>? {
     if file.read(@offset - mark.start, max_bytes, mark.fingerprint()) is some(piece) {
       if piece.stat.modified != mark.modified {
         is_current = @files.is_current(piece.stat.inode)
-        mark.turn = if is_current { none } else { mark.turn else mark.modified }
+        mark.turn = if is_current { none } else { mark.turn_time() }
       }
 
       mark.update(piece, is_gzipped: file is :gzipped(_))
@@ -243,46 +270,95 @@ fn Tail.leave_if_refilled(edit self) {
   mark = @mark else panic("an open file has a mark")
   modified = file.stat().modified
   if modified == mark.modified { return }
-  rotated = @files.rotated()
-  @opener.note(rotated)
-  is_refilled = rotated.any(other => {
-    mark.is_older_than(other)
-      and other.stat.modified <= modified
-      and @opener.open(@files, other, mark.fingerprint()) is not none
-      and @opener.fingerprint(@files, other) is some(whole)
-      and not contents.begins_with(file, whole)
+  is_refilled = @copies_made_by(mark, modified).any(other => {
+    @opener.fingerprint(@files, other) is some(text) and not @begins_with(text)
   })
 
   if is_refilled { @state = @find_copy(mark) }
 }
 
+// Returns the rotated files that have the marked bytes, and were made between the mark and this
+// time.
+fn Tail.copies_made_by(edit self, mark: Mark, time: FileTime) -> List<LogFile> {
+  rotated = @files.rotated()
+  @opener.note(rotated)
+  found = rotated.filter(file => {
+    mark.is_older_than(file)
+      and file.stat.modified <= time
+      and @opener.open(@files, file, mark.fingerprint()) is not none
+  })
+
+  if not found.any(file => file.is_gzipped) { return found }
+  latest = @with_copies(mark, rotated)
+  found.filter(file => not latest.has_finished(file))
+}
+
 fn Tail.way_on(edit self) -> Way? {
-  mark = try @mark
-  inode: Int? = if @state is :lost { none } else { mark.inode }
-  if inode is not none and @files.is_current(mark.inode) { return none }
+  var mark = try @mark
+  is_open = @state is :open(_)
+  if is_open and @files.is_current(mark.inode) { return none }
   listed = @files.in_order()
   @opener.note(listed)
-  own = listed.first_where(file => inode == file.stat.inode)
-  var damaged = List<LogFile>(), empty = List<LogFile>()
-  for file in @files.files_after(listed, inode, mark.turn else mark.modified, Set.of(mark.done)) {
-    text_size = if file.is_gzipped {
-      @opener.fingerprint(@files, file)?.size
-    } else {
-      file.stat.size
-    }
+  mark = @with_copies(mark, listed.filter(file => not is_open or file.stat.inode != mark.inode))
+  if is_open { @mark = mark }  // Otherwise one of those copies may yet turn out to be its own.
+  own = @own_file(mark, listed)
+  done = copies.versions(mark.done)
+  (damaged, empty, next) =
+    @first_with_text(@files.files_after(listed, own?.stat.inode, mark.turn_time(), done))
+  Way { own, done: mark.done, damaged, empty, next: try next }
+}
 
-    match text_size {
+// Returns the damaged files and the empty ones that come before it, and then that file.
+fn Tail.first_with_text(edit self, files: [LogFile]) -> (List<LogFile>, List<LogFile>, LogFile?) {
+  var damaged = List<LogFile>(), empty = List<LogFile>()
+  for file in files {
+    size = if file.is_gzipped { @opener.fingerprint(@files, file)?.size } else { file.stat.size }
+    match size {
       none => damaged.push(file)
       some(0) => empty.push(file)
-      some(_) => return Way { own, damaged, empty, next: file }
+      some(_) => return (damaged, empty, file)
     }
   }
 
-  none
+  (damaged, empty, none)
+}
+
+// Returns the mark with its finished files as they're now listed.
+fn Tail.with_copies(edit self, mark: Mark, listed: [LogFile]) -> Mark {
+  var done = copy mark.done
+  later = listed.filter(file => file.stat.modified >= mark.turn_time())
+  copies.follow_kept_times(edit done, later, @files, edit @opener)
+  Mark { ..mark, done }
+}
+
+// Finds the open file in the list, or else what it became when it was gzipped or unpacked.
+fn Tail.own_file(edit self, mark: Mark, listed: [LogFile]) -> LogFile? {
+  if @state is not :open(_) { return none }
+  listed.first_where(file => file.stat.inode == mark.inode) else listed.first_where(file => {
+    file.stat.modified >= mark.turn_time()
+      and (file.is_gzipped or (mark.is_gzipped() and file.stat.modified == mark.modified))
+      and file.name != @files.names.file
+      and not mark.has_finished(file)
+      and @opener.fingerprint(@files, file) is some(text)
+      and @is_own_text(mark, text, file.stat.modified)
+  })
+}
+
+// A service may go on writing to a file after it has been gzipped and removed.
+fn Tail.is_own_text(self, mark: Mark, text: Fingerprint, modified: FileTime) -> Bool {
+  text == mark.fingerprint() or (text.size > 0 and modified <= mark.modified and @begins_with(text))
+}
+
+fn Tail.begins_with(self, text: Fingerprint) -> Bool {
+  @state is :open(:plain(file)) and contents.begins_with(file, text)
+}
+
+fn Mark.has_finished(self, file: LogFile) -> Bool {
+  @done.any(finished => finished.version() == file.version())
 }
 
 fn Mark.is_older_than(self, file: LogFile) -> Bool {
-  file.stat.modified >= @modified and not @done.has(file.version())
+  file.stat.modified >= @modified and not @has_finished(file)
 }
 
 // Looks for the marked file, and then for a rotated copy of it. It may have any name but another
@@ -295,18 +371,23 @@ fn Tail.find_marked(edit self, mark: Mark) -> State {
   })
 
   found = @first_match(mark, same)
-  if found is :lost { @find_copy(mark) } else { found }
+
+  // Gzipping frees the inode too. A later file that has it may even begin with all of the old text.
+  is_doubtful = found is :open(:plain(file))
+    and @copies_made_by(mark, file.stat().modified).any(other => other.is_gzipped)
+  if found is :lost or is_doubtful { @find_copy(mark) } else { found }
 }
 
 // It prefers the first copy that was made after the mark. Many files begin alike, so if the mark
 // has only a beginning, that has to be the first file of any kind that was rotated since.
-fn Tail.find_copy(edit self, mark: Mark) -> State {
+fn Tail.find_copy(edit self, saved: Mark) -> State {
   rotated = @files.rotated()
   @opener.note(rotated)
+  mark = @with_copies(saved, rotated)
   var newer = rotated.filter(file => mark.is_older_than(file))
   if mark.size <= checked_bytes {
-    first = newer.first_where(file => @opener.fingerprint(@files, file) is not none)
-    times = newer.map(file => file.stat.modified) + @files.compressed().map(file => file.modified)
+    (damaged, _, first) = @first_with_text(newer)
+    times = damaged.map(file => file.stat.modified) + @files.compressed().map(file => file.modified)
     newer = if first is some(file) { [file] } else { [] }
     is_first_unreadable = times.any(time => {
       time >= mark.modified and newer.all(file => time < file.stat.modified)

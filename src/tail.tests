@@ -1,4 +1,6 @@
 import file_details
+import gzip
+import random
 import system { FakeDisk }
 import ./log_names { Names }
 
@@ -12,7 +14,7 @@ fn logs() -> Frozen<List<LogFiles>> {
   ])
 }
 
-fn write(name: Str, text: Str) {
+fn write(name: Str, text: [u8]) {
   io.make_folders("logs")
   io.open_to_write("logs/{name}").add(text)
 }
@@ -22,10 +24,10 @@ fn let_time_pass() { _ = tasks.sleep(1s) }  // Otherwise two writes may have the
 fn truncate() { io.open_to_write("logs/a.log").resize(0) }
 
 // Reads all that there is, in small pieces.
-fn Tail.rest(edit self) -> Text {
+fn Tail.rest(edit self, max_bytes: Size = 3) -> Text {
   var text = ""
   loop {
-    match @read(3) {
+    match @read(max_bytes) {
       :bytes(bytes) => text.add(bytes.utf8_lossy())
       :moved_on(move) => {
         if move.is_lost { text.add("(gap)") }
@@ -192,7 +194,7 @@ test "only this log's compressed files are named, even if they're empty or can't
   expect tail.rest() == "(a.log-2027-01-06.zst)(a.log.3.xz)two"
 }
 
-fn write_at_time(name: Str, text: Str, seconds: Int) {
+fn write_at_time(name: Str, text: [u8], seconds: Int) {
   write(name, text)
   time = FileTime.from_seconds(seconds)
   file_details.set_times("logs/{name}", time, time)
@@ -350,4 +352,171 @@ test "files that begin alike are each read whole or named, whichever are compres
 
 fn sorted_words(text: Str) -> List<Text> {
   text.replace(")", ") ").words().map(word => "{word}").sorted()
+}
+
+fn replace_file(from: Str, to: Str, bytes: [u8], keeps_time: Bool) {
+  write(to, bytes)
+  time = io.open("logs/{from}").stat().modified
+  if keeps_time { file_details.set_times("logs/{to}", time, time) }
+  io.remove("logs/{from}")
+}
+
+fn gzip_file(name: Str, keeps_time: Bool = true) {
+  replace_file(name, "{name}.gz", gzip.compress(io.read("logs/{name}")), keeps_time)
+}
+
+test "a file that's gzipped while it's being read is finished once" {
+  var tail = after_one()
+  let_time_pass()
+  write("a.log", "two ")
+  rename("a.log", "a.log.1")
+  gzip_file("a.log.1")
+  write("a.log", "three")
+  expect tail.rest() == "two three"
+}
+
+test "even if its service writes to it after that" {
+  write("a.log", "one ")
+  var tail = Tail.new(logs(), 0)
+  expect tail.rest() == "one "
+  still_open = io.open_to_write("logs/a.log")
+  rename("a.log", "a.log.1")
+  gzip_file("a.log.1")
+  let_time_pass()
+  still_open.add("late ")
+  write("a.log", "two")
+  expect tail.rest() == "late two"
+}
+
+test "so is a gzipped one that's unpacked in place" {
+  var tail = after_one()
+  rename("a.log", "a.log.2")
+  write("a.log.1.gz", gzip.compress("two "))
+  expect tail.read(3) is :moved_on(_) and tail.read(3) is :bytes(_)
+  if each(false, true) { tail = tail.restarted(7) }
+  replace_file("a.log.1.gz", "a.log.1", "two ", keeps_time: true)
+  write("a.log", "three")
+  expect tail.rest() == " three"
+}
+
+test "a gzipped file that's changed while it's being read is checked again" {
+  var tail = after_one()
+  rename("a.log", "a.log.2")
+  write("a.log.1.gz", gzip.compress("two "))
+  expect tail.read(3) is :moved_on(_) and tail.read(3) is :bytes(_)
+  (added, expected) =
+    each((gzip.compress("more "), " more three"), (concat(["junk"]), "(gap)(a.log.1.gz)three"))
+  let_time_pass()
+  write("a.log.1.gz", added)
+  write("a.log", "three")
+  expect tail.rest() == expected
+}
+
+test "a file isn't taken for a removed one that had its time and its size" {
+  write_at_time("a.log.2", "old ", 100)
+  write_at_time("a.log", "one ", 100)
+  var tail = Tail.new(logs(), 0)
+  expect tail.rest() == "one "
+  io.remove("logs/a.log.2")
+  rename("a.log", "a.log.2")
+  write_at_time("a.log.1.gz", gzip.compress("two "), 100)
+  expect tail.rest() == "two "
+}
+
+test "a gzipped file with no text doesn't hide the copy that follows it" {
+  write_at_time("a.log", "one ", 100)
+  var first_run = Tail.new(logs(), 0)
+  expect first_run.rest() == "one "
+  var tail = first_run.restarted(4)
+  write_at_time("a.log.2.gz", gzip.compress(""), 100)
+  write_at_time("a.log.1.gz", gzip.compress("one two "), 100)
+  io.remove("logs/a.log")
+  expect tail.rest() == "two "
+}
+
+test "a new file isn't taken for a gzipped one whose inode and text it has" {
+  var tail = after_one().restarted(4)
+  inode = io.open("logs/a.log").stat().inode
+  if each(false, true) { let_time_pass() }
+  rename("a.log", "a.log.1")
+  gzip_file("a.log.1")
+  write("a.log", "one two")
+  expect io.open("logs/a.log").stat().inode == inode
+  expect tail.rest() == "one two"
+}
+
+test "a source that has caught up unpacks nothing more, even after a restart" {
+  var tail = after_one()
+  rename("a.log", "a.log.3")
+  let_time_pass()
+  write("a.log.2.gz", gzip.compress("two "))
+  write("a.log", "")
+  expect tail.rest() == "two "
+  if each(false, true) {
+    tail = tail.restarted(8)
+  } else {
+    write("a.log.1.gz", "packed")
+    expect tail.rest() == ""
+  }
+
+  reads = Disk.read_at.calls.size
+  expect tail.rest() == "" and Disk.read_at.calls.size == reads
+}
+
+// There are few texts, and time may stand still, so files are often alike in both.
+type Act = write(Line) | rotate | gzip(Age) | tick | read_some | catch_up | restart
+type Line = Int where 0 <= it <= 2
+type Age = Int where 1 <= it <= 3
+type Acts = List<Act> where it.size <= 40
+
+test "whenever rotated files are gzipped, every byte is read once and in order" (
+  acts: Acts,
+  seed: u64,
+) {
+  var written = "banner ", read = "", now = 100, rotations = 0
+  write_at_time("a.log.100", "banner old ", now)
+  write_at_time("a.log", written, now)
+  var tail = Tail.new(logs(), 0)
+  read.add(tail.rest())
+  for act in acts + drawn_acts(seed) {
+    match act {
+      :write(line) => {
+        text = ["banner ", "two ", "long ".repeat(220)][line]
+        write_at_time("a.log", text, now)
+        written.add(text)
+      }
+      :rotate => {
+        rotations += 1
+        rename("a.log", "a.log.{100 - rotations}")
+        write_at_time("a.log", "", now)
+      }
+      :gzip(age) => if io.exists("logs/a.log.{99 - rotations + age}") {
+        gzip_file("a.log.{99 - rotations + age}")
+      }
+      :tick => now += 1
+      :read_some => match tail.read(5) {
+        :bytes(bytes) => read.add(bytes.utf8_lossy())
+        :moved_on(move) => expect not move.leaves_gap()
+        :caught_up => {}
+      }
+      :catch_up => read.add(tail.rest(max_bytes: 500))
+      :restart => tail = tail.restarted(tail.offset)
+    }
+  }
+
+  expect read + tail.rest(max_bytes: 500) == written
+}
+
+// Generated lists are mostly short, so these follow them.
+fn drawn_acts(seed: u64) -> List<Act> {
+  var rng = random.new(seed)
+  List.filled_by(if seed == 0 { 0 } else { 40 }, _ => match rng.below(12) {
+    0..=2 => Act.write(rng.below(3))
+    3 | 4 => :rotate
+    5..=7 => :gzip(1 + rng.below(3))
+    8 => :tick
+    9 => :read_some
+    10 => :catch_up
+    else => :restart
+  })
 }

@@ -1,0 +1,46 @@
+// Keeps track of finished files when they're gzipped, which changes their inodes and sizes.
+import system { FileTime }
+import ./contents { Opener }
+import ./fingerprint { Fingerprint }
+import ./rotation { LogFile, LogFiles, Version }
+
+// A file that isn't to be read, or not again. Only a plain one has the checksum of its end.
+pub data Finished { inode: Int, modified: FileTime, size: Int, checksum: u64? = none }
+
+pub fn Finished.of(version: Version, checksum: u64? = none) -> Finished {
+  Finished { inode: version.inode, modified: version.modified, size: version.size, checksum }
+}
+
+pub fn Finished.version(self) -> Version {
+  Version { inode: @inode, modified: @modified, size: @size }
+}
+
+pub fn Finished.fingerprint(self) -> Fingerprint? {
+  Fingerprint { size: try Size.of(@size), checksum: try @checksum }
+}
+
+pub fn versions(files: [Finished]) -> Set<Version> { Set.of(files.map(file => file.version())) }
+
+// Replaces each file that has been gzipped with the one that has its time and its text. Files may
+// be alike in both, and even be given its inode, so each takes the first that no other has taken.
+pub fn follow_kept_times(
+  edit done: [Finished],
+  listed: [LogFile],
+  files: LogFiles,
+  edit opener: Opener,
+) {
+  if not listed.any(file => file.is_gzipped) { return }
+  var taken = versions(done.filter(file => file.checksum is none))
+  for edit file in done {
+    text = file.fingerprint() else continue
+    found = listed.first_where(other => {
+      other.stat.modified == file.modified
+        and (other.is_gzipped or other.version() == file.version())
+        and not taken.has(other.version())
+        and opener.fingerprint(files, other) == text
+    }) else continue
+
+    taken.add(found.version())
+    if found.is_gzipped { file = Finished.of(found.version()) }
+  }
+}
