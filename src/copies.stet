@@ -29,7 +29,6 @@ pub fn follow_kept_times(
   files: LogFiles,
   edit opener: Opener,
 ) {
-  if not listed.any(file => file.is_gzipped) { return }
   var taken = versions(done.filter(file => file.checksum is none))
   for edit file in done {
     text = file.fingerprint() else continue
@@ -43,4 +42,22 @@ pub fn follow_kept_times(
     taken.add(found.version())
     if found.is_gzipped { file = Finished.of(found.version()) }
   }
+}
+
+// Finds what a file became if it was gzipped and given a later time. There's no such copy while the
+// file is still listed, or one with its very time, however much a later file is like it.
+pub fn later_copy(
+  file: Finished,
+  listed: [LogFile],
+  done: Set<Version>,
+  files: LogFiles,
+  edit opener: Opener,
+) -> LogFile? {
+  text = try file.fingerprint()
+  gzipped = listed.filter(other => other.is_gzipped and not done.has(other.version()))
+  if listed.any(other => other.version() == file.version()) { return none }
+  if gzipped.any(other => other.stat.modified == file.modified) { return none }
+  gzipped.first_where(other => {
+    other.stat.modified > file.modified and opener.fingerprint(files, other) == text
+  })
 }

@@ -90,6 +90,26 @@ test "a secret is masked across members and files" with scenarios {
   })
 }
 
+test "a half-written copy is left alone, and isn't shipped once it's the newest file"
+    with scenarios {
+  after_one(() => {
+    packed = gzip.compress("one\ntwo\n")
+    write("a.log", "two\n")
+    rotate("a.log", "a.log.1")
+    write("a.log.1.gz", packed[..packed.size / 2])
+    write("a.log", "three\n")
+    expect ship() == ["two 4-8", "three 8-14"]
+
+    write("a.log.1.gz", packed[packed.size / 2..])
+    remove("a.log.1")
+    rotate("a.log.1.gz", "a.log.2.gz")
+    rotate("a.log", "a.log.1")
+    if each(false, true) { gzip_in_place("a.log.1", keeps_time: each(false, true)) }
+    write("a.log", "four\n")
+    expect ship() == ["four 14-19"] and ship() == []
+  })
+}
+
 test "a gzipped file with no text leaves no gap" with scenarios {
   after_one(() => {
     write("a.log", "tw")

@@ -4,14 +4,14 @@ import io
 import system { FileTime }
 import ./log_names { Names, is_compressed, is_gzipped, without_ending }
 
+// A number in a name is taken for a date if it's as long as 20270106.
+const least_date = 10_000_000
+
 // A log's current file, and its earlier ones, which are beside it.
 pub data LogFiles { folder: Path, names: Names }
 
 // A file that's read in its turn, unless it's gzipped and turns out to be damaged.
 pub data LogFile { name: Text, stat: io.Stat, is_gzipped: Bool = false }
-
-// A rotated file that's been compressed in a form that's never read.
-pub data Compressed { name: Text, modified: FileTime }
 
 // A file has been renamed, removed or rewritten since it was listed, so it takes another look.
 pub data Changed {}
@@ -62,10 +62,19 @@ pub fn LogFiles.rotated(self) -> List<LogFile> {
 
 fn LogFile.number(self) -> u64? { without_ending(@name).cut_last('.').1?.to_u64() }
 
+// Goes by the names alone, so it's only a guess. Numbers count up into the past, and dates don't.
+pub fn LogFile.is_named_before(self, other: LogFile) -> Bool {
+  if (@number(), other.number()) is (some(own), some(others)) and own < least_date {
+    return own > others
+  }
+
+  without_ending(@name) < without_ending(other.name)
+}
+
 // It lists the names until two lists agree, so that no file is hidden by being renamed or gzipped
 // in the meantime.
-fn LogFiles.list_rotated<T: Owned>(self, look_up: fn(Str) -> T? fails io.Error) -> List<T> {
-  var names = List<Text>(), files = List<T>()
+fn LogFiles.list_rotated(self, look_up: fn(Str) -> LogFile? fails io.Error) -> List<LogFile> {
+  var names = List<Text>(), files = List<LogFile>()
   loop {
     listed = io.list_names(@folder).filter(name => @names.is_rotated(name))
     if listed == names { return files }
@@ -134,16 +143,12 @@ pub fn LogFiles.files_after(
   later
 }
 
-pub fn LogFiles.compressed(self) -> List<Compressed> {
-  @list_rotated(name => if is_compressed(name) and not is_gzipped(name) {
-    @compressed_file(name)
-  } else {
-    none
-  })
-}
+// Lists the files that are compressed in a form that's never read. A link goes by its own time,
+// since following one may fail, and that would hold up shipping.
+pub fn LogFiles.compressed(self) -> List<LogFile> { @list_rotated(name => @compressed_file(name)) }
 
-// A link goes by its own time, since following one may fail, and that would hold up shipping.
-fn LogFiles.compressed_file(self, name: Str) -> Compressed? {
-  file = try @own_stat(name)
-  if file.kind is :folder { none } else { Compressed { name, modified: file.modified } }
+fn LogFiles.compressed_file(self, name: Str) -> LogFile? {
+  if is_gzipped(name) or not is_compressed(name) { return none }
+  stat = try @own_stat(name)
+  if stat.kind is :folder { none } else { LogFile { name, stat } }
 }

@@ -25,10 +25,12 @@ pub data Mark is Json {
   checksum: u64 = 0,          // of the last `checked_bytes` of that
   is_whole: Bool = false,     // whether that was all that it had at the time `modified`
   gzipped_size: Int? = none,  // its size on disk, if it's gzipped
-  // A write after its rotation can make a file newer than those that follow it. So `turn` keeps the
-  // time that it had before, and `done` has the earlier files that seem to follow this one.
+  // A late write or gzipping can make a file newer than those that follow it. So `turn` keeps a
+  // time that none of them is before, and `done` has the earlier files that seem to follow this
+  // one.
   turn: FileTime? = none,
   done: List<Finished> = [],
+  previous: Finished? = none,  // the file before this one, until a later copy of it is in `done`
 }
 
 pub type Reading =
@@ -48,11 +50,12 @@ type State = not_opened | open(Contents) | lost
 // Leads from the marked file or its copy, if that's listed, to the next with any text. It goes past
 // the gzipped ones that have none.
 data Way {
+  from: Mark,
   own: LogFile?,
-  done: List<Finished>,
   damaged: List<LogFile>,
   empty: List<LogFile>,
   next: LogFile,
+  next_turn: FileTime,
 }
 
 pub type Tail {
@@ -131,9 +134,15 @@ fn Tail.try_to_read(edit self, max_bytes: Size) -> Reading {
     }
 
     var file = @opener.open(@files, way.next, Fingerprint {}) else continue
-    mark = first_mark(edit file, way.next.stat, @offset, @finished_files(way))
+    var mark = first_mark(edit file, way.next.stat, @offset)
     if mark.size == 0 { continue }  // It has just been truncated.
-    move = @describe_move(way)
+    (move, named) = @describe_move(way)
+    left = @left_file(way)
+    var finished = way.from.done + (way.skipped() + named).map(version => Finished.of(version))
+    if left is some(own) { finished.push(own) }
+    mark.turn = if way.next_turn < mark.modified { way.next_turn } else { none }
+    mark.previous = left else way.from.previous
+    mark.done = finished.filter(earlier => mark.may_mistake(earlier.modified))
     @begin_file(file, mark)
     return :moved_on(move)
   }
@@ -151,11 +160,6 @@ fn Tail.has_had_grace(self, way: Way) -> Bool {
       == way.next.stat.inode
 }
 
-fn Tail.finished_files(self, way: Way) -> List<Finished> {
-  earlier = way.done + way.skipped().map(version => Finished.of(version))
-  if @left_file(way) is some(left) { earlier + [left] } else { earlier }
-}
-
 fn Tail.left_file(self, way: Way) -> Finished? {
   mark = @mark else panic("there's a next file only after a marked one")
   if @state is :lost { return none }
@@ -163,22 +167,24 @@ fn Tail.left_file(self, way: Way) -> Finished? {
   Finished.of(mark.version(), if mark.is_gzipped() { none } else { mark.checksum })
 }
 
-// Says what going this way would leave behind.
-fn Tail.describe_move(self, way: Way) -> Move {
-  mark = @mark else panic("there's a next file only after a marked one")
+// Says what going this way would leave behind, and which compressed files that names.
+fn Tail.describe_move(self, way: Way) -> (Move, List<Version>) {
+  mark = way.from
   compressed = @files.compressed()
 
   // If it's gone, a file that can't be unpacked and has its very time is taken to be its copy.
   is_finished = @state is not :lost
     or mark.size == 0
     or (mark.ends_at(@offset)
-      and (compressed.any(file => file.modified == mark.modified)
-        or way.damaged.any(file => file.stat.modified == mark.modified)))
-  left_at = if mark.is_gzipped() { mark.turn_time() } else { mark.modified }
-  between = compressed.filter(file => left_at < file.modified <= way.next.stat.modified)
+      and (compressed + way.damaged).any(file => file.stat.modified == mark.modified))
   damaged = way.damaged.filter(file => way.own is not none or file.stat.modified != mark.modified)
-  passed_over = between.map(file => file.name) + damaged.map(file => file.name)
-  Move { is_lost: not is_finished, passed_over: passed_over.sorted() }
+  left_at = if mark.is_gzipped() { mark.turn_time() } else { mark.modified }
+  between = compressed.filter(file => {
+    left_at < file.stat.modified <= way.next.stat.modified and not mark.has_finished(file)
+  })
+
+  passed_over = (between + damaged).map(file => file.name).sorted()
+  (Move { is_lost: not is_finished, passed_over }, between.map(file => file.version()))
 }
 
 fn Tail.open(edit self) {
@@ -187,17 +193,22 @@ fn Tail.open(edit self) {
     return
   }
 
-  rotated = @files.rotated()
+  earlier = @files.rotated()  // A new source skips these.
   opened = io.open(@files.path(@files.names.file))
   stat = opened.stat()
   if stat.kind is not :file { fail opened.error(:not_file) }
-
-  // A new source skips the rotated files.
-  earlier =
-    rotated.filter(file => file.stat.modified >= stat.modified).map(file => @as_finished(file))
   var file = Contents.plain(opened)
-  mark = first_mark(edit file, stat, @offset, earlier)
+  var mark = first_mark(edit file, stat, @offset)
+  last_plain = earlier.last_where(other => not other.is_gzipped and other.stat.inode != stat.inode)
+  mark.previous = last_plain.map(other => @as_finished(other))
+  mark.done =
+    earlier.filter(other => mark.may_mistake(other.stat.modified)).map(other => @as_finished(other))
   @begin_file(file, mark)
+}
+
+// Whether a file with this time could be taken for a later one, or for a copy of the previous one.
+fn Mark.may_mistake(self, time: FileTime) -> Bool {
+  time >= @turn_time() or (@previous is some(previous) and time >= previous.modified)
 }
 
 fn Tail.as_finished(edit self, file: LogFile) -> Finished {
@@ -210,7 +221,7 @@ fn Tail.as_finished(edit self, file: LogFile) -> Finished {
 
 // This looks at the first bytes at once. The next read may be long in coming, and a mark of no
 // bytes couldn't tell that the file had been copied and truncated by then.
-fn first_mark(edit file: Contents, stat: io.Stat, start: Size, finished: [Finished]) -> Mark {
+fn first_mark(edit file: Contents, stat: io.Stat, start: Size) -> Mark {
   first = file.read(0, checked_bytes, Fingerprint {}) else fail Changed {}
   Mark {
     inode: stat.inode,
@@ -219,7 +230,6 @@ fn first_mark(edit file: Contents, stat: io.Stat, start: Size, finished: [Finish
     size: first.end.size,
     checksum: first.end.checksum,
     gzipped_size: if file is :gzipped(_) { stat.size } else { none },
-    done: finished.filter(earlier => earlier.modified >= stat.modified),
   }
 }
 
@@ -303,9 +313,14 @@ fn Tail.way_on(edit self) -> Way? {
   if is_open { @mark = mark }  // Otherwise one of those copies may yet turn out to be its own.
   own = @own_file(mark, listed)
   done = copies.versions(mark.done)
-  (damaged, empty, next) =
+  (damaged, empty, first) =
     @first_with_text(@files.files_after(listed, own?.stat.inode, mark.turn_time(), done))
-  Way { own, done: mark.done, damaged, empty, next: try next }
+  next = try first
+
+  // The current file comes last whatever its time, and has to keep its place if it's rotated.
+  last = listed.last() else panic("the next file is listed")
+  next_turn = min(next.stat.modified, max(mark.turn_time(), last.stat.modified))
+  Way { from: mark, own, damaged, empty, next, next_turn }
 }
 
 // Returns the damaged files and the empty ones that come before it, and then that file.
@@ -325,10 +340,19 @@ fn Tail.first_with_text(edit self, files: [LogFile]) -> (List<LogFile>, List<Log
 
 // Returns the mark with its finished files as they're now listed.
 fn Tail.with_copies(edit self, mark: Mark, listed: [LogFile]) -> Mark {
-  var done = copy mark.done
+  var latest = copy mark
   later = listed.filter(file => file.stat.modified >= mark.turn_time())
-  copies.follow_kept_times(edit done, later, @files, edit @opener)
-  Mark { ..mark, done }
+  if not later.any(file => file.is_gzipped) { return latest }
+  copies.follow_kept_times(edit latest.done, later, @files, edit @opener)
+  if mark.previous is some(previous)
+      and latest.done.has(previous)  // Otherwise it was found with its time kept.
+      and copies.later_copy(previous, listed, copies.versions(latest.done), @files, edit @opener)
+        is some(file) {
+    latest.done.push(Finished.of(file.version()))
+    latest.previous = none
+  }
+
+  latest
 }
 
 // Finds the open file in the list, or else what it became when it was gzipped or unpacked.
@@ -379,21 +403,18 @@ fn Tail.find_marked(edit self, mark: Mark) -> State {
 }
 
 // It prefers the first copy that was made after the mark. Many files begin alike, so if the mark
-// has only a beginning, that has to be the first file of any kind that was rotated since.
+// has only a beginning, that has to be the first file of any kind that was rotated since, or else
+// seem to have been given a later time when it was gzipped.
 fn Tail.find_copy(edit self, saved: Mark) -> State {
   rotated = @files.rotated()
   @opener.note(rotated)
   mark = @with_copies(saved, rotated)
-  var newer = rotated.filter(file => mark.is_older_than(file))
-  if mark.size <= checked_bytes {
-    (damaged, _, first) = @first_with_text(newer)
-    times = damaged.map(file => file.stat.modified) + @files.compressed().map(file => file.modified)
-    newer = if first is some(file) { [file] } else { [] }
-    is_first_unreadable = times.any(time => {
-      time >= mark.modified and newer.all(file => time < file.stat.modified)
-    })
-
-    if is_first_unreadable { return :lost }
+  newer = rotated.filter(file => mark.is_older_than(file))
+  if mark.size <= checked_bytes and @is_first_unreadable(mark, newer) { return :lost }
+  for place, file in newer {
+    if mark.size > checked_bytes or @may_be_first(mark, file, newer[..place]) {
+      if @opener.open(@files, file, mark.fingerprint()) is some(found) { return :open(found) }
+    }
   }
 
   // Of the files from before the mark, only the latest is worth unpacking.
@@ -403,7 +424,29 @@ fn Tail.find_copy(edit self, saved: Mark) -> State {
       and (not file.is_gzipped or file.stat.modified >= mark.modified or file == latest)
   })
 
-  @first_match(mark, newer + older.reversed())
+  @first_match(mark, older.reversed())
+}
+
+fn Tail.is_first_unreadable(edit self, mark: Mark, newer: [LogFile]) -> Bool {
+  (damaged, _, first) = @first_with_text(newer)
+  times = (damaged + @files.compressed()).map(file => file.stat.modified)
+  times.any(
+    time => time >= mark.modified and (first is not some(file) or time < file.stat.modified)
+  )
+}
+
+// Whether this may be the first file that was rotated since the mark, although those have earlier
+// times.
+fn Tail.may_be_first(edit self, mark: Mark, file: LogFile, ahead: [LogFile]) -> Bool {
+  if not file.is_gzipped { return @first_with_text(ahead).2 is none }
+  ahead.all(other => {
+    file.is_named_before(other) or @first_with_text([other]).2 is none or @is_previous(mark, other)
+  }) or @opener.fingerprint(@files, file) == mark.fingerprint()
+}
+
+// A late write makes the previous file newer than the mark.
+fn Tail.is_previous(edit self, mark: Mark, file: LogFile) -> Bool {
+  mark.previous?.fingerprint() is some(text) and @opener.open(@files, file, text) is not none
 }
 
 fn Tail.first_match(edit self, mark: Mark, files: [LogFile]) -> State {

@@ -445,6 +445,118 @@ test "a new file isn't taken for a gzipped one whose inode and text it has" {
   expect tail.rest() == "one two"
 }
 
+test "a file that's newer than the current one doesn't hide it once that's rotated" {
+  write_at_time("a.log", "one ", 100)
+  var tail = Tail.new(logs(), 0)
+  expect tail.rest() == "one "
+  rename("a.log", "a.log.4")
+  write_at_time("a.log.3.gz", gzip.compress("two "), 400)
+  write_at_time("a.log.2.gz", gzip.compress("three "), 500)
+  write_at_time("a.log", "four ", 300)
+  expect tail.read(3) is :moved_on(_)
+  if each(false, true) { tail = tail.restarted(4) }
+  rename("a.log", "a.log.1")
+  write_at_time("a.log", "five", 600)
+  expect tail.rest() == "two four three five"
+}
+
+test "the file being read keeps its place if it's gzipped after later ones were written" {
+  var tail = after_one()
+  (own, next) = each(
+    ("a.log.2", "a.log.1"),
+    ("a.log-2027-01-05", "a.log-2027-01-06"),
+    ("a.log.20270105", "a.log.20270106"),
+  )
+  write("a.log", "two ")
+  rename("a.log", own)
+  write(next, "three ")
+  write("a.log", "four")
+  let_time_pass()
+  gzip_file(own, keeps_time: false)
+  expect tail.rest() == "two three four"
+}
+
+test "but a later file that begins as a removed one did is shipped whole" {
+  var tail = after_one().restarted(4)
+  let_time_pass()
+  write("a.log.2", "two ")
+  write("a.log.1", "one three ")
+  io.remove("logs/a.log")
+  if each(false, true) { gzip_file("a.log.1") }
+  expect tail.rest() == "(gap)two one three "
+}
+
+test "a late write to the previous file doesn't hide the copy of the one being read" {
+  write("a.log.2", "old ")
+  let_time_pass()
+  var tail = after_one().restarted(4)
+  let_time_pass()
+  write("a.log.2", "late ")
+  let_time_pass()
+  write("a.log", "two ")
+  rename("a.log", "a.log.1")
+  gzip_file("a.log.1")
+  expect tail.rest() == "two old late "
+}
+
+test "a new source doesn't ship the file before its first, even if that's gzipped later" {
+  first = each("", "banner ")
+  write("a.log.1", "banner old ")
+  let_time_pass()
+  write("a.log", first)
+  var tail = Tail.new(logs(), 0)
+  expect tail.rest() == first
+  if each(false, true) { tail = tail.restarted(first.size) }
+  let_time_pass()
+  gzip_file("a.log.1", keeps_time: false)
+  let_time_pass()
+  write("a.log", "one ")
+  expect tail.rest() == "one "
+}
+
+type Delays = List<Delay> where it.size <= 8
+type Delay = at_once | after_a_write | after_a_read | at_next_rotation | never_gzipped
+
+// The source catches up between one rotation and the next. Files are often just like each other.
+test "however soon a service gzips a file with a new time, every byte is read once and in order" (
+  delays: Delays,
+  lines: u8,
+  restarts: u8,
+) {
+  write("a.log", "banner ")
+  var tail = Tail.new(logs(), 0)
+  var read = tail.rest(), written = "banner ", waiting: Text? = none
+  for number, delay in delays {
+    name = "a.log.{20 - number}"
+    for moment in Delay.all {
+      let_time_pass()
+      if moment is :at_once {
+        if waiting.take() is some(earlier) { gzip_file(earlier, keeps_time: false) }
+        if (lines >> number) & 1 == 1 {
+          write("a.log", "line ")
+          written.add("line ")
+        }
+
+        rename("a.log", name)
+      } else if moment is :after_a_write {
+        write("a.log", "banner ")
+        written.add("banner ")
+      } else if moment is :after_a_read {
+        if (restarts >> number) & 1 == 1 { tail = tail.restarted(tail.offset) }
+        read.add(tail.rest())
+      }
+
+      if moment == delay and delay is :at_once | :after_a_write | :after_a_read {
+        gzip_file(name, keeps_time: false)
+      }
+    }
+
+    if delay is :at_next_rotation { waiting = name }
+  }
+
+  expect read + tail.rest() == written
+}
+
 test "a source that has caught up unpacks nothing more, even after a restart" {
   var tail = after_one()
   rename("a.log", "a.log.3")
