@@ -26,8 +26,7 @@ pub data Mark is Json {
   is_whole: Bool = false,     // whether that was all that it had at the time `modified`
   gzipped_size: Int? = none,  // its size on disk, if it's gzipped
   // A late write or gzipping can make a file newer than those that follow it. So `turn` keeps a
-  // time that none of them is before, and `done` has the earlier files that seem to follow this
-  // one.
+  // time that none of them is before, and `done` has the earlier files that could pass for them.
   turn: FileTime? = none,
   done: List<Finished> = [],
   previous: Finished? = none,  // the file before this one, until a later copy of it is in `done`
@@ -133,19 +132,28 @@ fn Tail.try_to_read(edit self, max_bytes: Size) -> Reading {
       continue
     }
 
-    var file = @opener.open(@files, way.next, Fingerprint {}) else continue
-    var mark = first_mark(edit file, way.next.stat, @offset)
-    if mark.size == 0 { continue }  // It has just been truncated.
-    (move, named) = @describe_move(way)
-    left = @left_file(way)
-    var finished = way.from.done + (way.skipped() + named).map(version => Finished.of(version))
-    if left is some(own) { finished.push(own) }
-    mark.turn = if way.next_turn < mark.modified { way.next_turn } else { none }
-    mark.previous = left else way.from.previous
-    mark.done = finished.filter(earlier => mark.may_mistake(earlier.modified))
-    @begin_file(file, mark)
-    return :moved_on(move)
+    if @move_on(way) is some(move) { return :moved_on(move) }
   }
+}
+
+// Returns none if the next file has just been truncated or rewritten.
+fn Tail.move_on(edit self, way: Way) -> Move? {
+  var file = try @opener.open(@files, way.next, Fingerprint {})
+  var mark = first_mark(edit file, way.next.stat, @offset) else {
+    @opener.forget(way.next.version())
+    return none
+  }
+
+  if mark.size == 0 { return none }
+  (move, named) = @describe_move(way)
+  left = @left_file(way)
+  var finished = way.from.done + (way.skipped() + named).map(version => Finished.of(version))
+  if left is some(own) { finished.push(own) }
+  mark.turn = if way.next_turn < mark.modified { way.next_turn } else { none }
+  mark.previous = left else way.from.previous
+  mark.done = finished.filter(earlier => mark.may_mistake(earlier.modified))
+  @begin_file(file, mark)
+  move
 }
 
 fn Way.skipped(self) -> List<Version> { (@damaged + @empty).map(file => file.version()) }
@@ -161,7 +169,7 @@ fn Tail.has_had_grace(self, way: Way) -> Bool {
 }
 
 fn Tail.left_file(self, way: Way) -> Finished? {
-  mark = @mark else panic("there's a next file only after a marked one")
+  mark = way.from
   if @state is :lost { return none }
   if way.own is some(own) and own.stat.inode != mark.inode { return Finished.of(own.version()) }
   Finished.of(mark.version(), if mark.is_gzipped() { none } else { mark.checksum })
@@ -198,7 +206,7 @@ fn Tail.open(edit self) {
   stat = opened.stat()
   if stat.kind is not :file { fail opened.error(:not_file) }
   var file = Contents.plain(opened)
-  var mark = first_mark(edit file, stat, @offset)
+  var mark = first_mark(edit file, stat, @offset) else panic("any plain file begins with no bytes")
   last_plain = earlier.last_where(other => not other.is_gzipped and other.stat.inode != stat.inode)
   mark.previous = last_plain.map(other => @as_finished(other))
   mark.done =
@@ -221,8 +229,8 @@ fn Tail.as_finished(edit self, file: LogFile) -> Finished {
 
 // This looks at the first bytes at once. The next read may be long in coming, and a mark of no
 // bytes couldn't tell that the file had been copied and truncated by then.
-fn first_mark(edit file: Contents, stat: io.Stat, start: Size) -> Mark {
-  first = file.read(0, checked_bytes, Fingerprint {}) else fail Changed {}
+fn first_mark(edit file: Contents, stat: io.Stat, start: Size) -> Mark? {
+  first = try file.read(0, checked_bytes, Fingerprint {})
   Mark {
     inode: stat.inode,
     modified: stat.modified,
@@ -411,8 +419,9 @@ fn Tail.find_copy(edit self, saved: Mark) -> State {
   mark = @with_copies(saved, rotated)
   newer = rotated.filter(file => mark.is_older_than(file))
   if mark.size <= checked_bytes and @is_first_unreadable(mark, newer) { return :lost }
+  finished = rotated.filter(file => mark.has_finished(file))
   for place, file in newer {
-    if mark.size > checked_bytes or @may_be_first(mark, file, newer[..place]) {
+    if mark.size > checked_bytes or @may_be_first(mark, file, newer[..place], finished) {
       if @opener.open(@files, file, mark.fingerprint()) is some(found) { return :open(found) }
     }
   }
@@ -435,13 +444,24 @@ fn Tail.is_first_unreadable(edit self, mark: Mark, newer: [LogFile]) -> Bool {
   )
 }
 
-// Whether this may be the first file that was rotated since the mark, although those have earlier
-// times.
-fn Tail.may_be_first(edit self, mark: Mark, file: LogFile, ahead: [LogFile]) -> Bool {
+// Whether this may be the first file that was rotated since the mark, with those ahead of it by
+// time.
+fn Tail.may_be_first(
+  edit self,
+  mark: Mark,
+  file: LogFile,
+  ahead: [LogFile],
+  finished: [LogFile],
+) -> Bool {
   if not file.is_gzipped { return @first_with_text(ahead).2 is none }
-  ahead.all(other => {
-    file.is_named_before(other) or @first_with_text([other]).2 is none or @is_previous(mark, other)
-  }) or @opener.fingerprint(@files, file) == mark.fingerprint()
+  is_first_by_name = ahead.all(other => {
+    file.is_named_before(other)
+      or finished.any(earlier => other.is_named_before(earlier))
+      or @first_with_text([other]).2 is none
+      or @is_previous(mark, other)
+  })
+
+  is_first_by_name or @opener.fingerprint(@files, file) == mark.fingerprint()
 }
 
 // A late write makes the previous file newer than the mark.

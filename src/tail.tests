@@ -499,6 +499,42 @@ test "a late write to the previous file doesn't hide the copy of the one being r
   expect tail.rest() == "two old late "
 }
 
+test "if all are gzipped with new times, only a file before the previous one comes again" {
+  for (name, text) in [("a.log.3", "older "), ("a.log.2", "old ")] {
+    write(name, text)
+    let_time_pass()
+  }
+
+  var tail = after_one()
+  write("a.log", "two ")
+  rename("a.log", "a.log.1")
+  for name in ["a.log.3", "a.log.2", "a.log.1"] {
+    let_time_pass()
+    gzip_file(name, keeps_time: false)
+  }
+
+  write("a.log", "three")
+  expect tail.rest() == "two older three"
+}
+
+test "a file that's spoiled after its check is passed over, even if its time and size stay" {
+  var tail = after_one()
+  rename("a.log", "a.log.2")
+  let_time_pass()
+  write_at_time("a.log.1.gz", gzip.compress("two "), 4_000_000_000)
+  write("a.log", "three")
+  (text, _) = tasks.all(
+    () => tail.rest(),
+    () => {
+      _ = tasks.sleep(rotation_grace / 2)
+      io.open_to_write("logs/a.log.1.gz").write_at(0, "junk")
+      write_at_time("a.log.1.gz", "", 4_000_000_000)
+    },
+  )
+
+  expect text == "(a.log.1.gz)three"
+}
+
 test "a new source doesn't ship the file before its first, even if that's gzipped later" {
   first = each("", "banner ")
   write("a.log.1", "banner old ")
