@@ -69,6 +69,38 @@ test "only the rest is shipped of a file that has been gzipped" with scenarios {
   })
 }
 
+// The version before this one wrote this after reading one line, but for the times and `done`.
+const earlier_positions = `
+  {"by_source":{"a/a.log":{"point":{"offset":4,"place":"line_start","ending":"plain",
+  "masking":{"stet_version":2,"partial_name":"","scans":[],"is_hiding":false}},
+  "file":{"inode":9978004,"modified":"100000000000","start":0,"size":4,
+  "checksum":9727148608091544821,"is_whole":true,
+  "done":[{"inode":9978003,"modified":"100000000000","size":4}]}}},"in_empty_file":{}}
+  `
+
+test "so it is from a position that an earlier version saved" with scenarios {
+  with_config(config, () => {
+    write_file("state/positions.json", earlier_positions)
+    log_at("a.log.1.gz", gzip.compress("one\ntwo token=x\n"), 200)
+    log_at("a.log", "three\n", 300)
+    expect ship() == ["two token=*** 4-16", "three 16-22"]
+  })
+}
+
+test "whatever fails, a whole file is never called damaged, and all of it arrives" with scenarios {
+  set_time_limit(120s)
+  after_one(() => {
+    write("a.log", "two\n")
+    rotate("a.log", "a.log.2")
+    gzip_in_place("a.log.2")
+    write("a.log.1.gz", gzip.compress("three\n"))
+    write("a.log", "four\n")
+    stderr = simulate(() => ship_once()).stderr
+    expect not stderr.contains("damaged") and not stderr.contains("lost")
+    expect Set.of(ship()).keys() == ["two 4-8", "three 8-14", "four 14-19"]
+  })
+}
+
 test "dated files are shipped, gzipped or not" with scenarios {
   after_one(() => {
     write_file("config.json", config.replace(`"a.log"`, `"a.log","rotated":"a-*.log"`))

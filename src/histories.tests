@@ -1,5 +1,5 @@
-// Draws histories of writes, rotations, truncations, outages and restarts, and plays each against
-// the real main. Two of the sources share a file.
+// Draws histories of writes, rotations, gzipping, truncations, outages and restarts, and plays each
+// against the real main. Two of the sources share a file.
 import json
 import random
 import server/scenarios {
@@ -52,6 +52,7 @@ type Step =
   | rename(File)
   | tear_and_rename(Source)  // Its writer dies in the middle of a line of the shared file.
   | copy_and_truncate(File)
+  | gzip(File, number: Int, between_steps: Duration)
   | truncate(File)
   | collector(Health)
   | pause(Duration)
@@ -83,7 +84,7 @@ fn draw_steps(seed: u64, count: Int) -> List<Step> {
   var rng = random.new(seed), steps: List<Step> = [:start]
   for _ in 0..count {
     file = File.all[rng.below(2)]
-    steps.push(match rng.below(26) {
+    steps.push(match rng.below(31) {
       0..=7 => :write(Source.all[rng.below(3)], Shape.all[rng.below(4)])
       8 | 9 => :rename(file)
       10 | 11 => :copy_and_truncate(file)
@@ -93,6 +94,7 @@ fn draw_steps(seed: u64, count: Int) -> List<Step> {
       19 => :stop
       20 => :kill
       21 | 22 => :tear_and_rename([Source.a, Source.b][rng.below(2)])
+      23..=27 => :gzip(file, 1 + rng.below(2), [0s, 300ms][rng.below(2)])
       else => :start
     })
   }
@@ -112,6 +114,9 @@ fn World.play(edit self, step: Step) {
       @play(:rename(source.file))
     }
     :copy_and_truncate(file) => machine.copy_and_truncate(file.path, @shift_rotated_files(file))
+    :gzip(file, number, between_steps) => if is_plain("{file.path}.{number}") {
+      machine.gzip_in_place("{file.path}.{number}", between_steps: between_steps)
+    }
     :truncate(file) => {
       @leave_current_file(file, is_kept: false)
       machine.truncate(file.path)
@@ -165,12 +170,15 @@ fn World.write_line(edit self, source: Source, body: Str, line_break: Str = "\n"
   written += source.tag.size + body.size + line_break.size
 }
 
+fn is_plain(name: Str) -> Bool { read_file("logs/{name}") is not none }
+
 // Renames the rotated files as logrotate does, and returns the name that's now free.
 fn World.shift_rotated_files(edit self, file: File) -> Text {
   @leave_current_file(file, is_kept: true)
   @files[Int(file)].rotations += 1
   for number in reverse 1..@files[Int(file)].rotations {
-    rotate("{file.path}.{number}", "{file.path}.{number + 1}")
+    ending = if is_plain("{file.path}.{number}") { "" } else { ".gz" }
+    rotate("{file.path}.{number}{ending}", "{file.path}.{number + 1}{ending}")
   }
 
   "{file.path}.1"
@@ -262,12 +270,12 @@ test "in any history, each entry arrives exactly and in order, ahead of the save
   seed: u64,
 ) with scenarios {
   set_time_limit(120s)
-  check_exactly(draw_steps(seed, 40))
+  check_exactly(draw_steps(seed, 48))
 }
 
 test "so it does if the logs were empty at the first run" (seed: u64) with scenarios {
   set_time_limit(120s)
-  check_exactly(draw_steps(seed, 20)[1..], written_first: [])  // It starts out stopped.
+  check_exactly(draw_steps(seed, 24)[1..], written_first: [])  // It starts out stopped.
 }
 
 // The lines' numbers, in the order in which they first arrived.
@@ -306,7 +314,7 @@ test "truncating a file at any time loses only that file's lines, and the rest k
   seed: u64,
 ) with scenarios {
   set_time_limit(120s)
-  check_with_losses(draw_steps(seed, 40))
+  check_with_losses(draw_steps(seed, 48))
 }
 
 test "so do the lines of a new source that's killed while the collector has its first batch"
@@ -329,8 +337,12 @@ test "whatever fails, no position passes an unconfirmed entry, even in a shared 
   set_time_limit(120s)
   with_config(config, () => {
     var world = World.begun()
-    for step in draw_steps(seed, 12) {
-      if step is :write(_, _) | :rename(_) | :tear_and_rename(_) | :copy_and_truncate(_) {
+    for step in draw_steps(seed, 15) {
+      if step is :write(_, _)
+          | :rename(_)
+          | :tear_and_rename(_)
+          | :copy_and_truncate(_)
+          | :gzip(_, _, _) {
         world.play(step)
       }
     }

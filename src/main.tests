@@ -189,7 +189,7 @@ test "nor is it if an earlier version had just moved on to that file" with scena
     for (key, place) in [("a/all.log", Place.own_line), ("b/all.log", Place.foreign_line)] {
       file = (earlier.get(key) else panic("a position is missing")).file
       point = Point { offset: 6, place, ending: :plain }
-      earlier.put(key, positions.Position { point, file: Mark { ..file, start: 6 } })
+      earlier.put(key, positions.Position { point, file: Frozen.of(Mark { ..file, start: 6 }) })
     }
 
     write_file("state/positions.json", json.encode(earlier))

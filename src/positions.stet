@@ -4,7 +4,7 @@ import json { Json }
 import ./assembler { Point }
 import ./tail { Mark }
 
-pub data Position { point: Point, file: Mark }
+pub data Position { point: Point, file: Frozen<Mark> }
   where file.covers(point.offset), "the offset is outside its file"
 
 // A source has no position until its file has been opened. One in an empty file is kept apart,

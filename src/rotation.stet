@@ -90,9 +90,19 @@ fn LogFiles.plain_file(self, name: Str) -> LogFile? {
 
 // A link that can't be followed stands for itself, so that it's named and doesn't hold up shipping.
 fn LogFiles.gzipped_file(self, name: Str) -> LogFile? {
-  target = io.stat(@path(name)) catch io.Error { reason: :denied | :invalid, .. } { none }
-  stat = target else try @own_stat(name)
+  var stat = try @own_stat(name)
+  if stat.kind is :link and @link_target(name) is some(target) { stat = target }
   if stat.kind is :folder { none } else { LogFile { name, stat, is_gzipped: true } }
+}
+
+fn LogFiles.link_target(self, name: Str) -> io.Stat? {
+  {
+    // Following one that leaves the folder would be denied, with a notice on standard error.
+    target = file_details.link_target(@path(name))
+    if target.starts_with("/") or target.starts_with("../") { none } else { io.stat(@path(name)) }
+  } catch io.Error { reason: :missing | :denied | :invalid, .. } {
+    none
+  }
 }
 
 // Doesn't follow a link.

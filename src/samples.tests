@@ -6,7 +6,7 @@ import ./tail { Mark }
 
 pub fn position_at(offset: Size) -> Position {
   file = Mark { inode: 1, modified: FileTime.from_seconds(0), start: 0, size: 1000 }
-  Position { point: Point { offset }, file }
+  Position { point: Point { offset }, file: Frozen.of(file) }
 }
 
 pub fn run_at(offset: Size, text: Str) -> Run {

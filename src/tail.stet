@@ -63,7 +63,7 @@ pub type Tail {
   pub readonly files: LogFiles,
   all_logs: Frozen<List<LogFiles>>,
   offset: Size,
-  mark: Mark?,
+  mark: Frozen<Mark>?,  // shared with the position of each entry that's waiting
   state: State = :not_opened,
   opener: Opener = Opener.new(),
   last_read: MonotonicTime = MonotonicTime.distant_past(),
@@ -78,7 +78,7 @@ pub fn Tail.new(all_logs: Frozen<List<LogFiles>>, index: Size) -> Tail {
 pub fn Tail.resume(
   all_logs: Frozen<List<LogFiles>>,
   index: Size,
-  mark: Mark,
+  mark: Frozen<Mark>,
   offset: Size,
 ) -> Tail {
   require mark.covers(offset)
@@ -104,7 +104,7 @@ fn Mark.version(self) -> Version {
 }
 
 // Returns the mark for resuming at this offset, or none if that's in an earlier file.
-pub fn Tail.mark_at(self, offset: Size) -> Mark? {
+pub fn Tail.mark_at(self, offset: Size) -> Frozen<Mark>? {
   mark = try @mark
   if mark.covers(offset) { mark } else { none }
 }
@@ -198,7 +198,7 @@ fn Tail.describe_move(self, way: Way) -> (Move, List<Version>) {
 }
 
 fn Tail.open(edit self) {
-  if @mark is some(mark) {
+  if copy @mark is some(mark) {
     @state = if mark.size == 0 { :lost } else { @find_marked(mark) }
     return
   }
@@ -244,7 +244,7 @@ fn first_mark(edit file: Contents, stat: io.Stat, start: Size) -> Mark? {
 }
 
 fn Tail.begin_file(edit self, take file: Contents, mark: Mark) {
-  @mark = mark
+  @mark = Frozen.of(mark)
   @state = :open(file)
 }
 
@@ -254,43 +254,46 @@ fn Tail.read_current(edit self, max_bytes: Size) -> List<u8>? {
   @last_read = Clock.monotonic()
   loop {
     :open(file) = edit @state else return none
-    edit mark = @mark else panic("an open file has a mark")
+    mark = copy (@mark else panic("an open file has a mark"))
     if file.read(@offset - mark.start, max_bytes, mark.fingerprint()) is some(piece) {
-      if piece.stat.modified != mark.modified {
-        is_current = @files.is_current(piece.stat.inode)
-        mark.turn = if is_current { none } else { mark.turn_time() }
+      var read = mark.with_piece(piece, is_gzipped: file is :gzipped(_))
+      if read.modified != mark.modified {
+        read.turn = if @files.is_current(read.inode) { none } else { mark.turn_time() }
       }
 
-      mark.update(piece, is_gzipped: file is :gzipped(_))
+      @mark = Frozen.of(read)
       @offset += piece.bytes.size
       return if piece.bytes.is_empty() { none } else { piece.bytes }
     }
 
     @opener.forget(mark.version())
-    @state = @find_marked(copy mark)  // It may have been copied before it was truncated.
+    @state = @find_marked(mark)  // It may have been copied before it was truncated.
   }
 }
 
-fn Mark.update(edit self, piece: Piece, is_gzipped: Bool) {
-  @inode = piece.stat.inode
-  @modified = piece.stat.modified
-  @gzipped_size = if is_gzipped { piece.stat.size } else { none }
-  if piece.end.size > @size {
-    @size = piece.end.size
-    @checksum = piece.end.checksum
+fn Mark.with_piece(self, piece: Piece, is_gzipped: Bool) -> Mark {
+  end = if piece.end.size > @size { piece.end } else { @fingerprint() }
+  Mark {
+    ..self,
+    inode: piece.stat.inode,
+    modified: piece.stat.modified,
+    size: end.size,
+    checksum: end.checksum,
+    is_whole: end.size == piece.text_size,
+    gzipped_size: if is_gzipped { piece.stat.size } else { none },
   }
-
-  @is_whole = @size == piece.text_size
 }
 
 fn Tail.way_on(edit self) -> Way? {
-  var mark = try @mark
+  saved = copy (try @mark)
   is_open = @state is :open(_)
-  if is_open and @files.is_current(mark.inode) { return none }
+  if is_open and @files.is_current(saved.inode) { return none }
   listed = @files.in_order()
   @opener.note(listed)
-  mark = @with_copies(mark, listed.filter(file => not is_open or file.stat.inode != mark.inode))
-  if is_open { @mark = mark }  // Otherwise one of those copies may yet turn out to be its own.
+  mark = @with_copies(saved, listed.filter(file => not is_open or file.stat.inode != saved.inode))
+
+  // If its file is lost, one of those copies may yet turn out to be its own.
+  if is_open { @mark = Frozen.of(mark) }
   own = @own_file(mark, listed)
   done = copies.versions(mark.done)
   (damaged, empty, first) =

@@ -211,7 +211,7 @@ fn Tail.rest_with_restarts(edit self) -> Text {
     }
 
     saved = json.encode(@mark else panic("it has read something"))
-    self = Tail.resume(logs(), 0, json.decode<Mark>(saved), @offset)
+    self = Tail.resume(logs(), 0, Frozen.of(json.decode<Mark>(saved)), @offset)
   }
 }
 
@@ -591,6 +591,21 @@ test "however soon a service gzips a file with a new time, every byte is read on
   }
 
   expect read + tail.rest() == written
+}
+
+test "a gzipped file may be a link, but not to a file outside the folder" {
+  var tail = after_one()
+  rename("a.log", "a.log.9")
+  let_time_pass()
+  write("kept", gzip.compress("two "))
+  io.save("outside", gzip.compress("secret "))
+  let_time_pass()
+  for (number, target) in [(4, "kept"), (3, "../outside"), (2, "nowhere"), (1, "a.log.1.gz")] {
+    file_details.make_symlink(system.any_path(target), "logs/a.log.{number}.gz")
+  }
+
+  write("a.log", "three")
+  expect tail.rest() == "two (a.log.1.gz)(a.log.2.gz)(a.log.3.gz)three"
 }
 
 test "a source that has caught up unpacks nothing more, even after a restart" {

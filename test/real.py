@@ -1,5 +1,6 @@
 #!/usr/bin/env python3
 """Runs the built program against a real collector, with real files, signals and large inputs."""
+import gzip
 import json
 import os
 import random
@@ -9,6 +10,7 @@ import time
 from http.server import BaseHTTPRequestHandler, ThreadingHTTPServer
 
 records = []
+batches_left = [float("inf")]
 
 
 class Collector(BaseHTTPRequestHandler):
@@ -20,7 +22,9 @@ class Collector(BaseHTTPRequestHandler):
         if len(body) < size:
             return  # The shipper was killed as it sent this.
         is_allowed = self.path == "/logs" and self.headers["authorization"] == "Bearer sesame"
+        is_allowed = is_allowed and batches_left[0] > 0
         if is_allowed:
+            batches_left[0] -= 1
             records.extend(json.loads(body)["entries"])
         self.send_response(204 if is_allowed else 401)
         self.send_header("content-length", "0")
@@ -49,6 +53,18 @@ def exit_code(process):
 def append(name, text):
     with open(f"logs/{name}", "a") as log:
         log.write(text)
+
+
+def gzip_in_place(name):
+    with open(f"logs/{name}", "rb") as plain, gzip.open(f"logs/{name}.gz", "wb") as packed:
+        packed.write(plain.read())
+    time_ns = os.stat(f"logs/{name}").st_mtime_ns
+    os.utime(f"logs/{name}.gz", ns=(time_ns, time_ns))
+    os.remove(f"logs/{name}")
+
+
+def spans(name):
+    return [(r["text"], r["start"], r["end"]) for r in records if r["source"] == name]
 
 
 def entries(name):
@@ -87,6 +103,8 @@ def test_kills_and_rotations():
                 assert time.monotonic() < deadline, "no position was saved"
                 time.sleep(0.1)
             os.rename("logs/live", f"logs/live-{turn}")
+            if turn % 3:
+                gzip_in_place(f"live-{turn}")
         finally:
             signal = 9 if turn % 2 else 15
             process.send_signal(signal)
@@ -125,8 +143,40 @@ def test_many_rotated_files():
     for n, line in enumerate(lines):
         append("backlog", line + "\n")
         os.rename("logs/backlog", f"logs/backlog.{1000 - n}")
+        if n % 3:
+            gzip_in_place(f"backlog.{1000 - n}")
     assert exit_code(start("backlog", "--once")) == 0
     assert entries("backlog") == lines
+
+
+def test_restart_in_gzipped_file():
+    append("resumed", "one\n")
+    assert exit_code(start("resumed", "--once")) == 0
+    numbers = [str(n) for n in range(1, 200_001)]
+    append("resumed", "\n".join(numbers) + "\n")
+    os.rename("logs/resumed", "logs/resumed.1")
+    gzip_in_place("resumed.1")
+    append("resumed", "end\n")
+    batches_left[0] = 10
+    assert exit_code(start("resumed", "--once", stderr=subprocess.DEVNULL)) == 1
+    assert len(spans("resumed")) == 5001
+
+    os.rename("logs/resumed.1.gz", "logs/resumed.2.gz")
+    batches_left[0] = float("inf")
+    assert exit_code(start("resumed", "--once")) == 0
+    shipped = spans("resumed")
+    assert [text for text, _, _ in shipped] == ["one", *numbers, "end"]
+    assert shipped[5001] == ("5001", 23_897, 23_902)
+    assert shipped[-1] == ("end", 1_288_899, 1_288_903)
+
+
+def test_gigabyte_in_gzipped_file():
+    append("huge", "")
+    assert exit_code(start("huge", "--once")) == 0
+    with open("logs/huge.1.gz", "wb") as log:
+        log.write(gzip.compress(bytes(100_000_000), 1) * 10 + gzip.compress(b"one\n"))
+    assert exit_code(start("huge", "--once")) == 0
+    assert spans("huge") == [("one", 1_000_000_000, 1_000_000_004)]
 
 
 def test_padding():
@@ -134,8 +184,7 @@ def test_padding():
         log.seek(100_000_000)
         log.write(b"one\n")
     assert exit_code(start("sparse", "--once")) == 0
-    shipped = [(r["text"], r["start"], r["end"]) for r in records if r["source"] == "sparse"]
-    assert shipped == [("one", 100_000_000, 100_000_004)]
+    assert spans("sparse") == [("one", 100_000_000, 100_000_004)]
 
 
 def test_large(name, lines, expected):
@@ -151,6 +200,8 @@ threading.Thread(target=server.serve_forever, daemon=True).start()
 test_kills_and_rotations()
 test_compressed_files()
 test_many_rotated_files()
+test_restart_in_gzipped_file()
+test_gigabyte_in_gzipped_file()
 test_padding()
 many = [f"request {n} token=ZZ done\n  at handler" for n in range(200_000)]
 test_large("many", many, [entry.replace("ZZ", "***") for entry in many])
