@@ -71,6 +71,8 @@ fn Unpacker.unpack_more(edit self, keep_from: Size) -> Bool {
 // Unpacks the rest of the file, and returns its text's fingerprint, or none if it's damaged. One
 // that's cut off may still be being written, so this waits for more of it.
 pub fn Unpacker.check(edit self, still_since: MonotonicTime) -> Fingerprint? {
+  claim if succeeds and result is not none { gzip.Decompressor.finish returned _ }
+
   var stat = @file.stat(), deadline = still_since + patience
   loop {
     {

@@ -44,21 +44,24 @@ pub fn LogFiles.in_order(self) -> List<LogFile> {
 }
 
 pub fn LogFiles.rotated(self) -> List<LogFile> {
-  var files = @list_rotated(name => if is_gzipped(name) {
-    // Until the plain one is removed, this may still be being made from it.
-    if @plain_file(without_ending(name)) is none { @gzipped_file(name) } else { none }
-  } else if is_compressed(name) {
-    none
-  } else {
-    @plain_file(name)
-  })
-
-  files.retain(file => file.is_gzipped or file.stat.size > 0)
+  var files = @list_rotated(name => not is_never_read(name), name => @rotated_file(name))
 
   // If two have the same time, the one with the higher number is older.
   files.sort_by(file => (file.stat.modified, ~(file.number() else 0), without_ending(file.name)))
   files
 }
+
+fn LogFiles.rotated_file(self, name: Str) -> LogFile? {
+  if is_gzipped(name) {
+    // Until the plain one is removed, this may still be being made from it.
+    return if @plain_file(without_ending(name)) is none { @gzipped_file(name) } else { none }
+  }
+
+  file = try @plain_file(name)
+  if file.stat.size > 0 { file } else { none }
+}
+
+fn is_never_read(name: Str) -> Bool { is_compressed(name) and not is_gzipped(name) }
 
 fn LogFile.number(self) -> u64? { without_ending(@name).cut_last('.').1?.to_u64() }
 
@@ -73,10 +76,14 @@ pub fn LogFile.is_named_before(self, other: LogFile) -> Bool {
 
 // It lists the names until two lists agree, so that no file is hidden by being renamed or gzipped
 // in the meantime.
-fn LogFiles.list_rotated(self, look_up: fn(Str) -> LogFile? fails io.Error) -> List<LogFile> {
+fn LogFiles.list_rotated(
+  self,
+  is_wanted: fn(Str) -> Bool,
+  look_up: fn(Str) -> LogFile? fails io.Error,
+) -> List<LogFile> {
   var names = List<Text>(), files = List<LogFile>()
   loop {
-    listed = io.list_names(@folder).filter(name => @names.is_rotated(name))
+    listed = io.list_names(@folder).filter(name => is_wanted(name) and @names.is_rotated(name))
     if listed == names { return files }
     names = listed
     files = names.filter_map(name => look_up(name))
@@ -155,10 +162,11 @@ pub fn LogFiles.files_after(
 
 // Lists the files that are compressed in a form that's never read. A link goes by its own time,
 // since following one may fail, and that would hold up shipping.
-pub fn LogFiles.compressed(self) -> List<LogFile> { @list_rotated(name => @compressed_file(name)) }
+pub fn LogFiles.compressed(self) -> List<LogFile> {
+  @list_rotated(is_never_read, name => @compressed_file(name))
+}
 
 fn LogFiles.compressed_file(self, name: Str) -> LogFile? {
-  if is_gzipped(name) or not is_compressed(name) { return none }
   stat = try @own_stat(name)
   if stat.kind is :folder { none } else { LogFile { name, stat } }
 }
