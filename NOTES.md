@@ -2,6 +2,7 @@
 
 ## Open questions
 - **Is a later `.gz` with the same text as a file that's gone always its copy?** Case 4 of the ticket on gzipped files needs it to be. But if the file was removed, and a later one happens to have the same text, gzipping that one gets it skipped, against rule 12. Nothing tells the two apart, so case 4 was followed. It's only so for the file being read and the one before, and for one `.gz` each.
+- **Should a gzipped backup of the current file count as a rotation?** After a stop it looks just like a file that was rotated and gzipped, whose inode went to a new file that begins with the same text. Rule 12 can't hold for both, so the current file is shipped again and nothing is skipped.
 
 ## Rules that must always hold
 1. Lines from different sources never end up in one entry, even across a rotation and a restart.
@@ -28,12 +29,12 @@
 - A rotated file is read until the next has bytes and it has itself been still for a second. Later writes to it are missed, unless they make it newer than the next file was when that was last read. Then all of it is shipped again.
 - Rotated files are read in the order of their modification times, and a late write to the one being read doesn't change its place. Nor does a file that's newer than the current one hide it, if that's rotated in the meantime.
 - A file is known by its inode and the last KiB that was read. If it has that KiB but a copy made since then goes on differently, it counts as truncated, and the copy is finished first.
-- If no more than a file's first KiB had been read, only the first file that was rotated since can be its copy, or a `.gz` that has just what was read, or one whose name comes before theirs: by a higher number, or else by an earlier date. If there's none, or the first can't be read, a loss is logged, and that KiB may be shipped again.
+- If no more than a file's first KiB had been read, only the first file that was rotated since can be its copy, or a `.gz` that has just what was read, or a `.gz` whose name makes it the first. If there's none, or the first can't be read, a loss is logged, and that KiB may be shipped again.
 - If a file is truncated, removed or made unreadable, and no copy is found, what was unread is lost. That's logged, and the next file is read from its start. A rotated file with the very same time counts as next, so it may be shipped twice.
 - A line with no tag may go on in the next file, unless such a loss or a passed-over file comes between them.
 - Such a gap also closes the entry, with a tag or without. If it comes in the middle of a private value, the next file's first entry is masked as if the value went on, which may hide all of it.
 - No loss is logged if the file had been read to its end, and a file that can't be unpacked has its very time. After a restart, only what was confirmed counts as read, and a position from before this rule doesn't count as an end.
-- A compressed file or a line that's cut short may be reported again after a restart. A link with one of the other three endings goes by its own time. So does a `.gz` link that leads nowhere or out of the folder, which counts as damaged.
+- A compressed file or a line that's cut short may be reported again after a restart. A link with one of the other three endings goes by its own time. So does a `.gz` link that leads nowhere or out of the folder, which counts as damaged. A `.gz` that may not be opened isn't damaged, and holds its source up as a plain file would.
 - A `.gz` with anything but NULs after its last member is damaged, and one with no bytes is cut off. One that unpacks to nothing is left out, as an empty file is. The five seconds count from when this run first saw it as it is, whatever its time says.
 - A value that a `\` carries on skips empty lines, and its next piece is unquoted even if it begins with a quote or a bracket. If nothing came before the `\`, the value begins on the next line, and may be of any kind.
 - Brackets that nest more than 16 deep in a private value hide the rest of the entry.

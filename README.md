@@ -71,11 +71,18 @@ A value whose quote or bracket is never closed ends with its entry, and no value
 
 ## Rotated and compressed files
 
-A source finishes a file that's been rotated, and then reads any later ones in order. Compressed files aren't read. When a source moves on from one file to another, it writes a line to standard error for each one that it passes over, and carries on with no change to its exit code:
+A source finishes a file that's been rotated, and then reads any later ones in the order of their modification times. A rotated name is the log's own with a number or a date after it, or one that matches `rotated`. Any may have `.gz`, `.bz2`, `.xz` or `.zst` after it. A new source starts at its current file.
 
-    logship: api: passed over api.log.1.gz, which is compressed, so its lines aren't shipped
+A `.gz` file is read in its turn, as the bytes that all its members unpack to, and offsets count those bytes. It's unpacked once to check it and again to ship it, a piece at a time and only into memory. If the file that a source was reading has been gzipped, it ships only the rest, and a restart inside a `.gz` carries on from the saved position. While a rotated file and that name with `.gz` both exist, only the plain one counts.
 
-That's a file with a rotated name of the log and then `.gz`, `.bz2`, `.xz` or `.zst`. **This goes by modification times:** the file has to be later than the one being left, and no later than the next. So compressing a file that's been read logs nothing if it keeps its time. If it's given a later time, or is still being compressed, it may be named although it was read. If a file's time is moved outside that span, it isn't named.
+Some services give the `.gz` the time of compression. Even so, the file that a source is reading, and the one before that, aren't shipped again from their copies. **Any other file that's given a later time may come out of order or twice.** Where it can't tell, it ships again, except as the first of the look-alikes under [Limits](#limits) says.
+
+A `.gz` that doesn't unpack whole, with the right checksums, is passed over, and none of it is shipped. If it's only cut off, the source first waits until it has been still for five seconds, also with `--once`. Files with the other three endings aren't read at all. When a source moves on from one file to another, it writes a line to standard error for each one that it passes over, and carries on with no change to its exit code:
+
+    logship: api: passed over api.log.2.gz, which is damaged, so its lines aren't shipped
+    logship: api: passed over api.log.1.xz, which is compressed, so its lines aren't shipped
+
+**This goes by modification times.** A damaged file is named when its turn comes, unless the file being left has gone and had its very time. One with another ending has to be later than the file being left, and no later than the next. So compressing a file that's been read logs nothing if it keeps its time. If it's given a later time, or is still being compressed, it may be named although it was read. If a file's time is moved outside that span, it isn't named.
 
 ## What the collector gets
 
@@ -91,8 +98,15 @@ Nothing is logged for any of these.
 - `password=(a),b` shows `,b`, since a comma after a closing bracket or quote ends the value.
 - A torn line in the middle of a shared file is taken for one line with whatever is written next, even by another source.
 - If a log has one repeated line and nothing else, and is copied, truncated and grows back past the copy before it's next read, only the growth is shipped: 500 lines and then 600 are counted as 600. The copy looks just like a backup.
-- If only a banner had been read, and the log is copied, truncated and given that banner, and the copy is compressed before it's seen, that file isn't named. It looks just like an old file that was compressed late.
-- A file that's rotated and removed before its turn is missed, and so is one with a name such as `api-2.log`, unless it was being read.
+- If only a banner had been read, and the log is copied, truncated and given that banner, and the copy is damaged or given another ending than `.gz` before it's seen, that file isn't named. It looks just like an old file that was compressed late.
+- A file that's rotated and removed before its turn is missed, and so is one with a name such as `api-2.log` that `rotated` doesn't match, unless it was being read.
+
+A gzipped file is known by its text's size and last KiB, so there are look-alikes. Only with these does gzipping a file change what arrives.
+- If the file being read or the one before has been removed, and a later `.gz` has the same text, that's taken for its copy and isn't shipped. So is a `.gz` with the very time and text of any finished file that's been removed.
+- If at most a KiB had been read of a file that has gone, and another file has an earlier time than the `.gz` which begins with it, their names decide whether that's its copy. A higher number or an earlier date counts as older. If names count the other way, a loss may be logged and the file shipped again, or a later file may be shipped early and without that beginning.
+- A gzipped backup of the current file, made under a rotated name, is taken at the next start for that file after a rotation. The current file is then shipped again.
+- What a service writes to a file after it's been gzipped and removed is shipped only if the source still has the file open. A restart in the middle of that logs a loss, and ships the `.gz` again.
+- A position from an earlier version doesn't know the text of the file before its own, so that may come again if its `.gz` is no older than the file being read.
 
 The rest of a tagged line that a rotation split is dropped unread. If that's where a multiline secret opens, as with `a|token=` in one file and then `"one` and `a|  two three"` in the next, its later lines aren't known to be private, and `three"` is shipped. Only `cut short` is logged.
 
@@ -102,7 +116,7 @@ The rest of a tagged line that a rotation split is dropped unread. If that's whe
 - Apart from CR and LF, the text that a source joins is exactly what follows the tag in its own lines, in order, however the reads fall. A line begins after any NULs and byte-order marks, and for a source with a tag it ends with its file. Each entry is a masked stretch of that text.
 - An entry waits among its own source's, and a request has one record for each in its batch, unchanged and under that source's name.
 - It doesn't start if two sources have one name, or could take the same line of a file whose folder they spell alike.
-- Only tested: which bytes are read from the files, noticing a file's end or a gap in them, where lines and entries end, and other spellings of a folder. After a restart, the proof believes what the saved position says of the line that it's in.
+- Only tested: that no name belongs to two logs, which bytes are read from the files, noticing a file's end or a gap in them, where lines and entries end, and other spellings of a folder. After a restart, the proof believes what the saved position says of the line that it's in.
 
 **Private values are masked.**
 - However a text is split, the masker writes the same bytes: `***` for each hidden stretch, and every other byte in its place. It forgets nothing at a pause, or at any line but one that the rules say begins an entry. A resume point holds all that it knows, so long as the private fields stay the same.
@@ -119,13 +133,17 @@ The rest of a tagged line that a rotation split is dropped unread. If that's whe
 
 **Nothing leaves unconfirmed.** A batch holds each source's oldest waiting entries in order, and they're forgotten only after a request with that batch has succeeded. That every entry is sent in the end is only tested.
 
+**Unpacked text stays in memory.** The only file that's given any contents is the one with the positions. Only tested: that a damaged `.gz` is never read, that a whole one gives the right bytes, and finding a file again once it's gzipped.
+
 **Folding is exact.** Unfolding the runs gives back the texts of all the closed entries, in the same order. A later part of an entry is never folded with a neighbor on either side. Only tested: where a run's bytes end, and which parts are later ones.
 
 ## What's tested
 
 - What's hidden of a value and of what follows it, against a model.
 - Joining, against a model, with generated rules, lines, reads, pauses and restarts.
-- The whole program, on generated histories of writes, torn lines, rotations, truncations, outages, stops and kills, with two of its sources in one file. After each step, every record and saved position is compared with what was written and confirmed. Where a truncation may lose lines, only the order and the arrival of the rest are compared.
+- The whole program, on generated histories of writes, torn lines, rotations, gzipping, truncations, outages, stops and kills, with two of its sources in one file. After each step, every record and saved position is compared with what was written and confirmed. Where a truncation may lose lines, only the order and the arrival of the rest are compared.
 - The whole program in simulation, on generated logs, with crashes, power cuts and a failing disk or collector.
 - The order of rotated files and the naming of compressed ones, on generated folders. Those include late writes, files that begin alike, and lines that a rotation cuts.
-- The built program, with real signals, rotations and large inputs.
+- That every byte is read once and in order when files are gzipped at generated moments, with their times kept or not. Those files are often alike in text and time.
+- The search for a name that two logs share, against trying every short name.
+- The built program, with real signals, rotations and large inputs, such as a `.gz` that unpacks to a gigabyte.
