@@ -75,7 +75,7 @@ A source finishes a file that's been rotated, and then reads any later ones in t
 
 A `.gz` file is read in its turn, as the bytes that all its members unpack to, and offsets count those bytes. It's unpacked once to check it and again to ship it, a piece at a time and only into memory. If the file that a source was reading has been gzipped, it ships only the rest, and a restart inside a `.gz` carries on from the saved position. While a rotated file and that name with `.gz` both exist, only the plain one counts.
 
-Some services give the `.gz` the time of compression. Even so, the file that a source is reading, and the one before that, aren't shipped again from their copies. **Any other file that's given a later time may come out of order or twice.** Where it can't tell, it ships again, except as the first of the look-alikes under [Limits](#limits) says.
+Some services give the `.gz` the time of compression. Even so, the file that a source is reading, and the one before that, aren't shipped again from their copies. **Any other file that's given a later time may come out of order or twice.** Where it can't tell, it ships again, except with the first two look-alikes under [Limits](#limits).
 
 A `.gz` that doesn't unpack whole, with the right checksums, is passed over, and none of it is shipped. If it's only cut off, the source first waits until it has been still for five seconds, also with `--once`. Files with the other three endings aren't read at all. When a source moves on from one file to another, it writes a line to standard error for each one that it passes over, and carries on with no change to its exit code:
 
@@ -133,7 +133,7 @@ The rest of a tagged line that a rotation split is dropped unread. If that's whe
 
 **Nothing leaves unconfirmed.** A batch holds each source's oldest waiting entries in order, and they're forgotten only after a request with that batch has succeeded. That every entry is sent in the end is only tested.
 
-**Unpacked text stays in memory.** The only file that's given any contents is the one with the positions. Only tested: that a damaged `.gz` is never read, that a whole one gives the right bytes, and finding a file again once it's gzipped.
+**Unpacking writes no file.** Only the code that saves the positions writes to one. Only tested: that none of a damaged `.gz` is shipped, that a whole one gives the right bytes, and finding a file again once it's gzipped.
 
 **Folding is exact.** Unfolding the runs gives back the texts of all the closed entries, in the same order. A later part of an entry is never folded with a neighbor on either side. Only tested: where a run's bytes end, and which parts are later ones.
 
