@@ -1,15 +1,11 @@
 # Notes
 
-## Open questions
-- **Is a later `.gz` with the same text as a file that's gone always its copy?** Case 4 of the ticket on gzipped files needs it to be. But if the file was removed, and a later one happens to have the same text, gzipping that one gets it skipped, against rule 12. Nothing tells the two apart, so case 4 was followed. It's only so for the file being read and the one before, and for one `.gz` each.
-- **Should a gzipped backup of the current file count as a rotation?** After a stop it looks just like a file that was rotated and gzipped, whose inode went to a new file that begins with the same text. Rule 12 can't hold for both, so the current file is shipped again and nothing is skipped.
-
 ## Rules that must always hold
 1. Lines from different sources never end up in one entry, even across a rotation and a restart.
-2. A named private field is masked, even when it was split across reads, pauses or restarts. That goes for all of a typed value, such as `Token(…)` or `b'…'`, which never has less hidden than an unquoted value would.
-3. A saved position never passes a byte of an entry that the collector hasn't confirmed.
-4. Every entry reaches the collector at least once, and in its source's order.
-5. Folding never changes what was logged: only identical neighbors fold, and the count is exact.
+2. A named private field is masked, even when it was split across reads, pauses or restarts, or its name or the start of its value is in an omitted line. That goes for all of a typed value, such as `Token(…)` or `b'…'`, which never has less hidden than an unquoted value would.
+3. A saved position never passes a byte of an entry that the collector hasn't confirmed. Omitted text needs no confirmation.
+4. Every entry that isn't omitted reaches the collector at least once, and in its source's order.
+5. Folding never changes what was logged: only entries that are identical neighbors after omitting fold, and the count is exact.
 6. Positions that an earlier version saved still open, even if their file has since been gzipped.
 7. A compressed or damaged file that a source passes over is named on standard error, before its position passes it. The one exception is a copy that's made unreadable before it's seen, of a log whose banner was all that had been read, and which has that banner again.
 8. Sources may have separate files or share one. In a shared file every line has to be whole and begin with its source's tag, and a line with no known tag is not shipped.
@@ -20,6 +16,9 @@
 13. No file is read for two different logs.
 14. None of a `.gz` is shipped unless it unpacks whole, with the right checksums.
 15. Unpacked text is never written to disk, and memory doesn't grow with a file's unpacked size.
+16. The same lines are omitted however reads, pauses and restarts fall, and omitting never changes where an entry begins or ends.
+17. A source without `omit` has nothing omitted, apart from the rest of a line or an entry that an earlier `omit` had matched.
+18. No record has empty text, and nothing is logged for an omitted line, even if it's cut short.
 
 ## Other rules
 - A new source is read from the start of its current file, and so is one whose `name` or `file` has changed. It's new until a run has opened its file, even an empty one, and saved the positions. Sources have to be regular files, and a link can't lead out of `folder`.
@@ -40,9 +39,14 @@
 - Brackets that nest more than 16 deep in a private value hide the rest of the entry.
 - If a version that didn't know typed values saved its position in the middle of one, that value is finished as an unquoted one. If an earlier version saved one inside quotes or brackets, what follows them is hidden only up to white space, and if it saved one directly after an unquoted value's `\`, that value ends with its line.
 - Earlier versions can't open the positions that this one saves.
-- Entries are compared after masking, and a run ends when its source goes quiet. Entries with different timestamps aren't identical.
+- Entries are compared after masking and omitting, and a run ends when its source goes quiet. Entries with different timestamps aren't identical.
+- A source that writes omitted lines isn't quiet. So the entry before an omitted one may wait for `fold_ms`, in case it's repeated, and an entry stays open for as long as its omitted lines keep coming.
+- Omitted text doesn't count toward `batch_bytes`. A part with `continued` set doesn't span the omitted lines before its text.
+- A line that a `\` joins to an entry is a later line, whatever it begins with, and an omitted line's `\` still joins the next. A source's very first line is an entry's first, even if it's indented.
+- Lines that would be sent as a later part of an omitted entry are omitted after a gap too.
+- A changed `omit` applies to the lines that begin at the saved position or later. If that's inside an omitted line or entry, the rest of it stays omitted.
 - Silence closes an entry even in the middle of a line, but the first bytes of a line wait until there are enough to apply the rules.
-- A tag or a pattern can't match a NUL or a byte-order mark at a line's start, and a line with nothing else is an empty one. If an earlier version saved its position after one, the rest of that line is treated as that version would have.
+- A NUL or a byte-order mark after a tag isn't skipped, even for `omit`. A tag or a pattern can't match one at a line's start, and a line with nothing else is an empty one. If an earlier version saved its position after one, the rest of that line is treated as that version would have.
 - CR LF becomes LF, bytes that aren't UTF-8 become U+FFFD, and an entry has no closing line break.
 - A part of a long entry can be over `batch_bytes` by one read, which is at most 64 KiB.
 - A source stops reading while two batches' worth of it is unconfirmed. Retries back off to 30 s, or longer if Retry-After asks. `--once` gives up after five attempts.
