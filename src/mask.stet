@@ -16,7 +16,7 @@ pub type Masker {
   // Names are looked for inside values too, and a byte is hidden if any scan says so. That way a
   // stray quote in one field can't expose the next.
   scans: List<Scan> = [],
-  is_hiding: Bool = false,
+  is_hiding: Bool = false,  // whether the last byte that was fed has a marker in its place
 }
   claim every name in @names { name.size <= @longest_name }
 
@@ -104,6 +104,11 @@ pub fn Masker.feed(edit self, piece: [u8], edit out: List<u8>) {
     if not is_private { out.push(byte) } else if not @is_hiding { out.extend(marker) }
     @is_hiding = is_private
   }
+}
+
+// Reads a piece that won't be shipped, since a private value may begin or end in it.
+pub fn Masker.skip(edit self, piece: [u8]) {
+  for byte in piece { _ = @read(byte) }
 }
 
 // Returns whether this byte is part of a private value.

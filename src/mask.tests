@@ -14,6 +14,22 @@ fn masked(text: Str) -> Text {
   whole
 }
 
+test "a piece that's skipped still opens and closes values, and what's left has one marker" {
+  (before, skipped, after, shipped) = each(
+    ("a", " token='1", " 2' b", "a***' b"),
+    ("token='1", " 2", " 3' b", "token='***' b"),
+    ("token='1", " 2' ", " b", "token='*** b"),
+    ("token='", "1", "2' b", "token='***' b"),
+    ("a", " token", "=1 b", "a=*** b"),
+    ("a", " token=1", " b", "a b"),
+  )
+  var masker = Masker.new(["token"]), out = List<u8>()
+  masker.feed(before, edit out)
+  masker.skip(skipped)
+  masker.feed(after, edit out)
+  expect out.utf8_lossy() == shipped
+}
+
 test "a value with no quotes ends as its separator suggests" {
   expect masked("user=ann password=a,b&c\"d ok") == "user=ann password=*** ok"
   expect masked("password = hunter2\n next") == "password = ***\n next"
