@@ -26,6 +26,7 @@ pub data Point is Json {
   place: Place = :line_start,
   ending: Ending = :no_line_yet,
   masking: mask.Memory = mask.Memory {},
+  omitting: Omitting = :nothing,
 }
 
 // Where the next byte is.
@@ -33,6 +34,9 @@ pub type Place = line_start | own_line | foreign_line
 
 // How the source's latest line ends.
 pub type Ending = no_line_yet | plain | backslash
+
+// What's omitted, as of the source's latest line: just that line, or all of its entry.
+pub type Omitting = nothing | line | entry
 
 pub type Assembler {
   pub readonly rules: Rules,
@@ -45,6 +49,7 @@ pub type Assembler {
   pub readonly own_end: Size,  // where the source's own bytes end, so far
   place: Place,
   ending: Ending,
+  omitting: Omitting,
   open: OpenEntry? = none,
   pub readonly closed: List<Entry> = [],
   // all its entries' texts, before masking
@@ -142,10 +147,10 @@ pub fn Assembler.new(
   claim result.oldest_offset() == from.offset
   claim result.has_only_own_lines() and result.stream.bytes.size == 0
 
-  Point { offset, place, ending, masking } = from
+  Point { offset, place, ending, masking, omitting } = from
   masker = Masker.new(private_fields, masking)
   stream: ProofOnly<Stream> = proof_only(place.empty_stream(rules.tag.bytes))
-  Assembler { rules, max_bytes, masker, offset, own_end: offset, place, ending, stream }
+  Assembler { rules, max_bytes, masker, offset, own_end: offset, place, ending, omitting, stream }
 }
 
 // Returns where to start again in order to get every entry that hasn't been handed over.
@@ -159,7 +164,13 @@ pub fn Assembler.resume_point(self) -> Point {
 fn Assembler.here(self) -> Point {
   claim result.masking.state() == @masker.state()
 
-  Point { offset: @offset, place: @place, ending: @ending, masking: @masker.memory() }
+  Point {
+    offset: @offset,
+    place: @place,
+    ending: @ending,
+    masking: @masker.memory(),
+    omitting: @omitting,
+  }
 }
 
 pub fn Assembler.feed(edit self, bytes: [u8]) {
@@ -308,7 +319,7 @@ fn Assembler.add_to_line(edit self, text: [u8], is_whole: Bool) -> Bool {
 
   proof if @stream.keeps(text) { source_spec.line_grows(@stream, text) }
   match @place {
-    :own_line => @append(@continue_entry(), text)
+    :own_line => @add_to_entry(text)
     :foreign_line => {}
     :line_start => match @rules.classify(text, is_whole) {
       :undecided => return false
@@ -333,25 +344,36 @@ fn Assembler.begin_line(edit self, body: [u8], begins_entry: Bool) {
 
   is_joined = not begins_entry or (@ending is :backslash and @rules.backslash)
   if @ending is :no_line_yet {
-    @append(@begin_entry(), body)
+    @begin_entry(body)
   } else if is_joined {
-    @append(@continue_entry(), concat(["\n", body]))
+    if @omitting is not :entry {
+      @omitting = if @rules.omits(body) { :line } else { :nothing }
+    }
+
+    @add_to_entry(concat(["\n", body]))
   } else {
     @close_entry()
 
     // This is the only reset. An entry that's closed early keeps its masker, since the rest of a
     // private value may follow.
     @masker.reset()
-    @append(@begin_entry(), body)
+    @begin_entry(body)
   }
 
   @place = :own_line
 }
 
-fn Assembler.begin_entry(edit self) -> OpenEntry {
+fn Assembler.begin_entry(edit self, body: [u8]) {
   @close_entry()
-  @empty_entry(is_continued: false)
+  @omitting = if @rules.omits(body) { :entry } else { :nothing }
+  if @is_omitting() { @omit(body) } else { @append(@empty_entry(is_continued: false), body) }
 }
+
+fn Assembler.add_to_entry(edit self, text: [u8]) {
+  if @is_omitting() { @omit(text) } else { @append(@continue_entry(), text) }
+}
+
+fn Assembler.is_omitting(self) -> Bool { @omitting is not :nothing }
 
 // Takes the open entry, or starts another part of it if it's closed or full.
 fn Assembler.continue_entry(edit self) -> OpenEntry {
@@ -383,7 +405,19 @@ fn Assembler.append(edit self, take entry: OpenEntry, text: [u8]) {
   entry.origin = proof_only(Origin { ..entry.origin, plain: entry.origin.plain + text })
   @joined = proof_only(@joined + text)
   @open = entry
-  if text.last() is some(last) {
-    @ending = if last == '\\' { :backslash } else { :plain }
-  }
+  @ending = @ending.after(text)
+}
+
+// The text isn't shipped, but it has the same effect on the lines that follow it.
+fn Assembler.omit(edit self, text: [u8]) {
+  // A later part with nothing to ship mustn't hold the position back.
+  if @open is some(open) and open.is_continued and open.text.is_empty() { @close_entry() }
+  @masker.skip(text)
+  @joined = proof_only(@joined + text)
+  @ending = @ending.after(text)
+}
+
+fn Ending.after(self, text: [u8]) -> Ending {
+  last = text.last() else return self
+  if last == '\\' { :backslash } else { :plain }
 }

@@ -113,6 +113,67 @@ test "with a tag, a file's end does what a line break would" {
   expect rotated.burst(next) == whole.burst("{torn}\n{next}")
 }
 
+fn omitting(patterns: [line_rules.Pattern], max_bytes: Size = 1000) -> Assembler {
+  assembler(Rules { omit: patterns, backslash: true }, max_bytes)
+}
+
+test "an omitted entry takes its later lines with it, and an omitted line goes alone" {
+  (written, shipped): (Str, List<Text>) = each(
+    ("a\nDEBUG\n b\n\n lib\n c\nd\n", ["a", "d"]),
+    ("a\r\n lib\r\n\r\n b\r\n", ["a\n\n b"]),
+    (" lib\n b\nc\n", ["c"]),
+    ("\n\0DEBUG\n b\n\u{feff}c\n\0 lib\n", ["c"]),
+    ("a\\\nDEBUG\n b\n", ["a\\\n b"]),
+    ("a\n lib\\\nb\n", ["a\nb"]),
+    ("a\\\n lib\nb\n", ["a\\", "b"]),
+    ("DEBUG\\\na\nb\n", ["b"]),
+  )
+  var source = omitting(["DEBUG", " lib"])
+  expect source.burst(written) == shipped
+}
+
+test "omitting a line exposes no private value, wherever a restart falls" {
+  (written, shipped) = each(
+    ("a\n lib pin='9\n 9' ok\n", "a***' ok"),
+    ("pin='9\n lib 9\n 9' ok\n", "pin='***' ok"),
+    ("pin='9\n lib 9'\n ok\n", "pin='***\n ok"),
+    ("a\n lib pin:\n 9\n 9\n", "a***"),
+    ("a\n lib pin=9\\\n 9 ok\n", "a\n *** ok"),
+    ("pin=9\\\n lib\\\n 9 ok\n", "pin=***\n *** ok"),
+    ("DEBUG pin='9\n 9\nok\n", "ok"),
+  )
+  log = written.bytes
+  for cut in 0..log.size {
+    var first = omitting(["DEBUG", " lib"])
+    before = first.burst(log[..cut])
+    point = json.decode<Point>(json.encode(first.resume_point()))
+    var second = assembler(first.rules, from: point)
+    expect (before + second.burst(log[point.offset..])).join("") == shipped
+  }
+}
+
+test "nor does a gap in an omitted entry's private value" {
+  var source = omitting(["DEBUG"])
+  source.feed("DEBUG pin='9")
+  _ = source.end_file(leaves_gap: true)
+  expect source.burst("9' ok\n") == ["***' ok"]
+}
+
+test "omitted lines don't cut an entry into parts" {
+  var source = omitting([" lib"], max_bytes: 4)
+  source.feed("a\n" + " lib\n".repeat(9) + " b\n lib\nnext")
+  expect source.take_closed().map(entry => (entry.text, Int(entry.end))) == [("a\n b", 55)]
+}
+
+test "the resume point passes omitted text without waiting for a pause" {
+  var source = omitting(["DEBUG", " lib"])
+  expect source.burst("a") == ["a"]
+  source.feed("\n lib\n lib")
+  expect source.resume_point().offset == 11
+  source.feed("\nDEBUG\n b")
+  expect source.resume_point().offset == 20
+}
+
 // The generated logs are made of lines whose kind and masked form are known.
 table Line   | raw: Str                              | shipped: Str               | is_own: Bool | begins: Bool {
   plain      | "a|12 é\n"                            | "12 é"                     | true         | true

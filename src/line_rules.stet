@@ -1,4 +1,4 @@
-// A source's rules: which lines are its own, and which of them begin an entry.
+// A source's rules: which lines are its own, which of them begin an entry, and which are omitted.
 
 // What a line begins with. %d is a digit, %a is a letter and %% is a percent sign.
 pub type Pattern = Text where is_pattern(it), "can't be empty, and a % has to be in %d, %a or %%"
@@ -10,6 +10,7 @@ pub data Rules {
   starts: List<Pattern> = [],              // if there are any, only these begin an entry
   continues: List<Pattern> = [" ", "\t"],  // these never begin one
   backslash: Bool = false,                 // whether a line that ends in \ is joined to the next
+  omit: List<Pattern> = [],                // these aren't shipped, nor is an entry that they begin
 }
 
 // A line is `undecided` if too little of it has been written to tell.
@@ -89,6 +90,7 @@ pub fn Rules.classify(self, line: [u8], is_whole: Bool) -> LineKind {
     return if is_whole { :continues } else { :undecided }
   }
 
+  if match_any(@omit, body, is_whole) is :too_short { return :undecided }
   match match_any(@continues, body, is_whole) {
     :yes => return :continues
     :too_short => return :undecided
@@ -101,6 +103,9 @@ pub fn Rules.classify(self, line: [u8], is_whole: Bool) -> LineKind {
     :no => :continues
   }
 }
+
+// `body` is what follows the tag, in a line that's no longer undecided.
+pub fn Rules.omits(self, body: [u8]) -> Bool { match_any(@omit, body, is_whole: true) is :yes }
 
 pub fn Rules.can_share_file(self, other: Rules) -> Bool {
   not @tag.starts_with(other.tag) and not other.tag.starts_with(@tag)

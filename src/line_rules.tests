@@ -36,6 +36,15 @@ test "the rules apply to what follows the tag" {
   expect not rules.can_share_file(Rules { tag: each("", "api", "api | ", "api | x") })
 }
 
+test "a line waits until it's known whether it's omitted" {
+  rules = Rules { tag: "a|", omit: ["%d%d DEBUG", " at lib."] }
+  expect rules.classify(each("a|1", "a|12 DEBU", "a| at l").bytes, false) is :undecided
+  expect rules.classify(each("a|12 I", "a|12 DEBUG").bytes, false) is :begins
+  expect rules.kind_of(each("a| at lib.A", "a| at l")) is :continues
+  expect rules.omits(each("12 DEBUG", "12 DEBUGGER", " at lib.A"))
+  expect not rules.omits(each("", "12 DEBU", "12 debug", "x 12 DEBUG", "  at lib.A"))
+}
+
 test "a pattern with an unknown code is refused" {
   expect is_pattern("%%d%a")
   expect not is_pattern(each("", "%", "%x", "%%%"))

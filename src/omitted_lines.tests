@@ -1,0 +1,137 @@
+// These tests run the real main on logs that have lines to omit.
+import json
+import server/scenarios {
+  CommandResult, FakeResponse, PeerRequest, Peers, read_file, set_peer, wait, write_file,
+}
+import ./collector { Record }
+import ./machine { follow, log, ship_once, stop, with_config }
+import ./positions { Positions }
+
+shared type FakeCollector { records: List<Record> = [] }
+
+FakeCollector is Peers {
+  fn respond(edit self, request: PeerRequest) -> FakeResponse {
+    body = json.try_decode<collector.Body>(request.body) else panic("the batch is malformed")
+    expect not body.entries.is_empty() and body.entries.all(record => not record.text.is_empty())
+    @records.append(body.entries)
+    FakeResponse { status: 204 }
+  }
+}
+
+with Peers = FakeCollector {}
+
+fn config(omit: Str, tag: Str = "") -> Text {
+  `{"private_fields":["token"],"sources":[{"name":"a","folder":"logs","file":"a.log","rules":`
+    + `{"tag":"TAG","omit":OMIT}}]}`.replace("TAG", tag).replace("OMIT", omit)
+}
+
+// Returns the records that have come since it was last called.
+fn new_records() -> List<Text> {
+  texts = Peers.records.map(record => {
+    text = if record.continued { "...{record.text}" } else { record.text }
+    count = if record.count == 1 { "" } else { " x{record.count}" }
+    "{text}{count} {record.start}-{record.end}"
+  })
+
+  Peers.records.clear()
+  texts
+}
+
+// Adds the text to the log, and returns what one run ships.
+fn ship(text: Str) -> List<Text> {
+  log("a.log", text)
+  expect ship_once() == CommandResult {}
+  new_records()
+}
+
+fn saved_offset() -> Int {
+  text = read_file("state/positions.json") else panic("the positions are missing")
+  saved = json.try_decode<Positions>(text) else panic("the positions are damaged")
+  (saved.get("a/a.log") else panic("the position is missing")).point.offset
+}
+
+test "later lines are omitted, and their entry still spans them" with scenarios {
+  with_config(config(`["  at lib."]`), () => {
+    expect ship("ERROR token=x\n  at app.A\n  at lib.B\n  at app.C\n  at lib.D\nnext\n")
+      == ["ERROR token=***\n  at app.A\n  at app.C 0-58", "next 58-63"]
+  })
+}
+
+test "an entry whose first line matches is omitted whole" with scenarios {
+  with_config(config(`["%d%d:%d%d DEBUG"]`), () => {
+    expect ship("12:00 INFO up\n12:01 DEBUG pool\n  idle 3\n12:02 INFO DEBUG is on\n")
+      == ["12:00 INFO up 0-14", "12:02 INFO DEBUG is on 40-63"]
+  })
+}
+
+test "repeats are counted after omitting" with scenarios {
+  with_config(config(`["DEBUG", "  at lib."]`), () => {
+    expect ship("retry\n  at lib.A\nDEBUG x\nretry\ndone\n") == ["retry x2 0-31", "done 31-36"]
+  })
+}
+
+test "a line's first bytes wait, and the rest of it is omitted after a restart" with scenarios {
+  with_config(config(`["  at lib."]`), () => {
+    expect ship("ERROR\n  at l") == ["ERROR 0-6"] and saved_offset() == 6
+    expect ship("ib.A") == [] and saved_offset() == 16
+    expect ship("\n  at app.B\n") == ["...\n  at app.B 17-28"]
+  })
+}
+
+test "the position passes omitted text, and is kept when the patterns change" with scenarios {
+  with_config(config(`["DEBUG"]`), () => {
+    expect ship("DEBUG one\n  detail\nDEBUG two\n") == [] and saved_offset() == 29
+    expect ship("  more of two\nDEBUG three\n") == [] and saved_offset() == 55
+    write_file("config.json", config(`[]`))
+    expect ship("") == []
+
+    // Sent as a later part, the rest of that entry would be added to some other one.
+    expect ship("  more of three\nDEBUG four\n") == ["DEBUG four 71-82"]
+  })
+}
+
+test "a pattern applies after the tag and any padding" with scenarios {
+  with_config(config(`["TRACE", "%d%d:%d%d DEBUG"]`, "api | "), () => {
+    expect ship("db | 12:00 INFO other\n\u{feff}api | 12:00 DEBUG one\napi | TRACE two\n") == []
+    expect ship("api | 12:01 DEB") == []
+    expect ship("T paid\n") == ["12:01 DEBT paid 63-85"]
+  })
+}
+
+test "an entry stays omitted after a silence, and a kept one holds the position" with scenarios {
+  with_config(config(`["DEBUG"]`), () => {
+    set_peer("collector", :down)
+    process = follow()
+    for text in ["DEBUG one\n", "  detail\n", "ERROR\nDEBUG two\n", "  detail\n"] {
+      log("a.log", text)
+      wait(5s)
+    }
+
+    expect saved_offset() == 19
+    set_peer("collector", :ok)
+    wait(1m)
+    expect new_records() == ["ERROR 19-25"] and saved_offset() == 44
+    stop(process)
+  })
+}
+
+test "an entry is shipped even if omitted ones never stop coming" with scenarios {
+  with_config(config(`["DEBUG"]`), () => {
+    log("a.log", "ERROR\n")
+    process = follow()
+    for _ in 0..15 {
+      log("a.log", "DEBUG\n")
+      wait(1s)
+    }
+
+    expect new_records() == ["ERROR 0-6"] and saved_offset() > 80
+    stop(process)
+  })
+}
+
+test "a bad pattern stops it from starting" with scenarios {
+  with_config(config(each(`["DEBUG", ""]`, `["100% done"]`, `"DEBUG"`)), () => {
+    outcome = ship_once()
+    expect outcome.exit_code == 2 and outcome.stderr.contains("omit")
+  })
+}
