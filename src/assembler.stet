@@ -373,7 +373,8 @@ fn Assembler.add_to_entry(edit self, text: [u8]) {
   if @is_omitting() { @omit(text) } else { @append(@continue_entry(), text) }
 }
 
-fn Assembler.is_omitting(self) -> Bool { @omitting is not :nothing }
+// Returns whether the source's latest line is omitted.
+pub fn Assembler.is_omitting(self) -> Bool { @omitting is not :nothing }
 
 // Takes the open entry, or starts another part of it if it's closed or full.
 fn Assembler.continue_entry(edit self) -> OpenEntry {

@@ -4,7 +4,7 @@ import server/scenarios {
   CommandResult, FakeResponse, PeerRequest, Peers, read_file, set_peer, wait, write_file,
 }
 import ./collector { Record }
-import ./machine { follow, log, ship_once, stop, with_config }
+import ./machine { follow, log, rotate, ship_once, stop, with_config }
 import ./positions { Positions }
 
 shared type FakeCollector { records: List<Record> = [] }
@@ -126,6 +126,36 @@ test "an entry is shipped even if omitted ones never stop coming" with scenarios
 
     expect new_records() == ["ERROR 0-6"] and saved_offset() > 80
     stop(process)
+  })
+}
+
+test "a line that a rotation cuts short is reported only if it's kept" with scenarios {
+  cut_short = "logship: a: a line was cut short at the end of a file\n"
+  (torn, stderr): (Str, Str) = each(
+    ("a|DEBUG ha", ""),
+    ("a|DEBUG\na| ha", ""),
+    ("a|ERROR\na| lib ha", ""),
+    ("a|ERROR\na| lib\na| ha", cut_short),
+    ("a|DEBUG\na|DEB", cut_short),
+  )
+  with_config(config(`["DEBUG", " lib"]`, "a|"), () => {
+    _ = ship("a|one\n")
+    log("a.log", torn)
+    if each(false, true) { _ = ship("") }
+    rotate("a.log", "a.log.1")
+    log("a.log", "lf\na|two\n")
+    expect ship_once() == CommandResult { stderr }
+    expect Peers.records.last()?.text == "two"
+  })
+}
+
+test "with no tag, the next file may decide that a line is omitted, and go on with it"
+    with scenarios {
+  with_config(config(`["DEBUG"]`), () => {
+    (first, rest) = each(("one\nDEB", "UG x\n y\ntwo\n"), ("one\nDEBUG ", "x\n y\ntwo\n"))
+    expect ship(first) == ["one 0-4"]
+    rotate("a.log", "a.log.1")
+    expect ship(rest) == ["two 15-19"]
   })
 }
 

@@ -59,12 +59,12 @@ pub fn Pipeline.feed(edit self, bytes: [u8], now: MonotonicTime) {
   @fold(now)
 }
 
-// Returns true if that cuts a tagged line of its own short.
+// Returns true if that cuts a tagged line of its own short, and the line isn't omitted.
 pub fn Pipeline.end_file(edit self, leaves_gap: Bool, now: MonotonicTime) -> Bool {
   is_cut_short = @entries.end_file(leaves_gap)
   if is_cut_short { @last_heard = now }
   if leaves_gap { @flush(now) } else { @fold(now) }
-  is_cut_short
+  is_cut_short and not @entries.is_omitting()
 }
 
 // Only a source with nothing left to read can be quiet. Time that's spent behind a slow collector
