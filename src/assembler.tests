@@ -270,7 +270,16 @@ table DrawnTag | text: Str {
 }
 
 type Beginnings = List<Beginning> where it.size <= 3
-data DrawnRules { tag: DrawnTag, starts: Beginnings, continues: Beginnings, backslash: Bool }
+
+data DrawnRules {
+  tag: DrawnTag,
+  starts: Beginnings,
+  continues: Beginnings,
+  backslash: Bool,
+  omit: Beginnings,
+}
+
+fn DrawnRules.without_omit(self) -> DrawnRules { DrawnRules { ..self, omit: [] } }
 
 fn DrawnRules.rules(self) -> Rules {
   Rules {
@@ -278,6 +287,7 @@ fn DrawnRules.rules(self) -> Rules {
     starts: @starts.map(beginning => beginning.pattern),
     continues: @continues.map(beginning => beginning.pattern),
     backslash: @backslash,
+    omit: @omit.map(beginning => beginning.pattern),
   }
 }
 
@@ -336,7 +346,8 @@ fn DrawnRules.joins(self, earlier: [u8], line: [u8]) -> Bool {
     or not (@starts.is_empty() or @starts.any(beginning => beginning.begins(line)))
 }
 
-data ModelEntry { start: Int, end: Int, plain: List<u8> }
+// `is_kept` has an item for each byte of `plain`.
+data ModelEntry { start: Int, end: Int, plain: List<u8>, is_kept: List<Bool> }
 
 fn DrawnRules.entries_in(self, log: [u8]) -> List<ModelEntry> {
   var entries = List<ModelEntry>(), end = 0
@@ -346,28 +357,47 @@ fn DrawnRules.entries_in(self, log: [u8]) -> List<ModelEntry> {
     start = end + written.size - rest.size
     end += written.size + 1
     line = (rest.strip_suffix("\r") else rest).strip_prefix(@tag.text) else continue
+    is_kept = not @omit.any(beginning => beginning.begins(line))
     if edit entries.last() is some(entry) and @joins(entry.plain, line) {
       entry.plain.extend(concat(["\n", line]))
+      entry.is_kept.grow_by(1 + line.size, is_kept)
       entry.end = end
     } else if not line.is_empty() {
-      entries.push(ModelEntry { start, end, plain: line })
+      entries.push(ModelEntry { start, end, plain: line, is_kept: List.filled(line.size, is_kept) })
     }
   }
 
-  entries
+  entries.filter(entry => entry.is_kept[0])
 }
 
-// Each entry gets a new masker, and all of its text at once.
+// Each entry gets a new masker, which says what it would hide if nothing were omitted.
 fn ModelEntry.shipped(self) -> Text {
-  var masker = Masker.new(["pin"]), text = List<u8>()
-  masker.feed(@plain, edit text)
+  var masker = Masker.new(["pin"]), whole = List<u8>(), kept = List<u8?>()
+  for at, byte in @plain {
+    masker.feed([byte], edit whole)
+    if @is_kept[at] {
+      kept.push(if masker.memory().is_hiding { none } else { byte })
+    }
+  }
+
+  if @is_kept.all(is_kept => is_kept) { return whole.utf8_lossy() }
+  var text = List<u8>()
+  for at, shown in kept {
+    if shown is some(byte) {
+      text.push(byte)
+    } else if at == 0 or kept[at - 1] is not none {
+      text.extend("***")
+    }
+  }
+
   text.utf8_lossy()
 }
 
 test "under any rules, a log that's read at once gives the model's entries and offsets" (
-  drawn: DrawnRules,
+  rules: DrawnRules,
   seed: u64,
 ) {
+  drawn = each(rules, rules.without_omit())
   var rng = random.new(seed), source = assembler(drawn.rules())
   log = draw_log(edit rng, drawn.tag.text)
   source.feed(log)
@@ -377,10 +407,11 @@ test "under any rules, a log that's read at once gives the model's entries and o
 }
 
 test "under any rules, so does one that's read in pieces, with pauses and restarts" (
-  drawn: DrawnRules,
+  rules: DrawnRules,
   max_bytes: SmallSize,
   seed: u64,
 ) {
+  drawn = each(rules, rules.without_omit())
   var rng = random.new(seed), source = assembler(drawn.rules(), max_bytes)
   log = draw_log(edit rng, drawn.tag.text)
   var parts = List<Entry>(), at = 0
@@ -408,5 +439,6 @@ test "under any rules, so does one that's read in pieces, with pauses and restar
   expect rejoined(parts) == expected.map(entry => entry.shipped())
   expect parts.filter(part => not part.is_continued).map(part => Int(part.start.offset))
     == expected.map(entry => entry.start)
+  expect parts.all(part => not part.text.is_empty())
   expect every next in 1..parts.size { parts[next - 1].end <= parts[next].start.offset }
 }

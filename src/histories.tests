@@ -1,5 +1,5 @@
 // Draws histories of writes, rotations, gzipping, truncations, outages and restarts, and plays each
-// against the real main. Two of the sources share a file.
+// against the real main. Two of the sources share a file, and only one of those omits lines.
 import json
 import random
 import server/scenarios {
@@ -26,9 +26,10 @@ with Peers = FakeCollector {}
 // The batches are small, so that reads end inside lines and an outage soon stops the reading.
 const config = `
   {"private_fields":["pin"],"batch_entries":2,"batch_bytes":48,"batch_wait_ms":300,"sources":[
-  {"name":"a","folder":"logs","file":"api.log","quiet_ms":500,"rules":{"tag":"a|"}},
+  {"name":"a","folder":"logs","file":"api.log","quiet_ms":500,
+  "rules":{"tag":"a|","omit":["DEBUG"," lib"]}},
   {"name":"b","folder":"logs","file":"api.log","quiet_ms":3000,"rules":{"tag":"b|"}},
-  {"name":"c","folder":"logs","file":"db.log"}]}
+  {"name":"c","folder":"logs","file":"db.log","rules":{"omit":["DEBUG"," lib"]}}]}
   `
 
 const slow_reply = 700ms
@@ -38,13 +39,13 @@ table File | path: Str {
   single   | "db.log"
 }
 
-table Source | file: File | tag: Str {
-  a          | :common    | "a|"
-  b          | :common    | "b|"
-  c          | :single    | ""
+table Source | file: File | tag: Str | omits: Bool {
+  a          | :common    | "a|"     | true
+  b          | :common    | "b|"     | false
+  c          | :single    | ""       | true
 }
 
-type Shape = entry | frames | repeats | burst
+type Shape = entry | frames | repeats | burst | debug | library_frames
 type Health = well | slow | refusing | dropping | down
 
 type Step =
@@ -69,6 +70,7 @@ data ModelSource {
   numbers: List<Int> = [],
   in_current_file: List<Int> = [],
   may_be_lost: List<Int> = [],
+  is_in_omitted_entry: Bool = false,
 }
 
 data ModelFile { written: Int = 0, rotations: Int = 0 }
@@ -80,12 +82,12 @@ type World {
   process: HostProcess? = none,
 }
 
-fn draw_steps(seed: u64, count: Int) -> List<Step> {
+fn draw_steps(seed: u64, count: Int, shapes: [Shape] = Shape.all) -> List<Step> {
   var rng = random.new(seed), steps: List<Step> = [:start]
   for _ in 0..count {
     file = File.all[rng.below(2)]
     steps.push(match rng.below(31) {
-      0..=7 => :write(Source.all[rng.below(3)], Shape.all[rng.below(4)])
+      0..=7 => :write(Source.all[rng.below(3)], shapes[rng.below(shapes.size)])
       8 | 9 => :rename(file)
       10 | 11 => :copy_and_truncate(file)
       12 => :truncate(file)
@@ -146,6 +148,10 @@ fn World.write(edit self, source: Source, shape: Shape) {
       for _ in 0..3 { @write_line(source, "retry {label}") }
     }
     :burst => for _ in 0..5 { @write_line(source, "request {@next_label(source)}") }
+    :debug => @write_line(source, "DEBUG {@next_label(source)} pin=Z")
+    :library_frames => for name in ["lib", "at", "lib"] {
+      @write_line(source, " {name} {@next_label(source)} pin=Z")
+    }
   }
 }
 
@@ -159,15 +165,22 @@ fn World.next_label(edit self, source: Source) -> Text {
 fn World.write_line(edit self, source: Source, body: Str, line_break: Str = "\n") {
   log(source.file.path, "{source.tag}{body}{line_break}")
   edit written = @files[Int(source.file)].written
-  edit shares = @sources[Int(source)].shares
-  begins_entry = shares.is_empty() or not body.starts_with(" ")
-  shares.push(Share { offset: written, text: if begins_entry { "" } else { "\n" }, begins_entry })
+  start = copy written
+  written += source.tag.size + body.size + line_break.size
+
+  edit model = @sources[Int(source)]
+  begins_entry =
+    (model.shares.is_empty() and not model.is_in_omitted_entry) or not body.starts_with(" ")
+  matches = source.omits and (body.starts_with("DEBUG") or body.starts_with(" lib"))
+  if begins_entry { model.is_in_omitted_entry = matches }
+  if matches or model.is_in_omitted_entry { return }
+
+  edit shares = model.shares
+  shares.push(Share { offset: start, text: if begins_entry { "" } else { "\n" }, begins_entry })
   for at, byte in body.bytes {
     text: Text = if byte == 'Z' { "***" } else { "{Char(byte)}" }
-    shares.push(Share { offset: written + source.tag.size + at, text, begins_entry: false })
+    shares.push(Share { offset: start + source.tag.size + at, text, begins_entry: false })
   }
-
-  written += source.tag.size + body.size + line_break.size
 }
 
 fn is_plain(name: Str) -> Bool { read_file("logs/{name}") is not none }
@@ -314,7 +327,9 @@ test "truncating a file at any time loses only that file's lines, and the rest k
   seed: u64,
 ) with scenarios {
   set_time_limit(120s)
-  check_with_losses(draw_steps(seed, 48))
+
+  // Which lines belong to an omitted entry would depend on which were lost.
+  check_with_losses(draw_steps(seed, 48, [:entry, :frames, :repeats, :burst]))
 }
 
 test "so do the lines of a new source that's killed while the collector has its first batch"

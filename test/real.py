@@ -34,8 +34,10 @@ class Collector(BaseHTTPRequestHandler):
         pass
 
 
-def start(name, *options, stderr=None):
+def start(name, *options, stderr=None, omit=None):
     source = {"name": name, "folder": "logs", "file": name}
+    if omit:
+        source["rules"] = {"omit": omit}
     with open(f"{name}.json", "w") as config:
         json.dump({"private_fields": ["password", "token"], "sources": [source]}, config)
     command = [os.environ["PROGRAM"], f"{name}.json", "--state", f"{name}.state", *options]
@@ -187,9 +189,9 @@ def test_padding():
     assert spans("sparse") == [("one", 100_000_000, 100_000_004)]
 
 
-def test_large(name, lines, expected):
+def test_large(name, lines, expected, omit=None):
     append(name, "".join(line + "\n" for line in lines))
-    assert exit_code(start(name, "--once")) == 0
+    assert exit_code(start(name, "--once", omit=omit)) == 0
     assert entries(name) == expected, name
 
 
@@ -211,3 +213,8 @@ test_large("nested", ["token={'Z " * 100_000], ["token=***"])
 test_large("typed", ["token=T(" + "b'Z ', [Z]\n " * 500_000 + ") y"], ["token=*** y"])
 test_large("nested_typed", ["token=T{'Z token: b'Z " * 100_000], ["token=***"])
 test_large("pieces", ["token=Z" + "\\\n Z" * 500_000 + " y"], ["token=***" + "\n ***" * 500_000 + " y"])
+noise = ["DEBUG", " lib"]
+test_large("debug", ["again\nDEBUG token=Z\n detail"] * 500_000, ["again"] * 500_000, noise)
+test_large("long_debug", ["DEBUG " + "x" * 10**7 + "\n y" * 10**6, "z"], ["z"], noise)
+test_large("frames", ["a" + "\n lib" * 10**6 + " token='Z\n Z' b"], ["a***' b"], noise)
+assert spans("frames") == [("a***' b", 0, os.path.getsize("logs/frames"))]
