@@ -2,7 +2,7 @@
 import json { Json }
 import ./line_rules { Rules }
 import ./mask { FieldName, Masker }
-import ./mask_model { after_text, masked }
+import ./mask_model { after_kept, after_text, masked_kept }
 import ./source_spec { Stream, has_begun, without_breaks }
 
 // An entry that's closed early, by a pause or by its size, may turn out to go on. The rest is then
@@ -12,13 +12,25 @@ pub data Entry {
   end: Size,
   text: Text,
   is_continued: Bool,
-  origin: ProofOnly<Origin> = proof_only(Origin { earlier: [], plain: [] }),
+  origin: ProofOnly<Origin> = proof_only(Origin { earlier: [], plain: [], is_kept: [] }),
 }
 
 type OpenEntry { start: Point, text: List<u8> = [], is_continued: Bool, origin: ProofOnly<Origin> }
 
-// An entry's text before masking, and all that its source had joined before that.
-pub spec data Origin { earlier: List<u8>, plain: List<u8> }
+// An entry's text before masking and omitting, and all that its source had joined before that.
+pub spec data Origin { earlier: List<u8>, plain: List<u8>, is_kept: List<Bool> }
+
+spec fn Origin.plus(self, text: [u8], is_kept: Bool) -> Origin {
+  Origin {
+    ..self,
+    plain: @plain + text,
+    is_kept: @is_kept + mask_model.repeated(is_kept, text.size),
+  }
+}
+
+spec fn Origin.omits_nothing(self) -> Bool {
+  every is_kept in @is_kept { is_kept }
+}
 
 // An offset, with all that's needed to go on from it without reading the bytes before it.
 pub data Point is Json {
@@ -52,7 +64,7 @@ pub type Assembler {
   omitting: Omitting,
   open: OpenEntry? = none,
   pub readonly closed: List<Entry> = [],
-  // all its entries' texts, before masking
+  // all its entries' texts, before masking and omitting
   pub readonly joined: ProofOnly<List<u8>> = proof_only([]),
   // all that came before `held`, with a line break where a file ends one
   stream: ProofOnly<Stream>,
@@ -69,6 +81,15 @@ pub type Assembler {
   // Every entry's text has been through the masker.
   claim every entry in @closed { entry.is_masked_part_of(@joined, @masker.names) }
   claim if @open is some(open) { open.is_up_to_date(@masker, @joined) }
+  // No entry is empty, and only a source with patterns to omit has anything omitted.
+  claim every entry in @closed { not entry.text.is_empty() }
+  claim if @rules.omit.is_empty() {
+    (every entry in @closed { entry.origin.omits_nothing() })
+      and if @open is some(open) { open.origin.omits_nothing() and @omitting is :nothing }
+  }
+  claim every method {
+    if @rules.omit.is_empty() and old @omitting is :nothing { @omitting is :nothing }
+  }
   claim every method {
     @rules == old @rules
       and @masker.names == old @masker.names
@@ -76,7 +97,15 @@ pub type Assembler {
   }
   claim every method except [feed, end_file, read] { @stream == old @stream and @held == old @held }
   // The helpers that are left out each do a part of `feed` or `end_file`.
-  claim every method except [add_to_line, begin_line, append, read] {
+  claim every method except [
+    add_to_line,
+    begin_line,
+    begin_entry,
+    add_to_entry,
+    append,
+    omit,
+    read,
+  ] {
     if (old self).has_only_own_lines() { @has_only_own_lines() }
   }
 
@@ -109,19 +138,25 @@ spec fn Place.empty_stream(self, tag: [u8]) -> Stream {
 
 spec fn Entry.is_masked_part_of(self, joined: [u8], names: [List<u8>]) -> Bool {
   (@origin.earlier + @origin.plain).is_prefix_of(joined)
-    and @text == masked(names, @start.masking.state(), @origin.plain).utf8_lossy()
+    and @origin.is_kept.size == @origin.plain.size
+    and @text
+      == masked_kept(names, @start.masking.state(), @origin.plain, @origin.is_kept).utf8_lossy()
 }
 
 spec fn OpenEntry.is_up_to_date(self, masker: Masker, joined: [u8]) -> Bool {
   from = @start.masking.state()
   @origin.earlier + @origin.plain == joined
-    and @text == masked(masker.names, from, @origin.plain)
-    and masker.state() == after_text(masker.names, from, @origin.plain)
+    and @origin.is_kept.size == @origin.plain.size
+    and @text == masked_kept(masker.names, from, @origin.plain, @origin.is_kept)
+    and masker.state() == after_kept(masker.names, from, @origin.plain, @origin.is_kept)
 }
 
-// The entry is a masked stretch of this source's own lines.
+// The entry is a masked stretch of this source's own lines, less any bytes that were omitted.
 pub spec fn Assembler.has_made(self, entry: Entry) -> Bool {
-  @has_only_own_lines() and entry.is_masked_part_of(@joined, @masker.names)
+  @has_only_own_lines()
+    and entry.is_masked_part_of(@joined, @masker.names)
+    and not entry.text.is_empty()
+    and if @rules.omit.is_empty() { entry.origin.omits_nothing() }
 }
 
 pub spec fn Assembler.private_names(self) -> [List<u8>] { @masker.names }
@@ -144,7 +179,7 @@ pub fn Assembler.new(
 ) -> Assembler {
   claim result.rules == rules and result.private_names() == mask.names_of(private_fields)
   claim result.masker == Masker.new(private_fields, from.masking)
-  claim result.oldest_offset() == from.offset
+  claim result.oldest_offset() == from.offset and result.omitting == from.omitting
   claim result.has_only_own_lines() and result.stream.bytes.size == 0
 
   Point { offset, place, ending, masking, omitting } = from
@@ -313,9 +348,7 @@ fn Assembler.add_to_line(edit self, text: [u8], is_whole: Bool) -> Bool {
   claim if not result { not is_whole and identical(self, old self) }
 
   // The masker forgets nothing, unless the rules say that this line begins an entry.
-  claim (old self).begins_entry(text, is_whole)
-    or @masker.state()
-      == after_text(@masker.names, (old @masker).state(), @joined[(old @joined).size..])
+  claim (old self).begins_entry(text, is_whole) or @has_masked_all_since(old self)
 
   proof if @stream.keeps(text) { source_spec.line_grows(@stream, text) }
   match @place {
@@ -330,6 +363,16 @@ fn Assembler.add_to_line(edit self, text: [u8], is_whole: Bool) -> Bool {
   }
 
   true
+}
+
+spec fn Assembler.has_masked_all_since(self, before: Assembler) -> Bool {
+  (from, added) = (before.masker.state(), @joined[before.joined.size..])
+  @masker.state()
+    == if @omitting is :nothing {
+      after_text(@masker.names, from, added)
+    } else {
+      mask_model.after_skipped(@masker.names, from, added)
+    }
 }
 
 spec fn Assembler.begins_entry(self, text: [u8], is_whole: Bool) -> Bool {
@@ -364,12 +407,16 @@ fn Assembler.begin_line(edit self, body: [u8], begins_entry: Bool) {
 }
 
 fn Assembler.begin_entry(edit self, body: [u8]) {
+  claim @joined == old @joined + body and @has_masked_all_since(old self)
+
   @close_entry()
   @omitting = if @rules.omits(body) { :entry } else { :nothing }
   if @is_omitting() { @omit(body) } else { @append(@empty_entry(is_continued: false), body) }
 }
 
 fn Assembler.add_to_entry(edit self, text: [u8]) {
+  claim @joined == old @joined + text and @has_masked_all_since(old self)
+
   if @is_omitting() { @omit(text) } else { @append(@continue_entry(), text) }
 }
 
@@ -386,7 +433,7 @@ fn Assembler.empty_entry(self, is_continued: Bool) -> OpenEntry {
   OpenEntry {
     start: @here(),
     is_continued,
-    origin: proof_only(Origin { earlier: @joined, plain: [] }),
+    origin: proof_only(Origin { earlier: @joined, plain: [], is_kept: [] }),
   }
 }
 
@@ -395,15 +442,19 @@ fn Assembler.append(edit self, take entry: OpenEntry, text: [u8]) {
   proved require entry.start.offset <= @offset
   proved require every earlier in @closed { earlier.start.offset <= entry.start.offset }
   proved require entry.is_up_to_date(@masker, @joined)
+  proved require @omitting is :nothing
+    and if @rules.omit.is_empty() { entry.origin.omits_nothing() }
 
-  proof mask_model.splits_anywhere(
+  proof mask_model.adds_piece(
     @masker.names,
     entry.start.masking.state(),
     entry.origin.plain,
+    entry.origin.is_kept,
     text,
+    true,
   )
   @masker.feed(text, edit entry.text)
-  entry.origin = proof_only(Origin { ..entry.origin, plain: entry.origin.plain + text })
+  entry.origin = proof_only(entry.origin.plus(text, true))
   @joined = proof_only(@joined + text)
   @open = entry
   @ending = @ending.after(text)
@@ -411,9 +462,23 @@ fn Assembler.append(edit self, take entry: OpenEntry, text: [u8]) {
 
 // The text isn't shipped, but it has the same effect on the lines that follow it.
 fn Assembler.omit(edit self, text: [u8]) {
+  proved require @omitting is not :nothing
+
   // A later part with nothing to ship mustn't hold the position back.
   if @open is some(open) and open.is_continued and open.text.is_empty() { @close_entry() }
+  proof if @open is some(open) {
+    mask_model.adds_piece(
+      @masker.names,
+      open.start.masking.state(),
+      open.origin.plain,
+      open.origin.is_kept,
+      text,
+      false,
+    )
+  }
+
   @masker.skip(text)
+  if edit @open is some(open) { open.origin = proof_only(open.origin.plus(text, false)) }
   @joined = proof_only(@joined + text)
   @ending = @ending.after(text)
 }

@@ -108,7 +108,14 @@ pub fn Masker.feed(edit self, piece: [u8], edit out: List<u8>) {
 
 // Reads a piece that won't be shipped, since a private value may begin or end in it.
 pub fn Masker.skip(edit self, piece: [u8]) {
-  for byte in piece { _ = @read(byte) }
+  claim @state() == mask_model.after_skipped(@names, (old self).state(), piece)
+  claim @names == old @names
+
+  for at, byte in piece {
+    invariant @state() == mask_model.after_skipped(@names, (old self).state(), piece[..at])
+
+    _ = @read(byte)
+  }
 }
 
 // Returns whether this byte is part of a private value.

@@ -74,6 +74,78 @@ pub proof fn splits_anywhere(names: [List<u8>], from: State, first: [u8], second
   }
 }
 
+// The same, if only some of the bytes are kept. Whether a byte is hidden goes by the whole text.
+pub spec fn masked_kept(names: [List<u8>], from: State, text: [u8], is_kept: [Bool]) -> [u8] {
+  last = text.last() else return []
+  keeps_last = is_kept.last() else return []
+  before = text[..text.size - 1]
+  kept_before = is_kept[..is_kept.size - 1]
+  shown = masked_kept(names, from, before, kept_before)
+  if not keeps_last { return shown }
+  if not after_text(names, from, text).is_hiding { return shown + [last] }
+  if hides_last_kept(names, from, before, kept_before) { shown } else { shown + "***".bytes }
+}
+
+pub spec fn hides_last_kept(names: [List<u8>], from: State, text: [u8], is_kept: [Bool]) -> Bool {
+  if text.size == 0 or is_kept.size == 0 { return from.is_hiding }
+  if is_kept[is_kept.size - 1] { return after_text(names, from, text).is_hiding }
+  hides_last_kept(names, from, text[..text.size - 1], is_kept[..is_kept.size - 1])
+}
+
+pub spec fn after_kept(names: [List<u8>], from: State, text: [u8], is_kept: [Bool]) -> State {
+  State { ..after_text(names, from, text), is_hiding: hides_last_kept(names, from, text, is_kept) }
+}
+
+pub spec fn after_skipped(names: [List<u8>], from: State, text: [u8]) -> State {
+  State { ..after_text(names, from, text), is_hiding: from.is_hiding }
+}
+
+pub spec fn repeated(flag: Bool, count: Int) -> [Bool] {
+  claim result.size == max(count, 0) and every item in result { item == flag }
+
+  if count <= 0 { [] } else { repeated(flag, count - 1) + [flag] }
+}
+
+// With every byte kept, that's the text's masked form.
+pub proof fn keeping_all_changes_nothing(
+  names: [List<u8>],
+  from: State,
+  text: [u8],
+  is_kept: [Bool],
+) {
+  require is_kept.size == text.size and every flag in is_kept { flag }
+  claim masked_kept(names, from, text, is_kept) == masked(names, from, text)
+  claim after_kept(names, from, text, is_kept) == after_text(names, from, text)
+
+  if text.size > 0 {
+    keeping_all_changes_nothing(names, from, text[..text.size - 1], is_kept[..text.size - 1])
+  }
+}
+
+// That's what comes of masking the pieces that are kept, and skipping the others.
+pub proof fn adds_piece(
+  names: [List<u8>],
+  from: State,
+  text: [u8],
+  is_kept: [Bool],
+  piece: [u8],
+  keeps_piece: Bool,
+) {
+  require is_kept.size == text.size
+
+  spec was = after_kept(names, from, text, is_kept)
+  spec flags = is_kept + repeated(keeps_piece, piece.size)
+  claim after_kept(names, from, text + piece, flags)
+    == if keeps_piece { after_text(names, was, piece) } else { after_skipped(names, was, piece) }
+  claim masked_kept(names, from, text + piece, flags)
+    == masked_kept(names, from, text, is_kept)
+      + if keeps_piece { masked(names, was, piece) } else { [] }
+
+  if piece.size > 0 {
+    adds_piece(names, from, text, is_kept, piece[..piece.size - 1], keeps_piece)
+  }
+}
+
 // The byte at each place that mask_spec calls private is hidden.
 pub proof fn hides_private_bytes(names: [List<u8>], from: State, text: [u8]) {
   require last_is_private(names, lowered(text))
