@@ -111,11 +111,7 @@ pub fn Masker.skip(edit self, piece: [u8]) {
   claim @state() == mask_model.after_skipped(@names, (old self).state(), piece)
   claim @names == old @names
 
-  for at, byte in piece {
-    invariant @state() == mask_model.after_skipped(@names, (old self).state(), piece[..at])
-
-    _ = @read(byte)
-  }
+  for byte in piece { _ = @read(byte) }
 }
 
 // Returns whether this byte is part of a private value.
