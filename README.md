@@ -1,6 +1,6 @@
 # logship
 
-Follows several log files at once, joins their lines into whole entries, masks private fields, folds repeats into a count and POSTs batches to a collector. After a restart it carries on from its saved positions.
+Follows several log files at once, joins their lines into whole entries, masks private fields, leaves out noisy lines, folds repeats into a count and POSTs batches to a collector. After a restart it carries on from its saved positions.
 
 ## Running it
 
@@ -31,20 +31,29 @@ See [example/config.json](example/config.json).
 | `rules.starts` | `[]` | If there are any, a line that begins with none of them continues it too |
 | `rules.backslash` | `false` | Whether a line that ends in `\` is joined to the next |
 | `rules.tag` | `""` | In a file that sources share, what this one's lines begin with. It's removed |
+| `rules.omit` | `[]` | A line that begins with one of these isn't shipped. If it's an entry's first, none of the entry is |
 
 In `rotated`, the `*` stands for a digit and then any digits, `.`, `-`, `_` or `T`, and the whole name has to match. Adding or changing it keeps the source's position. It needs just one `*`, and can't have a `/`, end in `.gz`, `.bz2`, `.xz` or `.zst`, or match the source's own `file`. Nor will the program start if any name could belong to two logs in one folder, whether or not that file exists. Sources that share a file have one log.
 
-In `continues` and `starts`, `%d` is a digit, `%a` is a letter and `%%` is a percent sign.
+In `continues`, `starts` and `omit`, `%d` is a digit, `%a` is a letter and `%%` is a percent sign.
 
 Any NULs and UTF-8 byte-order marks at a line's start are skipped before its tag and rules apply, and aren't shipped. Offsets still count them, and an entry's `start` is after them. Anywhere else in a line they stay.
 
 Sources may have separate files, or share one. In a shared file, every line has to be written whole and begin with its source's tag. A line with no known tag isn't shipped.
 
-For a source with a tag, moving on to the next file ends the line, as a line break would. The rest of a line that a rotation split has no tag, so it isn't shipped. If the line was the source's own, it says so on standard error, with no change to its exit code:
+For a source with a tag, moving on to the next file ends the line, as a line break would. The rest of a line that a rotation split has no tag, so it isn't shipped. If the line was the source's own, and isn't omitted, it says so on standard error, with no change to its exit code:
 
     logship: api: a line was cut short at the end of a file
 
 Without a tag, a line goes on into the next file.
+
+## What's omitted
+
+With `"omit": ["%d%d:%d%d DEBUG", "\tat org.springframework."]`, a source leaves out its debug entries and those frames. If an entry's first line matches, all of the entry is omitted, even what comes after a silence or a restart. If a later line matches, just that line is, with the line break before it. As with the other rules, a line's first bytes wait until there are enough to tell.
+
+Entries begin and end where they would without `omit`, and a whole entry's `start` and `end` span its omitted lines. Repeats are counted after omitting, so an omitted entry doesn't part two of them. The position moves past omitted text with nothing sent or logged, and changing `omit` keeps it.
+
+Masking goes by the whole entry, with its omitted lines. If a private value opens in one of those, what's left of it is still shipped as `***`.
 
 ## What's masked
 
@@ -88,7 +97,7 @@ A `.gz` that doesn't unpack whole, with the right checksums, is passed over, and
 
     {"entries":[{"source":"api","start":190,"end":235,"count":3,"continued":false,"text":"retrying"}]}
 
-A 2xx response confirms a batch. Otherwise it's sent again with the same `Idempotency-Key` header. Nothing is ever dropped, so a batch that the collector always refuses holds up every source until it's accepted. `start` and `end` are byte offsets, which count on through a source's rotated files. After a crash, the latest entries may come again, and `start` then goes back.
+A 2xx response confirms a batch. Otherwise it's sent again with the same `Idempotency-Key` header. No batch is ever dropped, so a batch that the collector always refuses holds up every source until it's accepted. `start` and `end` are byte offsets, which count on through a source's rotated files. After a crash, the latest entries may come again, and `start` then goes back.
 
 If an entry goes on after a silence, or is very long, the rest comes with `continued` set. Add its text to the end of that source's last entry.
 
@@ -108,12 +117,12 @@ A gzipped file is known by its text's size and last KiB, so there are look-alike
 - What a service writes to a file after it's been gzipped and removed is shipped only if the source still has the file open. A restart in the middle of that logs a loss, and ships the `.gz` again.
 - A position from an earlier version doesn't know the text of the file before its own, so that may come again if its `.gz` is no older than the file being read.
 
-The rest of a tagged line that a rotation split is dropped unread. If that's where a multiline secret opens, as with `a|token=` in one file and then `"one` and `a|  two three"` in the next, its later lines aren't known to be private, and `three"` is shipped. Only `cut short` is logged.
+The rest of a tagged line that a rotation split is dropped unread. If that's where a multiline secret opens, as with `a|token=` in one file and then `"one` and `a|  two three"` in the next, its later lines aren't known to be private, and `three"` is shipped. Only `cut short` is logged, and not even that if the split line is omitted.
 
 ## What's proved
 
 **Sources stay apart.**
-- Apart from CR and LF, the text that a source joins is exactly what follows the tag in its own lines, in order, however the reads fall. A line begins after any NULs and byte-order marks, and for a source with a tag it ends with its file. Each entry is a masked stretch of that text.
+- Apart from CR and LF, the text that a source joins is exactly what follows the tag in its own lines, in order, however the reads fall. A line begins after any NULs and byte-order marks, and for a source with a tag it ends with its file. Each entry is a masked stretch of that text, less any bytes that were omitted.
 - An entry waits among its own source's, and a request has one record for each in its batch, unchanged and under that source's name.
 - It doesn't start if two sources have one name, or could take the same line of a file whose folder they spell alike.
 - Only tested: that no name belongs to two logs, which bytes are read from the files, noticing a file's end or a gap in them, where lines and entries end, and other spellings of a folder. After a restart, the proof believes what the saved position says of the line that it's in.
@@ -123,6 +132,12 @@ The rest of a tagged line that a rotation split is dropped unread. If that's whe
 - It hides each byte of a quoted value, and of an unquoted one that begins with a letter or a digit, up to its first white space, comma or `}`. If a `\` and a line break end that, it hides the next piece in the same way. It also hides a `b'…'` or `u'…'` string up to its closing quote, and a value such as `Token(…)` up to its first closing bracket. That's where only spaces, quotes and terminal codes come between the name and its `=` or `:`, and only spaces and terminal codes after that.
 - It hides nothing until a private name has come, and then an `=` or `:`. If a text's only private name is in a field like `pin=12 ` or `pin='1 2' `, all but that value is unchanged.
 - Only tested: the other forms in the table above, such as blocks and `Token {` with its space, what follows a closing quote or bracket, and where any other value ends.
+
+**Omitting exposes nothing.**
+- A byte that's kept is hidden just if it would be with nothing omitted.
+- A source without `omit` has no byte left out of an entry, and never begins to omit a line. It may finish one, or an entry, that its saved position is in.
+- No entry that a reader hands over has empty text.
+- Only tested: which lines are omitted, that they're the same however reads, pauses and restarts fall, that the position moves past them, and that nothing is logged for them.
 
 **Positions stay behind.**
 - A reader hands over every entry that's ready, in order, and gives no position past one that it's still joining, counting or handing over.
@@ -140,8 +155,8 @@ The rest of a tagged line that a rotation split is dropped unread. If that's whe
 ## What's tested
 
 - What's hidden of a value and of what follows it, against a model.
-- Joining, against a model, with generated rules, lines, reads, pauses and restarts.
-- The whole program, on generated histories of writes, torn lines, rotations, gzipping, truncations, outages, stops and kills, with two of its sources in one file. After each step, every record and saved position is compared with what was written and confirmed. Where a truncation may lose lines, only the order and the arrival of the rest are compared.
+- Joining and omitting, against a model, with generated rules, lines, reads, pauses and restarts.
+- The whole program, on generated histories of writes, omitted lines, torn lines, rotations, gzipping, truncations, outages, stops and kills, with two of its sources in one file. After each step, every record and saved position is compared with what was written and confirmed. Where a truncation may lose lines, none are omitted, and only the order and the arrival of the rest are compared.
 - The whole program in simulation, on generated logs, with crashes, power cuts and a failing disk or collector.
 - The order of rotated files and the naming of compressed ones, on generated folders. Those include late writes, files that begin alike, and lines that a rotation cuts.
 - That every byte is read once and in order when files are gzipped at generated moments, with their times kept or not. Those files are often alike in text and time.
