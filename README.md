@@ -121,36 +121,44 @@ The rest of a tagged line that a rotation split is dropped unread. If that's whe
 
 ## What's proved
 
+These gaps apply to every rule below. They're only tested:
+- **Reading:** which bytes are read from the files, and noticing a file's end or a gap between files.
+- **Joining:** where lines and entries begin and end, and that no entry, or part of one, is dropped while it's being joined.
+- **Restarts:** that a source carries on from its own saved position, in the right file, and still knows which line and which private value it was in.
+
 **Sources stay apart.**
-- Apart from CR and LF, the text that a source joins is exactly what follows the tag in its own lines, in order, however the reads fall. A line begins after any NULs and byte-order marks, and for a source with a tag it ends with its file. Each entry is a masked stretch of that text, less any bytes that were omitted.
-- An entry waits among its own source's, and a request has one record for each in its batch, unchanged and under that source's name.
-- It doesn't start if two sources have one name, or could take the same line of a file whose folder they spell alike.
-- Only tested: that no name belongs to two logs, which bytes are read from the files, noticing a file's end or a gap in them, where lines and entries end, and other spellings of a folder. After a restart, the proof believes what the saved position says of the line that it's in.
+- Apart from CR and LF, the text that a source joins is exactly what follows the tag in its own lines, in order, however the reads fall. A line begins after any NULs and byte-order marks, and for a source with a tag it ends with its file.
+- Each entry is a masked stretch of that text, less any bytes that were omitted.
+- A request has one record for each entry in its batch, unchanged and under its own source's name.
+- The program doesn't start if two sources have one name, or could take the same line of a file whose folder they spell alike.
+- Only tested: other spellings of a folder, and that no file name belongs to two logs.
 
 **Private values are masked.**
-- However a text is split, the masker writes the same bytes: `***` for each hidden stretch, and every other byte in its place. It forgets nothing at a pause, or at any line but one that the rules say begins an entry. A resume point holds all that it knows, so long as the private fields stay the same.
-- It hides each byte of a quoted value, and of an unquoted one that begins with a letter or a digit, up to its first white space, comma or `}`. If a `\` and a line break end that, it hides the next piece in the same way. It also hides a `b'…'` or `u'…'` string up to its closing quote, and a value such as `Token(…)` up to its first closing bracket. That's where only spaces, quotes and terminal codes come between the name and its `=` or `:`, and only spaces and terminal codes after that.
-- It hides nothing until a private name has come, and then an `=` or `:`. If a text's only private name is in a field like `pin=12 ` or `pin='1 2' `, all but that value is unchanged.
-- Only tested: the other forms in the table above, such as blocks and `Token {` with its space, what follows a closing quote or bracket, and where any other value ends.
+- However a text is split across reads and pauses, it's masked in the same way: `***` for each hidden stretch, and every other byte in its place. Masking starts afresh only at a line that begins an entry.
+- This much of a value is hidden, if only spaces, quotes and terminal codes come between the name and its `=` or `:`, and only spaces and terminal codes after that:
+  - A value in quotes, or a `b'…'` or `u'…'` string, up to its closing quote.
+  - An unquoted value that begins with a letter or a digit, up to its first white space, comma or `}`. If it ends its line with `\`, so is its next piece.
+  - A typed value such as `Token(…)`, up to the first closing bracket of any kind.
+- Nothing is hidden until a private name has come, and then an `=` or `:`. If a text's only private name is in a field like `pin=12 ` or `pin='1 2' `, all but that value is unchanged.
+- Only tested: the rest of [What's masked](#whats-masked). That includes the later words of `name: two words`, values that begin with a bracket or another symbol, blocks, `Token {` with its space, and what follows a closing quote or bracket.
 
 **Omitting exposes nothing.**
-- A byte that's kept is hidden just if it would be with nothing omitted.
-- A source without `omit` has no byte left out of an entry, and never begins to omit a line. It may finish one, or an entry, that its saved position is in.
-- No entry that a reader hands over has empty text.
+- Each byte that's kept is hidden or shown just as it would be with nothing omitted.
+- A source without `omit` never begins to omit a line or an entry. It may finish omitting one that its saved position is in.
+- No entry has empty text.
 - Only tested: which lines are omitted, that they're the same however reads, pauses and restarts fall, that the position moves past them, and that nothing is logged for them.
 
 **Positions stay behind.**
-- A reader hands over every entry that's ready, in order, and gives no position past one that it's still joining, counting or handing over.
-- A source's safe position never passes an entry that's waiting for confirmation.
-- Each position that's saved is one that was safe for that very source, or the one that this run started from. Nothing else is saved.
-- Checked on every call: that no entry or position reaches the outbox behind its source's latest position.
-- Only tested: that a reader starts from its own saved position, finds its file again and skips no later one, and that every source's position is saved, moves on and outlasts a power cut.
+- A source queues every entry that's ready, in order. Its position never passes the `start` of an entry that's still being joined, counted or queued, or that's waiting for confirmation.
+- Each position that's saved is such a position of that very source, or the one that this run started from.
+- Checked on every call: that no entry or position is queued behind its source's latest position.
+- Only tested: that `start` really is the first byte of an entry, or of the first of its repeats, and that every source's position is saved, moves on and outlasts a power cut.
 
 **Nothing leaves unconfirmed.** A batch holds each source's oldest waiting entries in order, and they're forgotten only after a request with that batch has succeeded. That every entry is sent in the end is only tested.
 
 **Unpacking writes no file.** Only the code that saves the positions writes to one. Only tested: that none of a damaged `.gz` is shipped, that a whole one gives the right bytes, and finding a file again once it's gzipped.
 
-**Folding is exact.** Unfolding the runs gives back the texts of all the closed entries, in the same order. A later part of an entry is never folded with a neighbor on either side. Only tested: where a run's bytes end, and which parts are later ones.
+**Folding is exact.** Repeating each text by its count gives back the texts of all the finished entries, in the same order. A part with `continued` set is never folded with a neighbor on either side. Only tested: a record's `end`, and which parts have `continued` set.
 
 ## What's tested
 
