@@ -67,3 +67,73 @@ Shipping that's held up or repeated:
 - While something writes to a rotated file twice a second, none of the current file is shipped.
 - A link with a plain rotated name that leads out of the folder, or to itself, stops its source. That's logged, and the run exits with 1.
 - Confirmed entries can come again after a clean stop, though README.md mentions only a crash. With 20 rotated files of one entry each, and SIGTERM before the source went quiet, 18 came twice.
+
+## 2027-01-07, a second review, at 497bc96
+
+The code is the same, so all of the above is still open. I looked where that review didn't, and found nothing wrong with:
+- https with a trusted, an untrusted and a misnamed certificate, odd collector URLs and tokens, Retry-After, and odd 2xx replies.
+- 400 upgrades from four earlier builds, each stopped at a random byte of a log with secrets, which was then often rotated or gzipped.
+- Following a log that Python's RotatingFileHandler turns over several times a second, with stops and kills, and one that's copied, truncated and gzipped.
+- Misspelled and repeated config keys, odd file names and times, a pipe for a log, a folder whose link is moved, and `nohup`.
+
+I also tried files that may not be opened, files with the same time or banner, reused inodes, crowded folders, and Node's output. The examples are written as above, and again a run exited with 0 and wrote nothing to standard error, unless I say otherwise.
+
+### Bugs, worst first
+
+**7. An old file with the same banner is shipped in place of lost lines, and no loss is logged.** It takes a log of which only the banner has been read.
+- Input: a.log.1 has `started⏎last year⏎` and is a day old, and a.log has `started⏎`. Run, as a new source. Add `unread⏎`, then `: > a.log`, and write `new⏎`. Run again. Removing a.log, or moving it to another folder, does the same.
+- Right: `new` (8 to 12), and `its file was truncated or lost`, as happens if a.log.1 begins differently. NOTES.md says that only a file that was rotated since can be the copy, and "If there's none … a loss is logged".
+- Seen: `last year` (8 to 18) and `new` (18 to 22). If the old file had been shipped, its lines come again under new offsets, so the collector can't tell that they're repeats. That happens when following too.
+
+**8. Of two rotated files with the same time, the later is lost if their names count up.** Times tie on a file system that keeps whole seconds. I set them by hand, since this one gave no ties.
+- Input: a.log has `one⏎`, from 12:00:00. Run. Rename it to a.log.1799318847. Then a.log.1799318848 has `two⏎`, also from 12:00:00, and a.log has `three⏎`. Run again.
+- Right: `two` and `three`, as it ships if the names are a.log.2 and a.log.1. See rule 4, and README.md, where an earlier date counts as older. None of its limits covers plain files that tie.
+- Seen: only `three`. It's the same with dates such as a.log.20270107120000, and with a-9.log and a-10.log for `"rotated": "a-*.log"`, though a-8.log and a-9.log work.
+- If both are unread, they come in the wrong order: a.log.20270106 was shipped before a.log.20270105.
+
+**9. A file that isn't in the config is shipped as the source's own.** It has to begin with all that had been read, and be given the log's inode, which ext4 did on each of three tries.
+- Input: a.log has `started⏎`. Run. Then `mv a.log a.log.1; xz a.log.1`. Another service creates other.log with `started⏎other service⏎`, and then a new a.log gets `mine⏎`. Run again.
+- Right: only `mine`. Nobody asked for other.log to be sent anywhere, and it was never this source's file.
+- Seen: `other service` (8 to 22) and `mine`, both under source `a`. After a plain `rm a.log`, an indented line of other.log came with `continued` set, which puts two services' lines in one entry.
+
+**10. A color inside a private value's brackets wipes out the rest of the entry.**
+- Input: `login token=[ESC[32m'x'ESC[39m] user=ann⏎  at f⏎`. Node prints any private array or object like that when its colors are on.
+- Right: `login token=*** user=ann⏎  at f`, as it ships without the colors. The value's bracket is closed, and README.md says that the value ends there if white space comes next.
+- Seen: `login token=***`. With Node's output for `{token: ["x"], user: "ann", error: new Error("disk full")}`, the user, the error and its whole stack trace were gone.
+
+**11. An old file that may not be opened stops its source at a truncation, until someone removes it or changes its mode.** I ran these without root's right to ignore modes.
+- Input: a.log.9 is years old and has mode 000, and a.log has `one⏎`. Run, as a new source, which ships `one`. Then `echo two > a.log`, and run again.
+- Right: `two`, with a loss logged. NOTES.md says that if no copy is found, "the next file is read from its start". a.log.9 is from before the source began, so it's neither a copy nor ever to be shipped.
+- Seen: nothing shipped, `"logs/a.log.9": access is denied`, and exit 1, in that run and the next. An old a.log.9.gz does the same.
+
+**12. Many sources in one folder take minutes and gigabytes to start.**
+- Input: 1,000 sources in one folder, as on a syslog server with a file for each host. Each has 30 old gzipped files and one new line. Run, add a line to each, and run again.
+- Right: about a second. With a folder for each source, the same runs took 0.6 s and 0.9 s, in 23 MB.
+- Seen: 38 s in 1.2 GB, and then 199 s in 2.4 GB. With 300 sources, the second run took 15 s.
+
+**13. A whole `.gz` is passed over as damaged if it's reached by an absolute link, even inside the folder.**
+- Input: after a run on a.log, rename it to a.log.2. Then `echo two | gzip > old/x.gz; ln -s "$PWD/old/x.gz" a.log.1.gz; echo three > a.log`, and run again.
+- Right: `two` and `three`, as it ships with a relative link, or an absolute one to a plain file. NOTES.md counts a link as damaged only if it leads nowhere or out of the folder.
+- Seen: only `three`, and `passed over a.log.1.gz, which is damaged`.
+
+### For the owner to decide
+
+I saw each of these too. They follow from README.md or NOTES.md, but could hurt a user.
+
+Secrets that are shipped:
+- All but the first line of a long key that Node's `console.log` prints, since it writes `token: 'line 1\n' +⏎    'line 2'`. Python's `pprint` form, `'token': 'aaa '⏎   'bbb'`, leaks in the same way.
+- The later words of a value whose quotes are doubled, as CSV and SQL do: `""password"":""my, very secret""` and `password=''my secret''`.
+- The rest of `token=<Token abc>`, of `password="""a "b" c"""`, and of a typed value with a color between its name and its bracket.
+- All of `password[]=s3` and `user%5Bpassword%5D=s3`.
+- `password=x`, if the config lists `"password "` or `"password="`. It starts with no warning.
+
+Lines that are lost or misplaced:
+- After a gap, indented lines come with `continued` set. So if `ERROR A⏎  at a⏎` was shipped and a `.xz` is passed over, another error's `  at b2` is added to A's trace. Only the gap is logged.
+- An unread a.log.1.zip, a.log.2027-01-06T12 or a.log.2027-01-06_12:00:00 is skipped with nothing logged. If `rotated` matches a `.zip`, its packed bytes are shipped as text.
+- A job that rewrites its log with the same text, as `echo backup ok > a.log` does, has only its first run shipped. Nothing is logged.
+- If a log is removed with unread lines, runs exit with 0 and log nothing until a new file has bytes.
+- An apostrophe in a value's brackets, as in `token=Token(name=O'Brien)`, hides the rest of the entry. So does `password=\"abc\"`.
+
+Shipping that's held up or repeated:
+- A file that may not be opened holds up its source even if it has been shipped in full, or is just a backup of the current file, such as a.log.20270107. That's logged.
+- Moving the folder with `cp -a`, as to a new disk, logs a loss and ships the current file again under new offsets.
