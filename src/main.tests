@@ -109,6 +109,24 @@ test "so is a block after a quoted name, but not the lines under any other value
   check_shipped("{written}\nnext\n", [first, "next"])
 }
 
+test "a secret that's printed in quoted pieces is hidden in all of them" with scenarios {
+  (green, plain) = ("\u{1b}[32m", "\u{1b}[39m")
+  (written, entries): (Text, List<Text>) = each(
+    (
+      "cfg \{\n  token: 'aa\\n' +\n    'bb\\n' +\n    \"c'c\",\n  user: 'ann'",
+      ["cfg \{\n  token: '***' +\n    '***' +\n    \"***\",\n  user: 'ann'"],
+    ),
+    (
+      "token: {green}'aa\\n'{plain} +\n  {green}'bb\\n'{plain} +\n  {green}\"c'c\"{plain},\n  ok",
+      ["token: ***'***'***\n  {green}'***'***\n  {green}\"***\"***\n  ok"],
+    ),
+    ("\{'token': 'aaa '\n   'bbb'}", ["\{'token': '***'\n   '***'}"]),
+    ("token: 'a' +\n  at f", ["token: '***' +\n  at f"]),
+    ("token: 'a' +\n'next'", ["token: '***' +", "'next'"]),
+  )
+  check_shipped("{written}\n", entries)
+}
+
 test "grep's and tput's codes don't defeat masking" with scenarios {
   (grep, tput) = ("\u{1b}[m\u{1b}[K", "\u{1b}(B\u{1b}[m")
   (written, shipped) = each(
