@@ -1,5 +1,8 @@
 # Notes
 
+## Open questions
+- Should a later piece of a quoted value be allowed its own `b` or `u`, as when Python's `pprint` wraps a long byte string? For now that letter parts the pieces, so the later ones are shipped.
+
 ## Rules that must always hold
 1. Lines from different sources never end up in one entry, even across a rotation and a restart.
 2. A named private field is masked, even when it was split across reads, pauses or restarts, or its name or the start of its value is in an omitted line. That goes for all of a typed value, such as `Token(…)` or `b'…'`, which never has less hidden than an unquoted value would.
@@ -38,6 +41,7 @@
 - A value that a `\` carries on skips empty lines, and its next piece is unquoted even if it begins with a quote or a bracket. If nothing came before the `\`, the value begins on the next line, and may be of any kind.
 - Brackets that nest more than 16 deep in a private value hide the rest of the entry.
 - If a version that didn't know typed values saved its position in the middle of one, that value is finished as an unquoted one. If an earlier version saved one inside quotes or brackets, what follows them is hidden only up to white space, and if it saved one directly after an unquoted value's `\`, that value ends with its line.
+- If an earlier version saved its position past the end of a quoted piece, the value's later pieces are shipped.
 - Earlier versions can't open the positions that this one saves.
 - Entries are compared after masking and omitting, and a run ends when its source goes quiet. Entries with different timestamps aren't identical.
 - A source that writes omitted lines isn't quiet. So the entry before an omitted one may wait for `fold_ms`, in case it's repeated, and an entry stays open for as long as its omitted lines keep coming.

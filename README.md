@@ -72,6 +72,8 @@ If the hidden text of an unquoted value ends its line with `\`, and the entry go
 
 A value in quotes or brackets ends with them if white space, a quote or one of `,;}])>` comes next. After any other byte it goes on as far as the first three rows say, or to the next white space if that's further. So `password: {noop}my secret` is shipped as `password: ***`.
 
+A quoted value goes on in its entry's next quoted piece, if all that parts them is white space with a line break, any terminal codes, and at most one `+`. So a key that's printed as `token: 'aa\n' +` and then `  'bb'` is shipped as `token: '***' +` and `  '***'`. A `b'…'` or `u'…'` string goes on in the same way, but **a later piece that has its own `b` or `u` is shipped.**
+
 A typed value begins with a type's name and then `(`, `[` or `{`, or with `b` or `u`, in either case, and then a quote. A type's name is an ASCII letter, then any ASCII letters, digits, `_`, `.`, `:` or `$`. If a colon follows the field's name, one space may come before the bracket, as in `token: Token {`. So `Login(token=Token(id=3, value='s3cret'), user='ann')` is shipped as `Login(token=*** user='ann')`.
 
 Nothing else before a bracket or a quote makes a value longer. `token=abc (expired)` gives `token=*** (expired)`, and `token=Token {…}`, `token=Box<T>(…)`, `token=new Token(…)` and `token=r'…'` are masked only up to their first white space.

@@ -39,11 +39,18 @@ pub type Scan =
   | typed_escaped(reach: Reach, quote: u8, depth: Depth)
   | typed_bracketed(reach: Reach, depth: Depth)
   | typed_just_closed(reach: Reach, by: u8)
+  // A quoted value may go on in another quoted piece, on a later line.
+  | between_pieces(Reach, Parting)
+  | color_between_pieces(Reach, Parting)
 
 pub Scan is Json
 
+// What has come since a quoted piece, besides spaces, tabs and terminal codes.
+pub data Parting { has_line_break: Bool = false, has_plus: Bool = false }
+
 // What a byte does to a scan. `next` is none once the field is over, or turns out not to be one.
-pub data Step { is_private: Bool, next: Scan? }
+// Where the field may go on in two ways, `branch` is a scan for the other.
+pub data Step { is_private: Bool, next: Scan?, branch: Scan? = none }
 
 const escape: u8 = 0x1b  // It begins a terminal's code, which ends at its first letter.
 
@@ -77,7 +84,10 @@ pub fn Scan.step(self, byte: u8) -> Step {
     }
     :escaped(reach, quote, depth) => hide(:quoted(reach, quote, depth))
     :bracketed(reach, depth) => hide(in_brackets(reach, depth, byte))
-    :just_closed(reach, closer) => after_closing(reach, closer, byte)
+    :just_closed(reach, closer) => Step {
+      ..after_closing(reach, closer, byte),
+      branch: toward_piece(reach, closer, byte),
+    }
     :rest_of_entry => hide(self)
     :string_prefix(reach) if byte is '"' | '\'' => hide(:typed_quoted(reach, byte, 0))
     :string_prefix(reach) | :type_name(reach) => in_type_name(reach, byte)
@@ -87,7 +97,13 @@ pub fn Scan.step(self, byte: u8) -> Step {
     :typed_bracketed(reach, depth) => hide(in_brackets(reach, depth, byte).typed())
     :typed_just_closed(reach, closer) if doubles_quote(closer, byte) =>
       hide(:typed_quoted(reach, byte, 0))
-    :typed_just_closed(reach, _) => in_bare(reach, byte)
+    :typed_just_closed(reach, closer) => Step {
+      ..in_bare(reach, byte),
+      branch: toward_piece(reach, closer, byte),
+    }
+    :between_pieces(reach, parting) => show(between_pieces(reach, parting, byte))
+    :color_between_pieces(reach, parting) =>
+      show(if byte.is_letter() { :between_pieces(reach, parting) } else { self })
   }
 }
 
@@ -205,3 +221,18 @@ fn after_closing(reach: Reach, closer: u8, byte: u8) -> Step {
 }
 
 fn doubles_quote(closer: u8, byte: u8) -> Bool { byte is '"' | '\'' and byte == closer }
+
+fn toward_piece(reach: Reach, closer: u8, byte: u8) -> Scan? {
+  if closer is '"' | '\'' { between_pieces(reach, Parting {}, byte) } else { none }
+}
+
+fn between_pieces(reach: Reach, parting: Parting, byte: u8) -> Scan? {
+  match byte {
+    ' ' | '\t' => :between_pieces(reach, parting)
+    '\n' => :between_pieces(reach, Parting { ..parting, has_line_break: true })
+    '+' if not parting.has_plus => :between_pieces(reach, Parting { ..parting, has_plus: true })
+    '"' | '\'' if parting.has_line_break => :quoted(reach, byte, 0)
+    field_syntax.escape => :color_between_pieces(reach, parting)
+    else => none
+  }
+}

@@ -143,6 +143,7 @@ fn advance(edit scans: List<Scan>, byte: u8) -> Bool {
     step = scan.step(byte)
     if step.is_private { is_private = true }
     if step.next is some(next) { going_on.push_unique(next) }
+    if step.branch is some(branch) { going_on.push_unique(branch) }
   }
 
   scans = going_on

@@ -24,18 +24,19 @@ pub spec fn ends_in_name(names: [List<u8>], text: [u8]) -> Bool {
   any name in names { text.ends_with(name) }
 }
 
-pub spec fn with_scan(scans: [Scan], scan: Scan) -> [Scan] {
-  if scans.has(scan) { scans } else { scans + [scan] }
+pub spec fn with_scan(scans: [Scan], added: Scan?) -> [Scan] {
+  if added is some(scan) and not scans.has(scan) { scans + [scan] } else { scans }
 }
 
 pub spec fn stepped(scans: [Scan], byte: u8) -> [Scan] {
   claim every scan in scans {
-    if scan.step(byte).next is some(next) { result.has(next) }
+    (if scan.step(byte).next is some(next) { result.has(next) })
+      and if scan.step(byte).branch is some(branch) { result.has(branch) }
   }
 
   last = scans.last() else return []
   earlier = stepped(scans[..scans.size - 1], byte)
-  if last.step(byte).next is some(next) { with_scan(earlier, next) } else { earlier }
+  with_scan(with_scan(earlier, last.step(byte).next), last.step(byte).branch)
 }
 
 pub spec fn after_byte(names: [List<u8>], state: State, byte: u8) -> State {
