@@ -443,3 +443,66 @@ test "under any rules, so does one that's read in pieces, with pauses and restar
   expect parts.all(part => not part.text.is_empty())
   expect every next in 1..parts.size { parts[next - 1].end <= parts[next].start.offset }
 }
+
+// A log that's cut into files anywhere, each of which may begin with padding.
+data PaddedFiles {
+  stream: List<u8> = [],
+  starts: List<Int> = [],   // of the files after the first
+  offsets: List<Int> = [],  // where each byte of the log is in the stream
+}
+
+fn draw_files(edit rng: random.Rng, log: [u8]) -> PaddedFiles {
+  var files = PaddedFiles {}, file_start = 0
+  for at, byte in log {
+    // The log's own padding stays in the middle of a file.
+    while at > 0 and byte is not 0 | 0xef and rng.below(5) == 0 {
+      if files.stream.size > file_start { files.starts.push(files.stream.size) }
+      file_start = files.stream.size
+      for _ in 0..rng.below(4) { files.stream.extend(["\0", "\u{feff}"][rng.below(2)]) }
+    }
+
+    files.offsets.push(files.stream.size)
+    files.stream.push(byte)
+  }
+
+  files
+}
+
+test "padding at a file's start changes only the offsets, wherever the file begins" (
+  rules: DrawnRules,
+  max_bytes: SmallSize,
+  seed: u64,
+) {
+  drawn = DrawnRules { ..each(rules, rules.without_omit()), tag: :untagged }
+  var rng = random.new(seed), source = assembler(drawn.rules(), max_bytes)
+  log = draw_log(edit rng, "")
+  files = draw_files(edit rng, log)
+  var parts = List<Entry>(), at = 0
+  while at < files.stream.size {
+    match rng.below(10) {
+      0 | 1 => source.close_entry()
+      2 | 3 | 4 => parts.append(source.take_closed())
+      5 => {
+        point = json.decode<Point>(json.encode(source.resume_point()))
+        at = point.offset
+        source = assembler(drawn.rules(), max_bytes, point)
+      }
+      else => {
+        if files.starts.has(at) { _ = source.end_file(leaves_gap: false) }
+        file_end = files.starts.first_where(start => start > at) else files.stream.size
+        piece = files.stream[at..file_end].first_items(1 + rng.below(6))
+        source.feed(piece)
+        at += piece.size
+      }
+    }
+  }
+
+  source.close_entry()
+  parts.append(source.take_closed())
+  expected = drawn.entries_in(log)
+  expect rejoined(parts) == expected.map(entry => entry.shipped())
+  expect parts.filter(part => not part.is_continued).map(part => Int(part.start.offset))
+    == expected.map(entry => files.offsets[entry.start])
+  expect parts.all(part => files.offsets.has(part.start.offset) and files.offsets.has(part.end - 1))
+  expect source.resume_point().offset == files.stream.size
+}
