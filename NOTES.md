@@ -51,6 +51,7 @@
 - A changed `omit` applies to the lines that begin at the saved position or later. If that's inside an omitted line or entry, the rest of it stays omitted.
 - Silence closes an entry even in the middle of a line, but the first bytes of a line wait until there are enough to apply the rules.
 - A NUL or a byte-order mark after a tag isn't skipped, even for `omit`. A tag or a pattern can't match one at a line's start, and a line with nothing else is an empty one. If an earlier version saved its position after one, the rest of that line is treated as that version would have.
+- Where a file begins with those in the middle of a line, the position passes them only once some other byte has come.
 - CR LF becomes LF, bytes that aren't UTF-8 become U+FFFD, and an entry has no closing line break.
 - A part of a long entry can be over `batch_bytes` by one read, which is at most 64 KiB.
 - A source stops reading while two batches' worth of it is unconfirmed. Retries back off to 30 s, or longer if Retry-After asks. `--once` gives up after five attempts.

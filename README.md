@@ -37,7 +37,7 @@ In `rotated`, the `*` stands for a digit and then any digits, `.`, `-`, `_` or `
 
 In `continues`, `starts` and `omit`, `%d` is a digit, `%a` is a letter and `%%` is a percent sign.
 
-Any NULs and UTF-8 byte-order marks at a line's start are skipped before its tag and rules apply, and aren't shipped. Offsets still count them, and an entry's `start` is after them. Anywhere else in a line they stay.
+Any NULs and UTF-8 byte-order marks at a line's start are skipped before its tag and rules apply, and aren't shipped. So are those at a file's start, even in the middle of a line, which is joined, omitted and masked as if they weren't there. Offsets still count them, and an entry's `start` is after them. Anywhere else they stay.
 
 Sources may have separate files, or share one. In a shared file, every line has to be written whole and begin with its source's tag. A line with no known tag isn't shipped.
 

@@ -57,6 +57,12 @@ pub type Assembler {
   // Bytes that mean nothing until more arrive: the start of a line that's too short to classify,
   // part of a character, or a CR.
   held: List<u8> = [],
+  // While a file that begins in the middle of a line has had only padding, this has what may be the
+  // start of a byte-order mark.
+  file_start: List<u8>? = none,
+  // The size of such padding, until the bytes around it are read. A point inside it wouldn't say
+  // that there may be more.
+  skipped: Size = 0,
   offset: Size,                // where `held` begins
   pub readonly own_end: Size,  // where the source's own bytes end, so far
   place: Place,
@@ -212,7 +218,11 @@ pub fn Assembler.feed(edit self, bytes: [u8]) {
   claim @stream.bytes + @held == (old @stream).bytes + old @held + bytes
   claim @offset + @held.size == old @offset + (old @held).size + bytes.size
 
-  @read(bytes, is_last: false)
+  start = @file_start.take() else return @read(bytes)
+  input = concat([start, bytes])
+  rest = line_rules.without_padding(input)
+  @skipped += input.size - rest.size
+  if line_rules.may_be_padding(rest) { @file_start = rest } else { @read(rest) }
 }
 
 // Closes the entry in progress, even in the middle of a line.
@@ -251,7 +261,12 @@ pub fn Assembler.end_file(edit self, leaves_gap: Bool) -> Bool {
   }
 
   has_tag = not @rules.tag.is_empty()
-  if not has_tag and not leaves_gap { return false }
+  if @file_start.take() is some(rest) { @read(rest) }
+  if not has_tag and not leaves_gap {
+    if @place is not :line_start or not @held.is_empty() { @file_start = [] }
+    return false
+  }
+
   @read([], is_last: true)
   is_cut_short = @place is :own_line
   if leaves_gap {
@@ -276,6 +291,7 @@ fn Assembler.read(edit self, bytes: [u8], is_last: Bool = false) {
     without_breaks(@joined) == @stream.own_bytes() and (is_last or @place.fits(@stream))
   }
 
+  if @held.is_empty() { @offset += replace(edit @skipped, 0) }
   input = concat([@held, bytes])
   var at = 0
   while at < input.size {
@@ -296,7 +312,7 @@ fn Assembler.read(edit self, bytes: [u8], is_last: Bool = false) {
 
       @stream = proof_only(@stream.plus(input[at..at + padding]))
       at += padding
-      @offset += padding
+      @offset += padding + replace(edit @skipped, 0)
       continue
     }
 
@@ -318,7 +334,7 @@ fn Assembler.read(edit self, bytes: [u8], is_last: Bool = false) {
 
     @stream = proof_only(@stream.plus(text).plus(ending))
     at += size
-    @offset += size
+    @offset += size + replace(edit @skipped, 0)
     if @place is :own_line { @own_end = @offset }
     if has_break { @place = :line_start }
   }

@@ -21,11 +21,21 @@ type Match = yes | no | too_short
 const byte_order_mark = "\u{feff}"
 
 // Returns the size of the NUL or byte-order mark that the bytes begin with, or else 0. These are
-// skipped at a line's start, where a service that doesn't append leaves NULs after a truncation.
+// skipped at the start of a line or a file. A service that doesn't append leaves NULs there after a
+// truncation.
 pub fn padding_size(bytes: [u8]) -> Size {
   if bytes.starts_with("\0") { return 1 }
   if bytes.starts_with(byte_order_mark) { byte_order_mark.size } else { 0 }
 }
+
+pub fn without_padding(bytes: [u8]) -> [u8] {
+  var at = 0
+  while padding_size(bytes[at..]) > 0 { at += padding_size(bytes[at..]) }
+  bytes[at..]
+}
+
+// Whether these bytes may yet turn out to be padding, when more come.
+pub fn may_be_padding(bytes: [u8]) -> Bool { byte_order_mark.bytes.starts_with(bytes) }
 
 fn is_pattern(text: Str) -> Bool {
   var is_code = false
@@ -80,8 +90,7 @@ pub fn Rules.classify(self, line: [u8], is_whole: Bool) -> LineKind {
   claim if result is :foreign { not line.starts_with(@tag) }
   claim if is_whole { result is not :undecided }
 
-  // Its first bytes may yet turn out to be padding.
-  if not is_whole and byte_order_mark.bytes.starts_with(line) { return :undecided }
+  if not is_whole and may_be_padding(line) { return :undecided }
   body = line.strip_prefix(@tag) else {
     return if not is_whole and @tag.bytes.starts_with(line) { :undecided } else { :foreign }
   }

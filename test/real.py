@@ -4,6 +4,7 @@ import gzip
 import json
 import os
 import random
+import shutil
 import subprocess
 import threading
 import time
@@ -189,6 +190,18 @@ def test_padding():
     assert spans("sparse") == [("one", 100_000_000, 100_000_004)]
 
 
+def test_truncation_in_mid_line():
+    with open("logs/torn", "wb", buffering=0) as service:
+        service.seek(100_000_000)
+        service.write(b"login pass")
+        assert exit_code(start("torn", "--once")) == 0
+        shutil.copy("logs/torn", "logs/torn.1")
+        os.truncate("logs/torn", 0)
+        service.write(b"word=ZZ ok\n")
+    assert exit_code(start("torn", "--once")) == 0
+    assert spans("torn")[1:] == [("word=*** ok", 200_000_020, 200_000_031)]
+
+
 def test_large(name, lines, expected, omit=None):
     append(name, "".join(line + "\n" for line in lines))
     assert exit_code(start(name, "--once", omit=omit)) == 0
@@ -205,6 +218,7 @@ test_many_rotated_files()
 test_restart_in_gzipped_file()
 test_gigabyte_in_gzipped_file()
 test_padding()
+test_truncation_in_mid_line()
 many = [f"request {n} token=ZZ done\n  at handler" for n in range(200_000)]
 test_large("many", many, [entry.replace("ZZ", "***") for entry in many])
 test_large("same", ["again"] * 1_000_000, ["again"] * 1_000_000)
