@@ -63,7 +63,7 @@ test "entries are joined, masked, folded and shipped, and the next run carries o
 }
 
 fn lone_source(rules: Str = `{}`) -> Text {
-  `{"private_fields":["password","token"],"sources":[`
+  `{"private_fields":["password","token","pwd"],"sources":[`
     + `{"name":"api","folder":"logs","file":"api.log","rules":RULES}]}`.replace("RULES", rules)
 }
 
@@ -88,6 +88,17 @@ test "a secret that goes on after a closing bracket or quote is hidden" with sce
     ("password=(a),b", "password=***,b"),
   )
   check_shipped("{written}\n", [shipped])
+}
+
+test "a closing bracket of the wrong kind doesn't end a secret" with scenarios {
+  (written, entries): (Str, List<Text>) = each(
+    ("PWD=\{ab);cd};UID=ann", ["PWD=***;UID=ann"]),
+    ("Login(token=Token[value=ab), cd], user=ann)", ["Login(token=*** user=ann)"]),
+    ("token=[(a] b) c] d", ["token=*** d"]),
+    ("token: \{a)b} c", ["token: *** c"]),
+    ("token=(a] b\n  at f\nnext", ["token=***", "next"]),
+  )
+  check_shipped("{written}\n", entries)
 }
 
 test "a secret that a backslash carries on is hidden, whatever the rules say" with scenarios {
