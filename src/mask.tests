@@ -214,11 +214,11 @@ fn closing_quote(value: [u8], start: Int) -> Int {
 fn quotes_end(value: [u8], start: Int) -> Int { min(closing_quote(value, start) + 1, value.size) }
 
 fn brackets_end(value: [u8], start: Int) -> Int {
-  var at = start + 1, depth = 1
-  while at < value.size and depth > 0 {
-    if value[at] is '(' | '[' | '{' { depth += 1 }
-    if value[at] is ')' | ']' | '}' { depth -= 1 }
-    if depth > 16 { return value.size }
+  var at = start, awaited = List<u8>()
+  while at < value.size and (at == start or not awaited.is_empty()) {
+    if "([\{".bytes.find(value[at]) is some(kind) { awaited.push(")]}"[kind]) }
+    if awaited.last() == value[at] { _ = awaited.pop() }
+    if awaited.size > 16 { return value.size }
     at = if value[at] is '"' | '\'' { quotes_end(value, at) } else { at + 1 }
   }
 
@@ -302,6 +302,28 @@ test "so is a value with any three symbols around a backslash that ends its line
   for a in symbols.chars {
     for b in symbols.chars {
       for c in symbols.chars { check_against_model(field, "{opening}{a}\\\n{b}{c}x y,\nz") }
+    }
+  }
+}
+
+type Kind = Int where 0 <= it < 3
+data Level { kind: Kind, stray: Kind, has_quotes: Bool }
+type Levels = List<Level> where it.size <= 15
+
+test "each bracket of a value is closed by its own kind, however deep it is" (
+  field: Field,
+  levels: Levels,
+) {
+  for extra in 0..=17 - levels.size {
+    var value = "[".repeat(extra) + "]".repeat(extra)
+    for level in levels {
+      stray = if level.stray == level.kind { ' ' } else { Char(")]}"[level.stray]) }
+      quotes = if level.has_quotes { "')]}'" } else { "" }
+      value = "{Char("([\{"[level.kind])}{value}{quotes}{stray}, a{Char(")]}"[level.kind])}"
+    }
+
+    for type_name in ["", "T"] {
+      if not value.is_empty() { check_against_model(field, "{type_name}{value}, b\nc") }
     }
   }
 }
