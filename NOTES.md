@@ -14,7 +14,7 @@
 8. Sources may have separate files or share one. In a shared file every line has to be whole and begin with its source's tag, and a line with no known tag is not shipped.
 9. A private value whose quote or bracket is never closed ends with its entry, so that one stray quote can't blank the rest of the log.
 10. A batch that the collector refuses is never dropped. All shipping waits until it's accepted.
-11. However reads, pauses and restarts fall, nothing shows that an earlier version masked in an entry, apart from text that it mistook for a terminal code, and the later lines of a secret that opens in the dropped rest of a tagged line that a rotation split.
+11. However reads, pauses and restarts fall, nothing shows that an earlier version masked in an entry, apart from text that it mistook for a terminal code, what follows a value that it ended at the wrong kind of bracket, and the later lines of a secret that opens in the dropped rest of a tagged line that a rotation split.
 12. Gzipping a rotated file and keeping its time, at any moment, changes neither the entries that arrive nor their offsets, even across an outage or a restart. The exceptions are look-alikes, which README.md lists under Limits.
 13. No file is read for two different logs.
 14. None of a `.gz` is shipped unless it unpacks whole, with the right checksums.
@@ -41,7 +41,7 @@
 - A value that a `\` carries on skips empty lines, and its next piece is unquoted even if it begins with a quote or a bracket. If nothing came before the `\`, the value begins on the next line, and may be of any kind.
 - Brackets that nest more than 16 deep in a private value hide the rest of the entry.
 - If a version that didn't know typed values saved its position in the middle of one, that value is finished as an unquoted one. If an earlier version saved one inside quotes or brackets, what follows them is hidden only up to white space, and if it saved one directly after an unquoted value's `\`, that value ends with its line.
-- If an earlier version saved its position past the end of a quoted piece, the value's later pieces are shipped.
+- If an earlier version saved its position past the end of a quoted piece, the value's later pieces are shipped. A bracket that was open at its position is closed by one of any kind.
 - Earlier versions can't open the positions that this one saves.
 - Entries are compared after masking and omitting, and a run ends when its source goes quiet. Entries with different timestamps aren't identical.
 - A source that writes omitted lines isn't quiet. So the entry before an omitted one may wait for `fold_ms`, in case it's repeated, and an entry stays open for as long as its omitted lines keep coming.
@@ -59,4 +59,4 @@
 - A killed run's last request may still be with the collector when the next run's first arrives. Keeping those two in order is up to the collector.
 - At a signal, the request in flight gets up to 15 s, the positions are saved, and the program ends by that signal. Whatever wasn't sent is left for the next run.
 - Damaged positions stop the program from starting. Removing the file ships the current files again.
-- The positions file is private to its owner. Of a log's text it holds checksums, and any last bytes that spell the start of a private field's name.
+- The positions file is private to its owner. Of a log's text it holds checksums, the kinds of any quotes and brackets that are open in a private value, and any last bytes that spell the start of a private field's name.

@@ -2,11 +2,17 @@
 // byte at a time, so that it can be interrupted anywhere.
 import json { Json }
 
-// Brackets that nest deeper than this hide the rest of the entry. That keeps the number of
-// different Scans small, whatever a log holds.
+// Brackets that nest deeper than this hide the rest of the entry. That keeps a Scan small, whatever
+// a log holds.
 const max_depth = 16
 
 pub type Depth = Int where 0 <= it <= max_depth
+
+// An earlier version didn't save a bracket's kind, so any closing one ends it, as it did then.
+const any_closer: u8 = 0
+
+// The brackets that are open, with the byte that closes each, outermost first.
+pub data Brackets { depth: Depth = 0, closers: [u8; max_depth] = [any_closer; max_depth] }
 
 // How far a value reaches if it has no quotes or brackets.
 pub type Reach =
@@ -25,9 +31,9 @@ pub type Scan =
   // If a bare value ends its line with a backslash, it has another piece after the white space.
   | after_backslash(Reach)
   | before_piece(Reach)
-  | quoted(reach: Reach, quote: u8, depth: Depth)
-  | escaped(reach: Reach, quote: u8, depth: Depth)
-  | bracketed(reach: Reach, depth: Depth)
+  | quoted(reach: Reach, quote: u8, open: Brackets)
+  | escaped(reach: Reach, quote: u8, open: Brackets)
+  | bracketed(reach: Reach, open: Brackets)
   | just_closed(reach: Reach, by: u8)
   | rest_of_entry
   // A typed value has a type's name before its bracket, or b or u before its quote. It's hidden
@@ -35,9 +41,9 @@ pub type Scan =
   | string_prefix(Reach)
   | type_name(Reach)
   | space_after_type(Reach)
-  | typed_quoted(reach: Reach, quote: u8, depth: Depth)
-  | typed_escaped(reach: Reach, quote: u8, depth: Depth)
-  | typed_bracketed(reach: Reach, depth: Depth)
+  | typed_quoted(reach: Reach, quote: u8, open: Brackets)
+  | typed_escaped(reach: Reach, quote: u8, open: Brackets)
+  | typed_bracketed(reach: Reach, open: Brackets)
   | typed_just_closed(reach: Reach, by: u8)
   // A quoted value may go on in another quoted piece, on a later line.
   | between_pieces(Reach, Parting)
@@ -78,25 +84,25 @@ pub fn Scan.step(self, byte: u8) -> Step {
     :after_backslash(reach) if byte == '\n' => show(:before_piece(reach))
     :before_piece(_) if byte is ' ' | '\t' | '\n' => show(self)
     :bare(reach) | :after_backslash(reach) | :before_piece(reach) => in_bare(reach, byte)
-    :quoted(reach, quote, depth) => {
-      next = in_quotes(reach, quote, depth, byte)
+    :quoted(reach, quote, open) => {
+      next = in_quotes(reach, quote, open, byte)
       if next is :just_closed(_, _) { show(next) } else { hide(next) }
     }
-    :escaped(reach, quote, depth) => hide(:quoted(reach, quote, depth))
-    :bracketed(reach, depth) => hide(in_brackets(reach, depth, byte))
+    :escaped(reach, quote, open) => hide(:quoted(reach, quote, open))
+    :bracketed(reach, open) => hide(in_brackets(reach, open, byte))
     :just_closed(reach, closer) => Step {
       ..after_closing(reach, closer, byte),
       branch: toward_piece(reach, closer, byte),
     }
     :rest_of_entry => hide(self)
-    :string_prefix(reach) if byte is '"' | '\'' => hide(:typed_quoted(reach, byte, 0))
+    :string_prefix(reach) if byte is '"' | '\'' => hide(:typed_quoted(reach, byte, Brackets {}))
     :string_prefix(reach) | :type_name(reach) => in_type_name(reach, byte)
     :space_after_type(reach) => after_type_name(reach, byte)
-    :typed_quoted(reach, quote, depth) => hide(in_quotes(reach, quote, depth, byte).typed())
-    :typed_escaped(reach, quote, depth) => hide(:typed_quoted(reach, quote, depth))
-    :typed_bracketed(reach, depth) => hide(in_brackets(reach, depth, byte).typed())
+    :typed_quoted(reach, quote, open) => hide(in_quotes(reach, quote, open, byte).typed())
+    :typed_escaped(reach, quote, open) => hide(:typed_quoted(reach, quote, open))
+    :typed_bracketed(reach, open) => hide(in_brackets(reach, open, byte).typed())
     :typed_just_closed(reach, closer) if doubles_quote(closer, byte) =>
-      hide(:typed_quoted(reach, byte, 0))
+      hide(:typed_quoted(reach, byte, Brackets {}))
     :typed_just_closed(reach, closer) => Step {
       ..in_bare(reach, byte),
       branch: toward_piece(reach, closer, byte),
@@ -120,8 +126,8 @@ pub spec fn Scan.hides_at_least(self, wanted: Reach) -> Bool {
 
 pub spec fn Scan.awaits_closing_bracket(self) -> Bool {
   match self {
-    :typed_quoted(_, _, depth) | :typed_escaped(_, _, depth) | :typed_bracketed(_, depth) =>
-      depth > 0
+    :typed_quoted(_, _, open) | :typed_escaped(_, _, open) | :typed_bracketed(_, open) =>
+      open.depth > 0
     :rest_of_entry => true
     else => false
   }
@@ -130,9 +136,9 @@ pub spec fn Scan.awaits_closing_bracket(self) -> Bool {
 // Returns the same place among the quotes and brackets of a typed value.
 fn Scan.typed(self) -> Scan {
   match self {
-    :quoted(reach, quote, depth) => :typed_quoted(reach, quote, depth)
-    :escaped(reach, quote, depth) => :typed_escaped(reach, quote, depth)
-    :bracketed(reach, depth) => :typed_bracketed(reach, depth)
+    :quoted(reach, quote, open) => :typed_quoted(reach, quote, open)
+    :escaped(reach, quote, open) => :typed_escaped(reach, quote, open)
+    :bracketed(reach, open) => :typed_bracketed(reach, open)
     :just_closed(reach, closer) => :typed_just_closed(reach, closer)
     else => self
   }
@@ -165,8 +171,8 @@ fn before_value(reach: Reach, byte: u8) -> Step {
     '|' | '>' if reach is not :word => hide(:rest_of_entry)
     '\n' if reach is :line => hide(:rest_of_entry)
     ' ' | '\t' | '\n' => show(:before_value(reach))
-    '"' | '\'' => show(:quoted(reach, byte, 0))
-    '{' | '[' | '(' => hide(:bracketed(reach, 1))
+    '"' | '\'' => show(:quoted(reach, byte, Brackets {}))
+    '{' | '[' | '(' => hide(:bracketed(reach, Brackets {}.opened(byte)))
     // These may be part of =>, := or \", but they may also be the value's first byte.
     '=' | '>' | '\\' => hide(:before_value(reach))
     field_syntax.escape => hide(:color_before_value(reach))
@@ -189,31 +195,64 @@ fn in_type_name(reach: Reach, byte: u8) -> Step {
 }
 
 fn after_type_name(reach: Reach, byte: u8) -> Step {
-  if byte is '{' | '[' | '(' { hide(:typed_bracketed(reach, 1)) } else { in_bare(reach, byte) }
+  if byte is '{' | '[' | '(' {
+    hide(:typed_bracketed(reach, Brackets {}.opened(byte)))
+  } else {
+    in_bare(reach, byte)
+  }
 }
 
-fn in_quotes(reach: Reach, quote: u8, depth: Depth, byte: u8) -> Scan {
-  if byte == '\\' { return :escaped(reach, quote, depth) }
-  if byte != quote { return :quoted(reach, quote, depth) }
-  if depth > 0 { :bracketed(reach, depth) } else { :just_closed(reach, quote) }
+fn in_quotes(reach: Reach, quote: u8, open: Brackets, byte: u8) -> Scan {
+  if byte == '\\' { return :escaped(reach, quote, open) }
+  if byte != quote { return :quoted(reach, quote, open) }
+  if open.depth > 0 { :bracketed(reach, open) } else { :just_closed(reach, quote) }
 }
 
-fn in_brackets(reach: Reach, depth: Depth, byte: u8) -> Scan {
+fn in_brackets(reach: Reach, open: Brackets, byte: u8) -> Scan {
   match byte {
-    '"' | '\'' => :quoted(reach, byte, depth)
-    '{' | '[' | '(' => if depth < max_depth { :bracketed(reach, depth + 1) } else { :rest_of_entry }
-    '}' | ']' | ')' => if depth > 1 {
-      :bracketed(reach, depth - 1)
+    '"' | '\'' => :quoted(reach, byte, open)
+    '{' | '[' | '(' => if open.depth < max_depth {
+      :bracketed(reach, open.opened(byte))
+    } else {
+      :rest_of_entry
+    }
+    '}' | ']' | ')' if open.is_closed_by(byte) => if open.depth > 1 {
+      :bracketed(reach, open.closed())
     } else {
       :just_closed(reach, byte)
     }
-    else => :bracketed(reach, depth)
+    else => :bracketed(reach, open)
   }
+}
+
+fn Brackets.opened(self, opener: u8) -> Brackets {
+  require @depth < max_depth
+
+  var closers = @closers
+  closers[@depth] = match opener {
+    '(' => ')'
+    '[' => ']'
+    else => '}'
+  }
+
+  Brackets { depth: @depth + 1, closers }
+}
+
+fn Brackets.is_closed_by(self, closer: u8) -> Bool {
+  @closers[..@depth].last() is some(awaited) and (awaited == closer or awaited == any_closer)
+}
+
+fn Brackets.closed(self) -> Brackets {
+  require @depth > 0
+
+  var closers = @closers
+  closers[@depth - 1] = any_closer  // Scans that are in the same place have to be equal.
+  Brackets { depth: @depth - 1, closers }
 }
 
 // A value goes on after a quote that was doubled, as in 'it''s', or that wasn't escaped at all.
 fn after_closing(reach: Reach, closer: u8, byte: u8) -> Step {
-  if doubles_quote(closer, byte) { return hide(:quoted(reach, byte, 0)) }
+  if doubles_quote(closer, byte) { return hide(:quoted(reach, byte, Brackets {})) }
   match byte {
     ' ' | '\t' | '\n' | ',' | ';' | '}' | ']' | ')' | '>' | '"' | '\'' => show(none)
     else => in_bare(if reach is :member { :member_or_word } else { reach }, byte)
@@ -231,7 +270,7 @@ fn between_pieces(reach: Reach, parting: Parting, byte: u8) -> Scan? {
     ' ' | '\t' => :between_pieces(reach, parting)
     '\n' => :between_pieces(reach, Parting { ..parting, has_line_break: true })
     '+' if not parting.has_plus => :between_pieces(reach, Parting { ..parting, has_plus: true })
-    '"' | '\'' if parting.has_line_break => :quoted(reach, byte, 0)
+    '"' | '\'' if parting.has_line_break => :quoted(reach, byte, Brackets {})
     field_syntax.escape => :color_between_pieces(reach, parting)
     else => none
   }

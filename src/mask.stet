@@ -2,7 +2,7 @@
 import json { Json }
 import ./field_syntax { Scan }
 import ./mask_model { State, after_byte, after_text }
-import ./old_memory { MemoryV1 }
+import ./old_memory { MemoryV2 }
 
 pub type FieldName = Text where not it.is_blank(), "can't be blank"
 
@@ -32,8 +32,8 @@ pub spec fn Masker.state(self) -> State {
 pub data Memory { partial_name: List<u8> = [], scans: List<Scan> = [], is_hiding: Bool = false }
 
 pub Memory is Json {
-  version = 2
-  fn upgrade(take old: MemoryV1) -> Memory {
+  version = 3
+  fn upgrade(take old: MemoryV2) -> Memory {
     scans = old.scans.map(scan => scan.upgraded())
     Memory { partial_name: old.partial_name, scans, is_hiding: old.is_hiding }
   }

@@ -78,3 +78,22 @@ test "so does one that an earlier version saved anywhere in a field, even if it'
   save("state", load("state"))
   expect carry_on(rest) == [shipped]
 }
+
+test "so does one that was saved when brackets were only counted" {
+  (scan, rest, shipped) = each(
+    (`{"bracketed":["line",2]}`, "Z] [Z) Z] Z}Z Z\n ok", "***\n ok"),  // pin:{[
+    (`{"quoted":["member",39,1]}`, "Z]' Z], ok", "***, ok"),           // pin":['
+    (`{"escaped":["word",39,0]}`, "' Z' ok", "***' ok"),               // pin='\
+    (`{"typed_bracketed":["word",1]}`, "Z Z) ok", "*** ok"),           // pin=T(
+    (`{"typed_quoted":["word",39,2]}`, ")' Z} Z) ok", "*** ok"),       // pin=T({'
+    (`{"typed_escaped":["word",39,1]}`, "')' Z) ok", "*** ok"),        // pin=T('\
+    (`{"after_backslash":"word"}`, "\n Z ok", "\n *** ok"),            // pin=9\
+    (`{"before_piece":"line"}`, "Z Z\n ok", "***\n ok"),               // pin:9\ and another line
+    (`{"just_closed":["word",39]}`, "\n 'Z Z' ok", "\n '***' ok"),     // pin=''
+  )
+  saved = first_layout.replace(`"masking":{`, `"masking":{"stet_version":2,`)
+  io.make_folders("state")
+  io.save(file_in("state"), saved.replace(first_scans, "[{scan}]").replace("true", "false"))
+  save("state", load("state"))
+  expect carry_on(rest) == [shipped]
+}

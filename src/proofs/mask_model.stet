@@ -1,7 +1,7 @@
 // The inductions behind the lemmas on masking.
 part of mask_model
 
-import ../field_syntax { Reach, Scan }
+import ../field_syntax { Brackets, Reach, Scan }
 import ../mask_spec {
   awaits_piece, awaits_value, ends_in_byte_string, ends_in_code_after_name,
   ends_in_code_before_value, ends_in_object, ends_in_string_prefix, ends_in_type_name, ends_in_word,
@@ -64,7 +64,7 @@ spec fn fit_one_field(scans: [Scan], closer: u8, name_end: Int, end: Int, size: 
   if size == name_end + 1 { return scans[0] is :before_value(:word) }
   if size == end + 1 { return scans[0] == :just_closed(:word, closer) }
   if is_quoted {
-    scans[0] == :quoted(:word, closer, 0)
+    scans[0] == :quoted(:word, closer, Brackets {})
   } else {
     scans[0] is :bare(:word) | :type_name(:word) | :string_prefix(:word)
   }
@@ -239,15 +239,15 @@ spec fn is_enclosed(scan: Scan) -> Bool {
 
 spec fn misses_no_quote(scans: [Scan], names: [List<u8>], text: [u8], quote: u8) -> Bool {
   (if is_open(names, text, quote, false) {
-    any reach: Reach { scans.has(:quoted(reach, quote, 0)) }
+    any reach: Reach { scans.has(:quoted(reach, quote, Brackets {})) }
   })
     and (if is_open(names, text, quote, true) {
-      any reach: Reach { scans.has(:escaped(reach, quote, 0)) }
+      any reach: Reach { scans.has(:escaped(reach, quote, Brackets {})) }
     })
     and (if ends_in_byte_string(names, text, quote, false) {
-      any reach: Reach { scans.has(:typed_quoted(reach, quote, 0)) }
+      any reach: Reach { scans.has(:typed_quoted(reach, quote, Brackets {})) }
     })
     and (if ends_in_byte_string(names, text, quote, true) {
-      any reach: Reach { scans.has(:typed_escaped(reach, quote, 0)) }
+      any reach: Reach { scans.has(:typed_escaped(reach, quote, Brackets {})) }
     })
 }
