@@ -39,7 +39,7 @@
 - A compressed file or a line that's cut short may be reported again after a restart. A link with one of the other three endings goes by its own time. So does a `.gz` link that leads nowhere or out of the folder, which counts as damaged. A `.gz` that may not be opened isn't damaged, and holds its source up as a plain file would.
 - A `.gz` with anything but NULs after its last member is damaged, and one with no bytes is cut off. One that unpacks to nothing is left out, as an empty file is. The five seconds count from when this run first saw it as it is, whatever its time says.
 - A value that a `\` carries on skips empty lines, and its next piece is unquoted even if it begins with a quote or a bracket. If nothing came before the `\`, the value begins on the next line, and may be of any kind.
-- Brackets that nest more than 16 deep in a private value hide the rest of the entry.
+- Brackets that nest more than 16 deep in a private value hide the rest of the entry. So do more than 64 private values that are open at once, each in other brackets or quotes.
 - If a version that didn't know typed values saved its position in the middle of one, that value is finished as an unquoted one. If an earlier version saved one inside quotes or brackets, what follows them is hidden only up to white space, and if it saved one directly after an unquoted value's `\`, that value ends with its line.
 - If an earlier version saved its position past the end of a quoted piece, the value's later pieces are shipped. A bracket that was open at its position is closed by one of any kind.
 - Earlier versions can't open the positions that this one saves.

@@ -9,6 +9,10 @@ pub type FieldName = Text where not it.is_blank(), "can't be blank"
 // What stands in for a value, whatever its length.
 const marker = "***"
 
+// Values that are open in different brackets each need a scan, and every byte costs the square of
+// their number. With more than this, the rest of the entry is hidden.
+pub const max_scans = 64
+
 pub type Masker {
   pub readonly names: List<List<u8>>,  // in lower case
   longest_name: Size,
@@ -135,7 +139,7 @@ fn Masker.read(edit self, byte: u8) -> Bool {
 
 // Moves every scan past the byte, and returns whether any of them hides it.
 fn advance(edit scans: List<Scan>, byte: u8) -> Bool {
-  claim scans == mask_model.stepped(old scans, byte)
+  claim scans == mask_model.limited(mask_model.stepped(old scans, byte), result)
   claim result == any scan in old scans { scan.step(byte).is_private }
 
   var is_private = false, going_on = List<Scan>()
@@ -146,6 +150,6 @@ fn advance(edit scans: List<Scan>, byte: u8) -> Bool {
     if step.branch is some(branch) { going_on.push_unique(branch) }
   }
 
-  scans = going_on
+  scans = if is_private and going_on.size > max_scans { [:rest_of_entry] } else { going_on }
   is_private
 }

@@ -60,6 +60,18 @@ test "a list, an object or a block is hidden whole" {
   expect masked("token:\n  - one\n  - two") == "token:***"
 }
 
+test "too many values that are open at once hide the rest of the entry" {
+  (count, shipped) = each((max_scans - 1, "token=*** ok"), (max_scans + 1, "token=***"))
+
+  // Each value opens other brackets, and then a quote, which is escaped for those before it.
+  var text = ""
+  for number in 0..count {
+    text.add("token={number.to_radix(2, 7).replace("0", "(").replace("1", "[")}\\'")
+  }
+
+  expect masked_pieces(["{text}'{"])".repeat(7)} ok"]) == shipped
+}
+
 test "one field can't expose the next" {
   expect masked(`password="cut token="a b" ok`) == `password="***"***" ok`
   expect masked(`{"m":"token=a","password": "b c"}`) == `{"m":"token=*** "***"}`

@@ -1,6 +1,7 @@
 #!/usr/bin/env python3
 """Runs the built program against a real collector, with real files, signals and large inputs."""
 import gzip
+import itertools
 import json
 import os
 import random
@@ -226,6 +227,9 @@ test_large("long", ["x" * 10**7 + " token=" + "Z" * 10**7 + " y"], ["x" * 10**7 
 test_large("nested", ["token={'Z " * 100_000], ["token=***"])
 test_large("typed", ["token=T(" + "b'Z ', [Z]\n " * 500_000 + ") y"], ["token=*** y"])
 test_large("nested_typed", ["token=T{'Z token: b'Z " * 100_000], ["token=***"])
+brackets = itertools.product("([{", repeat=10)
+test_large("all_open", ["".join(f"token={''.join(kinds)}\\'" for kinds in brackets)], ["token=***"])
+test_large("key", ["token='Z'" + " +\n 'Z'" * 500_000], ["token='***'" + " +\n '***'" * 500_000])
 test_large("pieces", ["token=Z" + "\\\n Z" * 500_000 + " y"], ["token=***" + "\n ***" * 500_000 + " y"])
 noise = ["DEBUG", " lib"]
 test_large("debug", ["again\nDEBUG token=Z\n detail"] * 500_000, ["again"] * 500_000, noise)
