@@ -138,6 +138,15 @@ test "a secret that's printed in quoted pieces is hidden in all of them" with sc
   check_shipped("{written}\n", entries)
 }
 
+test "all the words of a passphrase in a PHP array are hidden" with scenarios {
+  (written, shipped) = each(
+    ("[password] => my secret\n  [user] => ann", "[password] =*** ***\n  [user] => ann"),
+    ("[password] => 'a b' c", "[password] =*** '***' c"),
+    (`{"password"=>123, "user"=>"ann"}`, `{"password"=*** "user"=>"ann"}`),
+  )
+  check_shipped("{written}\n", [shipped])
+}
+
 test "grep's and tput's codes don't defeat masking" with scenarios {
   (grep, tput) = ("\u{1b}[m\u{1b}[K", "\u{1b}(B\u{1b}[m")
   (written, shipped) = each(
