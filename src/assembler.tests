@@ -64,6 +64,7 @@ test "a value stays hidden when a point that was saved at any byte is read back"
     ("pin: \{9\n 9}9 9\n ok\n", "pin: ***\n ok"),
     ("'pin':'9'9,9 ok\n", "'pin':'***'*** ok"),
     ("pin: 9\\\n\n 9 9\n ok\n", "pin: ***\n\n ***\n ok"),
+    ("[pin]\u{1b}[m => 9 9\n ok\n", "[pin]\u{1b}[m =*** ***\n ok"),
     ("pin=\{[(9] 9}) 9} ')'] 9) 9} ok\n", "pin=*** ok"),
     ("pin='9' +\n \u{1b}[1m'9 9'\n + \"9\" ok\n", "pin='***' +\n \u{1b}[1m'***'\n + \"***\" ok"),
   )
