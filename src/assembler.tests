@@ -505,6 +505,12 @@ test "padding at a file's start changes only the offsets, wherever the file begi
   expect rejoined(parts) == expected.map(entry => entry.shipped())
   expect parts.filter(part => not part.is_continued).map(part => Int(part.start.offset))
     == expected.map(entry => files.offsets[entry.start])
-  expect parts.all(part => files.offsets.has(part.start.offset) and files.offsets.has(part.end - 1))
+  for part in parts {
+    // A part spans the padding after its last byte if that was held, and the next is held too.
+    spans_padding = files.offsets.has(part.end) and files.stream[part.end] is '\r' | 0xc0..=0xff
+    expect files.offsets.has(part.start.offset)
+    expect files.offsets.has(part.end - 1) or spans_padding
+  }
+
   expect source.resume_point().offset == files.stream.size
 }
