@@ -64,13 +64,16 @@ A name matches in either case of ASCII letters, and at the end of a longer name,
 | `name=value` | Everything up to white space |
 | `name: value` | The rest of the line, or of the entry if the value begins on the next line |
 | `"name": value` | Everything up to a comma, a `}` or the line's end |
+| `[name] => value` | The `>`, and the rest of the line |
 | Any of those, with a value in quotes or brackets | The whole value, even over several lines of its entry |
-| Any of those, with a typed value such as `Token(…)` or `b'…'` | The whole value in the same way, and what follows it, as far as the first three rows say |
+| Any of those, with a typed value such as `Token(…)` or `b'…'` | The whole value in the same way, and what follows it, as far as the first four rows say |
 | Either form with a colon, and a block that begins with `\|` or `>` | The rest of the entry |
 
-If the hidden text of an unquoted value ends its line with `\`, and the entry goes on, so does the value, whatever `rules.backslash` says. The white space before its next piece shows, and that piece is hidden as far as the first three rows say. Any other unquoted value ends with its line at the latest, so the stack trace under `password: abc` is kept.
+Only white space and terminal codes may come between that `]` and its `=>`. Any other `=>` counts as `=`, with its `>` hidden, as in `"password"=>123` and `"user[password]"=>123`.
 
-A closing bracket counts only if it matches the latest one that's still open, so `PWD={ab);cd};UID=ann` is shipped as `PWD=***;UID=ann`. A value in quotes or brackets ends with them if white space, a quote or one of `,;}])>` comes next. After any other byte it goes on as far as the first three rows say, or to the next white space if that's further. So `password: {noop}my secret` is shipped as `password: ***`.
+If the hidden text of an unquoted value ends its line with `\`, and the entry goes on, so does the value, whatever `rules.backslash` says. The white space before its next piece shows, and that piece is hidden as far as the first four rows say. Any other unquoted value ends with its line at the latest, so the stack trace under `password: abc` is kept.
+
+A closing bracket counts only if it matches the latest one that's still open, so `PWD={ab);cd};UID=ann` is shipped as `PWD=***;UID=ann`. A value in quotes or brackets ends with them if white space, a quote or one of `,;}])>` comes next. After any other byte it goes on as far as the first four rows say, or to the next white space if that's further. So `password: {noop}my secret` is shipped as `password: ***`.
 
 A quoted value goes on in its entry's next quoted piece, if all that parts them is white space with a line break, any terminal codes, and at most one `+`. So a key that's printed as `token: 'aa\n' +` and then `  'bb'` is shipped as `token: '***' +` and `  '***'`. A `b'…'` or `u'…'` string goes on in the same way, but **a later piece that has its own `b` or `u` is shipped.**
 

@@ -20,6 +20,7 @@ pub type Reach =
   | member          // "name": value ends at a comma, a closing brace or the line's end
   | line            // name: value ends with the line
   | member_or_word  // whichever of those is further, for what follows a member's quotes or brackets
+  | element         // [name] => value ends with the line too
 
 // How much of one field has been read.
 pub type Scan =
@@ -48,6 +49,10 @@ pub type Scan =
   // A quoted value may go on in another quoted piece, on a later line.
   | between_pieces(Reach, Parting)
   | color_between_pieces(Reach, Parting)
+  // A ] has come after the name, so => would begin an element's value.
+  | before_arrow
+  | color_before_arrow
+  | in_arrow
 
 pub Scan is Json
 
@@ -77,6 +82,7 @@ pub fn Scan.step(self, byte: u8) -> Step {
   }
 
   match self {
+    :after_name(_) if byte == ']' => Step { ..show(self), branch: :before_arrow }
     :after_name(colon) => show(after_name(colon, byte))
     :color_after_name(colon) => show(if byte.is_letter() { :after_name(colon) } else { self })
     :before_value(reach) => before_value(reach, byte)
@@ -110,6 +116,9 @@ pub fn Scan.step(self, byte: u8) -> Step {
     :between_pieces(reach, parting) => show(between_pieces(reach, parting, byte))
     :color_between_pieces(reach, parting) =>
       show(if byte.is_letter() { :between_pieces(reach, parting) } else { self })
+    :before_arrow => show(before_arrow(byte))
+    :color_before_arrow => show(if byte.is_letter() { :before_arrow } else { self })
+    :in_arrow => if byte == '>' { hide(:before_value(:element)) } else { show(none) }
   }
 }
 
@@ -154,13 +163,24 @@ fn Reach.after(self, byte: u8) -> Reach? {
   }
 }
 
+fn Reach.has_colon(self) -> Bool { self is not :word | :element }
+
 fn after_name(colon: Reach, byte: u8) -> Scan? {
   match byte {
     '=' => :before_value(:word)
     ':' => :before_value(colon)
     '"' | '\'' | '\\' => :after_name(:member)
-    ' ' | '\t' | '\n' | ']' => :after_name(colon)
+    ' ' | '\t' | '\n' => :after_name(colon)
     field_syntax.escape => :color_after_name(colon)
+    else => none
+  }
+}
+
+fn before_arrow(byte: u8) -> Scan? {
+  match byte {
+    '=' => :in_arrow
+    ' ' | '\t' | '\n' => :before_arrow
+    field_syntax.escape => :color_before_arrow
     else => none
   }
 }
@@ -168,7 +188,7 @@ fn after_name(colon: Reach, byte: u8) -> Scan? {
 fn before_value(reach: Reach, byte: u8) -> Step {
   match byte {
     // These begin a block, as in YAML.
-    '|' | '>' if reach is not :word => hide(:rest_of_entry)
+    '|' | '>' if reach.has_colon() => hide(:rest_of_entry)
     '\n' if reach is :line => hide(:rest_of_entry)
     ' ' | '\t' | '\n' => show(:before_value(reach))
     '"' | '\'' => show(:quoted(reach, byte, Brackets {}))
@@ -189,7 +209,7 @@ fn in_bare(reach: Reach, byte: u8) -> Step {
 fn in_type_name(reach: Reach, byte: u8) -> Step {
   match byte {
     'a'..='z' | 'A'..='Z' | '0'..='9' | '_' | '.' | ':' | '$' => hide(:type_name(reach))
-    ' ' if reach is not :word => hide(:space_after_type(reach))
+    ' ' if reach.has_colon() => hide(:space_after_type(reach))
     else => after_type_name(reach, byte)
   }
 }
