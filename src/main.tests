@@ -366,6 +366,21 @@ test "a mistake in the config or the saved positions stops it from starting" wit
   })
 }
 
+test "so does a private name with a slip that would turn its masking off" with scenarios {
+  names = each(`"password "`, `"token","password="`, `"token:"`, `"password"," token"`)
+  with_config(two_files.replace(`"pin"`, names), () => {
+    outcome = ship_once()
+    expect outcome.exit_code == 2 and outcome.stderr.contains("private_fields")
+  })
+}
+
+test "but a name may have a space or a colon inside it" with scenarios {
+  with_config(two_files.replace(`"pin"`, `"api key","Db:Password"`), () => {
+    log("api.log", "api key=Z db:password=Z\n")
+    expect ship_once() == CommandResult {} and received("api") == ["api key=*** db:password=***"]
+  })
+}
+
 test "fragments from two sources are joined apart, and shipped once they go quiet" with scenarios {
   with_config(two_files, () => {
     process = follow()
