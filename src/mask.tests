@@ -43,6 +43,28 @@ test "a name matches in any case, and at the end of a longer one" {
   expect masked("tokens=3, bad password for é: x") == "tokens=3, bad password for é: x"
 }
 
+const name_ends: List<Text> = ["", " ", "\t", "\r\n", "\u{a0}", "\u{3000}", "=", ":", "x", "é"]
+
+test "a name is allowed just if it masks the field that its writer meant" {
+  for first in name_ends.filter(end => end is not "=" | ":") {
+    for last in name_ends.flat_map(a => name_ends.map(b => "{a}{b}")) {
+      written = "{first}pin{last}"
+      var meant = written.char_list()
+      while meant[0].is_space() { _ = meant.remove(0) }
+      while meant.last() is some(end) and (end.is_space() or end is '=' | ':') { _ = meant.pop() }
+      field = meant.map(char => "{char}").join("")
+      name = FieldName.of(written) else {
+        expect written != field
+        continue
+      }
+
+      var masker = Masker.new([name]), out = List<u8>()
+      masker.feed("{field}=12", edit out)
+      expect out.utf8_lossy() == "{field}=***"
+    }
+  }
+}
+
 test "a quoted value is hidden up to its closing quote" {
   expect masked(`{"password":"a \"b\" c\\","n":1}`) == `{"password":"***","n":1}`
   expect masked("password='one\n two' ok") == "password='***' ok"
