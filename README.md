@@ -16,7 +16,7 @@ See [example/config.json](example/config.json).
 
 | Setting | Default | Meaning |
 |-|-|-|
-| `private_fields` | required | The names whose values are masked |
+| `private_fields` | required | The names whose values are masked. None may begin or end with white space, or end with `=` or `:` |
 | `sources` | required | Each has a `name`, a `folder` and a `file` in it, and may have `rotated`, `rules` and `quiet_ms` |
 | `batch_entries` | 500 | The most entries in a batch |
 | `batch_bytes` | 262144 | The most text in a batch of several entries. A longer entry is sent in parts |

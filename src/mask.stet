@@ -1,10 +1,14 @@
 // Masks the values of private fields in a text that arrives in pieces.
 import json { Json }
+import unicode
 import ./field_syntax { Scan }
 import ./mask_model { State, after_byte, after_text }
 import ./old_memory { MemoryV2 }
 
-pub type FieldName = Text where not it.is_blank(), "can't be blank"
+// The separator and any white space are looked for after the name, so they can't be part of it.
+pub type FieldName = Text
+  where it.bytes.last() is not none | some('=' | ':') and unicode.trim(it) == it,
+    "can't be blank, begin or end with white space, or end with = or :"
 
 // What stands in for a value, whatever its length.
 const marker = "***"
