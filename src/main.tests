@@ -552,6 +552,25 @@ fn passed_over(name: Str) -> Text {
 
 const lost_notice = "logship: api: its file was truncated or lost, along with any unread lines"
 
+// A rename looks the same as a new file that's given a removed one's inode.
+test "a file that isn't in the config isn't shipped for beginning as the log did" with scenarios {
+  (first, name, shipped, stderr): (Text, Str, List<Text>, Text) = each(
+    ("started\n", "other.log", ["mine 8-13"], "{lost_notice}\n"),
+    ("started\n", "api.log.old", ["more 8-13", "mine 13-18"], ""),
+    ("started\n".repeat(250), "other.log", ["more 2000-2005", "mine 2005-2010"], ""),
+  )
+  with_config(lone_source(), () => {
+    log("api.log", first)
+    expect ship_once() == CommandResult {}
+    Peers.records.clear()
+    rotate("api.log", name)
+    log(name, "more\n")
+    log("api.log", "mine\n")
+    outcome = ship_once()
+    expect spans("api") == shipped and outcome == CommandResult { stderr }
+  })
+}
+
 test "a file that's compressed during an outage is named, and the rest arrives" with scenarios {
   with_config(two_files, () => {
     set_peer("collector", :down)
