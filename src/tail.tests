@@ -153,6 +153,32 @@ test "another log's file isn't read, even if it has the marked inode and bytes" 
   expect tail.rest() == "(gap)two"
 }
 
+table NewName | text: Str   | is_like_log: Bool {
+  numbered    | "a.log.1"   | true
+  suffixed    | "a.log.old" | true
+  longer      | "a.logs"    | true
+  shorter     | "a.lo"      | false
+  same_stem   | "a-1.log"   | false
+  prefixed    | "old.a.log" | false
+  unrelated   | "other.log" | false
+}
+
+test "only an open file or more than a KiB vouches for a name that's unlike the log's" {
+  name = each(NewName.all)
+  size = each(1, 1024, 1025)
+  restarts = each(false, true)
+  write("a.log", "x".repeat(size))
+  var tail = Tail.new(logs(), 0)
+  expect tail.rest(max_bytes: 500).size == size
+  if restarts { tail = tail.restarted(size) }
+
+  rename("a.log", name.text)
+  write(name.text, " more ")
+  write("a.log", "mine")
+  is_followed = name.is_like_log or size > 1024 or not restarts
+  expect tail.rest() == if is_followed { " more mine" } else { "(gap)mine" }
+}
+
 // Replaces the log with a compressed file that has its time, and begins another.
 fn compress_and_write(text: Str) {
   time = io.open("logs/a.log").stat().modified
