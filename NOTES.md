@@ -26,7 +26,7 @@
 ## Other rules
 - A new source is read from the start of its current file, and so is one whose `name` or `file` has changed. It's new until a run has opened its file, even an empty one, and saved the positions. Sources have to be regular files, and a link can't lead out of `folder`.
 - A relative `folder` starts at the working directory. The config can't be inside the state folder.
-- Rotated files are found in the same folder. The one that was being read may have any name that isn't another log's, unless it was empty at the last run, or has been gzipped since. Any others need the log's name, then `.`, `-` or `_`, and a number or a date, or have to match `rotated`.
+- Rotated files are found in the same folder. The one that was being read may have the other names that README.md gives, unless it was empty at the last run, or has been gzipped since. Any others need the log's name, then `.`, `-` or `_`, and a number or a date, or have to match `rotated`.
 - Sources that share a file all go by each one's `rotated`.
 - A rotated file is read until the next has bytes and it has itself been still for a second. Later writes to it are missed, unless they make it newer than the next file was when that was last read. Then all of it is shipped again.
 - Rotated files are read in the order of their modification times, and a late write to the one being read doesn't change its place. Nor does a file that's newer than the current one hide it, if that's rotated in the meantime.

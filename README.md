@@ -87,6 +87,8 @@ A value whose quote or bracket is never closed ends with its entry, and no value
 
 A source finishes a file that's been rotated, and then reads any later ones in the order of their modification times. A rotated name is the log's own with a number or a date after it, or one that matches `rotated`. Any may have `.gz`, `.bz2`, `.xz` or `.zst` after it. A new source starts at its current file.
 
+The file that's being read may be given any name in its folder that isn't another log's. But **if at most its first KiB had been read, a restart looks for it only under rotated names and names that begin with the log's whole name,** such as `api.log.old`. Otherwise it counts as removed, and a loss is logged, since another service's file may have its inode and begin alike.
+
 A `.gz` file is read in its turn, as the bytes that all its members unpack to, and offsets count those bytes. It's unpacked once to check it and again to ship it, a piece at a time and only into memory. If the file that a source was reading has been gzipped, it ships only the rest, and a restart inside a `.gz` carries on from the saved position. While a rotated file and that name with `.gz` both exist, only the plain one counts.
 
 Some services give the `.gz` the time of compression. Even so, the file that a source is reading, and the one before that, aren't shipped again from their copies. **Any other file that's given a later time may come out of order or twice.** Where it can't tell, it ships again, except with the first two look-alikes under [Limits](#limits).

@@ -2,14 +2,15 @@
 part of tail
 
 // Looks for the marked file, and then for a rotated copy of it. It may have any name but another
-// log's, whose file can be given its inode once it's removed, and can begin as it did.
+// log's. Any new file can be given its inode once it's removed, and many begin alike, so if the
+// mark has only a beginning, the name has to be like the log's too.
 fn Tail.find_marked(edit self, mark: Mark) -> State {
   named = @files.in_order().filter(file => file.stat.inode == mark.inode)
-  same = (named + @files.strays(mark.inode, @all_logs)).map(file => LogFile {
-    ..file,
-    is_gzipped: mark.is_gzipped(),
+  strays = @files.strays(mark.inode, @all_logs).filter(file => {
+    mark.size > checked_bytes or file.name.starts_with(@files.names.file)
   })
 
+  same = (named + strays).map(file => LogFile { ..file, is_gzipped: mark.is_gzipped() })
   found = @first_match(mark, same)
 
   // Gzipping frees the inode too. A later file that has it may even begin with all of the old text.

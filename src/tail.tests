@@ -70,7 +70,8 @@ test "a file may appear later, and older ones aren't read" {
 
 test "a renamed file is read until the next one has bytes" {
   var tail = after_one()
-  name = each("a.log.1", "a.log-2027-01-06", "any other name")
+  other_name = if tail.state is :open(_) { "any other name" } else { "a.log and any more" }
+  name = each("a.log.1", "a.log-2027-01-06", other_name)
   rename("a.log", name)
   write("a.log", "")
   expect tail.rest() == ""
