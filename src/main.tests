@@ -952,3 +952,34 @@ test "dated files are shipped in their turn, each by its own log" with scenarios
     expect spans("api-gateway.log") == ["1 0-2", "2 2-4"]
   })
 }
+
+test "a rotated file with the time of the one being read is shipped after it" with scenarios {
+  (own, next) = each(
+    ("api.log.1799318847", "api.log.1799318848"),
+    ("api.log.20270107120000", "api.log.20270107120001"),
+    ("api-9.log", "api-10.log"),
+    ("api.log.2", "api.log.1"),
+  )
+  with_config(dated_sources([("api.log", "api-*.log")]), () => {
+    log_at("api.log", "one\n", 100)
+    expect ship_once() == CommandResult {}
+    rotate("api.log", own)
+    log_at(next, "two\n", 100)
+    log_at("api.log", "three\n", 200)
+    for _ in 0..2 {
+      expect ship_once() == CommandResult {}
+      expect spans("api.log") == ["one 0-4", "two 4-8", "three 8-14"]
+    }
+  })
+}
+
+test "two unread files with one time are shipped by their dates" with scenarios {
+  with_config(lone_source(), () => {
+    log_at("api.log", "one\n", 100)
+    expect ship_once() == CommandResult {}
+    rotate("api.log", "api.log.20270104")
+    log_at("api.log.20270106", "three\n", 200)
+    log_at("api.log.20270105", "two\n", 200)
+    expect ship_once() == CommandResult {} and received("api") == ["one", "two", "three"]
+  })
+}
