@@ -8,7 +8,7 @@ with Fs, Disk, FileInfo, FileControl = FakeDisk.new()
 
 fn logs() -> Frozen<List<LogFiles>> {
   Frozen.of([
-    LogFiles { folder: "logs", names: Names { file: "a.log" } },
+    LogFiles { folder: "logs", names: Names { file: "a.log", patterns: ["a-*.log"] } },
     LogFiles { folder: "./logs", names: Names { file: "b.log" } },
     LogFiles { folder: "other", names: Names { file: "any other name" } },
   ])
@@ -159,7 +159,8 @@ table NewName | text: Str   | is_like_log: Bool {
   suffixed    | "a.log.old" | true
   longer      | "a.logs"    | true
   shorter     | "a.lo"      | false
-  same_stem   | "a-1.log"   | false
+  patterned   | "a-1.log"   | true
+  same_stem   | "a-1.txt"   | false
   prefixed    | "old.a.log" | false
   unrelated   | "other.log" | false
 }
@@ -270,6 +271,50 @@ test "whenever the file being read gets a late write, each file is read once and
   }
 
   expect text + tail.rest() == expected
+}
+
+// Ways to name rotated files. The # is a number that goes up or down by one with each rotation.
+table Scheme       | written: Str                 | first: Int | step: Int {
+  logrotate        | "a.log.#"                    | 12         | -1
+  dashed_count     | "a.log-#"                    | 12         | -1
+  long_count       | "a.log_#"                    | 1_000_002  | -1
+  count_in_a_day   | "a.log.2027-01-06.#"         | 12         | -1
+  count_after_date | "a.log.20270106.#"           | 12         | -1
+  short_date       | "a.log.#"                    | 20270108   | 1
+  unix_time        | "a.log-#"                    | 999999998  | 1
+  nanoseconds      | "a.log.2027010712000000000#" | 8          | 1
+  dashed_date      | "a.log-2027-1-#"             | 8          | 1
+  dotted_date      | "a.log.2027.01.#"            | 8          | 1
+  month            | "a.log.2027.#"               | 7          | 1
+  hour             | "a.log.2027-01-06_#"         | 8          | 1
+  time_of_day      | "a.log.20270106.#"           | 120008     | 1
+  pattern          | "a-#.log"                    | 8          | 1
+  dated_pattern    | "a-2027-01-06T12.#.log"      | 8          | 1
+}
+
+data TiedFile { is_later: Bool, is_gzipped: Bool }
+type TiedFiles = List<TiedFile> where it.size <= 5
+
+test "however files are named, and whichever have one time, each is read once and in order" (
+  files: TiedFiles,
+  restarts: Bool,
+) {
+  scheme = each(Scheme.all)
+  write_at_time(scheme.written.replace("#", "{scheme.first - scheme.step}"), "old ", 100)
+  write_at_time("a.log", "first ", 100)
+  var tail = Tail.new(logs(), 0), expected = "", now = 100
+  expect tail.rest() == "first "
+  for number, file in files {
+    name = scheme.written.replace("#", "{scheme.first + number * scheme.step}")
+    rename("a.log", name)
+    if file.is_gzipped { gzip_file(name) }
+    if file.is_later { now += 1 }
+    write_at_time("a.log", "file {number} ", now)
+    expected.add("file {number} ")
+  }
+
+  if restarts { tail = tail.restarted(tail.offset) }
+  expect (if restarts { tail.rest_with_restarts() } else { tail.rest() }) == expected
 }
 
 type Change = line | rename | copy_and_truncate | catch_up | restart
@@ -493,6 +538,8 @@ test "the file being read keeps its place if it's gzipped after later ones were 
     ("a.log.2", "a.log.1"),
     ("a.log-2027-01-05", "a.log-2027-01-06"),
     ("a.log.20270105", "a.log.20270106"),
+    ("a.log-2", "a.log-1"),
+    ("a-9.log", "a-10.log"),
   )
   write("a.log", "two ")
   rename("a.log", own)
