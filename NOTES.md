@@ -30,6 +30,7 @@
 - Sources that share a file all go by each one's `rotated`.
 - A rotated file is read until the next has bytes and it has itself been still for a second. Later writes to it are missed, unless they make it newer than the next file was when that was last read. Then all of it is shipped again.
 - Rotated files are read in the order of their modification times, and a late write to the one being read doesn't change its place. Nor does a file that's newer than the current one hide it, if that's rotated in the meantime.
+- Several numbers after the log's name are a date, as in `2027-01-06_12`, `2027.01.06` and `20270106.120000`. But the `.1` of `2027-01-06.1` or `20270106.1` is a count, so a higher one is older. Of two files with one time, one that has just a count comes before a dated one.
 - A file is known by its inode and the last KiB that was read. If it has that KiB but a copy made since then goes on differently, it counts as truncated, and the copy is finished first.
 - If no more than a file's first KiB had been read, only the first file that was rotated since can be its copy, or a `.gz` that has just what was read, or a `.gz` whose name makes it the first. If there's none, or the first can't be read, a loss is logged, and that KiB may be shipped again.
 - If a file is truncated, removed or made unreadable, and no copy is found, what was unread is lost. That's logged, and the next file is read from its start. A rotated file with the very same time counts as next, so it may be shipped twice.

@@ -87,6 +87,8 @@ A value whose quote or bracket is never closed ends with its entry, and no value
 
 A source finishes a file that's been rotated, and then reads any later ones in the order of their modification times. A rotated name is the log's own with a number or a date after it, or one that matches `rotated`. Any may have `.gz`, `.bz2`, `.xz` or `.zst` after it. A new source starts at its current file.
 
+Files with the same time go by their names. In a date, a number of eight digits or more, or what the `*` of `rotated` stands for, lower is older, and digits compare as numbers, so `api-9.log` comes before `api-10.log`. Any other number is older if it's higher, so `api.log.2` comes before `api.log.1`. **Where names count the other way, a file with the time of the one being read may be missed,** with nothing logged.
+
 The file that's being read may be given any name in its folder that isn't another log's. But **if at most its first KiB had been read, a restart looks for it only under rotated names and names that begin with the log's whole name,** such as `api.log.old`. Otherwise it counts as removed, and a loss is logged, since another service's file may have its inode and begin alike.
 
 A `.gz` file is read in its turn, as the bytes that all its members unpack to, and offsets count those bytes. It's unpacked once to check it and again to ship it, a piece at a time and only into memory. If the file that a source was reading has been gzipped, it ships only the rest, and a restart inside a `.gz` carries on from the saved position. While a rotated file and that name with `.gz` both exist, only the plain one counts.
@@ -119,7 +121,7 @@ Nothing is logged for any of these.
 
 A gzipped file is known by its text's size and last KiB, so there are look-alikes. Only with these does gzipping a file change what arrives.
 - If the file being read or the one before has been removed, and a later `.gz` has the same text, that's taken for its copy and isn't shipped. So is a `.gz` with the very time and text of any finished file that's been removed.
-- If at most a KiB had been read of a file that has gone, and another file has an earlier time than the `.gz` which begins with it, their names decide whether that's its copy. A higher number or an earlier date counts as older. If names count the other way, a loss may be logged and the file shipped again, or a later file may be shipped early and without that beginning.
+- If at most a KiB had been read of a file that has gone, and another file has an earlier time than the `.gz` which begins with it, their names decide whether that's its copy, as they do for files with the same time. If names count the other way, a loss may be logged and the file shipped again, or a later file may be shipped early and without that beginning.
 - A gzipped backup of the current file, made under a rotated name, is taken at the next start for that file after a rotation. The current file is then shipped again.
 - What a service writes to a file after it's been gzipped and removed is shipped only if the source still has the file open. A restart in the middle of that logs a loss, and ships the `.gz` again.
 - A position from an earlier version doesn't know the text of the file before its own, so that may come again if its `.gz` is no older than the file being read.

@@ -64,8 +64,8 @@ fn Tail.may_be_first(
 ) -> Bool {
   if not file.is_gzipped { return @first_with_text(ahead).2 is none }
   is_first_by_name = ahead.all(other => {
-    file.is_named_before(other)
-      or finished.any(earlier => other.is_named_before(earlier))
+    @files.is_named_before(file, other)
+      or finished.any(earlier => @files.is_named_before(other, earlier))
       or @first_with_text([other]).2 is none
       or @is_previous(mark, other)
   })

@@ -3,6 +3,10 @@
 const gzip_ending = ".gz"
 const endings: List<Text> = [gzip_ending, ".bz2", ".xz", ".zst"]
 const separators = ascii_set(".-_")
+const date_separators = ascii_set(".-_T")
+
+// A number in a name is taken for a date if it's as long as 20270106.
+const date_digits = 8
 
 // The * stands for a digit, and then any digits, separators or Ts.
 pub type NamePattern = Text
@@ -26,7 +30,7 @@ pub fn Names.has(self, name: Str) -> Bool { name == @file or @is_rotated(name) }
 pub fn Names.is_rotated(self, name: Str) -> Bool { @fits(name) or @fits(without_ending(name)) }
 
 fn Names.fits(self, name: Str) -> Bool {
-  is_numbered(@file, name) or @patterns.any(pattern => matches(pattern, name))
+  is_numbered(@file, name) or @patterns.any(pattern => date_in(pattern, name) is not none)
 }
 
 fn is_numbered(file: Str, name: Str) -> Bool {
@@ -36,17 +40,56 @@ fn is_numbered(file: Str, name: Str) -> Bool {
     and suffix.bytes.all(byte => byte.is_digit() or separators.has(byte))
 }
 
-fn matches(pattern: NamePattern, name: Str) -> Bool {
+// Returns what the * stands for, if the name matches.
+fn date_in(pattern: NamePattern, name: Str) -> Str? {
   (head, tail) = around_star(pattern)
-  date = name.strip_prefix(head)?.strip_suffix(tail) else return false
-  date.get(0) is some(first)
+  date = try name.strip_prefix(head)?.strip_suffix(tail)
+  is_date = date.get(0) is some(first)
     and first.is_digit()
-    and date.bytes.all(byte => byte.is_digit() or separators.has(byte) or byte == 'T')
+    and date.bytes.all(byte => byte.is_digit() or date_separators.has(byte))
+  if is_date { date } else { none }
 }
 
 fn around_star(pattern: Str) -> (Str, Str) {
   (head, some(tail)) = pattern.cut('*') else panic("a pattern has a *")
   (head, tail)
+}
+
+// Lower is older. A count is negated, since counts go up into the past. A date's number goes by its
+// length and then its digits, since it may be too long for an Int.
+pub type Rank = List<(Int, Text)>
+
+// Orders rotated files by their names alone, so it's only a guess.
+pub fn Names.rank(self, name: Str) -> Rank {
+  stem = without_ending(name)
+  numbers = if @patterns.filter_map(pattern => date_in(pattern, stem)).first() is some(date) {
+    date_rank(date)
+  } else {
+    suffix_rank(stem.trim_prefix(@file).trim_chars(separators))
+  }
+
+  numbers + [(0, stem)]
+}
+
+// A short number is a count if it's alone, or if a dot parts it from a date, as in 2027-01-06.1. In
+// 2027.01.06, 2027.01 and 20270106.120000, the dots are the date's own.
+fn suffix_rank(suffix: Str) -> Rank {
+  parts = suffix.split('.').list()
+  if parts.size > 2 or (parts.size == 2 and parts.any(part => part.size is 4 | 6)) {
+    return date_rank(suffix)
+  }
+
+  parts.flat_map(part => {
+    count = if part.size < date_digits { part.parse_digits(10) } else { none }
+    if count is some(number) { [(-number, "")] } else { date_rank(part) }
+  })
+}
+
+fn date_rank(date: Str) -> Rank {
+  date.split_in(date_separators).map(number => {
+    digits: Text = number.trim_start_chars("0")
+    (digits.size + 1, digits)
+  })
 }
 
 // Returns a name that both logs have, if there is one.

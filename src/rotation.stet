@@ -4,9 +4,6 @@ import io
 import system { FileTime }
 import ./log_names { Names, is_compressed, is_gzipped, without_ending }
 
-// A number in a name is taken for a date if it's as long as 20270106.
-const least_date = 10_000_000
-
 // A log's current file, and its earlier ones, which are beside it.
 pub data LogFiles { folder: Path, names: Names }
 
@@ -45,9 +42,7 @@ pub fn LogFiles.in_order(self) -> List<LogFile> {
 
 pub fn LogFiles.rotated(self) -> List<LogFile> {
   var files = @list_rotated(name => not is_never_read(name), name => @rotated_file(name))
-
-  // If two have the same time, the one with the higher number is older.
-  files.sort_by(file => (file.stat.modified, ~(file.number() else 0), without_ending(file.name)))
+  files.sort_by(file => (file.stat.modified, @names.rank(file.name)))
   files
 }
 
@@ -63,15 +58,8 @@ fn LogFiles.rotated_file(self, name: Str) -> LogFile? {
 
 fn is_never_read(name: Str) -> Bool { is_compressed(name) and not is_gzipped(name) }
 
-fn LogFile.number(self) -> u64? { without_ending(@name).cut_last('.').1?.to_u64() }
-
-// Goes by the names alone, so it's only a guess. Numbers count up into the past, and dates don't.
-pub fn LogFile.is_named_before(self, other: LogFile) -> Bool {
-  if (@number(), other.number()) is (some(own), some(others)) and own < least_date {
-    return own > others
-  }
-
-  without_ending(@name) < without_ending(other.name)
+pub fn LogFiles.is_named_before(self, file: LogFile, other: LogFile) -> Bool {
+  @names.rank(file.name) < @names.rank(other.name)
 }
 
 // It lists the names until two lists agree, so that no file is hidden by being renamed or gzipped
