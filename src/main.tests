@@ -552,6 +552,33 @@ fn passed_over(name: Str) -> Text {
 
 const lost_notice = "logship: api: its file was truncated or lost, along with any unread lines"
 
+test "stack frames that follow a loss aren't added to the error before it" with scenarios {
+  with_config(lone_source(), () => {
+    log("api.log", "ERROR A\n  at a\n")
+    expect ship_once() == CommandResult {}
+    Peers.records.clear()
+    is_lost = each(true, false)
+    if is_lost { machine.truncate("api.log") } else { rotate("api.log", "api.log.1") }
+    log("api.log", "  at b\nz\n")
+    expect ship_once().stderr == if is_lost { "{lost_notice}\n" } else { "" }
+    expect received("api") == [if is_lost { "  at b" } else { "...\n  at b" }, "z"]
+    expect spans("api") == [if is_lost { "  at b 15-22" } else { "\n  at b 15-22" }, "z 22-24"]
+  })
+}
+
+test "nor are those that follow a file that's passed over, even in a later run" with scenarios {
+  with_config(one_file, () => {
+    log_at("all.log", "a|ERROR A\n", 100)
+    expect ship_once() == CommandResult {}
+    rotate("all.log", "all.log.2")
+    log_at("all.log.1.xz", "packed", 200)
+    log_at("all.log", "b|other\na|\n", 300)
+    expect ship_once().stderr.contains("a: passed over all.log.1.xz")
+    log("all.log", "a|  at b\n")
+    expect ship_once() == CommandResult {} and received("a") == ["ERROR A", "  at b"]
+  })
+}
+
 // A rename looks the same as a new file that's given a removed one's inode.
 test "a file that isn't in the config isn't shipped for beginning as the log did" with scenarios {
   (first, name, shipped, stderr): (Text, Str, List<Text>, Text) = each(
