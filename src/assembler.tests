@@ -514,3 +514,71 @@ test "padding at a file's start changes only the offsets, wherever the file begi
 
   expect source.resume_point().offset == files.stream.size
 }
+
+// Reads the bytes from this offset on, with drawn pauses and restarts.
+fn Assembler.read_fitfully(edit self, log: [u8], from: Int, edit rng: random.Rng) -> List<Entry> {
+  var parts = List<Entry>(), at = from
+  while at < log.size {
+    match rng.below(8) {
+      0 | 1 => @close_entry()
+      2 | 3 => parts.append(@take_closed())
+      4 => {
+        point = json.decode<Point>(json.encode(@resume_point()))
+        at = point.offset
+        self = assembler(@rules, @max_bytes, point)
+      }
+      else => {
+        piece = log[at..].first_items(1 + rng.below(6))
+        @feed(piece)
+        at += piece.size
+      }
+    }
+  }
+
+  @close_entry()
+  parts + @take_closed()
+}
+
+test "wherever a gap falls, what follows it is an entry of its own, with no line break first" (
+  rules: DrawnRules,
+  max_bytes: SmallSize,
+  seed: u64,
+) {
+  drawn = each(rules, rules.without_omit())
+  var rng = random.new(seed), source = assembler(drawn.rules(), max_bytes)
+  var log = draw_log(edit rng, drawn.tag.text)
+  is_between_lines = each(true, false)
+  if not is_between_lines { log.truncate(rng.below(log.size + 1)) }
+  gap = log.size
+  _ = source.burst(log)
+  _ = source.end_file(leaves_gap: true)
+  _ = source.take_closed()
+
+  log.append(draw_log(edit rng, drawn.tag.text))
+  parts = source.read_fitfully(log, gap, edit rng)
+  if parts.first() is some(first) {
+    expect not first.is_continued and not first.text.starts_with("\n")
+  }
+
+  // Between lines, it's masked and omitted as if there were no gap.
+  if is_between_lines {
+    shipped_before = drawn.entries_in(log[..gap]).map(entry => entry.shipped())
+    var expected = drawn.entries_in(log).map(entry => entry.shipped())
+    if shipped_before.last() is some(last) {
+      rest: Text = expected[shipped_before.size - 1].trim_prefix(last).trim_start_chars("\n")
+      expected.remove_range(0, shipped_before.size)
+      if not rest.is_empty() { expected.insert(0, rest) }
+    }
+
+    expect rejoined(parts) == expected
+  }
+}
+
+test "that entry starts at its first line with any text" {
+  var source = assembler()
+  source.feed("a\n")
+  _ = source.end_file(leaves_gap: true)
+  source.feed("\n\n b\n\n c\nd")
+  expect source.take_closed().map(entry => (Int(entry.start.offset), entry.text))
+    == [(0, "a"), (4, " b\n\n c")]
+}
