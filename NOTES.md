@@ -35,7 +35,7 @@
 - If no more than a file's first KiB had been read, only the first file that was rotated since can be its copy, or a `.gz` that has just what was read, or a `.gz` whose name makes it the first. If there's none, or the first can't be read, a loss is logged, and that KiB may be shipped again.
 - If a file is truncated, removed or made unreadable, and no copy is found, what was unread is lost. That's logged, and the next file is read from its start. A rotated file with the very same time counts as next, so it may be shipped twice.
 - A line with no tag may go on in the next file, unless such a loss or a passed-over file comes between them.
-- Such a gap also closes the entry, with a tag or without. If it comes in the middle of a private value, the next file's first entry is masked as if the value went on, which may hide all of it.
+- Such a gap also closes the entry, with a tag or without, and any empty lines after it are left out. If it comes in the middle of a private value, the next file's first entry is masked as if the value went on, which may hide all of it, and gets no second `***`. If an earlier version saved its position just after a gap, the next record may still have `continued` set.
 - No loss is logged if the file had been read to its end, and a file that can't be unpacked has its very time. After a restart, only what was confirmed counts as read, and a position from before this rule doesn't count as an end.
 - A compressed file or a line that's cut short may be reported again after a restart. A link with one of the other three endings goes by its own time. So does a `.gz` link that leads nowhere or out of the folder, which counts as damaged. A `.gz` that may not be opened isn't damaged, and holds its source up as a plain file would.
 - A `.gz` with anything but NULs after its last member is damaged, and one with no bytes is cut off. One that unpacks to nothing is left out, as an empty file is. The five seconds count from when this run first saw it as it is, whatever its time says.
@@ -48,7 +48,7 @@
 - A source that writes omitted lines isn't quiet. So the entry before an omitted one may wait for `fold_ms`, in case it's repeated, and an entry stays open for as long as its omitted lines keep coming.
 - Omitted text doesn't count toward `batch_bytes`. A part with `continued` set doesn't span the omitted lines before its text.
 - A line that a `\` joins to an entry is a later line, whatever it begins with, and an omitted line's `\` still joins the next. A source's very first line is an entry's first, even if it's indented.
-- Lines that would be sent as a later part of an omitted entry are omitted after a gap too.
+- After a gap between lines, those that would have gone on with an omitted entry are omitted too.
 - A changed `omit` applies to the lines that begin at the saved position or later. If that's inside an omitted line or entry, the rest of it stays omitted.
 - Silence closes an entry even in the middle of a line, but the first bytes of a line wait until there are enough to apply the rules.
 - A NUL or a byte-order mark after a tag isn't skipped, even for `omit`. A tag or a pattern can't match one at a line's start, and a line with nothing else is an empty one. If an earlier version saved its position after one, the rest of that line is treated as that version would have.

@@ -108,7 +108,7 @@ A `.gz` that doesn't unpack whole, with the right checksums, is passed over, and
 
 A 2xx response confirms a batch. Otherwise it's sent again with the same `Idempotency-Key` header. No batch is ever dropped, so a batch that the collector always refuses holds up every source until it's accepted. `start` and `end` are byte offsets, which count on through a source's rotated files. After a crash, the latest entries may come again, and `start` then goes back.
 
-If an entry goes on after a silence, or is very long, the rest comes with `continued` set. Add its text to the end of that source's last entry.
+If an entry goes on after a silence, or is very long, the rest comes with `continued` set. Add its text to the end of that source's last entry. After a loss or a passed-over file, the first record never has `continued` set, and begins with no line break.
 
 ## Limits
 

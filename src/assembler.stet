@@ -39,6 +39,7 @@ pub data Point is Json {
   ending: Ending = :no_line_yet,
   masking: mask.Memory = mask.Memory {},
   omitting: Omitting = :nothing,
+  follows_gap: Bool = false,  // whether bytes may be missing since the last part with any text
 }
 
 // Where the next byte is.
@@ -68,6 +69,7 @@ pub type Assembler {
   place: Place,
   ending: Ending,
   omitting: Omitting,
+  follows_gap: Bool,
   open: OpenEntry? = none,
   pub readonly closed: List<Entry> = [],
   // all its entries' texts, before masking and omitting
@@ -188,10 +190,21 @@ pub fn Assembler.new(
   claim result.oldest_offset() == from.offset and result.omitting == from.omitting
   claim result.has_only_own_lines() and result.stream.bytes.size == 0
 
-  Point { offset, place, ending, masking, omitting } = from
+  Point { offset, place, ending, masking, omitting, follows_gap } = from
   masker = Masker.new(private_fields, masking)
   stream: ProofOnly<Stream> = proof_only(place.empty_stream(rules.tag.bytes))
-  Assembler { rules, max_bytes, masker, offset, own_end: offset, place, ending, omitting, stream }
+  Assembler {
+    rules,
+    max_bytes,
+    masker,
+    offset,
+    own_end: offset,
+    place,
+    ending,
+    omitting,
+    follows_gap,
+    stream,
+  }
 }
 
 // Returns where to start again in order to get every entry that hasn't been handed over.
@@ -211,6 +224,7 @@ fn Assembler.here(self) -> Point {
     ending: @ending,
     masking: @masker.memory(),
     omitting: @omitting,
+    follows_gap: @follows_gap,
   }
 }
 
@@ -239,15 +253,22 @@ pub fn Assembler.close_entry(edit self) {
   }
 
   open = @open.take() else return
-  if open.text.is_empty() { return }  // It's only a line's end, or more of a masked value.
-  text = open.text.utf8_lossy()
+  shipped = open.start.trimmed(open.text)
+  if shipped.is_empty() { return }  // It's only a line's end, or more of a masked value.
   @closed.push(Entry {
     start: open.start,
     end: @own_end,
-    text,
-    is_continued: open.is_continued,
+    text: shipped.utf8_lossy(),
+    is_continued: open.is_continued and not open.start.follows_gap,
     origin: open.origin,
   })
+
+  @follows_gap = false
+}
+
+// After a gap, there's nothing for a line break to join the text to.
+fn Point.trimmed(self, text: [u8]) -> [u8] {
+  if @follows_gap { text[text.skip(0, "\n")..] } else { text }
 }
 
 // Says that the next bytes come from another file. They begin a line if the source has a tag, since
@@ -272,6 +293,7 @@ pub fn Assembler.end_file(edit self, leaves_gap: Bool) -> Bool {
   if leaves_gap {
     // What follows is another entry, but it's still masked if it's the rest of a private value.
     @close_entry()
+    @follows_gap = true
     if is_cut_short { @ending = :no_line_yet }
   }
 
@@ -439,9 +461,14 @@ fn Assembler.add_to_entry(edit self, text: [u8]) {
 // Returns whether the source's latest line is omitted.
 pub fn Assembler.is_omitting(self) -> Bool { @omitting is not :nothing }
 
-// Takes the open entry, or starts another part of it if it's closed or full.
+// Takes the open entry, or starts another part of it if it's closed or full. An empty line after a
+// gap is left out of the entry's span.
 fn Assembler.continue_entry(edit self) -> OpenEntry {
-  if @open is some(open) and open.text.size >= @max_bytes { @close_entry() }
+  if @open is some(open)
+      and (open.text.size >= @max_bytes or (@follows_gap and open.text == "\n")) {
+    @close_entry()
+  }
+
   @open.take() else @empty_entry(is_continued: true)
 }
 
