@@ -103,7 +103,23 @@ pub type Assembler {
       and @masker.names == old @masker.names
       and (old @joined).is_prefix_of(@joined)
   }
-  claim every method except [feed, end_file, read] { @stream == old @stream and @held == old @held }
+  claim every method except [feed, end_file, read] {
+    @stream == old @stream
+      and @held == old @held
+      and @file_start == old @file_start
+      and @skipped == old @skipped
+  }
+  // The first entry that's closed after a gap stands alone.
+  claim if @open is some(open) { open.start.follows_gap == @follows_gap }
+  claim every entry in @closed {
+    if entry.start.follows_gap { not entry.is_continued }
+  }
+  claim every method except [take_closed] {
+    (old @closed).is_prefix_of(@closed)
+      and if old @follows_gap {
+        @closed.get((old @closed).size)?.start.follows_gap else @follows_gap
+      }
+  }
   // The helpers that are left out each do a part of `feed` or `end_file`.
   claim every method except [
     add_to_line,
@@ -148,7 +164,12 @@ spec fn Entry.is_masked_part_of(self, joined: [u8], names: [List<u8>]) -> Bool {
   (@origin.earlier + @origin.plain).is_prefix_of(joined)
     and @origin.is_kept.size == @origin.plain.size
     and @text
-      == masked_kept(names, @start.masking.state(), @origin.plain, @origin.is_kept).utf8_lossy()
+      == @start.shipped(masked_kept(names, @start.masking.state(), @origin.plain, @origin.is_kept))
+        .utf8_lossy()
+}
+
+spec fn Point.shipped(self, text: [u8]) -> [u8] {
+  if @follows_gap { text[text.find_where(byte => byte != '\n') else text.size..] } else { text }
 }
 
 spec fn OpenEntry.is_up_to_date(self, masker: Masker, joined: [u8]) -> Bool {
@@ -188,6 +209,7 @@ pub fn Assembler.new(
   claim result.rules == rules and result.private_names() == mask.names_of(private_fields)
   claim result.masker == Masker.new(private_fields, from.masking)
   claim result.oldest_offset() == from.offset and result.omitting == from.omitting
+  claim result.follows_gap == from.follows_gap
   claim result.has_only_own_lines() and result.stream.bytes.size == 0
 
   Point { offset, place, ending, masking, omitting, follows_gap } = from
@@ -216,7 +238,7 @@ pub fn Assembler.resume_point(self) -> Point {
 }
 
 fn Assembler.here(self) -> Point {
-  claim result.masking.state() == @masker.state()
+  claim result.masking.state() == @masker.state() and result.follows_gap == @follows_gap
 
   Point {
     offset: @offset,
@@ -228,9 +250,27 @@ fn Assembler.here(self) -> Point {
   }
 }
 
+// All that it has been given, less the padding that it has skipped at the starts of files.
+spec fn Assembler.given(self) -> [u8] { @stream.bytes + @held + (@file_start else []) }
+
+spec fn Assembler.given_size(self) -> Int {
+  @offset + @held.size + @skipped + (@file_start?.size else 0)
+}
+
 pub fn Assembler.feed(edit self, bytes: [u8]) {
-  claim @stream.bytes + @held == (old @stream).bytes + old @held + bytes
-  claim @offset + @held.size == old @offset + (old @held).size + bytes.size
+  // It skips the padding that's still at a file's start, and takes every other byte.
+  claim @given()
+    == if old @file_start is some(start) {
+      (old @stream).bytes + old @held + source_spec.after_padding(start + bytes)
+    } else {
+      (old self).given() + bytes
+    }
+
+  claim if @file_start is some(rest) {
+    old @file_start is some(start) and rest == source_spec.after_padding(start + bytes)
+  }
+
+  claim @given_size() == (old self).given_size() + bytes.size
 
   start = @file_start.take() else return @read(bytes)
   input = concat([start, bytes])
@@ -241,9 +281,9 @@ pub fn Assembler.feed(edit self, bytes: [u8]) {
 
 // Closes the entry in progress, even in the middle of a line.
 pub fn Assembler.close_entry(edit self) {
-  // The masker carries on, and no text is dropped.
+  // The masker carries on, and no text is dropped but line breaks that follow a gap.
   claim @masker == old @masker and @open is none
-  claim if old @open is some(open) and not open.text.is_empty() {
+  claim if old @open is some(open) and open.start.shipped(open.text).size > 0 {
     @closed.last() is some(last)
       and @closed == old @closed + [last]
       and last.origin == open.origin
@@ -268,6 +308,8 @@ pub fn Assembler.close_entry(edit self) {
 
 // After a gap, there's nothing for a line break to join the text to.
 fn Point.trimmed(self, text: [u8]) -> [u8] {
+  claim result == @shipped(text)
+
   if @follows_gap { text[text.skip(0, "\n")..] } else { text }
 }
 
@@ -276,10 +318,17 @@ fn Point.trimmed(self, text: [u8]) -> [u8] {
 // tagged line of its own short.
 pub fn Assembler.end_file(edit self, leaves_gap: Bool) -> Bool {
   claim if @rules.tag.is_empty() and not leaves_gap {
-    identical(self, old self)
+    @given() == (old self).given()
+      and (@file_start is not none or (@place is :line_start and @held.is_empty()))
+      and if old @file_start is none {
+        identical(self, Assembler { ..old self, file_start: @file_start })
+      }
   } else {
-    @stream.bytes == (old @stream).bytes + old @held + ['\n'] and @held.is_empty()
+    @stream.bytes == (old self).given() + ['\n'] and @held.is_empty() and @file_start is none
   }
+
+  claim @given_size() == (old self).given_size()
+  claim if leaves_gap { @follows_gap }
 
   has_tag = not @rules.tag.is_empty()
   if @file_start.take() is some(rest) { @read(rest) }
@@ -307,7 +356,7 @@ pub fn Assembler.take_closed(edit self) -> List<Entry> { replace(edit @closed, [
 
 fn Assembler.read(edit self, bytes: [u8], is_last: Bool = false) {
   claim @stream.bytes + @held == (old @stream).bytes + old @held + bytes
-  claim @offset + @held.size == old @offset + (old @held).size + bytes.size
+  claim @given_size() == (old self).given_size() + bytes.size and @file_start == old @file_start
   claim @stream.tag == (old @stream).tag and if is_last { @held.is_empty() }
   claim if (old self).has_only_own_lines() {
     without_breaks(@joined) == @stream.own_bytes() and (is_last or @place.fits(@stream))
@@ -317,7 +366,8 @@ fn Assembler.read(edit self, bytes: [u8], is_last: Bool = false) {
   input = concat([@held, bytes])
   var at = 0
   while at < input.size {
-    invariant @stream == (old @stream).plus(input[..at]) and @offset == old @offset + at
+    invariant @stream == (old @stream).plus(input[..at])
+    invariant @offset + @skipped == old @offset + old @skipped + at
     invariant if (old self).has_only_own_lines() {
       without_breaks(@joined) == @stream.own_bytes()
         and ((is_last and at == input.size) or @place.fits(@stream))
@@ -482,7 +532,7 @@ fn Assembler.empty_entry(self, is_continued: Bool) -> OpenEntry {
 
 // Masks the text, adds it to the entry, and leaves that entry open.
 fn Assembler.append(edit self, take entry: OpenEntry, text: [u8]) {
-  proved require entry.start.offset <= @offset
+  proved require entry.start.offset <= @offset and entry.start.follows_gap == @follows_gap
   proved require every earlier in @closed { earlier.start.offset <= entry.start.offset }
   proved require entry.is_up_to_date(@masker, @joined)
   proved require @omitting is :nothing

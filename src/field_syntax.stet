@@ -76,9 +76,11 @@ pub fn Scan.step(self, byte: u8) -> Step {
     }
   }
 
-  // A typed value's brackets stay open until a closing one comes.
-  claim if @awaits_closing_bracket() and byte is not ')' | ']' | '}' {
-    result.is_private and result.next is some(next) and next.awaits_closing_bracket()
+  // A value's brackets stay open until one of the first one's kind closes them.
+  claim every closer: u8 {
+    if closer is ')' | ']' | '}' and @awaits(closer) and byte != closer {
+      result.is_private and result.next is some(next) and next.awaits(closer)
+    }
   }
 
   match self {
@@ -133,10 +135,14 @@ pub spec fn Scan.hides_at_least(self, wanted: Reach) -> Bool {
   }
 }
 
-pub spec fn Scan.awaits_closing_bracket(self) -> Bool {
+pub spec fn Scan.awaits(self, closer: u8) -> Bool {
   match self {
-    :typed_quoted(_, _, open) | :typed_escaped(_, _, open) | :typed_bracketed(_, open) =>
-      open.depth > 0
+    :quoted(_, _, open)
+      | :escaped(_, _, open)
+      | :bracketed(_, open)
+      | :typed_quoted(_, _, open)
+      | :typed_escaped(_, _, open)
+      | :typed_bracketed(_, open) => open.depth > 0 and open.closers[0] == closer
     :rest_of_entry => true
     else => false
   }

@@ -1,4 +1,5 @@
 // A source's rules: which lines are its own, which of them begin an entry, and which are omitted.
+import ./source_spec { after_padding }
 
 // What a line begins with. %d is a digit, %a is a letter and %% is a percent sign.
 pub type Pattern = Text where is_pattern(it), "can't be empty, and a % has to be in %d, %a or %%"
@@ -29,8 +30,15 @@ pub fn padding_size(bytes: [u8]) -> Size {
 }
 
 pub fn without_padding(bytes: [u8]) -> [u8] {
+  claim result == after_padding(bytes)
+
   var at = 0
-  while padding_size(bytes[at..]) > 0 { at += padding_size(bytes[at..]) }
+  while padding_size(bytes[at..]) > 0 {
+    invariant after_padding(bytes[at..]) == after_padding(bytes)
+
+    at += padding_size(bytes[at..])
+  }
+
   bytes[at..]
 }
 

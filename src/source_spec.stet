@@ -11,6 +11,11 @@ spec fn byte_order_mark() -> [u8] { [0xef, 0xbb, 0xbf] }
 
 pub spec fn is_padding(bytes: [u8]) -> Bool { bytes == [0] or bytes == byte_order_mark() }
 
+pub spec fn after_padding(bytes: [u8]) -> [u8] {
+  if bytes.starts_with([0]) { return after_padding(bytes[1..]) }
+  if bytes.starts_with(byte_order_mark()) { after_padding(bytes[3..]) } else { bytes }
+}
+
 // Whatever comes next, none of this line is padding.
 pub spec fn has_begun(line: [u8]) -> Bool {
   line != [0] and not byte_order_mark().starts_with(line)

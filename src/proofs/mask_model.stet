@@ -1,11 +1,12 @@
 // The inductions behind the lemmas on masking.
 part of mask_model
 
-import ../field_syntax { Brackets, Reach, Scan }
+import ../field_syntax { Brackets, Parting, Reach, Scan }
 import ../mask_spec {
   awaits_piece, awaits_value, ends_in_byte_string, ends_in_code_after_name,
-  ends_in_code_before_value, ends_in_object, ends_in_string_prefix, ends_in_type_name, ends_in_word,
-  follows_name, is_open, last_is_private,
+  ends_in_code_before_value, awaits_element, ends_in_brackets, ends_in_code_after_piece,
+  ends_in_element, ends_in_half_arrow, follows_key, follows_piece, ends_in_string_prefix,
+  ends_in_type_name, ends_in_word, follows_name, is_open, last_is_private,
 }
 
 proof fn reads_one_more(names: [List<u8>], text: [u8], at: Int) {
@@ -13,7 +14,7 @@ proof fn reads_one_more(names: [List<u8>], text: [u8], at: Int) {
 
   spec was = after_text(names, fresh(), text[..at])
   spec now = after_text(names, fresh(), text[..at + 1])
-  spec scans = stepped(was.scans, text[at])
+  spec scans = limited(stepped(was.scans, text[at]), now.is_hiding)
   claim now.scans
     == if name_ends_at(names, text, at + 1) { with_scan(scans, :after_name(:line)) } else { scans }
   claim now.is_hiding == any scan in was.scans { scan.step(text[at]).is_private }
@@ -34,7 +35,7 @@ proof fn shows_first_bytes(names: [List<u8>], text: [u8], size: Int) {
   spec scans = after_text(names, fresh(), text[..size]).scans
   claim masked(names, fresh(), text[..size]) == text[..size]
   claim scans.size == 0 or any end in 1..size + 1 { name_ends_at(names, text, end) }
-  claim size == text.size or every scan in scans { scan is :after_name(_) | :color_after_name(_) }
+  claim size == text.size or every scan in scans { is_before_separator(scan) }
 
   if size > 0 {
     shows_first_bytes(names, text, size - 1)
@@ -43,23 +44,25 @@ proof fn shows_first_bytes(names: [List<u8>], text: [u8], size: Int) {
   }
 }
 
+spec fn is_before_separator(scan: Scan) -> Bool {
+  scan is :after_name(_) | :color_after_name(_) | :before_arrow | :color_before_arrow
+}
+
 proof fn awaits_separator(scans: [Scan], byte: u8) {
-  require every scan in scans { scan is :after_name(_) | :color_after_name(_) }
+  require every scan in scans { is_before_separator(scan) }
   claim every scan in scans { not scan.step(byte).is_private }
-  claim byte is '=' | ':'
-    or every scan in stepped(scans, byte) { scan is :after_name(_) | :color_after_name(_) }
+  claim byte is '=' | ':' or every scan in stepped(scans, byte) { is_before_separator(scan) }
 
   if scans.size > 0 { awaits_separator(scans[..scans.size - 1], byte) }
 }
 
 // What the scans are after `size` bytes of a text with one field.
-spec fn fit_one_field(scans: [Scan], closer: u8, name_end: Int, end: Int, size: Int) -> Bool {
+spec fn fit_one_field(scans: [Scan], text: [u8], name_end: Int, end: Int, size: Int) -> Bool {
+  closer = text.get(end) else return false
   is_quoted = closer is '"' | '\''
-  if size < name_end or size > end + 1 or (size == end + 1 and not is_quoted) {
-    return scans.size == 0
-  }
-
-  if scans.size != 1 { return false }
+  if size < name_end or (size > end and not is_quoted) { return scans.size == 0 }
+  if scans.size != 1 { return scans.size == 0 and size > end + 1 }
+  if size > end + 1 { return awaits_piece_since(scans[0], text, end + 1, size) }
   if size == name_end { return scans[0] is :after_name(:line) }
   if size == name_end + 1 { return scans[0] is :before_value(:word) }
   if size == end + 1 { return scans[0] == :just_closed(:word, closer) }
@@ -70,13 +73,20 @@ spec fn fit_one_field(scans: [Scan], closer: u8, name_end: Int, end: Int, size: 
   }
 }
 
+spec fn awaits_piece_since(scan: Scan, text: [u8], from: Int, to: Int) -> Bool {
+  :between_pieces(_, parting) | :color_between_pieces(_, parting) = scan else return false
+  not has_other_text(text, from, to)
+    and (if parting.has_line_break { has_byte(text, from, to, '\n') })
+    and (scan is :between_pieces(_, _) or has_byte(text, from, to, 0x1b))
+}
+
 proof fn steps_one_scan(scans: [Scan], byte: u8) {
   claim if scans.size == 0 { stepped(scans, byte).size == 0 }
   claim if scans.size == 1 {
-    if scans[0].step(byte).next is some(next) {
-      stepped(scans, byte) == [next]
-    } else {
-      stepped(scans, byte).size == 0
+    match (scans[0].step(byte).next, scans[0].step(byte).branch) {
+      (none, none) => stepped(scans, byte).size == 0
+      (some(only), none) | (none, some(only)) => stepped(scans, byte) == [only]
+      else => true
     }
   }
 }
@@ -92,7 +102,7 @@ proof fn scans_one_field(
   require is_only_field(names, text, name_end, start, end), 0 <= size <= text.size
 
   spec now = after_text(names, fresh(), text[..size])
-  claim fit_one_field(now.scans, text[end], name_end, end, size)
+  claim fit_one_field(now.scans, text, name_end, end, size)
   claim now.is_hiding == (start < size <= end)
 
   if size > 0 {
@@ -174,8 +184,9 @@ proof fn keeps_every_field(
   byte: u8,
 ) {
   require misses_no_field(scans, names, text)
-  require every scan in scans {
-    if scan.step(byte).next is some(next) { going_on.has(next) }
+  require going_on.has(:rest_of_entry) or every scan in scans {
+    (if scan.step(byte).next is some(next) { going_on.has(next) })
+      and if scan.step(byte).branch is some(branch) { going_on.has(branch) }
   }
 
   require if ends_in_name(names, text + [byte.lower_ascii()]) { going_on.has(:after_name(:line)) }
@@ -189,6 +200,7 @@ proof fn some_scan_hides(scans: [Scan], names: [List<u8>], text: [u8], byte: u8)
 }
 
 spec fn misses_no_field(scans: [Scan], names: [List<u8>], text: [u8]) -> Bool {
+  if scans.has(:rest_of_entry) { return true }
   (if follows_name(names, text) {
     any reach: Reach { scans.has(:after_name(reach)) }
   })
@@ -213,9 +225,14 @@ spec fn misses_no_field(scans: [Scan], names: [List<u8>], text: [u8]) -> Bool {
     and (if ends_in_type_name(names, text) {
       any scan in scans { scan is :string_prefix(_) | :type_name(_) }
     })
-    and (if ends_in_object(names, text) {
-      any scan in scans { scan.awaits_closing_bracket() }
-    })
+    and misses_no_bracket(scans, names, text, ')')
+    and misses_no_bracket(scans, names, text, ']')
+    and misses_no_bracket(scans, names, text, '}')
+    and misses_no_element(scans, names, text)
+    and misses_no_piece(scans, names, text, Parting {})
+    and misses_no_piece(scans, names, text, Parting { has_plus: true })
+    and misses_no_piece(scans, names, text, Parting { has_line_break: true })
+    and misses_no_piece(scans, names, text, Parting { has_line_break: true, has_plus: true })
     and misses_no_quote(scans, names, text, '"')
     and misses_no_quote(scans, names, text, '\'')
 }
@@ -250,4 +267,32 @@ spec fn misses_no_quote(scans: [Scan], names: [List<u8>], text: [u8], quote: u8)
     and (if ends_in_byte_string(names, text, quote, true) {
       any reach: Reach { scans.has(:typed_escaped(reach, quote, Brackets {})) }
     })
+}
+
+spec fn misses_no_bracket(scans: [Scan], names: [List<u8>], text: [u8], closer: u8) -> Bool {
+  if ends_in_brackets(names, text, closer) {
+    any scan in scans { scan.awaits(closer) }
+  }
+}
+
+spec fn misses_no_element(scans: [Scan], names: [List<u8>], text: [u8]) -> Bool {
+  (if follows_key(names, text) { scans.has(:before_arrow) })
+    and (if ends_in_half_arrow(names, text) { scans.has(:in_arrow) })
+    and (if awaits_element(names, text) { scans.has(:before_value(:element)) })
+    and if ends_in_element(names, text) {
+      any scan in scans { scan.hides_at_least(:element) }
+    }
+}
+
+spec fn misses_no_piece(scans: [Scan], names: [List<u8>], text: [u8], parting: Parting) -> Bool {
+  (if follows_piece(names, text, parting.has_line_break, parting.has_plus) {
+    any reach: Reach {
+      scans.has(:between_pieces(reach, parting))
+        or (parting == Parting {}
+          and (scans.has(:just_closed(reach, '"')) or scans.has(:just_closed(reach, '\''))))
+    }
+  })
+    and if ends_in_code_after_piece(names, text, parting.has_line_break, parting.has_plus) {
+      any reach: Reach { scans.has(:color_between_pieces(reach, parting)) }
+    }
 }
