@@ -14,7 +14,7 @@
 8. Sources may have separate files or share one. In a shared file every line has to be whole and begin with its source's tag, and a line with no known tag is not shipped.
 9. A private value whose quote or bracket is never closed ends with its entry, so that one stray quote can't blank the rest of the log.
 10. A batch that the collector refuses is never dropped. All shipping waits until it's accepted.
-11. However reads, pauses and restarts fall, nothing shows that an earlier version masked in an entry, apart from text that it mistook for a terminal code, what follows a value that it ended at the wrong kind of bracket, and the later lines of a secret that opens in the dropped rest of a tagged line that a rotation split.
+11. However reads, pauses and restarts fall, nothing shows that an earlier version masked in an entry, apart from text that it mistook for a terminal code, what follows a value that it misread for the wrong kind of bracket or for padding at a file's start, and the later lines of a secret that opens in the dropped rest of a tagged line that a rotation split.
 12. Gzipping a rotated file and keeping its time, at any moment, changes neither the entries that arrive nor their offsets, even across an outage or a restart. The exceptions are look-alikes, which README.md lists under Limits.
 13. No file is read for two different logs.
 14. None of a `.gz` is shipped unless it unpacks whole, with the right checksums.
@@ -30,7 +30,7 @@
 - Sources that share a file all go by each one's `rotated`.
 - A rotated file is read until the next has bytes and it has itself been still for a second. Later writes to it are missed, unless they make it newer than the next file was when that was last read. Then all of it is shipped again.
 - Rotated files are read in the order of their modification times, and a late write to the one being read doesn't change its place. Nor does a file that's newer than the current one hide it, if that's rotated in the meantime.
-- Several numbers after the log's name are a date, as in `2027-01-06_12`, `2027.01.06` and `20270106.120000`. But the `.1` of `2027-01-06.1` or `20270106.1` is a count, so a higher one is older. Of two files with one time, one that has just a count comes before a dated one.
+- Several numbers after the log's name are a date, as in `2027-01-06_12`, `2027.01.06` and `20270106.120000`. But the `.1` of `2027-01-06.1` or `20270106.1` is a count, so a higher one is older. Of two files with one time, one that has just a count comes before a dated one. If an earlier version saved its position in one of several such files, an unread one that now comes before it is missed.
 - A file is known by its inode and the last KiB that was read. If it has that KiB but a copy made since then goes on differently, it counts as truncated, and the copy is finished first.
 - If no more than a file's first KiB had been read, only the first file that was rotated since can be its copy, or a `.gz` that has just what was read, or a `.gz` whose name makes it the first. If there's none, or the first can't be read, a loss is logged, and that KiB may be shipped again.
 - If a file is truncated, removed or made unreadable, and no copy is found, what was unread is lost. That's logged, and the next file is read from its start. A rotated file with the very same time counts as next, so it may be shipped twice.

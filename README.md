@@ -117,7 +117,7 @@ Nothing is logged for any of these.
 - A torn line in the middle of a shared file is taken for one line with whatever is written next, even by another source.
 - If a log has one repeated line and nothing else, and is copied, truncated and grows back past the copy before it's next read, only the growth is shipped: 500 lines and then 600 are counted as 600. The copy looks just like a backup.
 - If only a banner had been read, and the log is copied, truncated and given that banner, and the copy is damaged or given another ending than `.gz` before it's seen, that file isn't named. It looks just like an old file that was compressed late.
-- A file that's rotated and removed before its turn is missed, and so is one with a name such as `api-2.log` that `rotated` doesn't match, unless it was being read.
+- A file that's rotated and removed before its turn is missed, and so is one with a name such as `api-2.log` that `rotated` doesn't match, unless it was being read. If no more than its first KiB had been, a restart may miss that one too, but logs a loss.
 
 A gzipped file is known by its text's size and last KiB, so there are look-alikes. Only with these does gzipping a file change what arrives.
 - If the file being read or the one before has been removed, and a later `.gz` has the same text, that's taken for its copy and isn't shipped. So is a `.gz` with the very time and text of any finished file that's been removed.
@@ -136,8 +136,9 @@ These gaps apply to every rule below. They're only tested:
 - **Restarts:** that a source carries on from its own saved position, in the right file, and still knows which line and which private value it was in.
 
 **Sources stay apart.**
-- Apart from CR and LF, the text that a source joins is exactly what follows the tag in its own lines, in order, however the reads fall. A line begins after any NULs and byte-order marks, and for a source with a tag it ends with its file.
-- Each entry is a masked stretch of that text, less any bytes that were omitted.
+- Apart from CR and LF, the text that a source joins is exactly what follows the tag in its own lines, in order, however the reads fall. A line begins after any NULs and byte-order marks, and those at a file's start are left out of a line that goes on there. For a source with a tag, a line ends with its file.
+- Each entry is a masked stretch of that text, less any bytes that were omitted, and any line breaks that it would begin with after a gap.
+- Once a gap has been noticed, the next entry isn't marked as a later part.
 - A request has one record for each entry in its batch, unchanged and under its own source's name.
 - The program doesn't start if two sources have one name, or could take the same line of a file whose folder they spell alike.
 - Only tested: other spellings of a folder, and that no file name belongs to two logs.
@@ -145,11 +146,13 @@ These gaps apply to every rule below. They're only tested:
 **Private values are masked.**
 - However a text is split across reads and pauses, it's masked in the same way: `***` for each hidden stretch, and every other byte in its place. Masking starts afresh only at a line that begins an entry.
 - This much of a value is hidden, if only spaces, quotes and terminal codes come between the name and its `=` or `:`, and only spaces and terminal codes after that:
-  - A value in quotes, or a `b'…'` or `u'…'` string, up to its closing quote.
+  - A value in quotes, up to its closing quote, and each later quoted piece of it.
+  - A `b'…'` or `u'…'` string, up to its closing quote.
   - An unquoted value that begins with a letter or a digit, up to its first white space, comma or `}`. If it ends its line with `\`, so is its next piece.
-  - A typed value such as `Token(…)`, up to the first closing bracket of any kind.
-- Nothing is hidden until a private name has come, and then an `=` or `:`. If a text's only private name is in a field like `pin=12 ` or `pin='1 2' `, all but that value is unchanged.
-- Only tested: the rest of [What's masked](#whats-masked). That includes the later words of `name: two words`, values that begin with a bracket or another symbol, blocks, `Token {` with its space, and what follows a closing quote or bracket.
+  - A value in brackets, or a typed one such as `Token(…)`, up to the first closing bracket of the kind that it opened with.
+- After `[name] => `, with only spaces around the `=>`, a value that begins with a letter or a digit is hidden to its line's end.
+- Nothing is hidden until a private name has come, and then an `=` or `:`. If a text's only private name is in a field like `pin=12 ` or `pin='1 2' `, all but that value is unchanged, unless a quote on a later line may begin another piece.
+- Only tested: the rest of [What's masked](#whats-masked). That includes the later words of `name: two words`, brackets inside brackets, values that begin with another symbol, blocks, `Token {` with its space, the later pieces of a `b'…'` string, and whatever else follows a closing quote or bracket.
 
 **Omitting exposes nothing.**
 - Each byte that's kept is hidden or shown just as it would be with nothing omitted.
@@ -172,10 +175,10 @@ These gaps apply to every rule below. They're only tested:
 ## What's tested
 
 - What's hidden of a value and of what follows it, against a model.
-- Joining and omitting, against a model, with generated rules, lines, reads, pauses and restarts.
+- Joining and omitting, against a model, with generated rules, lines, reads, pauses and restarts, with gaps, and with padding at the starts of files.
 - The whole program, on generated histories of writes, omitted lines, torn lines, rotations, gzipping, truncations, outages, stops and kills, with two of its sources in one file. After each step, every record and saved position is compared with what was written and confirmed. Where a truncation may lose lines, none are omitted, and only the order and the arrival of the rest are compared.
 - The whole program in simulation, on generated logs, with crashes, power cuts and a failing disk or collector.
-- The order of rotated files and the naming of compressed ones, on generated folders. Those include late writes, files that begin alike, and lines that a rotation cuts.
+- The order of rotated files and the naming of compressed ones, on generated folders. Those include late writes, tied times under many kinds of names, files that begin alike, and lines that a rotation cuts.
 - That every byte is read once and in order when files are gzipped at generated moments, with their times kept or not. Those files are often alike in text and time.
 - The search for a name that two logs share, against trying every short name.
 - The built program, with real signals, rotations and large inputs, such as a `.gz` that unpacks to a gigabyte.

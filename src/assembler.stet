@@ -266,9 +266,9 @@ pub fn Assembler.feed(edit self, bytes: [u8]) {
       (old self).given() + bytes
     }
 
-  claim if @file_start is some(rest) {
-    old @file_start is some(start) and rest == source_spec.after_padding(start + bytes)
-  }
+  claim (@file_start is not none)
+    == (old @file_start is some(start)
+      and source_spec.byte_order_mark().starts_with(source_spec.after_padding(start + bytes)))
 
   claim @given_size() == (old self).given_size() + bytes.size
 

@@ -159,6 +159,16 @@ test "with no tag, the next file may decide that a line is omitted, and go on wi
   })
 }
 
+test "so it may if it begins with the NULs of a truncation" with scenarios {
+  with_config(config(`["DEBUG"]`), () => {
+    expect ship("DEBUG one\nDEB") == []
+    wait(1s)
+    machine.copy_and_truncate("a.log", "a.log.1")
+    expect ship("") == []
+    expect ship("\0".repeat(13) + "UG two\n") == [] and saved_offset() == 33
+  })
+}
+
 test "a bad pattern stops it from starting" with scenarios {
   with_config(config(each(`["DEBUG", ""]`, `["100% done"]`, `"DEBUG"`)), () => {
     outcome = ship_once()

@@ -7,7 +7,7 @@ pub spec data Stream { tag: List<u8>, first_line: List<u8>?, bytes: List<u8> }
 
 pub spec fn Stream.plus(self, more: [u8]) -> Stream { Stream { ..self, bytes: @bytes + more } }
 
-spec fn byte_order_mark() -> [u8] { [0xef, 0xbb, 0xbf] }
+pub spec fn byte_order_mark() -> [u8] { [0xef, 0xbb, 0xbf] }
 
 pub spec fn is_padding(bytes: [u8]) -> Bool { bytes == [0] or bytes == byte_order_mark() }
 
