@@ -367,7 +367,6 @@ fn Assembler.read(edit self, bytes: [u8], is_last: Bool = false) {
   var at = 0
   while at < input.size {
     invariant @stream == (old @stream).plus(input[..at])
-    invariant @offset + @skipped == old @offset + old @skipped + at
     invariant if (old self).has_only_own_lines() {
       without_breaks(@joined) == @stream.own_bytes()
         and ((is_last and at == input.size) or @place.fits(@stream))

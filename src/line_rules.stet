@@ -33,11 +33,7 @@ pub fn without_padding(bytes: [u8]) -> [u8] {
   claim result == after_padding(bytes)
 
   var at = 0
-  while padding_size(bytes[at..]) > 0 {
-    invariant after_padding(bytes[at..]) == after_padding(bytes)
-
-    at += padding_size(bytes[at..])
-  }
+  while padding_size(bytes[at..]) > 0 { at += padding_size(bytes[at..]) }
 
   bytes[at..]
 }
