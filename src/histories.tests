@@ -71,9 +71,10 @@ data ModelSource {
   in_current_file: List<Int> = [],
   may_be_lost: List<Int> = [],
   is_in_omitted_entry: Bool = false,
+  follows_gap: Bool = false,
 }
 
-data ModelFile { written: Int = 0, rotations: Int = 0 }
+data ModelFile { written: Int = 0, current_start: Int = 0, rotations: Int = 0 }
 
 type World {
   sources: List<ModelSource> = List.filled(3, ModelSource {}),
@@ -175,8 +176,14 @@ fn World.write_line(edit self, source: Source, body: Str, line_break: Str = "\n"
   if begins_entry { model.is_in_omitted_entry = matches }
   if matches or model.is_in_omitted_entry { return }
 
+  stands_alone = replace(edit model.follows_gap, false) or begins_entry
   edit shares = model.shares
-  shares.push(Share { offset: start, text: if begins_entry { "" } else { "\n" }, begins_entry })
+  shares.push(Share {
+    offset: start,
+    text: if stands_alone { "" } else { "\n" },
+    begins_entry: stands_alone,
+  })
+
   for at, byte in body.bytes {
     text: Text = if byte == 'Z' { "***" } else { "{Char(byte)}" }
     shares.push(Share { offset: start + source.tag.size + at, text, begins_entry: false })
@@ -199,10 +206,13 @@ fn World.shift_rotated_files(edit self, file: File) -> Text {
 
 // A source with no saved position is new, so it may begin with the next file.
 fn World.leave_current_file(edit self, file: File, is_kept: Bool) {
+  written = @files[Int(file)].written
+  had_bytes = replace(edit @files[Int(file)].current_start, written) < written
   for source in Source.all.filter(source => source.file == file) {
     edit model = @sources[Int(source)]
     numbers = replace(edit model.in_current_file, [])
     if not is_kept or source.saved_offset() is none { model.may_be_lost.append(numbers) }
+    if had_bytes and not is_kept { model.follows_gap = true }
   }
 }
 
@@ -391,4 +401,9 @@ test "a file that's copied and truncated just after a source has moved to it isn
     :collector(:well),
     :pause(1m),
   ])
+}
+
+test "frames that follow a truncation stand alone, unless the file was empty" with scenarios {
+  before: List<Step> = each([], [Step.rename(:single)])
+  check_exactly(before + [:truncate(:single), :write(:c, :library_frames), :write(:c, :frames)])
 }
