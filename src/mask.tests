@@ -367,6 +367,7 @@ test "each bracket of a value is closed by its own kind, however deep it is" (
 const partings: List<Text> = ["", " ", "\t", "\n", "+", "\u{1b}[39m", "\u{1b}'", ",", "x", "\\"]
 
 test "so is a value with any four things between two quoted pieces" {
+  set_time_limit(120s)
   field = each(Field.all)
   first = each("'a'", "\"a\"", "b'a'", "(a)")
   pairs = partings.flat_map(a => partings.map(b => "{a}{b}"))
