@@ -1,11 +1,8 @@
 # Notes
 
-## Open questions
-- Should a later piece of a quoted value be allowed its own `b` or `u`, as when Python's `pprint` wraps a long byte string? For now that letter parts the pieces, so the later ones are shipped.
-
 ## Rules that must always hold
 1. Lines from different sources never end up in one entry, even across a rotation and a restart.
-2. A named private field is masked, even when it was split across reads, pauses or restarts, or its name or the start of its value is in an omitted line. That goes for all of a typed value, such as `Token(…)` or `b'…'`, which never has less hidden than an unquoted value would.
+2. A named private field is masked, even when it was split across reads, pauses or restarts, or its name or the start of its value is in an omitted line. That goes for all of a typed value, such as `Token(…)` or `b'…'`, which never has less hidden than an unquoted value would. The exception is a later quoted piece with its own `b` or `u`, which is shipped.
 3. A saved position never passes a byte of an entry that the collector hasn't confirmed. Omitted text needs no confirmation.
 4. Every entry that isn't omitted reaches the collector at least once, and in its source's order.
 5. Folding never changes what was logged: only entries that are identical neighbors after omitting fold, and the count is exact.

@@ -113,6 +113,7 @@ If an entry goes on after a silence, or is very long, the rest comes with `conti
 ## Limits
 
 Nothing is logged for any of these.
+- A later quoted piece of a secret is shipped if it has its own `b` or `u`. Python's `pprint` writes long byte strings this way.
 - `password=(a),b` shows `,b`, since a comma after a closing bracket or quote ends the value.
 - A torn line in the middle of a shared file is taken for one line with whatever is written next, even by another source.
 - If a log has one repeated line and nothing else, and is copied, truncated and grows back past the copy before it's next read, only the growth is shipped: 500 lines and then 600 are counted as 600. The copy looks just like a backup.
