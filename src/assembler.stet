@@ -3,7 +3,8 @@ import json { Json }
 import ./line_rules { Rules }
 import ./mask { FieldName, Masker }
 import ./mask_model { after_kept, after_text, masked_kept }
-import ./source_spec { Stream, has_begun, without_breaks }
+import ./source_spec { Stream, after_padding, has_begun, without_breaks }
+import ./unread { Unread }
 
 // An entry that's closed early, by a pause or by its size, may turn out to go on. The rest is then
 // a part with `is_continued` set, whose text belongs directly after that of the part before.
@@ -55,16 +56,7 @@ pub type Assembler {
   pub readonly rules: Rules,
   max_bytes: Size,
   masker: Masker,
-  // Bytes that mean nothing until more arrive: the start of a line that's too short to classify,
-  // part of a character, or a CR.
-  held: List<u8> = [],
-  // While a file that begins in the middle of a line has had only padding, this has what may be the
-  // start of a byte-order mark.
-  file_start: List<u8>? = none,
-  // The size of such padding, until the bytes around it are read. A point inside it wouldn't say
-  // that there may be more.
-  skipped: Size = 0,
-  offset: Size,                // where `held` begins
+  unread: Unread,
   pub readonly own_end: Size,  // where the source's own bytes end, so far
   place: Place,
   ending: Ending,
@@ -74,13 +66,11 @@ pub type Assembler {
   pub readonly closed: List<Entry> = [],
   // all its entries' texts, before masking and omitting
   pub readonly joined: ProofOnly<List<u8>> = proof_only([]),
-  // all that came before `held`, with a line break where a file ends one
-  stream: ProofOnly<Stream>,
 }
   // What it holds is in the stream's order.
-  claim if @open is some(open) { open.start.offset <= @offset }
+  claim if @open is some(open) { open.start.offset <= @unread.offset }
   claim every entry in @closed {
-    @closed[0].start.offset <= entry.start.offset <= (@open?.start.offset else @offset)
+    @closed[0].start.offset <= entry.start.offset <= (@open?.start.offset else @unread.offset)
   }
   claim every later, entry in @closed {
     every earlier in 0..later { @closed[earlier].start.offset <= entry.start.offset }
@@ -103,11 +93,8 @@ pub type Assembler {
       and @masker.names == old @masker.names
       and (old @joined).is_prefix_of(@joined)
   }
-  claim every method except [feed, end_file, read] {
-    @stream == old @stream
-      and @held == old @held
-      and @file_start == old @file_start
-      and @skipped == old @skipped
+  claim every method except [feed, end_file, end_line, read, read_line] {
+    identical(@unread, old @unread)
   }
   // The first entry that's closed after a gap stands alone.
   claim if @open is some(open) { open.start.follows_gap == @follows_gap }
@@ -129,15 +116,16 @@ pub type Assembler {
     append,
     omit,
     read,
+    read_line,
   ] {
     if (old self).has_only_own_lines() { @has_only_own_lines() }
   }
 
 // Apart from line breaks, what it has joined is exactly the source's own bytes, in their order.
 pub spec fn Assembler.has_only_own_lines(self) -> Bool {
-  @stream.tag == @rules.tag.bytes
-    and without_breaks(@joined) == @stream.own_bytes()
-    and @place.fits(@stream)
+  @unread.stream.tag == @rules.tag.bytes
+    and without_breaks(@joined) == @unread.stream.own_bytes()
+    and @place.fits(@unread.stream)
 }
 
 spec fn Place.fits(self, stream: Stream) -> Bool {
@@ -191,13 +179,13 @@ pub spec fn Assembler.has_made(self, entry: Entry) -> Bool {
 pub spec fn Assembler.private_names(self) -> [List<u8>] { @masker.names }
 
 pub spec fn Assembler.holds_nothing_before(self, offset: Int) -> Bool {
-  offset <= @offset
+  offset <= @unread.offset
     and (if @open is some(open) { offset <= open.start.offset })
     and every entry in @closed { offset <= entry.start.offset }
 }
 
 pub spec fn Assembler.oldest_offset(self) -> Int {
-  @closed.first()?.start.offset else @open?.start.offset else @offset
+  @closed.first()?.start.offset else @open?.start.offset else @unread.offset
 }
 
 pub fn Assembler.new(
@@ -210,7 +198,7 @@ pub fn Assembler.new(
   claim result.masker == Masker.new(private_fields, from.masking)
   claim result.oldest_offset() == from.offset and result.omitting == from.omitting
   claim result.follows_gap == from.follows_gap
-  claim result.has_only_own_lines() and result.stream.bytes.size == 0
+  claim result.has_only_own_lines() and result.unread.stream.bytes.size == 0
 
   Point { offset, place, ending, masking, omitting, follows_gap } = from
   masker = Masker.new(private_fields, masking)
@@ -219,13 +207,12 @@ pub fn Assembler.new(
     rules,
     max_bytes,
     masker,
-    offset,
+    unread: Unread.new(offset, stream),
     own_end: offset,
     place,
     ending,
     omitting,
     follows_gap,
-    stream,
   }
 }
 
@@ -241,7 +228,7 @@ fn Assembler.here(self) -> Point {
   claim result.masking.state() == @masker.state() and result.follows_gap == @follows_gap
 
   Point {
-    offset: @offset,
+    offset: @unread.offset,
     place: @place,
     ending: @ending,
     masking: @masker.memory(),
@@ -250,33 +237,24 @@ fn Assembler.here(self) -> Point {
   }
 }
 
-// All that it has been given, less the padding that it has skipped at the starts of files.
-spec fn Assembler.given(self) -> [u8] { @stream.bytes + @held + (@file_start else []) }
-
-spec fn Assembler.given_size(self) -> Int {
-  @offset + @held.size + @skipped + (@file_start?.size else 0)
-}
-
 pub fn Assembler.feed(edit self, bytes: [u8]) {
   // It skips the padding that's still at a file's start, and takes every other byte.
-  claim @given()
-    == if old @file_start is some(start) {
-      (old @stream).bytes + old @held + source_spec.after_padding(start + bytes)
+  spec was = old @unread
+  claim @unread.given()
+    == if was.file_start is some(start) {
+      was.stream.bytes + was.bytes[..start] + after_padding(was.bytes[start..] + bytes)
     } else {
-      (old self).given() + bytes
+      was.given() + bytes
     }
 
-  claim (@file_start is not none)
-    == (old @file_start is some(start)
-      and source_spec.byte_order_mark().starts_with(source_spec.after_padding(start + bytes)))
+  claim (@unread.file_start is not none)
+    == (was.file_start is some(start)
+      and source_spec.byte_order_mark().starts_with(after_padding(was.bytes[start..] + bytes)))
 
-  claim @given_size() == (old self).given_size() + bytes.size
+  claim @unread.given_size() == was.given_size() + bytes.size
 
-  start = @file_start.take() else return @read(bytes)
-  input = concat([start, bytes])
-  rest = line_rules.without_padding(input)
-  @skipped += input.size - rest.size
-  if line_rules.may_be_padding(rest) { @file_start = rest } else { @read(rest) }
+  @unread.add(bytes)
+  @read()
 }
 
 // Closes the entry in progress, even in the middle of a line.
@@ -318,27 +296,34 @@ fn Point.trimmed(self, text: [u8]) -> [u8] {
 // tagged line of its own short.
 pub fn Assembler.end_file(edit self, leaves_gap: Bool) -> Bool {
   claim if @rules.tag.is_empty() and not leaves_gap {
-    @given() == (old self).given()
-      and (@file_start is not none or (@place is :line_start and @held.is_empty()))
-      and if old @file_start is none {
-        identical(self, Assembler { ..old self, file_start: @file_start })
+    @unread.given() == (old @unread).given()
+      and (@unread.file_start is not none or (@place is :line_start and @unread.bytes.is_empty()))
+      and if old @unread.file_start is none {
+        identical(self, Assembler { ..old self, unread: @unread })
+          and @unread.offset == old @unread.offset
+          and @unread.bytes == old @unread.bytes
       }
   } else {
-    @stream.bytes == (old self).given() + ['\n'] and @held.is_empty() and @file_start is none
+    @unread.stream.bytes == (old @unread).given() + ['\n']
+      and @unread.bytes.is_empty()
+      and @unread.file_start is none
   }
 
-  claim @given_size() == (old self).given_size()
+  claim @unread.given_size() == (old @unread).given_size()
   claim if leaves_gap { @follows_gap }
 
+  if @unread.file_start is not none {
+    @unread.end_padding()
+    @read()
+  }
+
   has_tag = not @rules.tag.is_empty()
-  if @file_start.take() is some(rest) { @read(rest) }
   if not has_tag and not leaves_gap {
-    if @place is not :line_start or not @held.is_empty() { @file_start = [] }
+    if @place is not :line_start or not @unread.bytes.is_empty() { @unread.begin_file() }
     return false
   }
 
-  @read([], is_last: true)
-  is_cut_short = @place is :own_line
+  is_cut_short = @end_line()
   if leaves_gap {
     // What follows is another entry, but it's still masked if it's the rest of a private value.
     @close_entry()
@@ -346,71 +331,73 @@ pub fn Assembler.end_file(edit self, leaves_gap: Bool) -> Bool {
     if is_cut_short { @ending = :no_line_yet }
   }
 
-  @place = :line_start
-  @stream = proof_only(@stream.plus(['\n']))
   has_tag and is_cut_short
+}
+
+// Ends the line at a file's end. Returns true if that cuts a line of its own short.
+fn Assembler.end_line(edit self) -> Bool {
+  @read(is_last: true)
+  @unread.end_line()
+  replace(edit @place, :line_start) is :own_line
 }
 
 // Hands over the entries that have been closed, oldest first.
 pub fn Assembler.take_closed(edit self) -> List<Entry> { replace(edit @closed, []) }
 
-fn Assembler.read(edit self, bytes: [u8], is_last: Bool = false) {
-  claim @stream.bytes + @held == (old @stream).bytes + old @held + bytes
-  claim @given_size() == (old self).given_size() + bytes.size and @file_start == old @file_start
-  claim @stream.tag == (old @stream).tag and if is_last { @held.is_empty() }
+// Reads as far as it can. With `is_last`, no more of the line will come, so that's to the end.
+fn Assembler.read(edit self, is_last: Bool = false) {
+  claim @unread.given() == (old @unread).given()
+  claim @unread.given_size() == (old @unread).given_size()
+  claim @unread.file_start == old @unread.file_start
+  claim @unread.stream.tag == (old @unread.stream).tag
+  claim if is_last and @unread.file_start is none { @unread.bytes.is_empty() }
   claim if (old self).has_only_own_lines() {
-    without_breaks(@joined) == @stream.own_bytes() and (is_last or @place.fits(@stream))
+    without_breaks(@joined) == @unread.stream.own_bytes()
+      and (is_last or @place.fits(@unread.stream))
   }
 
-  if @held.is_empty() { @offset += replace(edit @skipped, 0) }
-  input = concat([@held, bytes])
+  input = @unread.take_all() else return
   var at = 0
   while at < input.size {
-    invariant @stream == (old @stream).plus(input[..at])
+    invariant @unread.stream == (old @unread.stream).plus(input[..at])
     invariant if (old self).has_only_own_lines() {
-      without_breaks(@joined) == @stream.own_bytes()
-        and ((is_last and at == input.size) or @place.fits(@stream))
+      without_breaks(@joined) == @unread.stream.own_bytes()
+        and ((is_last and at == input.size) or @place.fits(@unread.stream))
     }
 
-    padding = if @place is :line_start { line_rules.padding_size(input[at..]) } else { 0 }
-    if padding > 0 {
-      prove if @place.fits(@stream) {
-        @stream.plus(input[at..at + padding]).own_bytes() == @stream.own_bytes()
-          and @place.fits(@stream.plus(input[at..at + padding]))
-      } by {
-        source_spec.padding_adds_nothing(@stream, input[at..at + padding])
-      }
-
-      @stream = proof_only(@stream.plus(input[at..at + padding]))
-      at += padding
-      @offset += padding + replace(edit @skipped, 0)
-      continue
-    }
-
-    (line, after) = input[at..].cut('\n')
-    has_break = after is not none
-    keeps_cr = is_last and @rules.tag.is_empty()  // Only with a tag does a file's end stand for LF.
-    text = if keeps_cr { line } else { line_text(line, has_break or is_last) }
-    size = if has_break { line.size + 1 } else if is_last { line.size } else { text.size }
-    if size == 0 or not @add_to_line(text, has_break or is_last) { break }
-
-    // A line break adds none of the source's bytes, and starts another line.
-    spec ending = input[at + text.size..at + size]
-    prove if ending.size > 0 {
-      @stream.plus(text).plus(ending).own_bytes() == @stream.plus(text).own_bytes()
-        and (not has_break or Place.line_start.fits(@stream.plus(text).plus(ending)))
-    } by {
-      source_spec.ending_adds_nothing(@stream.plus(text), ending)
-    }
-
-    @stream = proof_only(@stream.plus(text).plus(ending))
-    at += size
-    @offset += size + replace(edit @skipped, 0)
-    if @place is :own_line { @own_end = @offset }
-    if has_break { @place = :line_start }
+    if @place is :line_start { at += @unread.pass_padding(input[at..]) }
+    at += @read_line(input[at..], is_last) else break
   }
 
-  @held = input[at..]
+  @unread.put_back(input[at..])
+}
+
+// Reads up to the first line break, and returns how many bytes that took, or none if it needs more.
+fn Assembler.read_line(edit self, input: [u8], is_last: Bool) -> Size? {
+  proved require if @has_only_own_lines() { @unread.stream.keeps(input) }
+
+  (line, after) = input.cut('\n')
+  has_break = after is not none
+  is_whole = has_break or is_last
+  keeps_cr = is_last and @rules.tag.is_empty()  // Only with a tag does a file's end stand for LF.
+  text = if keeps_cr { line } else { line_text(line, is_whole) }
+  size = if has_break { line.size + 1 } else if is_last { line.size } else { text.size }
+  if size == 0 or not @add_to_line(text, is_whole) { return none }
+
+  // A line break adds none of the source's bytes, and starts another line.
+  spec with_text = @unread.stream.plus(text)
+  spec ending = input[text.size..size]
+  prove if ending.size > 0 {
+    with_text.plus(ending).own_bytes() == with_text.own_bytes()
+      and (not has_break or Place.line_start.fits(with_text.plus(ending)))
+  } by {
+    source_spec.ending_adds_nothing(with_text, ending)
+  }
+
+  @unread.pass(input[..size])
+  if @place is :own_line { @own_end = @unread.offset }
+  if has_break { @place = :line_start }
+  size
 }
 
 // Leaves out a closing CR, and the start of a character whose other bytes may yet come.
@@ -425,11 +412,11 @@ fn line_text(line: [u8], is_whole: Bool) -> [u8] {
 // Returns false, and changes nothing, if it needs more of the line.
 fn Assembler.add_to_line(edit self, text: [u8], is_whole: Bool) -> Bool {
   proved require not text.has('\n')
-  proved require if @has_only_own_lines() { @stream.keeps(text) }
+  proved require if @has_only_own_lines() { @unread.stream.keeps(text) }
 
   claim if (old self).has_only_own_lines() and result {
-    without_breaks(@joined) == @stream.plus(text).own_bytes()
-      and (is_whole or @place.fits(@stream.plus(text)))
+    without_breaks(@joined) == @unread.stream.plus(text).own_bytes()
+      and (is_whole or @place.fits(@unread.stream.plus(text)))
   }
 
   claim if not result { not is_whole and identical(self, old self) }
@@ -437,7 +424,7 @@ fn Assembler.add_to_line(edit self, text: [u8], is_whole: Bool) -> Bool {
   // The masker forgets nothing, unless the rules say that this line begins an entry.
   claim (old self).begins_entry(text, is_whole) or @has_masked_all_since(old self)
 
-  proof if @stream.keeps(text) { source_spec.line_grows(@stream, text) }
+  proof if @unread.stream.keeps(text) { source_spec.line_grows(@unread.stream, text) }
   match @place {
     :own_line => @add_to_entry(text)
     :foreign_line => {}
@@ -531,7 +518,7 @@ fn Assembler.empty_entry(self, is_continued: Bool) -> OpenEntry {
 
 // Masks the text, adds it to the entry, and leaves that entry open.
 fn Assembler.append(edit self, take entry: OpenEntry, text: [u8]) {
-  proved require entry.start.offset <= @offset and entry.start.follows_gap == @follows_gap
+  proved require entry.start.offset <= @unread.offset and entry.start.follows_gap == @follows_gap
   proved require every earlier in @closed { earlier.start.offset <= entry.start.offset }
   proved require entry.is_up_to_date(@masker, @joined)
   proved require @omitting is :nothing

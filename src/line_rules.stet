@@ -1,5 +1,5 @@
 // A source's rules: which lines are its own, which of them begin an entry, and which are omitted.
-import ./source_spec { after_padding }
+import ./unread { may_be_padding }
 
 // What a line begins with. %d is a digit, %a is a letter and %% is a percent sign.
 pub type Pattern = Text where is_pattern(it), "can't be empty, and a % has to be in %d, %a or %%"
@@ -18,28 +18,6 @@ pub data Rules {
 pub type LineKind = begins | continues | foreign | undecided
 
 type Match = yes | no | too_short
-
-const byte_order_mark = "\u{feff}"
-
-// Returns the size of the NUL or byte-order mark that the bytes begin with, or else 0. These are
-// skipped at the start of a line or a file. A service that doesn't append leaves NULs there after a
-// truncation.
-pub fn padding_size(bytes: [u8]) -> Size {
-  if bytes.starts_with("\0") { return 1 }
-  if bytes.starts_with(byte_order_mark) { byte_order_mark.size } else { 0 }
-}
-
-pub fn without_padding(bytes: [u8]) -> [u8] {
-  claim result == after_padding(bytes)
-
-  var at = 0
-  while padding_size(bytes[at..]) > 0 { at += padding_size(bytes[at..]) }
-
-  bytes[at..]
-}
-
-// Whether these bytes may yet turn out to be padding, when more come.
-pub fn may_be_padding(bytes: [u8]) -> Bool { byte_order_mark.bytes.starts_with(bytes) }
 
 fn is_pattern(text: Str) -> Bool {
   var is_code = false

@@ -12,6 +12,9 @@ pub spec fn byte_order_mark() -> [u8] { [0xef, 0xbb, 0xbf] }
 pub spec fn is_padding(bytes: [u8]) -> Bool { bytes == [0] or bytes == byte_order_mark() }
 
 pub spec fn after_padding(bytes: [u8]) -> [u8] {
+  claim result.size <= bytes.size
+  claim not result.starts_with([0]) and not result.starts_with(byte_order_mark())
+
   if bytes.starts_with([0]) { return after_padding(bytes[1..]) }
   if bytes.starts_with(byte_order_mark()) { after_padding(bytes[3..]) } else { bytes }
 }
@@ -30,6 +33,8 @@ pub spec fn Stream.last_line(self) -> List<u8>? {
   line = (try Stream { ..self, bytes: @bytes[..@bytes.size - 1] }.last_line()) + [last]
   if is_padding(line) { [] } else { line }
 }
+
+pub spec fn Stream.is_at_line_start(self) -> Bool { @last_line() is some(line) and line.size == 0 }
 
 // Each byte that comes after the tag, in a line that begins with the tag, other than CR and LF.
 pub spec fn Stream.own_bytes(self) -> [u8] { @own_in_ended_lines() + @own_in_last_line() }
@@ -111,7 +116,21 @@ pub proof fn padding_adds_nothing(stream: Stream, padding: [u8]) {
   claim stream.plus(padding).own_bytes() == stream.own_bytes()
 }
 
-// Nor does a line's end, which starts another line if it has an LF.
+// The same goes for all the padding that a line begins with.
+pub proof fn all_padding_adds_nothing(stream: Stream, line: [u8], size: Size) {
+  require stream.is_at_line_start() and size == line.size - after_padding(line).size
+  claim stream.plus(line[..size]).is_at_line_start()
+  claim stream.plus(line[..size]).own_bytes() == stream.own_bytes()
+  decreases line.size
+
+  if size > 0 {
+    first = if line.starts_with([0]) { 1 } else { 3 }
+    padding_adds_nothing(stream, line[..first])
+    all_padding_adds_nothing(stream.plus(line[..first]), line[first..], size - first)
+  }
+}
+
+// A line's end adds none either, and starts another line if it has an LF.
 pub proof fn ending_adds_nothing(stream: Stream, ending: [u8]) {
   require ending == ['\r'] or ending == ['\n'] or ending == ['\r', '\n']
   claim stream.plus(ending).own_bytes() == stream.own_bytes()
