@@ -1,4 +1,6 @@
 // Joins one source's bytes into masked entries. Offsets count all the bytes that it has been given.
+part gaps
+
 import json { Json }
 import ./line_rules { Rules }
 import ./mask { FieldName, Masker }
@@ -93,7 +95,7 @@ pub type Assembler {
       and @masker.names == old @masker.names
       and (old @joined).is_prefix_of(@joined)
   }
-  claim every method except [feed, end_file, end_line, read, read_line] {
+  claim every method except [feed, end_file, finish_padding, end_line, read, read_line] {
     identical(@unread, old @unread)
   }
   // The first entry that's closed after a gap stands alone.
@@ -154,10 +156,6 @@ spec fn Entry.is_masked_part_of(self, joined: [u8], names: [List<u8>]) -> Bool {
     and @text
       == @start.shipped(masked_kept(names, @start.masking.state(), @origin.plain, @origin.is_kept))
         .utf8_lossy()
-}
-
-spec fn Point.shipped(self, text: [u8]) -> [u8] {
-  if @follows_gap { text[text.find_where(byte => byte != '\n') else text.size..] } else { text }
 }
 
 spec fn OpenEntry.is_up_to_date(self, masker: Masker, joined: [u8]) -> Bool {
@@ -270,25 +268,18 @@ pub fn Assembler.close_entry(edit self) {
     @closed == old @closed
   }
 
-  open = @open.take() else return
-  shipped = open.start.trimmed(open.text)
-  if shipped.is_empty() { return }  // It's only a line's end, or more of a masked value.
+  var open = @open.take() else return
+  open.stand_alone_after_gap()
+  if open.text.is_empty() { return }  // It's only a line's end, or more of a masked value.
   @closed.push(Entry {
     start: open.start,
     end: @own_end,
-    text: shipped.utf8_lossy(),
-    is_continued: open.is_continued and not open.start.follows_gap,
+    text: open.text.utf8_lossy(),
+    is_continued: open.is_continued,
     origin: open.origin,
   })
 
   @follows_gap = false
-}
-
-// After a gap, there's nothing for a line break to join the text to.
-fn Point.trimmed(self, text: [u8]) -> [u8] {
-  claim result == @shipped(text)
-
-  if @follows_gap { text[text.skip(0, "\n")..] } else { text }
 }
 
 // Says that the next bytes come from another file. They begin a line if the source has a tag, since
@@ -312,11 +303,7 @@ pub fn Assembler.end_file(edit self, leaves_gap: Bool) -> Bool {
   claim @unread.given_size() == (old @unread).given_size()
   claim if leaves_gap { @follows_gap }
 
-  if @unread.file_start is not none {
-    @unread.end_padding()
-    @read()
-  }
-
+  @finish_padding()
   has_tag = not @rules.tag.is_empty()
   if not has_tag and not leaves_gap {
     if @place is not :line_start or not @unread.bytes.is_empty() { @unread.begin_file() }
@@ -324,14 +311,15 @@ pub fn Assembler.end_file(edit self, leaves_gap: Bool) -> Bool {
   }
 
   is_cut_short = @end_line()
-  if leaves_gap {
-    // What follows is another entry, but it's still masked if it's the rest of a private value.
-    @close_entry()
-    @follows_gap = true
-    if is_cut_short { @ending = :no_line_yet }
-  }
-
+  if leaves_gap { @leave_gap(is_in_own_line: is_cut_short) }
   has_tag and is_cut_short
+}
+
+// If the file has ended in what might have begun a byte-order mark, that's text after all.
+fn Assembler.finish_padding(edit self) {
+  if @unread.file_start is none { return }
+  @unread.end_padding()
+  @read()
 }
 
 // Ends the line at a file's end. Returns true if that cuts a line of its own short.
@@ -497,11 +485,9 @@ fn Assembler.add_to_entry(edit self, text: [u8]) {
 // Returns whether the source's latest line is omitted.
 pub fn Assembler.is_omitting(self) -> Bool { @omitting is not :nothing }
 
-// Takes the open entry, or starts another part of it if it's closed or full. An empty line after a
-// gap is left out of the entry's span.
+// Takes the open entry, or starts another part of it if it's closed or full.
 fn Assembler.continue_entry(edit self) -> OpenEntry {
-  if @open is some(open)
-      and (open.text.size >= @max_bytes or (@follows_gap and open.text == "\n")) {
+  if @open is some(open) and (open.text.size >= @max_bytes or open.is_empty_line_after_gap()) {
     @close_entry()
   }
 
