@@ -46,10 +46,10 @@ fn Tail.find_copy(edit self, saved: Mark) -> State {
 }
 
 fn Tail.is_first_unreadable(edit self, mark: Mark, newer: [LogFile]) -> Bool {
-  (damaged, _, first) = @first_with_text(newer)
-  times = (damaged + @files.compressed()).map(file => file.stat.modified)
+  search = @first_with_text(newer)
+  times = (search.damaged + @files.compressed()).map(file => file.stat.modified)
   times.any(
-    time => time >= mark.modified and (first is not some(file) or time < file.stat.modified)
+    time => time >= mark.modified and (search.found is not some(file) or time < file.stat.modified)
   )
 }
 
@@ -62,11 +62,11 @@ fn Tail.may_be_first(
   ahead: [LogFile],
   finished: [LogFile],
 ) -> Bool {
-  if not file.is_gzipped { return @first_with_text(ahead).2 is none }
+  if not file.is_gzipped { return not @have_text(ahead) }
   is_first_by_name = ahead.all(other => {
     @files.is_named_before(file, other)
       or finished.any(earlier => @files.is_named_before(other, earlier))
-      or @first_with_text([other]).2 is none
+      or not @have_text([other])
       or @is_previous(mark, other)
   })
 

@@ -3,7 +3,6 @@ import io
 import tasks
 import ./assembler { Assembler, Point }
 import ./config { Config }
-import ./log_names
 import ./mask
 import ./outbox { Outbox }
 import ./pipeline { Pipeline }
@@ -144,8 +143,8 @@ fn Reader.report_losses(self, move: tail.Move) {
   }
 
   for file in move.passed_over {
-    why = if log_names.is_gzipped(file) { "damaged" } else { "compressed" }
-    Log.line("logship: {@name}: passed over {file}, which is {why}, so its lines aren't shipped")
+    (name, why) = (file.name, file.reason.name)
+    Log.line("logship: {@name}: passed over {name}, which is {why}, so its lines aren't shipped")
   }
 }
 

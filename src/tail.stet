@@ -40,9 +40,14 @@ pub type Reading =
   | caught_up
 
 pub data Move {
-  is_lost: Bool,            // The file that's left may have had bytes that weren't read.
-  passed_over: List<Text>,  // the compressed and damaged files between that one and the next
+  is_lost: Bool,                  // The file that's left may have had bytes that weren't read.
+  passed_over: List<PassedOver>,  // the files between that one and the next, in the order of names
 }
+
+pub data PassedOver { name: Text, reason: Unreadable }
+
+// A .gz doesn't unpack whole, or the file is compressed in a form that's never read.
+pub type Unreadable = damaged | compressed
 
 pub fn Move.leaves_gap(self) -> Bool { @is_lost or not @passed_over.is_empty() }
 
@@ -193,7 +198,9 @@ fn Tail.describe_move(self, way: Way) -> (Move, List<Version>) {
     left_at < file.stat.modified <= way.next.stat.modified and not mark.has_finished(file)
   })
 
-  passed_over = (between + damaged).map(file => file.name).sorted()
+  var passed_over = between.map(file => PassedOver { name: file.name, reason: :compressed })
+    + damaged.map(file => PassedOver { name: file.name, reason: :damaged })
+  passed_over.sort_by(file => file.name[..])
   (Move { is_lost: not is_finished, passed_over }, between.map(file => file.version()))
 }
 
@@ -296,9 +303,9 @@ fn Tail.way_on(edit self) -> Way? {
   if is_open { @mark = Frozen.of(mark) }
   own = @own_file(mark, listed)
   done = copies.versions(mark.done)
-  (damaged, empty, first) =
+  Search { damaged, empty, found } =
     @first_with_text(@files.files_after(listed, own?.stat.inode, mark.turn_time(), done))
-  next = try first
+  next = try found
 
   // The current file comes last whatever its time, and has to keep its place if it's rotated.
   last = listed.last() else panic("the next file is listed")
@@ -306,17 +313,21 @@ fn Tail.way_on(edit self) -> Way? {
   Way { from: mark, own, damaged, empty, next, next_turn }
 }
 
-// Returns the damaged files and the empty ones that come before it, and then that file.
-fn Tail.first_with_text(edit self, files: [LogFile]) -> (List<LogFile>, List<LogFile>, LogFile?) {
+// The first of some files that has any text, and those that came before it.
+data Search { found: LogFile?, damaged: List<LogFile>, empty: List<LogFile> }
+
+fn Tail.first_with_text(edit self, files: [LogFile]) -> Search {
   var damaged = List<LogFile>(), empty = List<LogFile>()
   for file in files {
     size = if file.is_gzipped { @opener.fingerprint(@files, file)?.size } else { file.stat.size }
     match size {
       none => damaged.push(file)
       some(0) => empty.push(file)
-      some(_) => return (damaged, empty, file)
+      some(_) => return Search { found: file, damaged, empty }
     }
   }
 
-  (damaged, empty, none)
+  Search { found: none, damaged, empty }
 }
+
+fn Tail.have_text(edit self, files: [LogFile]) -> Bool { @first_with_text(files).found is not none }

@@ -31,7 +31,7 @@ fn Tail.rest(edit self, max_bytes: Size = 3) -> Text {
       :bytes(bytes) => text.add(bytes.utf8_lossy())
       :moved_on(move) => {
         if move.is_lost { text.add("(gap)") }
-        for name in move.passed_over { text.add("({name})") }
+        for file in move.passed_over { text.add("({file.name})") }
       }
       :caught_up => return text
     }
