@@ -39,8 +39,8 @@ fn read_plain(file: io.File, at: Size, max_bytes: Size, known: Fingerprint) -> P
 
 fn Verified.read(edit self, at: Size, max_bytes: Size) -> Piece? {
   var bytes = List<u8>(), end = @whole
-  if at < @whole.size {
-    (from, to) = (checked_from(at), min(at + max_bytes, @whole.size))
+  if at < @whole.text_size {
+    (from, to) = (checked_from(at), min(at + max_bytes, @whole.text_size))
     var unpacked = @unpacker.read(from, to - from)
     if unpacked.size < to - from { return none }
     end = Fingerprint.of(to, unpacked)
@@ -49,14 +49,14 @@ fn Verified.read(edit self, at: Size, max_bytes: Size) -> Piece? {
 
   stat = @unpacker.file.stat()
   if Version.of(stat) == @version {
-    Piece { bytes, end, stat, text_size: @whole.size }
+    Piece { bytes, end, stat, text_size: @whole.text_size }
   } else {
     none
   }
 }
 
 pub fn begins_with(file: io.File, start: Fingerprint) -> Bool {
-  fingerprint_at(file, start.size) == start
+  fingerprint_at(file, start.text_size) == start
 }
 
 fn fingerprint_at(file: io.File, size: Size) -> Fingerprint? {
@@ -97,7 +97,7 @@ pub fn Opener.open(edit self, files: LogFiles, file: LogFile, start: Fingerprint
 
   // The start is compared first, since that usually takes far less unpacking.
   var unpacker = Unpacker.new(opened)
-  if verdict != :whole(start) and unpacker.fingerprint_at(start.size) != start { return none }
+  if verdict != :whole(start) and unpacker.fingerprint_at(start.text_size) != start { return none }
   whole = match verdict {
     :unchecked(since) => try @check(files, file, edit unpacker, since)
     :whole(known) => known

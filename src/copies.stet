@@ -1,22 +1,24 @@
 // Keeps track of finished files when they're gzipped, which changes their inodes and sizes.
+import format { Flat }
 import system { FileTime }
 import ./contents { Opener }
 import ./fingerprint { Fingerprint }
 import ./rotation { LogFile, LogFiles, Version }
 
-// A file that isn't to be read, or not again. Only a plain one has the checksum of its end.
-pub data Finished { inode: Int, modified: FileTime, size: Int, checksum: u64? = none }
+// A file that isn't to be read, or not again. Only a plain one has the checksum of its end, since
+// only its size on disk is the size of its text.
+pub data Finished { file: Flat<Version>, checksum: u64? = none }
 
 pub fn Finished.of(version: Version, checksum: u64? = none) -> Finished {
-  Finished { inode: version.inode, modified: version.modified, size: version.size, checksum }
+  Finished { file: Flat(version), checksum }
 }
 
-pub fn Finished.version(self) -> Version {
-  Version { inode: @inode, modified: @modified, size: @size }
-}
+pub fn Finished.version(self) -> Version { @file.value }
+
+pub fn Finished.modified(self) -> FileTime { @file.value.modified }
 
 pub fn Finished.fingerprint(self) -> Fingerprint? {
-  Fingerprint { size: try Size.of(@size), checksum: try @checksum }
+  Fingerprint { text_size: try Size.of(@version().disk_size), checksum: try @checksum }
 }
 
 pub fn versions(files: [Finished]) -> Set<Version> { Set.of(files.map(file => file.version())) }
@@ -33,7 +35,7 @@ pub fn follow_kept_times(
   for edit file in done {
     text = file.fingerprint() else continue
     found = listed.first_where(other => {
-      other.stat.modified == file.modified
+      other.stat.modified == file.modified()
         and (other.is_gzipped or other.version() == file.version())
         and not taken.has(other.version())
         and opener.fingerprint(files, other) == text
@@ -56,8 +58,8 @@ pub fn later_copy(
   text = try file.fingerprint()
   gzipped = listed.filter(other => other.is_gzipped and not done.has(other.version()))
   if listed.any(other => other.version() == file.version()) { return none }
-  if gzipped.any(other => other.stat.modified == file.modified) { return none }
+  if gzipped.any(other => other.stat.modified == file.modified()) { return none }
   gzipped.first_where(other => {
-    other.stat.modified > file.modified and opener.fingerprint(files, other) == text
+    other.stat.modified > file.modified() and opener.fingerprint(files, other) == text
   })
 }

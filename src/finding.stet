@@ -7,7 +7,7 @@ part of tail
 fn Tail.find_marked(edit self, mark: Mark) -> State {
   named = @files.in_order().filter(file => file.stat.inode == mark.inode)
   strays = @files.strays(mark.inode, @all_logs).filter(file => {
-    mark.size > checked_bytes or file.name.starts_with(@files.names.file)
+    not mark.has_only_beginning() or file.name.starts_with(@files.names.file)
   })
 
   same = (named + strays).map(file => LogFile { ..file, is_gzipped: mark.is_gzipped() })
@@ -26,11 +26,11 @@ fn Tail.find_copy(edit self, saved: Mark) -> State {
   rotated = @files.rotated()
   @opener.note(rotated)
   mark = @with_copies(saved, rotated)
-  newer = rotated.filter(file => mark.is_older_than(file))
-  if mark.size <= checked_bytes and @is_first_unreadable(mark, newer) { return :lost }
+  newer = rotated.filter(file => mark.may_precede(file))
+  if mark.has_only_beginning() and @is_first_unreadable(mark, newer) { return :lost }
   finished = rotated.filter(file => mark.has_finished(file))
   for place, file in newer {
-    if mark.size > checked_bytes or @may_be_first(mark, file, newer[..place], finished) {
+    if not mark.has_only_beginning() or @may_be_first(mark, file, newer[..place], finished) {
       if @opener.open(@files, file, mark.fingerprint()) is some(found) { return :open(found) }
     }
   }
@@ -38,7 +38,7 @@ fn Tail.find_copy(edit self, saved: Mark) -> State {
   // Of the files from before the mark, only the latest is worth unpacking.
   latest = rotated.last_where(file => file.stat.modified < mark.modified)
   older = rotated.filter(file => {
-    not mark.is_older_than(file)
+    not mark.may_precede(file)
       and (not file.is_gzipped or file.stat.modified >= mark.modified or file == latest)
   })
 
@@ -106,7 +106,7 @@ fn Tail.copies_made_by(edit self, mark: Mark, time: FileTime) -> List<LogFile> {
   rotated = @files.rotated()
   @opener.note(rotated)
   found = rotated.filter(file => {
-    mark.is_older_than(file)
+    mark.may_precede(file)
       and file.stat.modified <= time
       and @opener.open(@files, file, mark.fingerprint()) is not none
   })
@@ -148,7 +148,8 @@ fn Tail.own_file(edit self, mark: Mark, listed: [LogFile]) -> LogFile? {
 
 // A service may go on writing to a file after it has been gzipped and removed.
 fn Tail.is_own_text(self, mark: Mark, text: Fingerprint, modified: FileTime) -> Bool {
-  text == mark.fingerprint() or (text.size > 0 and modified <= mark.modified and @begins_with(text))
+  text == mark.fingerprint()
+    or (text.text_size > 0 and modified <= mark.modified and @begins_with(text))
 }
 
 fn Tail.begins_with(self, text: Fingerprint) -> Bool {
@@ -159,6 +160,8 @@ fn Mark.has_finished(self, file: LogFile) -> Bool {
   @done.any(finished => finished.version() == file.version())
 }
 
-fn Mark.is_older_than(self, file: LogFile) -> Bool {
+// Whether the file may have been rotated since the mark. That includes one with the mark's very
+// time.
+fn Mark.may_precede(self, file: LogFile) -> Bool {
   file.stat.modified >= @modified and not @has_finished(file)
 }

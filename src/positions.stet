@@ -18,7 +18,7 @@ pub fn Positions.get(self, key: Str) -> Position? {
 }
 
 pub fn Positions.put(edit self, key: Text, position: Position) {
-  if position.file.size == 0 {
+  if position.file.has_read_nothing() {
     @in_empty_file[key] = position
   } else {
     @by_source[key] = position

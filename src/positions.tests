@@ -20,7 +20,7 @@ test "positions read back, and damaged ones are refused" {
 
 test "a position in an empty file is kept where earlier versions don't look" {
   begun = position_at(0)
-  empty = Position { ..begun, file: Frozen.of(Mark { ..begun.file, size: 0 }) }
+  empty = position_at(0, text_size: 0)
   var positions = Positions { by_source: Map() }
   positions.put("api", empty)
   expect positions.by_source.is_empty() and positions.get("api") == empty

@@ -1,6 +1,7 @@
 // Finds the files that a log has been rotated to, and puts them in order.
 import file_details
 import io
+import json { Json }
 import system { FileTime }
 import ./log_names { Names, is_compressed, is_gzipped, without_ending }
 
@@ -13,11 +14,13 @@ pub data LogFile { name: Text, stat: io.Stat, is_gzipped: Bool = false }
 // A file has been renamed, removed or rewritten since it was listed, so it takes another look.
 pub data Changed {}
 
-// A file as it was at one moment, whatever it's renamed to.
-pub data Version { inode: Int, modified: FileTime, size: Int }
+// A file on disk as it was at one moment, whatever it's renamed to. Its text has a Fingerprint.
+pub data Version { inode: Int, modified: FileTime, disk_size: Int }
+
+pub Version is Json { disk_size as "size" }
 
 pub fn Version.of(stat: io.Stat) -> Version {
-  Version { inode: stat.inode, modified: stat.modified, size: stat.size }
+  Version { inode: stat.inode, modified: stat.modified, disk_size: stat.size }
 }
 
 pub fn LogFile.version(self) -> Version { Version.of(@stat) }

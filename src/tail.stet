@@ -1,6 +1,7 @@
 // Follows a log as it grows and is rotated, and gives its files' bytes as one stream.
 part finding
 
+import format { Flat }
 import io
 import json { Json }
 import system { FileTime }
@@ -23,8 +24,7 @@ pub data Mark is Json {
   inode: Int,
   modified: FileTime,
   start: Size,                // the offset in the stream of the file's first byte
-  size: Size = 0,             // how much of the file's text has been read
-  checksum: u64 = 0,          // of the last `checked_bytes` of that
+  read: Flat<Fingerprint>,    // as much of the file's text as has been read
   is_whole: Bool = false,     // whether that was all that it had at the time `modified`
   gzipped_size: Int? = none,  // its size on disk, if it's gzipped
   // A late write or gzipping can make a file newer than those that follow it. So `turn` keeps a
@@ -94,18 +94,30 @@ pub fn Tail.resume(
   Tail { files: all_logs[index], all_logs, offset, mark, opener }
 }
 
-pub fn Mark.covers(self, offset: Size) -> Bool { @start <= offset <= @start + @size }
+pub fn Mark.covers(self, offset: Size) -> Bool {
+  @start <= offset <= @start + @fingerprint().text_size
+}
 
-fn Mark.ends_at(self, offset: Size) -> Bool { @is_whole and offset == @start + @size }
+fn Mark.ends_at(self, offset: Size) -> Bool {
+  @is_whole and offset == @start + @fingerprint().text_size
+}
 
 fn Mark.turn_time(self) -> FileTime { @turn else @modified }
 
 fn Mark.is_gzipped(self) -> Bool { @gzipped_size is not none }
 
-fn Mark.fingerprint(self) -> Fingerprint { Fingerprint { size: @size, checksum: @checksum } }
+fn Mark.fingerprint(self) -> Fingerprint { @read.value }
+
+pub fn Mark.has_read_nothing(self) -> Bool { @fingerprint().text_size == 0 }
+
+fn Mark.has_only_beginning(self) -> Bool { @fingerprint().is_only_beginning() }
 
 fn Mark.version(self) -> Version {
-  Version { inode: @inode, modified: @modified, size: @gzipped_size else @size }
+  Version {
+    inode: @inode,
+    modified: @modified,
+    disk_size: @gzipped_size else @fingerprint().text_size,
+  }
 }
 
 // Returns the mark for resuming at this offset, or none if that's in an earlier file.
@@ -151,14 +163,14 @@ fn Tail.move_on(edit self, way: Way) -> Move? {
     return none
   }
 
-  if mark.size == 0 { return none }
+  if mark.has_read_nothing() { return none }
   (move, named) = @describe_move(way)
   left = @left_file(way)
   var finished = way.from.done + (way.skipped() + named).map(version => Finished.of(version))
   if left is some(own) { finished.push(own) }
   mark.turn = if way.next_turn < mark.modified { way.next_turn } else { none }
   mark.previous = left else way.from.previous
-  mark.done = finished.filter(earlier => mark.may_mistake(earlier.modified))
+  mark.done = finished.filter(earlier => mark.may_mistake(earlier.modified()))
   @begin_file(file, mark)
   move
 }
@@ -179,7 +191,7 @@ fn Tail.left_file(self, way: Way) -> Finished? {
   mark = way.from
   if @state is :lost { return none }
   if way.own is some(own) and own.stat.inode != mark.inode { return Finished.of(own.version()) }
-  Finished.of(mark.version(), if mark.is_gzipped() { none } else { mark.checksum })
+  Finished.of(mark.version(), if mark.is_gzipped() { none } else { mark.fingerprint().checksum })
 }
 
 // Says what going this way would leave behind, and which compressed files that names.
@@ -189,7 +201,7 @@ fn Tail.describe_move(self, way: Way) -> (Move, List<Version>) {
 
   // If it's gone, a file that can't be unpacked and has its very time is taken to be its copy.
   is_finished = @state is not :lost
-    or mark.size == 0
+    or mark.has_read_nothing()
     or (mark.ends_at(@offset)
       and (compressed + way.damaged).any(file => file.stat.modified == mark.modified))
   damaged = way.damaged.filter(file => way.own is not none or file.stat.modified != mark.modified)
@@ -206,7 +218,7 @@ fn Tail.describe_move(self, way: Way) -> (Move, List<Version>) {
 
 fn Tail.open(edit self) {
   if copy @mark is some(mark) {
-    @state = if mark.size == 0 { :lost } else { @find_marked(mark) }
+    @state = if mark.has_read_nothing() { :lost } else { @find_marked(mark) }
     return
   }
 
@@ -225,7 +237,7 @@ fn Tail.open(edit self) {
 
 // Whether a file with this time could be taken for a later one, or for a copy of the previous one.
 fn Mark.may_mistake(self, time: FileTime) -> Bool {
-  time >= @turn_time() or (@previous is some(previous) and time >= previous.modified)
+  time >= @turn_time() or (@previous is some(previous) and time >= previous.modified())
 }
 
 fn Tail.as_finished(edit self, file: LogFile) -> Finished {
@@ -244,8 +256,7 @@ fn first_mark(edit file: Contents, stat: io.Stat, start: Size) -> Mark? {
     inode: stat.inode,
     modified: stat.modified,
     start,
-    size: first.end.size,
-    checksum: first.end.checksum,
+    read: Flat(first.end),
     gzipped_size: if file is :gzipped(_) { stat.size } else { none },
   }
 }
@@ -279,14 +290,13 @@ fn Tail.read_current(edit self, max_bytes: Size) -> List<u8>? {
 }
 
 fn Mark.with_piece(self, piece: Piece, is_gzipped: Bool) -> Mark {
-  end = if piece.end.size > @size { piece.end } else { @fingerprint() }
+  end = if piece.end.text_size > @fingerprint().text_size { piece.end } else { @fingerprint() }
   Mark {
     ..self,
     inode: piece.stat.inode,
     modified: piece.stat.modified,
-    size: end.size,
-    checksum: end.checksum,
-    is_whole: end.size == piece.text_size,
+    read: Flat(end),
+    is_whole: end.text_size == piece.text_size,
     gzipped_size: if is_gzipped { piece.stat.size } else { none },
   }
 }
@@ -319,7 +329,12 @@ data Search { found: LogFile?, damaged: List<LogFile>, empty: List<LogFile> }
 fn Tail.first_with_text(edit self, files: [LogFile]) -> Search {
   var damaged = List<LogFile>(), empty = List<LogFile>()
   for file in files {
-    size = if file.is_gzipped { @opener.fingerprint(@files, file)?.size } else { file.stat.size }
+    size = if file.is_gzipped {
+      @opener.fingerprint(@files, file)?.text_size
+    } else {
+      file.stat.size
+    }
+
     match size {
       none => damaged.push(file)
       some(0) => empty.push(file)
