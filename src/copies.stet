@@ -1,5 +1,6 @@
 // Keeps track of finished files when they're gzipped, which changes their inodes and sizes.
 import format { Flat }
+import io
 import system { FileTime }
 import ./contents { Opener }
 import ./fingerprint { Fingerprint }
@@ -11,6 +12,14 @@ pub data Finished { file: Flat<Version>, checksum: u64? = none }
 
 pub fn Finished.of(version: Version, checksum: u64? = none) -> Finished {
   Finished { file: Flat(version), checksum }
+}
+
+// A file from before the source began. It's never shipped, so it mustn't hold the source up if it
+// can't be read.
+pub fn Finished.skipped(file: LogFile, files: LogFiles, edit opener: Opener) -> Finished {
+  if file.is_gzipped { return Finished.of(file.version()) }
+  text = opener.fingerprint(files, file) catch io.Error { reason: :denied, .. } { none }
+  Finished.of(file.version(), text?.checksum)
 }
 
 pub fn Finished.version(self) -> Version { @file.value }

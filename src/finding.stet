@@ -25,7 +25,7 @@ fn Tail.find_marked(edit self, mark: Mark) -> State {
 fn Tail.find_copy(edit self, saved: Mark) -> State {
   rotated = @files.rotated()
   @opener.note(rotated)
-  mark = @with_copies(saved, rotated)
+  mark = saved.with_copies(rotated, @files, edit @opener)
   newer = rotated.filter(file => mark.may_precede(file))
   if mark.has_only_beginning() and @is_first_unreadable(mark, newer) { return :lost }
   finished = rotated.filter(file => mark.has_finished(file))
@@ -75,7 +75,7 @@ fn Tail.may_be_first(
 
 // A late write makes the previous file newer than the mark.
 fn Tail.is_previous(edit self, mark: Mark, file: LogFile) -> Bool {
-  mark.previous?.fingerprint() is some(text) and @opener.open(@files, file, text) is not none
+  mark.previous_text() is some(text) and @opener.open(@files, file, text) is not none
 }
 
 fn Tail.first_match(edit self, mark: Mark, files: [LogFile]) -> State {
@@ -112,25 +112,8 @@ fn Tail.copies_made_by(edit self, mark: Mark, time: FileTime) -> List<LogFile> {
   })
 
   if not found.any(file => file.is_gzipped) { return found }
-  latest = @with_copies(mark, rotated)
+  latest = mark.with_copies(rotated, @files, edit @opener)
   found.filter(file => not latest.has_finished(file))
-}
-
-// Returns the mark with its finished files as they're now listed.
-fn Tail.with_copies(edit self, mark: Mark, listed: [LogFile]) -> Mark {
-  var latest = copy mark
-  later = listed.filter(file => file.stat.modified >= mark.turn_time())
-  if not later.any(file => file.is_gzipped) { return latest }
-  copies.follow_kept_times(edit latest.done, later, @files, edit @opener)
-  if mark.previous is some(previous)
-      and latest.done.has(previous)  // Otherwise it was found with its time kept.
-      and copies.later_copy(previous, listed, copies.versions(latest.done), @files, edit @opener)
-        is some(file) {
-    latest.done.push(Finished.of(file.version()))
-    latest.previous = none
-  }
-
-  latest
 }
 
 // Finds the open file in the list, or else what it became when it was gzipped or unpacked.
@@ -154,14 +137,4 @@ fn Tail.is_own_text(self, mark: Mark, text: Fingerprint, modified: FileTime) -> 
 
 fn Tail.begins_with(self, text: Fingerprint) -> Bool {
   @state is :open(:plain(file)) and contents.begins_with(file, text)
-}
-
-fn Mark.has_finished(self, file: LogFile) -> Bool {
-  @done.any(finished => finished.version() == file.version())
-}
-
-// Whether the file may have been rotated since the mark. That includes one with the mark's very
-// time.
-fn Mark.may_precede(self, file: LogFile) -> Bool {
-  file.stat.modified >= @modified and not @has_finished(file)
 }

@@ -14,8 +14,5 @@ pub fn Fingerprint.of(size: Size, last_bytes: [u8]) -> Fingerprint {
   Fingerprint { text_size: size, checksum: crc.crc64(0, last_bytes.last_items(checked_bytes)) }
 }
 
-// Many files begin alike, so a match says little if no more than the first KiB was read.
-pub fn Fingerprint.is_only_beginning(self) -> Bool { @text_size <= checked_bytes }
-
 // Where the checked bytes begin, in a text of this size.
 pub fn checked_from(size: Size) -> Size { size - min(size, checked_bytes) }

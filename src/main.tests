@@ -8,7 +8,6 @@ import server/scenarios {
 import ./assembler { Place, Point }
 import ./collector { Record }
 import ./machine { compress, follow, log, log_at, remove, rotate, ship_once, stop, with_config }
-import ./tail { Mark }
 
 shared type FakeCollector { records: List<Record> = [] }
 
@@ -250,10 +249,10 @@ test "nor is it if an earlier version had just moved on to that file" with scena
     for (key, place) in [("a/all.log", Place.own_line), ("b/all.log", Place.foreign_line)] {
       file = (earlier.get(key) else panic("a position is missing")).file
       point = Point { offset: 6, place, ending: :plain }
-      earlier.put(key, positions.Position { point, file: Frozen.of(Mark { ..file, start: 6 }) })
+      earlier.put(key, positions.Position { point, file })
     }
 
-    write_file("state/positions.json", json.encode(earlier))
+    write_file("state/positions.json", json.encode(earlier).replace(`"start":0`, `"start":6`))
     outcome = ship_once()
     expect spans("a") == ["two 14-20"] and spans("b") == ["other 6-14"]
     expect outcome == CommandResult { stderr: "{cut_short("a")}\n" }

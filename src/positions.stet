@@ -2,7 +2,7 @@
 import io
 import json { Json }
 import ./assembler { Point }
-import ./tail { Mark }
+import ./mark { Mark }
 
 pub data Position { point: Point, file: Frozen<Mark> }
   where file.covers(point.offset), "the offset is outside its file"

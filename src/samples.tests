@@ -1,19 +1,14 @@
-import format { Flat }
 import system { FileTime }
 import ./assembler { Entry, Point }
 import ./fingerprint { Fingerprint }
 import ./folding { Run }
+import ./mark { Mark }
 import ./positions { Position }
-import ./tail { Mark }
+import ./rotation { Version }
 
 pub fn position_at(offset: Size, text_size: Size = 1000) -> Position {
-  file = Mark {
-    inode: 1,
-    modified: FileTime.from_seconds(0),
-    start: 0,
-    read: Flat(Fingerprint { text_size }),
-  }
-
+  version = Version { inode: 1, modified: FileTime.from_seconds(0), disk_size: text_size }
+  file = Mark.new(version, is_gzipped: false, start: 0, read: Fingerprint { text_size })
   Position { point: Point { offset }, file: Frozen.of(file) }
 }
 

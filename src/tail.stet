@@ -1,14 +1,13 @@
 // Follows a log as it grows and is rotated, and gives its files' bytes as one stream.
 part finding
 
-import format { Flat }
 import io
-import json { Json }
 import system { FileTime }
 import tasks
-import ./contents { Contents, Opener, Piece }
+import ./contents { Contents, Opener }
 import ./copies { Finished }
 import ./fingerprint { Fingerprint, checked_bytes }
+import ./mark { Mark }
 import ./rotation { Changed, LogFile, LogFiles, Version }
 
 // How long a rotated file may still grow once the next file has its first bytes.
@@ -17,22 +16,6 @@ const rotation_grace = 1s
 // After a pause this long, it looks for a copy before it reads on. To look before every read would
 // keep it from catching up with a busy file.
 const long_pause = 100ms
-
-// Identifies one of the stream's files, whatever it's renamed to. A source's first file may be
-// empty. Any file would match that, so after a restart its mark says only when the source began.
-pub data Mark is Json {
-  inode: Int,
-  modified: FileTime,
-  start: Size,                // the offset in the stream of the file's first byte
-  read: Flat<Fingerprint>,    // as much of the file's text as has been read
-  is_whole: Bool = false,     // whether that was all that it had at the time `modified`
-  gzipped_size: Int? = none,  // its size on disk, if it's gzipped
-  // A late write or gzipping can make a file newer than those that follow it. So `turn` keeps a
-  // time that none of them is before, and `done` has the earlier files that could pass for them.
-  turn: FileTime? = none,
-  done: List<Finished> = [],
-  previous: Finished? = none,  // the file before this one, until a later copy of it is in `done`
-}
 
 pub type Reading =
   | bytes(List<u8>)
@@ -61,7 +44,7 @@ data Way {
   damaged: List<LogFile>,
   empty: List<LogFile>,
   next: LogFile,
-  next_turn: FileTime,
+  last: LogFile,  // the last of all the log's files
 }
 
 pub type Tail {
@@ -92,32 +75,6 @@ pub fn Tail.resume(
   var opener = Opener.new()
   if mark.is_gzipped() and mark.ends_at(offset) { opener.trust(mark.version(), mark.fingerprint()) }
   Tail { files: all_logs[index], all_logs, offset, mark, opener }
-}
-
-pub fn Mark.covers(self, offset: Size) -> Bool {
-  @start <= offset <= @start + @fingerprint().text_size
-}
-
-fn Mark.ends_at(self, offset: Size) -> Bool {
-  @is_whole and offset == @start + @fingerprint().text_size
-}
-
-fn Mark.turn_time(self) -> FileTime { @turn else @modified }
-
-fn Mark.is_gzipped(self) -> Bool { @gzipped_size is not none }
-
-fn Mark.fingerprint(self) -> Fingerprint { @read.value }
-
-pub fn Mark.has_read_nothing(self) -> Bool { @fingerprint().text_size == 0 }
-
-fn Mark.has_only_beginning(self) -> Bool { @fingerprint().is_only_beginning() }
-
-fn Mark.version(self) -> Version {
-  Version {
-    inode: @inode,
-    modified: @modified,
-    disk_size: @gzipped_size else @fingerprint().text_size,
-  }
 }
 
 // Returns the mark for resuming at this offset, or none if that's in an earlier file.
@@ -165,12 +122,7 @@ fn Tail.move_on(edit self, way: Way) -> Move? {
 
   if mark.has_read_nothing() { return none }
   (move, named) = @describe_move(way)
-  left = @left_file(way)
-  var finished = way.from.done + (way.skipped() + named).map(version => Finished.of(version))
-  if left is some(own) { finished.push(own) }
-  mark.turn = if way.next_turn < mark.modified { way.next_turn } else { none }
-  mark.previous = left else way.from.previous
-  mark.done = finished.filter(earlier => mark.may_mistake(earlier.modified()))
+  mark.come_after(way.from, @left_file(way), way.skipped() + named, way.last)
   @begin_file(file, mark)
   move
 }
@@ -191,7 +143,7 @@ fn Tail.left_file(self, way: Way) -> Finished? {
   mark = way.from
   if @state is :lost { return none }
   if way.own is some(own) and own.stat.inode != mark.inode { return Finished.of(own.version()) }
-  Finished.of(mark.version(), if mark.is_gzipped() { none } else { mark.fingerprint().checksum })
+  mark.as_finished()
 }
 
 // Says what going this way would leave behind, and which compressed files that names.
@@ -222,43 +174,21 @@ fn Tail.open(edit self) {
     return
   }
 
-  earlier = @files.rotated()  // A new source skips these.
+  rotated = @files.rotated()
   opened = io.open(@files.path(@files.names.file))
   stat = opened.stat()
   if stat.kind is not :file { fail opened.error(:not_file) }
   var file = Contents.plain(opened)
   var mark = first_mark(edit file, stat, @offset) else panic("any plain file begins with no bytes")
-  last_plain = earlier.last_where(other => not other.is_gzipped and other.stat.inode != stat.inode)
-  mark.previous = last_plain.map(other => @as_finished(other))
-  mark.done =
-    earlier.filter(other => mark.may_mistake(other.stat.modified)).map(other => @as_finished(other))
+  mark.skip_rotated(rotated, @files, edit @opener)
   @begin_file(file, mark)
-}
-
-// Whether a file with this time could be taken for a later one, or for a copy of the previous one.
-fn Mark.may_mistake(self, time: FileTime) -> Bool {
-  time >= @turn_time() or (@previous is some(previous) and time >= previous.modified())
-}
-
-fn Tail.as_finished(edit self, file: LogFile) -> Finished {
-  if file.is_gzipped { return Finished.of(file.version()) }
-
-  // It's never shipped, so it mustn't hold the source up if it can't be read.
-  text = @opener.fingerprint(@files, file) catch io.Error { reason: :denied, .. } { none }
-  Finished.of(file.version(), text?.checksum)
 }
 
 // This looks at the first bytes at once. The next read may be long in coming, and a mark of no
 // bytes couldn't tell that the file had been copied and truncated by then.
 fn first_mark(edit file: Contents, stat: io.Stat, start: Size) -> Mark? {
   first = try file.read(0, checked_bytes, Fingerprint {})
-  Mark {
-    inode: stat.inode,
-    modified: stat.modified,
-    start,
-    read: Flat(first.end),
-    gzipped_size: if file is :gzipped(_) { stat.size } else { none },
-  }
+  Mark.new(Version.of(stat), is_gzipped: file is :gzipped(_), start: start, read: first.end)
 }
 
 fn Tail.begin_file(edit self, take file: Contents, mark: Mark) {
@@ -274,12 +204,7 @@ fn Tail.read_current(edit self, max_bytes: Size) -> List<u8>? {
     :open(file) = edit @state else return none
     mark = copy (@mark else panic("an open file has a mark"))
     if file.read(@offset - mark.start, max_bytes, mark.fingerprint()) is some(piece) {
-      var read = mark.with_piece(piece, is_gzipped: file is :gzipped(_))
-      if read.modified != mark.modified {
-        read.turn = if @files.is_current(read.inode) { none } else { mark.turn_time() }
-      }
-
-      @mark = Frozen.of(read)
+      @mark = Frozen.of(mark.with_piece(piece, is_gzipped: file is :gzipped(_), files: @files))
       @offset += piece.bytes.size
       return if piece.bytes.is_empty() { none } else { piece.bytes }
     }
@@ -289,38 +214,23 @@ fn Tail.read_current(edit self, max_bytes: Size) -> List<u8>? {
   }
 }
 
-fn Mark.with_piece(self, piece: Piece, is_gzipped: Bool) -> Mark {
-  end = if piece.end.text_size > @fingerprint().text_size { piece.end } else { @fingerprint() }
-  Mark {
-    ..self,
-    inode: piece.stat.inode,
-    modified: piece.stat.modified,
-    read: Flat(end),
-    is_whole: end.text_size == piece.text_size,
-    gzipped_size: if is_gzipped { piece.stat.size } else { none },
-  }
-}
-
 fn Tail.way_on(edit self) -> Way? {
   saved = copy (try @mark)
   is_open = @state is :open(_)
   if is_open and @files.is_current(saved.inode) { return none }
   listed = @files.in_order()
   @opener.note(listed)
-  mark = @with_copies(saved, listed.filter(file => not is_open or file.stat.inode != saved.inode))
+  others = listed.filter(file => not is_open or file.stat.inode != saved.inode)
+  mark = saved.with_copies(others, @files, edit @opener)
 
   // If its file is lost, one of those copies may yet turn out to be its own.
   if is_open { @mark = Frozen.of(mark) }
   own = @own_file(mark, listed)
-  done = copies.versions(mark.done)
-  Search { damaged, empty, found } =
-    @first_with_text(@files.files_after(listed, own?.stat.inode, mark.turn_time(), done))
+  later = @files.files_after(listed, own?.stat.inode, mark.turn_time(), mark.finished_versions())
+  Search { damaged, empty, found } = @first_with_text(later)
   next = try found
-
-  // The current file comes last whatever its time, and has to keep its place if it's rotated.
   last = listed.last() else panic("the next file is listed")
-  next_turn = min(next.stat.modified, max(mark.turn_time(), last.stat.modified))
-  Way { from: mark, own, damaged, empty, next, next_turn }
+  Way { from: mark, own, damaged, empty, next, last }
 }
 
 // The first of some files that has any text, and those that came before it.

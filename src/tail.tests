@@ -1,5 +1,6 @@
 import file_details
 import gzip
+import json
 import random
 import system { FakeDisk }
 import ./log_names { Names }
