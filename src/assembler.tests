@@ -186,7 +186,7 @@ table Line   | raw: Str                              | shipped: Str             
   two_lines  | "a|56 pin='9\na|9'\n"                 | "56 pin='***'"             | true         | true
   typed      | "a|12 pin: T \{\na| ')', [9]\na|},\n" | "12 pin: ***"              | true         | true
   bytes      | "a|34 pin=b'9\\' \na|9''9 ' ok\n"     | "34 pin=*** ok"            | true         | true
-  in_pieces  | "a|56 pin=9\\\r\na| 9\\\na|99 ok\n"   | "56 pin=***\n ***\n*** ok" | true         | true
+  carried_on | "a|56 pin=9\\\r\na| 9\\\na|99 ok\n"   | "56 pin=***\n ***\n*** ok" | true         | true
   joined     | "a|78 \\\na|90\n"                     | "78 \\\n90"                | true         | true
   foreign    | "ab|12 a|pin='\n"                     | ""                         | false        | false
 }

@@ -22,21 +22,30 @@ pub type Reach =
   | member_or_word  // whichever of those is further, for what follows a member's quotes or brackets
   | element         // [name] => value ends with the line too
 
-// How much of one field has been read.
+// How much of one field has been read. Each `color_` case is inside a terminal code, which has
+// interrupted the case that it's named after.
 pub type Scan =
+  // Between the name and the value
   | after_name(colon: Reach)  // This holds the reach that a colon would give.
   | color_after_name(colon: Reach)
   | before_value(Reach)
   | color_before_value(Reach)
+  // A ] has come after the name, so => would begin an element's value.
+  | before_arrow
+  | color_before_arrow
+  | in_arrow
+  // If a bare value ends its line with a backslash, its continuation comes after white space.
   | bare(Reach)
-  // If a bare value ends its line with a backslash, it has another piece after the white space.
   | after_backslash(Reach)
-  | before_piece(Reach)
+  | before_continuation(Reach)
+  // A value in quotes or brackets
   | quoted(reach: Reach, quote: u8, open: Brackets)
   | escaped(reach: Reach, quote: u8, open: Brackets)
   | bracketed(reach: Reach, open: Brackets)
   | just_closed(reach: Reach, by: u8)
-  | rest_of_entry
+  // A quoted value may go on in another quoted piece, on a later line.
+  | between_pieces(Reach, Parting)
+  | color_between_pieces(Reach, Parting)
   // A typed value has a type's name before its bracket, or b or u before its quote. It's hidden
   // from its first byte, and once it has closed, it goes on as a bare value with its Reach would.
   | string_prefix(Reach)
@@ -46,15 +55,10 @@ pub type Scan =
   | typed_escaped(reach: Reach, quote: u8, open: Brackets)
   | typed_bracketed(reach: Reach, open: Brackets)
   | typed_just_closed(reach: Reach, by: u8)
-  // A quoted value may go on in another quoted piece, on a later line.
-  | between_pieces(Reach, Parting)
-  | color_between_pieces(Reach, Parting)
-  // A ] has come after the name, so => would begin an element's value.
-  | before_arrow
-  | color_before_arrow
-  | in_arrow
+  // A block, or a value that's too deep to follow
+  | rest_of_entry
 
-pub Scan is Json
+pub Scan is Json { before_continuation as "before_piece" }
 
 // What has come since a quoted piece, besides spaces, tabs and terminal codes.
 pub data Parting { has_line_break: Bool = false, has_plus: Bool = false }
@@ -89,9 +93,9 @@ pub fn Scan.step(self, byte: u8) -> Step {
     :color_after_name(colon) => show(if byte.is_letter() { :after_name(colon) } else { self })
     :before_value(reach) => before_value(reach, byte)
     :color_before_value(reach) => hide(if byte.is_letter() { :before_value(reach) } else { self })
-    :after_backslash(reach) if byte == '\n' => show(:before_piece(reach))
-    :before_piece(_) if byte is ' ' | '\t' | '\n' => show(self)
-    :bare(reach) | :after_backslash(reach) | :before_piece(reach) => in_bare(reach, byte)
+    :after_backslash(reach) if byte == '\n' => show(:before_continuation(reach))
+    :before_continuation(_) if byte is ' ' | '\t' | '\n' => show(self)
+    :bare(reach) | :after_backslash(reach) | :before_continuation(reach) => in_bare(reach, byte)
     :quoted(reach, quote, open) => {
       next = in_quotes(reach, quote, open, byte)
       if next is :just_closed(_, _) { show(next) } else { hide(next) }

@@ -34,22 +34,22 @@ pub spec fn ends_in_code_before_value(names: [List<u8>], text: [u8]) -> Bool {
     or (last is not 'a'..='z' and ends_in_code_before_value(names, before))
 }
 
-// The last byte is in a value that begins with a letter or a digit, or in a later piece of one, and
-// that has had no white space, comma or closing brace.
+// The last byte is in a value that begins with a letter or a digit, or in a continuation of one,
+// and that has had no white space, comma or closing brace.
 pub spec fn ends_in_word(names: [List<u8>], text: [u8]) -> Bool {
   last = text.last() else return false
   before = text[..text.size - 1]
   (last is 'a'..='z' | '0'..='9' and awaits_value(names, before))
     or (last is not ' ' | '\t' | '\n' | ',' | '}'
-      and (ends_in_word(names, before) or awaits_piece(names, before)))
+      and (ends_in_word(names, before) or awaits_continuation(names, before)))
 }
 
 // Such a word has ended its line with a backslash, and only white space has come since.
-pub spec fn awaits_piece(names: [List<u8>], text: [u8]) -> Bool {
+pub spec fn awaits_continuation(names: [List<u8>], text: [u8]) -> Bool {
   last = text.last() else return false
   before = text[..text.size - 1]
   (last == '\n' and before.last() == '\\' and ends_in_word(names, before))
-    or (last is ' ' | '\t' | '\n' and awaits_piece(names, before))
+    or (last is ' ' | '\t' | '\n' and awaits_continuation(names, before))
 }
 
 // A value or its next piece has been opened with this quote and not closed. `is_escaped` says

@@ -91,7 +91,7 @@ pub fn ScanV2.upgraded(self) -> Scan {
     :color_before_value(reach) => :color_before_value(reach)
     :bare(reach) => :bare(reach)
     :after_backslash(reach) => :after_backslash(reach)
-    :before_piece(reach) => :before_piece(reach)
+    :before_piece(reach) => :before_continuation(reach)
     :quoted(reach, quote, depth) => :quoted(reach, quote, Brackets { depth })
     :escaped(reach, quote, depth) => :escaped(reach, quote, Brackets { depth })
     :bracketed(reach, depth) => :bracketed(reach, Brackets { depth })

@@ -230,7 +230,7 @@ test_large("nested_typed", ["token=T{'Z token: b'Z " * 100_000], ["token=***"])
 brackets = itertools.product("([{", repeat=10)
 test_large("all_open", ["".join(f"token={''.join(kinds)}\\'" for kinds in brackets)], ["token=***"])
 test_large("key", ["token='Z'" + " +\n 'Z'" * 500_000], ["token='***'" + " +\n '***'" * 500_000])
-test_large("pieces", ["token=Z" + "\\\n Z" * 500_000 + " y"], ["token=***" + "\n ***" * 500_000 + " y"])
+test_large("carried", ["token=Z" + "\\\n Z" * 500_000 + " y"], ["token=***" + "\n ***" * 500_000 + " y"])
 noise = ["DEBUG", " lib"]
 test_large("debug", ["again\nDEBUG token=Z\n detail"] * 500_000, ["again"] * 500_000, noise)
 test_large("long_debug", ["DEBUG " + "x" * 10**7 + "\n y" * 10**6, "z"], ["z"], noise)

@@ -3,7 +3,7 @@ part of mask_model
 
 import ../field_syntax { Brackets, Parting, Reach, Scan }
 import ../mask_spec {
-  awaits_piece, awaits_value, ends_in_byte_string, ends_in_code_after_name,
+  awaits_continuation, awaits_value, ends_in_byte_string, ends_in_code_after_name,
   ends_in_code_before_value, awaits_element, ends_in_brackets, ends_in_code_after_piece,
   ends_in_element, ends_in_half_arrow, follows_key, follows_piece, ends_in_string_prefix,
   ends_in_type_name, ends_in_word, follows_name, is_open, last_is_private,
@@ -216,8 +216,8 @@ spec fn misses_no_field(scans: [Scan], names: [List<u8>], text: [u8]) -> Bool {
     and (if ends_in_word(names, text) {
       any scan in scans { is_in_word(scan, text.last() == '\\') }
     })
-    and (if awaits_piece(names, text) {
-      any scan in scans { scan is :before_piece(_) or is_enclosed(scan) }
+    and (if awaits_continuation(names, text) {
+      any scan in scans { scan is :before_continuation(_) or is_enclosed(scan) }
     })
     and (if ends_in_string_prefix(names, text) {
       any reach: Reach { scans.has(:string_prefix(reach)) }
