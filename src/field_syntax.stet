@@ -67,7 +67,7 @@ pub data Parting { has_line_break: Bool = false, has_plus: Bool = false }
 // Where the field may go on in two ways, `branch` is a scan for the other.
 pub data Step { is_private: Bool, next: Scan?, branch: Scan? = none }
 
-const escape: u8 = 0x1b  // It begins a terminal's code, which ends at its first letter.
+const escape: u8 = 0x1b  // It begins a terminal's code.
 
 fn show(next: Scan?) -> Step { Step { is_private: false, next } }
 fn hide(next: Scan) -> Step { Step { is_private: true, next } }
@@ -88,44 +88,42 @@ pub fn Scan.step(self, byte: u8) -> Step {
   }
 
   match self {
-    :after_name(_) if byte == ']' => Step { ..show(self), branch: :before_arrow }
-    :after_name(colon) => show(after_name(colon, byte))
-    :color_after_name(colon) => show(if byte.is_letter() { :after_name(colon) } else { self })
+    :after_name(colon) => after_name(colon, byte)
     :before_value(reach) => before_value(reach, byte)
-    :color_before_value(reach) => hide(if byte.is_letter() { :before_value(reach) } else { self })
-    :after_backslash(reach) if byte == '\n' => show(:before_continuation(reach))
-    :before_continuation(_) if byte is ' ' | '\t' | '\n' => show(self)
-    :bare(reach) | :after_backslash(reach) | :before_continuation(reach) => in_bare(reach, byte)
-    :quoted(reach, quote, open) => {
-      next = in_quotes(reach, quote, open, byte)
-      if next is :just_closed(_, _) { show(next) } else { hide(next) }
-    }
+    :before_arrow => show(before_arrow(byte))
+    :in_arrow => in_arrow(byte)
+
+    :bare(reach) => in_bare(reach, byte)
+    :after_backslash(reach) => after_backslash(reach, byte)
+    :before_continuation(reach) => before_continuation(reach, byte)
+
+    :quoted(reach, quote, open) => hide_unless_closed(in_quotes(reach, quote, open, byte))
     :escaped(reach, quote, open) => hide(:quoted(reach, quote, open))
     :bracketed(reach, open) => hide(in_brackets(reach, open, byte))
-    :just_closed(reach, closer) => Step {
-      ..after_closing(reach, closer, byte),
-      branch: toward_piece(reach, closer, byte),
-    }
-    :rest_of_entry => hide(self)
-    :string_prefix(reach) if byte is '"' | '\'' => hide(:typed_quoted(reach, byte, Brackets {}))
-    :string_prefix(reach) | :type_name(reach) => in_type_name(reach, byte)
+    :just_closed(reach, closer) => after_closing(reach, closer, byte)
+    :between_pieces(reach, parting) => show(between_pieces(reach, parting, byte))
+
+    :string_prefix(reach) => after_string_prefix(reach, byte)
+    :type_name(reach) => in_type_name(reach, byte)
     :space_after_type(reach) => after_type_name(reach, byte)
     :typed_quoted(reach, quote, open) => hide(in_quotes(reach, quote, open, byte).typed())
     :typed_escaped(reach, quote, open) => hide(:typed_quoted(reach, quote, open))
     :typed_bracketed(reach, open) => hide(in_brackets(reach, open, byte).typed())
-    :typed_just_closed(reach, closer) if doubles_quote(closer, byte) =>
-      hide(:typed_quoted(reach, byte, Brackets {}))
-    :typed_just_closed(reach, closer) => Step {
-      ..in_bare(reach, byte),
-      branch: toward_piece(reach, closer, byte),
-    }
-    :between_pieces(reach, parting) => show(between_pieces(reach, parting, byte))
+    :typed_just_closed(reach, closer) => after_typed_closing(reach, closer, byte)
+
+    :color_after_name(colon) => show(@in_code(byte, then: :after_name(colon)))
+    :color_before_value(reach) => hide(@in_code(byte, then: :before_value(reach)))
+    :color_before_arrow => show(@in_code(byte, then: :before_arrow))
     :color_between_pieces(reach, parting) =>
-      show(if byte.is_letter() { :between_pieces(reach, parting) } else { self })
-    :before_arrow => show(before_arrow(byte))
-    :color_before_arrow => show(if byte.is_letter() { :before_arrow } else { self })
-    :in_arrow => if byte == '>' { hide(:before_value(:element)) } else { show(none) }
+      show(@in_code(byte, then: :between_pieces(reach, parting)))
+
+    :rest_of_entry => hide(self)
   }
+}
+
+// A terminal's code ends at its first letter.
+fn Scan.in_code(self, byte: u8, then: Scan) -> Scan {
+  if byte.is_letter() { then } else { self }
 }
 
 pub spec fn Scan.hides_at_least(self, wanted: Reach) -> Bool {
@@ -152,17 +150,6 @@ pub spec fn Scan.awaits(self, closer: u8) -> Bool {
   }
 }
 
-// Returns the same place among the quotes and brackets of a typed value.
-fn Scan.typed(self) -> Scan {
-  match self {
-    :quoted(reach, quote, open) => :typed_quoted(reach, quote, open)
-    :escaped(reach, quote, open) => :typed_escaped(reach, quote, open)
-    :bracketed(reach, open) => :typed_bracketed(reach, open)
-    :just_closed(reach, closer) => :typed_just_closed(reach, closer)
-    else => self
-  }
-}
-
 // Returns how far the value still reaches after this byte, or none if the byte ends it.
 fn Reach.after(self, byte: u8) -> Reach? {
   match (self, byte) {
@@ -175,14 +162,17 @@ fn Reach.after(self, byte: u8) -> Reach? {
 
 fn Reach.has_colon(self) -> Bool { self is not :word | :element }
 
-fn after_name(colon: Reach, byte: u8) -> Scan? {
+// Between the name and the value
+
+fn after_name(colon: Reach, byte: u8) -> Step {
   match byte {
-    '=' => :before_value(:word)
-    ':' => :before_value(colon)
-    '"' | '\'' | '\\' => :after_name(:member)
-    ' ' | '\t' | '\n' => :after_name(colon)
-    field_syntax.escape => :color_after_name(colon)
-    else => none
+    '=' => show(:before_value(:word))
+    ':' => show(:before_value(colon))
+    '"' | '\'' | '\\' => show(:after_name(:member))
+    ' ' | '\t' | '\n' => show(:after_name(colon))
+    ']' => Step { ..show(:after_name(colon)), branch: :before_arrow }
+    field_syntax.escape => show(:color_after_name(colon))
+    else => show(none)
   }
 }
 
@@ -193,6 +183,10 @@ fn before_arrow(byte: u8) -> Scan? {
     field_syntax.escape => :color_before_arrow
     else => none
   }
+}
+
+fn in_arrow(byte: u8) -> Step {
+  if byte == '>' { hide(:before_value(:element)) } else { show(none) }
 }
 
 fn before_value(reach: Reach, byte: u8) -> Step {
@@ -211,25 +205,26 @@ fn before_value(reach: Reach, byte: u8) -> Step {
   }
 }
 
+// Bare values
+
 fn in_bare(reach: Reach, byte: u8) -> Step {
   rest = reach.after(byte) else return show(none)
   hide(if byte == '\\' { :after_backslash(rest) } else { :bare(rest) })
 }
 
-fn in_type_name(reach: Reach, byte: u8) -> Step {
-  match byte {
-    'a'..='z' | 'A'..='Z' | '0'..='9' | '_' | '.' | ':' | '$' => hide(:type_name(reach))
-    ' ' if reach.has_colon() => hide(:space_after_type(reach))
-    else => after_type_name(reach, byte)
-  }
+fn after_backslash(reach: Reach, byte: u8) -> Step {
+  if byte == '\n' { show(:before_continuation(reach)) } else { in_bare(reach, byte) }
 }
 
-fn after_type_name(reach: Reach, byte: u8) -> Step {
-  if byte is '{' | '[' | '(' {
-    hide(:typed_bracketed(reach, Brackets {}.opened(byte)))
-  } else {
-    in_bare(reach, byte)
-  }
+fn before_continuation(reach: Reach, byte: u8) -> Step {
+  if byte is ' ' | '\t' | '\n' { show(:before_continuation(reach)) } else { in_bare(reach, byte) }
+}
+
+// Values in quotes or brackets
+
+// The quote that closes a value shows, as the one that opened it did.
+fn hide_unless_closed(next: Scan) -> Step {
+  if next is :just_closed(_, _) { show(next) } else { hide(next) }
 }
 
 fn in_quotes(reach: Reach, quote: u8, open: Brackets, byte: u8) -> Scan {
@@ -283,10 +278,12 @@ fn Brackets.closed(self) -> Brackets {
 // A value goes on after a quote that was doubled, as in 'it''s', or that wasn't escaped at all.
 fn after_closing(reach: Reach, closer: u8, byte: u8) -> Step {
   if doubles_quote(closer, byte) { return hide(:quoted(reach, byte, Brackets {})) }
-  match byte {
+  step = match byte {
     ' ' | '\t' | '\n' | ',' | ';' | '}' | ']' | ')' | '>' | '"' | '\'' => show(none)
     else => in_bare(if reach is :member { :member_or_word } else { reach }, byte)
   }
+
+  Step { ..step, branch: toward_piece(reach, closer, byte) }
 }
 
 fn doubles_quote(closer: u8, byte: u8) -> Bool { byte is '"' | '\'' and byte == closer }
@@ -304,4 +301,43 @@ fn between_pieces(reach: Reach, parting: Parting, byte: u8) -> Scan? {
     field_syntax.escape => :color_between_pieces(reach, parting)
     else => none
   }
+}
+
+// Typed values
+
+fn after_string_prefix(reach: Reach, byte: u8) -> Step {
+  if byte is '"' | '\'' { return hide(:typed_quoted(reach, byte, Brackets {})) }
+  in_type_name(reach, byte)
+}
+
+fn in_type_name(reach: Reach, byte: u8) -> Step {
+  match byte {
+    'a'..='z' | 'A'..='Z' | '0'..='9' | '_' | '.' | ':' | '$' => hide(:type_name(reach))
+    ' ' if reach.has_colon() => hide(:space_after_type(reach))
+    else => after_type_name(reach, byte)
+  }
+}
+
+fn after_type_name(reach: Reach, byte: u8) -> Step {
+  if byte is '{' | '[' | '(' {
+    hide(:typed_bracketed(reach, Brackets {}.opened(byte)))
+  } else {
+    in_bare(reach, byte)
+  }
+}
+
+// Returns the same place among the quotes and brackets of a typed value.
+fn Scan.typed(self) -> Scan {
+  match self {
+    :quoted(reach, quote, open) => :typed_quoted(reach, quote, open)
+    :escaped(reach, quote, open) => :typed_escaped(reach, quote, open)
+    :bracketed(reach, open) => :typed_bracketed(reach, open)
+    :just_closed(reach, closer) => :typed_just_closed(reach, closer)
+    else => self
+  }
+}
+
+fn after_typed_closing(reach: Reach, closer: u8, byte: u8) -> Step {
+  if doubles_quote(closer, byte) { return hide(:typed_quoted(reach, byte, Brackets {})) }
+  Step { ..in_bare(reach, byte), branch: toward_piece(reach, closer, byte) }
 }
