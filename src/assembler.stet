@@ -397,8 +397,9 @@ fn line_text(line: [u8], is_whole: Bool) -> [u8] {
   if is_whole { text } else { text.trim_partial_char() }
 }
 
-// Returns false, and changes nothing, if it needs more of the line.
-fn Assembler.add_to_line(edit self, text: [u8], is_whole: Bool) -> Bool {
+// Returns false, and changes nothing, if it needs more of the line. This and `add_to_entry` are
+// inline, since the calls would slow down a log of short lines.
+inline fn Assembler.add_to_line(edit self, text: [u8], is_whole: Bool) -> Bool {
   proved require not text.has('\n')
   proved require if @has_only_own_lines() { @unread.stream.keeps(text) }
 
@@ -476,7 +477,7 @@ fn Assembler.begin_entry(edit self, body: [u8]) {
   if @is_omitting() { @omit(body) } else { @append(@empty_entry(is_continued: false), body) }
 }
 
-fn Assembler.add_to_entry(edit self, text: [u8]) {
+inline fn Assembler.add_to_entry(edit self, text: [u8]) {
   claim @joined == old @joined + text and @has_masked_all_since(old self)
 
   if @is_omitting() { @omit(text) } else { @append(@continue_entry(), text) }

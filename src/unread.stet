@@ -36,12 +36,10 @@ fn padding_size(bytes: [u8]) -> Size {
 
   var size = 0
   loop {
-    if bytes[size..].starts_with("\0") {
-      size += 1
-    } else if bytes[size..].starts_with(byte_order_mark) {
-      size += byte_order_mark.size
-    } else {
-      return size
+    match bytes[size..] {
+      [0, ..] => size += 1
+      [0xef, 0xbb, 0xbf, ..] => size += byte_order_mark.size
+      else => return size
     }
   }
 }
