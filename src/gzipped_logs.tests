@@ -1,24 +1,9 @@
 // Runs the real main on logs whose rotated files are gzipped.
 import gzip
-import json
-import server/scenarios {
-  CommandResult, FakeResponse, PeerRequest, Peers, set_peer, wait, write_file,
-}
-import ./collector { Record }
+import server/scenarios { CommandResult, Peers, wait, write_file }
+import ./fake_collector { FakeCollector, take_spans }
 import ./machine {
   follow, gzip_in_place, log, log_at, remove, rotate, ship_once, stop, with_config,
-}
-
-shared type FakeCollector { records: List<Record> = [], batches_left: Int = Int.max_value() }
-
-FakeCollector is Peers {
-  fn respond(edit self, request: PeerRequest) -> FakeResponse {
-    if @batches_left == 0 { return FakeResponse { status: 503 } }
-    @batches_left -= 1
-    body = json.try_decode<collector.Body>(request.body) else panic("the batch is malformed")
-    @records.append(body.entries)
-    FakeResponse { status: 204 }
-  }
 }
 
 with Peers = FakeCollector {}
@@ -29,16 +14,9 @@ const config = `
   {"name":"db","folder":"logs","file":"db.log"}]}
   `
 
-// Returns what has arrived since it was last called.
-fn arrived() -> List<Text> {
-  spans = Peers.records.map(record => "{record.text} {record.start}-{record.end}")
-  Peers.records.clear()
-  spans
-}
-
 fn ship() -> List<Text> {
   expect ship_once() == CommandResult {}
-  arrived()
+  take_spans()
 }
 
 // Each file is written later than the one before.
@@ -160,7 +138,7 @@ test "none of a file with a wrong checksum is shipped, and it's named once" with
     write("a.log.1.gz", each(packed, gzip.compress("whole\n") + packed))
     write("a.log", "three\n")
     expect ship_once() == CommandResult { stderr: damaged("a.log.1.gz") }
-    expect arrived() == ["three 4-10"] and ship() == []
+    expect take_spans() == ["three 4-10"] and ship() == []
   })
 }
 
@@ -185,7 +163,7 @@ test "a file that's still being written is waited for" with scenarios {
     wait(2s)
     log("a.log.1.gz", packed[packed.size / 2..])
     expect process.wait_for_exit(3s) == 0 and process.stderr() == ""
-    expect arrived() == ["two 4-8", "three 8-14"]
+    expect take_spans() == ["two 4-8", "three 8-14"]
   })
 }
 
@@ -199,10 +177,10 @@ test "files that stay cut off are passed over after one wait, while other source
     write("db.log", "other\n")
     process = machine.start_once()
     wait(4900ms)
-    expect arrived() == ["other 0-6"] and process.stderr() == ""
+    expect take_spans() == ["other 0-6"] and process.stderr() == ""
     expect process.wait_for_exit(2s) == 0
     expect process.stderr() == damaged("a.log.1.gz") + damaged("a.log.2.gz")
-    expect arrived() == ["three 4-10"]
+    expect take_spans() == ["three 4-10"]
   })
 }
 
@@ -229,7 +207,7 @@ test "a restart inside a gzipped file carries on, even if it has been renamed" w
     gzip_in_place("a.log.1")
     write("a.log", "end\n")
     Peers.batches_left = 10
-    expect ship_once().exit_code == 1 and arrived().size == 5000
+    expect ship_once().exit_code == 1 and take_spans().size == 5000
 
     rotate("a.log.1.gz", each("a.log.2.gz", "any other name"))
     Peers.batches_left = Int.max_value()

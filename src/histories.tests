@@ -1,25 +1,9 @@
 // Draws histories of writes, rotations, gzipping, truncations, outages and restarts, and plays each
 // against the real main. Two of the sources share a file, and only one of those omits lines.
-import json
 import random
-import server/scenarios {
-  FakeResponse, HostProcess, PeerRequest, Peers, main_host, read_file, set_disk_fault, set_peer,
-  wait,
-}
-import ./collector { Record }
-import ./machine { follow, log, rotate, ship_once, stop, with_config }
-import ./positions { Positions }
-
-shared type FakeCollector { records: List<Record> = [] }
-
-FakeCollector is Peers {
-  fn respond(edit self, request: PeerRequest) -> FakeResponse {
-    expect not request.body.contains("Z")  // That's every private value.
-    body = json.try_decode<collector.Body>(request.body) else panic("the batch is malformed")
-    @records.append(body.entries)
-    FakeResponse { status: 204 }
-  }
-}
+import server/scenarios { HostProcess, Peers, read_file, set_peer, wait }
+import ./fake_collector { FakeCollector, records, rejoined }
+import ./machine { follow, log, rotate, saved_offset, ship_once, stop, with_config }
 
 with Peers = FakeCollector {}
 
@@ -211,7 +195,10 @@ fn World.leave_current_file(edit self, file: File, is_kept: Bool) {
   for source in Source.all.filter(source => source.file == file) {
     edit model = @sources[Int(source)]
     numbers = replace(edit model.in_current_file, [])
-    if not is_kept or source.saved_offset() is none { model.may_be_lost.append(numbers) }
+    if not is_kept or saved_offset(source.name, source.file.path) is none {
+      model.may_be_lost.append(numbers)
+    }
+
     if had_bytes and not is_kept { model.follows_gap = true }
   }
 }
@@ -223,14 +210,6 @@ fn World.settle(edit self) {
   expect ship_once().exit_code == 0
 }
 
-fn Source.saved_offset(self) -> Int? {
-  text = try read_file("state/positions.json")
-  saved = json.try_decode<Positions>(text) else panic("the positions are damaged")
-  Int((try saved.get("{@name}/{@file.path}")).point.offset)
-}
-
-fn Source.records(self) -> List<Record> { Peers.records.filter(record => record.source == @name) }
-
 fn World.shares(self, source: Source, from: Int, to: Int) -> List<Share> {
   @sources[Int(source)].shares.filter(share => from <= share.offset < to)
 }
@@ -238,9 +217,9 @@ fn World.shares(self, source: Source, from: Int, to: Int) -> List<Share> {
 // Checks each record against the bytes that it spans, and that neither a record nor the saved
 // position has passed a byte that the collector didn't have. Returns how far the collector has got.
 fn World.check_confirmed(self, source: Source) -> Int {
-  saved = source.saved_offset() else 0
+  saved = saved_offset(source.name, source.file.path) else 0
   var confirmed = 0
-  for record in source.records() {
+  for record in records(source.name) {
     spanned = @shares(source, record.start, record.end)
     expect record.text.repeat(record.count) == spanned.map(share => share.text).join("")
     expect spanned.count(share => share.begins_entry)
@@ -258,7 +237,7 @@ fn World.check_all_arrives(edit self) {
   for source in Source.all {
     written = @files[Int(source.file)].written
     expect @shares(source, @check_confirmed(source), written) == []
-    expect source.saved_offset() == written
+    expect saved_offset(source.name, source.file.path) == written
   }
 }
 
@@ -303,10 +282,7 @@ test "so it does if the logs were empty at the first run" (seed: u64) with scena
 
 // The lines' numbers, in the order in which they first arrived.
 fn Source.arrived(self) -> List<Int> {
-  text = @records()
-    .map(record => if record.continued { record.text } else { "\n{record.text}" })
-    .join("")
-  Set.of(text.split('#').filter_map(rest => {
+  Set.of(rejoined(@name).split('#').filter_map(rest => {
     (digits, some(_)) = rest.cut(';') else return none
     digits.to_int()
   })).keys()

@@ -2,11 +2,13 @@
 import file_details
 import gzip
 import io
+import json
 import server/scenarios {
   CommandResult, HostProcess, main_host, peer_address, run_command, start_command,
 }
 import system { FileTime }
 import ./main
+import ./positions { Positions }
 
 pub fn with_config(text: Str, story: fn()) {
   files: [(Str, [u8])] = [("config.json", text), ("logs/api.log", ""), ("logs/db.log", "")]
@@ -21,6 +23,17 @@ fn arguments() -> Text {
 pub fn ship_once() -> CommandResult { run_command("{arguments()} --once") }
 pub fn start_once() -> HostProcess { start_command("{arguments()} --once") }
 pub fn follow() -> HostProcess { start_command(arguments()) }
+
+pub fn saved_positions() -> Positions? {
+  text = try scenarios.read_file("state/positions.json")
+  json.try_decode<Positions>(text) else panic("the positions are damaged")
+}
+
+// A source's file is named after it, unless another is given.
+pub fn saved_offset(source: Str, file: Str? = none) -> Int? {
+  position = try saved_positions()?.get("{source}/{file else "{source}.log"}")
+  Int(position.point.offset)
+}
 
 pub fn log(name: Str, text: [u8]) {
   main_host()

@@ -1,23 +1,11 @@
 // These tests run the real main on a simulated machine, against a fake collector.
 import gzip
 import json
-import server/scenarios {
-  CommandResult, FakeResponse, HostProcess, PeerRequest, Peers, main_host, peer_address, read_file,
-  run_command, set_disk_fault, set_peer, start_command, wait, write_file,
-}
+import server/scenarios { CommandResult, Peers, set_disk_fault, set_peer, wait, write_file }
 import ./assembler { Place, Point }
-import ./collector { Record }
-import ./machine { compress, follow, log, log_at, remove, rotate, ship_once, stop, with_config }
-
-shared type FakeCollector { records: List<Record> = [] }
-
-FakeCollector is Peers {
-  fn respond(edit self, request: PeerRequest) -> FakeResponse {
-    expect not request.body.contains("Z")  // Every private value in these tests is made of Zs.
-    body = json.try_decode<collector.Body>(request.body) else panic("the batch is malformed")
-    @records.append(body.entries)
-    FakeResponse { status: 204 }
-  }
+import ./fake_collector { FakeCollector, received, records, rejoined, spans }
+import ./machine {
+  compress, follow, log, log_at, remove, rotate, saved_offset, ship_once, stop, with_config,
 }
 
 with Peers = FakeCollector {}
@@ -27,25 +15,6 @@ const two_files = `
   {"name":"api","folder":"logs","file":"api.log"},
   {"name":"db","folder":"logs","file":"db.log","rules":{"starts":["%d"]}}]}
   `
-
-fn received(source: Str) -> List<Text> {
-  Peers.records.filter(record => record.source == source).map(record => {
-    text = if record.continued { "...{record.text}" } else { record.text }
-    if record.count == 1 { text } else { "{text} x{record.count}" }
-  })
-}
-
-fn spans(source: Str) -> List<Text> {
-  Peers.records
-    .filter(record => record.source == source)
-    .map(record => "{record.text} {record.start}-{record.end}")
-}
-
-fn saved_offset(source: Str) -> Int {
-  text = read_file("state/positions.json") else return 0
-  saved = json.try_decode<positions.Positions>(text) else panic("the positions are damaged")
-  saved.by_source.get("{source}/{source}.log")?.point.offset else 0
-}
 
 test "entries are joined, masked, folded and shipped, and the next run carries on" with scenarios {
   with_config(two_files, () => {
@@ -170,7 +139,7 @@ test "they aren't shipped from a line's start, but they stay anywhere else" with
 
 test "the NULs that a truncation leaves in the middle of a line are skipped" with scenarios {
   (read_first, shipped, span) = each(
-    ("up\nlogin pass", "...word=*** ok", "word=*** ok 26-42"),
+    ("up\nlogin pass", "...word=*** ok", "...word=*** ok 26-42"),
     ("up\n", "login password=*** ok", "login password=*** ok 3-42"),
   )
   with_config(lone_source(), () => {
@@ -208,7 +177,7 @@ test "a whole entry isn't folded into the later part of the one before" with sce
     }
 
     expect received("api") == ["ab", "...cd", "cd"]
-    expect spans("api") == ["ab 0-2", "cd 2-5", "cd 5-8"]
+    expect spans("api") == ["ab 0-2", "...cd 2-5", "cd 5-8"]
   })
 }
 
@@ -244,8 +213,7 @@ test "nor is it if an earlier version had just moved on to that file" with scena
     Peers.records.clear()
 
     // Each source is put back at this file's start, as if `a|half` had come before it.
-    saved = read_file("state/positions.json") else panic("the positions are missing")
-    var earlier = json.decode<positions.Positions>(saved)
+    var earlier = machine.saved_positions() else panic("the positions are missing")
     for (key, place) in [("a/all.log", Place.own_line), ("b/all.log", Place.foreign_line)] {
       file = (earlier.get(key) else panic("a position is missing")).file
       point = Point { offset: 6, place, ending: :plain }
@@ -561,7 +529,7 @@ test "stack frames that follow a loss aren't added to the error before it" with 
     log("api.log", "  at b\nz\n")
     expect ship_once().stderr == if is_lost { "{lost_notice}\n" } else { "" }
     expect received("api") == [if is_lost { "  at b" } else { "...\n  at b" }, "z"]
-    expect spans("api") == [if is_lost { "  at b 15-22" } else { "\n  at b 15-22" }, "z 22-24"]
+    expect spans("api") == [if is_lost { "  at b 15-22" } else { "...\n  at b 15-22" }, "z 22-24"]
   })
 }
 
@@ -720,14 +688,16 @@ test "a second worker can't use the same state" with scenarios {
   })
 }
 
-// How far the collector has a source's bytes, with none missing before that.
-fn confirmed_offset(source: Str) -> Int {
-  var end = 0
-  for record in Peers.records {
-    if record.source == source and record.start <= end { end = max(end, record.end) }
-  }
+// Checks that the collector has each source's bytes, with none missing, up to its saved position.
+fn check_positions_are_confirmed() {
+  for source in ["api", "db"] {
+    var confirmed = 0
+    for record in records(source) {
+      if record.start <= confirmed { confirmed = max(confirmed, record.end) }
+    }
 
-  end
+    expect (saved_offset(source) else 0) <= confirmed
+  }
 }
 
 fn without_repeats(texts: [Text]) -> List<Text> { Set.of(texts).keys() }
@@ -738,7 +708,7 @@ test "whatever fails, no position passes an unconfirmed entry and none is lost" 
     log("api.log", "Error pin=ZZ\n at f\nretry\nretry\nlast pin='Z")
     log("db.log", "1 select\nfrom t\n2 commit\n")
     _ = simulate(() => ship_once())
-    for source in ["api", "db"] { expect saved_offset(source) <= confirmed_offset(source) }
+    check_positions_are_confirmed()
 
     expect ship_once().exit_code == 0
     log("api.log", "Z' ok\n")
@@ -765,7 +735,7 @@ test "whatever fails while it follows a rotated log, every entry arrives in orde
       process.signal(:kill)
     })
 
-    for source in ["api", "db"] { expect saved_offset(source) <= confirmed_offset(source) }
+    check_positions_are_confirmed()
 
     expect ship_once().exit_code == 0
     expect without_repeats(received("api")) == ["a", "b", "c", "d", "e", "f", "g"]
@@ -921,14 +891,6 @@ test "wherever rotations cut a log, bytes are joined just if they were neighbors
       expect notices.count(line => line == cut_short(source)) == own_lines.count("<cut>")
     }
   })
-}
-
-// A source's entries as the collector would put them together, with a line break before each.
-fn rejoined(source: Str) -> Text {
-  Peers.records
-    .filter(record => record.source == source)
-    .map(record => if record.continued { record.text } else { "\n{record.text}" })
-    .join("")
 }
 
 // Each source is given as its file and its pattern, if it has one.

@@ -1,22 +1,7 @@
 // These tests run the real main on logs that have lines to omit.
-import json
-import server/scenarios {
-  CommandResult, FakeResponse, PeerRequest, Peers, read_file, set_peer, wait, write_file,
-}
-import ./collector { Record }
-import ./machine { follow, log, rotate, ship_once, stop, with_config }
-import ./positions { Positions }
-
-shared type FakeCollector { records: List<Record> = [] }
-
-FakeCollector is Peers {
-  fn respond(edit self, request: PeerRequest) -> FakeResponse {
-    body = json.try_decode<collector.Body>(request.body) else panic("the batch is malformed")
-    expect not body.entries.is_empty() and body.entries.all(record => not record.text.is_empty())
-    @records.append(body.entries)
-    FakeResponse { status: 204 }
-  }
-}
+import server/scenarios { CommandResult, Peers, set_peer, wait, write_file }
+import ./fake_collector { FakeCollector, take_spans }
+import ./machine { follow, log, rotate, saved_offset, ship_once, stop, with_config }
 
 with Peers = FakeCollector {}
 
@@ -25,29 +10,11 @@ fn config(omit: Str, tag: Str = "") -> Text {
     + `{"tag":"TAG","omit":OMIT}}]}`.replace("TAG", tag).replace("OMIT", omit)
 }
 
-// Returns the records that have come since it was last called.
-fn new_records() -> List<Text> {
-  texts = Peers.records.map(record => {
-    text = if record.continued { "...{record.text}" } else { record.text }
-    count = if record.count == 1 { "" } else { " x{record.count}" }
-    "{text}{count} {record.start}-{record.end}"
-  })
-
-  Peers.records.clear()
-  texts
-}
-
 // Adds the text to the log, and returns what one run ships.
 fn ship(text: Str) -> List<Text> {
   log("a.log", text)
   expect ship_once() == CommandResult {}
-  new_records()
-}
-
-fn saved_offset() -> Int {
-  text = read_file("state/positions.json") else panic("the positions are missing")
-  saved = json.try_decode<Positions>(text) else panic("the positions are damaged")
-  (saved.get("a/a.log") else panic("the position is missing")).point.offset
+  take_spans()
 }
 
 test "later lines are omitted, and their entry still spans them" with scenarios {
@@ -72,16 +39,16 @@ test "repeats are counted after omitting" with scenarios {
 
 test "a line's first bytes wait, and the rest of it is omitted after a restart" with scenarios {
   with_config(config(`["  at lib."]`), () => {
-    expect ship("ERROR\n  at l") == ["ERROR 0-6"] and saved_offset() == 6
-    expect ship("ib.A") == [] and saved_offset() == 16
+    expect ship("ERROR\n  at l") == ["ERROR 0-6"] and saved_offset("a") == 6
+    expect ship("ib.A") == [] and saved_offset("a") == 16
     expect ship("\n  at app.B\n") == ["...\n  at app.B 17-28"]
   })
 }
 
 test "the position passes omitted text, and is kept when the patterns change" with scenarios {
   with_config(config(`["DEBUG"]`), () => {
-    expect ship("DEBUG one\n  detail\nDEBUG two\n") == [] and saved_offset() == 29
-    expect ship("  more of two\nDEBUG three\n") == [] and saved_offset() == 55
+    expect ship("DEBUG one\n  detail\nDEBUG two\n") == [] and saved_offset("a") == 29
+    expect ship("  more of two\nDEBUG three\n") == [] and saved_offset("a") == 55
     write_file("config.json", config(`[]`))
     expect ship("") == []
 
@@ -107,10 +74,10 @@ test "an entry stays omitted after a silence, and a kept one holds the position"
       wait(5s)
     }
 
-    expect saved_offset() == 19
+    expect saved_offset("a") == 19
     set_peer("collector", :ok)
     wait(1m)
-    expect new_records() == ["ERROR 19-25"] and saved_offset() == 44
+    expect take_spans() == ["ERROR 19-25"] and saved_offset("a") == 44
     stop(process)
   })
 }
@@ -124,7 +91,7 @@ test "an entry is shipped even if omitted ones never stop coming" with scenarios
       wait(1s)
     }
 
-    expect new_records() == ["ERROR 0-6"] and saved_offset() > 80
+    expect take_spans() == ["ERROR 0-6"] and (saved_offset("a") else 0) > 80
     stop(process)
   })
 }
@@ -165,7 +132,7 @@ test "so it may if it begins with the NULs of a truncation" with scenarios {
     wait(1s)
     machine.copy_and_truncate("a.log", "a.log.1")
     expect ship("") == []
-    expect ship("\0".repeat(13) + "UG two\n") == [] and saved_offset() == 33
+    expect ship("\0".repeat(13) + "UG two\n") == [] and saved_offset("a") == 33
   })
 }
 
