@@ -67,8 +67,9 @@ pub fn log_at(name: Str, text: [u8], seconds: Int) {
   set_modified(name, seconds)
 }
 
-// Replaces a file that was last written at this time with one that can't be unpacked.
-pub fn compress(from: Str, to: Str, seconds: Int) {
+// Replaces a file that was last written at this time with one that a source passes over. That's
+// damaged if its name ends in .gz, and is never opened if it has another compressed file's ending.
+pub fn make_unreadable(from: Str, to: Str, seconds: Int) {
   log_at(to, "packed", seconds)
   remove(from)
 }

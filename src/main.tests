@@ -5,7 +5,7 @@ import server/scenarios { CommandResult, Peers, set_disk_fault, set_peer, wait, 
 import ./assembler { Place, Point }
 import ./fake_collector { FakeCollector, received, records, rejoined, spans }
 import ./machine {
-  compress, follow, log, log_at, remove, rotate, saved_offset, ship_once, stop, with_config,
+  follow, log, log_at, make_unreadable, remove, rotate, saved_offset, ship_once, stop, with_config,
 }
 
 with Peers = FakeCollector {}
@@ -264,23 +264,24 @@ test "a line that a truncation cuts short isn't finished by another source's" wi
   })
 }
 
-test "nor is a line whose end is in a compressed file" with scenarios {
+test "a line whose end is in a passed-over file isn't finished by another source's" with scenarios {
   with_config(one_file, () => {
     log_at("all.log", "a|half", 100)
     expect ship_once() == CommandResult {}
     rotate("all.log", "all.log.2")
-    log_at("all.log.1.gz", "packed", 200)
+    log_at(each("all.log.1.gz", "all.log.1.xz"), "packed", 200)
     log_at("all.log", "b|other\na|next\n", 300)
     expect ship_once().exit_code == 0
     expect received("a") == ["half", "next"] and received("b") == ["other"]
   })
 }
 
-test "with no tag, a line goes on in the next file, even if its own was compressed" with scenarios {
+test "with no tag, a line goes on in the next file, even if its own was made unreadable"
+    with scenarios {
   with_config(two_files, () => {
     log_at("api.log", "half", 100)
     expect ship_once() == CommandResult {}
-    compress("api.log", "api.log.1.gz", 100)
+    make_unreadable("api.log", each("api.log.1.gz", "api.log.1.xz"), 100)
     log_at("api.log", " and half\n", 200)
     expect ship_once() == CommandResult {}
     expect received("api") == ["half", "... and half"]
@@ -512,7 +513,6 @@ test "it keeps up with a log that's rotated twice a second, and keeps ten files"
 }
 
 fn passed_over(name: Str) -> Text {
-  // No .gz here can be unpacked.
   why = if name.ends_with(".gz") { "damaged" } else { "compressed" }
   "logship: api: passed over {name}, which is {why}, so its lines aren't shipped"
 }
@@ -565,30 +565,32 @@ test "a file that isn't in the config isn't shipped for beginning as the log did
   })
 }
 
-test "a file that's compressed during an outage is named, and the rest arrives" with scenarios {
+test "a file that's made unreadable during an outage is named, and the rest arrives"
+    with scenarios {
+  ending = each("gz", "xz")
   with_config(two_files, () => {
     set_peer("collector", :down)
     first = List.filled_by(20, number => "line {number}")
     log_at("api.log", first.join("\n") + "\n", 100)
     process = follow()
     wait(5s)
-    compress("api.log", "api.log.1.gz", 100)
+    make_unreadable("api.log", "api.log.1.{ending}", 100)
     log_at("api.log", "missed\n", 200)
     wait(5s)
-    rotate("api.log.1.gz", "api.log.2.gz")
-    compress("api.log", "api.log.1.gz", 200)
+    rotate("api.log.1.{ending}", "api.log.2.{ending}")
+    make_unreadable("api.log", "api.log.1.{ending}", 200)
     log_at("api.log", "last\n", 300)
 
     set_peer("collector", :ok)
     wait(1m)
     expect received("api") == first + ["last"]
     expect process.stderr().lines().filter(line => line.contains("api"))
-      == [passed_over("api.log.1.gz")]
+      == [passed_over("api.log.1.{ending}")]
     stop(process)
   })
 }
 
-test "a compressed file is named only when the source moves past it" with scenarios {
+test "a damaged file is named only when the source moves past it" with scenarios {
   config = `
     {"private_fields":["token"],"sources":[
     {"name":"api","folder":"logs","file":"app.log","rules":{"tag":"api | "}}]}
@@ -610,7 +612,8 @@ test "a compressed file is named only when the source moves past it" with scenar
   })
 }
 
-test "a later file with the same banner isn't taken for one that was compressed" with scenarios {
+test "a later file with the same banner isn't taken for one that was made unreadable"
+    with scenarios {
   with_config(two_files, () => {
     log_at("api.log", "banner\n", 100)
     expect ship_once() == CommandResult {}
@@ -618,17 +621,18 @@ test "a later file with the same banner isn't taken for one that was compressed"
     log_at("api.log.0", "three\n", 300)
     log("api.log", "one\n")
     name = each("api.log.2.gz", "api.log.2.xz")
-    compress("api.log", name, 150)
+    make_unreadable("api.log", name, 150)
     expect ship_once() == CommandResult { stderr: "{lost_notice}\n{passed_over(name)}\n" }
     expect received("api") == ["banner", "banner", "two", "three"]
   })
 }
 
-test "nor is one that happens to begin with the few bytes that were read" with scenarios {
+test "a later file that begins with the few bytes that were read isn't taken for a damaged one"
+    with scenarios {
   with_config(one_file, () => {
     log_at("all.log", "a|", 100)
     expect ship_once() == CommandResult {}
-    compress("all.log", "all.log.3.gz", 100)
+    make_unreadable("all.log", "all.log.3.gz", 100)
     log_at("all.log.2", "one\n", 200)
     log_at("all.log.1", "a|", 300)
     log_at("all.log", "a|two\n", 400)
@@ -637,23 +641,24 @@ test "nor is one that happens to begin with the few bytes that were read" with s
   })
 }
 
-test "compressing a file that has been read logs nothing, even between runs" with scenarios {
+test "making a file unreadable once it's been read logs nothing, even between runs" with scenarios {
   with_config(two_files, () => {
     log_at("api.log", "one\n", 100)
     expect ship_once() == CommandResult {}
-    compress("api.log", each("api.log.1.gz", "api.log.1.xz"), 100)
+    make_unreadable("api.log", each("api.log.1.gz", "api.log.1.xz"), 100)
     log_at("api.log", "two\n", 200)
     expect ship_once() == CommandResult {}
     expect received("api") == ["one", "two"]
   })
 }
 
-test "compressing a file that was read but not confirmed is logged as a loss" with scenarios {
+test "making a file unreadable once it's read but not confirmed is logged as a loss"
+    with scenarios {
   with_config(two_files, () => {
     log_at("api.log", "one\n", 100)
     set_peer("collector", :down)
     expect ship_once().exit_code == 1
-    compress("api.log", "api.log.1.gz", 100)
+    make_unreadable("api.log", each("api.log.1.gz", "api.log.1.xz"), 100)
     log_at("api.log", "two\n", 200)
     set_peer("collector", :ok)
     expect ship_once() == CommandResult { stderr: "{lost_notice}\n" }
@@ -744,9 +749,9 @@ test "whatever fails while it follows a rotated log, every entry arrives in orde
 }
 
 // What became of the file that was being read, and of the others in the log's folder.
-type Fate = renamed | removed | compressed
+type Fate = renamed | removed | damaged
 
-table Form  | suffix: Str | is_compressed: Bool {
+table Form  | suffix: Str | is_passed_over: Bool {
   plain     | ""          | false
   gzipped   | ".gz"       | false
   damaged   | ".gz"       | true
@@ -779,7 +784,7 @@ test "every file on a source's way is shipped in order or named, and no other is
     match fate {
       :renamed => rotate("api.log", "api.log.9")
       :removed => remove("api.log")
-      :compressed => compress("api.log", "api.log.9.gz", first_time)
+      :damaged => make_unreadable("api.log", "api.log.9.gz", first_time)
     }
 
     var last_time = current_time
@@ -804,7 +809,7 @@ test "every file on a source's way is shipped in order or named, and no other is
       follows_another = fate is :renamed
         or others[number + 1..].any(other => other.form.is_read() and other.modified == first_time)
       is_tied_later = file.form is :damaged and file.modified == first_time and follows_another
-      if file.form.is_compressed and (first_time < file.modified or is_tied_later) and is_reached {
+      if file.form.is_passed_over and (first_time < file.modified or is_tied_later) and is_reached {
         named.push(passed_over("api.log.{number}{file.form.suffix}"))
       }
     }
@@ -824,7 +829,7 @@ test "every file on a source's way is shipped in order or named, and no other is
   })
 }
 
-test "whatever fails, no position passes a compressed file that hasn't been named" with scenarios {
+test "whatever fails, no position passes an unreadable file that hasn't been named" with scenarios {
   set_time_limit(120s)
   with_config(two_files, () => {
     log_at("api.log", "a\n", 100)
@@ -839,11 +844,11 @@ test "whatever fails, no position passes a compressed file that hasn't been name
   })
 }
 
-data Piece { size: PieceSize, is_compressed: Bool }
+data Piece { size: PieceSize, is_damaged: Bool }
 type PieceSize = Int where 1 <= it <= 12
 type Pieces = List<Piece> where 1 <= it.size <= 5
 
-// The first piece is read before it's rotated, and the others are passed over if compressed.
+// The first piece is read before it's rotated, and the others are passed over if damaged.
 test "wherever rotations cut a log, bytes are joined just if they were neighbors and have no tag" (
   pieces: Pieces,
   keeps_running: Bool,
@@ -860,16 +865,16 @@ test "wherever rotations cut a log, bytes are joined just if they were neighbors
     wait(5s)
     if not keeps_running { stop(process) }
 
-    if pieces[0].is_compressed {
-      compress("all.log", "all.log.9.gz", 100)
+    if pieces[0].is_damaged {
+      make_unreadable("all.log", "all.log.9.gz", 100)
     } else {
       rotate("all.log", "all.log.9")
     }
 
     for number, piece in pieces[1..] {
       text = whole[at..at + piece.size]
-      log_at("all.log.{number}{if piece.is_compressed { ".gz" } else { "" }}", text, 200 + number)
-      later.add(if piece.is_compressed { "\n" } else { "{text}{file_end}" })
+      log_at("all.log.{number}{if piece.is_damaged { ".gz" } else { "" }}", text, 200 + number)
+      later.add(if piece.is_damaged { "\n" } else { "{text}{file_end}" })
       at += piece.size
     }
 
@@ -884,7 +889,7 @@ test "wherever rotations cut a log, bytes are joined just if they were neighbors
     for (source, tag) in sources {
       // A line's first bytes aren't confirmed until the rules apply, so a restart needs them again.
       is_waiting = first.lines().last() is some(line) and tag.starts_with(line)
-      is_lost = is_waiting and pieces[0].is_compressed and not keeps_running
+      is_lost = is_waiting and pieces[0].is_damaged and not keeps_running
       readable = if is_lost { "{first}\n{later}" } else { "{first}{file_end}{later}" }
       own_lines = readable.lines().filter_map(line => line.strip_prefix(tag)).join("\n")
       expect rejoined(source).words().list() == own_lines.replace("<cut>", "").words().list()

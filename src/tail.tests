@@ -182,33 +182,34 @@ test "only an open file or more than a KiB vouches for a name that's unlike the 
   expect tail.rest() == if is_followed { " more mine" } else { "(gap)mine" }
 }
 
-// Replaces the log with a compressed file that has its time, and begins another.
-fn compress_and_write(text: Str) {
-  time = io.open("logs/a.log").stat().modified
-  write("a.log.1.gz", "packed")
-  file_details.set_times("logs/a.log.1.gz", time, time)
-  io.remove("logs/a.log")
-  write("a.log", text)
+// Replaces the log with a file that has its time and is passed over, and returns that one's name.
+// Each test runs with a damaged .gz, and with a form that's never read.
+fn make_unreadable() -> Text {
+  name: Text = each("a.log.1.gz", "a.log.1.xz")
+  replace_file("a.log", name, "packed", keeps_time: true)
+  name
 }
 
-test "a compressed file leaves a gap only if some of it wasn't read" {
+test "a file that's made unreadable leaves a gap only if some of it wasn't read" {
   write("a.log", "one two ")
   var tail = Tail.new(logs(), 0)
   (read_size, resumed_at, expected) =
     each((8, 8, "three"), (8, 4, "(gap)three"), (4, 4, "(gap)three"))
   _ = tail.read(read_size)
-  compress_and_write("three")
+  _ = make_unreadable()
+  write("a.log", "three")
   var again = tail.restarted(resumed_at)
   expect again.rest() == expected
 }
 
-test "a file that grew before it was compressed is named" {
+test "a file that grew before it was made unreadable is named" {
   var tail = after_one()
   was_open = tail.state is :open(_)
   let_time_pass()
   write("a.log", "two ")
-  compress_and_write("three")
-  expect tail.rest() == if was_open { "two three" } else { "(gap)(a.log.1.gz)three" }
+  name = make_unreadable()
+  write("a.log", "three")
+  expect tail.rest() == if was_open { "two three" } else { "(gap)({name})three" }
 }
 
 test "only this log's compressed files are named, even if they're empty or can't be reached" {
@@ -387,18 +388,18 @@ test "but a file that has been written since then gets its own" {
   expect Clock.monotonic() - began >= rotation_grace
 }
 
-type AreCompressed = List<Bool> where it.size <= 4
+type AreDamaged = List<Bool> where it.size <= 4
 
 // The last rotated file is left as it is, as logrotate's delaycompress does.
-test "files that begin alike are each read whole or named, whichever are compressed" (
-  are_compressed: AreCompressed,
+test "files that begin alike are each read whole or named, whichever are damaged" (
+  are_damaged: AreDamaged,
   is_copied: Bool,
 ) {
   write_at_time("a.log", "banner ", 100)
   var first_run = Tail.new(logs(), 0)
   expect first_run.rest() == "banner "
   var tail = first_run.restarted(7), expected = ""
-  for number, is_compressed in are_compressed + [false] {
+  for number, is_damaged in are_damaged + [false] {
     name = "a.log.{9 - number}"
     write("a.log", "line {number} ")
     if is_copied {
@@ -410,7 +411,7 @@ test "files that begin alike are each read whole or named, whichever are compres
 
     write_at_time("a.log", "banner ", 101 + number)
     write_at_time(name, "", 101 + number)
-    if is_compressed {
+    if is_damaged {
       write_at_time("{name}.gz", "packed", 101 + number)
       io.remove("logs/{name}")
       expected.add(if number == 0 { "(gap)({name}.gz)" } else { "({name}.gz)" })

@@ -118,7 +118,7 @@ def test_kills_and_rotations():
     assert entries("live") == [error.replace("ZZ\n ZZ", "***") for error in errors]
 
 
-def test_compressed_files():
+def test_damaged_files():
     def write(name, text, seconds):
         append(name, text)
         os.utime(f"logs/{name}", (seconds, seconds))
@@ -214,7 +214,7 @@ server = ThreadingHTTPServer(("127.0.0.1", 0), Collector)
 threading.Thread(target=server.serve_forever, daemon=True).start()
 
 test_kills_and_rotations()
-test_compressed_files()
+test_damaged_files()
 test_many_rotated_files()
 test_restart_in_gzipped_file()
 test_gigabyte_in_gzipped_file()
