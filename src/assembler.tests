@@ -155,7 +155,7 @@ test "omitting a line exposes no private value, wherever a restart falls" {
   }
 }
 
-test "nor does a gap in an omitted entry's private value" {
+test "a gap in an omitted entry's private value exposes none of it" {
   var source = omitting(["DEBUG"])
   source.feed("DEBUG pin='9")
   _ = source.end_file(leaves_gap: true)
@@ -409,7 +409,7 @@ test "under any rules, a log that's read at once gives the model's entries and o
     == drawn.entries_in(log).map(entry => (entry.start, entry.end, entry.shipped()))
 }
 
-test "under any rules, so does one that's read in pieces, with pauses and restarts" (
+test "under any rules, a log that's read with pauses and restarts gives the model's entries" (
   rules: DrawnRules,
   max_bytes: SmallSize,
   seed: u64,
@@ -574,7 +574,7 @@ test "wherever a gap falls, what follows it is an entry of its own, with no line
   }
 }
 
-test "that entry starts at its first line with any text" {
+test "the entry after a gap starts at its first line with any text" {
   var source = assembler()
   source.feed("a\n")
   _ = source.end_file(leaves_gap: true)

@@ -27,7 +27,7 @@ test "sources can't share a name, or look like each other's rotated files" {
   check_pair(source("a", "job1"), source("b", "job10"))
 }
 
-test "nor can one look like another's compressed file" {
+test "a source's file can't look like another's compressed file" {
   expect check_pair(source("a", "job"), source("b", "job.1.gz")) fails :looks_rotated("a", "b")
 }
 

@@ -40,14 +40,14 @@ test "a file that isn't gzip, has a wrong checksum or has more after it is damag
   expect Clock.monotonic() - began < 1s
 }
 
-test "one that's cut off anywhere is damaged after five seconds" {
+test "a file that's cut off anywhere is damaged after five seconds" {
   good = gzip.compress("one\n")
   began = Clock.monotonic()
   expect checked(good[..each(0..good.size)]) is none
   expect 5s <= Clock.monotonic() - began < 6s
 }
 
-test "it waits for as long as the file keeps growing" {
+test "a check waits for as long as the file keeps growing" {
   good = gzip.compress("one\n")
   var unpacker = unpacker_of("")
   (found, _) = tasks.all(

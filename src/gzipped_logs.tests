@@ -56,7 +56,8 @@ const earlier_positions = `
   "done":[{"inode":9978003,"modified":"100000000000","size":4}]}}},"in_empty_file":{}}
   `
 
-test "so it is from a position that an earlier version saved" with scenarios {
+test "only the rest of a gzipped file is shipped from an earlier version's position"
+    with scenarios {
   with_config(config, () => {
     write_file("state/positions.json", earlier_positions)
     log_at("a.log.1.gz", gzip.compress("one\ntwo token=x\n"), 200)
@@ -142,7 +143,7 @@ test "none of a file with a wrong checksum is shipped, and it's named once" with
   })
 }
 
-test "so it is if it has the very time of the file before" with scenarios {
+test "a damaged file is named even if it has the very time of the file before" with scenarios {
   with_config(config, () => {
     log_at("a.log", "one\n", 100)
     expect ship() == ["one 0-4"]
@@ -184,7 +185,7 @@ test "files that stay cut off are passed over after one wait, while other source
   })
 }
 
-test "a signal ends that wait, and the file isn't passed over" with scenarios {
+test "a signal ends the wait for a cut-off file, which isn't passed over" with scenarios {
   after_one(() => {
     packed = gzip.compress("two\n")
     rotate("a.log", "a.log.2")

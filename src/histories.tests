@@ -275,7 +275,9 @@ test "in any history, each entry arrives exactly and in order, ahead of the save
   check_exactly(draw_steps(seed, 48))
 }
 
-test "so it does if the logs were empty at the first run" (seed: u64) with scenarios {
+test "in any history that begins with empty logs, each entry arrives exactly and in order" (
+  seed: u64,
+) with scenarios {
   set_time_limit(120s)
   check_exactly(draw_steps(seed, 24)[1..], written_first: [])  // It starts out stopped.
 }
@@ -318,7 +320,7 @@ test "truncating a file at any time loses only that file's lines, and the rest k
   check_with_losses(draw_steps(seed, 48, [:entry, :frames, :repeats, :burst]))
 }
 
-test "so do the lines of a new source that's killed while the collector has its first batch"
+test "a new source that's killed while the collector has its first batch keeps its lines in order"
     with scenarios {
   check_with_losses([
     :write(:c, :burst),

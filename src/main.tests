@@ -78,7 +78,8 @@ test "a secret that a backslash carries on is hidden, whatever the rules say" wi
   check_shipped("{written}\nnext\n", [first, "next"], rules)
 }
 
-test "so is a block after a quoted name, but not the lines under any other value" with scenarios {
+test "a block after a quoted name is hidden, but not the lines under any other value"
+    with scenarios {
   (written, first) = each(
     ("\"password\": |\n  def\n  ghi", `"password": ***`),
     ("\"password\": >\n  def\n  ghi", `"password": ***`),
@@ -133,7 +134,7 @@ test "a line is found after NULs or a byte-order mark, which its start leaves ou
   })
 }
 
-test "they aren't shipped from a line's start, but they stay anywhere else" with scenarios {
+test "NULs aren't shipped from a line's start, but they stay anywhere else" with scenarios {
   check_shipped("\0\0one\nx\0y\n", ["one", "x\0y"])
 }
 
@@ -160,7 +161,7 @@ test "the NULs that a truncation leaves in the middle of a line are skipped" wit
   })
 }
 
-test "a log with nothing else of its source's ships nothing" with scenarios {
+test "a log with only padding and other sources' lines ships nothing" with scenarios {
   (rules, written) = each(
     (`{}`, "\0".repeat(8)),
     (`{}`, "\u{feff}\0\0\n"),
@@ -206,7 +207,8 @@ test "a shared file's torn last line isn't finished by the next file's first" wi
   })
 }
 
-test "nor is it if an earlier version had just moved on to that file" with scenarios {
+test "a torn line stays unfinished if an earlier version had just moved on to the next file"
+    with scenarios {
   with_config(one_file, () => {
     log("all.log", "b|other\na|two\n")
     expect ship_once() == CommandResult {}
@@ -334,7 +336,8 @@ test "a mistake in the config or the saved positions stops it from starting" wit
   })
 }
 
-test "so does a private name with a slip that would turn its masking off" with scenarios {
+test "a private name with a slip that would turn its masking off stops it from starting"
+    with scenarios {
   names = each(`"password "`, `"token","password="`, `"token:"`, `"password"," token"`)
   with_config(two_files.replace(`"pin"`, names), () => {
     outcome = ship_once()
@@ -342,7 +345,7 @@ test "so does a private name with a slip that would turn its masking off" with s
   })
 }
 
-test "but a name may have a space or a colon inside it" with scenarios {
+test "a private name may have a space or a colon inside it" with scenarios {
   with_config(two_files.replace(`"pin"`, `"api key","Db:Password"`), () => {
     log("api.log", "api key=Z db:password=Z\n")
     expect ship_once() == CommandResult {} and received("api") == ["api key=*** db:password=***"]
@@ -462,7 +465,8 @@ test "a copy is finished even if the truncated file gets the same banner" with s
   })
 }
 
-test "so it is if both files are full of one repeated line" with scenarios {
+test "a copy is finished even if it and the truncated file are full of one repeated line"
+    with scenarios {
   with_config(two_files, () => {
     log("api.log", "retry\n".repeat(500))
     expect ship_once() == CommandResult {}
@@ -533,7 +537,7 @@ test "stack frames that follow a loss aren't added to the error before it" with 
   })
 }
 
-test "nor are those that follow a file that's passed over, even in a later run" with scenarios {
+test "stack frames that follow a passed-over file stand alone, even in a later run" with scenarios {
   with_config(one_file, () => {
     log_at("all.log", "a|ERROR A\n", 100)
     expect ship_once() == CommandResult {}

@@ -312,7 +312,7 @@ test "any value is hidden as far as the model says, and no further" (
   check_against_model(field, value)
 }
 
-test "so is a value with any byte in its type's name, in its bracket's place or after its end" {
+test "masking matches the model with any byte in a type's name, for a bracket or after a value" {
   for field in Field.all {
     for beginning in beginnings {
       for code in 0..128 {
@@ -322,7 +322,7 @@ test "so is a value with any byte in its type's name, in its bracket's place or 
   }
 }
 
-test "so is a value with any three symbols in its brackets or quotes, or after them" {
+test "masking matches the model with any three symbols in brackets or quotes, or after them" {
   field = each(Field.all)
   opening = each("T(", "b'", "(", "'", "[a]b")
   for a in symbols.chars {
@@ -332,7 +332,7 @@ test "so is a value with any three symbols in its brackets or quotes, or after t
   }
 }
 
-test "so is a value with any three symbols around a backslash that ends its line" {
+test "masking matches the model with any three symbols around a backslash that ends a line" {
   field = each(Field.all)
   opening = each("a", "T()", "[a]", "[a]b")
   for a in symbols.chars {
@@ -366,7 +366,7 @@ test "each bracket of a value is closed by its own kind, however deep it is" (
 
 const partings: List<Text> = ["", " ", "\t", "\n", "+", "\u{1b}[39m", "\u{1b}'", ",", "x", "\\"]
 
-test "so is a value with any four things between two quoted pieces" {
+test "masking matches the model with any four things between two quoted pieces" {
   set_time_limit(120s)
   field = each(Field.all)
   first = each("'a'", "\"a\"", "b'a'", "(a)")
@@ -376,7 +376,7 @@ test "so is a value with any four things between two quoted pieces" {
   }
 }
 
-test "so is a block, in any field with a colon" {
+test "masking matches the model for a block, in any field with a colon" {
   check_against_model(each(Field.line, Field.member), each("|", ">") + "-\n a, b}\n c")
 }
 

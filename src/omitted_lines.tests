@@ -126,7 +126,7 @@ test "with no tag, the next file may decide that a line is omitted, and go on wi
   })
 }
 
-test "so it may if it begins with the NULs of a truncation" with scenarios {
+test "a line is omitted even if a truncation's NULs split the bytes that match" with scenarios {
   with_config(config(`["DEBUG"]`), () => {
     expect ship("DEBUG one\nDEB") == []
     wait(1s)

@@ -7,8 +7,8 @@ import ./mark { Mark }
 pub data Position { point: Point, file: Frozen<Mark> }
   where file.covers(point.offset), "the offset is outside its file"
 
-// A source has no position until its file has been opened. One in an empty file is kept apart,
-// where earlier versions saved it.
+// A source has no position until its file has been opened. One in an empty file is kept apart in
+// `in_empty_file`, since positions that are already saved have it there.
 pub data Positions { by_source: Map<Text, Position>, in_empty_file: Map<Text, Position> = Map() }
 
 pub Positions is Json { is_saved = true }

@@ -18,7 +18,7 @@ test "positions read back, and damaged ones are refused" {
   expect load("state") fails json.Error { .. }
 }
 
-test "a position in an empty file is kept where earlier versions don't look" {
+test "a position in an empty file is kept apart, until its source has read something" {
   begun = position_at(0)
   empty = position_at(0, text_size: 0)
   var positions = Positions { by_source: Map() }
@@ -52,7 +52,7 @@ test "a position that the first version saved inside a private value carries on"
   expect carry_on("Z Z', Z}, Z] ok\n") == [" ok"]
 }
 
-test "so does one that an earlier version saved anywhere in a field, even if it's saved again" {
+test "a position that an earlier version saved anywhere in a field carries on, once saved again" {
   // Each comment has what had been read.
   (scan, rest, shipped) = each(
     (`{"after_name":"member"}`, ":Z Z, ok", ":***, ok"),             // pin"
@@ -79,7 +79,7 @@ test "so does one that an earlier version saved anywhere in a field, even if it'
   expect carry_on(rest) == [shipped]
 }
 
-test "so does one that was saved when brackets were only counted" {
+test "a position that was saved when brackets were only counted carries on" {
   (scan, rest, shipped) = each(
     (`{"bracketed":["line",2]}`, "Z] [Z) Z] Z}Z Z\n ok", "***\n ok"),  // pin:{[
     (`{"quoted":["member",39,1]}`, "Z]' Z], ok", "***, ok"),           // pin":['

@@ -107,7 +107,7 @@ test "a file that's copied and truncated is finished from the copy" {
   expect tail.rest() == "two three is longer"
 }
 
-test "so is one that it had moved to, and not yet read" {
+test "a file that's copied and truncated before its first read is shipped from the copy" {
   var tail = after_one()
   rename("a.log", "a.log.2")
   write("a.log", "two ")
@@ -376,7 +376,7 @@ test "it waits one grace for any number of rotated files" (count: FileCount) {
   expect rotation_grace <= Clock.monotonic() - began < rotation_grace * 2
 }
 
-test "but a file that has been written since then gets its own" {
+test "a file that has been written since the last grace gets one of its own" {
   var tail = after_one()
   rename("a.log", "a.log.2")
   write("a.log.1", "two ")
@@ -449,7 +449,7 @@ test "a file that's gzipped while it's being read is finished once" {
   expect tail.rest() == "two three"
 }
 
-test "even if its service writes to it after that" {
+test "what a service writes to an open file after it's gzipped is read once" {
   write("a.log", "one ")
   var tail = Tail.new(logs(), 0)
   expect tail.rest() == "one "
@@ -462,7 +462,7 @@ test "even if its service writes to it after that" {
   expect tail.rest() == "late two"
 }
 
-test "so is a gzipped one that's unpacked in place" {
+test "a gzipped file that's unpacked in place while it's being read is finished once" {
   var tail = after_one()
   rename("a.log", "a.log.2")
   write("a.log.1.gz", gzip.compress("two "))
@@ -552,7 +552,7 @@ test "the file being read keeps its place if it's gzipped after later ones were 
   expect tail.rest() == "two three four"
 }
 
-test "but a later file that begins as a removed one did is shipped whole" {
+test "a later file that begins as a removed one did is shipped whole" {
   var tail = after_one().restarted(4)
   let_time_pass()
   write("a.log.2", "two ")
