@@ -1,7 +1,9 @@
 // The collector for the tests that run the real main, and ways to look at what it has been sent.
 import json
-import server/scenarios { FakeResponse, PeerRequest, Peers }
+import server/scenarios { CommandResult, FakeResponse, PeerRequest, Peers }
 import ./collector { Record }
+import ./configs { lone_source }
+import ./machine { log, ship_once, with_config }
 
 pub shared type FakeCollector {
   pub records: List<Record> = [],
@@ -36,6 +38,9 @@ fn with_span(record: Record) -> Text { "{summary(record)} {record.start}-{record
 
 pub fn received(source: Str) -> List<Text> { records(source).map(summary) }
 
+// Leaves out whatever was sent again.
+pub fn received_once(source: Str) -> List<Text> { Set.of(received(source)).keys() }
+
 pub fn spans(source: Str) -> List<Text> { records(source).map(with_span) }
 
 // Returns the spans of every source, and forgets them.
@@ -50,4 +55,13 @@ pub fn rejoined(source: Str) -> Text {
   records(source)
     .map(record => if record.continued { record.text } else { "\n{record.text}" })
     .join("")
+}
+
+// Checks what one run ships of a lone source's log.
+pub fn check_shipped(written: Str, entries: [Text], rules: Str = `{}`) {
+  with_config(lone_source(rules), () => {
+    log("api.log", written)
+    expect ship_once() == CommandResult {}
+    expect received("api") == entries
+  })
 }

@@ -5,6 +5,7 @@ import ./fake_collector { FakeCollector, take_spans }
 import ./machine {
   follow, gzip_in_place, log, log_at, remove, rotate, ship_once, stop, with_config,
 }
+import ./notices { passed_over }
 
 with Peers = FakeCollector {}
 
@@ -33,9 +34,7 @@ fn after_one(story: fn()) {
   })
 }
 
-fn damaged(name: Str) -> Text {
-  "logship: a: passed over {name}, which is damaged, so its lines aren't shipped\n"
-}
+fn damaged(name: Str) -> Text { "{passed_over(name, source: "a")}\n" }
 
 test "only the rest is shipped of a file that has been gzipped" with scenarios {
   after_one(() => {

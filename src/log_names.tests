@@ -6,7 +6,7 @@ test "a name that matches the pattern whole is rotated, as a numbered one still 
   expect dated("api.log", "api-*.log").is_rotated("{name}{ending}")
 }
 
-test "a name that matches only part of the pattern isn't rotated" {
+test "a name that doesn't match the pattern whole isn't rotated" {
   name = each(
     "api.log",
     "api.log.gz",

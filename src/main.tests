@@ -3,18 +3,17 @@ import gzip
 import json
 import server/scenarios { CommandResult, Peers, set_disk_fault, set_peer, wait, write_file }
 import ./assembler { Place, Point }
-import ./fake_collector { FakeCollector, received, records, rejoined, spans }
+import ./configs { dated_sources, lone_source, one_file, two_files }
+import ./fake_collector {
+  FakeCollector, check_shipped, received, received_once, records, rejoined, spans,
+}
 import ./machine {
   follow, log, log_at, make_unreadable, remove, rotate, saved_offset, ship_once, stop, with_config,
 }
+import ./notices { cut_short, lost_notice, passed_over }
+import ./positions
 
 with Peers = FakeCollector {}
-
-const two_files = `
-  {"private_fields":["pin"],"batch_entries":3,"sources":[
-  {"name":"api","folder":"logs","file":"api.log"},
-  {"name":"db","folder":"logs","file":"db.log","rules":{"starts":["%d"]}}]}
-  `
 
 test "entries are joined, masked, folded and shipped, and the next run carries on" with scenarios {
   with_config(two_files, () => {
@@ -27,19 +26,6 @@ test "entries are joined, masked, folded and shipped, and the next run carries o
     expect ship_once() == CommandResult {}
     expect received("api") == ["Error pin=***\n at f", "retry x2", "done"]
     expect received("db") == ["1 select\nfrom t", "2 commit"]
-  })
-}
-
-fn lone_source(rules: Str = `{}`) -> Text {
-  `{"private_fields":["password","token","pwd"],"sources":[`
-    + `{"name":"api","folder":"logs","file":"api.log","rules":RULES}]}`.replace("RULES", rules)
-}
-
-fn check_shipped(written: Str, entries: [Text], rules: Str = `{}`) {
-  with_config(lone_source(rules), () => {
-    log("api.log", written)
-    expect ship_once() == CommandResult {}
-    expect received("api") == entries
   })
 }
 
@@ -180,16 +166,6 @@ test "a whole entry isn't folded into the later part of the one before" with sce
     expect received("api") == ["ab", "...cd", "cd"]
     expect spans("api") == ["ab 0-2", "...cd 2-5", "cd 5-8"]
   })
-}
-
-const one_file = `
-  {"private_fields":[],"sources":[
-  {"name":"a","folder":"logs","file":"all.log","rules":{"tag":"a|"}},
-  {"name":"b","folder":"logs","file":"all.log","rules":{"tag":"b|"}}]}
-  `
-
-fn cut_short(source: Str) -> Text {
-  "logship: {source}: a line was cut short at the end of a file"
 }
 
 test "a shared file's torn last line isn't finished by the next file's first" with scenarios {
@@ -516,13 +492,6 @@ test "it keeps up with a log that's rotated twice a second, and keeps ten files"
   })
 }
 
-fn passed_over(name: Str) -> Text {
-  why = if name.ends_with(".gz") { "damaged" } else { "compressed" }
-  "logship: api: passed over {name}, which is {why}, so its lines aren't shipped"
-}
-
-const lost_notice = "logship: api: its file was truncated or lost, along with any unread lines"
-
 test "stack frames that follow a loss aren't added to the error before it" with scenarios {
   with_config(lone_source(), () => {
     log("api.log", "ERROR A\n  at a\n")
@@ -709,8 +678,6 @@ fn check_positions_are_confirmed() {
   }
 }
 
-fn without_repeats(texts: [Text]) -> List<Text> { Set.of(texts).keys() }
-
 test "whatever fails, no position passes an unconfirmed entry and none is lost" with scenarios {
   set_time_limit(120s)
   with_config(two_files, () => {
@@ -722,9 +689,8 @@ test "whatever fails, no position passes an unconfirmed entry and none is lost" 
     expect ship_once().exit_code == 0
     log("api.log", "Z' ok\n")
     expect ship_once().exit_code == 0
-    expect without_repeats(received("api"))
-      == ["Error pin=***\n at f", "retry x2", "last pin='***", "...' ok"]
-    expect without_repeats(received("db")) == ["1 select\nfrom t", "2 commit"]
+    expect received_once("api") == ["Error pin=***\n at f", "retry x2", "last pin='***", "...' ok"]
+    expect received_once("db") == ["1 select\nfrom t", "2 commit"]
   })
 }
 
@@ -747,8 +713,8 @@ test "whatever fails while it follows a rotated log, every entry arrives in orde
     check_positions_are_confirmed()
 
     expect ship_once().exit_code == 0
-    expect without_repeats(received("api")) == ["a", "b", "c", "d", "e", "f", "g"]
-    expect without_repeats(received("db")) == ["1", "2"]
+    expect received_once("api") == ["a", "b", "c", "d", "e", "f", "g"]
+    expect received_once("db") == ["1", "2"]
   })
 }
 
@@ -844,7 +810,7 @@ test "whatever fails, no position passes an unreadable file that hasn't been nam
     log_at("api.log", "c\n", 300)
     stderr = simulate(() => ship_once()).stderr + ship_once().stderr
     for name in ["api.log.1.gz", "api.log.0.xz"] { expect stderr.lines().has(passed_over(name)) }
-    expect without_repeats(received("api")) == ["a", "c"]
+    expect received_once("api") == ["a", "c"]
   })
 }
 
@@ -900,16 +866,6 @@ test "wherever rotations cut a log, bytes are joined just if they were neighbors
       expect notices.count(line => line == cut_short(source)) == own_lines.count("<cut>")
     }
   })
-}
-
-// Each source is given as its file and its pattern, if it has one.
-fn dated_sources(sources: [(Str, Str)]) -> Text {
-  listed = sources.map(((file, pattern)) => {
-    rotated = if pattern.is_empty() { "" } else { `,"rotated":"*"`.replace("*", pattern) }
-    `{"name":"*","folder":"logs","file":"*"`.replace("*", file) + "{rotated}}"
-  })
-
-  `{"private_fields":["token"],"sources":[*]}`.replace("*", listed.join(","))
 }
 
 test "a pattern that's malformed, or that could take another log's file, is refused"

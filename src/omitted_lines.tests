@@ -2,6 +2,7 @@
 import server/scenarios { CommandResult, Peers, set_peer, wait, write_file }
 import ./fake_collector { FakeCollector, take_spans }
 import ./machine { follow, log, rotate, saved_offset, ship_once, stop, with_config }
+import ./notices { cut_short }
 
 with Peers = FakeCollector {}
 
@@ -97,13 +98,13 @@ test "an entry is shipped even if omitted ones never stop coming" with scenarios
 }
 
 test "a line that a rotation cuts short is reported only if it's kept" with scenarios {
-  cut_short = "logship: a: a line was cut short at the end of a file\n"
+  notice = "{cut_short("a")}\n"
   (torn, stderr): (Str, Str) = each(
     ("a|DEBUG ha", ""),
     ("a|DEBUG\na| ha", ""),
     ("a|ERROR\na| lib ha", ""),
-    ("a|ERROR\na| lib\na| ha", cut_short),
-    ("a|DEBUG\na|DEB", cut_short),
+    ("a|ERROR\na| lib\na| ha", notice),
+    ("a|DEBUG\na|DEB", notice),
   )
   with_config(config(`["DEBUG", " lib"]`, "a|"), () => {
     _ = ship("a|one\n")
