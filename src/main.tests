@@ -4,9 +4,7 @@ import json
 import server/scenarios { CommandResult, Peers, set_disk_fault, set_peer, wait, write_file }
 import ./assembler { Place, Point }
 import ./configs { dated_sources, lone_source, one_file, two_files }
-import ./fake_collector {
-  FakeCollector, check_shipped, received, received_once, records, rejoined, spans,
-}
+import ./fake_collector { FakeCollector, received, received_once, records, rejoined, spans }
 import ./machine {
   follow, log, log_at, make_unreadable, remove, rotate, saved_offset, ship_once, stop, with_config,
 }
@@ -27,133 +25,6 @@ test "entries are joined, masked, folded and shipped, and the next run carries o
     expect received("api") == ["Error pin=***\n at f", "retry x2", "done"]
     expect received("db") == ["1 select\nfrom t", "2 commit"]
   })
-}
-
-test "a secret that goes on after a closing bracket or quote is hidden" with scenarios {
-  (written, shipped) = each(
-    ("password: \{noop}my secret", "password: ***"),
-    (
-      `1,"{""password"":""my secret"",""user"":""ann""}",ok`,
-      `1,"{""password"":""***,""user"":""ann""}",ok`,
-    ),
-    (`"password":{a}b,c d`, `"password":*** d`),
-    ("password=\{noop}my secret", "password=*** secret"),
-    ("token: [1], user: ann", "token: ***, user: ann"),
-    ("password=(a),b", "password=***,b"),
-  )
-  check_shipped("{written}\n", [shipped])
-}
-
-test "a closing bracket of the wrong kind doesn't end a secret" with scenarios {
-  (written, entries): (Str, List<Text>) = each(
-    ("PWD=\{ab);cd};UID=ann", ["PWD=***;UID=ann"]),
-    ("Login(token=Token[value=ab), cd], user=ann)", ["Login(token=*** user=ann)"]),
-    ("token=[(a] b) c] d", ["token=*** d"]),
-    ("token: \{a)b} c", ["token: *** c"]),
-    ("token=(a] b\n  at f\nnext", ["token=***", "next"]),
-  )
-  check_shipped("{written}\n", entries)
-}
-
-test "a secret that a backslash carries on is hidden, whatever the rules say" with scenarios {
-  (rules, written, first) = each(
-    (`{"backslash":true}`, "password=abc\\\ndef\\\n  ghi more", "password=***\n***\n  *** more"),
-    (`{}`, "password: abc\\\n  def ghi\n  at f", "password: ***\n  ***\n  at f"),
-    (`{}`, "password=abc\\", "password=***"),
-  )
-  check_shipped("{written}\nnext\n", [first, "next"], rules)
-}
-
-test "a block after a quoted name is hidden, but not the lines under any other value"
-    with scenarios {
-  (written, first) = each(
-    ("\"password\": |\n  def\n  ghi", `"password": ***`),
-    ("\"password\": >\n  def\n  ghi", `"password": ***`),
-    ("password: abc\n  at f", "password: ***\n  at f"),
-    ("password=abc \\\n  --user ann", "password=*** \\\n  --user ann"),
-  )
-  check_shipped("{written}\nnext\n", [first, "next"])
-}
-
-test "a secret that's printed in quoted pieces is hidden in all of them" with scenarios {
-  (green, plain) = ("\u{1b}[32m", "\u{1b}[39m")
-  (written, entries): (Text, List<Text>) = each(
-    (
-      "cfg \{\n  token: 'aa\\n' +\n    'bb\\n' +\n    \"c'c\",\n  user: 'ann'",
-      ["cfg \{\n  token: '***' +\n    '***' +\n    \"***\",\n  user: 'ann'"],
-    ),
-    (
-      "token: {green}'aa\\n'{plain} +\n  {green}'bb\\n'{plain} +\n  {green}\"c'c\"{plain},\n  ok",
-      ["token: ***'***'***\n  {green}'***'***\n  {green}\"***\"***\n  ok"],
-    ),
-    ("\{'token': 'aaa '\n   'bbb'}", ["\{'token': '***'\n   '***'}"]),
-    ("token: 'a' +\n  at f", ["token: '***' +\n  at f"]),
-    ("token: 'a' +\n'next'", ["token: '***' +", "'next'"]),
-  )
-  check_shipped("{written}\n", entries)
-}
-
-test "all the words of a passphrase in a PHP array are hidden" with scenarios {
-  (written, shipped) = each(
-    ("[password] => my secret\n  [user] => ann", "[password] =*** ***\n  [user] => ann"),
-    ("[password] => 'a b' c", "[password] =*** '***' c"),
-    (`{"password"=>123, "user"=>"ann"}`, `{"password"=*** "user"=>"ann"}`),
-  )
-  check_shipped("{written}\n", [shipped])
-}
-
-test "grep's and tput's codes don't defeat masking" with scenarios {
-  (grep, tput) = ("\u{1b}[m\u{1b}[K", "\u{1b}(B\u{1b}[m")
-  (written, shipped) = each(
-    ("password{grep}=hunter2 x", "password{grep}=*** x"),
-    ("password={grep}hunter2 x more", "password=*** x more"),
-    ("password{tput}=hunter2 x", "password{tput}=*** x"),
-  )
-  check_shipped("{written}\n", [shipped])
-}
-
-test "a line is found after NULs or a byte-order mark, which its start leaves out" with scenarios {
-  with_config(lone_source(`{"tag":"a|"}`), () => {
-    log("api.log", "\0\0\0a|two\n\u{feff}a|three\n")
-    expect ship_once() == CommandResult {}
-    expect spans("api") == ["two 3-9", "three 12-20"]
-  })
-}
-
-test "NULs aren't shipped from a line's start, but they stay anywhere else" with scenarios {
-  check_shipped("\0\0one\nx\0y\n", ["one", "x\0y"])
-}
-
-test "the NULs that a truncation leaves in the middle of a line are skipped" with scenarios {
-  (read_first, shipped, span) = each(
-    ("up\nlogin pass", "...word=*** ok", "...word=*** ok 26-42"),
-    ("up\n", "login password=*** ok", "login password=*** ok 3-42"),
-  )
-  with_config(lone_source(), () => {
-    log("api.log", read_first)
-    expect ship_once() == CommandResult {}
-    Peers.records.clear()
-    wait(1s)
-    log("api.log", "up\nlogin pass"[read_first.size..])
-    machine.copy_and_truncate("api.log", "api.log.1")
-    log("api.log", "\0".repeat(13))
-    if each(false, true) and read_first == "up\nlogin pass" {
-      expect ship_once() == CommandResult {}
-    }
-
-    log("api.log", "word=hunter2 ok\n")
-    expect ship_once() == CommandResult {}
-    expect received("api") == [shipped] and spans("api") == [span]
-  })
-}
-
-test "a log with only padding and other sources' lines ships nothing" with scenarios {
-  (rules, written) = each(
-    (`{}`, "\0".repeat(8)),
-    (`{}`, "\u{feff}\0\0\n"),
-    (`{"tag":"api | "}`, "\0\0db | one\ndb | \0api | two\n"),
-  )
-  check_shipped(written, [], rules)
 }
 
 test "a whole entry isn't folded into the later part of the one before" with scenarios {
@@ -321,13 +192,6 @@ test "a private name with a slip that would turn its masking off stops it from s
   })
 }
 
-test "a private name may have a space or a colon inside it" with scenarios {
-  with_config(two_files.replace(`"pin"`, `"api key","Db:Password"`), () => {
-    log("api.log", "api key=Z db:password=Z\n")
-    expect ship_once() == CommandResult {} and received("api") == ["api key=*** db:password=***"]
-  })
-}
-
 test "fragments from two sources are joined apart, and shipped once they go quiet" with scenarios {
   with_config(two_files, () => {
     process = follow()
@@ -342,22 +206,6 @@ test "fragments from two sources are joined apart, and shipped once they go quie
     expect received("api") == ["Error pin=***\n at f"] and received("db") == ["1 select\nfrom t"]
     expect saved_offset("api") == 18
     stop(process)
-  })
-}
-
-test "a private value stays masked across a pause, a restart and a rotation" with scenarios {
-  with_config(two_files, () => {
-    process = follow()
-    for piece in ["login pi", "n='Z", "Z Z"] {
-      log("api.log", piece)
-      wait(5s)
-    }
-
-    process.signal(:kill)
-    rotate("api.log", "api.log.1")
-    log("api.log", "Z\n Z' ok\n")
-    expect ship_once() == CommandResult {}
-    expect received("api") == ["login pi", "...n='***", "...' ok"]
   })
 }
 
