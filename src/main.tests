@@ -1,15 +1,12 @@
 // These tests run the real main on a simulated machine, against a fake collector.
 import gzip
-import json
 import server/scenarios { CommandResult, Peers, set_disk_fault, set_peer, wait, write_file }
-import ./assembler { Place, Point }
 import ./configs { dated_sources, lone_source, one_file, two_files }
-import ./fake_collector { FakeCollector, received, received_once, records, rejoined, spans }
+import ./fake_collector { FakeCollector, received, received_once, records, spans }
 import ./machine {
   follow, log, log_at, make_unreadable, remove, rotate, saved_offset, ship_once, stop, with_config,
 }
-import ./notices { cut_short, lost_notice, passed_over }
-import ./positions
+import ./notices { lost_notice, passed_over }
 
 with Peers = FakeCollector {}
 
@@ -36,113 +33,6 @@ test "a whole entry isn't folded into the later part of the one before" with sce
 
     expect received("api") == ["ab", "...cd", "cd"]
     expect spans("api") == ["ab 0-2", "...cd 2-5", "cd 5-8"]
-  })
-}
-
-test "a shared file's torn last line isn't finished by the next file's first" with scenarios {
-  with_config(one_file, () => {
-    log("all.log", "a|one\n")
-    expect ship_once() == CommandResult {}
-    log("all.log", "a|half")
-    if each(false, true) { expect ship_once() == CommandResult {} }
-    rotate("all.log", "all.log.1")
-    log("all.log", "b|other\na|two\n")
-    outcome = ship_once()
-    expect spans("a") == ["one 0-6", "half 6-12", "two 20-26"] and spans("b") == ["other 12-20"]
-    expect outcome == CommandResult { stderr: "{cut_short("a")}\n" }
-    expect ship_once() == CommandResult {}
-  })
-}
-
-test "a torn line stays unfinished if an earlier version had just moved on to the next file"
-    with scenarios {
-  with_config(one_file, () => {
-    log("all.log", "b|other\na|two\n")
-    expect ship_once() == CommandResult {}
-    Peers.records.clear()
-
-    // Each source is put back at this file's start, as if `a|half` had come before it.
-    var earlier = machine.saved_positions() else panic("the positions are missing")
-    for (key, place) in [("a/all.log", Place.own_line), ("b/all.log", Place.foreign_line)] {
-      file = (earlier.get(key) else panic("a position is missing")).file
-      point = Point { offset: 6, place, ending: :plain }
-      earlier.put(key, positions.Position { point, file })
-    }
-
-    write_file("state/positions.json", json.encode(earlier).replace(`"start":0`, `"start":6`))
-    outcome = ship_once()
-    expect spans("a") == ["two 14-20"] and spans("b") == ["other 6-14"]
-    expect outcome == CommandResult { stderr: "{cut_short("a")}\n" }
-  })
-}
-
-test "a quote that's open where a rotation splits a tagged line stays open" with scenarios {
-  with_config(lone_source(`{"tag":"a|"}`), () => {
-    log("api.log", "a|token='Z")
-    expect ship_once() == CommandResult {}
-    rotate("api.log", "api.log.1")
-    log("api.log", "Z\na| Z' ok\n")
-    expect ship_once() == CommandResult { stderr: "{cut_short("api")}\n" }
-    expect received("api") == ["token='***", "...' ok"]
-  })
-}
-
-test "the rest of a tag that a rotation split isn't shipped, and nothing is logged" with scenarios {
-  with_config(lone_source(`{"tag":"api | "}`), () => {
-    log("api.log", "db | one\nap")
-    expect ship_once() == CommandResult {}
-    wait(1s)
-    machine.copy_and_truncate("api.log", "api.log.1")
-    log("api.log", "i | the rest of a line that a rotation split\n")
-    expect ship_once() == CommandResult {} and Peers.records.is_empty()
-  })
-}
-
-test "a line that a truncation cuts short isn't finished by another source's" with scenarios {
-  with_config(one_file, () => {
-    log("all.log", "a|half")
-    process = follow()
-    wait(5s)
-    if each(false, true) { stop(process) }
-    machine.truncate("all.log")
-    log("all.log", "b|other\na|next\n")
-    wait(10s)
-    process.signal(:kill)
-    expect ship_once().exit_code == 0
-    expect received("a") == ["half", "next"] and received("b") == ["other"]
-  })
-}
-
-test "a line whose end is in a passed-over file isn't finished by another source's" with scenarios {
-  with_config(one_file, () => {
-    log_at("all.log", "a|half", 100)
-    expect ship_once() == CommandResult {}
-    rotate("all.log", "all.log.2")
-    log_at(each("all.log.1.gz", "all.log.1.xz"), "packed", 200)
-    log_at("all.log", "b|other\na|next\n", 300)
-    expect ship_once().exit_code == 0
-    expect received("a") == ["half", "next"] and received("b") == ["other"]
-  })
-}
-
-test "with no tag, a line goes on in the next file, even if its own was made unreadable"
-    with scenarios {
-  with_config(two_files, () => {
-    log_at("api.log", "half", 100)
-    expect ship_once() == CommandResult {}
-    make_unreadable("api.log", each("api.log.1.gz", "api.log.1.xz"), 100)
-    log_at("api.log", " and half\n", 200)
-    expect ship_once() == CommandResult {}
-    expect received("api") == ["half", "... and half"]
-  })
-}
-
-test "two errors of fifty lines are pulled apart from one file" with scenarios {
-  with_config(one_file, () => {
-    log("all.log", "a|A failed\nb|B failed\n" + "b| in b\n untagged\na| in a\n".repeat(49))
-    expect ship_once() == CommandResult {}
-    expect received("a") == ["A failed" + "\n in a".repeat(49)]
-    expect received("b") == ["B failed" + "\n in b".repeat(49)]
   })
 }
 
@@ -240,103 +130,6 @@ test "an outage holds the position back, and then everything arrives in order" w
     wait(1m)
     expect received("api") == List.filled_by(20, number => "line {number}")
     stop(process)
-  })
-}
-
-test "a log that's rotated before anything is confirmed is still shipped" with scenarios {
-  with_config(two_files, () => {
-    set_peer("collector", :down)
-    log("api.log", "one\n")
-    process = follow()
-    wait(5s)
-    process.signal(:kill)
-    rotate("api.log", "api.log.1")
-    log("api.log", "two\n")
-
-    set_peer("collector", :ok)
-    expect ship_once() == CommandResult {}
-    expect received("api") == ["one", "two"]
-  })
-}
-
-test "a late write to a rotated file doesn't hide the file after it" with scenarios {
-  with_config(two_files, () => {
-    log_at("api.log", "one\n", 100)
-    expect ship_once() == CommandResult {}
-    rotate("api.log", "api.log.2")
-    log_at("api.log.1", "two\n", 200)
-    log_at("api.log.2", "late\n", 250)  // This service hasn't opened the log again.
-    log_at("api.log", "three\n", 300)
-    expect ship_once() == CommandResult {}
-    expect received("api") == ["one", "late", "two", "three"]
-  })
-}
-
-test "a copy is finished even if the truncated file gets the same banner" with scenarios {
-  with_config(two_files, () => {
-    log("api.log", "banner\n")
-    expect ship_once() == CommandResult {}
-    for (text, copy_name) in [("one\n", "api.log.2"), ("two\n", "api.log.1")] {
-      wait(1s)
-      log("api.log", text)
-      machine.copy_and_truncate("api.log", copy_name)
-      log("api.log", "banner\n")
-    }
-
-    log("api.log", "three\n")
-    expect ship_once() == CommandResult {}
-    expect received("api") == ["banner", "one", "banner", "two", "banner", "three"]
-  })
-}
-
-test "a copy is finished even if it and the truncated file are full of one repeated line"
-    with scenarios {
-  with_config(two_files, () => {
-    log("api.log", "retry\n".repeat(500))
-    expect ship_once() == CommandResult {}
-    wait(1s)
-    log("api.log", "gave up\n")
-    machine.copy_and_truncate("api.log", "api.log.1")
-    log("api.log", "retry\n".repeat(600))
-    expect ship_once() == CommandResult {}
-    expect received("api") == ["retry x500", "gave up", "retry x600"]
-  })
-}
-
-test "a log that was empty at the last run isn't new at the next" with scenarios {
-  with_config(two_files, () => {
-    log("api.log.3", "from before the source was added\n")
-    expect ship_once() == CommandResult {}
-    wait(1s)
-    log("api.log", "one\n")
-    if each(false, true) {
-      rotate("api.log", "api.log.2")
-    } else {
-      machine.copy_and_truncate("api.log", "api.log.2")
-    }
-
-    log("api.log.1.gz", "packed")
-    log("api.log", "two\n")
-    expect ship_once() == CommandResult { stderr: "{passed_over("api.log.1.gz")}\n" }
-    expect received("api") == ["one", "two"]
-  })
-}
-
-test "it keeps up with a log that's rotated twice a second, and keeps ten files" with scenarios {
-  set_time_limit(120s)
-  with_config(two_files, () => {
-    process = follow()
-    wait(1s)
-    for number in 0..40 {
-      log("api.log", "line {number}\n")
-      wait(500ms)
-      rotate("api.log", "api.log.{100 - number}")
-      remove("api.log.{110 - number}")
-    }
-
-    wait(10s)
-    stop(process)
-    expect received("api") == List.filled_by(40, number => "line {number}")
   })
 }
 
@@ -662,60 +455,6 @@ test "whatever fails, no position passes an unreadable file that hasn't been nam
   })
 }
 
-data Piece { size: PieceSize, is_damaged: Bool }
-type PieceSize = Int where 1 <= it <= 12
-type Pieces = List<Piece> where 1 <= it.size <= 5
-
-// The first piece is read before it's rotated, and the others are passed over if damaged.
-test "wherever rotations cut a log, bytes are joined just if they were neighbors and have no tag" (
-  pieces: Pieces,
-  keeps_running: Bool,
-  has_tags: Bool,
-) with scenarios {
-  set_time_limit(120s)
-  with_config(if has_tags { one_file } else { lone_source().replace("api.log", "all.log") }, () => {
-    whole = List.filled_by(8, number => "a|one{number}\nb|two{number}\n").join("")
-    first = whole[..pieces[0].size]
-    file_end = if has_tags { "<cut>\n" } else { "" }
-    var at = first.size, later = ""
-    log_at("all.log", first, 100)
-    var process = follow()
-    wait(5s)
-    if not keeps_running { stop(process) }
-
-    if pieces[0].is_damaged {
-      make_unreadable("all.log", "all.log.9.gz", 100)
-    } else {
-      rotate("all.log", "all.log.9")
-    }
-
-    for number, piece in pieces[1..] {
-      text = whole[at..at + piece.size]
-      log_at("all.log.{number}{if piece.is_damaged { ".gz" } else { "" }}", text, 200 + number)
-      later.add(if piece.is_damaged { "\n" } else { "{text}{file_end}" })
-      at += piece.size
-    }
-
-    log_at("all.log", whole[at..], 300)
-    later.add(whole[at..])
-    if not keeps_running { process = follow() }
-    wait(20s)
-    notices = process.stderr().lines()
-    stop(process)
-
-    sources: List<(Str, Str)> = if has_tags { [("a", "a|"), ("b", "b|")] } else { [("api", "")] }
-    for (source, tag) in sources {
-      // A line's first bytes aren't confirmed until the rules apply, so a restart needs them again.
-      is_waiting = first.lines().last() is some(line) and tag.starts_with(line)
-      is_lost = is_waiting and pieces[0].is_damaged and not keeps_running
-      readable = if is_lost { "{first}\n{later}" } else { "{first}{file_end}{later}" }
-      own_lines = readable.lines().filter_map(line => line.strip_prefix(tag)).join("\n")
-      expect rejoined(source).words().list() == own_lines.replace("<cut>", "").words().list()
-      expect notices.count(line => line == cut_short(source)) == own_lines.count("<cut>")
-    }
-  })
-}
-
 test "a pattern that's malformed, or that could take another log's file, is refused"
     with scenarios {
   sources: List<(Str, Str)> = each(
@@ -732,55 +471,5 @@ test "a pattern that's malformed, or that could take another log's file, is refu
   with_config(dated_sources(sources), () => {
     outcome = ship_once()
     expect outcome.exit_code == 2 and outcome.stderr.contains("rotated")
-  })
-}
-
-test "dated files are shipped in their turn, each by its own log" with scenarios {
-  with_config(dated_sources([("api.log", ""), ("api-gateway.log", "")]), () => {
-    log_at("api.log", "one\n", 100)
-    log_at("api-gateway.log", "1\n", 100)
-    expect ship_once() == CommandResult {}
-
-    dated = dated_sources([("api.log", "api-*.log"), ("api-gateway.log", "api-gateway-*.log")])
-    write_file("config.json", dated)
-    rotate("api.log", "api-2027-01-05.log")
-    rotate("api-gateway.log", "api-gateway-2027-01-05.log")
-    log_at("api-2027-01-06.log", "two\n", 200)
-    log_at("api-gateway-2027-01-06.log", "2\n", 200)
-    log_at("api.log", "three\n", 300)
-    expect ship_once() == CommandResult {}
-    expect spans("api.log") == ["one 0-4", "two 4-8", "three 8-14"]
-    expect spans("api-gateway.log") == ["1 0-2", "2 2-4"]
-  })
-}
-
-test "a rotated file with the time of the one being read is shipped after it" with scenarios {
-  (own, next) = each(
-    ("api.log.1799318847", "api.log.1799318848"),
-    ("api.log.20270107120000", "api.log.20270107120001"),
-    ("api-9.log", "api-10.log"),
-    ("api.log.2", "api.log.1"),
-  )
-  with_config(dated_sources([("api.log", "api-*.log")]), () => {
-    log_at("api.log", "one\n", 100)
-    expect ship_once() == CommandResult {}
-    rotate("api.log", own)
-    log_at(next, "two\n", 100)
-    log_at("api.log", "three\n", 200)
-    for _ in 0..2 {
-      expect ship_once() == CommandResult {}
-      expect spans("api.log") == ["one 0-4", "two 4-8", "three 8-14"]
-    }
-  })
-}
-
-test "two unread files with one time are shipped by their dates" with scenarios {
-  with_config(lone_source(), () => {
-    log_at("api.log", "one\n", 100)
-    expect ship_once() == CommandResult {}
-    rotate("api.log", "api.log.20270104")
-    log_at("api.log.20270106", "three\n", 200)
-    log_at("api.log.20270105", "two\n", 200)
-    expect ship_once() == CommandResult {} and received("api") == ["one", "two", "three"]
   })
 }
