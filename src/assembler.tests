@@ -14,6 +14,69 @@ fn Assembler.burst(edit self, bytes: [u8]) -> List<Text> {
   @texts()
 }
 
+// A source that's reading a log, and the parts that it has handed over.
+type Playback {
+  source: Assembler,
+  log: List<u8>,
+  file_starts: List<Int> = [],  // of the files after the first
+  at: Int = 0,
+  parts: List<Entry> = [],
+}
+
+fn Playback.read(edit self, max_bytes: Size) {
+  if @file_starts.has(@at) { _ = @source.end_file(leaves_gap: false) }
+  file_end = @file_starts.first_where(start => start > @at) else @log.size
+  piece = @log[@at..file_end].first_items(max_bytes)
+  @source.feed(piece)
+  @at += piece.size
+}
+
+fn Playback.pause(edit self) { @source.close_entry() }
+
+fn Playback.hand_over(edit self) { @parts.append(@source.take_closed()) }
+
+// This loses whatever is closed and hasn't been handed over.
+fn Playback.restart(edit self) {
+  point = json.decode<Point>(json.encode(@source.resume_point()))
+  expect "pin".bytes.starts_with(point.masking.partial_name)  // No other text is saved.
+  @at = point.offset
+  @source = assembler(@source.rules, @source.max_bytes, point)
+}
+
+// Reads the rest of the log at once, and returns all the parts.
+fn Playback.finish(edit self) -> List<Entry> {
+  @read(@log.size)
+  @pause()
+  @hand_over()
+  @parts
+}
+
+// Does the same in small reads, with drawn pauses and restarts.
+fn Playback.finish_fitfully(edit self, edit rng: random.Rng) -> List<Entry> {
+  while @at < @log.size {
+    match rng.below(10) {
+      0 | 1 => @pause()
+      2 | 3 | 4 => @hand_over()
+      5 => @restart()
+      else => @read(1 + rng.below(6))
+    }
+  }
+
+  @finish()
+}
+
+// Checks what's shipped with a pause and a restart at each byte in turn.
+fn check_every_restart(source: Assembler, written: Str, shipped: Str) {
+  for cut in 0..=written.size {
+    var playback = Playback { source, log: written.bytes }
+    playback.read(cut)
+    playback.pause()
+    playback.hand_over()
+    playback.restart()
+    expect playback.finish().map(part => part.text).join("") == shipped
+  }
+}
+
 test "an entry closes when the next begins" {
   var source = assembler()
   source.feed("Error\r\n  at f\n\n  at g\n")
@@ -47,15 +110,7 @@ test "a pause inside a private field exposes none of it" {
 }
 
 test "a restart at any byte exposes nothing, and saves nothing private" {
-  log = "a pin='98\n 98' b\n".bytes
-  cut = each(0..18)
-  var first = assembler()
-  before = first.burst(log[..cut])
-  point = first.resume_point()
-  expect "pin".bytes.starts_with(point.masking.partial_name)
-
-  var second = assembler(from: point)
-  expect (before + second.burst(log[point.offset..])).join("") == "a pin='***' b"
+  check_every_restart(assembler(), "a pin='98\n 98' b\n", "a pin='***' b")
 }
 
 test "a value stays hidden when a point that was saved at any byte is read back" {
@@ -69,14 +124,7 @@ test "a value stays hidden when a point that was saved at any byte is read back"
     ("pin=\{[(9] 9}) 9} ')'] 9) 9} ok\n", "pin=*** ok"),
     ("pin='9' +\n \u{1b}[1m'9 9'\n + \"9\" ok\n", "pin='***' +\n \u{1b}[1m'***'\n + \"***\" ok"),
   )
-  log = written.bytes
-  for cut in 0..log.size {
-    var first = assembler()
-    before = first.burst(log[..cut])
-    point = json.decode<Point>(json.encode(first.resume_point()))
-    var second = assembler(from: point)
-    expect (before + second.burst(log[point.offset..])).join("") == shipped
-  }
+  check_every_restart(assembler(), written, shipped)
 }
 
 test "a quote that's never closed hides only its own entry" {
@@ -146,14 +194,7 @@ test "omitting a line exposes no private value, wherever a restart falls" {
     ("pin=9\\\n lib\\\n 9 ok\n", "pin=***\n *** ok"),
     ("DEBUG pin='9\n 9\nok\n", "ok"),
   )
-  log = written.bytes
-  for cut in 0..log.size {
-    var first = omitting(["DEBUG", " lib"])
-    before = first.burst(log[..cut])
-    point = json.decode<Point>(json.encode(first.resume_point()))
-    var second = assembler(first.rules, from: point)
-    expect (before + second.burst(log[point.offset..])).join("") == shipped
-  }
+  check_every_restart(omitting(["DEBUG", " lib"]), written, shipped)
 }
 
 test "a gap in an omitted entry's private value exposes none of it" {
@@ -228,29 +269,18 @@ test "reads, pauses and restarts make no difference to the entries" (
 ) {
   log = lines.map(line => line.raw).join("").into_bytes()
   rules = Rules { tag: "a|", starts: ["%d%d"], backslash: true }
-  var source = assembler(rules, max_bytes), parts = List<Entry>(), at = 0
+  var playback = Playback { source: assembler(rules, max_bytes), log }
   for event in events {
     match event {
-      :read(size) => {
-        piece = log[at..].first_items(size)
-        source.feed(piece)
-        at += piece.size
-      }
-      :pause => source.close_entry()
-      :restart => {
-        point = source.resume_point()
-        at = point.offset
-        source = assembler(rules, max_bytes, point)
-      }
+      :read(size) => playback.read(size)
+      :pause => playback.pause()
+      :restart => playback.restart()
     }
 
-    parts.append(source.take_closed())
+    playback.hand_over()
   }
 
-  source.feed(log[at..])
-  source.close_entry()
-  parts.append(source.take_closed())
-  expect rejoined(parts) == expected_entries(lines)
+  expect rejoined(playback.finish()) == expected_entries(lines)
 }
 
 test "under any rules, a log that's read at once gives the model's entries and offsets" (
@@ -272,29 +302,10 @@ test "under any rules, a log that's read with pauses and restarts gives the mode
   seed: u64,
 ) {
   drawn = each(rules, rules.without_omit())
-  var rng = random.new(seed), source = assembler(drawn.rules(), max_bytes)
+  var rng = random.new(seed)
   log = draw_log(edit rng, drawn.tag.text)
-  var parts = List<Entry>(), at = 0
-  while at < log.size {
-    match rng.below(10) {
-      0 | 1 => source.close_entry()
-      2 | 3 | 4 => parts.append(source.take_closed())
-      5 => {
-        // This loses whatever is closed and hasn't been taken.
-        point = json.decode<Point>(json.encode(source.resume_point()))
-        at = point.offset
-        source = assembler(drawn.rules(), max_bytes, point)
-      }
-      else => {
-        piece = log[at..].first_items(1 + rng.below(6))
-        source.feed(piece)
-        at += piece.size
-      }
-    }
-  }
-
-  source.close_entry()
-  parts.append(source.take_closed())
+  var playback = Playback { source: assembler(drawn.rules(), max_bytes), log }
+  parts = playback.finish_fitfully(edit rng)
   expected = drawn.entries_in(log)
   expect rejoined(parts) == expected.map(entry => entry.shipped())
   expect parts.filter(part => not part.is_continued).map(part => Int(part.start.offset))
@@ -309,31 +320,12 @@ test "padding at a file's start changes only the offsets, wherever the file begi
   seed: u64,
 ) {
   drawn = DrawnRules { ..each(rules, rules.without_omit()), tag: :untagged }
-  var rng = random.new(seed), source = assembler(drawn.rules(), max_bytes)
+  var rng = random.new(seed)
   log = draw_log(edit rng, "")
   files = draw_files(edit rng, log)
-  var parts = List<Entry>(), at = 0
-  while at < files.stream.size {
-    match rng.below(10) {
-      0 | 1 => source.close_entry()
-      2 | 3 | 4 => parts.append(source.take_closed())
-      5 => {
-        point = json.decode<Point>(json.encode(source.resume_point()))
-        at = point.offset
-        source = assembler(drawn.rules(), max_bytes, point)
-      }
-      else => {
-        if files.starts.has(at) { _ = source.end_file(leaves_gap: false) }
-        file_end = files.starts.first_where(start => start > at) else files.stream.size
-        piece = files.stream[at..file_end].first_items(1 + rng.below(6))
-        source.feed(piece)
-        at += piece.size
-      }
-    }
-  }
-
-  source.close_entry()
-  parts.append(source.take_closed())
+  source = assembler(drawn.rules(), max_bytes)
+  var playback = Playback { source, log: files.stream, file_starts: files.starts }
+  parts = playback.finish_fitfully(edit rng)
   expected = drawn.entries_in(log)
   expect rejoined(parts) == expected.map(entry => entry.shipped())
   expect parts.filter(part => not part.is_continued).map(part => Int(part.start.offset))
@@ -345,31 +337,7 @@ test "padding at a file's start changes only the offsets, wherever the file begi
     expect files.offsets.has(part.end - 1) or spans_padding
   }
 
-  expect source.resume_point().offset == files.stream.size
-}
-
-// Reads the bytes from this offset on, with drawn pauses and restarts.
-fn Assembler.read_fitfully(edit self, log: [u8], from: Int, edit rng: random.Rng) -> List<Entry> {
-  var parts = List<Entry>(), at = from
-  while at < log.size {
-    match rng.below(8) {
-      0 | 1 => @close_entry()
-      2 | 3 => parts.append(@take_closed())
-      4 => {
-        point = json.decode<Point>(json.encode(@resume_point()))
-        at = point.offset
-        self = assembler(@rules, @max_bytes, point)
-      }
-      else => {
-        piece = log[at..].first_items(1 + rng.below(6))
-        @feed(piece)
-        at += piece.size
-      }
-    }
-  }
-
-  @close_entry()
-  parts + @take_closed()
+  expect playback.source.resume_point().offset == files.stream.size
 }
 
 test "wherever a gap falls, what follows it is an entry of its own, with no line break first" (
@@ -388,7 +356,8 @@ test "wherever a gap falls, what follows it is an entry of its own, with no line
   _ = source.take_closed()
 
   log.append(draw_log(edit rng, drawn.tag.text))
-  parts = source.read_fitfully(log, gap, edit rng)
+  var playback = Playback { source, log, at: gap }
+  parts = playback.finish_fitfully(edit rng)
   if parts.first() is some(first) {
     expect not first.is_continued and not first.text.starts_with("\n")
   }
