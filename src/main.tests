@@ -1,7 +1,7 @@
 // Runs the real main on a simulated machine, against a fake collector. These tests are of its main
 // job and of how it starts. The other files that import ./machine each have a subject of their own.
-import server/scenarios { CommandResult, Peers, set_peer, wait, write_file }
-import ./configs { dated_sources, lone_source, two_files }
+import server/scenarios { CommandResult, Peers, run_command, set_peer, wait, write_file }
+import ./configs { dated_sources, lone_source, one_file, two_files }
 import ./fake_collector { FakeCollector, received, spans }
 import ./machine { follow, log, saved_offset, ship_once, stop, with_config }
 
@@ -69,16 +69,19 @@ test "a clean stop repeats nothing, and cuts no entry in two" with scenarios {
 test "a mistake in the config or the saved positions stops it from starting" with scenarios {
   with_config(two_files, () => {
     log("api.log", "one\n")
-    (path, text) = each(
-      ("config.json", two_files.replace("private_fields", "private_feilds")),
-      ("config.json", two_files.replace(`"private_fields":["pin"],`, "")),
-      ("config.json", two_files.replace("%d", "%x")),
-      ("config.json", two_files.replace(":3", ":0")),
-      ("config.json", two_files.replace("db.log", "api.log")),
-      ("state/positions.json", "damaged"),
+    (path, text, cause): (Str, Text, Str) = each(
+      ("config.json", two_files.replace("private_fields", "private_feilds"), "private_feilds"),
+      ("config.json", two_files.replace(`"private_fields":["pin"],`, ""), "private_fields"),
+      ("config.json", two_files.replace("%d", "%x"), "starts"),
+      ("config.json", two_files.replace(":3", ":0"), "batch_entries"),
+      ("config.json", two_files.replace(`"db"`, `"api"`), "named"),
+      ("config.json", two_files.replace("db.log", "api.log"), "tag"),
+      ("config.json", one_file.replace("b|", "a|b|"), "tag"),
+      ("state/positions.json", "damaged", "positions.json"),
     )
     write_file(path, text)
-    expect ship_once().exit_code == 2 and Peers.records.is_empty()
+    outcome = ship_once()
+    expect outcome.exit_code == 2 and outcome.stderr.contains(cause) and Peers.records.is_empty()
   })
 }
 
@@ -107,6 +110,13 @@ test "a pattern that's malformed, or that could take another log's file, is refu
   with_config(dated_sources(sources), () => {
     outcome = ship_once()
     expect outcome.exit_code == 2 and outcome.stderr.contains("rotated")
+  })
+}
+
+test "a collector's URL has to be http or https" with scenarios {
+  with_config(two_files, () => {
+    outcome = run_command("config.json --state state --collector ftp://127.0.0.1:9 --once")
+    expect outcome.exit_code == 2 and outcome.stderr.contains("http")
   })
 }
 

@@ -137,6 +137,15 @@ test "a line is omitted even if a truncation's NULs split the bytes that match" 
   })
 }
 
+test "an omitted entry goes on past a truncation, which is still logged" with scenarios {
+  with_config(config(`["DEBUG"]`), () => {
+    expect ship("DEBUG one\n  detail\n") == []
+    write_file("logs/a.log", "  more of it\nDEBUG two\n")
+    outcome = ship_once()
+    expect outcome.exit_code == 0 and outcome.stderr.contains("truncated") and take_spans() == []
+  })
+}
+
 test "a bad pattern stops it from starting" with scenarios {
   with_config(config(each(`["DEBUG", ""]`, `["100% done"]`, `"DEBUG"`)), () => {
     outcome = ship_once()
