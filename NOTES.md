@@ -12,7 +12,7 @@
 9. A private value whose quote or bracket is never closed ends with its entry, so that one stray quote can't blank the rest of the log.
 10. A batch that the collector refuses is never dropped. All shipping waits until it's accepted.
 11. However reads, pauses and restarts fall, nothing shows that an earlier version masked in an entry, apart from text that it mistook for a terminal code, what follows a value that it misread for the wrong kind of bracket or for padding at a file's start, and the later lines of a secret that opens in the dropped rest of a tagged line that a rotation split.
-12. Gzipping a rotated file and keeping its time, at any moment, changes neither the entries that arrive nor their offsets, even across an outage or a restart. The exceptions are look-alikes, which README.md lists under Limits.
+12. Gzipping a rotated file and keeping its time, at any moment, changes neither the entries that arrive nor their offsets, even across an outage or a restart. README.md lists the exceptions under Limits.
 13. No file is read for two different logs.
 14. None of a `.gz` is shipped unless it unpacks whole, with the right checksums.
 15. Unpacked text is never written to disk, and memory doesn't grow with a file's unpacked size.
@@ -29,12 +29,12 @@
 - Rotated files are read in the order of their modification times, and a late write to the one being read doesn't change its place. Nor does a file that's newer than the current one hide it, if that's rotated in the meantime.
 - Several numbers after the log's name are a date, as in `2027-01-06_12`, `2027.01.06` and `20270106.120000`. But the `.1` of `2027-01-06.1` or `20270106.1` is a count, so a higher one is older. Of two files with one time, one that has just a count comes before a dated one. If an earlier version saved its position in one of several such files, an unread one that now comes before it is missed.
 - A file is known by its inode and the last KiB that was read. If it has that KiB but a copy made since then goes on differently, it counts as truncated, and the copy is finished first.
-- If no more than a file's first KiB had been read, only the first file that was rotated since can be its copy, or a `.gz` that has just what was read, or a `.gz` whose name makes it the first. If there's none, or the first can't be read, a loss is logged, and that KiB may be shipped again.
+- If no more than a file's first KiB had been read, only the first file that was rotated since can be its copy, or a `.gz` that has just what was read, or a `.gz` whose name makes it the first. If the first can't be read, or there's no copy and no older file begins the same way, a loss is logged, and that KiB may be shipped again.
 - If a file is truncated, removed or made unreadable, and no copy is found, what was unread is lost. That's logged, and the next file is read from its start. A rotated file with the very same time counts as next, so it may be shipped twice.
 - A line with no tag may go on in the next file, unless such a loss or a passed-over file comes between them.
 - Such a gap also closes the entry, with a tag or without, and any empty lines after it are left out. If it comes in the middle of a private value, the next file's first entry is masked as if the value went on, which may hide all of it, and gets no second `***`. If an earlier version saved its position just after a gap, the next record may still have `continued` set.
 - No loss is logged if the file had been read to its end, and a file that can't be unpacked has its very time. After a restart, only what was confirmed counts as read, and a position from before this rule doesn't count as an end.
-- A compressed file or a line that's cut short may be reported again after a restart. A link with one of the other three endings goes by its own time. So does a `.gz` link that leads nowhere or out of the folder, which counts as damaged. A `.gz` that may not be opened isn't damaged, and holds its source up as a plain file would.
+- A compressed file or a line that's cut short may be reported again after a restart. A link with one of the other three endings goes by its own time. So does a `.gz` link that's absolute, or leads nowhere or out of the folder, which counts as damaged. A `.gz` that may not be opened isn't damaged, and holds its source up as a plain file would.
 - A `.gz` with anything but NULs after its last member is damaged, and one with no bytes is cut off. One that unpacks to nothing is left out, as an empty file is. The five seconds count from when this run first saw it as it is, whatever its time says.
 - A value that a `\` carries on skips empty lines, and its next piece is unquoted even if it begins with a quote or a bracket. If nothing came before the `\`, the value begins on the next line, and may be of any kind.
 - Brackets that nest more than 16 deep in a private value hide the rest of the entry. So do more than 64 private values that are open at once, each in other brackets or quotes.
@@ -51,7 +51,7 @@
 - A NUL or a byte-order mark after a tag isn't skipped, even for `omit`. A tag or a pattern can't match one at a line's start, and a line with nothing else is an empty one. If an earlier version saved its position after one, the rest of that line is treated as that version would have.
 - Where a file begins with those in the middle of a line, the position passes them only once some other byte has come.
 - CR LF becomes LF, bytes that aren't UTF-8 become U+FFFD, and an entry has no closing line break.
-- A part of a long entry can be over `batch_bytes` by one read, which is at most 64 KiB.
+- A part of a long entry can be over `batch_bytes` by one read, which is at most 64 KiB, before any bytes become U+FFFD.
 - A source stops reading while two batches' worth of it is unconfirmed. Retries back off to 30 s, or longer if Retry-After asks. `--once` gives up after five attempts.
 - A source that can't be read, or a failing save, is logged once and tried again, and the rest goes on.
 - A killed run's last request may still be with the collector when the next run's first arrives. Keeping those two in order is up to the collector.

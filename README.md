@@ -89,11 +89,11 @@ A source finishes a file that's been rotated, and then reads any later ones in t
 
 Files with the same time go by their names. In a date, a number of eight digits or more, or what the `*` of `rotated` stands for, lower is older, and digits compare as numbers, so `api-9.log` comes before `api-10.log`. Any other number is older if it's higher, so `api.log.2` comes before `api.log.1`. **Where names count the other way, a file with the time of the one being read may be missed,** with nothing logged.
 
-The file that's being read may be given any name in its folder that isn't another log's. But **if at most its first KiB had been read, a restart looks for it only under rotated names and names that begin with the log's whole name,** such as `api.log.old`. Otherwise it counts as removed, and a loss is logged, since another service's file may have its inode and begin alike.
+The file that's being read may be given any name in its folder that isn't another log's. But **if at most its first KiB had been read, a restart looks for it only under rotated names and names that begin with the log's whole name,** such as `api.log.old`. Otherwise it counts as removed, since another service's file may have its inode and begin alike. A loss is then logged, unless an old rotated file [begins the same way](#lines-that-are-lost-or-misplaced).
 
 A `.gz` file is read in its turn, as the bytes that all its members unpack to, and offsets count those bytes. It's unpacked once to check it and again to ship it, a piece at a time and only into memory. If the file that a source was reading has been gzipped, it ships only the rest, and a restart inside a `.gz` carries on from the saved position. While a rotated file and that name with `.gz` both exist, only the plain one counts.
 
-Some services give the `.gz` the time of compression. Even so, the file that a source is reading, and the one before that, aren't shipped again from their copies. **Any other file that's given a later time may come out of order or twice.** Where it can't tell, it ships again, except with the first two look-alikes under [Limits](#limits).
+Some services give the `.gz` the time of compression. Even so, the file that a source is reading, and the one before that, aren't shipped again from their copies. **Any other file that's given a later time may come out of order or twice.** Where it can't tell, it ships again, except in the cases under [Gzipped files](#gzipped-files) that lose lines.
 
 A `.gz` that doesn't unpack whole, with the right checksums, is passed over, and none of it is shipped. If it's only cut off, the source first waits until it has been still for five seconds, also with `--once`. Files with the other three endings aren't read at all. When a source moves on from one file to another, it writes a line to standard error for each one that it passes over, and carries on with no change to its exit code:
 
@@ -106,28 +106,50 @@ A `.gz` that doesn't unpack whole, with the right checksums, is passed over, and
 
     {"entries":[{"source":"api","start":190,"end":235,"count":3,"continued":false,"text":"retrying"}]}
 
-A 2xx response confirms a batch. Otherwise it's sent again with the same `Idempotency-Key` header. No batch is ever dropped, so a batch that the collector always refuses holds up every source until it's accepted. `start` and `end` are byte offsets, which count on through a source's rotated files. After a crash, the latest entries may come again, and `start` then goes back.
+A 2xx response confirms a batch. Otherwise it's sent again with the same `Idempotency-Key` header. No batch is ever dropped, so a batch that the collector always refuses holds up every source until it's accepted. `start` and `end` are byte offsets, which count on through a source's rotated files. After a crash, and sometimes after a clean stop, the latest entries may come again, and `start` then goes back.
 
 If an entry goes on after a silence, or is very long, the rest comes with `continued` set. Add its text to the end of that source's last entry. After a loss or a passed-over file, the first record never has `continued` set, and begins with no line break.
 
 ## Limits
 
-Nothing is logged for any of these.
+Nothing is logged for a limit unless it says so.
+
+### Masking
+
 - A later quoted piece of a secret is shipped if it has its own `b` or `u`. Python's `pprint` writes long byte strings this way.
 - `password=(a),b` shows `,b`, since a comma after a closing bracket or quote ends the value.
+- The rest of a tagged line that a rotation split is dropped unread. If a multiline secret opens there, as with `a|token=` in one file and then `"one` and `a|  two three"` in the next, its later lines aren't known to be private, and `three"` is shipped. Only `cut short` is logged, and not even that if the split line is omitted.
+- A terminal color inside a private value's brackets hides the rest of the entry, since its `[` is taken for another bracket. Node prints arrays and objects that way when its colors are on.
+
+### Lines that are lost or misplaced
+
 - A torn line in the middle of a shared file is taken for one line with whatever is written next, even by another source.
+- A file that's rotated and removed before its turn is missed. So is one with a name such as `api-2.log` that `rotated` doesn't match, unless it was being read. If no more than its first KiB had been, a restart may miss that one too, and then takes it for removed.
+- If at most the first KiB of a log had been read, such as a banner, and the log is then truncated or removed, an old rotated file that begins the same way is taken for its copy. The rest of that old file is shipped under new offsets, and the loss isn't logged.
 - If a log has one repeated line and nothing else, and is copied, truncated and grows back past the copy before it's next read, only the growth is shipped: 500 lines and then 600 are counted as 600. The copy looks just like a backup.
 - If only a banner had been read, and the log is copied, truncated and given that banner, and the copy is damaged or given another ending than `.gz` before it's seen, that file isn't named. It looks just like an old file that was compressed late.
-- A file that's rotated and removed before its turn is missed, and so is one with a name such as `api-2.log` that `rotated` doesn't match, unless it was being read. If no more than its first KiB had been, a restart may miss that one too, but logs a loss.
 
-A gzipped file is known by its text's size and last KiB, so there are look-alikes. Only with these does gzipping a file change what arrives.
+### Gzipped files
+
+Gzipping a file can lose lines in these three ways:
+- If a `.gz` keeps its time only to the second, it can seem older than the saved position. Its lines are then lost if the file had been empty or had just a banner, and was last written in the same second as the last write that the source saw. The next file's banner may be lost too.
+- If the current file is a link, and a new source's first file is gzipped once the link has moved on, a next file that begins with all that was read is taken for the first. That beginning isn't shipped.
+- A whole `.gz` that's reached by an absolute link is passed over, and logged as damaged, even if the link leads inside the folder. A relative link works.
+
+A gzipped file is also known only by its text's size and last KiB, so there are look-alikes:
 - If the file being read or the one before has been removed, and a later `.gz` has the same text, that's taken for its copy and isn't shipped. So is a `.gz` with the very time and text of any finished file that's been removed.
 - If at most a KiB had been read of a file that has gone, and another file has an earlier time than the `.gz` which begins with it, their names decide whether that's its copy, as they do for files with the same time. If names count the other way, a loss may be logged and the file shipped again, or a later file may be shipped early and without that beginning.
 - A gzipped backup of the current file, made under a rotated name, is taken at the next start for that file after a rotation. The current file is then shipped again.
 - What a service writes to a file after it's been gzipped and removed is shipped only if the source still has the file open. A restart in the middle of that logs a loss, and ships the `.gz` again.
 - A position from an earlier version doesn't know the text of the file before its own, so that may come again if its `.gz` is no older than the file being read.
 
-The rest of a tagged line that a rotation split is dropped unread. If that's where a multiline secret opens, as with `a|token=` in one file and then `"one` and `a|  two three"` in the next, its later lines aren't known to be private, and `three"` is shipped. Only `cut short` is logged, and not even that if the split line is omitted.
+### Repeats, delays and sizes
+
+- Confirmed entries can come again even after a clean stop, since a position moves only within the file that's being read. A source that's stopped just after a backlog of small rotated files may send nearly all of them again.
+- An old rotated file that may not be opened stops its source when the log is truncated, until someone removes it or changes its mode. That's logged, and `--once` exits with 1.
+- A backlog of thousands of rotated files takes minutes, however small they are. A thousand gzipped ones took about 6 seconds, and 5,000 took 2 minutes.
+- Many sources in one crowded folder are slow to start. With 30 old gzipped files each, 1,000 sources took over 3 minutes and 2.4 GB, where a folder for each took a second.
+- A part of a long entry can be about three times `batch_bytes` if the log isn't UTF-8. Its size is counted before each such byte becomes the three bytes of U+FFFD.
 
 ## What's proved
 
