@@ -1,18 +1,79 @@
 # logship
 
-Follows several log files at once, joins their lines into whole entries, masks private fields, leaves out noisy lines, folds repeats into a count and POSTs batches to a collector. After a restart it carries on from its saved positions.
+Services write their logs in pieces, and one error may span fifty lines that are mixed with other services' output. logship follows those log files and joins their lines back into whole entries. It masks private fields, leaves out noisy lines, folds repeats into a count and sends the entries to a collector over HTTP. After a restart, it carries on from its saved positions.
+
+## An example
+
+Two services write to one log, [example/services.log](example/services.log):
+
+```text
+api | login failed user=ann password=hunter2
+db  | 09:15 slow query:
+api |   at check (auth.js:12)
+db  | select * from sessions
+api |   at login (routes.js:40)
+db  | where token = 'abc 123'
+api | retrying
+api | retrying
+api | retrying
+```
+
+The config, [example/config.json](example/config.json), names the private fields and says which lines belong to each source. An indented line continues an entry, and so does any line of `db` that doesn't begin with a time.
+
+```json
+{
+  "private_fields": ["password", "token"],
+  "sources": [
+    {"name": "api", "folder": "example", "file": "services.log", "rules": {"tag": "api | "}},
+    {
+      "name": "db",
+      "folder": "example",
+      "file": "services.log",
+      "rules": {"tag": "db  | ", "starts": ["%d%d:%d%d"]}
+    }
+  ]
+}
+```
+
+Run these commands from the project's top. They build the program, start a small collector, and ship the log to it.
+
+```sh
+stet build -o tmp/logship
+python3 example/collector.py & sleep 1
+tmp/logship example/config.json --collector http://127.0.0.1:9880 --state tmp/state --once
+```
+
+The collector prints three entries and exits. Each is whole, the secrets are masked, and the repeats have a count.
+
+```json
+{"source": "api", "start": 0, "end": 160, "count": 1, "continued": false, "text": "login failed user=ann password=***\n  at check (auth.js:12)\n  at login (routes.js:40)"}
+{"source": "api", "start": 190, "end": 235, "count": 3, "continued": false, "text": "retrying"}
+{"source": "db", "start": 45, "end": 190, "count": 1, "continued": false, "text": "09:15 slow query:\nselect * from sessions\nwhere token = '***'"}
+```
+
+A second run sends nothing, since the positions are saved in tmp/state. Remove that folder to try it again.
 
 ## Running it
 
-    stet build -o tmp/logship
-    python3 example/collector.py &
-    tmp/logship example/config.json --collector http://127.0.0.1:9880 --state tmp/state --once
+    logship CONFIG --collector URL --state FOLDER [--once]
 
-With `--once` it ships what the files hold and exits: with 0 if all of it was confirmed and the positions were saved, 1 if not, and 2 if it couldn't start. Otherwise it follows the files until SIGTERM or Ctrl-C. If `COLLECTOR_TOKEN` is set, it's sent as a bearer token, which needs https or a local address.
+It follows the files until SIGTERM or Ctrl-C. With `--once`, it ships what the files hold and exits. The exit code is then 0 if all of that was confirmed and the positions were saved, 1 if not, and 2 if it couldn't start. If `COLLECTOR_TOKEN` is set, it's sent as a bearer token, which needs https or a local address.
+
+## What's proved, and what's only tested
+
+These rules are proved for the bytes that a source reads:
+- An entry has text only from its own source's lines.
+- The common forms of a private value are masked, however they're split across reads and pauses. Omitting lines exposes none of them.
+- A saved position never passes the `start` of an entry that's waiting for the collector to confirm it, and a batch is forgotten only once it's confirmed.
+- Folding repeats into a count changes no text and no order.
+
+The rest is only tested. That includes following files through rotation and gzipping, where entries begin and end, which lines are omitted, the rarer forms of a private value, carrying on after a restart, and that every entry arrives in the end.
+
+[The proofs in detail](#the-proofs-in-detail) says exactly what each rule covers. Some secrets are still shipped, and some lines can be lost, so read [What's masked](#whats-masked) and [Limits](#limits) before you rely on it. The rest of this page is for reference, and [NOTES.md](NOTES.md) has the finer rules.
 
 ## The config
 
-See [example/config.json](example/config.json).
+These settings apply to the whole program.
 
 | Setting | Default | Meaning |
 |-|-|-|
@@ -22,6 +83,8 @@ See [example/config.json](example/config.json).
 | `batch_bytes` | 262144 | The most text in a batch of several entries. A longer entry is sent in parts |
 | `batch_wait_ms` | 1000 | How long a batch waits to fill |
 | `fold_ms` | 10000 | How long a run of repeats is counted before it's sent |
+
+Each source may have these too.
 
 | In a source | Default | Meaning |
 |-|-|-|
@@ -33,11 +96,9 @@ See [example/config.json](example/config.json).
 | `rules.tag` | `""` | In a file that sources share, what this one's lines begin with. It's removed |
 | `rules.omit` | `[]` | A line that begins with one of these isn't shipped. If it's an entry's first, none of the entry is |
 
-In `rotated`, the `*` stands for a digit and then any digits, `.`, `-`, `_` or `T`, and the whole name has to match. Adding or changing it keeps the source's position. It needs just one `*`, and can't have a `/`, end in `.gz`, `.bz2`, `.xz` or `.zst`, or match the source's own `file`. Nor will the program start if any name could belong to two logs in one folder, whether or not that file exists. Sources that share a file have one log.
-
 In `continues`, `starts` and `omit`, `%d` is a digit, `%a` is a letter and `%%` is a percent sign.
 
-Any NULs and UTF-8 byte-order marks at a line's start are skipped before its tag and rules apply, and aren't shipped. So are those at a file's start, even in the middle of a line, which is joined, omitted and masked as if they weren't there. Offsets still count them, and an entry's `start` is after them. Anywhere else they stay.
+### Shared files
 
 Sources may have separate files, or share one. In a shared file, every line has to be written whole and begin with its source's tag. A line with no known tag isn't shipped.
 
@@ -46,6 +107,20 @@ For a source with a tag, moving on to the next file ends the line, as a line bre
     logship: api: a line was cut short at the end of a file
 
 Without a tag, a line goes on into the next file.
+
+### NULs and byte-order marks
+
+Any NULs and UTF-8 byte-order marks at a line's start are skipped before its tag and rules apply, and aren't shipped. So are those at a file's start, even in the middle of a line, which is joined, omitted and masked as if they weren't there. Offsets still count them, and an entry's `start` is after them. Anywhere else they stay.
+
+## What the collector gets
+
+Each batch is a POST with a body like this:
+
+    {"entries":[{"source":"api","start":190,"end":235,"count":3,"continued":false,"text":"retrying"}]}
+
+A 2xx response confirms a batch. Otherwise it's sent again with the same `Idempotency-Key` header. No batch is ever dropped, so a batch that the collector always refuses holds up every source until it's accepted. `start` and `end` are byte offsets, which count on through a source's rotated files. After a crash, and sometimes after a clean stop, the latest entries may come again, and `start` then goes back.
+
+If an entry goes on after a silence, or is very long, the rest comes with `continued` set. Add its text to the end of that source's last entry. After a loss or a passed-over file, the first record never has `continued` set, and begins with no line break.
 
 ## What's omitted
 
@@ -71,11 +146,11 @@ A name matches in either case of ASCII letters, and at the end of a longer name,
 
 Only white space and terminal codes may come between that `]` and its `=>`. Any other `=>` counts as `=`, with its `>` hidden, as in `"password"=>123` and `"user[password]"=>123`.
 
-If the hidden text of an unquoted value ends its line with `\`, and the entry goes on, so does the value, whatever `rules.backslash` says. The white space before its next piece shows, and that piece is hidden as far as the first four rows say. Any other unquoted value ends with its line at the latest, so the stack trace under `password: abc` is kept.
+If the hidden text of an unquoted value ends its line with `\`, and the entry goes on, so does the value, whatever `rules.backslash` says. The white space before its continuation shows, and the continuation is hidden as far as the first four rows say. Any other unquoted value ends with its line at the latest, so the stack trace under `password: abc` is kept.
 
 A closing bracket counts only if it matches the latest one that's still open, so `PWD={ab);cd};UID=ann` is shipped as `PWD=***;UID=ann`. A value in quotes or brackets ends with them if white space, a quote or one of `,;}])>` comes next. After any other byte it goes on as far as the first four rows say, or to the next white space if that's further. So `password: {noop}my secret` is shipped as `password: ***`.
 
-A quoted value goes on in its entry's next quoted piece, if all that parts them is white space with a line break, any terminal codes, and at most one `+`. So a key that's printed as `token: 'aa\n' +` and then `  'bb'` is shipped as `token: '***' +` and `  '***'`. A `b'…'` or `u'…'` string goes on in the same way, but **a later piece that has its own `b` or `u` is shipped.**
+A quoted value goes on in its entry's next quoted piece, if all that parts them is white space with a line break, any terminal codes, and at most one `+`. So a key that's printed as `token: 'aa\n' +` and then `  'bb'` is shipped as `token: '***' +` and `  '***'`. A `b'…'` or `u'…'` string goes on in the same way, but only in pieces that have no `b` or `u` of their own.
 
 A typed value begins with a type's name and then `(`, `[` or `{`, or with `b` or `u`, in either case, and then a quote. A type's name is an ASCII letter, then any ASCII letters, digits, `_`, `.`, `:` or `$`. If a colon follows the field's name, one space may come before the bracket, as in `token: Token {`. So `Login(token=Token(id=3, value='s3cret'), user='ann')` is shipped as `Login(token=*** user='ann')`.
 
@@ -83,13 +158,17 @@ Nothing else before a bracket or a quote makes a value longer. `token=abc (expir
 
 A value whose quote or bracket is never closed ends with its entry, and no value reaches into the next entry. So a source's rules have to count every line of a multiline secret as a continuation, or the rest of it is shipped unmasked. It also has to be in quotes or brackets, be a block, begin on the line after `name:`, or end each line but its last with `\`.
 
-## Rotated and compressed files
+## Rotated files
 
 A source finishes a file that's been rotated, and then reads any later ones in the order of their modification times. A rotated name is the log's own with a number or a date after it, or one that matches `rotated`. Any may have `.gz`, `.bz2`, `.xz` or `.zst` after it. A new source starts at its current file.
+
+In `rotated`, the `*` stands for a digit and then any digits, `.`, `-`, `_` or `T`, and the whole name has to match. Adding or changing it keeps the source's position. It needs just one `*`, and can't have a `/`, end in `.gz`, `.bz2`, `.xz` or `.zst`, or match the source's own `file`. Nor will the program start if any name could belong to two logs in one folder, whether or not that file exists. Sources that share a file have one log.
 
 Files with the same time go by their names. In a date, a number of eight digits or more, or what the `*` of `rotated` stands for, lower is older, and digits compare as numbers, so `api-9.log` comes before `api-10.log`. Any other number is older if it's higher, so `api.log.2` comes before `api.log.1`. **Where names count the other way, a file with the time of the one being read may be missed,** with nothing logged.
 
 The file that's being read may be given any name in its folder that isn't another log's. But **if at most its first KiB had been read, a restart looks for it only under rotated names and names that begin with the log's whole name,** such as `api.log.old`. Otherwise it counts as removed, since another service's file may have its inode and begin alike. A loss is then logged, unless an old rotated file [begins the same way](#lines-that-are-lost-or-misplaced).
+
+### Compressed files
 
 A `.gz` file is read in its turn, as the bytes that all its members unpack to, and offsets count those bytes. It's unpacked once to check it and again to ship it, a piece at a time and only into memory. If the file that a source was reading has been gzipped, it ships only the rest, and a restart inside a `.gz` carries on from the saved position. While a rotated file and that name with `.gz` both exist, only the plain one counts.
 
@@ -101,14 +180,6 @@ A `.gz` that doesn't unpack whole, with the right checksums, is passed over, and
     logship: api: passed over api.log.1.xz, which is compressed, so its lines aren't shipped
 
 **This goes by modification times.** A damaged file is named when its turn comes, unless the file being left has gone and had its very time. One with another ending has to be later than the file being left, and no later than the next. So compressing a file that's been read logs nothing if it keeps its time. If it's given a later time, or is still being compressed, it may be named although it was read. If a file's time is moved outside that span, it isn't named.
-
-## What the collector gets
-
-    {"entries":[{"source":"api","start":190,"end":235,"count":3,"continued":false,"text":"retrying"}]}
-
-A 2xx response confirms a batch. Otherwise it's sent again with the same `Idempotency-Key` header. No batch is ever dropped, so a batch that the collector always refuses holds up every source until it's accepted. `start` and `end` are byte offsets, which count on through a source's rotated files. After a crash, and sometimes after a clean stop, the latest entries may come again, and `start` then goes back.
-
-If an entry goes on after a silence, or is very long, the rest comes with `continued` set. Add its text to the end of that source's last entry. After a loss or a passed-over file, the first record never has `continued` set, and begins with no line break.
 
 ## Limits
 
@@ -131,12 +202,12 @@ Nothing is logged for a limit unless it says so.
 
 ### Gzipped files
 
-Gzipping a file can lose lines in these three ways:
+Gzipping a file can lose lines in these cases:
 - If a `.gz` keeps its time only to the second, it can seem older than the saved position. Its lines are then lost if the file had been empty or had just a banner, and was last written in the same second as the last write that the source saw. The next file's banner may be lost too.
 - If the current file is a link, and a new source's first file is gzipped once the link has moved on, a next file that begins with all that was read is taken for the first. That beginning isn't shipped.
 - A whole `.gz` that's reached by an absolute link is passed over, and logged as damaged, even if the link leads inside the folder. A relative link works.
 
-A gzipped file is also known only by its text's size and last KiB, so there are look-alikes:
+A gzipped file is also known only by its text's size and last KiB, so there are look-alikes, which can be lost or shipped twice:
 - If the file being read or the one before has been removed, and a later `.gz` has the same text, that's taken for its copy and isn't shipped. So is a `.gz` with the very time and text of any finished file that's been removed.
 - If at most a KiB had been read of a file that has gone, and another file has an earlier time than the `.gz` which begins with it, their names decide whether that's its copy, as they do for files with the same time. If names count the other way, a loss may be logged and the file shipped again, or a later file may be shipped early and without that beginning.
 - A gzipped backup of the current file, made under a rotated name, is taken at the next start for that file after a rotation. The current file is then shipped again.
@@ -151,9 +222,9 @@ A gzipped file is also known only by its text's size and last KiB, so there are 
 - Many sources in one crowded folder are slow to start. With 30 old gzipped files each, 1,000 sources took over 3 minutes and 2.4 GB, where a folder for each took a second.
 - A part of a long entry can be about three times `batch_bytes` if the log isn't UTF-8. Its size is counted before each such byte becomes the three bytes of U+FFFD.
 
-## What's proved
+## The proofs in detail
 
-These gaps apply to every rule below. They're only tested:
+Every rule below relies on these three jobs, which are only tested:
 - **Reading:** which bytes are read from the files, and noticing a file's end or a gap between files.
 - **Joining:** where lines and entries begin and end, and that no entry, or part of one, is dropped while it's being joined.
 - **Restarts:** that a source carries on from its own saved position, in the right file, and still knows which line and which private value it was in.
@@ -164,44 +235,44 @@ These gaps apply to every rule below. They're only tested:
 - Once a gap has been noticed, the next entry isn't marked as a later part.
 - A request has one record for each entry in its batch, unchanged and under its own source's name.
 - The program doesn't start if two sources have one name, or could take the same line of a file whose folder they spell alike.
-- Only tested: other spellings of a folder, and that no file name belongs to two logs.
+- Other spellings of a folder are only tested, and so is the rule that no file name belongs to two logs.
 
 **Private values are masked.**
 - However a text is split across reads and pauses, it's masked in the same way: `***` for each hidden stretch, and every other byte in its place. Masking starts afresh only at a line that begins an entry.
 - This much of a value is hidden, if only spaces, quotes and terminal codes come between the name and its `=` or `:`, and only spaces and terminal codes after that:
   - A value in quotes, up to its closing quote, and each later quoted piece of it.
   - A `b'…'` or `u'…'` string, up to its closing quote.
-  - An unquoted value that begins with a letter or a digit, up to its first white space, comma or `}`. If it ends its line with `\`, so is its next piece.
+  - An unquoted value that begins with a letter or a digit, up to its first white space, comma or `}`. If it ends its line with `\`, so is its continuation.
   - A value in brackets, or a typed one such as `Token(…)`, up to the first closing bracket of the kind that it opened with.
 - After `[name] => `, with only spaces around the `=>`, a value that begins with a letter or a digit is hidden to its line's end.
 - Nothing is hidden until a private name has come, and then an `=` or `:`. If a text's only private name is in a field like `pin=12 ` or `pin='1 2' `, all but that value is unchanged, unless a quote on a later line may begin another piece.
-- Only tested: the rest of [What's masked](#whats-masked). That includes the later words of `name: two words`, brackets inside brackets, values that begin with another symbol, blocks, `Token {` with its space, the later pieces of a `b'…'` string, and whatever else follows a closing quote or bracket.
+- The rest of [What's masked](#whats-masked) is only tested. That includes the later words of `name: two words`, brackets inside brackets, values that begin with another symbol, blocks, `Token {` with its space, the later pieces of a `b'…'` string, and whatever else follows a closing quote or bracket.
 
 **Omitting exposes nothing.**
 - Each byte that's kept is hidden or shown just as it would be with nothing omitted.
 - A source without `omit` never begins to omit a line or an entry. It may finish omitting one that its saved position is in.
 - No entry has empty text.
-- Only tested: which lines are omitted, that they're the same however reads, pauses and restarts fall, that the position moves past them, and that nothing is logged for them.
+- It's only tested which lines are omitted, that they're the same however reads, pauses and restarts fall, that the position moves past them, and that nothing is logged for them.
 
 **Positions stay behind.**
 - A source queues every entry that's ready, in order. Its position never passes the `start` of an entry that's still being joined, counted or queued, or that's waiting for confirmation.
 - Each position that's saved is such a position of that very source, or the one that this run started from.
-- Checked on every call: that no entry or position is queued behind its source's latest position.
-- Only tested: that `start` really is the first byte of an entry, or of the first of its repeats, and that every source's position is saved, moves on and outlasts a power cut.
+- It's checked on every call that no entry or position is queued behind its source's latest position.
+- It's only tested that `start` really is the first byte of an entry, or of the first of its repeats, and that every source's position is saved, moves on and outlasts a power cut.
 
 **Nothing leaves unconfirmed.** A batch holds each source's oldest waiting entries in order, and they're forgotten only after a request with that batch has succeeded. That every entry is sent in the end is only tested.
 
-**Unpacking writes no file.** Only the code that saves the positions writes to one. Only tested: that none of a damaged `.gz` is shipped, that a whole one gives the right bytes, and finding a file again once it's gzipped.
+**Unpacking writes no file.** Only the code that saves the positions writes to one. It's only tested that none of a damaged `.gz` is shipped, that a whole one gives the right bytes, and that a file is found again once it's gzipped.
 
-**Folding is exact.** Repeating each text by its count gives back the texts of all the finished entries, in the same order. A part with `continued` set is never folded with a neighbor on either side. Only tested: a record's `end`, and which parts have `continued` set.
+**Folding is exact.** Repeating each text by its count gives back the texts of all the finished entries, in the same order. A part with `continued` set is never folded with a neighbor on either side. A record's `end` is only tested, and so is which parts have `continued` set.
 
-## What's tested
+## The tests in detail
 
-- What's hidden of a value and of what follows it, against a model.
-- Joining and omitting, against a model, with generated rules, lines, reads, pauses and restarts, with gaps, and with padding at the starts of files.
-- The whole program, on generated histories of writes, omitted lines, torn lines, rotations, gzipping, truncations, outages, stops and kills, with two of its sources in one file. After each step, every record and saved position is compared with what was written and confirmed. Where a truncation may lose lines, none are omitted, and only the order and the arrival of the rest are compared.
-- The whole program in simulation, on generated logs, with crashes, power cuts and a failing disk or collector.
-- The order of rotated files and the naming of compressed ones, on generated folders. Those include late writes, tied times under many kinds of names, files that begin alike, and lines that a rotation cuts.
-- That every byte is read once and in order when files are gzipped at generated moments, with their times kept or not. Those files are often alike in text and time.
-- The search for a name that two logs share, against trying every short name.
-- The built program, with real signals, rotations and large inputs, such as a `.gz` that unpacks to a gigabyte.
+- What's hidden of a value, and of what follows it, is compared with a model.
+- Joining and omitting are compared with a model, on generated rules, lines, reads, pauses and restarts, with gaps, and with padding at the starts of files.
+- The whole program is run on generated histories of writes, omitted lines, torn lines, rotations, gzipping, truncations, outages, stops and kills, with two of its sources in one file. After each step, every record and saved position is compared with what was written and confirmed. Where a truncation may lose lines, none are omitted, and only the order and the arrival of the rest are compared.
+- It's also run in simulation, with crashes, power cuts and a failing disk or collector.
+- Generated folders test the order of rotated files and the naming of those that are passed over. They include late writes, tied times under many kinds of names, files that begin alike, and lines that a rotation cuts.
+- Files are gzipped at generated moments, with their times kept or not, and every byte has to be read once and in order. They're often alike in text and time.
+- The search for a name that two logs share is compared with trying every short name.
+- The built program is run with real signals, rotations and large inputs, such as a `.gz` that unpacks to a gigabyte.

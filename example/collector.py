@@ -11,5 +11,8 @@ class Collector(BaseHTTPRequestHandler):
         self.send_response(204)
         self.end_headers()
 
+    def log_message(self, *_):
+        pass
+
 
 HTTPServer(("127.0.0.1", 9880), Collector).handle_request()
